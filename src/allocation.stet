@@ -1,0 +1,141 @@
+// Chooses the numbers of one message's fields.
+import ./numbers { Range, is_covered, is_valid, max_number, max_short_number, range_with }
+
+pub data Request {
+  // The shipped number that the field keeps, or none if it needs one that has never shipped.
+  kept: Int? = none,
+  // The number that the field has in the edited file.
+  written: Int? = none,
+  is_frequent: Bool = false,
+}
+
+// There's no number left for the request at this position.
+pub data OutOfNumbers { index: Size }
+
+// The numbers that can still be handed out: all the valid ones but these.
+type Pool { taken: Set<Int>, blocked: [Range] }
+
+fn Pool.is_free(self, number: Int) -> Bool {
+  is_valid(number) and not @taken.has(number) and range_with(@blocked, number) is none
+}
+
+fn Pool.lowest_free(self, first: Int, last: Int) -> Int? {
+  require last <= max_number
+  claim if result is some(found) { first <= found <= last and @is_free(found) }
+  claim if result is none {
+    every number in first..=last { not @is_free(number) }
+  }
+
+  var at = first
+  while at <= last {
+    invariant first <= at and every number in first..at { not @is_free(number) }
+
+    if @is_free(at) { return at }
+    at = if range_with(@blocked, at) is some(range) { range.last + 1 } else { at + 1 }
+  }
+
+  none
+}
+
+// What holds while the numbers are being chosen.
+spec fn is_sound(requests: [Request], shipped: Set<Int>, pool: Pool, chosen: [Int?]) -> Bool {
+  chosen.size == requests.size
+    and (every number in shipped { pool.taken.has(number) })
+    and (every number in 1..=max_short_number {
+      if pool.taken.has(number) {
+        shipped.has(number) or any choice in chosen { choice == number }
+      }
+    })
+    and (every i in 0..chosen.size {
+      if requests[i].kept is some(kept) {
+        chosen[i] == kept
+      } else if chosen[i] is some(number) {
+        pool.taken.has(number)
+          and is_unused(number, shipped, pool.blocked)
+          and every j in 0..chosen.size { i == j or chosen[j] != number }
+      } else {
+        true
+      }
+    })
+}
+
+pub spec fn is_unused(number: Int, shipped: Set<Int>, blocked: [Range]) -> Bool {
+  is_valid(number) and not shipped.has(number) and not is_covered(blocked, number)
+}
+
+// Returns a number for each request. A number that's written in the file stays if it's free, since
+// an earlier run or the author chose it. Ordinary fields leave the short numbers for frequent ones
+// to come, since a number can't be taken back once it has shipped.
+pub fn allocate(requests: [Request], shipped: Set<Int>, blocked: [Range]) -> List<Int> {
+  proved require every request in requests {
+    if request.kept is some(kept) { shipped.has(kept) }
+  }
+
+  claim if succeeds { result.size == requests.size }
+
+  // A field gets the number that it keeps, or else one that's unused and goes to no other field.
+  claim if succeeds {
+    every i in 0..requests.size {
+      if requests[i].kept is some(kept) {
+        result[i] == kept
+      } else {
+        is_unused(result[i], shipped, blocked)
+          and every j in 0..requests.size { i == j or result[j] != result[i] }
+      }
+    }
+  }
+
+  // A new frequent field gets a long number only if no short one is left.
+  claim if succeeds {
+    every i in 0..requests.size {
+      if requests[i].kept is none and requests[i].is_frequent and result[i] > 15 {
+        every short in 1..=15 { not is_unused(short, shipped, blocked) or result.has(short) }
+      }
+    }
+  }
+
+  var pool = Pool { taken: copy shipped, blocked }
+  var chosen = requests.map(request => request.kept)
+
+  for index, request in requests {
+    invariant is_sound(requests, shipped, pool, chosen)
+    invariant every i in index..requests.size { chosen[i] == requests[i].kept }
+
+    if request.kept is none and request.written is some(number) and pool.is_free(number) {
+      pool.taken.add(number)
+      chosen[index] = number
+    }
+  }
+
+  for index, request in requests {
+    invariant is_sound(requests, shipped, pool, chosen)
+    invariant every i in 0..index { not wants_short(requests[i], chosen[i]) }
+
+    if not wants_short(request, chosen[index]) { continue }
+    short = pool.lowest_free(1, max_short_number) else break
+    pool.taken.add(short)
+    chosen[index] = short
+  }
+
+  var next_long = max_short_number + 1
+  for index in 0..requests.size {
+    invariant is_sound(requests, shipped, pool, chosen)
+    invariant every i in 0..index { chosen[i] is not none }
+    invariant (every i in 0..requests.size { not wants_short(requests[i], chosen[i]) })
+      or every short in 1..=max_short_number { not pool.is_free(short) }
+
+    if chosen[index] is not none { continue }
+    long = pool.lowest_free(next_long, max_number)
+    number = long else pool.lowest_free(1, max_short_number) else fail OutOfNumbers { index }
+    next_long = max(next_long, number + 1)
+    pool.taken.add(number)
+    chosen[index] = number
+  }
+
+  chosen.map(number => number else panic("the last loop numbers every field"))
+}
+
+fn wants_short(request: Request, chosen: Int?) -> Bool {
+  has_short = chosen is some(number) and number <= max_short_number
+  request.is_frequent and request.kept is none and not has_short
+}

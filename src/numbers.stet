@@ -1,0 +1,31 @@
+// Field numbers, and ranges of them. The limits come from the Protocol Buffers wire format.
+
+pub const max_number = 536_870_911
+
+// A field up to this number takes one byte to identify, and a later one takes two or more.
+pub const max_short_number = 15
+
+// Both ends are included.
+pub data Range { first: Int, last: Int } where 1 <= first <= last <= max_number
+
+pub fn Range.has(self, number: Int) -> Bool { @first <= number <= @last }
+
+// Protocol Buffers keeps 19,000 to 19,999 for itself.
+pub fn is_valid(number: Int) -> Bool {
+  1 <= number <= max_number and not (19_000 <= number <= 19_999)
+}
+
+pub spec fn is_covered(ranges: [Range], number: Int) -> Bool {
+  any range in ranges { range.first <= number <= range.last }
+}
+
+// Returns the first of the ranges that has the number.
+pub fn range_with(ranges: [Range], number: Int) -> Range? {
+  claim (result is not none) == is_covered(ranges, number)
+  claim if result is some(range) { range.has(number) and ranges.has(range) }
+
+  ranges.first_where(range => range.has(number))
+}
+
+expect [0, 1, 18_999, 19_000, 19_999, 20_000, 536_870_911, 536_870_912].filter(is_valid)
+  == [1, 18_999, 20_000, 536_870_911]
