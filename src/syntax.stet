@@ -1,0 +1,296 @@
+// Reads the messages of a .proto file, whose fields may lack their numbers. What has no bearing on
+// field numbers, such as options and services, is passed over.
+import ./numbers { Range, max_number }
+import ./tokens { Problem, Token }
+
+// Messages and enums have their full names, as in vehicle.Status.Wheel, and nested ones are listed
+// after their parents.
+pub data File { package: Text = "", messages: List<Message> = [], enums: List<Enum> = [] }
+
+pub data Enum { name: Text, line: Int }
+
+pub data Message {
+  name: Text,
+  line: Int,
+  // These include the fields of its oneofs.
+  fields: List<Field> = [],
+  reserved: List<Range> = [],
+  extensions: List<Range> = [],
+  // These are byte offsets. The body starts at the token after the opening brace.
+  body_start: Size,
+  closing_brace: Size = 0,
+}
+
+pub data Field {
+  name: Text,
+  line: Int,
+  shape: Shape,
+  // The type of each value, as it's written.
+  type_name: Text,
+  is_group: Bool,
+  number: Int?,
+  // Where the number is written. If there's none, both are the end of the name.
+  number_start: Size,
+  number_end: Size,
+}
+
+pub type Shape = single | repeated | map(key: Text)
+
+// A block that's open. `message` is the position of the message that it is or is in, if any.
+type Block { kind: BlockKind, message: Size?, line: Int }
+type BlockKind = message | oneof | extend
+
+type Parser { tokens: List<Token>, at: Size = 0, open: List<Block> = [], file: File = File {} }
+
+pub fn parse(source: [u8]) -> File {
+  var parser = Parser { tokens: tokens.split(source) }
+  while parser.peek().kind is not :end { parser.statement() }
+  if parser.open.last() is some(block) { fail unclosed(block.line) }
+
+  // The package may be declared below the messages.
+  var file = take parser.file
+  for edit message in file.messages { message.name = qualified(file.package, message.name) }
+  for edit each in file.enums { each.name = qualified(file.package, each.name) }
+  file
+}
+
+pub fn qualified(scope: Str, name: Str) -> Text {
+  if scope.is_empty() { name } else { "{scope}.{name}" }
+}
+
+fn unclosed(line: Int) -> Problem { Problem { line, message: "this bracket is never closed" } }
+
+fn Parser.statement(edit self) {
+  if @eat(";") { return }
+  if @peek().text is "export" | "local" and @peek(1).text is "message" | "enum" { @at += 1 }
+  is_top = @open.is_empty()
+  match @peek().text {
+    "option" => @skip_option()
+    "message" => {
+      @at += 1
+      @open_message(@word("a message's name"))
+    }
+    "enum" => {
+      @at += 1
+      name = @word("an enum's name")
+      @file.enums.push(Enum { name: @nested(name.text), line: name.line })
+      @skip_brackets("\{", "}")
+    }
+    "extend" => @open_block(:extend)
+    _ if is_top => @top_statement()
+    "}" => @close_block()
+    "oneof" if @member_of() is not none => @open_block(:oneof)
+    "reserved" | "extensions" => @ranges()
+    else => @field()
+  }
+}
+
+fn Parser.top_statement(edit self) {
+  if @eat("package") {
+    @file.package = @dotted_name("a package's name")
+    @require_token(";")
+  } else if @eat("syntax") or @eat("edition") or @eat("import") {
+    _ = @eat("=") or @eat("public") or @eat("weak") or @eat("option")
+    @skip_strings()
+    @require_token(";")
+  } else if @eat("service") {
+    _ = @word("a service's name")
+    @skip_brackets("\{", "}")
+  } else {
+    fail @expected("a definition")
+  }
+}
+
+// Returns the position of the message that a field here would belong to. An extension has none.
+fn Parser.member_of(self) -> Size? {
+  block = try @open.last()
+  if block.kind is :extend { none } else { block.message }
+}
+
+fn Parser.nested(self, name: Str) -> Text {
+  some(parent) = @open.last()?.message else return name
+  qualified(@file.messages[parent].name, name)
+}
+
+fn Parser.open_message(edit self, name: Token) {
+  @require_token("\{")
+  @file.messages.push(Message {
+    name: @nested(name.text),
+    line: name.line,
+    body_start: @peek().start,
+  })
+
+  @open.push(Block { kind: :message, message: @file.messages.size - 1, line: name.line })
+}
+
+fn Parser.open_block(edit self, kind: BlockKind) {
+  line = @next().line
+  _ = @dotted_name("a name")
+  @require_token("\{")
+  @open.push(Block { kind, message: @open.last()?.message, line })
+}
+
+fn Parser.close_block(edit self) {
+  brace = @next()
+  if @open.pop() is some(Block { kind: :message, message: some(index), .. }) {
+    @file.messages[index].closing_brace = brace.start
+  }
+}
+
+fn Parser.field(edit self) {
+  line = @peek().line
+  var shape = if @eat("repeated") { Shape.repeated } else { Shape.single }
+  if shape is :single { _ = @eat("optional") or @eat("required") }
+  var type_name = @dotted_name("a field")
+  if type_name == "map" and @eat("<") {
+    shape = :map(@word("a key's type").text)
+    @require_token(",")
+    type_name = @dotted_name("a value's type")
+    @require_token(">")
+  }
+
+  name = @word("a field's name")
+  var number: Int? = none, number_start = name.end, number_end = name.end
+  if @eat("=") {
+    number_start = @peek().start
+    number_end = @peek().end
+    number = @integer()
+  }
+
+  if @peek().text == "[" { @skip_brackets("[", "]") }
+
+  // A group declares a message, and a field of that type with the same name in lower case.
+  is_group = type_name == "group" and @peek().text == "\{"
+  owner = @member_of()
+  if is_group { @open_message(name) } else { @require_token(";") }
+  if owner is some(index) {
+    @file.messages[index].fields.push(Field {
+      name: if is_group { name.text.lower_ascii() } else { name.text },
+      type_name: if is_group { name.text } else { type_name },
+      line,
+      shape,
+      is_group,
+      number,
+      number_start,
+      number_end,
+    })
+  } else if number is none {
+    fail Problem { line, message: "the extension {name.text} has to be numbered by hand" }
+  }
+}
+
+// Reads a `reserved` or an `extensions` statement.
+fn Parser.ranges(edit self) {
+  index = @member_of() else fail @expected("a field")
+  is_reserved = @next().text == "reserved"
+  loop {
+    if is_reserved and @peek().kind is :string | :word {
+      @at += 1  // A reserved name.
+    } else {
+      range = @range()
+      edit message = @file.messages[index]
+      if is_reserved { message.reserved.push(range) } else { message.extensions.push(range) }
+    }
+
+    if not @eat(",") { break }
+  }
+
+  if @peek().text == "[" { @skip_brackets("[", "]") }
+  @require_token(";")
+}
+
+fn Parser.range(edit self) -> Range {
+  line = @peek().line
+  first = @integer()
+  last = if not @eat("to") { first } else if @eat("max") { max_number } else { @integer() }
+  if not (1 <= first <= last <= max_number) {
+    fail Problem { line, message: "a range has to run upward, within 1 to {max_number}" }
+  }
+
+  Range { first, last }
+}
+
+// This doesn't just skip to a semicolon: if that were missing, the next field would seem deleted.
+fn Parser.skip_option(edit self) {
+  while not @eat("=") {
+    if @peek().kind is not :word and @peek().text is not "." | "(" | ")" { fail @expected("`=`") }
+    @at += 1
+  }
+
+  if @peek().text == "\{" {
+    @skip_brackets("\{", "}")
+  } else if @peek().kind is :string {
+    @skip_strings()
+  } else {
+    // A value such as -1.5e-3 is several tokens with no space between them.
+    _ = @eat("-")
+    var end = @peek().start
+    while @peek().start == end and @peek().kind is not :end and @peek().text != ";" {
+      end = @next().end
+    }
+  }
+
+  @require_token(";")
+}
+
+fn Parser.skip_strings(edit self) {
+  if @peek().kind is not :string { fail @expected("a string") }
+  while @peek().kind is :string { @at += 1 }
+}
+
+fn Parser.skip_brackets(edit self, opening: Str, closing: Str) {
+  line = @peek().line
+  @require_token(opening)
+  var depth = 1
+  while depth > 0 {
+    if @peek().kind is :end { fail unclosed(line) }
+    text = @next().text
+    if text == opening { depth += 1 } else if text == closing { depth -= 1 }
+  }
+}
+
+fn Parser.dotted_name(edit self, what: Str) -> Text {
+  var name = if @eat(".") { "." } else { "" }
+  name.add(@word(what).text)
+  while @eat(".") { name.add(".{@word("a name").text}") }
+  name
+}
+
+fn Parser.word(edit self, what: Str) -> Token {
+  if @peek().kind is not :word { fail @expected(what) }
+  @next()
+}
+
+fn Parser.integer(edit self) -> Int {
+  number = @peek().integer() else fail @expected("a field number")
+  @at += 1
+  number
+}
+
+// Past the last token, there's always the `:end` again.
+fn Parser.peek(self, ahead: Size = 0) -> Token { @tokens[min(@at + ahead, @tokens.size - 1)] }
+
+fn Parser.next(edit self) -> Token {
+  @at += 1
+  @tokens[@at - 1]
+}
+
+fn Parser.eat(edit self, text: Str) -> Bool {
+  if @peek().text != text { return false }
+  @at += 1
+  true
+}
+
+fn Parser.require_token(edit self, text: Str) {
+  if not @eat(text) { fail @expected("`{text}`") }
+}
+
+fn Parser.expected(self, what: Str) -> Problem {
+  found = match @peek().kind {
+    :end => "the end of the file"
+    :string => "a string"
+    :word | :number | :symbol => "`{@peek().text}`"
+  }
+
+  Problem { line: @peek().line, message: "expected {what}, but found {found}" }
+}
