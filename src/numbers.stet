@@ -10,6 +10,14 @@ pub data Range { first: Int, last: Int } where 1 <= first <= last <= max_number
 
 pub fn Range.has(self, number: Int) -> Bool { @first <= number <= @last }
 
+// Shows it as a `reserved` statement has it.
+pub Range is Shown {
+  fn text(self) -> Text {
+    if @first == @last { return "{@first}" }
+    if @last == max_number { "{@first} to max" } else { "{@first} to {@last}" }
+  }
+}
+
 // Protocol Buffers keeps 19,000 to 19,999 for itself.
 pub fn is_valid(number: Int) -> Bool {
   1 <= number <= max_number and not (19_000 <= number <= 19_999)

@@ -1,0 +1,29 @@
+fn rewritten(source: Str, numberings: [Numbering]) -> Text {
+  apply(source, syntax.parse(source), numberings).utf8_lossy()
+}
+
+const retire_3 = Numbering {
+  numbers: [1],
+  reservations: [Reservation { range: Range { first: 3, last: 3 }, note: "was b" }],
+}
+
+test "numbers are inserted and replaced, and right ones keep their spelling" {
+  source = `message A { bool a [x = 1]; message B { bool b=9; } bool c = 0x10 ; group D {} }`
+  expect rewritten(source, [
+    Numbering { numbers: [1, 16, 2] },
+    Numbering { numbers: [10] },
+    Numbering { numbers: [] },
+  ]) == `message A { bool a = 1 [x = 1]; message B { bool b=10; } bool c = 0x10 ; group D = 2 {} }`
+}
+
+test "a reservation follows the file's indentation and line ends" {
+  expect rewritten("message A \{\r\n\tbool a = 1; // A.\r\n}\r\n", [retire_3])
+    == "message A \{\r\n\tbool a = 1; // A.\r\n\treserved 3;  // was b\r\n}\r\n"
+  expect rewritten(" message A \{\n }", [Numbering { ..retire_3, numbers: [] }])
+    == " message A \{\n   reserved 3;  // was b\n }"
+}
+
+test "a message on one line stays on one line" {
+  expect rewritten(each(`message A { bool a;}`, `message A { bool a; }`), [retire_3])
+    == `message A { bool a = 1; reserved 3; /* was b */ }`
+}
