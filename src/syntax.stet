@@ -1,11 +1,18 @@
 // Reads the messages of a .proto file, whose fields may lack their numbers. What has no bearing on
 // field numbers, such as options and services, is passed over.
+import ./marks { Marks }
 import ./numbers { Range, max_number }
 import ./tokens { Problem, Token }
 
 // Messages and enums have their full names, as in vehicle.Status.Wheel, and nested ones are listed
 // after their parents.
-pub data File { package: Text = "", messages: List<Message> = [], enums: List<Enum> = [] }
+pub data File {
+  package: Text = "",
+  messages: List<Message> = [],
+  enums: List<Enum> = [],
+  // These don't stop the file from being read, since a shipped one can't be mended.
+  mark_problems: List<Problem> = [],
+}
 
 pub data Enum { name: Text, line: Int }
 
@@ -28,6 +35,7 @@ pub data Field {
   // The type of each value, as it's written.
   type_name: Text,
   is_group: Bool,
+  marks: Marks,
   number: Int?,
   // Where the number is written. If there's none, both are the end of the name.
   number_start: Size,
@@ -40,15 +48,24 @@ pub type Shape = single | repeated | map(key: Text)
 type Block { kind: BlockKind, message: Size?, line: Int }
 type BlockKind = message | oneof | extend
 
-type Parser { tokens: List<Token>, at: Size = 0, open: List<Block> = [], file: File = File {} }
+type Parser {
+  tokens: List<Token>,
+  marks: marks.Reader,
+  at: Size = 0,
+  open: List<Block> = [],
+  file: File = File {},
+}
 
 pub fn parse(source: [u8]) -> File {
-  var parser = Parser { tokens: tokens.split(source) }
+  (all_tokens, comments) = tokens.split(source)
+  var parser = Parser { tokens: all_tokens, marks: marks.Reader(comments) }
   while parser.peek().kind is not :end { parser.statement() }
   if parser.open.last() is some(block) { fail unclosed(block.line) }
 
-  // The package may be declared below the messages.
+  parser.file.mark_problems = parser.marks.finish()
   var file = take parser.file
+
+  // The package may be declared below the messages.
   for edit message in file.messages { message.name = qualified(file.package, message.name) }
   for edit each in file.enums { each.name = qualified(file.package, each.name) }
   file
@@ -138,6 +155,7 @@ fn Parser.close_block(edit self) {
 }
 
 fn Parser.field(edit self) {
+  start = @at
   line = @peek().line
   var shape = if @eat("repeated") { Shape.repeated } else { Shape.single }
   if shape is :single { _ = @eat("optional") or @eat("required") }
@@ -170,6 +188,7 @@ fn Parser.field(edit self) {
       line,
       shape,
       is_group,
+      marks: @marks.marks_of(start, @at),
       number,
       number_start,
       number_end,

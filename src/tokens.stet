@@ -8,13 +8,17 @@ pub type Kind = word | number | string | symbol | end
 // `start` and `end` are byte offsets. A string's `text` is just a quote, since nothing needs more.
 pub data Token { kind: Kind, text: Str, start: Size, end: Size, line: Int }
 
+// `text` includes its markers. `follows_token` says whether it begins on the line of a token before
+// it.
+pub data Comment { text: [u8], line: Int, tokens_before: Size, follows_token: Bool }
+
 const blanks = ascii_set_where(byte => byte is ' ' | '\t' | '\r' | 0x0b | 0x0c)
 const word_bytes = ascii_set_where(byte => byte.is_letter() or byte.is_digit() or byte == '_')
 const byte_order_mark: [u8; 3] = [0xef, 0xbb, 0xbf]
 
 // The last token is always an `:end`.
-pub fn split(source: [u8]) -> List<Token> {
-  var tokens = List<Token>(), line = 1
+pub fn split(source: [u8]) -> (List<Token>, List<Comment>) {
+  var tokens = List<Token>(), comments = List<Comment>(), line = 1
   var at: Size = if source.starts_with(byte_order_mark) { byte_order_mark.size } else { 0 }
   loop {
     start = source.skip(at, blanks)
@@ -23,13 +27,12 @@ pub fn split(source: [u8]) -> List<Token> {
     if byte == '\n' {
       line += 1
       at = start + 1
-    } else if rest.starts_with("//") {
-      at = start + rest.find_or_end('\n')
-    } else if rest.starts_with("/*") {
-      size = rest[2..].find_bytes("*/")
-        else fail Problem { line, message: "this comment never ends" }
-      line += rest[2..2 + size].count(each => each == '\n')
-      at = start + size + 4
+    } else if comment_size(rest, line) is some(size) {
+      text = rest[..size]
+      follows_token = tokens.last()?.line == line
+      comments.push(Comment { text, line, tokens_before: tokens.size, follows_token })
+      line += text.count(each => each == '\n')
+      at = start + size
     } else {
       (kind, size) = measure(rest, line)
       text = if kind is :string { "\"" } else { rest[..size].utf8() else panic("it's ASCII") }
@@ -39,7 +42,15 @@ pub fn split(source: [u8]) -> List<Token> {
   }
 
   tokens.push(Token { kind: :end, text: "", start: source.size, end: source.size, line })
-  tokens
+  (tokens, comments)
+}
+
+// Returns none if `rest` doesn't begin with a comment.
+fn comment_size(rest: [u8], line: Int) -> Size? {
+  if rest.starts_with("//") { return rest.find_or_end('\n') }
+  inside = try rest.strip_prefix("/*")
+  size = inside.find_bytes("*/") else fail Problem { line, message: "this comment never ends" }
+  size + 4
 }
 
 // Returns the kind and the size of the token that `rest` begins with.

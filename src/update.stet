@@ -11,6 +11,10 @@ pub data Outcome { bytes: List<u8>, report: List<Text> }
 pub fn run(edited: [Source]) -> List<Outcome> {
   var outcomes = List<Outcome>()
   for index, definition in definitions.parse_all(edited) {
+    if definition.file.mark_problems.first() is some(problem) {
+      fail Refusal { path: definition.path, problem }
+    }
+
     var numberings = List<Numbering>(), lines = List<Text>()
     for message in definition.file.messages {
       numbering = plan.decide(message) catch problem {

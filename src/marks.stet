@@ -1,0 +1,64 @@
+// Marks are what an author tells this program, in a comment at the end of a declaration's line.
+// A comment on the line above doesn't count: if its field were deleted, it would mark the next one.
+import ./tokens { Comment, Problem }
+
+pub data Marks { is_frequent: Bool = false }
+
+pub type Mark = frequent
+
+// `tokens_before` is how many tokens come before the mark's comment.
+type Placed { mark: Mark, line: Int, tokens_before: Size }
+
+// Hands out a file's marks to its declarations, which have to ask in order.
+pub type Reader { waiting: Deque<Placed> = Deque(), problems: List<Problem> = [] }
+
+const punctuation = ascii_set("/*!<(),.;:")
+
+pub fn Reader.new(comments: [Comment]) -> Reader {
+  var reader = Reader {}
+  for comment in comments {
+    if comment.text.has('@') { reader.read(comment) }
+  }
+
+  reader
+}
+
+fn Reader.read(edit self, comment: Comment) {
+  text = comment.text.utf8_lossy()
+  words = text.words().map(word => word.trim_chars(punctuation)).filter(word => not word.is_empty())
+  for index, word in words {
+    if word != "@frequent" { continue }
+    placed = Placed { mark: :frequent, line: comment.line, tokens_before: comment.tokens_before }
+    if comment.follows_token {
+      @waiting.push_back(placed)
+    } else if index == 0 {
+      // Later in such a comment, it's prose or a field that's commented out.
+      @problems.push(misplaced(placed))
+    }
+  }
+}
+
+// Returns the marks of the declaration that has the tokens from `start` up to `end`.
+pub fn Reader.marks_of(edit self, start: Size, end: Size) -> Marks {
+  var marks = Marks {}
+  while @waiting.first() is some(first) and first.tokens_before <= end {
+    placed = @waiting.pop_front() else panic("it has a first")
+    match placed.mark {
+      _ if placed.tokens_before <= start => @problems.push(misplaced(placed))
+      :frequent => marks.is_frequent = true
+    }
+  }
+
+  marks
+}
+
+// Returns what was wrong with the marks, including those that no declaration asked for.
+pub fn Reader.finish(self) -> List<Problem> { @problems + @waiting.map(misplaced) }
+
+fn misplaced(placed: Placed) -> Problem {
+  message = match placed.mark {
+    :frequent => "@frequent has to be at the end of a field's line"
+  }
+
+  Problem { line: placed.line, message }
+}
