@@ -10,7 +10,7 @@ pub data Outcome { bytes: List<u8>, report: List<Text> }
 // Returns an outcome for each edited file.
 pub fn run(edited: [Source]) -> List<Outcome> {
   var outcomes = List<Outcome>()
-  for index, definition in definitions.parse_all(edited) {
+  for index, definition in definitions.parse_all(edited).definitions {
     if definition.file.mark_problems.first() is some(problem) {
       fail Refusal { path: definition.path, problem }
     }

@@ -1,0 +1,72 @@
+// Works out which message or enum a name stands for, so that types can be compared across releases
+// however they're spelled.
+import ./definitions { Tree }
+import ./syntax { Field, qualified }
+import ./types { FieldType, Scalar, Value }
+
+// The full names of the messages and enums in the edited files and in every release.
+pub type Catalog { names: Set<Text> = Set() }
+
+pub fn Catalog.new(edited: Tree, releases: [Tree]) -> Catalog {
+  var catalog = Catalog {}
+  for release in releases { catalog.add(release) }
+  catalog.add(edited)
+  catalog
+}
+
+fn Catalog.add(edit self, tree: Tree) {
+  for name, _ in tree.kinds { @names.add(name) }
+}
+
+// `message` is the full name of the field's message, which is in `tree`.
+pub fn Catalog.type_of(self, tree: Tree, message: Str, field: Field) -> FieldType {
+  value = if field.is_group {
+    Value.group(qualified(message, field.type_name))
+  } else {
+    @value_of(tree, message, field.type_name)
+  }
+
+  match field.shape {
+    :single => :single(value)
+    :repeated => :repeated(value)
+    :map(key) => :map(@value_of(tree, message, key), value)
+  }
+}
+
+fn Catalog.value_of(self, tree: Tree, message: Str, written: Str) -> Value {
+  if Scalar.from_name(written) is some(scalar) { return :scalar(scalar) }
+  name = @resolve(tree, message, written)
+  :named(name, tree.kinds.get(name))
+}
+
+// Looks from the innermost scope outward, as the Protocol Buffers compiler does.
+fn Catalog.resolve(self, tree: Tree, message: Str, written: Str) -> Text {
+  if written.strip_prefix(".") is some(full_name) { return full_name }
+  scopes = enclosing_scopes(message)
+  for scope in scopes {
+    name = qualified(scope, written)
+    if tree.kinds.has(name) { return name }
+  }
+
+  // It's imported from a file that wasn't given, which another tree may have. That file can't
+  // declare anything inside one of this tree's messages.
+  for scope in scopes {
+    name = qualified(scope, written)
+    if not tree.kinds.has(scope) and @names.has(name) { return name }
+  }
+
+  written
+}
+
+// For a.B, these are a.B, a and the empty root.
+fn enclosing_scopes(name: Str) -> List<Str> {
+  var scopes: List<Str> = [name], scope = name
+  while not scope.is_empty() {
+    scope = parent_of(scope)
+    scopes.push(scope)
+  }
+
+  scopes
+}
+
+fn parent_of(name: Str) -> Str { name[..name.find_last('.') else 0] }
