@@ -18,7 +18,7 @@ fn run(options: Options) {
   sources = edited.map(file => file.source())
 
   // Everything is decided before anything is saved, so a refusal leaves every file as it was.
-  for index, outcome in update.run(sources) {
+  for index, outcome in update.run(sources, []) {
     if outcome.bytes != sources[index].bytes { edited[index].save(outcome.bytes) }
     for line in outcome.report { Console.print(line) }
   }

@@ -1,17 +1,38 @@
 // Tells the user what changed in a message, and why.
+import ./history { History }
+import ./matching { Match }
 import ./numbers { max_short_number }
-import ./rewrite { Numbering }
-import ./syntax { Message }
+import ./plan { Plan }
+import ./syntax { Field, Message }
 
-pub fn describe(path: Str, message: Message, numbering: Numbering) -> List<Text> {
+pub fn describe(path: Str, message: Message, history: History, plan: Plan) -> List<Text> {
   var lines = List<Text>()
   for index, field in message.fields {
-    number = numbering.numbers[index]
-    if field.number == number { continue }
-    is_crowded_out = field.marks.is_frequent and number > max_short_number
-    why = if is_crowded_out { "new field, and no short number is left" } else { "new field" }
-    lines.push("{path}:{field.line}: {message.name}.{field.name} = {number}: {why}")
+    number = plan.numbering.numbers[index]
+    found = plan.matches[index]
+
+    // A field that could still have its number back is mentioned until a release makes that final.
+    if field.number == number and found is not :reserved(_) { continue }
+    is_crowded_out = field.marks.is_frequent and number > max_short_number and found is not :kept(_)
+    suffix = if is_crowded_out { " (no short number is left)" } else { "" }
+    why = reason(field, found, history)
+    lines.push("{path}:{field.line}: {message.name}.{field.name} = {number}: {why}{suffix}")
   }
 
   lines
+}
+
+fn reason(field: Field, found: Match, history: History) -> Text {
+  match found {
+    :kept(_) => "restored its shipped number"
+    :reserved(number) => "its shipped number {number} is reserved here"
+    :retyped(number) => "a car that knows it as {number} would misread its new type"
+    :shared(number, other) => "{number} has shipped as {other}"
+    :retired(number) => "a release has reserved {number}"
+    :new => {
+      written = field.number else return "new field"
+      holder = history.holders.get(written)?.last() else return "new field"
+      "new field, and {written} has shipped as {holder.name}"
+    }
+  }
 }

@@ -1,5 +1,7 @@
 // A whole run, apart from reading and writing files.
-import ./definitions { Refusal, Source }
+import ./catalog { Catalog }
+import ./definitions { Refusal, Source, Tree }
+import ./history { History }
 import ./plan
 import ./report
 import ./rewrite { Numbering }
@@ -7,25 +9,33 @@ import ./rewrite { Numbering }
 // What an edited file should hold, and the lines that tell the user about it.
 pub data Outcome { bytes: List<u8>, report: List<Text> }
 
+const never_shipped = History {}
+
 // Returns an outcome for each edited file.
-pub fn run(edited: [Source]) -> List<Outcome> {
+pub fn run(sources: [Source], releases: [Tree]) -> List<Outcome> {
+  edited = definitions.parse_all(sources)
+  catalog = Catalog(edited, releases)
+  histories = history.collect(catalog, releases)
+
   var outcomes = List<Outcome>()
-  for index, definition in definitions.parse_all(edited).definitions {
-    if definition.file.mark_problems.first() is some(problem) {
-      fail Refusal { path: definition.path, problem }
-    }
+  for index, definition in edited.definitions {
+    path = definition.path
+    if definition.file.mark_problems.first() is some(problem) { fail Refusal { path, problem } }
 
     var numberings = List<Numbering>(), lines = List<Text>()
     for message in definition.file.messages {
-      numbering = plan.decide(message) catch problem {
-        fail Refusal { path: definition.path, problem }
+      past = histories.get(message.name) else never_shipped
+      signatures =
+        message.fields.map(field => history.signature_of(catalog, edited, message, field))
+      decided = plan.decide(message, signatures, past) catch problem {
+        fail Refusal { path, problem }
       }
 
-      lines.append(report.describe(definition.path, message, numbering))
-      numberings.push(numbering)
+      lines.append(report.describe(path, message, past, decided))
+      numberings.push(decided.numbering)
     }
 
-    bytes = rewrite.apply(edited[index].bytes, definition.file, numberings)
+    bytes = rewrite.apply(sources[index].bytes, definition.file, numberings)
     outcomes.push(Outcome { bytes, report: lines })
   }
 

@@ -7,20 +7,43 @@ fn sources(texts: [Str]) -> List<Source> {
   })
 }
 
-// Returns the first file's new text and its report. It also checks that a second run would change
-// nothing.
-fn updated(edited: [Str]) -> (Text, List<Text>) {
-  outcomes = run(sources(edited))
+// Each release is one file.
+fn releases_of(texts: [Str]) -> List<Tree> {
+  texts.map(text => definitions.parse_all(sources([text])))
+}
+
+// Returns the first file's new text and its report. It also checks that nothing would change in a
+// second run, either now or once the new text has shipped too.
+fn updated(edited: [Str], shipped: [Str] = []) -> (Text, List<Text>) {
+  releases = releases_of(shipped)
+  outcomes = run(sources(edited), releases)
   texts = outcomes.map(outcome => outcome.bytes.utf8_lossy())
-  again = run(sources(texts.map(text => text[..])))
-  expect again.map(outcome => outcome.bytes.utf8_lossy()) == texts
+  saved = sources(texts.map(text => text[..]))
+  for past in [releases, releases + [definitions.parse_all(saved)]] {
+    expect run(saved, past).map(outcome => outcome.bytes.utf8_lossy()) == texts
+  }
+
   (texts[0], outcomes[0].report)
 }
 
-fn refusal_of(edited: [Str]) -> Text {
-  _ = run(sources(edited)) catch e { return "{e}" }
+fn refusal_of(edited: [Str], shipped: [Str] = []) -> Text {
+  _ = run(sources(edited), releases_of(shipped)) catch e { return "{e}" }
   "not refused"
 }
+
+// Takes the bodies of a message A, and returns its report without the places.
+fn changes(edited: Str, shipped: [Str]) -> List<Text> {
+  releases = shipped.map(in_a)
+  (_, lines) = updated([in_a(edited)], releases.map(text => text[..]))
+  lines.map(line => "{line.trim_prefix("0.proto:1: ")}")
+}
+
+fn refusal_in_a(edited: Str, shipped: [Str]) -> Text {
+  releases = shipped.map(in_a)
+  refusal_of([in_a(edited)], releases.map(text => text[..])).trim_prefix("0.proto:1: ")
+}
+
+fn in_a(body: Str) -> Text { "message A \{ {body} }" }
 
 test "each message has numbers of its own, which its oneofs share" {
   expect updated([
@@ -33,10 +56,8 @@ test "frequent fields get the short numbers while they last" {
   (text, lines) =
     updated([`message A { extensions 2 to 15; bool a; /* @frequent */ bool b; /* @frequent */ }`])
   expect text.contains("bool a = 1;")
-  expect lines == [
-    "0.proto:1: A.a = 1: new field",
-    "0.proto:1: A.b = 16: new field, and no short number is left",
-  ]
+  expect lines
+    == ["0.proto:1: A.a = 1: new field", "0.proto:1: A.b = 16: new field (no short number is left)"]
 }
 
 test "a misplaced mark and a full message are refused" {
@@ -44,4 +65,59 @@ test "a misplaced mark and a full message are refused" {
     == "0.proto:1: @frequent has to be at the end of a field's line"
   expect refusal_of([`message A { reserved 1 to max; bool a; }`])
     == "0.proto:1: there's no number left for a"
+}
+
+test "numbers that were swapped or dropped are restored" {
+  expect changes("bool a = 2; bool b = 1; bool c;", ["bool a = 1; bool b = 2; bool c = 3;"]) == [
+    "A.a = 1: restored its shipped number",
+    "A.b = 2: restored its shipped number",
+    "A.c = 3: restored its shipped number",
+  ]
+}
+
+test "a shipped field stays where it is when it becomes frequent" {
+  expect changes("bool a = 40; /* @frequent */", ["bool a = 40;"]) == []
+}
+
+test "a new field can't have a number from any release" {
+  expect changes("bool d = 16; reserved 16;", [
+    "bool a = 16;",
+    "reserved 17; extensions 18 to 20;",
+    "bool c = 21;",
+  ])[0] == "A.d = 22: new field, and 16 has shipped as a"
+}
+
+test "a type is compared with every release" {
+  expect changes("int32 a = 1;", ["int64 a = 1;"]) == []
+  expect changes("int64 a = 1;", ["int64 a = 1;", "int32 a = 1;", "int64 a = 1;"])[0]
+    == "A.a = 16: a car that knows it as 1 would misread its new type"
+}
+
+test "a type may be spelled another way, but may not be another type" {
+  shipped = `package car; message A { T a = 1; } message T {}`
+  expect updated([`package car; message A { .car.T a = 1; }`], [shipped]).1 == []
+  expect updated([`package car; message A { T a = 1; message T {} }`], [shipped]).0
+    .contains("T a = 16;")
+}
+
+test "a reserved number isn't brought back" {
+  expect changes("bool a = 1;", ["bool a = 1;", "reserved 1;"])[0]
+    == "A.a = 16: a release has reserved 1"
+  expect changes(each("bool a = 1; reserved 1;", "bool a = 16; reserved 1;"), ["bool a = 1;"])
+    == ["A.a = 16: its shipped number 1 is reserved here"]
+}
+
+test "a field that has shipped with two numbers keeps the one that's written" {
+  shipped: List<Str> = ["bool a = 1;", "bool a = 5;"]
+  expect changes("bool a = 5; reserved 1;", shipped) == []
+  expect refusal_in_a("bool a;", shipped)
+    == "a has shipped as each of [1, 5]. Write the number that it should keep"
+}
+
+test "a number that has shipped as two fields goes to neither" {
+  expect changes("bool b;", ["bool a = 1;", "bool b = 1;"])[0] == "A.b = 16: 1 has shipped as a"
+}
+
+test "a release has to be numbered" {
+  expect refusal_in_a("", ["bool a;"]) == "a has no valid number, so this file can't have shipped"
 }
