@@ -35,5 +35,39 @@ pub fn range_with(ranges: [Range], number: Int) -> Range? {
   ranges.first_where(range => range.has(number))
 }
 
+// Returns the parts of `range` that none of `others` covers.
+pub fn gaps(range: Range, others: [Range]) -> List<Range> {
+  claim every number: Int {
+    is_covered(result, number) == (range.has(number) and not is_covered(others, number))
+  }
+
+  var found = List<Range>(), at = range.first
+  while at <= range.last {
+    invariant range.first <= at
+    invariant every number: Int {
+      is_covered(found, number)
+        == (number < at and range.has(number) and not is_covered(others, number))
+    }
+
+    if range_with(others, at) is some(other) {
+      at = other.last + 1
+      continue
+    }
+
+    var last = range.last
+    for index, other in others {
+      invariant at <= last <= range.last
+      invariant every earlier in others[..index] { earlier.first <= at or earlier.first > last }
+
+      if at < other.first <= last { last = other.first - 1 }
+    }
+
+    found.push(Range { first: at, last })
+    at = last + 1
+  }
+
+  found
+}
+
 expect [0, 1, 18_999, 19_000, 19_999, 20_000, 536_870_911, 536_870_912].filter(is_valid)
   == [1, 18_999, 20_000, 536_870_911]

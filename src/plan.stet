@@ -2,6 +2,7 @@
 import ./allocation { Request }
 import ./history { History, Signature }
 import ./matching { Match }
+import ./reservations
 import ./rewrite { Numbering }
 import ./syntax { Message }
 import ./tokens { Problem }
@@ -13,6 +14,7 @@ pub data Plan { numbering: Numbering, matches: List<Match> }
 pub fn decide(message: Message, signatures: [Signature], history: History) -> Plan {
   require signatures.size == message.fields.size
 
+  reservations.check_extensions(message, history)
   matches = matching.find(message, signatures, history)
   requests = List.filled_by(matches.size, index => Request {
     kept: if matches[index] is :kept(number) { number } else { none },
@@ -28,5 +30,6 @@ pub fn decide(message: Message, signatures: [Signature], history: History) -> Pl
     fail Problem { line: field.line, message: "there's no number left for {field.name}" }
   }
 
-  Plan { numbering: Numbering { numbers }, matches }
+  missing = reservations.missing(message, history, Set.of(numbers))
+  Plan { numbering: Numbering { numbers, reservations: missing }, matches }
 }

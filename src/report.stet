@@ -19,6 +19,11 @@ pub fn describe(path: Str, message: Message, history: History, plan: Plan) -> Li
     lines.push("{path}:{field.line}: {message.name}.{field.name} = {number}: {why}{suffix}")
   }
 
+  for reservation in plan.numbering.reservations {
+    place = "{path}:{message.line}"
+    lines.push("{place}: {message.name} reserves {reservation.range}: {reservation.note}")
+  }
+
   lines
 }
 

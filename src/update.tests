@@ -121,3 +121,33 @@ test "a number that has shipped as two fields goes to neither" {
 test "a release has to be numbered" {
   expect refusal_in_a("", ["bool a;"]) == "a has no valid number, so this file can't have shipped"
 }
+
+test "a deleted field's number is reserved, in a nested message too" {
+  expect updated(
+    [`message A { message B { bool c; } }`],
+    [`message A { bool a = 2; oneof o { bool b = 1; } message B { bool d = 16; } }`],
+  ).0
+    == `message A { message B { bool c = 17; reserved 16; /* was d */ } `
+      + `reserved 1; /* was b */ reserved 2; /* was a */ }`
+}
+
+test "a field whose type changed has its old number reserved" {
+  expect changes("repeated bool a = 1; /* @frequent */", ["bool a = 1;"])
+    == ["A.a = 2: a car that knows it as 1 would misread its new type", "A reserves 1: was a"]
+}
+
+test "a release's reservations are put back, without overlapping" {
+  expect changes("reserved 5 to 6;", ["bool a = 4;", "reserved 3 to 9;", "reserved 8 to max;"]) == [
+    "A reserves 3 to 4: reserved in a release",
+    "A reserves 7 to 9: reserved in a release",
+    "A reserves 10 to max: reserved in a release",
+  ]
+}
+
+test "an extension range can't grow over a shipped number" {
+  expect refusal_in_a("extensions 5 to 20;", [
+    each("bool a = 9;", "reserved 1 to 5;"),
+    "extensions 10 to 20;",
+  ]) == "A gives 5 to 9 to extensions, but a release has used or reserved a number there"
+  expect changes("extensions 5 to 20;", ["bool a = 9;", "extensions 5 to 10;"]) == []
+}

@@ -1,0 +1,46 @@
+// Works out which reservations an edited message lacks.
+import ./history { History }
+import ./numbers { Range, gaps, is_covered, range_with }
+import ./rewrite { Reservation }
+import ./syntax { Message }
+import ./tokens { Problem }
+
+// Returns reservations for what a release reserved, and for each shipped number that no field has
+// any more. A number in an extension range needs none, and the compiler would reject one.
+pub fn missing(message: Message, history: History, in_use: Set<Int>) -> List<Reservation> {
+  var covered = message.reserved + message.extensions
+  var reservations = List<Reservation>()
+  for range in history.reserved.keys() {
+    for gap in gaps(range, covered) {
+      reservations.push(Reservation { range: gap, note: "reserved in a release" })
+    }
+
+    covered.push(range)
+  }
+
+  for number, holders in history.holders {
+    if in_use.has(number) or range_with(covered, number) is not none { continue }
+    var names = List<Text>()
+    for holder in holders { names.push_unique(holder.name) }
+    range = Range { first: number, last: number }
+    reservations.push(Reservation { range, note: "was {names.join(", ")}" })
+  }
+
+  reservations.sorted_by(reservation => reservation.range.first)
+}
+
+// An extension range that grew over a shipped or reserved number would hand it to another field.
+pub fn check_extensions(message: Message, history: History) {
+  shipped_ranges = history.extensions.keys()
+  for range in message.extensions.flat_map(declared => gaps(declared, shipped_ranges)) {
+    is_taken = history.holders.any((number, _) => range.has(number))
+      or history.reserved.any(other => other.first <= range.last and range.first <= other.last)
+    if is_taken {
+      fail Problem {
+        line: message.line,
+        message: "{message.name} gives {range} to extensions, but a release has used or reserved "
+          + "a number there",
+      }
+    }
+  }
+}
