@@ -9,16 +9,22 @@ pub data Place { name: Text, path: Path }
 
 pub type EditedFile { place: Place, snapshot: Snapshot }
 
-// Returns the file itself, or the .proto files anywhere below a folder.
-fn find(place: Place) -> List<Place> {
+fn Place.name_of(self, below: Str) -> Text { "{@name.trim_suffix("/")}/{below}" }
+
+// Returns the file itself, or the .proto files anywhere below a folder. A walk doesn't follow links
+// to folders, so in a release they're refused: a shipped number may be behind one.
+fn find(place: Place, is_release: Bool) -> List<Place> {
   stat = io.stat(place.path) else fail io.error(place.path, :missing)
   if stat.kind is not :folder { return [place] }
 
   var found = List<Place>()
   for entry in io.walk(place.path, below => below != ".git") {
-    name = "{place.name.trim_suffix("/")}/{entry.name}"
-    if entry.stat.kind is not :folder and name.ends_with(".proto") {
+    name = place.name_of(entry.name)
+    if entry.stat.kind is :folder { continue }
+    if name.ends_with(".proto") {
       found.push(Place { name, path: entry.path })
+    } else if is_release and entry.stat.kind is :link and is_folder(entry.path) {
+      fail error.other("{name} is a link to a folder, which a release can't have")
     }
   }
 
@@ -26,8 +32,45 @@ fn find(place: Place) -> List<Place> {
   found
 }
 
-pub fn read_edited(places: [Place]) -> List<EditedFile> {
-  places.flat_map(find).map(place => {
+fn is_folder(path: Path) -> Bool { io.stat(path)?.kind == :folder }
+
+// Anything else in an archive is refused, since it may be a release in a form that can't be read.
+pub fn releases_in(archive: Place) -> List<Place> {
+  var releases = List<Place>()
+  for entry in io.list_names(archive.path) {
+    if entry.starts_with(".") or entry.starts_with("README") { continue }
+    place = Place { name: archive.name_of(entry), path: "{archive.path}/{entry}" }
+    if not entry.ends_with(".proto") and not is_folder(place.path) {
+      fail error.other("{place.name} isn't a release: it's not a folder or a .proto file")
+    }
+
+    releases.push(place)
+  }
+
+  if releases.is_empty() { fail error.other("{archive.name} has no releases") }
+  releases
+}
+
+// A release may hold exact copies of a file, such as a shared one in each component's folder.
+pub fn read_release(release: Place) -> List<Source> {
+  var sources = List<Source>(), seen = Set<List<u8>>()
+  for place in find(release, is_release: true) {
+    bytes = io.read(place.path)
+    if seen.has(bytes) { continue }
+    seen.add(bytes)
+    sources.push(Source { path: place.name, bytes })
+  }
+
+  sources
+}
+
+// `shipped` are the places that mustn't be edited.
+pub fn read_edited(places: [Place], shipped: [Place]) -> List<EditedFile> {
+  places.flat_map(given => find(given, is_release: false)).map(place => {
+    if shipped.any(release => io.is_within(place.path, release.path)) {
+      fail error.other("{place.name} is part of a release, so it can't be edited")
+    }
+
     snapshot = file_changes.snapshot(place.path)
     if snapshot.bytes is none { fail io.error(place.path, :missing) }
     EditedFile { place, snapshot }

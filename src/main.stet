@@ -1,11 +1,19 @@
 import cli
 import io
 import system
+import ./definitions
 import ./files { Place }
 import ./update
 
 // Numbers the fields of .proto files, in place. Each PATH is a file or a folder of them.
-data Options { edited: Edited }
+data Options {
+  edited: Edited,
+  release: List<cli.File>,  // a shipped release: a folder of .proto files, or one file
+  archive: List<cli.File>,  // a folder in which each entry is a shipped release
+  first_release: Bool,      // nothing has shipped yet
+}
+  where first_release == (release.is_empty() and archive.is_empty()),
+    "give every shipped release with --release or --archive, or else say --first-release"
 
 type Edited = List<cli.File> where not it.is_empty()
 
@@ -14,11 +22,16 @@ Options is cli.Cli { edited as "PATH" }
 fn place_of(file: cli.File) -> Place { Place { name: file.text(), path: file.path() } }
 
 fn run(options: Options) {
-  edited = files.read_edited(options.edited.map(place_of))
+  named = options.release.map(place_of)
+  archives = options.archive.map(place_of)
+  releases = (named + archives.flat_map(files.releases_in)).map(
+    release => definitions.parse_all(files.read_release(release))
+  )
+  edited = files.read_edited(options.edited.map(place_of), shipped: named + archives)
   sources = edited.map(file => file.source())
 
   // Everything is decided before anything is saved, so a refusal leaves every file as it was.
-  for index, outcome in update.run(sources, []) {
+  for index, outcome in update.run(sources, releases) {
     if outcome.bytes != sources[index].bytes { edited[index].save(outcome.bytes) }
     for line in outcome.report { Console.print(line) }
   }

@@ -1,5 +1,5 @@
 // These tests run the real main on a simulated machine.
-import server/scenarios { CommandResult, read_file, run_command }
+import server/scenarios { CommandResult, read_file, run_command, write_file }
 
 fn with_files(contents: [(Str, [u8])], scene: fn()) {
   scenarios.run(main, autostart: false, files: contents, scene)
@@ -11,10 +11,10 @@ fn refused(message: Str) -> CommandResult {
 
 test "the files below a folder are numbered in place, once" with scenarios {
   with_files([("car/body/a.proto", `message A { bool on; }`), ("car/notes.txt", "?")], () => {
-    expect run_command("car/")
+    expect run_command("--first-release car/")
       == CommandResult { stdout: "car/body/a.proto:1: A.on = 16: new field\n" }
     expect read_file("car/body/a.proto") == `message A { bool on = 16; }`
-    expect run_command("car") == CommandResult {}
+    expect run_command("--first-release car") == CommandResult {}
   })
 }
 
@@ -22,7 +22,8 @@ test "a mistake in one file leaves them all as they were" with scenarios {
   with_files(
     [("a.proto", `message A { bool on; }`), ("b.proto", `message B { bool x; bool x; }`)],
     () => {
-      expect run_command("a.proto b.proto") == refused("b.proto:1: B has two fields named x")
+      expect run_command("--first-release a.proto b.proto")
+        == refused("b.proto:1: B has two fields named x")
       expect read_file("a.proto") == `message A { bool on; }`
     },
   )
@@ -30,7 +31,46 @@ test "a mistake in one file leaves them all as they were" with scenarios {
 
 test "a path with nothing to read is refused" with scenarios {
   with_files([("car/notes.txt", "")], () => {
-    expect run_command("car") == refused(`"car" has no .proto files`)
-    expect run_command("x") == refused(`"x": no such file or folder`)
+    expect run_command("--first-release car") == refused(`"car" has no .proto files`)
+    expect run_command("--first-release x") == refused(`"x": no such file or folder`)
+  })
+}
+
+fn with_two_releases(scene: fn()) {
+  with_files(
+    [
+      ("shipped/v1/a.proto", `message A { bool old = 16; }`),
+      ("shipped/v1/vendor/a.proto", `message A { bool old = 16; }`),
+      ("shipped/v2.proto", `message A { bool on = 17; }`),
+      ("shipped/README.md", ""),
+      ("moved.proto", `message A { bool on = 1; bool off; }`),
+    ],
+    scene,
+  )
+}
+
+test "releases are given one by one, or as an archive" with scenarios {
+  releases = each("--archive shipped", "--release shipped/v2.proto --release shipped/v1")
+  with_two_releases(() => {
+    expect run_command("moved.proto {releases}").exit_code == 0
+    expect read_file("moved.proto")
+      == `message A { bool on = 17; bool off = 18; reserved 16; /* was old */ }`
+  })
+}
+
+test "the releases can't be forgotten, passed over or edited" with scenarios {
+  with_two_releases(() => {
+    for flags in ["", "--first-release --archive shipped"] {
+      result = run_command("moved.proto {flags}")
+      expect result.exit_code == 2 and result.stderr.contains("give every shipped release")
+    }
+
+    expect run_command("shipped/v1 --archive shipped")
+      == refused(`"shipped/v1/a.proto" is part of a release, so it can't be edited`)
+    expect run_command("moved.proto --release shipped")
+      == refused("shipped/v2.proto:1: A is defined twice")
+    write_file("shipped/v3.tar", "")
+    expect run_command("moved.proto --archive shipped")
+      == refused(`"shipped/v3.tar" isn't a release: it's not a folder or a .proto file`)
   })
 }
