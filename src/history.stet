@@ -7,7 +7,7 @@ import ./syntax { Field, Message }
 import ./types { FieldType }
 
 // What tells one field from another.
-pub data Signature { name: Text, field_type: FieldType }
+pub data Signature { name: Text, former_names: List<Text>, field_type: FieldType }
 
 pub data History {
   // Each number that has shipped, and every field that it has shipped as.
@@ -17,7 +17,11 @@ pub data History {
 }
 
 pub fn signature_of(catalog: Catalog, tree: Tree, message: Message, field: Field) -> Signature {
-  Signature { name: field.name, field_type: catalog.type_of(tree, message.name, field) }
+  Signature {
+    name: field.name,
+    former_names: field.marks.former_names,
+    field_type: catalog.type_of(tree, message.name, field),
+  }
 }
 
 // Returns the history of each message that has shipped, by its full name.

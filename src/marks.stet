@@ -2,9 +2,9 @@
 // A comment on the line above doesn't count: if its field were deleted, it would mark the next one.
 import ./tokens { Comment, Problem }
 
-pub data Marks { is_frequent: Bool = false }
+pub data Marks { is_frequent: Bool = false, former_names: List<Text> = [] }
 
-pub type Mark = frequent
+type Mark = frequent | renamed_from(Text)
 
 // `tokens_before` is how many tokens come before the mark's comment.
 type Placed { mark: Mark, line: Int, tokens_before: Size }
@@ -25,14 +25,29 @@ pub fn Reader.new(comments: [Comment]) -> Reader {
 
 fn Reader.read(edit self, comment: Comment) {
   text = comment.text.utf8_lossy()
-  words = text.words().map(word => word.trim_chars(punctuation)).filter(word => not word.is_empty())
-  for index, word in words {
-    if word != "@frequent" { continue }
-    placed = Placed { mark: :frequent, line: comment.line, tokens_before: comment.tokens_before }
+  words = text.words().filter(word => not word.trim_chars(punctuation).is_empty())
+  for index, written in words {
+    // Later in a comment that has its own line, it's prose or a field that's commented out.
+    if index > 0 and not comment.follows_token { return }
+
+    word = written.trim_chars(punctuation)
+    mark = if word == "@frequent" {
+      Mark.frequent
+    } else if word == "@renamed-from" and words.get(index + 1) is some(name) {
+      Mark.renamed_from(name.trim_chars(punctuation))
+    } else {
+      // To pass over a misspelled rename would cost the field its number.
+      if word.starts_with("@rename") {
+        @problems.push(Problem { line: comment.line, message: "expected @renamed-from and a name" })
+      }
+
+      continue
+    }
+
+    placed = Placed { mark, line: comment.line, tokens_before: comment.tokens_before }
     if comment.follows_token {
       @waiting.push_back(placed)
-    } else if index == 0 {
-      // Later in such a comment, it's prose or a field that's commented out.
+    } else {
       @problems.push(misplaced(placed))
     }
   }
@@ -46,6 +61,7 @@ pub fn Reader.marks_of(edit self, start: Size, end: Size) -> Marks {
     match placed.mark {
       _ if placed.tokens_before <= start => @problems.push(misplaced(placed))
       :frequent => marks.is_frequent = true
+      :renamed_from(name) => marks.former_names.push_unique(name)
     }
   }
 
@@ -58,6 +74,7 @@ pub fn Reader.finish(self) -> List<Problem> { @problems + @waiting.map(misplaced
 fn misplaced(placed: Placed) -> Problem {
   message = match placed.mark {
     :frequent => "@frequent has to be at the end of a field's line"
+    :renamed_from(_) => "@renamed-from has to be at the end of a field's line"
   }
 
   Problem { line: placed.line, message }

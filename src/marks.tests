@@ -25,3 +25,14 @@ test "a mark anywhere else is a problem" {
   expect in_message(body).mark_problems
     == [Problem { line: 2, message: "@frequent has to be at the end of a field's line" }]
 }
+
+test "a field may have several former names" {
+  file = in_message("bool c; /* @renamed-from: b, @frequent, @renamed-from a.*/")
+  expect file.messages[0].fields[0].marks == Marks { is_frequent: true, former_names: ["b", "a"] }
+}
+
+test "a misspelled rename is a problem" {
+  mark = each("@renamed-from", "@renamed_from a", "@renamed-from(a)", "@rename a")
+  expect in_message("bool b; // {mark}").mark_problems
+    == [Problem { line: 2, message: "expected @renamed-from and a name" }]
+}

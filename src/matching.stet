@@ -10,7 +10,7 @@ pub type Match =
   | kept(Int)
   | reserved(Int)  // Only a reservation in the edited file stands in the way.
   | retyped(Int)
-  | shared(Int, other: Text)  // The number has shipped under another name too.
+  | shared(Int, other: Text)  // The number has shipped as another field too.
   | retired(Int)              // A release has reserved the number.
   | new
 
@@ -29,7 +29,11 @@ type Matcher {
   numbers_by_name: Map<Text, List<Int>>,
   retired: List<Range>,
   reserved: List<Range>,
+  written: Set<Int>,
 }
+
+// `owned` are the numbers that have shipped as this field, even if it can't keep them.
+data Choice { found: Match, owned: List<Int> }
 
 // Returns a match for each of the message's fields, whose signatures are given.
 pub fn find(message: Message, signatures: [Signature], history: History) -> List<Match> {
@@ -40,9 +44,39 @@ pub fn find(message: Message, signatures: [Signature], history: History) -> List
     numbers_by_name: numbers_by_name(history),
     retired: history.reserved.keys(),
     reserved: message.reserved + message.extensions,
+    written: Set.of(message.fields.filter_map(field => field.number)),
   }
 
-  List.filled_by(signatures.size, index => matcher.choose(message.fields[index], signatures[index]))
+  // A renamed field takes its numbers with it, so a field that now has its old name is a new one.
+  var renamed = Set<Int>()
+  for index, signature in signatures {
+    if signature.former_names.is_empty() { continue }
+    renamed.extend(matcher.choose(message.fields[index], signature, Set()).owned)
+  }
+
+  var matches = List<Match>(), owners = Map<Int, Text>()
+  for index, signature in signatures {
+    field = message.fields[index]
+    choice = matcher.choose(field, signature, renamed)
+    for number in choice.owned {
+      if owners.get(number) is some(rival) {
+        fail problem(
+          field,
+          "and {rival} can't both be the field that shipped as {number}. "
+            + "Mark just one of them with @renamed-from",
+        )
+      }
+    }
+
+    for number in choice.owned { owners[number] = field.name }
+    matches.push(choice.found)
+  }
+
+  matches
+}
+
+fn problem(field: Field, rest: Str) -> Problem {
+  Problem { line: field.line, message: "{field.name} {rest}" }
 }
 
 fn numbers_by_name(history: History) -> Map<Text, List<Int>> {
@@ -54,29 +88,136 @@ fn numbers_by_name(history: History) -> Map<Text, List<Int>> {
   numbers
 }
 
-fn Matcher.choose(self, field: Field, signature: Signature) -> Match {
-  numbers = (@numbers_by_name.get(field.name) else []).sorted()
-  keepable = numbers.filter(number => @judge(signature, number) is :kept(_))
-  if field.number is some(written) and keepable.has(written) { return :kept(written) }
-  if keepable.size > 1 {
-    message = "{field.name} has shipped as each of {keepable}. Write the number that it should keep"
-    fail Problem { line: field.line, message }
+// `renamed` are the numbers that a field without a mark can't have.
+fn Matcher.choose(self, field: Field, signature: Signature, renamed: Set<Int>) -> Choice {
+  pending = @pending_renames(field, signature)
+  var numbers = if pending.is_empty() {
+    @numbers_of(signature.name)
+  } else {
+    pending.flat_map(name => @numbers_of(name))
   }
 
-  numbers.map(number => @judge(signature, number)).min_by(rank) else :new
+  if signature.former_names.is_empty() { numbers.retain(number => not renamed.has(number)) }
+  numbers.sort()
+  numbers.dedup()
+
+  verdicts = numbers.map(number => @judge(signature, pending, number))
+  keepable = verdicts.filter_map(verdict => if verdict is :kept(number) { number } else { none })
+  found = if field.number is some(written) and keepable.has(written) {
+    Match.kept(written)
+  } else if keepable.size > 1 {
+    fail problem(field, "has shipped as each of {keepable}. Write the number that it should keep")
+  } else {
+    verdicts.min_by(rank) else :new
+  }
+
+  @check_intent(field, signature, pending, found)
+  var owned = verdicts.filter_map(
+    verdict => if verdict is :kept(number) | :reserved(number) | :retyped(number) {
+      number
+    } else {
+      none
+    }
+  )
+
+  // A name may have stood for several fields. Once one is found, the rest are where they're
+  // written.
+  if found is :kept(kept) {
+    owned.retain(number => number == kept or not @written.has(number))
+  }
+
+  Choice { found, owned }
+}
+
+fn Matcher.numbers_of(self, name: Str) -> List<Int> { @numbers_by_name.get(name) else [] }
+
+// Returns the shipped fields of this name whose numbers no release has reserved.
+fn Matcher.live_holders(self, name: Str) -> List<Signature> {
+  @numbers_of(name)
+    .filter(number => range_with(@retired, number) is none)
+    .flat_map(number => @holders[number].filter(holder => holder.name == name))
+}
+
+// Returns the former names whose marks haven't shipped. One that has shipped says no more than its
+// release does, and by now the former name may belong to another field.
+fn Matcher.pending_renames(self, field: Field, signature: Signature) -> List<Text> {
+  signature.former_names.filter(former => {
+    if @live_holders(signature.name).any(holder => holder.former_names.has(former)) { return false }
+    if @live_holders(former).is_empty() {
+      fail problem(
+        field,
+        "can't be renamed from {former}, which hasn't shipped or has been retired",
+      )
+    }
+
+    true
+  })
 }
 
 // A field may keep a number only if it's the same field as all that have ever had it.
-fn Matcher.judge(self, signature: Signature, number: Int) -> Match {
+fn Matcher.judge(self, signature: Signature, renamed_from: [Text], number: Int) -> Match {
   holders = @holders.get(number) else return :new
   if range_with(@retired, number) is not none { return :retired(number) }
-  if not holders.all(holder => is_readable(signature.field_type, holder.field_type)) {
-    return :retyped(number)
-  }
-
-  if holders.first_where(holder => holder.name != signature.name) is some(other) {
+  names = lineage(signature.name, renamed_from, holders)
+  if holders.first_where(holder => not names.has(holder.name)) is some(other) {
     return :shared(number, other.name)
   }
 
+  if not is_readable_by_all(signature, holders) { return :retyped(number) }
   if range_with(@reserved, number) is none { :kept(number) } else { :reserved(number) }
+}
+
+fn is_readable_by_all(signature: Signature, holders: [Signature]) -> Bool {
+  holders.all(holder => is_readable(signature.field_type, holder.field_type))
+}
+
+// Returns a field's names, back through the renames that shipped with one number.
+fn lineage(name: Str, renamed_from: [Text], holders: [Signature]) -> List<Text> {
+  var names = copy renamed_from, at: Size = 0
+  names.push_unique(name)
+  while at < names.size {
+    for holder in holders {
+      if holder.name != names[at] { continue }
+      for former in holder.former_names { names.push_unique(former) }
+    }
+
+    at += 1
+  }
+
+  names
+}
+
+// Refuses where the file could mean two things, and the wrong guess would cost a field its number.
+fn Matcher.check_intent(self, field: Field, signature: Signature, pending: [Text], found: Match) {
+  if found is :reserved(number) and not pending.is_empty() {
+    fail problem(
+      field,
+      "is renamed, but its number {number} is reserved. Remove the reservation or the mark",
+    )
+  }
+
+  written = field.number else return
+  holders = @holders.get(written) else return
+  if found == :kept(written) { return }
+  if @judge(signature, signature.former_names, written) is :kept(_)
+      and pending.size < signature.former_names.size {
+    fail problem(
+      field,
+      "has a mark that has already shipped, which can't give it {written}. "
+        + "Put its number back, or rename it to a name that hasn't been used",
+    )
+  }
+
+  // These releases may be from before there were marks.
+  if found is :shared(number, other)
+      and number == written
+      and is_readable_by_all(signature, holders)
+      and range_with(@reserved, number) is none
+      and not holders.any(holder => holder.former_names.has(signature.name)) {
+    fail problem(
+      field,
+      "and {other} have both shipped as {number}. "
+        + "If they're one field, mark it @renamed-from {other}. If not, remove its number",
+    )
+  }
 }

@@ -151,3 +151,66 @@ test "an extension range can't grow over a shipped number" {
   ]) == "A gives 5 to 9 to extensions, but a release has used or reserved a number there"
   expect changes("extensions 5 to 20;", ["bool a = 9;", "extensions 5 to 10;"]) == []
 }
+
+test "a declared rename keeps its number, and an undeclared one doesn't" {
+  shipped: List<Str> = ["bool a = 1;"]
+  expect changes("bool b = 1; /* @renamed-from a */", shipped) == []
+  expect changes("bool b; /* @renamed-from a */", shipped)
+    == ["A.b = 1: restored its shipped number"]
+  expect changes("bool b = 1;", shipped)
+    == ["A.b = 16: new field, and 1 has shipped as a", "A reserves 1: was a"]
+}
+
+test "a mark can be removed once it has shipped" {
+  shipped: List<Str> = ["bool a = 1;", "bool b = 1; /* @renamed-from a */"]
+  expect changes("bool b = 1;", shipped) == []
+  expect changes(
+    each("bool c = 1; /* @renamed-from b */", "bool a = 1; /* @renamed-from b */"),
+    shipped,
+  ) == []
+}
+
+test "a new field with a renamed one's old name doesn't get its number" {
+  expect changes("bool a = 1; bool b; /* @renamed-from a */", ["bool a = 1;"])
+    == ["A.a = 16: new field, and 1 has shipped as a", "A.b = 1: restored its shipped number"]
+  expect changes("bool a = 1;", ["bool a = 1;", "bool b = 1; /* @renamed-from a */"])
+    == ["A.a = 16: 1 has shipped as b", "A reserves 1: was a, b"]
+  expect changes("bool a; bool b = 5; /* @renamed-from a */", ["bool a = 1;", "bool a = 5;"])
+    == ["A.a = 16: new field", "A reserves 1: was a"]
+}
+
+test "a rename doesn't excuse a change of type, or leave the number to the old name" {
+  expect changes("bool a; string b = 1; /* @renamed-from a */", ["bool a = 1;"]) == [
+    "A.a = 16: new field",
+    "A.b = 17: a car that knows it as 1 would misread its new type",
+    "A reserves 1: was a",
+  ]
+}
+
+test "two fields can swap names, but the same marks can't swap them back" {
+  swapped = "bool a = 2; /* @renamed-from b */ bool b = 1; /* @renamed-from a */"
+  back = "bool a = 1; /* @renamed-from b */ bool b = 2; /* @renamed-from a */"
+  expect changes(back, ["bool a = 1; bool b = 2;"])
+    == ["A.a = 2: restored its shipped number", "A.b = 1: restored its shipped number"]
+  expect changes("bool a = 2; bool b = 1;", ["bool a = 1; bool b = 2;", swapped]) == []
+  expect refusal_in_a(back, ["bool a = 1; bool b = 2;", swapped])
+    .starts_with("a has a mark that has already shipped, which can't give it 1.")
+}
+
+test "a rename that shipped without a mark has to be declared" {
+  shipped: List<Str> = ["bool a = 1;", "bool b = 1; bool a = 2;"]
+  expect refusal_in_a("bool b = 1; bool a = 2;", shipped)
+    .starts_with("b and a have both shipped as 1.")
+  expect changes("bool b = 1; /* @renamed-from a */ bool a = 2;", shipped) == []
+}
+
+test "a rename that can't be right is refused" {
+  shipped: List<Str> = ["bool a = 1; bool old = 2;", "reserved 2;"]
+  former = each("typo", "old")
+  expect refusal_in_a("bool b; /* @renamed-from {former} */", shipped)
+    == "b can't be renamed from {former}, which hasn't shipped or has been retired"
+  expect refusal_in_a("bool b; /* @renamed-from a */ bool c; /* @renamed-from a */", shipped)
+    .starts_with("c and b can't both be the field that shipped as 1.")
+  expect refusal_in_a("bool b = 16; /* @renamed-from a */ reserved 1;", shipped)
+    == "b is renamed, but its number 1 is reserved. Remove the reservation or the mark"
+}
