@@ -1,27 +1,24 @@
 // Works out which message or enum a name stands for, so that types can be compared across releases
 // however they're spelled.
 import ./definitions { Tree }
-import ./syntax { Field, qualified }
+import ./renames
+import ./syntax { Field, parent_of, qualified }
 import ./types { FieldType, Scalar, Value }
 
-// The full names of the messages and enums in the edited files and in every release.
-pub type Catalog { names: Set<Text> = Set() }
+// Has the full name of each message and enum in the edited files or a release.
+pub type Catalog { identities: Map<Text, Text> }
 
 pub fn Catalog.new(edited: Tree, releases: [Tree]) -> Catalog {
-  var catalog = Catalog {}
-  for release in releases { catalog.add(release) }
-  catalog.add(edited)
-  catalog
+  Catalog { identities: renames.identities(edited, releases) }
 }
 
-fn Catalog.add(edit self, tree: Tree) {
-  for name, _ in tree.kinds { @names.add(name) }
-}
+// Returns the same name for all the names that a message or an enum has had.
+pub fn Catalog.identity_of(self, name: Str) -> Text { @identities.get(name) else name }
 
 // `message` is the full name of the field's message, which is in `tree`.
 pub fn Catalog.type_of(self, tree: Tree, message: Str, field: Field) -> FieldType {
   value = if field.is_group {
-    Value.group(qualified(message, field.type_name))
+    Value.group(@identity_of(qualified(message, field.type_name)))
   } else {
     @value_of(tree, message, field.type_name)
   }
@@ -36,7 +33,7 @@ pub fn Catalog.type_of(self, tree: Tree, message: Str, field: Field) -> FieldTyp
 fn Catalog.value_of(self, tree: Tree, message: Str, written: Str) -> Value {
   if Scalar.from_name(written) is some(scalar) { return :scalar(scalar) }
   name = @resolve(tree, message, written)
-  :named(name, tree.kinds.get(name))
+  :named(@identity_of(name), tree.kinds.get(name))
 }
 
 // Looks from the innermost scope outward, as the Protocol Buffers compiler does.
@@ -52,7 +49,7 @@ fn Catalog.resolve(self, tree: Tree, message: Str, written: Str) -> Text {
   // declare anything inside one of this tree's messages.
   for scope in scopes {
     name = qualified(scope, written)
-    if not tree.kinds.has(scope) and @names.has(name) { return name }
+    if not tree.kinds.has(scope) and @identities.has(name) { return name }
   }
 
   written
@@ -68,5 +65,3 @@ fn enclosing_scopes(name: Str) -> List<Str> {
 
   scopes
 }
-
-fn parent_of(name: Str) -> Str { name[..name.find_last('.') else 0] }

@@ -24,13 +24,13 @@ pub fn signature_of(catalog: Catalog, tree: Tree, message: Message, field: Field
   }
 }
 
-// Returns the history of each message that has shipped, by its full name.
+// Returns the history of each message that has shipped, by its identity in the catalog.
 pub fn collect(catalog: Catalog, releases: [Tree]) -> Map<Text, History> {
   var histories = Map<Text, History>()
   for release in releases {
     for definition in release.definitions {
       for message in definition.file.messages {
-        edit history = histories.get_or_insert(message.name, History {})
+        edit history = histories.get_or_insert(catalog.identity_of(message.name), History {})
         history.reserved.extend(message.reserved)
         history.extensions.extend(message.extensions)
         for field in message.fields {

@@ -34,7 +34,7 @@ fn Reader.read(edit self, comment: Comment) {
     mark = if word == "@frequent" {
       Mark.frequent
     } else if word == "@renamed-from" and words.get(index + 1) is some(name) {
-      Mark.renamed_from(name.trim_chars(punctuation))
+      Mark.renamed_from(name_in(name))
     } else {
       // To pass over a misspelled rename would cost the field its number.
       if word.starts_with("@rename") {
@@ -53,13 +53,20 @@ fn Reader.read(edit self, comment: Comment) {
   }
 }
 
+// A leading dot begins a full name, and "" stands for having had no package.
+fn name_in(word: Str) -> Text {
+  name = word.trim_chars(punctuation).trim_chars("\"")
+  if word.starts_with(".") { ".{name}" } else { name }
+}
+
 // Returns the marks of the declaration that has the tokens from `start` up to `end`.
-pub fn Reader.marks_of(edit self, start: Size, end: Size) -> Marks {
+pub fn Reader.marks_of(edit self, start: Size, end: Size, is_field: Bool) -> Marks {
   var marks = Marks {}
   while @waiting.first() is some(first) and first.tokens_before <= end {
     placed = @waiting.pop_front() else panic("it has a first")
     match placed.mark {
       _ if placed.tokens_before <= start => @problems.push(misplaced(placed))
+      :frequent if not is_field => @problems.push(misplaced(placed))
       :frequent => marks.is_frequent = true
       :renamed_from(name) => marks.former_names.push_unique(name)
     }
@@ -74,7 +81,7 @@ pub fn Reader.finish(self) -> List<Problem> { @problems + @waiting.map(misplaced
 fn misplaced(placed: Placed) -> Problem {
   message = match placed.mark {
     :frequent => "@frequent has to be at the end of a field's line"
-    :renamed_from(_) => "@renamed-from has to be at the end of a field's line"
+    :renamed_from(_) => "@renamed-from has to be at the end of the line that has the new name"
   }
 
   Problem { line: placed.line, message }

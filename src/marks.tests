@@ -20,8 +20,12 @@ test "prose and fields that are commented out mark nothing" {
 }
 
 test "a mark anywhere else is a problem" {
-  body =
-    each("// @frequent\nbool a;", "reserved 1; // @frequent\nbool a;", `oneof o {} // @frequent`)
+  body = each(
+    "// @frequent\nbool a;",
+    "reserved 1; // @frequent\nbool a;",
+    `oneof o {} // @frequent`,
+    "message B \{ // @frequent\n}",
+  )
   expect in_message(body).mark_problems
     == [Problem { line: 2, message: "@frequent has to be at the end of a field's line" }]
 }

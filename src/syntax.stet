@@ -8,17 +8,20 @@ import ./tokens { Problem, Token }
 // after their parents.
 pub data File {
   package: Text = "",
+  package_line: Int = 1,
+  former_packages: List<Text> = [],
   messages: List<Message> = [],
   enums: List<Enum> = [],
   // These don't stop the file from being read, since a shipped one can't be mended.
   mark_problems: List<Problem> = [],
 }
 
-pub data Enum { name: Text, line: Int }
+pub data Enum { name: Text, line: Int, former_names: List<Text> = [] }
 
 pub data Message {
   name: Text,
   line: Int,
+  former_names: List<Text> = [],
   // These include the fields of its oneofs.
   fields: List<Field> = [],
   reserved: List<Range> = [],
@@ -75,22 +78,28 @@ pub fn qualified(scope: Str, name: Str) -> Text {
   if scope.is_empty() { name } else { "{scope}.{name}" }
 }
 
+pub fn parent_of(name: Str) -> Str { name[..name.find_last('.') else 0] }
+
 fn unclosed(line: Int) -> Problem { Problem { line, message: "this bracket is never closed" } }
 
 fn Parser.statement(edit self) {
   if @eat(";") { return }
   if @peek().text is "export" | "local" and @peek(1).text is "message" | "enum" { @at += 1 }
   is_top = @open.is_empty()
+  start = @at
   match @peek().text {
     "option" => @skip_option()
     "message" => {
       @at += 1
       @open_message(@word("a message's name"))
+      former_names = @former_names(start, @at)
+      @file.messages[@file.messages.size - 1].former_names = former_names
     }
     "enum" => {
       @at += 1
       name = @word("an enum's name")
-      @file.enums.push(Enum { name: @nested(name.text), line: name.line })
+      former_names = @former_names(start, @at + 1)
+      @file.enums.push(Enum { name: @nested(name.text), line: name.line, former_names })
       @skip_brackets("\{", "}")
     }
     "extend" => @open_block(:extend)
@@ -103,9 +112,12 @@ fn Parser.statement(edit self) {
 }
 
 fn Parser.top_statement(edit self) {
+  start = @at
   if @eat("package") {
+    @file.package_line = @peek().line
     @file.package = @dotted_name("a package's name")
     @require_token(";")
+    @file.former_packages = @former_names(start, @at)
   } else if @eat("syntax") or @eat("edition") or @eat("import") {
     _ = @eat("=") or @eat("public") or @eat("weak") or @eat("option")
     @skip_strings()
@@ -116,6 +128,10 @@ fn Parser.top_statement(edit self) {
   } else {
     fail @expected("a definition")
   }
+}
+
+fn Parser.former_names(edit self, start: Size, end: Size) -> List<Text> {
+  @marks.marks_of(start, end, is_field: false).former_names
 }
 
 // Returns the position of the message that a field here would belong to. An extension has none.
@@ -188,7 +204,7 @@ fn Parser.field(edit self) {
       line,
       shape,
       is_group,
-      marks: @marks.marks_of(start, @at),
+      marks: @marks.marks_of(start, @at, is_field: true),
       number,
       number_start,
       number_end,

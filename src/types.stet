@@ -20,7 +20,7 @@ pub type Scalar =
 pub type Kind = message | enum
 
 // A `kind` is none if the type is declared in a file that wasn't given with the field's.
-pub type Value = scalar(Scalar) | named(full_name: Text, kind: Kind?) | group(full_name: Text)
+pub type Value = scalar(Scalar) | named(identity: Text, kind: Kind?) | group(identity: Text)
 
 pub type FieldType = single(Value) | repeated(Value) | map(key: Value, value: Value)
 

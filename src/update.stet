@@ -24,7 +24,7 @@ pub fn run(sources: [Source], releases: [Tree]) -> List<Outcome> {
 
     var numberings = List<Numbering>(), lines = List<Text>()
     for message in definition.file.messages {
-      past = histories.get(message.name) else never_shipped
+      past = histories.get(catalog.identity_of(message.name)) else never_shipped
       signatures =
         message.fields.map(field => history.signature_of(catalog, edited, message, field))
       decided = plan.decide(message, signatures, past) catch problem {

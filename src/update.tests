@@ -214,3 +214,44 @@ test "a rename that can't be right is refused" {
   expect refusal_in_a("bool b = 16; /* @renamed-from a */ reserved 1;", shipped)
     == "b is renamed, but its number 1 is reserved. Remove the reservation or the mark"
 }
+
+test "a renamed message keeps its history, as does what's nested in it or has its type" {
+  shipped = `message A { bool a = 1; message X { bool x = 2; } message Y { bool y = 3; } } `
+    + `enum E {} message Top { A.X x = 4; E e = 5; }`
+  edited = `message B { /* @renamed-from A */ bool a; message X { bool x; } `
+    + `message Z { /* @renamed-from Y */ bool y; } } `
+    + `enum F { /* @renamed-from E */ } message Top { B.X x; F e; }`
+  (text, lines) = updated([edited], [shipped])
+  expect lines.map(line => line.split(' ').list()[1..4].join(" "))
+    == ["B.a = 1:", "B.X.x = 2:", "B.Z.y = 3:", "Top.x = 4:", "Top.e = 5:"]
+
+  // Once the marks have shipped, they can go.
+  expect updated([`message B { message Z { bool y; } }`], [text, shipped]).0.contains("y = 3;")
+}
+
+test "a message can move to another scope, and a package can be renamed" {
+  (shipped, edited) = each(
+    (
+      `package p; message A { bool a = 1; }`,
+      `package q; /* @renamed-from p */ message A { bool a; }`,
+    ),
+    (`message A { bool a = 1; }`, `package q; /* @renamed-from "" */ message A { bool a; }`),
+    (`message A { bool a = 1; }`, `message O { message B { /* @renamed-from .A */ bool a; } }`),
+    (`message O { message A { bool a = 1; } }`, `message A { /* @renamed-from O.A */ bool a; }`),
+    (
+      `package p; message A { bool a = 1; }`,
+      `package p.v2; /* @renamed-from p */ message B { /* @renamed-from A */ bool a; }`,
+    ),
+  )
+  expect updated([edited], [shipped]).0.contains("a = 1;")
+}
+
+test "a type's former name has to have shipped, and can't be used again" {
+  shipped: List<Str> = [`package p; message A {}`]
+  expect refusal_of([`package p; message B { /* @renamed-from C */ }`], shipped)
+    == "0.proto:1: p.B can't be renamed from C, which hasn't shipped"
+  expect refusal_of([`package q; /* @renamed-from r */`], shipped)
+    == "0.proto:1: q can't be renamed from r, which hasn't shipped"
+  expect refusal_of([`package p; message B { /* @renamed-from A */ } message A {}`], shipped)
+    == "0.proto:1: p.A and p.B are two names of one type, so only one can be defined"
+}

@@ -1,0 +1,149 @@
+// Works out which full names stand for the same message or enum, by the marks in the edited files
+// and in every release. What's nested in a renamed message moves with it.
+import graph { UnionFind }
+import ./definitions { Tree, refusal }
+import ./syntax { File, parent_of, qualified }
+
+// A message or an enum, with its former names as they're written in its marks.
+data Declared { name: Text, line: Int, former_names: List<Text> }
+
+// `ids` gives each name's position in `names`, which is its number in `classes`.
+type Names {
+  names: List<Text> = [],
+  ids: Map<Text, Size> = Map(),
+  classes: UnionFind = UnionFind(),
+}
+
+// Maps each full name that's declared anywhere to one that it shares with its other names.
+pub fn identities(edited: Tree, releases: [Tree]) -> Map<Text, Text> {
+  var names = Names {}, links = Set<(Text, Text)>()
+  for release in releases { names.add(release, edit links) }
+  shipped_count = names.names.size
+  names.add(edited, edit links)
+  while names.join(links) {}
+
+  var shipped = Set<Text>()
+  for id in 0..shipped_count { shipped.add(names.place_of(names.names[id])) }
+  check_marks(edited, releases, edit names, shipped)
+
+  var found = Map<Text, Text>()
+  for name in copy names.names { found[name] = names.identity_of(name) }
+  check_distinct(edited, found)
+  found
+}
+
+fn declared_in(file: File) -> List<Declared> {
+  file.messages.map(each => Declared {
+    name: each.name,
+    line: each.line,
+    former_names: each.former_names,
+  })
+    + file.enums.map(each => Declared {
+      name: each.name,
+      line: each.line,
+      former_names: each.former_names,
+    })
+}
+
+// Adds a tree's names, and links each to the full names that it may have had.
+fn Names.add(edit self, tree: Tree, edit links: Set<(Text, Text)>) {
+  for definition in tree.definitions {
+    for declared in declared_in(definition.file) {
+      if not @ids.has(declared.name) {
+        @ids[declared.name] = @names.size
+        @names.push(declared.name)
+      }
+
+      for written in [last_part(declared.name)] + declared.former_names.map(name => name[..]) {
+        for former in full_names(definition.file, declared.name, written) {
+          if former != declared.name { links.add((declared.name, former)) }
+        }
+      }
+    }
+  }
+}
+
+// A former name with a dot is a full name. One without is in the same scope as `name`, which may be
+// a package that was renamed too.
+fn full_names(file: File, name: Str, former: Str) -> List<Text> {
+  if former.has('.') { return ["{former.trim_prefix(".")}"] }
+  scope = parent_of(name)
+  var found: List<Text> = [qualified(scope, former)]
+  if scope == file.package {
+    found.append(file.former_packages.map(package => qualified(package, former)))
+  }
+
+  found
+}
+
+fn last_part(name: Str) -> Str { name[parent_of(name).size..].trim_prefix(".") }
+
+fn Names.identity_of(edit self, name: Str) -> Text {
+  id = @ids.get(name) else return name
+  @names[@classes.find(id)]
+}
+
+// Two names have one place if they end alike, and their parents are the same message or package.
+fn Names.place_of(edit self, name: Str) -> Text {
+  qualified(@identity_of(parent_of(name)), last_part(name))
+}
+
+// Joins the names that have one place or are linked, and says whether that joined any. If it did,
+// more of what's nested in them may now have one place.
+fn Names.join(edit self, links: Set<(Text, Text)>) -> Bool {
+  var first_at = Map<Text, Size>(), has_joined = false
+  for id in 0..@names.size {
+    first = first_at.get_or_insert(@place_of(@names[id]), id)
+    if @classes.union(first, id) { has_joined = true }
+  }
+
+  for (name, former) in links {
+    id = first_at.get(@place_of(former)) else continue
+    if @classes.union(id, @ids[name]) { has_joined = true }
+  }
+
+  has_joined
+}
+
+// A misspelled former name would leave a message without its history. `shipped` has places.
+fn check_marks(edited: Tree, releases: [Tree], edit names: Names, shipped: Set<Text>) {
+  packages =
+    Set.of(releases.flat_map(release => release.definitions.map(each => each.file.package)))
+  for definition in edited.definitions {
+    file = definition.file
+    if file.former_packages.first_where(former => not packages.has(former)) is some(former) {
+      fail never_shipped(definition.path, file.package_line, file.package, former)
+    }
+
+    for declared in declared_in(file) {
+      for former in declared.former_names {
+        places = full_names(file, declared.name, former).map(name => names.place_of(name))
+        if not places.any(place => shipped.has(place)) {
+          fail never_shipped(definition.path, declared.line, declared.name, former)
+        }
+      }
+    }
+  }
+}
+
+fn never_shipped(path: Str, line: Int, name: Str, former: Str) -> definitions.Refusal {
+  refusal(path, line, "{name} can't be renamed from {former}, which hasn't shipped")
+}
+
+// Two messages with one history would give the same new number to different fields.
+fn check_distinct(edited: Tree, found: Map<Text, Text>) {
+  var seen = Map<Text, Text>()
+  for definition in edited.definitions {
+    for declared in declared_in(definition.file) {
+      if seen.get(found[declared.name]) is some(other) {
+        fail refusal(
+          definition.path,
+          declared.line,
+          "{declared.name} and {other} are two names of one type, so only one can be defined",
+        )
+      }
+
+      seen[found[declared.name]] = declared.name
+    }
+  }
+}
