@@ -27,6 +27,11 @@ pub fn describe(path: Str, message: Message, history: History, plan: Plan) -> Li
   lines
 }
 
+pub fn lookalike(path: Str, message: Message, other: Str) -> Text {
+  "{path}:{message.line}: warning: {message.name} is new, but looks like {other}. "
+    + "If it was renamed, mark it @renamed-from .{other}"
+}
+
 fn reason(field: Field, found: Match, history: History) -> Text {
   match found {
     :kept(_) => "restored its shipped number"

@@ -2,6 +2,7 @@
 import ./catalog { Catalog }
 import ./definitions { Refusal, Source, Tree }
 import ./history { History }
+import ./lookalikes { Vanished }
 import ./plan
 import ./report
 import ./rewrite { Numbering }
@@ -16,6 +17,7 @@ pub fn run(sources: [Source], releases: [Tree]) -> List<Outcome> {
   edited = definitions.parse_all(sources)
   catalog = Catalog(edited, releases)
   histories = history.collect(catalog, releases)
+  vanished = Vanished(catalog, edited, histories)
 
   var outcomes = List<Outcome>()
   for index, definition in edited.definitions {
@@ -24,7 +26,12 @@ pub fn run(sources: [Source], releases: [Tree]) -> List<Outcome> {
 
     var numberings = List<Numbering>(), lines = List<Text>()
     for message in definition.file.messages {
-      past = histories.get(catalog.identity_of(message.name)) else never_shipped
+      identity = catalog.identity_of(message.name)
+      if not histories.has(identity) and vanished.lookalike_of(message) is some(other) {
+        lines.push(report.lookalike(path, message, other))
+      }
+
+      past = histories.get(identity) else never_shipped
       signatures =
         message.fields.map(field => history.signature_of(catalog, edited, message, field))
       decided = plan.decide(message, signatures, past) catch problem {

@@ -255,3 +255,12 @@ test "a type's former name has to have shipped, and can't be used again" {
   expect refusal_of([`package p; message B { /* @renamed-from A */ } message A {}`], shipped)
     == "0.proto:1: p.A and p.B are two names of one type, so only one can be defined"
 }
+
+test "a new message that looks like a vanished one gets a warning" {
+  shipped: List<Str> = [`message A { bool a = 1; bool b = 2; }`]
+  expect updated([`message B { bool a = 1; bool b = 2; bool c = 3; }`], shipped).1 == [
+    "0.proto:1: warning: B is new, but looks like A. If it was renamed, mark it @renamed-from .A",
+  ]
+  expect updated([`message B { bool a = 1; bool c = 2; }`], shipped).1 == []
+  expect updated([`message B { bool a = 1; }`, shipped[0]], shipped).1 == []
+}
