@@ -196,6 +196,17 @@ fn Matcher.check_intent(self, field: Field, signature: Signature, pending: [Text
     )
   }
 
+  // After renames there and back, the releases don't show which name came last.
+  if found is :kept(number)
+      and signature.former_names.is_empty()
+      and successor_of(signature.name, @holders[number]) is some(other) {
+    fail problem(
+      field,
+      "and {other} have each been renamed as {number}. "
+        + "If this is that field, mark it @renamed-from {other}. If not, reserve {number}",
+    )
+  }
+
   written = field.number else return
   holders = @holders.get(written) else return
   if found == :kept(written) { return }
@@ -213,11 +224,16 @@ fn Matcher.check_intent(self, field: Field, signature: Signature, pending: [Text
       and number == written
       and is_readable_by_all(signature, holders)
       and range_with(@reserved, number) is none
-      and not holders.any(holder => holder.former_names.has(signature.name)) {
+      and successor_of(signature.name, holders) is none {
     fail problem(
       field,
       "and {other} have both shipped as {number}. "
         + "If they're one field, mark it @renamed-from {other}. If not, remove its number",
     )
   }
+}
+
+// Returns the name that a release renamed this one to.
+fn successor_of(name: Str, holders: [Signature]) -> Text? {
+  holders.first_where(holder => holder.name != name and holder.former_names.has(name))?.name
 }

@@ -197,6 +197,13 @@ test "two fields can swap names, but the same marks can't swap them back" {
     .starts_with("a has a mark that has already shipped, which can't give it 1.")
 }
 
+test "a field that was renamed back has to keep its mark" {
+  back = "bool a = 1; /* @renamed-from b */"
+  shipped: List<Str> = ["bool a = 1;", "bool b = 1; /* @renamed-from a */", back]
+  expect changes("bool b; {back}", shipped) == ["A.b = 16: new field"]
+  expect refusal_in_a("bool b;", shipped).starts_with("b and a have each been renamed as 1.")
+}
+
 test "a rename that shipped without a mark has to be declared" {
   shipped: List<Str> = ["bool a = 1;", "bool b = 1; bool a = 2;"]
   expect refusal_in_a("bool b = 1; bool a = 2;", shipped)
