@@ -1,0 +1,185 @@
+// A model of a team that edits one nested message, runs the command and ships releases. It knows
+// which field is which by an id that the program never sees, and shares no code with it.
+import ./definitions { Source, Tree }
+import ./update
+
+type Name = a | b | c | d
+type Type = int32 | int64 | string
+type Written = Int where 0 <= it <= 20
+
+type Step =
+  | add(Name, Type, is_frequent: Bool, number: Written?)
+  | delete(Name)
+  | rename(Name, to: Name)
+  | retype(Name, Type)
+  | mistype(Name, number: Written?)
+  | lose_reservations
+  | remove_old_marks
+  | run
+  | ship
+
+data Field { id: Int, name: Name, kind: Type, is_frequent: Bool, number: Int?, mark: Name? = none }
+
+type Team {
+  fields: List<Field> = [],
+  reserved: List<Int> = [],
+  next_id: Int = 0,
+  releases: List<Tree> = [],
+  latest: List<Field> = [],
+  // The fields of every release, which is what the cars on the road know.
+  shipped: List<Field> = [],
+}
+
+fn Team.text(self) -> Text {
+  var text = "message Outer \{\n  bool outer = 16;\n  message Inner \{\n"
+  for field in @fields {
+    number = if field.number is some(written) { " = {written}" } else { "" }
+    frequent = if field.is_frequent { " @frequent" } else { "" }
+    mark = if field.mark is some(former) { " @renamed-from {former.name}" } else { "" }
+    text.add("    {field.kind.name} {field.name.name}{number}; //{frequent}{mark}\n")
+  }
+
+  for number in @reserved { text.add("    reserved {number};\n") }
+  text + "  }\n}\n"
+}
+
+fn Team.source(self) -> List<Source> { [Source { path: "a.proto", bytes: @text().into_bytes() }] }
+
+fn Team.read_back(edit self, text: Str) {
+  @reserved.clear()
+  for line in text.lines() {
+    match line.cut(';').0.words().list() {
+      ["reserved", number] => @reserved.push(number.to_int() else panic("not a number"))
+      [_, name, "=", number] => {
+        if edit @fields.first_where(field => field.name.name == name) is some(field) {
+          field.number = number.to_int()
+        }
+      }
+      else => {}
+    }
+  }
+}
+
+fn Team.apply(edit self, step: Step) {
+  match step {
+    :add(name, kind, is_frequent, number) => {
+      if @fields.any(field => field.name == name) { return }
+      @next_id += 1
+      @fields.push(Field { id: @next_id, name, kind, is_frequent, number })
+    }
+    :delete(name) => @fields.retain(field => field.name != name)
+    :rename(name, to) => @rename(name, to)
+    :retype(name, kind) => {
+      if edit @fields.first_where(field => field.name == name) is some(field) { field.kind = kind }
+    }
+    :mistype(name, number) => {
+      if edit @fields.first_where(field => field.name == name) is some(field) {
+        field.number = number
+      }
+    }
+    :lose_reservations => @reserved.clear()
+    :remove_old_marks => {
+      for edit field in @fields {
+        if @latest.any(old_field => old_field.id == field.id and old_field.name == field.name) {
+          field.mark = none
+        }
+      }
+    }
+    :run => _ = @run()
+    :ship => {
+      if not @run() { return }
+      @releases.push(definitions.parse_all(@source()))
+      @fields = @fields.map(field => Field { ..field, id: @last_shipped(field)?.id else field.id })
+      @latest = @fields
+      @shipped.extend(@fields)
+    }
+  }
+}
+
+// This team doesn't rename a field back, or ship one mark twice. update.tests has those cases.
+fn Team.rename(edit self, name: Name, to: Name) {
+  index = @fields.find_where(field => field.name == name) else return
+  id = @fields[index].id
+  former = @latest.first_where(field => field.id == id)?.name
+  is_repeat = @shipped.any(
+    field => field.name == to and (field.id == id or (former is not none and field.mark == former))
+  )
+  if is_repeat or @fields.any(field => field.name == to) { return }
+  @fields[index].name = to
+  @fields[index].mark = former
+}
+
+// Returns the field as it is in the latest release. One that was deleted and added again under its
+// name counts as the same field, since the text is the same.
+fn Team.last_shipped(self, field: Field) -> Field? {
+  @latest.first_where(other => other.id == field.id) else @latest.first_where(
+    other => other.name == field.name and not @fields.any(now => now.id == other.id)
+  )
+}
+
+fn can_read(known: Type, sent: Type) -> Bool {
+  known == sent or (known == :int64 and sent == :int32)
+}
+
+fn Team.is_readable_as(self, field: Field, number: Int?) -> Bool {
+  @shipped.all(known => known.number != number or can_read(known.kind, field.kind))
+}
+
+// The file contradicts itself if a renamed field's number is reserved, or if an old mark points to
+// the number that was mistyped.
+fn Team.is_contradictory(self, field: Field) -> Bool {
+  last = @last_shipped(field) else return false
+  if last.name != field.name { return @reserved.any(number => number == last.number) }
+  field.number != last.number
+    and @shipped.any(other => other.name == field.mark and other.number == field.number)
+}
+
+// Runs the command, checks the rules in NOTES.md, and says whether it went through.
+fn Team.run(edit self) -> Bool {
+  outcomes = update.run(@source(), @releases) catch _ {
+    expect @fields.any(field => @is_contradictory(field))
+    return false
+  }
+
+  expect update.run([Source { path: "a.proto", bytes: outcomes[0].bytes }], @releases)[0].bytes
+    == outcomes[0].bytes
+  reserved_before = copy @reserved
+  lasts = @fields.map(field => @last_shipped(field))
+  @read_back(outcomes[0].bytes.utf8_lossy())
+  for index, field in @fields {
+    number = field.number else panic("a field has no number")
+    expect number >= 1 and not @reserved.has(number)
+    expect @fields.count(other => other.number == number) == 1
+
+    if lasts[index] is some(last)
+        and @is_readable_as(field, last.number)
+        and not reserved_before.any(each => each == last.number) {
+      expect number == last.number
+    } else {
+      expect @shipped.all(known => known.number != number)
+      if field.is_frequent and number > 15 {
+        expect List
+          .filled_by(15, at => at + 1)
+          .all(short => @reserved.has(short) or @fields.any(other => other.number == short))
+      }
+    }
+  }
+
+  for known in @shipped {
+    expect @reserved.any(number => number == known.number)
+      or @fields.any(field => field.number == known.number)
+  }
+
+  true
+}
+
+test "the rules hold through any edits and releases" (rounds: List<List<Step>>) {
+  var team = Team {}
+  for name in [Name.a, Name.b, Name.c] { team.apply(:add(name, :int64, name == :a, none)) }
+  for steps in rounds {
+    team.apply(:ship)
+    for step in steps { team.apply(step) }
+  }
+
+  team.apply(:run)
+}
