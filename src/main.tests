@@ -1,5 +1,7 @@
 // These tests run the real main on a simulated machine.
-import server/scenarios { CommandResult, read_file, run_command, write_file }
+import server/scenarios {
+  CommandResult, check_all_or_nothing, check_concurrent, read_file, run_command, write_file,
+}
 
 fn with_files(contents: [(Str, [u8])], scene: fn()) {
   scenarios.run(main, autostart: false, files: contents, scene)
@@ -73,4 +75,22 @@ test "the releases can't be forgotten, passed over or edited" with scenarios {
     expect run_command("moved.proto --archive shipped")
       == refused(`"shipped/v3.tar" isn't a release: it's not a folder or a .proto file`)
   })
+}
+
+test "a crash or a failing disk never leaves a file half written" with scenarios {
+  // A run doesn't sync a file that needs no change. So if a run failed to sync, a power loss even
+  // after the next one may bring back the file as its author wrote it.
+  with_two_releases(
+    () => check_all_or_nothing("moved.proto --archive shipped", second_run_lasts: false)
+  )
+}
+
+test "two runs at once don't undo each other's work" with scenarios {
+  with_two_releases(
+    () => check_concurrent(
+      "moved.proto --release shipped/v1",
+      "moved.proto --release shipped/v2.proto",
+      busy: ["changed"],
+    )
+  )
 }

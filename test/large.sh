@@ -1,0 +1,36 @@
+#!/bin/sh
+# Runs the built program on a long history, a huge message and deep nesting.
+set -e
+
+# Release r has fields r to r + 19 of each message, and has reserved those before.
+write_release() {
+  awk -v r="$1" -v is_edited="$2" 'BEGIN {
+    for (m = 0; m < 1000; m++) {
+      print "message M" m " {"
+      for (f = r; f < r + 20; f++) print "  uint32 f" f (is_edited ? "" : " = " (f + 15)) ";"
+      if (!is_edited) for (f = 1; f < r; f++) print "  reserved " (f + 15) ";"
+      print "}"
+    }
+  }'
+}
+mkdir shipped
+for r in $(seq 50); do write_release "$r" 0 > "shipped/$r.proto"; done
+write_release 51 1 > edited.proto
+"$PROGRAM" --archive shipped edited.proto > report
+write_release 51 0 > expected
+sed 's|  //.*||' edited.proto | cmp - expected
+
+# Every other field is replaced, and the new ones have to step over 19,000 to 19,999.
+awk 'BEGIN { print "message A {"; for (f = 1; f <= 18000; f++) print "bool f" f " = " f ";"; print "}" }' > old.proto
+awk 'BEGIN { print "message A {"; for (f = 1; f <= 18000; f++) print "bool " (f % 2 ? "f" : "g") f ";"; print "}" }' > huge.proto
+"$PROGRAM" --release old.proto huge.proto > report
+test "$(grep -c '^reserved' huge.proto)" = 9000
+grep -q '^bool f17999 = 17999;' huge.proto
+grep -q '^bool g18000 = 28000;' huge.proto
+cp huge.proto new.proto
+"$PROGRAM" --release old.proto --release new.proto huge.proto > report
+test ! -s report
+
+awk 'BEGIN { for (d = 0; d < 1000; d++) print "message M { M m;"; for (d = 0; d < 1000; d++) print "}" }' > deep.proto
+"$PROGRAM" --first-release deep.proto > report
+test "$(grep -c 'm = 16;' deep.proto)" = 1000

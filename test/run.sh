@@ -1,0 +1,57 @@
+#!/bin/sh
+# Runs the built program on real files: README.md's example, and then a linked file with CR LF.
+set -e
+
+mkdir -p messages shipped/2025.1
+cat > shipped/2025.1/status.proto <<'END'
+syntax = "proto3";
+
+message Status {
+  uint32 speed = 1;
+  int32 odometer = 16;
+  bool choke = 17;
+  string vin = 18;
+}
+END
+cat > messages/status.proto <<'END'
+syntax = "proto3";
+
+message Status {
+  uint32 speed_kmh = 1;  // @renamed-from speed
+  uint32 charge;  // @frequent
+  int64 odometer = 16;
+  string vin = 17;
+}
+END
+
+"$PROGRAM" --archive shipped messages > report
+diff report - <<'END'
+messages/status.proto:5: Status.charge = 2: new field
+messages/status.proto:6: Status.odometer = 19: a car that knows it as 16 would misread its new type
+messages/status.proto:7: Status.vin = 18: restored its shipped number
+messages/status.proto:3: Status reserves 16: was odometer
+messages/status.proto:3: Status reserves 17: was choke
+END
+diff messages/status.proto - <<'END'
+syntax = "proto3";
+
+message Status {
+  uint32 speed_kmh = 1;  // @renamed-from speed
+  uint32 charge = 2;  // @frequent
+  int64 odometer = 19;
+  string vin = 18;
+  reserved 16;  // was odometer
+  reserved 17;  // was choke
+}
+END
+"$PROGRAM" --archive shipped messages > report
+test ! -s report
+
+printf 'message Status {\r\n\tbool on; // caf\351\r\n}\r\n' > real.proto
+printf 'message Status { bool off = 16; }' > old.proto
+chmod 640 real.proto
+ln -s real.proto link.proto
+"$PROGRAM" --release old.proto link.proto > report
+printf 'message Status {\r\n\tbool on = 17; // caf\351\r\n\treserved 16;  // was off\r\n}\r\n' | cmp - real.proto
+test -L link.proto
+test -n "$(find real.proto -perm 640)"
