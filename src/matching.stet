@@ -35,9 +35,54 @@ type Matcher {
 // `owned` are the numbers that have shipped as this field, even if it can't keep them.
 data Choice { found: Match, owned: List<Int> }
 
+// Whether `names` has the field's name, and each name that it or those were declared to have had.
+spec fn has_all_names(names: [Text], field: Signature, holders: [Signature]) -> Bool {
+  names.has(field.name)
+    and (every former in field.former_names { names.has(former) })
+    and (every holder in holders {
+      if names.has(holder.name) {
+        every former in holder.former_names { names.has(former) }
+      }
+    })
+}
+
+// Whether a chain of declared renames leads from `name` to the field. That's so just when no list
+// that has all of the field's names can do without it.
+spec fn was_named(field: Signature, name: Text, holders: [Signature]) -> Bool {
+  every names: List<Text> {
+    if has_all_names(names, field, holders) { names.has(name) }
+  }
+}
+
+// Whether all that shipped with a number are this same field, and can read its present type.
+pub spec fn is_heir(field: Signature, holders: [Signature]) -> Bool {
+  every holder in holders {
+    was_named(field, holder.name, holders) and is_readable(field.field_type, holder.field_type)
+  }
+}
+
+spec fn Matcher.allows(self, field: Signature, number: Int) -> Bool {
+  @holders.has(number)
+    and is_heir(field, @holders[number])
+    and not is_covered(@retired, number)
+    and not is_covered(@reserved, number)
+}
+
 // Returns a match for each of the message's fields, whose signatures are given.
 pub fn find(message: Message, signatures: [Signature], history: History) -> List<Match> {
   require signatures.size == message.fields.size
+  claim if succeeds { result.size == signatures.size }
+  claim if succeeds {
+    every i in 0..result.size {
+      if result[i] is :kept(number) {
+        history.holders.has(number)
+          and is_heir(signatures[i], history.holders[number])
+          and not is_covered(history.reserved.keys(), number)
+          and not is_covered(message.reserved + message.extensions, number)
+          and every j in 0..i { result[j] != result[i] }
+      }
+    }
+  }
 
   matcher = Matcher {
     holders: history.holders,
@@ -56,6 +101,15 @@ pub fn find(message: Message, signatures: [Signature], history: History) -> List
 
   var matches = List<Match>(), owners = Map<Int, Text>()
   for index, signature in signatures {
+    invariant matches.size == index
+    invariant every i in 0..index {
+      if matches[i] is :kept(number) {
+        matcher.allows(signatures[i], number)
+          and owners.has(number)
+          and every j in 0..i { matches[j] != matches[i] }
+      }
+    }
+
     field = message.fields[index]
     choice = matcher.choose(field, signature, renamed)
     for number in choice.owned {
@@ -68,7 +122,16 @@ pub fn find(message: Message, signatures: [Signature], history: History) -> List
       }
     }
 
-    for number in choice.owned { owners[number] = field.name }
+    prove if choice.found is :kept(number) { not owners.has(number) }
+    spec earlier = owners
+    for at, number in choice.owned {
+      invariant every other: Int {
+        owners.has(other) == (earlier.has(other) or choice.owned[..at].has(other))
+      }
+
+      owners[number] = field.name
+    }
+
     matches.push(choice.found)
   }
 
@@ -90,6 +153,10 @@ fn numbers_by_name(history: History) -> Map<Text, List<Int>> {
 
 // `renamed` are the numbers that a field without a mark can't have.
 fn Matcher.choose(self, field: Field, signature: Signature, renamed: Set<Int>) -> Choice {
+  claim if succeeds and result.found is :kept(number) {
+    @allows(signature, number) and result.owned.has(number)
+  }
+
   pending = @pending_renames(field, signature)
   var numbers = if pending.is_empty() {
     @numbers_of(signature.name)
@@ -141,6 +208,10 @@ fn Matcher.live_holders(self, name: Str) -> List<Signature> {
 // Returns the former names whose marks haven't shipped. One that has shipped says no more than its
 // release does, and by now the former name may belong to another field.
 fn Matcher.pending_renames(self, field: Field, signature: Signature) -> List<Text> {
+  claim if succeeds {
+    every name in result { signature.former_names.has(name) }
+  }
+
   signature.former_names.filter(former => {
     if @live_holders(signature.name).any(holder => holder.former_names.has(former)) { return false }
     if @live_holders(former).is_empty() {
@@ -156,9 +227,12 @@ fn Matcher.pending_renames(self, field: Field, signature: Signature) -> List<Tex
 
 // A field may keep a number only if it's the same field as all that have ever had it.
 fn Matcher.judge(self, signature: Signature, renamed_from: [Text], number: Int) -> Match {
+  proved require every name in renamed_from { signature.former_names.has(name) }
+  claim if result is :kept(kept) { kept == number and @allows(signature, number) }
+
   holders = @holders.get(number) else return :new
   if range_with(@retired, number) is not none { return :retired(number) }
-  names = lineage(signature.name, renamed_from, holders)
+  names = lineage(signature, renamed_from, holders)
   if holders.first_where(holder => not names.has(holder.name)) is some(other) {
     return :shared(number, other.name)
   }
@@ -172,13 +246,24 @@ fn is_readable_by_all(signature: Signature, holders: [Signature]) -> Bool {
 }
 
 // Returns a field's names, back through the renames that shipped with one number.
-fn lineage(name: Str, renamed_from: [Text], holders: [Signature]) -> List<Text> {
+fn lineage(signature: Signature, renamed_from: [Text], holders: [Signature]) -> List<Text> {
+  proved require every name in renamed_from { signature.former_names.has(name) }
+  claim every name in result { was_named(signature, name, holders) }
+
   var names = copy renamed_from, at: Size = 0
-  names.push_unique(name)
+  names.push_unique(signature.name)
   while at < names.size {
+    invariant every name in names { was_named(signature, name, holders) }
+
     for holder in holders {
+      invariant at < names.size and every name in names { was_named(signature, name, holders) }
+
       if holder.name != names[at] { continue }
-      for former in holder.former_names { names.push_unique(former) }
+      for former in holder.former_names {
+        invariant at < names.size and every name in names { was_named(signature, name, holders) }
+
+        names.push_unique(former)
+      }
     }
 
     at += 1

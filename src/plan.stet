@@ -1,8 +1,9 @@
 // Decides what one message's numbers should be.
 import ./allocation { Request }
 import ./history { History, Signature }
-import ./matching { Match }
-import ./reservations
+import ./matching { Match, is_heir }
+import ./numbers { Range, is_covered, is_valid }
+import ./reservations { is_reserved_by }
 import ./rewrite { Numbering }
 import ./syntax { Message }
 import ./tokens { Problem }
@@ -10,9 +11,63 @@ import ./tokens { Problem }
 // `matches` gives the reason for each number.
 pub data Plan { numbering: Numbering, matches: List<Match> }
 
+// Whether the message keeps its fields off a number, once it has its new reservations.
+spec fn is_set_aside(message: Message, plan: Plan, number: Int) -> Bool {
+  is_covered(message.reserved + message.extensions, number)
+    or is_reserved_by(plan.numbering.reservations, number)
+}
+
 // `signatures` are those of the message's fields.
 pub fn decide(message: Message, signatures: [Signature], history: History) -> Plan {
   require signatures.size == message.fields.size
+  claim if succeeds { result.numbering.numbers.size == message.fields.size }
+
+  // A number that has shipped goes only to that same field, with a type that every old car can
+  // read.
+  claim if succeeds {
+    every i in 0..message.fields.size {
+      if history.holders.get(result.numbering.numbers[i]) is some(holders) {
+        is_heir(signatures[i], holders)
+      }
+    }
+  }
+
+  // No two fields have the same number, and none has a reserved one.
+  claim if succeeds {
+    every i in 0..message.fields.size {
+      not is_set_aside(message, result, result.numbering.numbers[i])
+        and every j in 0..i { result.numbering.numbers[j] != result.numbering.numbers[i] }
+    }
+  }
+
+  // Nobody who reads only the new file can take a shipped or once reserved number for a free one.
+  claim if succeeds {
+    every number: Int {
+      if history.holders.has(number) or is_covered(history.reserved.keys(), number) {
+        result.numbering.numbers.has(number) or is_set_aside(message, result, number)
+      }
+    }
+  }
+
+  // A number that a release has reserved is never used again.
+  claim if succeeds {
+    every number in result.numbering.numbers { not is_covered(history.reserved.keys(), number) }
+  }
+
+  // A frequent field gets a new long number only if every short one is taken.
+  claim if succeeds {
+    every i in 0..message.fields.size {
+      if message.fields[i].marks.is_frequent
+          and result.numbering.numbers[i] > 15
+          and not history.holders.has(result.numbering.numbers[i]) {
+        every short in 1..=15 {
+          result.numbering.numbers.has(short)
+            or is_set_aside(message, result, short)
+            or is_covered(history.extensions.keys(), short)
+        }
+      }
+    }
+  }
 
   reservations.check_extensions(message, history)
   matches = matching.find(message, signatures, history)

@@ -5,20 +5,52 @@ import ./rewrite { Reservation }
 import ./syntax { Message }
 import ./tokens { Problem }
 
+pub spec fn is_reserved_by(reservations: [Reservation], number: Int) -> Bool {
+  any each in reservations { each.range.first <= number <= each.range.last }
+}
+
 // Returns reservations for what a release reserved, and for each shipped number that no field has
 // any more. A number in an extension range needs none, and the compiler would reject one.
 pub fn missing(message: Message, history: History, in_use: Set<Int>) -> List<Reservation> {
+  claim every number: Int {
+    is_reserved_by(result, number)
+      == (not is_covered(message.reserved + message.extensions, number)
+        and (is_covered(history.reserved.keys(), number)
+          or (history.holders.has(number) and not in_use.has(number))))
+  }
+
   var covered = message.reserved + message.extensions
   var reservations = List<Reservation>()
-  for range in history.reserved.keys() {
-    for gap in gaps(range, covered) {
-      reservations.push(Reservation { range: gap, note: "reserved in a release" })
+  retired = history.reserved.keys()
+  for index, range in retired {
+    invariant every number: Int {
+      is_covered(covered, number)
+        == (is_covered(message.reserved + message.extensions, number)
+          or is_covered(retired[..index], number))
     }
 
+    invariant every number: Int {
+      is_reserved_by(reservations, number)
+        == (not is_covered(message.reserved + message.extensions, number)
+          and is_covered(retired[..index], number))
+    }
+
+    reservations.append(gaps(range, covered)
+      .map(gap => Reservation { range: gap, note: "reserved in a release" }))
     covered.push(range)
   }
 
+  spec restored = reservations
   for number, holders in history.holders {
+    invariant every other: Int {
+      is_reserved_by(reservations, other)
+        == (is_reserved_by(restored, other)
+          or (history.holders.has(other)
+            and not _rest.has(other)
+            and not in_use.has(other)
+            and not is_covered(covered, other)))
+    }
+
     if in_use.has(number) or range_with(covered, number) is not none { continue }
     var names = List<Text>()
     for holder in holders { names.push_unique(holder.name) }
