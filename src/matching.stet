@@ -2,6 +2,7 @@
 import ./history { History, Signature }
 import ./numbers { Range, is_covered, range_with }
 import ./syntax { Field, Message }
+import ./terms { has_shipped_as, is_due, is_heir, is_in_a_rename, was_named }
 import ./tokens { Problem }
 import ./types { is_readable }
 
@@ -35,35 +36,23 @@ type Matcher {
 // `owned` are the numbers that have shipped as this field, even if it can't keep them.
 data Choice { found: Match, owned: List<Int> }
 
-// Whether `names` has the field's name, and each name that it or those were declared to have had.
-spec fn has_all_names(names: [Text], field: Signature, holders: [Signature]) -> Bool {
-  names.has(field.name)
-    and (every former in field.former_names { names.has(former) })
-    and (every holder in holders {
-      if names.has(holder.name) {
-        every former in holder.former_names { names.has(former) }
-      }
-    })
-}
-
-// Whether a chain of declared renames leads from `name` to the field. That's so just when no list
-// that has all of the field's names can do without it.
-spec fn was_named(field: Signature, name: Text, holders: [Signature]) -> Bool {
-  every names: List<Text> {
-    if has_all_names(names, field, holders) { names.has(name) }
-  }
-}
-
-// Whether all that shipped with a number are this same field, and can read its present type.
-pub spec fn is_heir(field: Signature, holders: [Signature]) -> Bool {
-  every holder in holders {
-    was_named(field, holder.name, holders) and is_readable(field.field_type, holder.field_type)
+spec fn Matcher.is_indexed(self) -> Bool {
+  every name: Text, number: Int {
+    (@numbers_by_name.has(name) and @numbers_by_name[name].has(number))
+      == has_shipped_as(@holders, name, number)
   }
 }
 
 spec fn Matcher.allows(self, field: Signature, number: Int) -> Bool {
   @holders.has(number)
     and is_heir(field, @holders[number])
+    and not is_covered(@retired, number)
+    and not is_covered(@reserved, number)
+}
+
+spec fn Matcher.owes(self, field: Signature, renamed: Set<Int>, number: Int) -> Bool {
+  is_due(@holders, field, number)
+    and (field.former_names.size > 0 or not renamed.has(number))
     and not is_covered(@retired, number)
     and not is_covered(@reserved, number)
 }
@@ -84,6 +73,22 @@ pub fn find(message: Message, signatures: [Signature], history: History) -> List
     }
   }
 
+  claim if succeeds {
+    every i in 0..result.size {
+      every number: Int {
+        if is_due(history.holders, signatures[i], number)
+            and (signatures[i].former_names.size > 0
+              or not is_in_a_rename(signatures, signatures[i].name))
+            and not is_covered(
+              history.reserved.keys() + message.reserved + message.extensions,
+              number,
+            ) {
+          result[i] == :kept(number)
+        }
+      }
+    }
+  }
+
   matcher = Matcher {
     holders: history.holders,
     numbers_by_name: numbers_by_name(history),
@@ -95,6 +100,12 @@ pub fn find(message: Message, signatures: [Signature], history: History) -> List
   // A renamed field takes its numbers with it, so a field that now has its old name is a new one.
   var renamed = Set<Int>()
   for index, signature in signatures {
+    invariant every number in renamed {
+      any name: Text {
+        is_in_a_rename(signatures, name) and has_shipped_as(history.holders, name, number)
+      }
+    }
+
     if signature.former_names.is_empty() { continue }
     renamed.extend(matcher.choose(message.fields[index], signature, Set()).owned)
   }
@@ -107,6 +118,12 @@ pub fn find(message: Message, signatures: [Signature], history: History) -> List
         matcher.allows(signatures[i], number)
           and owners.has(number)
           and every j in 0..i { matches[j] != matches[i] }
+      }
+    }
+
+    invariant every i in 0..index {
+      every number: Int {
+        if matcher.owes(signatures[i], renamed, number) { matches[i] == :kept(number) }
       }
     }
 
@@ -143,9 +160,27 @@ fn problem(field: Field, rest: Str) -> Problem {
 }
 
 fn numbers_by_name(history: History) -> Map<Text, List<Int>> {
+  claim every name: Text, number: Int {
+    (result.has(name) and result[name].has(number)) == has_shipped_as(history.holders, name, number)
+  }
+
   var numbers = Map<Text, List<Int>>()
   for number, holders in history.holders {
-    for holder in holders { numbers.get_or_insert(holder.name, []).push_unique(number) }
+    invariant every name: Text, other: Int {
+      (numbers.has(name) and numbers[name].has(other))
+        == (not _rest.has(other) and has_shipped_as(history.holders, name, other))
+    }
+
+    spec earlier = numbers
+    for at, holder in holders {
+      invariant every name: Text, other: Int {
+        (numbers.has(name) and numbers[name].has(other))
+          == ((earlier.has(name) and earlier[name].has(other))
+            or (other == number and any done in holders[..at] { done.name == name }))
+      }
+
+      numbers.get_or_insert(holder.name, []).push_unique(number)
+    }
   }
 
   numbers
@@ -153,47 +188,99 @@ fn numbers_by_name(history: History) -> Map<Text, List<Int>> {
 
 // `renamed` are the numbers that a field without a mark can't have.
 fn Matcher.choose(self, field: Field, signature: Signature, renamed: Set<Int>) -> Choice {
+  proved require @is_indexed()
+  claim if succeeds {
+    every number: Int {
+      if @owes(signature, renamed, number) { result.found == :kept(number) }
+    }
+  }
+
+  claim if succeeds {
+    every number in result.owned {
+      has_shipped_as(@holders, signature.name, number)
+        or any former in signature.former_names { has_shipped_as(@holders, former, number) }
+    }
+  }
+
   claim if succeeds and result.found is :kept(number) {
     @allows(signature, number) and result.owned.has(number)
   }
 
   pending = @pending_renames(field, signature)
-  var numbers = if pending.is_empty() {
-    @numbers_of(signature.name)
-  } else {
-    pending.flat_map(name => @numbers_of(name))
-  }
-
-  if signature.former_names.is_empty() { numbers.retain(number => not renamed.has(number)) }
-  numbers.sort()
-  numbers.dedup()
-
+  numbers = @candidates(signature, pending, renamed)
   verdicts = numbers.map(number => @judge(signature, pending, number))
-  keepable = verdicts.filter_map(verdict => if verdict is :kept(number) { number } else { none })
-  found = if field.number is some(written) and keepable.has(written) {
-    Match.kept(written)
-  } else if keepable.size > 1 {
-    fail problem(field, "has shipped as each of {keepable}. Write the number that it should keep")
-  } else {
-    verdicts.min_by(rank) else :new
-  }
-
-  @check_intent(field, signature, pending, found)
-  var owned = verdicts.filter_map(
-    verdict => if verdict is :kept(number) | :reserved(number) | :retyped(number) {
-      number
-    } else {
-      none
+  prove every number: Int {
+    if @owes(signature, renamed, number) {
+      verdicts.size > 0 and every verdict in verdicts { verdict == :kept(number) }
     }
-  )
-
-  // A name may have stood for several fields. Once one is found, the rest are where they're
-  // written.
-  if found is :kept(kept) {
-    owned.retain(number => number == kept or not @written.has(number))
   }
 
-  Choice { found, owned }
+  found = best_of(verdicts, field)
+  @check_intent(field, signature, pending, found)
+  Choice { found, owned: @owned_among(verdicts, found) }
+}
+
+// Returns the numbers that have shipped under the name that the field is looked for by.
+fn Matcher.candidates(self, signature: Signature, pending: [Text], renamed: Set<Int>) -> List<Int> {
+  proved require @is_indexed()
+  claim every number: Int {
+    result.has(number)
+      == ((signature.former_names.size > 0 or not renamed.has(number))
+        and if pending.is_empty() {
+          has_shipped_as(@holders, signature.name, number)
+        } else {
+          any name in pending { has_shipped_as(@holders, name, number) }
+        })
+  }
+
+  var numbers = Set<Int>()
+  for at, name in pending {
+    invariant every number: Int {
+      numbers.has(number) == any done in pending[..at] { has_shipped_as(@holders, done, number) }
+    }
+
+    numbers.extend(@numbers_of(name))
+  }
+
+  if pending.is_empty() { numbers.extend(@numbers_of(signature.name)) }
+  free = if signature.former_names.is_empty() { numbers.difference(renamed) } else { numbers }
+  sorted = free.keys().sorted()
+  prove every number: Int { sorted.has(number) == free.has(number) }
+  sorted
+}
+
+fn best_of(verdicts: [Match], field: Field) -> Match {
+  claim if succeeds {
+    if verdicts.is_empty() { result is :new } else { verdicts.has(result) }
+  }
+
+  if field.number is some(written) and verdicts.has(:kept(written)) { return :kept(written) }
+  keepable = verdicts.filter_map(verdict => if verdict is :kept(number) { number } else { none })
+  if keepable.size > 1 {
+    fail problem(field, "has shipped as each of {keepable}. Write the number that it should keep")
+  }
+
+  verdicts.min_by(rank) else :new
+}
+
+// A name may have stood for several fields. Once one has been found, the other numbers are left to
+// the fields that they're written on.
+fn Matcher.owned_among(self, verdicts: [Match], found: Match) -> List<Int> {
+  claim if found is :kept(number) and verdicts.has(found) { result.has(number) }
+  claim every number in result {
+    verdicts.has(:kept(number)) or verdicts.has(:reserved(number)) or verdicts.has(:retyped(number))
+  }
+
+  verdicts.filter_map(verdict => match verdict {
+    :kept(number) | :reserved(number) | :retyped(number) => if verdict != found
+        and found is :kept(_)
+        and @written.has(number) {
+      none
+    } else {
+      number
+    }
+    else => none
+  })
 }
 
 fn Matcher.numbers_of(self, name: Str) -> List<Int> { @numbers_by_name.get(name) else [] }
@@ -208,6 +295,7 @@ fn Matcher.live_holders(self, name: Str) -> List<Signature> {
 // Returns the former names whose marks haven't shipped. One that has shipped says no more than its
 // release does, and by now the former name may belong to another field.
 fn Matcher.pending_renames(self, field: Field, signature: Signature) -> List<Text> {
+  claim if succeeds and @numbers_of(signature.name).is_empty() { result == signature.former_names }
   claim if succeeds {
     every name in result { signature.former_names.has(name) }
   }
@@ -228,7 +316,11 @@ fn Matcher.pending_renames(self, field: Field, signature: Signature) -> List<Tex
 // A field may keep a number only if it's the same field as all that have ever had it.
 fn Matcher.judge(self, signature: Signature, renamed_from: [Text], number: Int) -> Match {
   proved require every name in renamed_from { signature.former_names.has(name) }
-  claim if result is :kept(kept) { kept == number and @allows(signature, number) }
+  claim if result is :kept(found) | :reserved(found) | :retyped(found) { found == number }
+  claim if result is :kept(_) { @allows(signature, number) }
+  claim if renamed_from == signature.former_names and @owes(signature, Set(), number) {
+    result is :kept(_)
+  }
 
   holders = @holders.get(number) else return :new
   if range_with(@retired, number) is not none { return :retired(number) }
@@ -248,19 +340,23 @@ fn is_readable_by_all(signature: Signature, holders: [Signature]) -> Bool {
 // Returns a field's names, back through the renames that shipped with one number.
 fn lineage(signature: Signature, renamed_from: [Text], holders: [Signature]) -> List<Text> {
   proved require every name in renamed_from { signature.former_names.has(name) }
+  claim result.has(signature.name) and every name in renamed_from { result.has(name) }
   claim every name in result { was_named(signature, name, holders) }
 
   var names = copy renamed_from, at: Size = 0
   names.push_unique(signature.name)
   while at < names.size {
     invariant every name in names { was_named(signature, name, holders) }
+    invariant names.has(signature.name) and every name in renamed_from { names.has(name) }
 
     for holder in holders {
       invariant at < names.size and every name in names { was_named(signature, name, holders) }
+      invariant names.has(signature.name) and every name in renamed_from { names.has(name) }
 
       if holder.name != names[at] { continue }
       for former in holder.former_names {
         invariant at < names.size and every name in names { was_named(signature, name, holders) }
+        invariant names.has(signature.name) and every name in renamed_from { names.has(name) }
 
         names.push_unique(former)
       }

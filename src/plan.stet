@@ -1,11 +1,12 @@
 // Decides what one message's numbers should be.
 import ./allocation { Request }
 import ./history { History, Signature }
-import ./matching { Match, is_heir }
+import ./matching { Match }
 import ./numbers { Range, is_covered, is_valid }
 import ./reservations { is_reserved_by }
 import ./rewrite { Numbering }
 import ./syntax { Message }
+import ./terms { is_due, is_heir, is_in_a_rename }
 import ./tokens { Problem }
 
 // `matches` gives the reason for each number.
@@ -28,6 +29,24 @@ pub fn decide(message: Message, signatures: [Signature], history: History) -> Pl
     every i in 0..message.fields.size {
       if history.holders.get(result.numbering.numbers[i]) is some(holders) {
         is_heir(signatures[i], holders)
+      }
+    }
+  }
+
+  // A shipped field gets its number, whatever is written on it, unless that number is reserved or
+  // another field has been renamed from its name.
+  claim if succeeds {
+    every i in 0..message.fields.size {
+      every number: Int {
+        if is_due(history.holders, signatures[i], number)
+            and (signatures[i].former_names.size > 0
+              or not is_in_a_rename(signatures, signatures[i].name))
+            and not is_covered(
+              history.reserved.keys() + message.reserved + message.extensions,
+              number,
+            ) {
+          result.numbering.numbers[i] == number
+        }
       }
     }
   }
