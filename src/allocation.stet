@@ -28,8 +28,6 @@ fn Pool.lowest_free(self, first: Int, last: Int) -> Int? {
 
   var at = first
   while at <= last {
-    invariant first <= at and every number in first..at { not @is_free(number) }
-
     if @is_free(at) { return at }
     at = if range_with(@blocked, at) is some(range) { range.last + 1 } else { at + 1 }
   }

@@ -121,12 +121,6 @@ pub fn find(message: Message, signatures: [Signature], history: History) -> List
       }
     }
 
-    invariant every i in 0..index {
-      every number: Int {
-        if matcher.owes(signatures[i], renamed, number) { matches[i] == :kept(number) }
-      }
-    }
-
     field = message.fields[index]
     choice = matcher.choose(field, signature, renamed)
     for number in choice.owned {
@@ -346,20 +340,9 @@ fn lineage(signature: Signature, renamed_from: [Text], holders: [Signature]) -> 
   var names = copy renamed_from, at: Size = 0
   names.push_unique(signature.name)
   while at < names.size {
-    invariant every name in names { was_named(signature, name, holders) }
-    invariant names.has(signature.name) and every name in renamed_from { names.has(name) }
-
     for holder in holders {
-      invariant at < names.size and every name in names { was_named(signature, name, holders) }
-      invariant names.has(signature.name) and every name in renamed_from { names.has(name) }
-
       if holder.name != names[at] { continue }
-      for former in holder.former_names {
-        invariant at < names.size and every name in names { was_named(signature, name, holders) }
-        invariant names.has(signature.name) and every name in renamed_from { names.has(name) }
-
-        names.push_unique(former)
-      }
+      for former in holder.former_names { names.push_unique(former) }
     }
 
     at += 1

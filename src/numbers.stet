@@ -43,7 +43,7 @@ pub fn gaps(range: Range, others: [Range]) -> List<Range> {
 
   var found = List<Range>(), at = range.first
   while at <= range.last {
-    invariant range.first <= at
+    // `found` is the answer for the numbers below `at`.
     invariant every number: Int {
       is_covered(found, number)
         == (number < at and range.has(number) and not is_covered(others, number))

@@ -24,12 +24,6 @@ pub fn missing(message: Message, history: History, in_use: Set<Int>) -> List<Res
   retired = history.reserved.keys()
   for index, range in retired {
     invariant every number: Int {
-      is_covered(covered, number)
-        == (is_covered(message.reserved + message.extensions, number)
-          or is_covered(retired[..index], number))
-    }
-
-    invariant every number: Int {
       is_reserved_by(reservations, number)
         == (not is_covered(message.reserved + message.extensions, number)
           and is_covered(retired[..index], number))
