@@ -22,3 +22,45 @@ SPEC.md leaves these open. Each says what the program does for now.
 5. No two fields of a message have the same number.
 6. A new frequent field gets a short number whenever one is free.
 7. Nothing in my files changes but numbers and reservations, and a second run changes nothing.
+
+## Other rules
+**Numbers**
+- A number on a field that hasn't shipped stays if it's free, even a short one on an ordinary field.
+  A frequent field with a long one moves to a short one, until it ships.
+- An ordinary field gets a short number only if no long one is left. 19,000 to 19,999 are never used.
+- Reservations are never removed. To give a field a fresh number, reserve its present one.
+- A number that any release reserved is retired for good, and its reservation is put back if it's lost.
+- A field that's deleted and added again with the same name and a compatible type is the same field,
+  unless its number was reserved in between.
+- If a field could keep either of two shipped numbers, the one that's written decides. If neither is
+  written, that's refused.
+- A field never gets a new number from a range that a release set aside for extensions, and such a
+  range can't grow over a number that has shipped or been reserved.
+- A deleted message needs no reservation. If its name comes back, so does its history.
+
+**Types**
+- The compatible changes are `int64` to `int32` or `uint32`, `uint64` to `uint32`, `sint64` to
+  `sint32` and `bytes` to `string`. A change to or from `repeated` or `map` isn't one, and nor is a
+  change to another message or enum, however alike.
+- `optional`, `required`, options such as defaults, and moves in or out of a `oneof` aren't compared.
+
+**Renames**
+- A field that's renamed without a mark is a deleted field and a new one. To declare it afterward,
+  add the mark and remove the reservation.
+- A new field may take a renamed field's old name, and gets a fresh number.
+- A mark is refused if it's misplaced or misspelled, or if its old name hasn't shipped.
+- A mark that has shipped can't declare a second rename between the same two names. A field that was
+  renamed back to an earlier name has to keep its mark.
+- If two names have shipped with one number and no mark, the field that has it is refused until it's
+  marked or its number is removed.
+- The old name of a message or an enum can't be used again while the renamed one exists.
+- A message that's renamed without a mark is a new message. It gets a warning if most of its fields
+  match those of a shipped message that the edited files lack.
+
+**Files**
+- The order of the releases doesn't matter, and nor does which file a message is in.
+- In an archive, hidden entries and those named README* are passed over. Anything else that isn't a
+  release is refused, as is a link to a folder inside a release. A release's files can't be edited.
+- A release may hold exact copies of a file, but not two definitions of one name.
+- Each file is replaced in one step, unless it has changed since it was read. If a save fails, the
+  exit code is 2, the files before it stay saved, and another run finishes the job.
