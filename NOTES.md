@@ -10,8 +10,8 @@ SPEC.md leaves these open. Each says what the program does for now.
   which trusts the team that the values old cars *send* fit the narrower type.
 - **"Unique within each message, including nested ones"** is read as: a nested message is numbered
   too, and has numbers of its own, so it may use one that its parent uses.
-- **Are enum values and extensions fields?** No. They're left as they're written, and aren't compared
-  with the releases, though an old car could misread a reused number there too.
+- **Are enum values and extensions fields?** No. They're left as they're written, and aren't
+  compared with the releases, though an old car could misread a reused number there too.
 
 ## Rules that must always hold
 1. A number that has ever shipped is never given to a different field.
@@ -27,9 +27,11 @@ SPEC.md leaves these open. Each says what the program does for now.
 **Numbers**
 - A number on a field that hasn't shipped stays if it's free, even a short one on an ordinary field.
   A frequent field with a long one moves to a short one, until it ships.
-- An ordinary field gets a short number only if no long one is left. 19,000 to 19,999 are never used.
+- An ordinary field gets a short number only if no long one is left. 19,000 to 19,999 are never
+  used.
 - Reservations are never removed. To give a field a fresh number, reserve its present one.
-- A number that any release reserved is retired for good, and its reservation is put back if it's lost.
+- A number that any release reserved is retired for good, and its reservation is put back if it's
+  lost.
 - A field that's deleted and added again with the same name and a compatible type is the same field,
   unless its number was reserved in between.
 - If a field could keep either of two shipped numbers, the one that's written decides. If neither is
@@ -42,7 +44,8 @@ SPEC.md leaves these open. Each says what the program does for now.
 - The compatible changes are `int64` to `int32` or `uint32`, `uint64` to `uint32`, `sint64` to
   `sint32` and `bytes` to `string`. A change to or from `repeated` or `map` isn't one, and nor is a
   change to another message or enum, however alike.
-- `optional`, `required`, options such as defaults, and moves in or out of a `oneof` aren't compared.
+- `optional`, `required`, options such as defaults, and moves in or out of a `oneof` aren't
+  compared.
 
 **Renames**
 - A field that's renamed without a mark is a deleted field and a new one. To declare it afterward,

@@ -13,7 +13,7 @@ Give the edited files, or folders of them, and say where the releases are:
 
 | Flag | Meaning |
 |-|-|
-| `--release PATH` | One shipped release: a folder of `.proto` files, or one file. Repeat it for each. |
+| `--release PATH` | A shipped release: a folder of `.proto` files, or one file. Repeat it. |
 | `--archive FOLDER` | A folder in which each entry is a release. |
 | `--first-release` | Nothing has shipped yet. |
 
@@ -80,8 +80,9 @@ doesn't refuse (src/plan.stet):
 - A shipped number goes only to a field with the same name as all that have had it, or one that
   declared renames lead to, and only if its type is compatible with all of theirs.
 - A shipped field gets its number back, whatever is written on it, also across a newly declared
-  rename. That's proved where the name and number have only ever shipped with each other, the type is
-  compatible, the number isn't reserved and the field isn't caught up in another rename.
+  rename. That's proved where the type is compatible, the number isn't reserved, and it has only
+  ever shipped with one name, and that name with no other number. The field has either that name,
+  which no mark involves, or a name that has never shipped and just one @renamed-from mark.
 - No two fields of a message have the same number, and none has a reserved one.
 - Every number that has shipped, or that a release reserved, is in use, reserved or in an extension
   range. One that a release reserved is never in use.
@@ -95,5 +96,5 @@ exactly the numbers and reservations that were chosen.
 **Only tested:** reading files and marks, gathering each message's history from the releases,
 resolving type names, renames of types and packages, compatibility of other types, keeping numbers
 through longer chains of renames, and when it refuses. So is that the rest of a file stays as it
-was, that a second run changes nothing, and that a crash never leaves a file half written. A model of
-a team that edits and ships (src/team.tests) tries the rules from end to end.
+was, that a second run changes nothing, and that a crash never leaves a file half written. A model
+of a team that edits and ships (src/team.tests) tries the rules from end to end.
