@@ -19,15 +19,21 @@ fn Pool.is_free(self, number: Int) -> Bool {
   is_valid(number) and not @taken.has(number) and range_with(@blocked, number) is none
 }
 
+spec fn Pool.is_full(self, first: Int, last: Int) -> Bool {
+  every number: Int {
+    not (first <= number <= last and is_unused(number, @taken, @blocked))
+  }
+}
+
 fn Pool.lowest_free(self, first: Int, last: Int) -> Int? {
   require last <= max_number
   claim if result is some(found) { first <= found <= last and @is_free(found) }
-  claim if result is none {
-    every number in first..=last { not @is_free(number) }
-  }
+  claim @is_full(first, if result is some(found) { found - 1 } else { last })
 
   var at = first
   while at <= last {
+    invariant at >= first and @is_full(first, at - 1)
+
     if @is_free(at) { return at }
     at = if range_with(@blocked, at) is some(range) { range.last + 1 } else { at + 1 }
   }
@@ -39,10 +45,8 @@ fn Pool.lowest_free(self, first: Int, last: Int) -> Int? {
 spec fn is_sound(requests: [Request], shipped: Set<Int>, pool: Pool, chosen: [Int?]) -> Bool {
   chosen.size == requests.size
     and (every number in shipped { pool.taken.has(number) })
-    and (every number in 1..=max_short_number {
-      if pool.taken.has(number) {
-        shipped.has(number) or any choice in chosen { choice == number }
-      }
+    and (every number in pool.taken {
+      shipped.has(number) or any choice in chosen { choice == number }
     })
     and (every i in 0..chosen.size {
       if requests[i].kept is some(kept) {
@@ -59,6 +63,14 @@ spec fn is_sound(requests: [Request], shipped: Set<Int>, pool: Pool, chosen: [In
 
 pub spec fn is_unused(number: Int, shipped: Set<Int>, blocked: [Range]) -> Bool {
   is_valid(number) and not shipped.has(number) and not is_covered(blocked, number)
+}
+
+// Whether an ordinary new field has a short number that its author didn't write.
+pub spec fn takes_short(request: Request, chosen: Int?) -> Bool {
+  request.kept is none
+    and not request.is_frequent
+    and chosen != request.written
+    and (chosen is some(number) and number <= 15)
 }
 
 // Returns a number for each request. A number that's written in the file stays if it's free, since
@@ -92,12 +104,22 @@ pub fn allocate(requests: [Request], shipped: Set<Int>, blocked: [Range]) -> Lis
     }
   }
 
+  // An ordinary field is given a short number only if no long one is left.
+  claim if succeeds {
+    every i in 0..requests.size {
+      if takes_short(requests[i], result[i]) {
+        every long in 16..=max_number { not is_unused(long, shipped, blocked) or result.has(long) }
+      }
+    }
+  }
+
   var pool = Pool { taken: copy shipped, blocked }
   var chosen = requests.map(request => request.kept)
 
   for index, request in requests {
     invariant is_sound(requests, shipped, pool, chosen)
     invariant every i in index..requests.size { chosen[i] == requests[i].kept }
+    invariant every i in 0..requests.size { not takes_short(requests[i], chosen[i]) }
 
     if request.kept is none and request.written is some(number) and pool.is_free(number) {
       pool.taken.add(number)
@@ -108,9 +130,11 @@ pub fn allocate(requests: [Request], shipped: Set<Int>, blocked: [Range]) -> Lis
   for index, request in requests {
     invariant is_sound(requests, shipped, pool, chosen)
     invariant every i in 0..index { not wants_short(requests[i], chosen[i]) }
+    invariant every i in 0..requests.size { not takes_short(requests[i], chosen[i]) }
 
     if not wants_short(request, chosen[index]) { continue }
     short = pool.lowest_free(1, max_short_number) else break
+    if chosen[index] is some(long) { _ = pool.taken.swap_remove(long) }
     pool.taken.add(short)
     chosen[index] = short
   }
@@ -120,7 +144,10 @@ pub fn allocate(requests: [Request], shipped: Set<Int>, blocked: [Range]) -> Lis
     invariant is_sound(requests, shipped, pool, chosen)
     invariant every i in 0..index { chosen[i] is not none }
     invariant (every i in 0..requests.size { not wants_short(requests[i], chosen[i]) })
-      or every short in 1..=max_short_number { not pool.is_free(short) }
+      or pool.is_full(1, 15)
+    invariant next_long >= 16 and pool.is_full(16, next_long - 1)
+    invariant (every i in 0..requests.size { not takes_short(requests[i], chosen[i]) })
+      or pool.is_full(16, max_number)
 
     if chosen[index] is not none { continue }
     long = pool.lowest_free(next_long, max_number)

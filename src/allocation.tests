@@ -37,3 +37,9 @@ test "short numbers go to ordinary fields when nothing else is left" {
     index: 1,
   }
 }
+
+test "the long number that a frequent field leaves is free for an ordinary one" {
+  requests = [Request { written: 16, is_frequent: true }, ordinary]
+  blocked = blocking(each(2, 3), 15) + blocking(17, max_number)
+  expect allocate(requests, Set(), blocked) == [1, 16]
+}

@@ -3,7 +3,7 @@ import ./allocation { Request }
 import ./history { History, Signature }
 import ./matching { Match }
 import ./numbers { Range, is_covered, is_valid }
-import ./reservations { is_reserved_by }
+import ./reservations { is_lost_to_extensions, is_reserved_by }
 import ./rewrite { Numbering }
 import ./syntax { Message }
 import ./terms { is_due, is_heir, is_in_a_rename }
@@ -16,6 +16,15 @@ pub data Plan { numbering: Numbering, matches: List<Match> }
 spec fn is_set_aside(message: Message, plan: Plan, number: Int) -> Bool {
   is_covered(message.reserved + message.extensions, number)
     or is_reserved_by(plan.numbering.reservations, number)
+}
+
+// Whether a new field may have the number. The limits are those of the wire format.
+spec fn is_available(message: Message, history: History, number: Int) -> Bool {
+  (1 <= number < 19_000 or 20_000 <= number < 1 << 29)
+    and not history.holders.has(number)
+    and not is_covered(message.reserved + message.extensions, number)
+    and not is_covered(history.reserved.keys(), number)
+    and not is_covered(history.extensions.keys(), number)
 }
 
 // `signatures` are those of the message's fields.
@@ -86,6 +95,34 @@ pub fn decide(message: Message, signatures: [Signature], history: History) -> Pl
         }
       }
     }
+  }
+
+  // A new number is valid, and no release has reserved it or set it aside for extensions.
+  claim if succeeds {
+    every number in result.numbering.numbers {
+      history.holders.has(number) or is_available(message, history, number)
+    }
+  }
+
+  // An ordinary field gets a new short number only if it's written there, or no long one is left.
+  claim if succeeds {
+    every i in 0..message.fields.size {
+      if not message.fields[i].marks.is_frequent
+          and result.numbering.numbers[i] <= 15
+          and not history.holders.has(result.numbering.numbers[i])
+          and message.fields[i].number != result.numbering.numbers[i] {
+        every long: Int {
+          if long > 15 and is_available(message, history, long) {
+            result.numbering.numbers.has(long)
+          }
+        }
+      }
+    }
+  }
+
+  // An extension can't come by a number that has shipped or been reserved.
+  claim if succeeds {
+    every number: Int { not is_lost_to_extensions(message, history, number) }
   }
 
   reservations.check_extensions(message, history)

@@ -55,13 +55,26 @@ pub fn missing(message: Message, history: History, in_use: Set<Int>) -> List<Res
   reservations.sorted_by(reservation => reservation.range.first)
 }
 
+// Whether the message newly gives a shipped or once reserved number to extensions.
+pub spec fn is_lost_to_extensions(message: Message, history: History, number: Int) -> Bool {
+  is_covered(message.extensions, number)
+    and not is_covered(history.extensions.keys(), number)
+    and (history.holders.has(number) or is_covered(history.reserved.keys(), number))
+}
+
 // An extension range that grew over a shipped or reserved number would hand it to another field.
 pub fn check_extensions(message: Message, history: History) {
+  claim fails == any number: Int { is_lost_to_extensions(message, history, number) }
+
   shipped_ranges = history.extensions.keys()
-  for range in message.extensions.flat_map(declared => gaps(declared, shipped_ranges)) {
-    is_taken = history.holders.any((number, _) => range.has(number))
-      or history.reserved.any(other => other.first <= range.last and range.first <= other.last)
-    if is_taken {
+  for index, declared in message.extensions {
+    invariant every number: Int {
+      if is_covered(message.extensions[..index], number) {
+        not is_lost_to_extensions(message, history, number)
+      }
+    }
+
+    if gaps(declared, shipped_ranges).first_where(gap => is_taken(history, gap)) is some(range) {
       fail Problem {
         line: message.line,
         message: "{message.name} gives {range} to extensions, but a release has used or reserved "
@@ -69,4 +82,20 @@ pub fn check_extensions(message: Message, history: History) {
       }
     }
   }
+}
+
+fn is_taken(history: History, range: Range) -> Bool {
+  claim result == any number: Int {
+    range.has(number)
+      and (history.holders.has(number) or is_covered(history.reserved.keys(), number))
+  }
+
+  prove every other in history.reserved {
+    is_covered(history.reserved.keys(), other.first)
+      and (not other.has(range.first) or is_covered(history.reserved.keys(), range.first))
+  }
+
+  prove range.has(range.first)
+  history.holders.any((number, _) => range.has(number))
+    or history.reserved.any(other => range.has(other.first) or other.has(range.first))
 }
