@@ -24,25 +24,173 @@ pub fn signature_of(catalog: Catalog, tree: Tree, message: Message, field: Field
   }
 }
 
+// One thing that a release can say about a message.
+pub type Fact = held(Int, Signature) | reserved(Range) | extensions(Range)
+
+pub spec fn History.records(self, fact: Fact) -> Bool {
+  match fact {
+    :held(number, signature) => @holders.has(number) and @holders[number].has(signature)
+    :reserved(range) => @reserved.has(range)
+    :extensions(range) => @extensions.has(range)
+  }
+}
+
+spec fn is_recorded(histories: Map<Text, History>, identity: Text, fact: Fact) -> Bool {
+  histories.has(identity) and histories[identity].records(fact)
+}
+
+spec fn field_states(
+  catalog: Catalog,
+  tree: Tree,
+  message: Message,
+  field: Field,
+  fact: Fact,
+) -> Bool {
+  fact is :held(number, signature)
+    and field.number == number
+    and signature.name == field.name
+    and signature.former_names == field.marks.former_names
+    and catalog.type_of(tree, message.name, field) returns _
+    and signature.field_type == catalog.type_of(tree, message.name, field)
+}
+
+spec fn message_states(catalog: Catalog, tree: Tree, message: Message, fact: Fact) -> Bool {
+  match fact {
+    :held(_, _) => any field in message.fields { field_states(catalog, tree, message, field, fact) }
+    :reserved(range) => message.reserved.has(range)
+    :extensions(range) => message.extensions.has(range)
+  }
+}
+
+spec fn messages_state(
+  catalog: Catalog,
+  tree: Tree,
+  messages: [Message],
+  identity: Text,
+  fact: Fact,
+) -> Bool {
+  any message in messages {
+    catalog.identity_of(message.name) == identity and message_states(catalog, tree, message, fact)
+  }
+}
+
+spec fn release_states(catalog: Catalog, tree: Tree, identity: Text, fact: Fact) -> Bool {
+  any each in tree.definitions {
+    messages_state(catalog, tree, each.file.messages, identity, fact)
+  }
+}
+
+// Whether any release says this of a message with this identity.
+pub spec fn has_shipped(catalog: Catalog, releases: [Tree], identity: Text, fact: Fact) -> Bool {
+  any release in releases { release_states(catalog, release, identity, fact) }
+}
+
+spec fn is_numbered(message: Message) -> Bool {
+  every field in message.fields { field.number is some(number) and is_valid(number) }
+}
+
+spec fn is_all_numbered(tree: Tree) -> Bool {
+  every each in tree.definitions {
+    every message in each.file.messages { is_numbered(message) }
+  }
+}
+
 // Returns the history of each message that has shipped, by its identity in the catalog.
 pub fn collect(catalog: Catalog, releases: [Tree]) -> Map<Text, History> {
-  var histories = Map<Text, History>()
-  for release in releases {
-    for definition in release.definitions {
-      for message in definition.file.messages {
-        edit history = histories.get_or_insert(catalog.identity_of(message.name), History {})
-        history.reserved.extend(message.reserved)
-        history.extensions.extend(message.extensions)
-        for field in message.fields {
-          number = shipped_number(definition.path, field)
-          signature = signature_of(catalog, release, message, field)
-          history.holders.get_or_insert(number, []).push_unique(signature)
-        }
-      }
+  // A history has every field, reservation and extension range of every release, and no others.
+  claim if succeeds {
+    every identity: Text, fact: Fact {
+      is_recorded(result, identity, fact) == has_shipped(catalog, releases, identity, fact)
     }
   }
 
+  claim succeeds == every release in releases { is_all_numbered(release) }
+
+  var histories = Map<Text, History>()
+  for index, release in releases {
+    invariant every identity: Text, fact: Fact {
+      is_recorded(histories, identity, fact)
+        == any done in releases[..index] { release_states(catalog, done, identity, fact) }
+    }
+
+    add_release(edit histories, catalog, release)
+  }
+
   histories
+}
+
+fn add_release(edit histories: Map<Text, History>, catalog: Catalog, tree: Tree) {
+  claim succeeds == is_all_numbered(tree)
+  claim if succeeds {
+    every identity: Text, fact: Fact {
+      is_recorded(histories, identity, fact)
+        == (is_recorded(old histories, identity, fact)
+          or release_states(catalog, tree, identity, fact))
+    }
+  }
+
+  for index, definition in tree.definitions {
+    invariant every identity: Text, fact: Fact {
+      is_recorded(histories, identity, fact)
+        == (is_recorded(old histories, identity, fact) or any done in tree.definitions[..index] {
+          messages_state(catalog, tree, done.file.messages, identity, fact)
+        })
+    }
+
+    add_messages(edit histories, catalog, tree, definition.path, definition.file.messages)
+  }
+}
+
+fn add_messages(
+  edit histories: Map<Text, History>,
+  catalog: Catalog,
+  tree: Tree,
+  path: Str,
+  messages: [Message],
+) {
+  claim succeeds == every message in messages { is_numbered(message) }
+  claim if succeeds {
+    every identity: Text, fact: Fact {
+      is_recorded(histories, identity, fact)
+        == (is_recorded(old histories, identity, fact)
+          or messages_state(catalog, tree, messages, identity, fact))
+    }
+  }
+
+  for index, message in messages {
+    invariant every identity: Text, fact: Fact {
+      is_recorded(histories, identity, fact)
+        == (is_recorded(old histories, identity, fact)
+          or messages_state(catalog, tree, messages[..index], identity, fact))
+    }
+
+    edit history = histories.get_or_insert(catalog.identity_of(message.name), History {})
+    history.add(catalog, tree, path, message)
+  }
+}
+
+fn History.add(edit self, catalog: Catalog, tree: Tree, path: Str, message: Message) {
+  claim succeeds == is_numbered(message)
+  claim if succeeds {
+    every fact: Fact {
+      @records(fact) == ((old self).records(fact) or message_states(catalog, tree, message, fact))
+    }
+  }
+
+  for index, field in message.fields {
+    invariant every fact: Fact {
+      @records(fact)
+        == ((old self).records(fact) or any done in message.fields[..index] {
+          field_states(catalog, tree, message, done, fact)
+        })
+    }
+
+    number = shipped_number(path, field)
+    @holders.get_or_insert(number, []).push_unique(signature_of(catalog, tree, message, field))
+  }
+
+  @reserved.extend(message.reserved)
+  @extensions.extend(message.extensions)
 }
 
 fn shipped_number(path: Str, field: Field) -> Int {

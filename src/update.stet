@@ -1,7 +1,7 @@
 // A whole run, apart from reading and writing files.
 import ./catalog { Catalog }
 import ./definitions { Refusal, Source, Tree }
-import ./history { History }
+import ./history { Fact, History, has_shipped }
 import ./lookalikes { Vanished }
 import ./plan
 import ./report
@@ -15,7 +15,22 @@ const never_shipped = History {}
 // Returns an outcome for each edited file.
 pub fn run(sources: [Source], releases: [Tree]) -> List<Outcome> {
   edited = definitions.parse_all(sources)
-  catalog = Catalog(edited, releases)
+  number_files(sources, edited, Catalog(edited, releases), releases)
+}
+
+fn number_files(
+  sources: [Source],
+  edited: Tree,
+  catalog: Catalog,
+  releases: [Tree],
+) -> List<Outcome> {
+  // Each message is decided against all that the releases say of it, and nothing else.
+  claim before plan.decide(message, _, past) {
+    every fact: Fact {
+      past.records(fact) == has_shipped(catalog, releases, catalog.identity_of(message.name), fact)
+    }
+  }
+
   histories = history.collect(catalog, releases)
   vanished = Vanished(catalog, edited, histories)
 
