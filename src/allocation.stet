@@ -113,6 +113,15 @@ pub fn allocate(requests: [Request], shipped: Set<Int>, blocked: [Range]) -> Lis
     }
   }
 
+  // It fails only if there are fewer unused numbers than requests.
+  claim if fails {
+    any unused: List<Int> {
+      unused.size < requests.size and every number: Int {
+        not is_unused(number, shipped, blocked) or unused.has(number)
+      }
+    }
+  }
+
   var pool = Pool { taken: copy shipped, blocked }
   var chosen = requests.map(request => request.kept)
 
@@ -150,6 +159,9 @@ pub fn allocate(requests: [Request], shipped: Set<Int>, blocked: [Range]) -> Lis
       or pool.is_full(16, max_number)
 
     if chosen[index] is not none { continue }
+    spec given = numbers_in(chosen)
+    prove given.size < requests.size
+    prove every number in pool.taken { shipped.has(number) or given.has(number) }
     long = pool.lowest_free(next_long, max_number)
     number = long else pool.lowest_free(1, max_short_number) else fail OutOfNumbers { index }
     next_long = max(next_long, number + 1)
@@ -163,4 +175,19 @@ pub fn allocate(requests: [Request], shipped: Set<Int>, blocked: [Range]) -> Lis
 fn wants_short(request: Request, chosen: Int?) -> Bool {
   has_short = chosen is some(number) and number <= max_short_number
   request.is_frequent and request.kept is none and not has_short
+}
+
+spec fn numbers_in(chosen: [Int?]) -> [Int] {
+  claim result.size <= chosen.size
+  claim every choice in chosen {
+    if choice is some(number) { result.has(number) } else { result.size < chosen.size }
+  }
+
+  claim every number in result {
+    any choice in chosen { choice == number }
+  }
+
+  if chosen.size == 0 { return [] }
+  earlier = numbers_in(chosen[..chosen.size - 1])
+  if chosen[chosen.size - 1] is some(number) { earlier + [number] } else { earlier }
 }

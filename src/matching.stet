@@ -2,7 +2,10 @@
 import ./history { History, Signature }
 import ./numbers { Range, is_covered, range_with }
 import ./syntax { Field, Message }
-import ./terms { has_shipped_as, is_due, is_heir, is_in_a_rename, was_named }
+import ./terms {
+  has_shipped_as, is_clear, is_clear_edit, is_due, is_heir, is_in_a_rename, is_latest, is_live,
+  shipped_name, was_named,
+}
 import ./tokens { Problem }
 import ./types { is_readable }
 
@@ -57,9 +60,28 @@ spec fn Matcher.owes(self, field: Signature, renamed: Set<Int>, number: Int) -> 
     and not is_covered(@reserved, number)
 }
 
+spec fn Matcher.is_clear(self, field: Signature) -> Bool {
+  is_clear(@holders, @retired, @reserved, field)
+}
+
+spec fn Matcher.is_live(self, field: Signature, number: Int) -> Bool {
+  is_live(@holders, @retired, shipped_name(field), number)
+}
+
+// What can be found of a clear field.
+spec fn Matcher.is_clear_verdict(self, field: Signature, found: Match) -> Bool {
+  match found {
+    :kept(number) | :retyped(number) => @is_live(field, number)
+    :reserved(number) => @is_live(field, number) and field.former_names.size == 0
+    :shared(_, _) => false
+    :retired(_) | :new => true
+  }
+}
+
 // Returns a match for each of the message's fields, whose signatures are given.
 pub fn find(message: Message, signatures: [Signature], history: History) -> List<Match> {
   require signatures.size == message.fields.size
+  claim if is_clear_edit(message, signatures, history) { succeeds }
   claim if succeeds { result.size == signatures.size }
   claim if succeeds {
     every i in 0..result.size {
@@ -97,19 +119,7 @@ pub fn find(message: Message, signatures: [Signature], history: History) -> List
     written: Set.of(message.fields.filter_map(field => field.number)),
   }
 
-  // A renamed field takes its numbers with it, so a field that now has its old name is a new one.
-  var renamed = Set<Int>()
-  for index, signature in signatures {
-    invariant every number in renamed {
-      any name: Text {
-        is_in_a_rename(signatures, name) and has_shipped_as(history.holders, name, number)
-      }
-    }
-
-    if signature.former_names.is_empty() { continue }
-    renamed.extend(matcher.choose(message.fields[index], signature, Set()).owned)
-  }
-
+  renamed = matcher.renamed_numbers(message.fields, signatures)
   var matches = List<Match>(), owners = Map<Int, Text>()
   for index, signature in signatures {
     invariant matches.size == index
@@ -121,8 +131,30 @@ pub fn find(message: Message, signatures: [Signature], history: History) -> List
       }
     }
 
+    invariant if is_clear_edit(message, signatures, history) {
+      every number: Int {
+        if owners.has(number) {
+          any i in 0..index {
+            matcher.is_live(signatures[i], number)
+              and renamed.has(number) == (signatures[i].former_names.size > 0)
+          }
+        }
+      }
+    }
+
     field = message.fields[index]
     choice = matcher.choose(field, signature, renamed)
+    prove if is_clear_edit(message, signatures, history) {
+      every number in choice.owned { not owners.has(number) }
+    } by {
+      terms.rivals_differ_in_marks(message, signatures, history, index)
+      prove matcher.is_clear(signature)
+      prove every number in choice.owned {
+        matcher.is_live(signature, number)
+          and renamed.has(number) == (signature.former_names.size > 0)
+      }
+    }
+
     for number in choice.owned {
       if owners.get(number) is some(rival) {
         fail problem(
@@ -147,6 +179,48 @@ pub fn find(message: Message, signatures: [Signature], history: History) -> List
   }
 
   matches
+}
+
+// A renamed field takes its numbers with it, so a field that now has its old name is a new one.
+fn Matcher.renamed_numbers(self, fields: [Field], signatures: [Signature]) -> Set<Int> {
+  proved require @is_indexed()
+  claim if (every signature in signatures { @is_clear(signature) }) { succeeds }
+  claim if succeeds {
+    every number in result {
+      any name: Text {
+        is_in_a_rename(signatures, name) and has_shipped_as(@holders, name, number)
+      }
+    }
+  }
+
+  claim if succeeds {
+    every signature in signatures { @has_renamed(result, signature) }
+  }
+
+  var renamed = Set<Int>()
+  for index, signature in signatures {
+    invariant every number in renamed {
+      any name: Text {
+        is_in_a_rename(signatures, name) and has_shipped_as(@holders, name, number)
+      }
+    }
+
+    invariant every done in signatures[..index] { @has_renamed(renamed, done) }
+
+    if signature.former_names.is_empty() { continue }
+    renamed.extend(@choose(fields[index], signature, Set()).owned)
+  }
+
+  renamed
+}
+
+// Whether `renamed` has the field's number, if the field is clear and has a mark.
+spec fn Matcher.has_renamed(self, renamed: Set<Int>, field: Signature) -> Bool {
+  every number: Int {
+    if @is_clear(field) and field.former_names.size > 0 and @is_live(field, number) {
+      renamed.has(number)
+    }
+  }
 }
 
 fn problem(field: Field, rest: Str) -> Problem {
@@ -200,6 +274,15 @@ fn Matcher.choose(self, field: Field, signature: Signature, renamed: Set<Int>) -
     @allows(signature, number) and result.owned.has(number)
   }
 
+  claim if @is_clear(signature) { succeeds }
+  claim if succeeds and @is_clear(signature) {
+    every number: Int {
+      result.owned.has(number)
+        == (@is_live(signature, number)
+          and (signature.former_names.size > 0 or not renamed.has(number)))
+    }
+  }
+
   pending = @pending_renames(field, signature)
   numbers = @candidates(signature, pending, renamed)
   verdicts = numbers.map(number => @judge(signature, pending, number))
@@ -207,6 +290,19 @@ fn Matcher.choose(self, field: Field, signature: Signature, renamed: Set<Int>) -
     if @owes(signature, renamed, number) {
       verdicts.size > 0 and every verdict in verdicts { verdict == :kept(number) }
     }
+  }
+
+  prove if @is_clear(signature) { pending == signature.former_names }
+  prove if @is_clear(signature) {
+    every number: Int {
+      numbers.has(number)
+        == (has_shipped_as(@holders, shipped_name(signature), number)
+          and (signature.former_names.size > 0 or not renamed.has(number)))
+    }
+  }
+
+  prove if @is_clear(signature) {
+    every verdict in verdicts { @is_clear_verdict(signature, verdict) }
   }
 
   found = best_of(verdicts, field)
@@ -244,13 +340,17 @@ fn Matcher.candidates(self, signature: Signature, pending: [Text], renamed: Set<
 }
 
 fn best_of(verdicts: [Match], field: Field) -> Match {
+  claim if fails {
+    any a: Int, b: Int { a != b and verdicts.has(:kept(a)) and verdicts.has(:kept(b)) }
+  }
+
   claim if succeeds {
     if verdicts.is_empty() { result is :new } else { verdicts.has(result) }
   }
 
   if field.number is some(written) and verdicts.has(:kept(written)) { return :kept(written) }
   keepable = verdicts.filter_map(verdict => if verdict is :kept(number) { number } else { none })
-  if keepable.size > 1 {
+  if keepable.any(number => number != keepable[0]) {
     fail problem(field, "has shipped as each of {keepable}. Write the number that it should keep")
   }
 
@@ -260,7 +360,13 @@ fn best_of(verdicts: [Match], field: Field) -> Match {
 // A name may have stood for several fields. Once one has been found, the other numbers are left to
 // the fields that they're written on.
 fn Matcher.owned_among(self, verdicts: [Match], found: Match) -> List<Int> {
-  claim if found is :kept(number) and verdicts.has(found) { result.has(number) }
+  claim every verdict in verdicts {
+    if verdict is :kept(number) | :reserved(number) | :retyped(number)
+        and (verdict == found or found is not :kept(_)) {
+      result.has(number)
+    }
+  }
+
   claim every number in result {
     verdicts.has(:kept(number)) or verdicts.has(:reserved(number)) or verdicts.has(:retyped(number))
   }
@@ -281,6 +387,9 @@ fn Matcher.numbers_of(self, name: Str) -> List<Int> { @numbers_by_name.get(name)
 
 // Returns the shipped fields of this name whose numbers no release has reserved.
 fn Matcher.live_holders(self, name: Str) -> List<Signature> {
+  proved require @is_indexed()
+  claim result.is_empty() == every number: Int { not is_live(@holders, @retired, name, number) }
+
   @numbers_of(name)
     .filter(number => range_with(@retired, number) is none)
     .flat_map(number => @holders[number].filter(holder => holder.name == name))
@@ -289,6 +398,8 @@ fn Matcher.live_holders(self, name: Str) -> List<Signature> {
 // Returns the former names whose marks haven't shipped. One that has shipped says no more than its
 // release does, and by now the former name may belong to another field.
 fn Matcher.pending_renames(self, field: Field, signature: Signature) -> List<Text> {
+  proved require @is_indexed()
+  claim if @is_clear(signature) { succeeds }
   claim if succeeds and @numbers_of(signature.name).is_empty() { result == signature.former_names }
   claim if succeeds {
     every name in result { signature.former_names.has(name) }
@@ -316,6 +427,13 @@ fn Matcher.judge(self, signature: Signature, renamed_from: [Text], number: Int) 
     result is :kept(_)
   }
 
+  claim if renamed_from == signature.former_names
+      and @is_clear(signature)
+      and has_shipped_as(@holders, shipped_name(signature), number) {
+    @is_clear_verdict(signature, result)
+      and @is_live(signature, number) == (result is :kept(_) | :reserved(_) | :retyped(_))
+  }
+
   holders = @holders.get(number) else return :new
   if range_with(@retired, number) is not none { return :retired(number) }
   names = lineage(signature, renamed_from, holders)
@@ -336,11 +454,31 @@ fn lineage(signature: Signature, renamed_from: [Text], holders: [Signature]) -> 
   proved require every name in renamed_from { signature.former_names.has(name) }
   claim result.has(signature.name) and every name in renamed_from { result.has(name) }
   claim every name in result { was_named(signature, name, holders) }
+  claim every holder in holders {
+    if result.has(holder.name) {
+      every former in holder.former_names { result.has(former) }
+    }
+  }
 
   var names = copy renamed_from, at: Size = 0
   names.push_unique(signature.name)
   while at < names.size {
-    for holder in holders {
+    invariant at <= names.size
+    invariant every holder in holders {
+      if names[..at].has(holder.name) {
+        every former in holder.former_names { names.has(former) }
+      }
+    }
+
+    spec earlier = names
+    for index, holder in holders {
+      invariant earlier.is_prefix_of(names)
+      invariant every done in holders[..index] {
+        if done.name == earlier[at] {
+          every former in done.former_names { names.has(former) }
+        }
+      }
+
       if holder.name != names[at] { continue }
       for former in holder.former_names { names.push_unique(former) }
     }
@@ -353,6 +491,12 @@ fn lineage(signature: Signature, renamed_from: [Text], holders: [Signature]) -> 
 
 // Refuses where the file could mean two things, and the wrong guess would cost a field its number.
 fn Matcher.check_intent(self, field: Field, signature: Signature, pending: [Text], found: Match) {
+  claim if @is_clear(signature)
+      and pending == signature.former_names
+      and @is_clear_verdict(signature, found) {
+    succeeds
+  }
+
   if found is :reserved(number) and not pending.is_empty() {
     fail problem(
       field,

@@ -6,7 +6,7 @@ import ./numbers { Range, is_covered, is_valid }
 import ./reservations { is_lost_to_extensions, is_reserved_by }
 import ./rewrite { Numbering }
 import ./syntax { Message }
-import ./terms { is_due, is_heir, is_in_a_rename }
+import ./terms { is_clear_edit, is_due, is_heir, is_in_a_rename }
 import ./tokens { Problem }
 
 // `matches` gives the reason for each number.
@@ -27,10 +27,26 @@ spec fn is_available(message: Message, history: History, number: Int) -> Bool {
     and not is_covered(history.extensions.keys(), number)
 }
 
+// Whether as many numbers are available as the message has fields: no shorter list has them all.
+spec fn has_room(message: Message, history: History) -> Bool {
+  every few: List<Int> {
+    few.size >= message.fields.size or any number: Int {
+      is_available(message, history, number) and not few.has(number)
+    }
+  }
+}
+
 // `signatures` are those of the message's fields.
 pub fn decide(message: Message, signatures: [Signature], history: History) -> Plan {
   require signatures.size == message.fields.size
   claim if succeeds { result.numbering.numbers.size == message.fields.size }
+
+  // An edit that leaves no doubt is accepted.
+  claim if is_clear_edit(message, signatures, history)
+      and has_room(message, history)
+      and (every number: Int { not is_lost_to_extensions(message, history, number) }) {
+    succeeds
+  }
 
   // A number that has shipped goes only to that same field, with a type that every old car can
   // read.

@@ -1,5 +1,7 @@
 // The terms in which the claims say whose a shipped number is. No running code uses them.
-import ./history { Signature }
+import ./history { History, Signature }
+import ./numbers { Range, is_covered }
+import ./syntax { Message }
 import ./types { is_readable }
 
 // Whether `names` has the field's name, and each name that it or those were declared to have had.
@@ -56,5 +58,93 @@ pub spec fn is_due(holders: Map<Int, List<Signature>>, field: Signature, number:
 pub spec fn is_in_a_rename(fields: [Signature], name: Text) -> Bool {
   any field in fields {
     field.former_names.size > 0 and (field.name == name or field.former_names.has(name))
+  }
+}
+
+// Whether a name has shipped with a number that no release has reserved.
+pub spec fn is_live(
+  holders: Map<Int, List<Signature>>,
+  retired: [Range],
+  name: Text,
+  number: Int,
+) -> Bool {
+  has_shipped_as(holders, name, number) and not is_covered(retired, number)
+}
+
+// Whether each other name that a number has had was renamed to this one, and never back.
+pub spec fn is_latest(name: Text, holders: [Signature]) -> Bool {
+  every holder in holders {
+    holder.name == name
+      or (not holder.former_names.has(name)
+        and any heir in holders { heir.name == name and heir.former_names.has(holder.name) })
+  }
+}
+
+// The name by which the releases know a field that has at most one mark.
+pub spec fn shipped_name(field: Signature) -> Text {
+  if field.former_names.size > 0 { field.former_names[0] } else { field.name }
+}
+
+// Whether there's no doubt which field this is. It has at most one number, of which its shipped
+// name is the latest. If it has a mark, its name is new, and the file doesn't reserve that number.
+pub spec fn is_clear(
+  holders: Map<Int, List<Signature>>,
+  retired: [Range],
+  reserved: [Range],
+  field: Signature,
+) -> Bool {
+  opaque
+  name = shipped_name(field)
+  (every number: Int {
+    if is_live(holders, retired, name, number) {
+      is_latest(name, holders[number]) and every other: Int {
+        other == number or not is_live(holders, retired, name, other)
+      }
+    }
+  })
+    and (field.former_names.size == 0
+      or (field.former_names.size == 1
+        and (every number: Int { not has_shipped_as(holders, field.name, number) })
+        and any number: Int {
+          is_live(holders, retired, name, number) and not is_covered(reserved, number)
+        }))
+}
+
+// Whether every field is clear, and no two have the same name or the same mark.
+pub spec fn is_clear_edit(message: Message, fields: [Signature], history: History) -> Bool {
+  every i in 0..fields.size {
+    is_clear(
+      history.holders,
+      history.reserved.keys(),
+      message.reserved + message.extensions,
+      fields[i],
+    )
+      and every j in 0..i {
+        shipped_name(fields[j]) != shipped_name(fields[i])
+          or fields[j].former_names.size != fields[i].former_names.size
+      }
+  }
+}
+
+// In a clear edit, two fields lead to one number only if just one of them has a mark.
+pub proof fn rivals_differ_in_marks(
+  message: Message,
+  fields: [Signature],
+  history: History,
+  index: Int,
+) {
+  require 0 <= index < fields.size, is_clear_edit(message, fields, history)
+  claim every i in 0..index {
+    every number: Int {
+      if is_live(history.holders, history.reserved.keys(), shipped_name(fields[i]), number)
+          and is_live(
+            history.holders,
+            history.reserved.keys(),
+            shipped_name(fields[index]),
+            number,
+          ) {
+        (fields[i].former_names.size > 0) != (fields[index].former_names.size > 0)
+      }
+    }
   }
 }
