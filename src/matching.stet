@@ -3,8 +3,8 @@ import ./history { History, Signature }
 import ./numbers { Range, is_covered, range_with }
 import ./syntax { Field, Message }
 import ./terms {
-  has_shipped_as, is_clear, is_clear_edit, is_due, is_heir, is_in_a_rename, is_latest, is_live,
-  shipped_name, was_named,
+  can_keep, has_shipped_as, is_clear, is_clear_edit, is_due, is_heir, is_in_a_rename, is_latest,
+  is_live, is_owed, shipped_name, was_named,
 }
 import ./tokens { Problem }
 import ./types { is_readable }
@@ -71,8 +71,10 @@ spec fn Matcher.is_live(self, field: Signature, number: Int) -> Bool {
 // What can be found of a clear field.
 spec fn Matcher.is_clear_verdict(self, field: Signature, found: Match) -> Bool {
   match found {
-    :kept(number) | :retyped(number) => @is_live(field, number)
-    :reserved(number) => @is_live(field, number) and field.former_names.size == 0
+    :kept(number) => @is_live(field, number)
+    :retyped(number) | :reserved(number) => @is_live(field, number)
+      and not can_keep(@holders, @retired, @reserved, field, number)
+      and (found is :retyped(_) or field.former_names.size == 0)
     :shared(_, _) => false
     :retired(_) | :new => true
   }
@@ -111,6 +113,16 @@ pub fn find(message: Message, signatures: [Signature], history: History) -> List
     }
   }
 
+  claim if succeeds {
+    every i in 0..result.size {
+      every number: Int {
+        if is_owed(message, signatures, history, signatures[i], number) {
+          result[i] == :kept(number)
+        }
+      }
+    }
+  }
+
   matcher = Matcher {
     holders: history.holders,
     numbers_by_name: numbers_by_name(history),
@@ -138,6 +150,14 @@ pub fn find(message: Message, signatures: [Signature], history: History) -> List
             matcher.is_live(signatures[i], number)
               and renamed.has(number) == (signatures[i].former_names.size > 0)
           }
+        }
+      }
+    }
+
+    invariant every i in 0..index {
+      every number: Int {
+        if is_owed(message, signatures, history, signatures[i], number) {
+          matches[i] == :kept(number)
         }
       }
     }
@@ -283,31 +303,57 @@ fn Matcher.choose(self, field: Field, signature: Signature, renamed: Set<Int>) -
     }
   }
 
-  pending = @pending_renames(field, signature)
-  numbers = @candidates(signature, pending, renamed)
-  verdicts = numbers.map(number => @judge(signature, pending, number))
-  prove every number: Int {
-    if @owes(signature, renamed, number) {
-      verdicts.size > 0 and every verdict in verdicts { verdict == :kept(number) }
+  claim if succeeds and @is_clear(signature) {
+    every number in result.owned {
+      if can_keep(@holders, @retired, @reserved, signature, number) {
+        result.found == :kept(number)
+      }
     }
   }
 
-  prove if @is_clear(signature) { pending == signature.former_names }
-  prove if @is_clear(signature) {
-    every number: Int {
-      numbers.has(number)
-        == (has_shipped_as(@holders, shipped_name(signature), number)
+  pending = @pending_renames(field, signature)
+  verdicts = @verdicts(signature, pending, renamed)
+  found = best_of(verdicts, field)
+  @check_intent(field, signature, pending, found)
+  Choice { found, owned: @owned_among(verdicts, found) }
+}
+
+// Judges each number that may be the field's.
+fn Matcher.verdicts(self, signature: Signature, pending: [Text], renamed: Set<Int>) -> List<Match> {
+  proved require @is_indexed()
+  proved require every name in pending { signature.former_names.has(name) }
+  claim every verdict in result {
+    if verdict is :kept(number) { @allows(signature, number) }
+  }
+
+  claim every number: Int {
+    if is_owned(result, number) {
+      has_shipped_as(@holders, signature.name, number)
+        or any former in pending { has_shipped_as(@holders, former, number) }
+    }
+  }
+
+  claim every number: Int {
+    if pending == signature.former_names and @owes(signature, renamed, number) {
+      result.size > 0 and every verdict in result { verdict == :kept(number) }
+    }
+  }
+
+  claim if pending == signature.former_names and @is_clear(signature) {
+    (every verdict in result { @is_clear_verdict(signature, verdict) }) and every number: Int {
+      is_owned(result, number)
+        == (@is_live(signature, number)
           and (signature.former_names.size > 0 or not renamed.has(number)))
     }
   }
 
-  prove if @is_clear(signature) {
-    every verdict in verdicts { @is_clear_verdict(signature, verdict) }
-  }
+  @candidates(signature, pending, renamed).map(number => @judge(signature, pending, number))
+}
 
-  found = best_of(verdicts, field)
-  @check_intent(field, signature, pending, found)
-  Choice { found, owned: @owned_among(verdicts, found) }
+spec fn is_owned(verdicts: [Match], number: Int) -> Bool {
+  any verdict in verdicts {
+    verdict is :kept(own) | :reserved(own) | :retyped(own) and own == number
+  }
 }
 
 // Returns the numbers that have shipped under the name that the field is looked for by.
@@ -367,9 +413,7 @@ fn Matcher.owned_among(self, verdicts: [Match], found: Match) -> List<Int> {
     }
   }
 
-  claim every number in result {
-    verdicts.has(:kept(number)) or verdicts.has(:reserved(number)) or verdicts.has(:retyped(number))
-  }
+  claim every number in result { is_owned(verdicts, number) }
 
   verdicts.filter_map(verdict => match verdict {
     :kept(number) | :reserved(number) | :retyped(number) => if verdict != found

@@ -6,7 +6,7 @@ import ./numbers { Range, is_covered, is_valid }
 import ./reservations { is_lost_to_extensions, is_reserved_by }
 import ./rewrite { Numbering }
 import ./syntax { Message }
-import ./terms { is_clear_edit, is_due, is_heir, is_in_a_rename }
+import ./terms { is_clear_edit, is_due, is_heir, is_in_a_rename, is_owed }
 import ./tokens { Problem }
 
 // `matches` gives the reason for each number.
@@ -70,6 +70,17 @@ pub fn decide(message: Message, signatures: [Signature], history: History) -> Pl
               history.reserved.keys() + message.reserved + message.extensions,
               number,
             ) {
+          result.numbering.numbers[i] == number
+        }
+      }
+    }
+  }
+
+  // So does one whose earlier numbers have been retired, or whose rename has shipped.
+  claim if succeeds {
+    every i in 0..message.fields.size {
+      every number: Int {
+        if is_owed(message, signatures, history, signatures[i], number) {
           result.numbering.numbers[i] == number
         }
       }

@@ -126,6 +126,35 @@ pub spec fn is_clear_edit(message: Message, fields: [Signature], history: Histor
   }
 }
 
+// Whether the number is the field's in the releases, and neither its type nor a reservation is in
+// the way.
+pub spec fn can_keep(
+  holders: Map<Int, List<Signature>>,
+  retired: [Range],
+  reserved: [Range],
+  field: Signature,
+  number: Int,
+) -> Bool {
+  is_live(holders, retired, shipped_name(field), number)
+    and not is_covered(reserved, number)
+    and every holder in holders[number] { is_readable(field.field_type, holder.field_type) }
+}
+
+// Whether a field is clear and can keep the number, and no other field's mark involves that number.
+pub spec fn is_owed(
+  message: Message,
+  fields: [Signature],
+  history: History,
+  field: Signature,
+  number: Int,
+) -> Bool {
+  reserved = message.reserved + message.extensions
+  is_clear(history.holders, history.reserved.keys(), reserved, field)
+    and can_keep(history.holders, history.reserved.keys(), reserved, field, number)
+    and (field.former_names.size > 0
+      or every holder in history.holders[number] { not is_in_a_rename(fields, holder.name) })
+}
+
 // In a clear edit, two fields lead to one number only if just one of them has a mark.
 pub proof fn rivals_differ_in_marks(
   message: Message,
