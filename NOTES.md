@@ -57,6 +57,11 @@ SPEC.md leaves these open. Each says what the program does for now.
 - If two names have shipped with one number and no mark, the field that has it is refused until it's
   marked or its number is removed.
 - The old name of a message or an enum can't be used again while the renamed one exists.
+- A package's mark covers all its files, and its deleted messages, even once the mark has gone. But
+  if the old package is still there, the mark moves only its own file. Two types that have been
+  declared side by side stay apart when their packages merge.
+- A type's former name without a dot is looked for in its present scope. So when a type moves,
+  replace an older mark of that kind.
 - A message that's renamed without a mark is a new message. It gets a warning if most of its fields
   match those of a shipped message that the edited files lack.
 

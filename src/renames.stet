@@ -2,25 +2,33 @@
 // and in every release. What's nested in a renamed message moves with it.
 import graph { UnionFind }
 import ./definitions { Tree, refusal }
+import ./packages { FormerPackages }
 import ./syntax { File, parent_of, qualified }
 
 // A message or an enum, with its former names as they're written in its marks.
 data Declared { name: Text, line: Int, former_names: List<Text> }
 
-// `ids` gives each name's position in `names`, which is its number in `classes`.
+// `ids` gives each name's position in `names`, which is its number in `classes`. `trees` has
+// the positions of the trees that declare each.
 type Names {
+  packages: FormerPackages,
   names: List<Text> = [],
+  trees: List<Set<Int>> = [],
   ids: Map<Text, Size> = Map(),
   classes: UnionFind = UnionFind(),
 }
 
+// Pairs of a name and one that it may have had. The `marked` ones come from marks in the name's own
+// file, and the `implied` ones from a rename of its whole package.
+data Links { marked: Set<(Text, Text)> = Set(), implied: Set<(Text, Text)> = Set() }
+
 // Maps each full name that's declared anywhere to one that it shares with its other names.
 pub fn identities(edited: Tree, releases: [Tree]) -> Map<Text, Text> {
-  var names = Names {}, links = Set<(Text, Text)>()
-  for release in releases { names.add(release, edit links) }
+  var names = Names { packages: FormerPackages(edited, releases) }, links = Links {}
+  for index, release in releases { names.add(release, index, edit links) }
   shipped_count = names.names.size
-  names.add(edited, edit links)
-  while names.join(links) {}
+  names.add(edited, releases.size, edit links)
+  while names.join(links.marked) or names.join_unless_side_by_side(links.implied) {}
 
   var shipped = Set<Text>()
   for id in 0..shipped_count { shipped.add(names.place_of(names.names[id])) }
@@ -46,17 +54,25 @@ fn declared_in(file: File) -> List<Declared> {
 }
 
 // Adds a tree's names, and links each to the full names that it may have had.
-fn Names.add(edit self, tree: Tree, edit links: Set<(Text, Text)>) {
+fn Names.add(edit self, tree: Tree, position: Int, edit links: Links) {
   for definition in tree.definitions {
-    for declared in declared_in(definition.file) {
+    file = definition.file
+    inherited = @packages.of(file.package)
+    for declared in declared_in(file) {
       if not @ids.has(declared.name) {
         @ids[declared.name] = @names.size
         @names.push(declared.name)
+        @trees.push(Set())
       }
 
+      @trees[@ids[declared.name]].add(position)
       for written in [last_part(declared.name)] + declared.former_names.map(name => name[..]) {
-        for former in full_names(definition.file, declared.name, written) {
-          if former != declared.name { links.add((declared.name, former)) }
+        for former in full_names(file.package, file.former_packages, declared.name, written) {
+          if former != declared.name { links.marked.add((declared.name, former)) }
+        }
+
+        for former in full_names(file.package, inherited, declared.name, written) {
+          if former != declared.name { links.implied.add((declared.name, former)) }
         }
       }
     }
@@ -65,12 +81,12 @@ fn Names.add(edit self, tree: Tree, edit links: Set<(Text, Text)>) {
 
 // A former name with a dot is a full name. One without is in the same scope as `name`, which may be
 // a package that was renamed too.
-fn full_names(file: File, name: Str, former: Str) -> List<Text> {
+fn full_names(package: Str, former_packages: [Text], name: Str, former: Str) -> List<Text> {
   if former.has('.') { return ["{former.trim_prefix(".")}"] }
   scope = parent_of(name)
   var found: List<Text> = [qualified(scope, former)]
-  if scope == file.package {
-    found.append(file.former_packages.map(package => qualified(package, former)))
+  if scope == package {
+    found.append(former_packages.map(each => qualified(each, former)))
   }
 
   found
@@ -105,6 +121,28 @@ fn Names.join(edit self, links: Set<(Text, Text)>) -> Bool {
   has_joined
 }
 
+// Joins linked names, and says whether that joined any. Two types that one tree declares stay
+// apart, since a package may have been merged into another that has some of the same names.
+fn Names.join_unless_side_by_side(edit self, links: Set<(Text, Text)>) -> Bool {
+  var trees = Map<Size, Set<Int>>(), has_joined = false
+  for id in 0..@names.size {
+    trees.get_or_insert(@classes.find(id), Set()).add_all(@trees[id])
+  }
+
+  // One join can rule out another, so their order mustn't come from that of the releases.
+  for (name, former) in links.keys().sorted() {
+    theirs = @classes.find(@ids.get(former) else continue)
+    ours = @classes.find(@ids[name])
+    if trees[ours].has_any(trees[theirs]) { continue }
+    both = trees[ours].union(trees[theirs])
+    _ = @classes.union(ours, theirs)
+    trees[@classes.find(ours)] = both
+    has_joined = true
+  }
+
+  has_joined
+}
+
 // A misspelled former name would leave a message without its history. `shipped` has places.
 fn check_marks(edited: Tree, releases: [Tree], edit names: Names, shipped: Set<Text>) {
   packages =
@@ -115,9 +153,11 @@ fn check_marks(edited: Tree, releases: [Tree], edit names: Names, shipped: Set<T
       fail never_shipped(definition.path, file.package_line, file.package, former)
     }
 
+    former_packages = file.former_packages + names.packages.of(file.package)
     for declared in declared_in(file) {
       for former in declared.former_names {
-        places = full_names(file, declared.name, former).map(name => names.place_of(name))
+        places = full_names(file.package, former_packages, declared.name, former)
+          .map(name => names.place_of(name))
         if not places.any(place => shipped.has(place)) {
           fail never_shipped(definition.path, declared.line, declared.name, former)
         }

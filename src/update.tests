@@ -271,3 +271,39 @@ test "a new message that looks like a vanished one gets a warning" {
   expect updated([`message B { bool a = 1; bool c = 2; }`], shipped).1 == []
   expect updated([`message B { bool a = 1; }`, shipped[0]], shipped).1 == []
 }
+
+const renamed_package: List<Text> = [
+  `package p; message A { bool a = 1; } message Gone { bool gone = 16; }`,
+  `package q; /* @renamed-from p */ message B { /* @renamed-from A */ bool a = 1; }`,
+]
+
+test "a deleted message that comes back in a renamed package has its history" {
+  expect updated([`package q; message Gone { bool b; }`], renamed_package.map(text => text[..])).0
+    == `package q; message Gone { bool b = 17; reserved 16; /* was gone */ }`
+}
+
+test "a message's mark can stay after its package's has gone" {
+  edited = `package q; message B { /* @renamed-from A */ bool a; }`
+  expect updated([edited], renamed_package.map(text => text[..])).0.contains("a = 1;")
+}
+
+test "a package's mark covers its other files, unless the old package is still there" {
+  marked = `package q; /* @renamed-from p */`
+  shipped: List<Str> = [`package p; message A { bool a = 1; }`]
+  edited = `package q; message A { bool a; }`
+  expect updated([edited, marked], shipped).0.contains("a = 1;")
+  expect updated([edited, marked, `package p;`], shipped).0.contains("a = 16;")
+}
+
+test "messages that shipped side by side stay apart when their packages merge" {
+  stays = `package q; message A { bool b = 1; }`
+  releases = [
+    definitions.parse_all(sources([`package p; message A { bool a = 1; }`])),
+    definitions.parse_all(sources([
+      `package p; message B { /* @renamed-from A */ bool a = 1; }`,
+      stays,
+    ])),
+  ]
+  edited = sources([`package q; /* @renamed-from p */ message B { bool a = 1; }`, stays])
+  expect run(edited, releases).all(outcome => outcome.report.is_empty())
+}
