@@ -1,6 +1,7 @@
 // Writes numbers and reservations into a file's text, and leaves every other byte as it is.
 import ./numbers { Range }
 import ./syntax { File, Message }
+import ./tokens
 
 // What one message should have: a number for each of its fields, and some more reservations.
 pub data Numbering { numbers: List<Int>, reservations: List<Reservation> = [] }
@@ -11,9 +12,19 @@ pub data Reservation { range: Range, note: Text }
 // Replaces the bytes from `start` to `end`.
 type Splice { start: Size, end: Size, text: Text }
 
+spec fn is_written(message: Message, numbering: Numbering) -> Bool {
+  numbering.reservations.size == 0
+    and every i in 0..message.fields.size { message.fields[i].number == numbering.numbers.get(i) }
+}
+
 // `file` is what was parsed from `source`, and there's a numbering for each of its messages.
 pub fn apply(source: [u8], file: File, numberings: [Numbering]) -> List<u8> {
   require numberings.size == file.messages.size
+
+  // A file that already has its numbers and reservations stays exactly as it is.
+  claim if (every i in 0..numberings.size { is_written(file.messages[i], numberings[i]) }) {
+    result == source
+  }
 
   var splices = List<Splice>()
   for index, message in file.messages {
@@ -30,6 +41,7 @@ pub fn apply(source: [u8], file: File, numberings: [Numbering]) -> List<u8> {
     }
   }
 
+  if splices.is_empty() { return source }
   splices.sort_by_int(splice => splice.start)
   var output = List<u8>(), copied: Size = 0
   for splice in splices {
@@ -39,7 +51,10 @@ pub fn apply(source: [u8], file: File, numberings: [Numbering]) -> List<u8> {
   }
 
   output.extend(source[copied..])
-  if not reads_back(output, file, numberings) { panic("the new text doesn't say what was decided") }
+  if not reads_back(output, source, file, numberings) {
+    panic("the new text doesn't say what was decided")
+  }
+
   output
 }
 
@@ -71,18 +86,58 @@ fn indent_before(source: [u8], at: Size) -> Text? {
   if source[last] == '\n' { source[last + 1..at].utf8_lossy() } else { none }
 }
 
-// What's proved about the numbers only helps if the text that's saved has exactly those numbers.
-fn reads_back(output: [u8], before: File, numberings: [Numbering]) -> Bool {
+// What's proved about the numbers only helps if the text that's saved has exactly those numbers,
+// and says nothing else that's new.
+fn reads_back(output: [u8], source: [u8], before: File, numberings: [Numbering]) -> Bool {
   after = syntax.parse(output) catch _ { return false }
   if after.messages.size != before.messages.size { return false }
   for index, message in after.messages {
     original = before.messages[index]
     numbering = numberings[index]
-    is_right = message.fields.map(field => field.name) == original.fields.map(field => field.name)
+    is_right = message.fields.map(field => field.marks) == original.fields.map(field => field.marks)
       and message.fields.filter_map(field => field.number) == numbering.numbers
       and message.reserved == original.reserved + numbering.reservations.map(each => each.range)
     if not is_right { return false }
   }
 
-  true
+  wording(output, after, numberings) == wording(source, before, [])
+}
+
+// Returns a file's tokens and comments in order, but for the fields' numbers and the reservations
+// that were `added` to each message.
+fn wording(source: [u8], file: File, added: [Numbering]) -> List<[u8]> {
+  var number_starts = Set<Int>(), added_before = Map<Int, Size>()
+  for index, message in file.messages {
+    added_before[message.closing_brace] = added.get(index)?.reservations.size else 0
+    for field in message.fields {
+      if field.number is not none { number_starts.add(field.number_start) }
+    }
+  }
+
+  (all_tokens, comments) = tokens.split(source) catch _ { panic("it has been parsed") }
+  var pieces = List<[u8]>(), next_comment: Size = 0
+  for index, token in all_tokens {
+    while comments.get(next_comment) is some(comment) and comment.tokens_before == index {
+      pieces.push(comment.text)
+      next_comment += 1
+    }
+
+    if token.text == "}" {
+      for _ in 0..(added_before.get(token.start) else 0) {
+        pieces.truncate(last_position(pieces, "reserved"))
+      }
+    }
+
+    if token.kind is :number and number_starts.has(token.start) {
+      _ = pieces.remove(last_position(pieces, "="))
+    } else {
+      pieces.push(source[token.start..token.end])
+    }
+  }
+
+  pieces
+}
+
+fn last_position(pieces: [[u8]], token: [u8]) -> Size {
+  pieces.find_last_where(piece => piece == token) else panic("the parser has read that token")
 }

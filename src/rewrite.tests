@@ -27,3 +27,27 @@ test "a message on one line stays on one line" {
   expect rewritten(each(`message A { bool a;}`, `message A { bool a; }`), [retire_3])
     == `message A { bool a = 1; reserved 3; /* was b */ }`
 }
+
+test "the read-back notices any other change" {
+  source = `enum E { V = 1; } message A { int32 a [d = "x"]; /* km/h */ reserved "r"; }`
+  right = rewritten(source, [retire_3])
+  expect reads_back(right, source, syntax.parse(source), [retire_3])
+  (from, to) = each(
+    ("int32", "int64"),
+    ("int32", "repeated int32"),
+    ("a = 1", "b = 1"),
+    (`"x"`, `"y"`),
+    ("km/h", "mph"),
+    ("/* km/h */", ""),
+    ("V = 1", "V = 2"),
+    ("message A", "message B"),
+    (`reserved "r";`, ""),
+    ("a = 1", "a = 2"),
+    ("a = 1", "a"),
+    ("reserved 3", "reserved 4"),
+    ("reserved 3;", ""),
+    ("reserved 3;", "reserved 3"),
+    ("reserved 3;", "reserved 3; message C \{}"),
+  )
+  expect not reads_back(right.replace(from, to), source, syntax.parse(source), [retire_3])
+}
