@@ -77,6 +77,17 @@ test "the releases can't be forgotten, passed over or edited" with scenarios {
   })
 }
 
+test "a release that can't be parsed, or an archive without one, is refused" with scenarios {
+  with_two_releases(() => {
+    write_file("empty/README.md", "")
+    expect run_command("moved.proto --archive empty") == refused(`"empty" has no releases`)
+    write_file("shipped/v1/b.proto", `message B { bool on = 1;`)
+    expect run_command("moved.proto --archive shipped")
+      == refused("shipped/v1/b.proto:1: this bracket is never closed")
+    expect read_file("moved.proto") == `message A { bool on = 1; bool off; }`
+  })
+}
+
 test "a crash or a failing disk never leaves a file half written" with scenarios {
   // A run doesn't sync a file that needs no change. So if a run failed to sync, a power loss even
   // after the next one may bring back the file as its author wrote it.

@@ -1,5 +1,6 @@
 #!/bin/sh
-# Runs the built program on real files: README.md's example, and then a linked file with CR LF.
+# Runs the built program on real files: README.md's example, a linked file with CR LF, and a linked
+# folder.
 set -e
 
 mkdir -p messages shipped/2025.1
@@ -55,3 +56,11 @@ ln -s real.proto link.proto
 printf 'message Status {\r\n\tbool on = 17; // caf\351\r\n\treserved 16;  // was off\r\n}\r\n' | cmp - real.proto
 test -L link.proto
 test -n "$(find real.proto -perm 640)"
+
+# A shipped number may be behind a link to a folder, so that's never passed over.
+mkdir shipped/2025.1/body
+ln -s body shipped/2025.1/doors
+code=0
+"$PROGRAM" --archive shipped messages 2> errors || code=$?
+test "$code" = 2
+grep -q 'doors.* is a link to a folder' errors
