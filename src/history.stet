@@ -48,7 +48,17 @@ spec fn field_states(
 ) -> Bool {
   fact is :held(number, signature)
     and field.number == number
-    and signature.name == field.name
+    and is_signature_of(catalog, tree, message, field, signature)
+}
+
+pub spec fn is_signature_of(
+  catalog: Catalog,
+  tree: Tree,
+  message: Message,
+  field: Field,
+  signature: Signature,
+) -> Bool {
+  signature.name == field.name
     and signature.former_names == field.marks.former_names
     and catalog.type_of(tree, message.name, field) returns _
     and signature.field_type == catalog.type_of(tree, message.name, field)

@@ -1,7 +1,7 @@
 // A whole run, apart from reading and writing files.
 import ./catalog { Catalog }
 import ./definitions { Refusal, Source, Tree }
-import ./history { Fact, History, has_shipped }
+import ./history { Fact, History, has_shipped, is_signature_of }
 import ./lookalikes { Vanished }
 import ./plan
 import ./report
@@ -28,6 +28,13 @@ fn number_files(
   claim before plan.decide(message, _, past) {
     every fact: Fact {
       past.records(fact) == has_shipped(catalog, releases, catalog.identity_of(message.name), fact)
+    }
+  }
+
+  // Each field is judged by its own name, marks and type.
+  claim before plan.decide(message, signatures, _) {
+    signatures.size == message.fields.size and every i in 0..signatures.size {
+      is_signature_of(catalog, edited, message, message.fields[i], signatures[i])
     }
   }
 
