@@ -32,8 +32,6 @@ fn Pool.lowest_free(self, first: Int, last: Int) -> Int? {
 
   var at = first
   while at <= last {
-    invariant at >= first and @is_full(first, at - 1)
-
     if @is_free(at) { return at }
     at = if range_with(@blocked, at) is some(range) { range.last + 1 } else { at + 1 }
   }

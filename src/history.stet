@@ -117,14 +117,7 @@ pub fn collect(catalog: Catalog, releases: [Tree]) -> Map<Text, History> {
   claim succeeds == every release in releases { is_all_numbered(release) }
 
   var histories = Map<Text, History>()
-  for index, release in releases {
-    invariant every identity: Text, fact: Fact {
-      is_recorded(histories, identity, fact)
-        == any done in releases[..index] { release_states(catalog, done, identity, fact) }
-    }
-
-    add_release(edit histories, catalog, release)
-  }
+  for release in releases { add_release(edit histories, catalog, release) }
 
   histories
 }

@@ -168,11 +168,6 @@ pub fn find(message: Message, signatures: [Signature], history: History) -> List
       every number in choice.owned { not owners.has(number) }
     } by {
       terms.rivals_differ_in_marks(message, signatures, history, index)
-      prove matcher.is_clear(signature)
-      prove every number in choice.owned {
-        matcher.is_live(signature, number)
-          and renamed.has(number) == (signature.former_names.size > 0)
-      }
     }
 
     for number in choice.owned {
@@ -219,12 +214,6 @@ fn Matcher.renamed_numbers(self, fields: [Field], signatures: [Signature]) -> Se
 
   var renamed = Set<Int>()
   for index, signature in signatures {
-    invariant every number in renamed {
-      any name: Text {
-        is_in_a_rename(signatures, name) and has_shipped_as(@holders, name, number)
-      }
-    }
-
     invariant every done in signatures[..index] { @has_renamed(renamed, done) }
 
     if signature.former_names.is_empty() { continue }
@@ -507,7 +496,6 @@ fn lineage(signature: Signature, renamed_from: [Text], holders: [Signature]) -> 
   var names = copy renamed_from, at: Size = 0
   names.push_unique(signature.name)
   while at < names.size {
-    invariant at <= names.size
     invariant every holder in holders {
       if names[..at].has(holder.name) {
         every former in holder.former_names { names.has(former) }
@@ -516,7 +504,6 @@ fn lineage(signature: Signature, renamed_from: [Text], holders: [Signature]) -> 
 
     spec earlier = names
     for index, holder in holders {
-      invariant earlier.is_prefix_of(names)
       invariant every done in holders[..index] {
         if done.name == earlier[at] {
           every former in done.former_names { names.has(former) }

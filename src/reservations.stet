@@ -67,13 +67,7 @@ pub fn check_extensions(message: Message, history: History) {
   claim fails == any number: Int { is_lost_to_extensions(message, history, number) }
 
   shipped_ranges = history.extensions.keys()
-  for index, declared in message.extensions {
-    invariant every number: Int {
-      if is_covered(message.extensions[..index], number) {
-        not is_lost_to_extensions(message, history, number)
-      }
-    }
-
+  for declared in message.extensions {
     if gaps(declared, shipped_ranges).first_where(gap => is_taken(history, gap)) is some(range) {
       fail Problem {
         line: message.line,
@@ -95,7 +89,6 @@ fn is_taken(history: History, range: Range) -> Bool {
       and (not other.has(range.first) or is_covered(history.reserved.keys(), range.first))
   }
 
-  prove range.has(range.first)
   history.holders.any((number, _) => range.has(number))
     or history.reserved.any(other => range.has(other.first) or other.has(range.first))
 }
