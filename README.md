@@ -74,27 +74,54 @@ A mark goes in a comment at the end of the line that it's about.
 NOTES.md has the finer rules, such as which changes of type are compatible.
 
 ## What's proved
-These hold for the numbers chosen for any message, given what its releases say, whenever the command
-doesn't refuse (src/plan.stet):
+The proofs start from the parsed files, and end at the numbers and reservations that are chosen. They
+take as given which names stand for the same message or enum, and what type each field has.
+
+**The history** (src/history.stet, src/update.stet). Each message is decided against every field,
+reservation and extension range that any given release has for it, and nothing else. A release with
+a missing or invalid number is refused.
+
+**The numbers,** whenever the command doesn't refuse (src/plan.stet):
 
 - A shipped number goes only to a field with the same name as all that have had it, or one that
   declared renames lead to, and only if its type is compatible with all of theirs.
-- A shipped field gets its number back, whatever is written on it, also across a newly declared
-  rename. That's proved where the type is compatible, the number isn't reserved, and it has only
-  ever shipped with one name, and that name with no other number. The field has either that name,
-  which no mark involves, or a name that has never shipped and just one @renamed-from mark.
+- A shipped field that's *clear* (see below) gets its number back, whatever is written on it, if its
+  type is compatible and the number isn't reserved or in an extension range. For a field without a
+  mark, that's proved only if no marked field has or had a name that the number has shipped with.
 - No two fields of a message have the same number, and none has a reserved one.
 - Every number that has shipped, or that a release reserved, is in use, reserved or in an extension
-  range. One that a release reserved is never in use.
-- A new frequent field gets a long number only if no short one is left.
+  range that a release had there too. One that a release reserved is never in use.
+- A new number is from 1 to 536,870,911, isn't from 19,000 to 19,999, and is outside every extension
+  range, in the file or a release.
+- A new frequent field gets a long number only if no short one is left. A new ordinary field gets a
+  short one only if you wrote it there, or no long one is left.
 - One integer type is compatible with another just when it's encoded the same way and all its values
   fit (src/types.stet).
 
-**Checked on every run:** before anything is saved, each new text is parsed again, and has to have
-exactly the numbers and reservations that were chosen.
+**A valid edit of a message is accepted** (src/plan.stet), if all its fields are clear, no two have
+the same name or mark, there are as many free numbers as fields, and no extension range has grown
+over a shipped or reserved number. A field is *clear* if both of these hold:
 
-**Only tested:** reading files and marks, gathering each message's history from the releases,
-resolving type names, renames of types and packages, compatibility of other types, keeping numbers
-through longer chains of renames, and when it refuses. So is that the rest of a file stays as it
-was, that a second run changes nothing, and that a crash never leaves a file half written. A model
-of a team that edits and ships (src/team.tests) tries the rules from end to end.
+- It has no @renamed-from mark. Or it has one mark and a name that has never shipped, and its old
+  name has shipped with a number that isn't reserved or in an extension range.
+- Its name, or the old one if it has a mark, has shipped with at most one number that no release
+  has reserved. Any other name of that number was renamed straight to this one, and never back.
+
+**A file that needs no new number or reservation** stays exactly as it is (src/rewrite.stet).
+
+## What's checked on every run
+Before anything is saved, each new text is parsed again. It has to have exactly the numbers and
+reservations that were chosen, and otherwise the same tokens and comments as before, in the same
+order. The spaces between them aren't compared.
+
+## What's only tested
+- Renames and moves of messages, enums and packages, resolving type names, and the compatibility of
+  types that aren't plain integers. src/project.tests tries them against a model, over several
+  releases.
+- Which number a field that isn't clear keeps, and whether it's refused, as after a chain of renames
+  or with a mark that has already shipped. src/team.tests tries that against a model.
+- That each message's numbers are written to that message, that every other byte of a changed file
+  stays as it was, and that a second run changes nothing. src/layout.tests generates files of many
+  layouts for that.
+- Finding and parsing files and marks, the other refusals, the report, and that a crash never leaves
+  a file half written.
