@@ -307,3 +307,19 @@ test "messages that shipped side by side stay apart when their packages merge" {
   edited = sources([`package q; /* @renamed-from p */ message B { bool a = 1; }`, stays])
   expect run(edited, releases).all(outcome => outcome.report.is_empty())
 }
+
+test "a rename in a block comment above its message is refused" {
+  edited = "/**\n * Doors.\n * @renamed-from A\n */\nmessage B \{ string z; bool a; }"
+  expect refusal_of([edited], [`message A { bool a = 16; }`])
+    == "0.proto:3: @renamed-from has to be at the end of the line that has the new name"
+}
+
+test "a rename with a typo is refused" {
+  expect refusal_in_a("bool b = 1; /* @renmaed-from a */", ["bool a = 1;"])
+    == "expected @renamed-from and a name"
+}
+
+test "the mark of a field that's commented out doesn't pass to the field before it" {
+  edited = "bool a = 1; /* Not yet:\nbool b = 2; // @renamed-from c\n*/"
+  expect changes(edited, ["bool a = 1; bool c = 2;"]) == ["A reserves 2: was c"]
+}
