@@ -40,3 +40,55 @@ test "a misspelled rename is a problem" {
   expect in_message("bool b; // {mark}").mark_problems
     == [Problem { line: 2, message: "expected @renamed-from and a name" }]
 }
+
+type Slip = dropped | doubled | swapped | capital | replaced
+
+fn mistyped(word: Str, at: Size, slip: Slip) -> Text {
+  (before, letter, after) = (word[..at], word[at..at + 1], word[at + 1..])
+  match slip {
+    :dropped => "{before}{after}"
+    :doubled => "{before}{letter}{letter}{after}"
+    :swapped => "{before}{after.first_bytes(1)}{letter}{after[min(1, after.size)..]}"
+    :capital => "{before}{letter.upper_ascii()}{after}"
+    :replaced => "{before}x{after}"
+  }
+}
+
+// The # is where the mark of b goes.
+table Spot     | body: Str {
+  beside       | "bool b; // #"
+  bracketed    | "bool b; // [#]"
+  run_together | "bool b; // In km/h,#"
+  second_line  | "bool b; /* Speed.\n * # */"
+  above        | "// #\nbool b;"
+  after_a_stop | "// Speed. #, since May.\nbool b;"
+  after_a_word | "// Speed #\nbool b;"
+  in_a_block   | "/**\n * Speed\n * # since May\n */\nbool b;"
+  below        | "bool b; // Speed,\n// in km/h (#)."
+}
+
+test "a mark works or is refused, wherever and however it's written" (
+  spot: Spot,
+  is_rename: Bool,
+  slip: Slip?,
+  position: u8,
+) {
+  var mark: Text = if is_rename { "@renamed-from" } else { "@frequent" }
+  if slip is some(kind) {
+    mark = mistyped(mark, 1 + Int(position) % (mark.size - 1), kind)
+  }
+
+  if is_rename { mark.add(" old") }
+  file = in_message("bool a;\n{spot.body.replace("#", mark)}")
+  meant = if is_rename { Marks { former_names: ["old"] } } else { Marks { is_frequent: true } }
+  expect not file.mark_problems.is_empty()
+    or file.messages[0].fields.map(field => field.marks) == [Marks {}, meant]
+}
+
+test "commenting a marked line out is the same as deleting it" {
+  line = each("bool b;", "message B \{") + each(" // ", "//") + each("@frequent", "@renamed-from c")
+  around = each("\n// #", "\n/* # */", "\n/*\n#\n*/", " /*\n#\n*/", " /* Not yet:\n * #\n */")
+  file = in_message("bool a;{around.replace("#", line)}")
+  expect file.mark_problems == []
+  expect file.messages[0].fields.map(field => field.marks) == [Marks {}]
+}
