@@ -51,7 +51,10 @@ SPEC.md leaves these open. Each says what the program does for now.
 - A field that's renamed without a mark is a deleted field and a new one. To declare it afterward,
   add the mark and remove the reservation.
 - A new field may take a renamed field's old name, and gets a fresh number.
-- A mark is refused if it's misplaced or misspelled, or if its old name hasn't shipped.
+- A mark of either kind is refused if it's misplaced, has capitals or a typo, or runs into other
+  text. So is a rename whose old name hasn't shipped.
+- A comment on its own line may mention a mark in quotes, or in the middle of a sentence. The mark of
+  a declaration that's commented out doesn't count.
 - A mark that has shipped can't declare a second rename between the same two names. A field that was
   renamed back to an earlier name has to keep its mark.
 - If two names have shipped with one number and no mark, the field that has it is refused until it's

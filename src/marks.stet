@@ -6,6 +6,12 @@ pub data Marks { is_frequent: Bool = false, former_names: List<Text> = [] }
 
 type Mark = frequent | renamed_from(Text)
 
+// The word that begins a mark.
+table Tag      | usage: Str                 | placement: Str {
+  frequent     | "@frequent"                | "@frequent has to be at the end of a field's line"
+  renamed_from | "@renamed-from and a name" | "@renamed-from has to be at the end of the line that has the new name"
+}
+
 // `tokens_before` is how many tokens come before the mark's comment.
 type Placed { mark: Mark, line: Int, tokens_before: Size }
 
@@ -13,11 +19,14 @@ type Placed { mark: Mark, line: Int, tokens_before: Size }
 pub type Reader { waiting: Deque<Placed> = Deque(), problems: List<Problem> = [] }
 
 const punctuation = ascii_set("/*!<(),.;:")
+const quotes = ascii_set("\"'`")
+const declaration_ends = ascii_set(";\{")
+const tag_bytes = ascii_set_where(byte => byte.is_letter() or byte == '-')
 
 pub fn Reader.new(comments: [Comment]) -> Reader {
   var reader = Reader {}
   for comment in comments {
-    if comment.text.has('@') { reader.read(comment) }
+    if comment.text.has('@') or comment.text.contains("renamed-from") { reader.read(comment) }
   }
 
   reader
@@ -25,32 +34,87 @@ pub fn Reader.new(comments: [Comment]) -> Reader {
 
 fn Reader.read(edit self, comment: Comment) {
   text = comment.text.utf8_lossy()
-  words = text.words().filter(word => not word.trim_chars(punctuation).is_empty())
-  for index, written in words {
-    // Later in a comment that has its own line, it's prose or a field that's commented out.
-    if index > 0 and not comment.follows_token { return }
+  var attached = ""
+  for offset, line in text.lines() {
+    is_beside_code = comment.follows_token and offset == 0
+    if not is_beside_code and is_commented_out(line) { continue }
+    if comment.follows_token {
+      attached.add("{line}\n")
+    } else {
+      @refuse_strays(line, comment.line + offset)
+    }
+  }
 
+  @read_marks(attached, comment)
+}
+
+// Whether a line of a comment is a declaration that has a comment of its own.
+fn is_commented_out(line: Str) -> Bool {
+  line.split_in(declaration_ends)[1..].any(rest => rest.trim_start().starts_with("/"))
+}
+
+fn words_in(text: Str) -> List<Str> {
+  text.words().filter(word => not word.trim_chars(punctuation).is_empty())
+}
+
+fn Reader.read_marks(edit self, text: Str, comment: Comment) {
+  words = words_in(text)
+  for index, written in words {
     word = written.trim_chars(punctuation)
     mark = if word == "@frequent" {
       Mark.frequent
     } else if word == "@renamed-from" and words.get(index + 1) is some(name) {
       Mark.renamed_from(name_in(name))
     } else {
-      // To pass over a misspelled rename would cost the field its number.
-      if word.starts_with("@rename") {
-        @problems.push(Problem { line: comment.line, message: "expected @renamed-from and a name" })
+      // To pass over a misspelled mark would cost the field its number.
+      if tag_like(word) is some(tag) {
+        @problems.push(Problem { line: comment.line, message: "expected {tag.usage}" })
       }
 
       continue
     }
 
-    placed = Placed { mark, line: comment.line, tokens_before: comment.tokens_before }
-    if comment.follows_token {
-      @waiting.push_back(placed)
-    } else {
-      @problems.push(misplaced(placed))
-    }
+    @waiting.push_back(Placed { mark, line: comment.line, tokens_before: comment.tokens_before })
   }
+}
+
+// On a line of its own, a tag is only allowed as prose: in quotes, or in the flow of a sentence.
+fn Reader.refuse_strays(edit self, text: Str, line: Int) {
+  words = words_in(text)
+  for index, word in words {
+    tag = tag_like(word) else continue
+    follows_word = index > 0 and words[index - 1] == words[index - 1].trim_chars(punctuation)
+    ends_line = match tag {
+      :frequent => index + 1 == words.size and not word.ends_with(".")
+      :renamed_from => index + 2 == words.size
+    }
+
+    is_prose =
+      word.find_in(quotes) is not none or (follows_word and word.starts_with("@") and not ends_line)
+    if not is_prose { @problems.push(Problem { line, message: tag.placement }) }
+  }
+}
+
+// Returns the tag that a word has, allowing for capitals, one typo and anything run into it.
+fn tag_like(word: Str) -> Tag? {
+  lower = word.lower_ascii()
+  for rest in lower.split('@').list()[1..] {
+    name = rest[..rest.skip(0, tag_bytes)]
+    if name.starts_with("rename") or is_within_a_typo(name, "renamed-from") { return :renamed_from }
+    if is_within_a_typo(name, "frequent") { return :frequent }
+  }
+
+  if lower.trim_chars(punctuation) == "renamed-from" { :renamed_from } else { none }
+}
+
+// A typo adds, drops or changes a letter, or swaps two.
+fn is_within_a_typo(typed: [u8], right: [u8]) -> Bool {
+  if typed.is_empty() or right.is_empty() { return typed.size + right.size <= 1 }
+  if typed[0] == right[0] { return is_within_a_typo(typed[1..], right[1..]) }
+  typed[1..] == right
+    or typed == right[1..]
+    or typed[1..] == right[1..]
+    or (typed.size >= 2 and concat([typed[1..2], typed[..1], typed[2..]]) == right)
 }
 
 // A leading dot begins a full name, and "" stands for having had no package.
@@ -79,10 +143,6 @@ pub fn Reader.marks_of(edit self, start: Size, end: Size, is_field: Bool) -> Mar
 pub fn Reader.finish(self) -> List<Problem> { @problems + @waiting.map(misplaced) }
 
 fn misplaced(placed: Placed) -> Problem {
-  message = match placed.mark {
-    :frequent => "@frequent has to be at the end of a field's line"
-    :renamed_from(_) => "@renamed-from has to be at the end of the line that has the new name"
-  }
-
-  Problem { line: placed.line, message }
+  tag = if placed.mark is :frequent { Tag.frequent } else { Tag.renamed_from }
+  Problem { line: placed.line, message: tag.placement }
 }

@@ -16,6 +16,7 @@ test "a mark belongs to the field that it follows on its line" {
 
 test "prose and fields that are commented out mark nothing" {
   expect frequent_in("// Mark a busy field as @frequent.\nbool a; // @frequency 10 Hz") == []
+  expect frequent_in("// `@frequent` is one mark, and so is \"@renamed-from OLD\"\nbool a;") == []
   expect frequent_in("bool a;\n// bool b; // @frequent\nbool c;") == []
 }
 
@@ -36,7 +37,7 @@ test "a field may have several former names" {
 }
 
 test "a misspelled rename is a problem" {
-  mark = each("@renamed-from", "@renamed_from a", "@renamed-from(a)", "@rename a")
+  mark = each("@renamed-from", "@renamed_from a", "@renamed-from(a)", "@rename a", "renamed-from a")
   expect in_message("bool b; // {mark}").mark_problems
     == [Problem { line: 2, message: "expected @renamed-from and a name" }]
 }
