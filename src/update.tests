@@ -323,3 +323,23 @@ test "the mark of a field that's commented out doesn't pass to the field before 
   edited = "bool a = 1; /* Not yet:\nbool b = 2; // @renamed-from c\n*/"
   expect changes(edited, ["bool a = 1; bool c = 2;"]) == ["A reserves 2: was c"]
 }
+
+// Field 1 was renamed from a to b, and field 2 took its old name.
+const reused_name: [Str; 2] = ["bool a = 1;", "bool b = 1; /* @renamed-from a */ string a = 2;"]
+
+test "a field that keeps its earlier mark doesn't take the number of its old name's new field" {
+  marks = "/* @renamed-from a @renamed-from b */"
+  expect changes("string c = 1; {marks} string a = 2;", reused_name)
+    == ["A.c = 16: a car that knows it as 1 would misread its new type", "A reserves 1: was a, b"]
+  expect changes("bool c; {marks} string a;", reused_name)
+    == ["A.c = 1: restored its shipped number", "A.a = 2: restored its shipped number"]
+}
+
+test "a mark that wasn't brought up to date is refused" {
+  expect refusal_in_a("string c = 1; /* @renamed-from a */ string a = 2;", reused_name)
+    .starts_with("c could be the field that shipped as any of [1, 2].")
+  expect refusal_in_a("bool c; /* @renamed-from a */", [
+    "bool a = 1;",
+    "bool b = 1; /* @renamed-from a */",
+  ]).starts_with("c is renamed, but 1 has also shipped as b.")
+}
