@@ -34,6 +34,7 @@ type Matcher {
   retired: List<Range>,
   reserved: List<Range>,
   written: Set<Int>,
+  names: Set<Text>,
 }
 
 // `owned` are the numbers that have shipped as this field, even if it can't keep them.
@@ -129,6 +130,7 @@ pub fn find(message: Message, signatures: [Signature], history: History) -> List
     retired: history.reserved.keys(),
     reserved: message.reserved + message.extensions,
     written: Set.of(message.fields.filter_map(field => field.number)),
+    names: Set.of(message.fields.map(field => field.name)),
   }
 
   renamed = matcher.renamed_numbers(message.fields, signatures)
@@ -304,7 +306,8 @@ fn Matcher.choose(self, field: Field, signature: Signature, renamed: Set<Int>) -
   verdicts = @verdicts(signature, pending, renamed)
   found = best_of(verdicts, field)
   @check_intent(field, signature, pending, found)
-  Choice { found, owned: @owned_among(verdicts, found) }
+  @check_rename(field, signature, pending, found)
+  Choice { found, owned: @owned_among(verdicts, found, has_several_names: pending.size > 1) }
 }
 
 // Judges each number that may be the field's.
@@ -393,8 +396,13 @@ fn best_of(verdicts: [Match], field: Field) -> Match {
 }
 
 // A name may have stood for several fields. Once one has been found, the other numbers are left to
-// the fields that they're written on.
-fn Matcher.owned_among(self, verdicts: [Match], found: Match) -> List<Int> {
+// the fields that they're written on, or to any field if they may come from a leftover mark.
+fn Matcher.owned_among(
+  self,
+  verdicts: [Match],
+  found: Match,
+  has_several_names: Bool,
+) -> List<Int> {
   claim every verdict in verdicts {
     if verdict is :kept(number) | :reserved(number) | :retyped(number)
         and (verdict == found or found is not :kept(_)) {
@@ -407,7 +415,7 @@ fn Matcher.owned_among(self, verdicts: [Match], found: Match) -> List<Int> {
   verdicts.filter_map(verdict => match verdict {
     :kept(number) | :reserved(number) | :retyped(number) => if verdict != found
         and found is :kept(_)
-        and @written.has(number) {
+        and (has_several_names or @written.has(number)) {
       none
     } else {
       number
@@ -433,12 +441,16 @@ fn Matcher.live_holders(self, name: Str) -> List<Signature> {
 fn Matcher.pending_renames(self, field: Field, signature: Signature) -> List<Text> {
   proved require @is_indexed()
   claim if @is_clear(signature) { succeeds }
-  claim if succeeds and @numbers_of(signature.name).is_empty() { result == signature.former_names }
+  claim if succeeds and @is_clear(signature) { result == signature.former_names }
+  claim if succeeds and (any number: Int { is_due(@holders, signature, number) }) {
+    result == signature.former_names
+  }
+
   claim if succeeds {
     every name in result { signature.former_names.has(name) }
   }
 
-  signature.former_names.filter(former => {
+  @latest_of(signature.former_names).filter(former => {
     if @live_holders(signature.name).any(holder => holder.former_names.has(former)) { return false }
     if @live_holders(former).is_empty() {
       fail problem(
@@ -449,6 +461,25 @@ fn Matcher.pending_renames(self, field: Field, signature: Signature) -> List<Tex
 
     true
   })
+}
+
+// Leaves out the marks that were already there when another of the names shipped.
+fn Matcher.latest_of(self, names: [Text]) -> List<Text> {
+  proved require @is_indexed()
+  claim if names.size <= 1 { result == names }
+  claim every name in result { names.has(name) }
+
+  latest = names.filter(name => not names.any(later => @always_had_mark(later, name)))
+
+  // Fields that swapped names each shipped with the other's.
+  if latest.is_empty() { names } else { latest }
+}
+
+fn Matcher.always_had_mark(self, name: Str, former: Str) -> Bool {
+  proved require @is_indexed()
+
+  holders = @live_holders(name)
+  not holders.is_empty() and holders.all(holder => holder.former_names.has(former))
 }
 
 // A field may keep a number only if it's the same field as all that have ever had it.
@@ -568,6 +599,45 @@ fn Matcher.check_intent(self, field: Field, signature: Signature, pending: [Text
       field,
       "and {other} have both shipped as {number}. "
         + "If they're one field, mark it @renamed-from {other}. If not, remove its number",
+    )
+  }
+}
+
+// A mark may be left over from an earlier rename, or copied with its line. So if its name has stood
+// for several fields, and the file points to another one, the written number has to confirm it.
+fn Matcher.check_rename(self, field: Field, signature: Signature, pending: [Text], found: Match) {
+  proved require @is_indexed()
+  claim if @is_clear(signature)
+      and pending == signature.former_names
+      and @is_clear_verdict(signature, found) {
+    succeeds
+  }
+
+  if pending.is_empty() { return }
+  if found is :shared(number, other) {
+    fail problem(
+      field,
+      "is renamed, but {number} has also shipped as {other}. "
+        + "If they're one field, mark it @renamed-from {other}. If not, remove the mark",
+    )
+  }
+
+  is_confirmed = match found {
+    :kept(number) => field.number == number
+    // After a first run, the field has a fresh number and this one is reserved.
+    :retyped(number) =>
+      pending.size == 1 and (field.number == number or range_with(@reserved, number) is not none)
+    else => false
+  }
+
+  live =
+    @candidates(signature, pending, Set()).filter(number => range_with(@retired, number) is none)
+  is_contested = live.any(number => number == field.number) or pending.any(name => @names.has(name))
+  if is_contested and not is_confirmed and live.any(number => number != live[0]) {
+    fail problem(
+      field,
+      "could be the field that shipped as any of {live}. "
+        + "Write its number, and mark it with just the last name that it shipped with",
     )
   }
 }

@@ -129,9 +129,23 @@ fn Team.is_readable_as(self, field: Field, number: Int?) -> Bool {
 // the number that was mistyped.
 fn Team.is_contradictory(self, field: Field) -> Bool {
   last = @last_shipped(field) else return false
-  if last.name != field.name { return @reserved.any(number => number == last.number) }
+  if last.name != field.name {
+    return @reserved.any(number => number == last.number) or @looks_left_over(field, last)
+  }
+
   field.number != last.number
     and @shipped.any(other => other.name == field.mark and other.number == field.number)
+}
+
+// A renamed field that has lost its number reads just like an earlier field of its old name with a
+// leftover mark, if it has that one's number or the old name is in use again.
+fn Team.looks_left_over(self, field: Field, last: Field) -> Bool {
+  field.number != last.number
+    and @shipped.any(
+      earlier => earlier.name == last.name
+        and earlier.id != last.id
+        and (earlier.number == field.number or @fields.any(other => other.name == last.name))
+    )
 }
 
 // Runs the command, checks the rules in NOTES.md, and says whether it went through.

@@ -343,3 +343,8 @@ test "a mark that wasn't brought up to date is refused" {
     "bool b = 1; /* @renamed-from a */",
   ]).starts_with("c is renamed, but 1 has also shipped as b.")
 }
+
+test "the second field of a name can be renamed, even if it has lost its number" {
+  expect changes("bool b = 1; string c; /* @renamed-from a */", reused_name)
+    == ["A.c = 2: restored its shipped number"]
+}
