@@ -348,3 +348,9 @@ test "the second field of a name can be renamed, even if it has lost its number"
   expect changes("bool b = 1; string c; /* @renamed-from a */", reused_name)
     == ["A.c = 2: restored its shipped number"]
 }
+
+test "a renamed group keeps its number and its history" {
+  edited = `group Journey = 1 { /* @renamed-from Trip */ string b; }`
+  expect changes(edited, [`group Trip = 1 { bool a = 16; }`])
+    == ["A.Journey.b = 17: new field", "A.Journey reserves 16: was a"]
+}
