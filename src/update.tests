@@ -354,3 +354,21 @@ test "a renamed group keeps its number and its history" {
   expect changes(edited, [`group Trip = 1 { bool a = 16; }`])
     == ["A.Journey.b = 17: new field", "A.Journey reserves 16: was a"]
 }
+
+test "whatever has a name can be renamed, and no number changes" {
+  // The # is the name, and the ~ is where its mark goes.
+  template = each(
+    `package #; ~ message A { A a = 1; }`,
+    `message # { ~ # a = 1; message B { bool b = 1; } }`,
+    `message A { # a = 1; message # { ~ bool b = 1; } }`,
+    `message A { # a = 1; enum # { ~ } }`,
+    `message A { repeated bool # = 1; ~ }`,
+    `message A { map<bool, A> # = 1; ~ }`,
+    `message A { oneof o { bool # = 1; ~ } }`,
+    `message A { repeated group # = 1 { ~ group B = 1 { bool b = 1; } } }`,
+    `message A { oneof o { group # = 1 { ~ bool b = 1; } } } message C { A.# c = 1; }`,
+  )
+  shipped = template.replace("#", "OldName").replace("~", "")
+  renamed = template.replace("#", "NewName").replace("~", "/* @renamed-from OldName */")
+  expect updated([renamed.replace(" = 1", "")], [shipped]).0 == renamed
+}
