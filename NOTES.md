@@ -62,6 +62,7 @@ SPEC.md leaves these open. Each says what the program does for now.
   written. Then a field whose type changes may have just that one mark.
 - If two names have shipped with one number and no mark, the field that has it is refused until it's
   marked or its number is removed.
+- A group's mark renames both its field and its message, so it gives the name with its capitals.
 - The old name of a message or an enum can't be used again while the renamed one exists.
 - A package's mark covers all its files, and its deleted messages, even once the mark has gone. But
   if the old package is still there, the mark moves only its own file. Two types that have been

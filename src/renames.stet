@@ -3,7 +3,7 @@
 import graph { UnionFind }
 import ./definitions { Tree, refusal }
 import ./packages { FormerPackages }
-import ./syntax { File, parent_of, qualified }
+import ./syntax { File, last_part, parent_of, qualified }
 
 // A message or an enum, with its former names as they're written in its marks.
 data Declared { name: Text, line: Int, former_names: List<Text> }
@@ -91,8 +91,6 @@ fn full_names(package: Str, former_packages: [Text], name: Str, former: Str) -> 
 
   found
 }
-
-fn last_part(name: Str) -> Str { name[parent_of(name).size..].trim_prefix(".") }
 
 fn Names.identity_of(edit self, name: Str) -> Text {
   id = @ids.get(name) else return name

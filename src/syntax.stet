@@ -80,6 +80,8 @@ pub fn qualified(scope: Str, name: Str) -> Text {
 
 pub fn parent_of(name: Str) -> Str { name[..name.find_last('.') else 0] }
 
+pub fn last_part(name: Str) -> Str { name[parent_of(name).size..].trim_prefix(".") }
+
 fn unclosed(line: Int) -> Problem { Problem { line, message: "this bracket is never closed" } }
 
 fn Parser.statement(edit self) {
@@ -198,13 +200,19 @@ fn Parser.field(edit self) {
   owner = @member_of()
   if is_group { @open_message(name) } else { @require_token(";") }
   if owner is some(index) {
+    var field_marks = @marks.marks_of(start, @at, is_field: true)
+    if is_group {
+      @file.messages[@file.messages.size - 1].former_names = field_marks.former_names
+      field_marks.former_names = field_marks.former_names.map(former => group_field_name(former))
+    }
+
     @file.messages[index].fields.push(Field {
-      name: if is_group { name.text.lower_ascii() } else { name.text },
+      name: if is_group { group_field_name(name.text) } else { name.text },
       type_name: if is_group { name.text } else { type_name },
       line,
       shape,
       is_group,
-      marks: @marks.marks_of(start, @at, is_field: true),
+      marks: field_marks,
       number,
       number_start,
       number_end,
@@ -213,6 +221,8 @@ fn Parser.field(edit self) {
     fail Problem { line, message: "the extension {name.text} has to be numbered by hand" }
   }
 }
+
+fn group_field_name(group: Str) -> Text { last_part(group).lower_ascii() }
 
 // Reads a `reserved` or an `extensions` statement.
 fn Parser.ranges(edit self) {
