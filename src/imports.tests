@@ -34,3 +34,53 @@ test "a type that depends on a file that wasn't given isn't guessed" {
   shipped = [door(imports_both, each("T", "car.T")), outer(), inner()]
   expect keeps_number([door(imports_both), outer()], shipped) fails definitions.Refusal { .. }
 }
+
+// How the door's file leads to the inner T. It always imports the outer one.
+type Route = not_imported | direct | public_import | private_import
+
+// The files' paths in a tree, and in an import. The command may be run from any folder.
+table Layout  | outer_path: Str      | inner_path: Str {
+  as_imported | "car/types.proto"    | "car/body/types.proto"
+  from_above  | "v1/car/types.proto" | "v1/car/body/types.proto"
+  from_car    | "./types.proto"      | "./body/types.proto"
+  from_body   | "../types.proto"     | "types.proto"
+}
+
+data Version { route: Route, layout: Layout, is_qualified: Bool }
+
+fn Version.means_inner(self) -> Bool { not @is_qualified and @route is :direct | :public_import }
+
+fn Version.files(self) -> List<Source> {
+  direct = if @route == :direct { `import "car/body/types.proto";` } else { "" }
+  relayed = match @route {
+    :public_import => `import public "car/body/types.proto";`
+    :private_import => `import "car/body/types.proto";`
+    else => ""
+  }
+
+  statements = "import 'car/types.proto'; import 'relay.proto'; {direct}"
+  [
+    door(statements, if @is_qualified { ".car.T" } else { "T" }),
+    Source { ..outer(), path: @layout.outer_path },
+    Source { ..inner(), path: @layout.inner_path },
+    file("relay.proto", relayed),
+  ]
+}
+
+test "a field keeps its number just when its type is the same, whichever files are given" (
+  shipped: Version,
+  edited: Version,
+  is_left_out: [Bool; 3],
+) {
+  var given = edited.files()
+  for index in reverse 0..3 {
+    if is_left_out[index] { _ = given.remove(index + 1) }
+  }
+
+  is_kept = keeps_number(given, shipped.files()) catch _ {
+    expect is_left_out.has(true) and not edited.is_qualified
+    return
+  }
+
+  expect is_kept == (edited.means_inner() == shipped.means_inner())
+}
