@@ -44,6 +44,9 @@ SPEC.md leaves these open. Each says what the program does for now.
 - The compatible changes are `int64` to `int32` or `uint32`, `uint64` to `uint32`, `sint64` to
   `sint32` and `bytes` to `string`. A change to or from `repeated` or `map` isn't one, and nor is a
   change to another message or enum, however alike.
+- A type's name means the innermost type that its file declares or imports. An import means the file
+  whose path, or else whose package and name, ends most like it, and of several the one nearest the
+  top. A name that could be two types is refused if its file imports a shipped file that's left out.
 - `optional`, `required`, options such as defaults, and moves in or out of a `oneof` aren't
   compared.
 

@@ -1,6 +1,7 @@
 // Works out which message or enum a name stands for, so that types can be compared across releases
 // however they're spelled.
-import ./definitions { Tree }
+import ./definitions { Tree, refusal }
+import ./imports { file_name }
 import ./renames
 import ./syntax { Field, parent_of, qualified }
 import ./types { FieldType, Scalar, Value }
@@ -9,7 +10,9 @@ import ./types { FieldType, Scalar, Value }
 pub type Catalog { identities: Map<Text, Text> }
 
 pub fn Catalog.new(edited: Tree, releases: [Tree]) -> Catalog {
-  Catalog { identities: renames.identities(edited, releases) }
+  catalog = Catalog { identities: renames.identities(edited, releases) }
+  catalog.check_certain(edited, left_out_files(catalog, edited, releases))
+  catalog
 }
 
 // Returns the same name for all the names that a message or an enum has had.
@@ -36,23 +39,78 @@ fn Catalog.value_of(self, tree: Tree, message: Str, written: Str) -> Value {
   :named(@identity_of(name), tree.kinds.get(name))
 }
 
-// Looks from the innermost scope outward, as the Protocol Buffers compiler does.
+// Takes the innermost type that's imported, as the Protocol Buffers compiler does. If there's none,
+// the import goes through a file that wasn't given.
 fn Catalog.resolve(self, tree: Tree, message: Str, written: Str) -> Text {
-  if written.strip_prefix(".") is some(full_name) { return full_name }
-  scopes = enclosing_scopes(message)
-  for scope in scopes {
+  names = @meanings(tree, message, written)
+  names.first_where(name => tree.is_visible(name, message))
+    else names.first_where(name => tree.kinds.has(name))
+    else names.first()
+    else "{written}"
+}
+
+// Returns the full names that a type's name could stand for, from the innermost scope outward.
+fn Catalog.meanings(self, tree: Tree, message: Str, written: Str) -> List<Text> {
+  if written.strip_prefix(".") is some(full_name) { return [full_name] }
+  var names = List<Text>()
+  for scope in enclosing_scopes(message) {
     name = qualified(scope, written)
-    if tree.kinds.has(name) { return name }
+
+    // A file that only another tree has can't declare anything inside one of this tree's messages.
+    if tree.kinds.has(name) or (not tree.kinds.has(scope) and @identities.has(name)) {
+      names.push(name)
+    }
+
+    if tree.homes.get(name) == tree.homes[message] { break }
   }
 
-  // It's imported from a file that wasn't given, which another tree may have. That file can't
-  // declare anything inside one of this tree's messages.
-  for scope in scopes {
-    name = qualified(scope, written)
-    if not tree.kinds.has(scope) and @identities.has(name) { return name }
+  names
+}
+
+// Returns the names of the shipped files of which the edited ones have no version.
+fn left_out_files(catalog: Catalog, edited: Tree, releases: [Tree]) -> Set<Text> {
+  types = Set.of(edited.kinds.keys().map(name => catalog.identity_of(name)))
+  given = Set.of(edited.definitions.map(each => (each.file.package, "{file_name(each.path)}")))
+  var left_out = Set<Text>()
+  for release in releases {
+    for each in release.definitions {
+      name: Text = file_name(each.path)
+      is_given = given.has((each.file.package, name))
+        or each.file.messages.any(message => types.has(catalog.identity_of(message.name)))
+        or each.file.enums.any(declared => types.has(catalog.identity_of(declared.name)))
+      if not is_given { left_out.add(name) }
+    }
   }
 
-  written
+  left_out
+}
+
+// Refuses a type's name whose meaning depends on an imported file that was left out.
+fn Catalog.check_certain(self, edited: Tree, left_out: Set<Text>) {
+  for index, definition in edited.definitions {
+    imported = edited.reaches[index].imports.keys()
+    missing = imported.first_where(path => left_out.has(file_name(path))) else continue
+    for message in definition.file.messages {
+      for field in message.fields {
+        var names = @meanings(edited, message.name, field.type_name)
+
+        // An import may only seem to lead to a file, if one of the same name was left out.
+        certain = names.find_where(
+          name => edited.is_visible(name, message.name)
+            and not left_out.has(file_name(edited.definitions[edited.homes[name]].path))
+        )
+        if certain is some(at) { names.truncate(at + 1) }
+        other =
+          names.first_where(name => @identity_of(name) != @identity_of(names[0])) else continue
+        fail refusal(
+          definition.path,
+          field.line,
+          "{field.type_name} could be .{names[0]} or .{other}. "
+            + "Write the one that you mean, or give the imported {file_name(missing)} too",
+        )
+      }
+    }
+  }
 }
 
 // For a.B, these are a.B, a and the empty root.

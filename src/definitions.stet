@@ -1,15 +1,28 @@
 // A set of definition files that belong together.
+import ./imports { Reach }
 import ./syntax { File }
 import ./tokens { Problem }
 import ./types { Kind }
 
-// `path` is only for messages.
+// `path` is for messages, and for telling which file an import means.
 pub data Source { path: Text, bytes: List<u8> }
 
 pub data Definition { path: Text, file: File }
 
-// The edited files, or those of one release. `kinds` has their messages and enums, by full name.
-pub data Tree { definitions: List<Definition> = [], kinds: Map<Text, Kind> = Map() }
+// The edited files, or those of one release.
+pub data Tree {
+  definitions: List<Definition> = [],
+  // There's one for each definition.
+  reaches: List<Reach> = [],
+  // Each message and enum by its full name, and the position of the definition that has it.
+  kinds: Map<Text, Kind> = Map(),
+  homes: Map<Text, Size> = Map(),
+}
+
+// Whether `name` is declared in the message's own file, or in one that it imports.
+pub fn Tree.is_visible(self, name: Str, message: Str) -> Bool {
+  @homes.get(name) is some(home) and @reaches[@homes[message]].files.has(home)
+}
 
 // Why nothing can be written.
 pub data Refusal { path: Text, problem: Problem }
@@ -33,12 +46,15 @@ pub fn parse_all(sources: [Source]) -> Tree {
     tree.definitions.push(Definition { path, file })
   }
 
+  tree.reaches = imports.reaches(tree.definitions)
   tree
 }
 
+// The name belongs to the definition that's added next.
 fn Tree.declare(edit self, name: Str, kind: Kind, path: Str, line: Int) {
   if @kinds.has(name) { fail refusal(path, line, "{name} is defined twice") }
   @kinds[name] = kind
+  @homes[name] = @definitions.size
 }
 
 // A field is known by its name, so two with one name couldn't be told apart.

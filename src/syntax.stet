@@ -10,11 +10,14 @@ pub data File {
   package: Text = "",
   package_line: Int = 1,
   former_packages: List<Text> = [],
+  imports: List<Import> = [],
   messages: List<Message> = [],
   enums: List<Enum> = [],
   // These don't stop the file from being read, since a shipped one can't be mended.
   mark_problems: List<Problem> = [],
 }
+
+pub data Import { path: Text, is_public: Bool }
 
 pub data Enum { name: Text, line: Int, former_names: List<Text> = [] }
 
@@ -52,6 +55,7 @@ type Block { kind: BlockKind, message: Size?, line: Int }
 type BlockKind = message | oneof | extend
 
 type Parser {
+  source: [u8],
   tokens: List<Token>,
   marks: marks.Reader,
   at: Size = 0,
@@ -61,7 +65,7 @@ type Parser {
 
 pub fn parse(source: [u8]) -> File {
   (all_tokens, comments) = tokens.split(source)
-  var parser = Parser { tokens: all_tokens, marks: marks.Reader(comments) }
+  var parser = Parser { source, tokens: all_tokens, marks: marks.Reader(comments) }
   while parser.peek().kind is not :end { parser.statement() }
   if parser.open.last() is some(block) { fail unclosed(block.line) }
 
@@ -120,9 +124,16 @@ fn Parser.top_statement(edit self) {
     @file.package = @dotted_name("a package's name")
     @require_token(";")
     @file.former_packages = @former_names(start, @at)
-  } else if @eat("syntax") or @eat("edition") or @eat("import") {
-    _ = @eat("=") or @eat("public") or @eat("weak") or @eat("option")
-    @skip_strings()
+  } else if @eat("syntax") or @eat("edition") {
+    _ = @eat("=")
+    _ = @strings()
+    @require_token(";")
+  } else if @eat("import") {
+    is_public = @eat("public")
+    is_only_for_options = @eat("option")
+    _ = @eat("weak")
+    path = @strings()
+    if not is_only_for_options { @file.imports.push(Import { path, is_public }) }
     @require_token(";")
   } else if @eat("service") {
     _ = @word("a service's name")
@@ -265,7 +276,7 @@ fn Parser.skip_option(edit self) {
   if @peek().text == "\{" {
     @skip_brackets("\{", "}")
   } else if @peek().kind is :string {
-    @skip_strings()
+    _ = @strings()
   } else {
     // A value such as -1.5e-3 is several tokens with no space between them.
     _ = @eat("-")
@@ -278,9 +289,16 @@ fn Parser.skip_option(edit self) {
   @require_token(";")
 }
 
-fn Parser.skip_strings(edit self) {
+// Joins what's between the quotes of adjacent strings. Escapes stay as they're written.
+fn Parser.strings(edit self) -> Text {
   if @peek().kind is not :string { fail @expected("a string") }
-  while @peek().kind is :string { @at += 1 }
+  var text = ""
+  while @peek().kind is :string {
+    token = @next()
+    text.add(@source[token.start + 1..token.end - 1].utf8_lossy())
+  }
+
+  text
 }
 
 fn Parser.skip_brackets(edit self, opening: Str, closing: Str) {

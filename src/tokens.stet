@@ -5,7 +5,7 @@ pub data Problem { line: Int, message: Text }
 
 pub type Kind = word | number | string | symbol | end
 
-// `start` and `end` are byte offsets. A string's `text` is just a quote, since nothing needs more.
+// `start` and `end` are byte offsets. A string's `text` is just a quote, since it may not be UTF-8.
 pub data Token { kind: Kind, text: Str, start: Size, end: Size, line: Int }
 
 // `text` includes its markers. `follows_token` says whether it begins on the line of a token before
