@@ -105,3 +105,12 @@ test "two runs at once don't undo each other's work" with scenarios {
     )
   )
 }
+
+test "a release's file is read even if its name is in capitals" with scenarios {
+  with_two_releases(() => {
+    write_file("shipped/v1/B.PROTO", `message B { bool old = 16; }`)
+    write_file("b.proto", `message B { bool on; }`)
+    expect run_command("b.proto --archive shipped").exit_code == 0
+    expect read_file("b.proto") == `message B { bool on = 17; reserved 16; /* was old */ }`
+  })
+}

@@ -64,3 +64,16 @@ code=0
 "$PROGRAM" --archive shipped messages 2> errors || code=$?
 test "$code" = 2
 grep -q 'doors.* is a link to a folder' errors
+
+# Nor is a link whose target has gone, or a linked folder among the edited files.
+rmdir shipped/2025.1/body
+code=0
+"$PROGRAM" --archive shipped messages 2> errors || code=$?
+test "$code" = 2
+grep -q 'doors.* is a broken link' errors
+
+mkdir common
+echo 'message Door { bool open; }' > common/door.proto
+ln -s ../common messages/common
+"$PROGRAM" --first-release messages 2> errors
+grep -q 'warning: .*messages/common' errors
