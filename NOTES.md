@@ -78,7 +78,10 @@ SPEC.md leaves these open. Each says what the program does for now.
 **Files**
 - The order of the releases doesn't matter, and nor does which file a message is in.
 - In an archive, hidden entries and those named README* are passed over. Anything else that isn't a
-  release is refused, as is a link to a folder inside a release. A release's files can't be edited.
+  release is refused, as is a broken link or a link to a folder inside a release. A release's files
+  can't be edited.
+- A link to a folder inside an edited folder isn't followed, and gets a warning. A linked .proto file
+  that leads out of the given folder is refused. The ending .proto may have capitals.
 - A release may hold exact copies of a file, but not two definitions of one name.
 - Each file is replaced in one step, unless it has changed since it was read. If a save fails, the
   exit code is 2, the files before it stay saved, and another run finishes the job.

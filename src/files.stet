@@ -12,7 +12,8 @@ pub type EditedFile { place: Place, snapshot: Snapshot }
 fn Place.name_of(self, below: Str) -> Text { "{@name.trim_suffix("/")}/{below}" }
 
 // Returns the file itself, or the .proto files anywhere below a folder. A walk doesn't follow links
-// to folders, so in a release they're refused: a shipped number may be behind one.
+// to folders, so in a release they're refused: a shipped number may be behind one. Among the edited
+// files they only get a warning, since build tools leave such links.
 fn find(place: Place, is_release: Bool) -> List<Place> {
   stat = io.stat(place.path) else fail io.error(place.path, :missing)
   if stat.kind is not :folder { return [place] }
@@ -21,16 +22,38 @@ fn find(place: Place, is_release: Bool) -> List<Place> {
   for entry in io.walk(place.path, below => below != ".git") {
     name = place.name_of(entry.name)
     if entry.stat.kind is :folder { continue }
-    if name.ends_with(".proto") {
+    if is_definition(name) {
       found.push(Place { name, path: entry.path })
-    } else if is_release and entry.stat.kind is :link and is_folder(entry.path) {
-      fail error.other("{name} is a link to a folder, which a release can't have")
+    } else if entry.stat.kind is :link {
+      link = Place { name, path: entry.path }
+      if is_release { check_shipped_link(link) } else { warn_of_edited_link(link) }
     }
   }
 
   if found.is_empty() { fail error.other("{place.name} has no .proto files") }
   found
 }
+
+fn check_shipped_link(link: Place) {
+  target = io.stat(link.path)
+    else fail error.other("{link.name} is a broken link, which a release can't have")
+
+  if target.kind is :folder {
+    fail error.other("{link.name} is a link to a folder, which a release can't have")
+  }
+}
+
+fn warn_of_edited_link(link: Place) {
+  // A link that leaves the folder can't be looked at, so it may lead to anything.
+  is_file = (io.stat(link.path)?.kind == :file) catch _ { false }
+  if not is_file {
+    Log.line(
+      "field-numbers: warning: the link {link.name} isn't followed. If it has definitions, give it as a PATH"
+    )
+  }
+}
+
+fn is_definition(name: Str) -> Bool { name.lower_ascii().ends_with(".proto") }
 
 fn is_folder(path: Path) -> Bool { io.stat(path)?.kind == :folder }
 
@@ -40,7 +63,7 @@ pub fn releases_in(archive: Place) -> List<Place> {
   for entry in io.list_names(archive.path) {
     if entry.starts_with(".") or entry.starts_with("README") { continue }
     place = Place { name: archive.name_of(entry), path: "{archive.path}/{entry}" }
-    if not entry.ends_with(".proto") and not is_folder(place.path) {
+    if not is_definition(entry) and not is_folder(place.path) {
       fail error.other("{place.name} isn't a release: it's not a folder or a .proto file")
     }
 

@@ -72,8 +72,9 @@ code=0
 test "$code" = 2
 grep -q 'doors.* is a broken link' errors
 
+rm shipped/2025.1/doors
 mkdir common
 echo 'message Door { bool open; }' > common/door.proto
 ln -s ../common messages/common
-"$PROGRAM" --first-release messages 2> errors
+"$PROGRAM" --archive shipped messages 2> errors
 grep -q 'warning: .*messages/common' errors
