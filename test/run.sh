@@ -78,3 +78,11 @@ echo 'message Door { bool open; }' > common/door.proto
 ln -s ../common messages/common
 "$PROGRAM" --archive shipped messages 2> errors
 grep -q 'warning: .*messages/common' errors
+
+# Every file is numbered, even if nobody reads the report to its end.
+mkdir many
+for m in 1 2 3; do
+  awk -v m="$m" 'BEGIN { print "message M" m " {"; for (f = 0; f < 5000; f++) print "bool f" f ";"; print "}" }' > "many/$m.proto"
+done
+"$PROGRAM" --first-release many | head -n 1 > report
+test -z "$(grep -L = many/*)"
