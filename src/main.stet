@@ -22,6 +22,9 @@ Options is cli.Cli { edited as "PATH" }
 fn place_of(file: cli.File) -> Place { Place { name: file.text(), path: file.path() } }
 
 fn run(options: Options) {
+  // A closed pipe ends the program, so nothing is printed until the last file is saved.
+  claim before files.EditedFile.save(_, _) { Console.print never called }
+
   named = options.release.map(place_of)
   archives = options.archive.map(place_of)
   releases = (named + archives.flat_map(files.releases_in)).map(
