@@ -34,10 +34,21 @@ fn run(options: Options) {
   sources = edited.map(file => file.source())
 
   // Everything is decided before anything is saved, so a refusal leaves every file as it was.
-  for index, outcome in update.run(sources, releases) {
-    if outcome.bytes != sources[index].bytes { edited[index].save(outcome.bytes) }
-    for line in outcome.report { Console.print(line) }
+  outcomes = update.run(sources, releases)
+  var report = List<Text>()
+  for index, outcome in outcomes {
+    if outcome.bytes != sources[index].bytes {
+      edited[index].save(outcome.bytes) catch e {
+        // The files before this one stay saved, but lost output mustn't hide the failure.
+        io.write_stdout(report.map(line => "{line}\n").join("")) catch _ {}
+        fail e
+      }
+    }
+
+    report.extend(outcome.report)
   }
+
+  for line in report { Console.print(line) }
 }
 
 fn main() -> u8 {

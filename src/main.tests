@@ -114,3 +114,14 @@ test "a release's file is read even if its name is in capitals" with scenarios {
     expect read_file("b.proto") == `message B { bool on = 17; reserved 16; /* was old */ }`
   })
 }
+
+test "when the disk fills, the report has just the files that were saved" with scenarios {
+  long = `message B { bool on; }` + " ".repeat(100_000)
+  with_files([("a.proto", `message A { bool on; }`), ("b.proto", long)], () => {
+    scenarios.main_host().edit_disk(disk => { disk.free_bytes = 50_000 })
+    result = run_command("--first-release a.proto b.proto")
+    expect result.exit_code == 2 and result.stderr.contains("b.proto")
+    expect result.stdout == "a.proto:1: A.on = 16: new field\n"
+    expect read_file("b.proto") == long
+  })
+}
