@@ -34,3 +34,16 @@ test ! -s report
 awk 'BEGIN { for (d = 0; d < 1000; d++) print "message M { M m;"; for (d = 0; d < 1000; d++) print "}" }' > deep.proto
 "$PROGRAM" --first-release deep.proto > report
 test "$(grep -c 'm = 16;' deep.proto)" = 1000
+
+# A package is renamed without a mark, and all its messages share a field.
+write_package() {
+  awk -v p="$1" 'BEGIN {
+    print "package " p ";"
+    for (m = 0; m < 30000; m++) print "message M" m " { bool id = 1; " (m % 2 ? "bool f" m " = 2; " : "") "}"
+  }'
+}
+write_package p > old.proto
+write_package q > moved.proto
+timeout 20 "$PROGRAM" --release old.proto moved.proto > report
+test "$(grep -c warning report)" = 30000
+grep -q 'q.M29999 is new, but looks like p.M29999\.' report
