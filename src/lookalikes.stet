@@ -5,7 +5,7 @@ import ./history { History }
 import ./syntax { Message }
 
 // The shipped messages that the edited files don't have, by their fields' names and numbers.
-pub type Vanished { by_field: Map<(Text, Int), List<Text>> = Map() }
+pub type Vanished { by_field: Map<(Text, Int), Set<Text>> = Map() }
 
 pub fn Vanished.new(catalog: Catalog, edited: Tree, histories: Map<Text, History>) -> Vanished {
   present = Set.of(edited.kinds.keys().map(name => catalog.identity_of(name)))
@@ -14,7 +14,7 @@ pub fn Vanished.new(catalog: Catalog, edited: Tree, histories: Map<Text, History
     if present.has(name) { continue }
     for number, holders in past.holders {
       for holder in holders {
-        vanished.by_field.get_or_insert((holder.name, number), []).push(name)
+        vanished.by_field.get_or_insert((holder.name, number), Set()).add(name)
       }
     }
   }
@@ -22,15 +22,26 @@ pub fn Vanished.new(catalog: Catalog, edited: Tree, histories: Map<Text, History
   vanished
 }
 
-// Returns a vanished message that had most of this one's fields, with the same numbers.
+// Returns the closest vanished message that had most of this one's fields, with the same numbers.
 pub fn Vanished.lookalike_of(self, message: Message) -> Text? {
-  var shared = Map<Text, Set<Int>>()
-  for field in message.fields {
-    number = field.number else continue
-    names = @by_field.get((field.name, number)) else continue
-    for name in names { shared.get_or_insert(name, Set()).add(number) }
+  keys = message.fields
+    .filter_map(field => (field.name, try field.number))
+    .filter(key => @by_field.has(key))
+    .sorted_by(key => @by_field[key].size)
+
+  // The rarest fields come first, so the search is usually over before one that every message has.
+  var best: Text? = none, most_shared = message.fields.size / 2
+  for index, key in keys {
+    for name in @by_field[key] {
+      // A message that hasn't come up yet lacks all the earlier fields.
+      if most_shared >= keys.size - index { return best }
+      shared = keys.count(each => @by_field[each].has(name))
+      if shared > most_shared {
+        best = name
+        most_shared = shared
+      }
+    }
   }
 
-  best = try shared.entry_list().max_by(entry => entry.value.size)
-  if best.value.size * 2 > message.fields.size { best.key } else { none }
+  best
 }
