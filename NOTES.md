@@ -11,7 +11,17 @@ SPEC.md leaves these open. Each says what the program does for now.
 - **"Unique within each message, including nested ones"** is read as: a nested message is numbered
   too, and has numbers of its own, so it may use one that its parent uses.
 - **Are enum values and extensions fields?** No. They're left as they're written, and aren't
-  compared with the releases, though an old car could misread a reused number there too.
+  compared with the releases, though an old car could misread a reused number there too. Swapping two
+  enum values passes in silence, as does giving an extension a shipped or duplicate number. The
+  alternative is to refuse those.
+- **Should labels, options and oneofs count as part of a type?** They don't. Yet an old car rejects a
+  message whose `required` field was deleted or renumbered, assumes its own `default`, keeps only one
+  of the fields that have left a `oneof`, and skips a field whose `features.message_encoding` changed.
+  The alternative is to refuse such edits, or to give fresh numbers where that helps.
+- **Should a message that seems renamed without a mark be refused?** It's taken as new, with at most
+  a warning, so its new fields can get numbers that shipped under its old name.
+- **May a message be renamed to a deleted message's name?** It then has both histories, so its fields
+  lose any numbers that the other used. The alternative is to refuse that.
 
 ## Rules that must always hold
 1. A number that has ever shipped is never given to a different field.

@@ -18,6 +18,7 @@ Give the edited files, or folders of them, and say where the releases are:
 | `--first-release` | Nothing has shipped yet. |
 
 **Give every release, whole.** A number is only safe if a release that you give used or reserved it.
+Give every file that has changed since the last release too, since a mark is only seen if its file is.
 
 It prints a line for each change, and exits with 0. If it can't be sure what you mean, it says why,
 changes nothing and exits with 2.
@@ -69,19 +70,21 @@ A mark goes in a comment at the end of the line that it's about.
 - `@frequent` gives a new field a short number, from 1 to 15. Other fields start at 16.
 - `@renamed-from OLD` keeps the numbers of a field, a message, an enum or a package. OLD is the name
   that it shipped with. For a type that moved, give its full name, as in `car.body.Door` or `.Door`.
-  For a file that had no package, write `""`. The mark can go once it has shipped.
+  For a file that had no package, write `""`. The mark can go once it has shipped, unless it gave a
+  field an earlier name back.
 
 NOTES.md has the finer rules, such as which changes of type are compatible.
 
 ## What's proved
 The proofs start from the parsed files, and end at the numbers and reservations that are chosen. They
-take as given which names stand for the same message or enum, and what type each field has.
+take as given which names stand for the same message or enum, and what type each field has. They
+know a field only by its names and marks, so they can't tell apart two fields that have had one name.
 
 **The history** (src/history.stet, src/update.stet). Each message is decided against every field,
 reservation and extension range that any given release has for it, and nothing else. A release with
 a missing or invalid number is refused.
 
-**The numbers,** whenever the command doesn't refuse (src/plan.stet):
+**The numbers** of each edited message, whenever the command doesn't refuse (src/plan.stet):
 
 - A shipped number goes only to a field with the same name as all that have had it, or one that
   declared renames lead to, and only if its type is compatible with all of theirs.
@@ -109,6 +112,8 @@ over a shipped or reserved number. A field is *clear* if both of these hold:
 
 **A file that needs no new number or reservation** stays exactly as it is (src/rewrite.stet).
 
+**The report** of a run that succeeds isn't printed until the last file is saved (src/main.stet).
+
 ## What's checked on every run
 Before anything is saved, each new text is parsed again. It has to have exactly the numbers and
 reservations that were chosen, and otherwise the same tokens and comments as before, in the same
@@ -117,9 +122,10 @@ order. The spaces between them aren't compared.
 ## What's only tested
 - Renames and moves of messages, enums and packages, resolving type names, and the compatibility of
   types that aren't plain integers. src/project.tests tries them against a model, over several
-  releases.
+  releases, and src/imports.tests does so for imports.
 - Which number a field that isn't clear keeps, and whether it's refused, as after a chain of renames
-  or with a mark that has already shipped. src/team.tests tries that against a model.
+  or with a mark that has already shipped. src/team.tests and src/leftovers.tests try that against
+  models.
 - That each message's numbers are written to that message, that every other byte of a changed file
   stays as it was, and that a second run changes nothing. src/layout.tests generates files of many
   layouts for that.
