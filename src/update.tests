@@ -344,6 +344,32 @@ test "a mark that wasn't brought up to date is refused" {
   ]).starts_with("c is renamed, but 1 has also shipped as b.")
 }
 
+// Field 1 was renamed from a to b, and got 16 for its new type. Field 17 took its old name.
+const retyped_and_reused: [Str; 2] = [
+  "int32 a = 1;",
+  "string b = 16; /* @renamed-from a */ string a = 17; reserved 1;",
+]
+
+test "a leftover mark is refused even if the number that it was written for has been retired" {
+  edited = each(
+    "string c = 16; /* @renamed-from a */ string a = 17;",
+    "string c = 16; /* @renamed-from a */",
+    "string b = 16; string c; /* @renamed-from a */ string a = 17;",
+  )
+  expect refusal_in_a("{edited} reserved 1;", retyped_and_reused)
+    .starts_with("c could be the field that shipped as any of [16, 17].")
+}
+
+test "a deleted line that's brought back with its mark doesn't take another field's number" {
+  shipped: List<Str> = [
+    "bool a = 1;",
+    "bool b = 1; /* @renamed-from a */",
+    "bool a = 2; reserved 1;",
+  ]
+  expect refusal_in_a("bool b = 1; /* @renamed-from a */ bool a = 2;", shipped)
+    .starts_with("b could be the field that shipped as any of [1, 2].")
+}
+
 test "the second field of a name can be renamed, even if it has lost its number" {
   expect changes("bool b = 1; string c; /* @renamed-from a */", reused_name)
     == ["A.c = 2: restored its shipped number"]
