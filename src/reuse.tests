@@ -1,0 +1,99 @@
+// Tries lines from earlier releases, in a message whose few names are used again and again. The
+// past is written without the program, and a field is known by its number.
+import ./definitions { Source, Tree }
+import ./update
+
+type Name = a | b | c
+
+// A step that doesn't fit the present fields is left out.
+type Step = add(Name) | delete(Name) | rename(Name, to: Name, is_retyped: Bool) | retype(Name)
+
+data Field { name: Text, number: Int, kind: Text = "bool", mark: Text? = none }
+data Version { fields: List<Field>, reserved: List<Int> = [] }
+
+// The oldest version comes first.
+type Past { versions: List<Version>, releases: List<Tree> }
+
+fn Version.source(self) -> List<Source> {
+  lines = @fields.map(field => {
+    mark = if field.mark is some(former) { " // @renamed-from {former}" } else { "" }
+    "{field.kind} {field.name} = {field.number};{mark}\n"
+  }) + @reserved.map(number => "reserved {number};\n")
+
+  [Source { path: "a.proto", bytes: "message A \{\n{lines.join("")}}".into_bytes() }]
+}
+
+fn Version.position_of(self, name: Str) -> Size? { @fields.find_where(field => field.name == name) }
+fn Version.next_number(self) -> Int { @fields.size + @reserved.size + 1 }
+
+fn Field.retype(edit self) {
+  @kind = if @kind == "bool" { "string" } else { "bool" }
+}
+
+fn Version.retype(edit self, at: Size) {
+  number = @next_number()
+  @reserved.push(@fields[at].number)
+  @fields[at].number = number
+  @fields[at].retype()
+}
+
+fn Version.apply(edit self, step: Step) {
+  match step {
+    :add(name) => if @position_of(name.name) is none {
+      @fields.push(Field { name: name.name, number: @next_number() })
+    }
+    :delete(name) => @reserved.push(@fields.remove(@position_of(name.name) else return).number)
+    :rename(name, to, is_retyped) => {
+      at = @position_of(name.name) else return
+      if @position_of(to.name) is not none { return }
+      @fields[at] = Field { ..@fields[at], name: to.name, mark: name.name }
+      if is_retyped { @retype(at) }
+    }
+    :retype(name) => @retype(@position_of(name.name) else return)
+  }
+}
+
+// Each step ships by itself.
+fn Past.new(steps: [Step]) -> Past {
+  var version = Version { fields: [Field { name: "a", number: 1 }] }
+  var versions: List<Version> = [version]
+  for step in steps {
+    version.apply(step)
+    versions.push_unique(version)
+  }
+
+  Past { versions, releases: versions.map(each => definitions.parse_all(each.source())) }
+}
+
+fn Past.latest(self) -> Version { @versions[@versions.size - 1] }
+
+// Returns the number that each field gets, or none if the edit is refused.
+fn Past.numbers_for(self, edited: Version) -> List<Int>? {
+  outcomes = update.run(edited.source(), @releases) catch _ { return none }
+  text = outcomes[0].bytes.utf8_lossy()
+  text.lines().filter_map(line => (try line.cut(';').0.cut_text(" = ").1).to_int())
+}
+
+type Steps = List<Step> where it.size <= 16
+
+test "a marked line that's renamed, copied or brought back takes no other field's number" (
+  steps: Steps,
+  replaces_its_field: Bool,
+) {
+  past = Past(steps)
+  for line in Set.of(past.versions.flat_map(version => version.fields)) {
+    if line.mark is none { continue }
+    for name in [line.name[..], "z"] {
+      var edited = past.latest()
+      if replaces_its_field { edited.fields.retain(field => field.number != line.number) }
+      if edited.position_of(name) is not none { continue }
+      others = edited.fields.map(field => field.number)
+      edited.fields.push(Field { ..line, name })
+
+      numbers = past.numbers_for(edited) else continue
+      expect numbers[..others.size] == others
+      given = numbers[others.size]
+      expect given == line.number or given >= past.latest().next_number()
+    }
+  }
+}
