@@ -71,8 +71,9 @@ SPEC.md leaves these open. Each says what the program does for now.
 - A mark that has shipped can't declare a second rename between the same two names. A field that was
   renamed back to an earlier name has to keep its mark.
 - A field's earlier marks may stay beside its new one. If a mark's name has stood for several fields,
-  and is still in use or another one's number is written, the field has to have its own number
-  written. Then a field whose type changes may have just that one mark.
+  even deleted ones that shipped with that mark, and is still in use or another one's number is
+  written, the field has to have its own number written. Then a field whose type changes may have
+  just that one mark.
 - If two names have shipped with one number and no mark, the field that has it is refused until it's
   marked or its number is removed.
 - A group's mark renames both its field and its message, so it gives the name with its capitals.

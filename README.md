@@ -102,8 +102,9 @@ a missing or invalid number is refused.
   fit (src/types.stet).
 
 **A valid edit of a message is accepted** (src/plan.stet), if all its fields are clear, no two have
-the same name or mark, there are as many free numbers as fields, and no extension range has grown
-over a shipped or reserved number. A field is *clear* if both of these hold:
+the same name or mark, none of its marks has shipped before, there are as many free numbers as
+fields, and no extension range has grown over a shipped or reserved number. A field is *clear* if
+both of these hold:
 
 - It has no @renamed-from mark. Or it has one mark and a name that has never shipped, and its old
   name has shipped with a number that isn't reserved or in an extension range.
@@ -124,8 +125,8 @@ order. The spaces between them aren't compared.
   types that aren't plain integers. src/project.tests tries them against a model, over several
   releases, and src/imports.tests does so for imports.
 - Which number a field that isn't clear keeps, and whether it's refused, as after a chain of renames
-  or with a mark that has already shipped. src/team.tests and src/leftovers.tests try that against
-  models.
+  or with a mark that has already shipped. src/team.tests, src/leftovers.tests and src/reuse.tests
+  try that against models.
 - That each message's numbers are written to that message, that every other byte of a changed file
   stays as it was, and that a second run changes nothing. src/layout.tests generates files of many
   layouts for that.

@@ -3,8 +3,8 @@ import ./history { History, Signature }
 import ./numbers { Range, is_covered, range_with }
 import ./syntax { Field, Message }
 import ./terms {
-  can_keep, has_shipped_as, is_clear, is_clear_edit, is_due, is_heir, is_in_a_rename, is_latest,
-  is_live, is_owed, shipped_name, was_named,
+  can_keep, has_shipped_as, has_shipped_mark, is_clear, is_clear_edit, is_due, is_heir,
+  is_in_a_rename, is_latest, is_live, is_owed, shipped_name, was_named,
 }
 import ./tokens { Problem }
 import ./types { is_readable }
@@ -31,6 +31,7 @@ table rank(found: Match) -> Int {
 type Matcher {
   holders: read Map<Int, List<Signature>>,
   numbers_by_name: Map<Text, List<Int>>,
+  numbers_by_mark: Map<Text, List<Int>>,
   retired: List<Range>,
   reserved: List<Range>,
   written: Set<Int>,
@@ -63,6 +64,10 @@ spec fn Matcher.owes(self, field: Signature, renamed: Set<Int>, number: Int) -> 
 
 spec fn Matcher.is_clear(self, field: Signature) -> Bool {
   is_clear(@holders, @retired, @reserved, field)
+}
+
+spec fn Matcher.has_new_marks(self, field: Signature) -> Bool {
+  every former in field.former_names { not @numbers_by_mark.has(former) }
 }
 
 spec fn Matcher.is_live(self, field: Signature, number: Int) -> Bool {
@@ -127,6 +132,7 @@ pub fn find(message: Message, signatures: [Signature], history: History) -> List
   matcher = Matcher {
     holders: history.holders,
     numbers_by_name: numbers_by_name(history),
+    numbers_by_mark: numbers_by_mark(history),
     retired: history.reserved.keys(),
     reserved: message.reserved + message.extensions,
     written: Set.of(message.fields.filter_map(field => field.number)),
@@ -201,7 +207,10 @@ pub fn find(message: Message, signatures: [Signature], history: History) -> List
 // A renamed field takes its numbers with it, so a field that now has its old name is a new one.
 fn Matcher.renamed_numbers(self, fields: [Field], signatures: [Signature]) -> Set<Int> {
   proved require @is_indexed()
-  claim if (every signature in signatures { @is_clear(signature) }) { succeeds }
+  claim if (every signature in signatures { @is_clear(signature) and @has_new_marks(signature) }) {
+    succeeds
+  }
+
   claim if succeeds {
     every number in result {
       any name: Text {
@@ -265,6 +274,22 @@ fn numbers_by_name(history: History) -> Map<Text, List<Int>> {
   numbers
 }
 
+// Returns the numbers that have shipped with a mark, by the name in that mark.
+fn numbers_by_mark(history: History) -> Map<Text, List<Int>> {
+  claim every name: Text {
+    if result.has(name) { has_shipped_mark(history.holders, name) }
+  }
+
+  var numbers = Map<Text, List<Int>>()
+  for number, holders in history.holders {
+    for holder in holders {
+      for former in holder.former_names { numbers.get_or_insert(former, []).push_unique(number) }
+    }
+  }
+
+  numbers
+}
+
 // `renamed` are the numbers that a field without a mark can't have.
 fn Matcher.choose(self, field: Field, signature: Signature, renamed: Set<Int>) -> Choice {
   proved require @is_indexed()
@@ -285,7 +310,7 @@ fn Matcher.choose(self, field: Field, signature: Signature, renamed: Set<Int>) -
     @allows(signature, number) and result.owned.has(number)
   }
 
-  claim if @is_clear(signature) { succeeds }
+  claim if @is_clear(signature) and @has_new_marks(signature) { succeeds }
   claim if succeeds and @is_clear(signature) {
     every number: Int {
       result.owned.has(number)
@@ -608,6 +633,7 @@ fn Matcher.check_intent(self, field: Field, signature: Signature, pending: [Text
 fn Matcher.check_rename(self, field: Field, signature: Signature, pending: [Text], found: Match) {
   proved require @is_indexed()
   claim if @is_clear(signature)
+      and @has_new_marks(signature)
       and pending == signature.former_names
       and @is_clear_verdict(signature, found) {
     succeeds
@@ -632,12 +658,17 @@ fn Matcher.check_rename(self, field: Field, signature: Signature, pending: [Text
 
   live =
     @candidates(signature, pending, Set()).filter(number => range_with(@retired, number) is none)
-  is_contested = live.any(number => number == field.number) or pending.any(name => @names.has(name))
-  if is_contested and not is_confirmed and live.any(number => number != live[0]) {
+
+  // The field that a mark was first written for may have another number by now, or none.
+  rivals = live + pending.flat_map(name => @numbers_by_mark.get(name) else [])
+  is_contested =
+    rivals.any(number => number == field.number) or pending.any(name => @names.has(name))
+  if is_contested and not is_confirmed and rivals.any(number => number != rivals[0]) {
     fail problem(
       field,
-      "could be the field that shipped as any of {live}. "
-        + "Write its number, and mark it with just the last name that it shipped with",
+      "could be the field that shipped as any of {Set.of(rivals).keys().sorted()}. "
+        + "Write its number, and mark it with just the last name that it shipped with. "
+        + "If it's a new field, remove its mark",
     )
   }
 }

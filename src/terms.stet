@@ -34,6 +34,13 @@ pub spec fn has_shipped_as(holders: Map<Int, List<Signature>>, name: Text, numbe
   holders.has(number) and any holder in holders[number] { holder.name == name }
 }
 
+// Whether any field has shipped with a mark that gives this name.
+pub spec fn has_shipped_mark(holders: Map<Int, List<Signature>>, name: Text) -> Bool {
+  any number: Int {
+    holders.has(number) and any holder in holders[number] { holder.former_names.has(name) }
+  }
+}
+
 // Whether the name and the number have shipped together, and neither with any other.
 spec fn is_pair(holders: Map<Int, List<Signature>>, name: Text, number: Int) -> Bool {
   (every other: Int { has_shipped_as(holders, name, other) == (other == number) })
@@ -110,7 +117,8 @@ pub spec fn is_clear(
         }))
 }
 
-// Whether every field is clear, and no two have the same name or the same mark.
+// Whether every field is clear, no mark has shipped before, and no two fields have the same name or
+// the same mark.
 pub spec fn is_clear_edit(message: Message, fields: [Signature], history: History) -> Bool {
   every i in 0..fields.size {
     is_clear(
@@ -119,6 +127,7 @@ pub spec fn is_clear_edit(message: Message, fields: [Signature], history: Histor
       message.reserved + message.extensions,
       fields[i],
     )
+      and (every former in fields[i].former_names { not has_shipped_mark(history.holders, former) })
       and every j in 0..i {
         shipped_name(fields[j]) != shipped_name(fields[i])
           or fields[j].former_names.size != fields[i].former_names.size
