@@ -370,6 +370,13 @@ test "a deleted line that's brought back with its mark doesn't take another fiel
     .starts_with("b could be the field that shipped as any of [1, 2].")
 }
 
+test "a rename that's undone without a mark is refused" {
+  reused = each("", "bool a = 2;")
+  expect refusal_in_a("bool a = 1;", ["bool a = 1;", "bool b = 1; /* @renamed-from a */ {reused}"])
+    == "a had 1 until it was renamed to b. "
+      + "If this is that field, mark it @renamed-from b. If not, remove its number"
+}
+
 test "the second field of a name can be renamed, even if it has lost its number" {
   expect changes("bool b = 1; string c; /* @renamed-from a */", reused_name)
     == ["A.c = 2: restored its shipped number"]
