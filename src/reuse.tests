@@ -97,3 +97,19 @@ test "a marked line that's renamed, copied or brought back takes no other field'
     }
   }
 }
+
+test "going back to any release's file is refused, or moves only the numbers that were retired" (
+  steps: Steps,
+) {
+  past = Past(steps)
+  for version in past.versions {
+    numbers = past.numbers_for(version) else {
+      expect version != past.latest()
+      continue
+    }
+
+    for at, field in version.fields {
+      expect numbers[at] == field.number or past.latest().reserved.has(field.number)
+    }
+  }
+}
