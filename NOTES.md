@@ -74,6 +74,9 @@ SPEC.md leaves these open. Each says what the program does for now.
   even deleted ones that shipped with that mark, and is still in use or another one's number is
   written, the field has to have its own number written. Then a field whose type changes may have
   just that one mark.
+- A line that has the name, type and number that a field had before it was renamed, as after a
+  revert, is refused until it's marked or its number is removed, unless another field has that
+  number too.
 - If two names have shipped with one number and no mark, the field that has it is refused until it's
   marked or its number is removed.
 - A group's mark renames both its field and its message, so it gives the name with its capitals.

@@ -34,7 +34,8 @@ type Matcher {
   numbers_by_mark: Map<Text, List<Int>>,
   retired: List<Range>,
   reserved: List<Range>,
-  written: Set<Int>,
+  // How many fields each number is written on.
+  written: Map<Int, Int>,
   names: Set<Text>,
 }
 
@@ -135,7 +136,7 @@ pub fn find(message: Message, signatures: [Signature], history: History) -> List
     numbers_by_mark: numbers_by_mark(history),
     retired: history.reserved.keys(),
     reserved: message.reserved + message.extensions,
-    written: Set.of(message.fields.filter_map(field => field.number)),
+    written: count_written(message.fields),
     names: Set.of(message.fields.map(field => field.name)),
   }
 
@@ -243,6 +244,12 @@ spec fn Matcher.has_renamed(self, renamed: Set<Int>, field: Signature) -> Bool {
   }
 }
 
+fn count_written(fields: [Field]) -> Map<Int, Int> {
+  var counts = Map<Int, Int>()
+  for number in fields.filter_map(field => field.number) { counts.increment(number) }
+  counts
+}
+
 fn problem(field: Field, rest: Str) -> Problem {
   Problem { line: field.line, message: "{field.name} {rest}" }
 }
@@ -331,6 +338,7 @@ fn Matcher.choose(self, field: Field, signature: Signature, renamed: Set<Int>) -
   verdicts = @verdicts(signature, pending, renamed)
   found = best_of(verdicts, field)
   @check_intent(field, signature, pending, found)
+  if pending.is_empty() { @check_not_undone(field, signature, found) }
   @check_rename(field, signature, pending, found)
   Choice { found, owned: @owned_among(verdicts, found, has_several_names: pending.size > 1) }
 }
@@ -624,6 +632,30 @@ fn Matcher.check_intent(self, field: Field, signature: Signature, pending: [Text
       field,
       "and {other} have both shipped as {number}. "
         + "If they're one field, mark it @renamed-from {other}. If not, remove its number",
+    )
+  }
+}
+
+// A line that reads as it did before a rename may be that same field again, as after a revert. Its
+// number is only taken for a mistake if another field has it too.
+fn Matcher.check_not_undone(self, field: Field, signature: Signature, found: Match) {
+  claim if @is_clear(signature) and signature.former_names.size == 0 { succeeds }
+
+  written = field.number else return
+  holders = @holders.get(written) else return
+  successor = successor_of(signature.name, holders) else return
+  is_as_shipped = holders.any(
+    holder => holder.name == signature.name and holder.field_type == signature.field_type
+  )
+  if is_as_shipped
+      and found != :kept(written)
+      and @written[written] == 1
+      and range_with(@retired, written) is none
+      and range_with(@reserved, written) is none {
+    fail problem(
+      field,
+      "had {written} until it was renamed to {successor}. "
+        + "If this is that field, mark it @renamed-from {successor}. If not, remove its number",
     )
   }
 }

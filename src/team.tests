@@ -128,6 +128,7 @@ fn Team.is_readable_as(self, field: Field, number: Int?) -> Bool {
 // The file contradicts itself if a renamed field's number is reserved, or if an old mark points to
 // the number that was mistyped.
 fn Team.is_contradictory(self, field: Field) -> Bool {
+  if @looks_reverted(field) { return true }
   last = @last_shipped(field) else return false
   if last.name != field.name {
     return @reserved.any(number => number == last.number) or @looks_left_over(field, last)
@@ -135,6 +136,17 @@ fn Team.is_contradictory(self, field: Field) -> Bool {
 
   field.number != last.number
     and @shipped.any(other => other.name == field.mark and other.number == field.number)
+}
+
+// A field reads just like one whose rename was reverted, if it has that one's old name and type,
+// and alone has its number.
+fn Team.looks_reverted(self, field: Field) -> Bool {
+  @fields.count(other => other.number == field.number) == 1
+    and not @reserved.any(number => number == field.number)
+    and @shipped.any(
+      known => (known.name, known.kind, known.number) == (field.name, field.kind, field.number)
+    )
+    and @shipped.any(known => known.number == field.number and known.mark == field.name)
 }
 
 // A renamed field that has lost its number reads just like an earlier field of its old name with a

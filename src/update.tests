@@ -173,8 +173,10 @@ test "a mark can be removed once it has shipped" {
 test "a new field with a renamed one's old name doesn't get its number" {
   expect changes("bool a = 1; bool b; /* @renamed-from a */", ["bool a = 1;"])
     == ["A.a = 16: new field, and 1 has shipped as a", "A.b = 1: restored its shipped number"]
-  expect changes("bool a = 1;", ["bool a = 1;", "bool b = 1; /* @renamed-from a */"])
+  renamed: List<Str> = ["bool a = 1;", "bool b = 1; /* @renamed-from a */"]
+  expect changes(each("bool a;", "string a = 1;"), renamed)
     == ["A.a = 16: 1 has shipped as b", "A reserves 1: was a, b"]
+  expect changes("bool a = 1; bool b = 1;", renamed) == ["A.a = 16: 1 has shipped as b"]
   expect changes("bool a; bool b = 5; /* @renamed-from a */", ["bool a = 1;", "bool a = 5;"])
     == ["A.a = 16: new field", "A reserves 1: was a"]
 }
@@ -375,6 +377,7 @@ test "a rename that's undone without a mark is refused" {
   expect refusal_in_a("bool a = 1;", ["bool a = 1;", "bool b = 1; /* @renamed-from a */ {reused}"])
     == "a had 1 until it was renamed to b. "
       + "If this is that field, mark it @renamed-from b. If not, remove its number"
+  expect changes("bool a = 1; /* @renamed-from b */", reused_name) == ["A reserves 2: was a"]
 }
 
 test "the second field of a name can be renamed, even if it has lost its number" {
