@@ -131,7 +131,9 @@ fn Team.is_contradictory(self, field: Field) -> Bool {
   if @looks_reverted(field) { return true }
   last = @last_shipped(field) else return false
   if last.name != field.name {
-    return @reserved.any(number => number == last.number) or @looks_left_over(field, last)
+    return @reserved.any(number => number == last.number)
+      or @looks_left_over(field, last)
+      or @fits_another(field, last)
   }
 
   field.number != last.number
@@ -156,7 +158,21 @@ fn Team.looks_left_over(self, field: Field, last: Field) -> Bool {
     and @shipped.any(
       earlier => earlier.name == last.name
         and earlier.id != last.id
-        and (earlier.number == field.number or @fields.any(other => other.name == last.name))
+        and (@has_had(earlier.id, field.number) or @fields.any(other => other.name == last.name))
+    )
+}
+
+fn Team.has_had(self, id: Int, number: Int?) -> Bool {
+  @shipped.any(known => known.id == id and known.number == number)
+}
+
+// A renamed field that has lost its number fits another field too, if that has had both its names.
+fn Team.fits_another(self, field: Field, last: Field) -> Bool {
+  field.number != last.number
+    and @shipped.any(
+      earlier => earlier.name == last.name
+        and earlier.id != last.id
+        and @shipped.any(later => later.number == earlier.number and later.name == field.name)
     )
 }
 

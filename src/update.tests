@@ -385,6 +385,17 @@ test "the second field of a name can be renamed, even if it has lost its number"
     == ["A.c = 2: restored its shipped number"]
 }
 
+test "a renamed field has to have its number if another field has had both its names" {
+  shipped: List<Str> = [
+    "bool a = 1; bool d = 2;",
+    "bool a = 1; bool b = 2; /* @renamed-from d */",
+    "bool d = 1; /* @renamed-from a */ bool c = 2; /* @renamed-from b */",
+  ]
+  rest = "/* @renamed-from d */ bool a = 2; /* @renamed-from c */"
+  expect changes("bool c = 1; {rest}", shipped) == []
+  expect refusal_in_a("bool c; {rest}", shipped).starts_with("c has shipped as each of [1, 2].")
+}
+
 test "a renamed group keeps its number and its history" {
   edited = `group Journey = 1 { /* @renamed-from Trip */ string b; }`
   expect changes(edited, [`group Trip = 1 { bool a = 16; }`])
