@@ -206,6 +206,26 @@ test "a field that was renamed back has to keep its mark" {
   expect refusal_in_a("bool b;", shipped).starts_with("b and a have each been renamed as 1.")
 }
 
+// Field 1 was renamed from a to b and back. Then field 2 was renamed from x to b.
+const there_and_back: [Str; 3] = [
+  "bool a = 1; string x = 2;",
+  "bool b = 1; /* @renamed-from a */ string x = 2;",
+  "bool a = 1; /* @renamed-from b */ string b = 2; /* @renamed-from x */",
+]
+
+test "a field whose type changes doesn't go to another number that its name once had" {
+  expect refusal_in_a("bool b = 2; /* @renamed-from x */", there_and_back)
+    .starts_with("b and a have each been renamed as 1.")
+}
+
+test "types can change after a field was renamed back and its other name was used again" {
+  (a, b) = ("a = 1; /* @renamed-from b */", "b = 2; /* @renamed-from x */")
+  expect changes("bool {a} bool {b}", there_and_back)
+    == ["A.b = 16: a car that knows it as 2 would misread its new type", "A reserves 2: was x, b"]
+  expect changes("int32 {a} string {b}", there_and_back)
+    == ["A.a = 16: a car that knows it as 1 would misread its new type", "A reserves 1: was a, b"]
+}
+
 test "a rename that shipped without a mark has to be declared" {
   shipped: List<Str> = ["bool a = 1;", "bool b = 1; bool a = 2;"]
   expect refusal_in_a("bool b = 1; bool a = 2;", shipped)
