@@ -67,10 +67,13 @@ fn Past.new(steps: [Step]) -> Past {
 
 fn Past.latest(self) -> Version { @versions[@versions.size - 1] }
 
-// Returns the number that each field gets, or none if the edit is refused.
+// Returns the number that each field gets, or none if the edit is refused. It also checks that a
+// second run changes nothing.
 fn Past.numbers_for(self, edited: Version) -> List<Int>? {
   outcomes = update.run(edited.source(), @releases) catch _ { return none }
-  text = outcomes[0].bytes.utf8_lossy()
+  saved = Source { path: "a.proto", bytes: outcomes[0].bytes }
+  expect update.run([saved], @releases)[0].bytes == saved.bytes
+  text = saved.bytes.utf8_lossy()
   text.lines().filter_map(line => (try line.cut(';').0.cut_text(" = ").1).to_int())
 }
 
@@ -111,5 +114,37 @@ test "going back to any release's file is refused, or moves only the numbers tha
     for at, field in version.fields {
       expect numbers[at] == field.number or past.latest().reserved.has(field.number)
     }
+  }
+}
+
+type Change = nothing | retyped | deleted
+
+test "whatever names the fields have had, just those whose types change get fresh numbers" (
+  steps: Steps,
+) {
+  past = Past(steps)
+  latest = past.latest()
+  for code in 0..Change.all.size.pow(latest.fields.size) {
+    var edited = Version { ..latest, fields: [] }
+    var expected = List<Int>()
+    var fresh = max(16, latest.next_number())
+    for at, field in latest.fields {
+      change = Change.all[code / Change.all.size.pow(at) % Change.all.size]
+      if change == :deleted { continue }
+      edited.fields.push(field)
+      expected.push(if change == :retyped { fresh } else { field.number })
+      if change == :retyped {
+        edited.fields[edited.fields.size - 1].retype()
+        fresh += 1
+      }
+    }
+
+    numbers = past.numbers_for(edited) else {
+      // A field that takes a deleted one's type may read just like it.
+      expect edited.fields.size < latest.fields.size
+      continue
+    }
+
+    expect numbers == expected
   }
 }
