@@ -45,7 +45,9 @@ SPEC.md leaves these open. Each says what the program does for now.
 - A field that's deleted and added again with the same name and a compatible type is the same field,
   unless its number was reserved in between.
 - If a field could keep either of two shipped numbers, the one that's written decides. If neither is
-  written, that's refused.
+  written, that's refused. One that's reserved, or written on another field that has shipped with it,
+  doesn't count. If only a change of type makes a field fit a number that was renamed away from its
+  name, that's refused too.
 - A field never gets a new number from a range that a release set aside for extensions, and such a
   range can't grow over a number that has shipped or been reserved.
 - A deleted message needs no reservation. If its name comes back, so does its history.

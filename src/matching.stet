@@ -36,6 +36,8 @@ type Matcher {
   reserved: List<Range>,
   // How many fields each number is written on.
   written: Map<Int, Int>,
+  // The numbers that are written on a field with a name or a mark that they've shipped with.
+  held: Set<Int>,
   names: Set<Text>,
 }
 
@@ -137,6 +139,7 @@ pub fn find(message: Message, signatures: [Signature], history: History) -> List
     retired: history.reserved.keys(),
     reserved: message.reserved + message.extensions,
     written: count_written(message.fields),
+    held: held_numbers(message.fields, history),
     names: Set.of(message.fields.map(field => field.name)),
   }
 
@@ -250,6 +253,21 @@ fn count_written(fields: [Field]) -> Map<Int, Int> {
   counts
 }
 
+fn held_numbers(fields: [Field], history: History) -> Set<Int> {
+  var held = Set<Int>()
+  for field in fields {
+    number = field.number else continue
+    holders = history.holders.get(number) else continue
+    if holders.any(
+      holder => holder.name == field.name or field.marks.former_names.has(holder.name)
+    ) {
+      held.add(number)
+    }
+  }
+
+  held
+}
+
 fn problem(field: Field, rest: Str) -> Problem {
   Problem { line: field.line, message: "{field.name} {rest}" }
 }
@@ -335,10 +353,15 @@ fn Matcher.choose(self, field: Field, signature: Signature, renamed: Set<Int>) -
   }
 
   pending = @pending_renames(field, signature)
-  verdicts = @verdicts(signature, pending, renamed)
+  judged = @verdicts(signature, pending, renamed)
+  verdicts = if pending.is_empty() { @without_others(judged, field) } else { judged }
   found = best_of(verdicts, field)
   @check_intent(field, signature, pending, found)
-  if pending.is_empty() { @check_not_undone(field, signature, found) }
+  if pending.is_empty() {
+    @check_not_undone(field, signature, found)
+    @check_not_retyped(field, verdicts, found)
+  }
+
   @check_rename(field, signature, pending, found)
   Choice { found, owned: @owned_among(verdicts, found, has_several_names: pending.size > 1) }
 }
@@ -379,6 +402,25 @@ spec fn is_owned(verdicts: [Match], number: Int) -> Bool {
   any verdict in verdicts {
     verdict is :kept(own) | :reserved(own) | :retyped(own) and own == number
   }
+}
+
+// One name can fit several numbers, as after another field was renamed to it and back. Then the
+// field has no claim to those that the file reserves or gives to their other owners.
+fn Matcher.without_others(self, verdicts: [Match], field: Field) -> List<Match> {
+  claim every verdict in result { verdicts.has(verdict) }
+  claim result == verdicts
+    or any a: Int, b: Int { a != b and is_owned(verdicts, a) and is_owned(verdicts, b) }
+
+  numbers = verdicts.filter_map(owned_number)
+  if numbers.all(number => number == numbers[0]) { return verdicts }
+  verdicts.filter(verdict => {
+    number = owned_number(verdict) else return true
+    field.number == number or not (@held.has(number) or range_with(@reserved, number) is not none)
+  })
+}
+
+fn owned_number(verdict: Match) -> Int? {
+  if verdict is :kept(number) | :reserved(number) | :retyped(number) { number } else { none }
 }
 
 // Returns the numbers that have shipped under the name that the field is looked for by.
@@ -656,6 +698,25 @@ fn Matcher.check_not_undone(self, field: Field, signature: Signature, found: Mat
       field,
       "had {written} until it was renamed to {successor}. "
         + "If this is that field, mark it @renamed-from {successor}. If not, remove its number",
+    )
+  }
+}
+
+// A change of type can make a field fit a number that had its name only for a while.
+fn Matcher.check_not_retyped(self, field: Field, verdicts: [Match], found: Match) {
+  claim if fails {
+    found is :kept(number)
+      and any verdict in verdicts { verdict is :retyped(other) and other != number }
+  }
+
+  :kept(number) = found else return
+  some(:retyped(other)) =
+    verdicts.first_where(verdict => verdict is :retyped(each) and each != number) else return
+  if field.number != number and successor_of(field.name, @holders[number]) is not none {
+    fail problem(
+      field,
+      "could be the field that shipped as {number} or as {other}. "
+        + "If it's the first, write {number}. If not, reserve {number}",
     )
   }
 }

@@ -122,7 +122,20 @@ type Change = nothing | retyped | deleted
 test "whatever names the fields have had, just those whose types change get fresh numbers" (
   steps: Steps,
 ) {
-  past = Past(steps)
+  check_changes_of_type(Past(steps))
+}
+
+test "the same holds if two fields have had one name with one mark" {
+  check_changes_of_type(Past([
+    :rename(:a, :b, true),
+    :rename(:b, :c, false),
+    :add(:b),
+    :rename(:c, :a, false),
+    :rename(:b, :c, false),
+  ]))
+}
+
+fn check_changes_of_type(past: Past) {
   latest = past.latest()
   for code in 0..Change.all.size.pow(latest.fields.size) {
     var edited = Version { ..latest, fields: [] }

@@ -214,8 +214,11 @@ const there_and_back: [Str; 3] = [
 ]
 
 test "a field whose type changes doesn't go to another number that its name once had" {
-  expect refusal_in_a("bool b = 2; /* @renamed-from x */", there_and_back)
-    .starts_with("b and a have each been renamed as 1.")
+  edited = each("bool b = 2;", "bool b;") + " /* @renamed-from x */"
+  expect refusal_in_a(edited, there_and_back)
+    .starts_with("b could be the field that shipped as 1 or as 2.")
+  expect changes("{edited} reserved 1;", there_and_back)[0]
+    == "A.b = 16: a car that knows it as 2 would misread its new type"
 }
 
 test "types can change after a field was renamed back and its other name was used again" {
