@@ -125,3 +125,31 @@ test "when the disk fills, the report has just the files that were saved" with s
     expect read_file("b.proto") == long
   })
 }
+
+// The door's T is the inner one, which it reaches through all.proto.
+const door_files: [(Str, Str); 4] = [
+  ("body/all.proto", `import public "body/types.proto";`),
+  ("body/types.proto", `package car.body; message T {}`),
+  (
+    "door.proto",
+    `package car.body; import "types.proto"; import "body/all.proto"; message Door { T t = 1; }`,
+  ),
+  ("types.proto", `package car; message T {}`),
+]
+
+// The edited files are just as they shipped, and the release also has a copy of one of them.
+fn expect_no_change_with_copy(original: Size, copy_path: Str) {
+  with_files([], () => {
+    for (path, text) in door_files {
+      write_file("edited/{path}", text)
+      write_file("v1/{path}", text)
+    }
+
+    write_file("v1/{copy_path}", door_files[original].1)
+    expect run_command("edited --release v1") == CommandResult {}
+  })
+}
+
+test "a release's file can be imported even if it has a copy under another name" with scenarios {
+  expect_no_change_with_copy(0, "api.proto")
+}
