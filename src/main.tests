@@ -153,3 +153,8 @@ fn expect_no_change_with_copy(original: Size, copy_path: Str) {
 test "a release's file can be imported even if it has a copy under another name" with scenarios {
   expect_no_change_with_copy(0, "api.proto")
 }
+
+test "a copy of any file of a release changes nothing, wherever it is" with scenarios {
+  folder = each("a", "a/body", "z", "z/body")
+  expect_no_change_with_copy(each(0..4), "{folder}/{each("copy", "types", "all")}.proto")
+}
