@@ -71,14 +71,19 @@ fn Catalog.meanings(self, tree: Tree, message: Str, written: Str) -> List<Text> 
 fn left_out_files(catalog: Catalog, edited: Tree, releases: [Tree]) -> Set<Text> {
   types = Set.of(edited.kinds.keys().map(name => catalog.identity_of(name)))
   given = Set.of(edited.definitions.map(each => (each.file.package, "{file_name(each.path)}")))
+  given_names = Set.of(given.map(((_, name)) => name))
   var left_out = Set<Text>()
   for release in releases {
     for each in release.definitions {
-      name: Text = file_name(each.path)
-      is_given = given.has((each.file.package, name))
-        or each.file.messages.any(message => types.has(catalog.identity_of(message.name)))
-        or each.file.enums.any(declared => types.has(catalog.identity_of(declared.name)))
-      if not is_given { left_out.add(name) }
+      has_given_type = each.file.messages.any(
+        message => types.has(catalog.identity_of(message.name))
+      ) or each.file.enums.any(declared => types.has(catalog.identity_of(declared.name)))
+      if has_given_type { continue }
+
+      // Even if the file is given, an import of a copy with another name may lead nowhere.
+      names = each.paths().map(path => "{file_name(path)}")
+      is_given = names.any(name => given.has((each.file.package, name)))
+      left_out.extend(names.filter(name => not (is_given and given_names.has(name))))
     }
   }
 

@@ -4,10 +4,13 @@ import ./syntax { File }
 import ./tokens { Problem }
 import ./types { Kind }
 
-// `path` is for messages, and for telling which file an import means.
-pub data Source { path: Text, bytes: List<u8> }
+// `path` is for messages, and for telling which file an import means. `copies` are the paths of
+// files with the same bytes, which an import may name in its place.
+pub data Source { path: Text, bytes: List<u8>, copies: List<Text> = [] }
 
-pub data Definition { path: Text, file: File }
+pub data Definition { path: Text, copies: List<Text>, file: File }
+
+pub fn Definition.paths(self) -> List<Text> { [@path] + @copies }
 
 // The edited files, or those of one release.
 pub data Tree {
@@ -43,7 +46,7 @@ pub fn parse_all(sources: [Source]) -> Tree {
     check_field_names(path, file)
     for message in file.messages { tree.declare(message.name, :message, path, message.line) }
     for each in file.enums { tree.declare(each.name, :enum, path, each.line) }
-    tree.definitions.push(Definition { path, file })
+    tree.definitions.push(Definition { path, copies: source.copies, file })
   }
 
   tree.reaches = imports.reaches(tree.definitions)

@@ -76,12 +76,15 @@ pub fn releases_in(archive: Place) -> List<Place> {
 
 // A release may hold exact copies of a file, such as a shared one in each component's folder.
 pub fn read_release(release: Place) -> List<Source> {
-  var sources = List<Source>(), seen = Set<List<u8>>()
+  var sources = List<Source>(), positions = Map<List<u8>, Size>()
   for place in find(release, is_release: true) {
     bytes = io.read(place.path)
-    if seen.has(bytes) { continue }
-    seen.add(bytes)
-    sources.push(Source { path: place.name, bytes })
+    if positions.get(bytes) is some(original) {
+      sources[original].copies.push(place.name)
+    } else {
+      positions[bytes] = sources.size
+      sources.push(Source { path: place.name, bytes })
+    }
   }
 
   sources

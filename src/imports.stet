@@ -35,17 +35,21 @@ pub fn reaches(definitions: [Definition]) -> List<Reach> {
 fn index_endings(definitions: [Definition]) -> Map<Text, Nearest> {
   var by_ending = Map<Text, Nearest>()
   for index, definition in definitions {
-    for depth, ending in endings(definition.path) {
-      edit nearest = by_ending.get_or_insert(ending, Nearest { files: [], depth })
-      if depth < nearest.depth { nearest = Nearest { files: [], depth } }
-      if depth == nearest.depth { nearest.files.push(index) }
+    for path in definition.paths() {
+      for depth, ending in endings(path) {
+        edit nearest = by_ending.get_or_insert(ending, Nearest { files: [], depth })
+        if depth < nearest.depth { nearest = Nearest { files: [], depth } }
+        if depth == nearest.depth { nearest.files.push(index) }
+      }
     }
   }
 
   // A path may begin below the folders that an import names, which by custom spell the package.
   for index, definition in definitions {
-    path = "{definition.file.package.replace(".", "/")}/{file_name(definition.path)}"
-    if not by_ending.has(path) { by_ending[path] = Nearest { files: [index], depth: 0 } }
+    for path in definition.paths() {
+      ending = "{definition.file.package.replace(".", "/")}/{file_name(path)}"
+      if not by_ending.has(ending) { by_ending[ending] = Nearest { files: [index], depth: 0 } }
+    }
   }
 
   by_ending

@@ -158,3 +158,12 @@ test "a copy of any file of a release changes nothing, wherever it is" with scen
   folder = each("a", "a/body", "z", "z/body")
   expect_no_change_with_copy(each(0..4), "{folder}/{each("copy", "types", "all")}.proto")
 }
+
+test "an imported file isn't taken as given just because its copy is" with scenarios {
+  with_files([], () => {
+    for (path, text) in door_files { write_file("v1/{path}", text) }
+    for (path, text) in door_files[1..] { write_file("edited/{path}", text) }
+    for side in ["v1", "edited"] { write_file("{side}/api.proto", door_files[0].1) }
+    expect run_command("edited --release v1").stderr.contains("give the imported all.proto too")
+  })
+}
