@@ -442,3 +442,20 @@ test "whatever has a name can be renamed, and no number changes" {
   renamed = template.replace("#", "NewName").replace("~", "/* @renamed-from OldName */")
   expect updated([renamed.replace(" = 1", "")], [shipped]).0 == renamed
 }
+
+fn extending_a(body: Str) -> Text { "message A \{ extensions 100 to max; } extend A \{ {body} }" }
+
+test "an extension can't take a number that has shipped as another field or type" {
+  shipped = extending_a("int32 speed = 100;")
+  expect refusal_of([extending_a("int32 brake = 100;")], [shipped])
+    == "0.proto:1: the extension brake has 100, which has shipped as speed. "
+      + "If they're one field, mark it @renamed-from speed. If not, give it an unused number"
+  expect refusal_of([extending_a("sint32 speed = 100;")], [shipped])
+    == "0.proto:1: a car that knows the extension speed as 100 would misread its new type. "
+      + "Give it an unused number"
+}
+
+test "two extensions of a message can't have one number" {
+  expect refusal_of([extending_a("bool a = 100;"), `extend A { bool b = 100; }`])
+    == "1.proto:1: the extensions a and b of A both have 100"
+}
