@@ -1,0 +1,85 @@
+// Whole runs on extensions that are declared in any scope, against a model of rules 1, 3 and 5.
+import ./definitions { Source }
+import ./update
+
+type Name = a | b
+type Number = Int where 100 <= it <= 101
+type Extended = first | second
+type Kind = int32 | int64 | wheel
+
+// Where the extend block is. Each spells the names of types in its own way.
+type Place = same_file | other_package | in_a_message
+
+data Declared { extended: Extended, name: Name, kind: Kind, number: Number, place: Place }
+data Edited { declared: Declared, mark: Name? }
+
+fn block(declared: Declared, mark: Name?, package: Str) -> Text {
+  prefix: Text = match declared.place {
+    :same_file => ""
+    :other_package => "{package}."
+    :in_a_message => ".{package}."
+  }
+
+  kind: Text = if declared.kind == :wheel { "{prefix}Wheel" } else { declared.kind.name }
+  comment = if mark is some(former) { "// @renamed-from {former.name}" } else { "" }
+  "extend {prefix}{declared.extended.name} \{\n"
+    + "  optional {kind} {declared.name.name} = {declared.number}; {comment}\n}\n"
+}
+
+fn files(extensions: [Edited], package: Str, package_mark: Str = "") -> List<Source> {
+  var own = "package {package}; {package_mark}\nmessage Wheel \{}\n"
+  for each in Extended.all { own.add("message {each.name} \{ extensions 100 to max; }\n") }
+  var other = "package other; import 'own.proto';\n"
+  for index, each in extensions {
+    text = block(each.declared, each.mark, package)
+    match each.declared.place {
+      :same_file => own.add(text)
+      :other_package => other.add(text)
+      :in_a_message => other.add("message Scope{index} \{ {text} }\n")
+    }
+  }
+
+  [
+    Source { path: "own.proto", bytes: own.into_bytes() },
+    Source { path: "other.proto", bytes: other.into_bytes() },
+  ]
+}
+
+fn Declared.has_number_of(self, other: Declared) -> Bool {
+  @extended == other.extended and @number == other.number
+}
+
+fn Edited.is_misread_as(self, known: Declared) -> Bool {
+  is_same_field = known.name == @declared.name or known.name == @mark
+  is_readable = known.kind == @declared.kind or (known.kind, @declared.kind) == (:int64, :int32)
+  @declared.has_number_of(known) and not (is_same_field and is_readable)
+}
+
+type Few<T> = List<T> where it.size <= 2
+
+test "an extension is refused just when a car could take it for another field" (
+  shipped: Few<Declared>,
+  edited: Few<Edited>,
+  is_package_renamed: Bool,
+) {
+  releases = shipped.map(
+    declared => definitions.parse_all(files([Edited { declared, mark: none }], "car"))
+  ) + [definitions.parse_all(files([], "car"))]
+  sources = if is_package_renamed {
+    files(edited, "vehicle", "// @renamed-from car")
+  } else {
+    files(edited, "car")
+  }
+
+  is_harmful = edited.any(
+    each => shipped.any(known => each.is_misread_as(known))
+      or edited.count(other => other.declared.has_number_of(each.declared)) > 1
+  )
+  outcomes = update.run(sources, releases) catch _ {
+    expect is_harmful
+    return
+  }
+
+  expect not is_harmful
+  expect outcomes.map(outcome => outcome.bytes) == sources.map(source => source.bytes)
+}
