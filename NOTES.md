@@ -10,10 +10,12 @@ SPEC.md leaves these open. Each says what the program does for now.
   which trusts the team that the values old cars *send* fit the narrower type.
 - **"Unique within each message, including nested ones"** is read as: a nested message is numbered
   too, and has numbers of its own, so it may use one that its parent uses.
-- **Are enum values and extensions fields?** No. They're left as they're written, and aren't
-  compared with the releases, though an old car could misread a reused number there too. Swapping two
-  enum values passes in silence, as does giving an extension a shipped or duplicate number. The
-  alternative is to refuse those.
+- **Are enum values fields?** No. They're left as they're written, and aren't compared with the
+  releases, though an old car could misread a reused number there too. Swapping two enum values
+  passes in silence. The alternative is to refuse that.
+- **Should the command number extensions?** It only refuses one that breaks rule 1, 3 or 5. It
+  doesn't choose, restore or reserve their numbers, so an extension can move to an unused number in
+  silence.
 - **Should labels, options and oneofs count as part of a type?** They don't. Yet an old car rejects a
   message whose `required` field was deleted or renumbered, assumes its own `default`, keeps only one
   of the fields that have left a `oneof`, and skips a field whose `features.message_encoding` changed.
@@ -24,6 +26,8 @@ SPEC.md leaves these open. Each says what the program does for now.
   lose any numbers that the other used. The alternative is to refuse that.
 
 ## Rules that must always hold
+Rules 2, 4 and 6 leave out extensions.
+
 1. A number that has ever shipped is never given to a different field.
 2. A shipped field keeps its number, even if it was renamed by declaration or the number was changed
    by accident.
@@ -50,6 +54,8 @@ SPEC.md leaves these open. Each says what the program does for now.
   name, that's refused too.
 - A field never gets a new number from a range that a release set aside for extensions, and such a
   range can't grow over a number that has shipped or been reserved.
+- An extension is known by the message that it extends and its own name, wherever it's declared. It
+  can be marked @renamed-from. A custom option is an extension too.
 - A deleted message needs no reservation. If its name comes back, so does its history.
 
 **Types**

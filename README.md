@@ -73,6 +73,9 @@ A mark goes in a comment at the end of the line that it's about.
   For a file that had no package, write `""`. The mark can go once it has shipped, unless it gave a
   field an earlier name back.
 
+A field in an `extend` block has to be numbered by hand. It's refused if its number is another
+extension's, or has shipped as another field or with an incompatible type.
+
 NOTES.md has the finer rules, such as which changes of type are compatible.
 
 ## What's proved
@@ -81,8 +84,8 @@ take as given which names stand for the same message or enum, and what type each
 know a field only by its names and marks, so they can't tell apart two fields that have had one name.
 
 **The history** (src/history.stet, src/update.stet). Each message is decided against every field,
-reservation and extension range that any given release has for it, and nothing else. A release with
-a missing or invalid number is refused.
+reservation and extension range that any given release declares in it, and nothing else. A release
+in which such a field has a missing or invalid number is refused.
 
 **The numbers** of each edited message, whenever the command doesn't refuse (src/plan.stet):
 
@@ -110,6 +113,10 @@ both of these hold:
   name has shipped with a number that isn't reserved or in an extension range.
 - Its name, or the old one if it has a mark, has shipped with at most one number that no release
   has reserved. Any other name of that number was renamed straight to this one, and never back.
+
+**An extension** passes its check against the fields that have shipped with its number just when it
+has their name, or declared renames lead to it, and its type is compatible (src/extensions.stet).
+Finding those fields, and extensions with the same number, is only tested.
 
 **A file that needs no new number or reservation** stays exactly as it is (src/rewrite.stet).
 

@@ -1,9 +1,9 @@
 // Works out which message or enum a name stands for, so that types can be compared across releases
 // however they're spelled.
-import ./definitions { Tree, refusal }
+import ./definitions { Scope, Tree, refusal }
 import ./imports { file_name }
 import ./renames
-import ./syntax { Field, parent_of, qualified }
+import ./syntax { Field, File, parent_of, qualified }
 import ./types { FieldType, Scalar, Value }
 
 // Has the full name of each message and enum in the edited files or a release.
@@ -20,48 +20,52 @@ pub fn Catalog.identity_of(self, name: Str) -> Text { @identities.get(name) else
 
 // `message` is the full name of the field's message, which is in `tree`.
 pub fn Catalog.type_of(self, tree: Tree, message: Str, field: Field) -> FieldType {
+  @type_in(tree, Scope { name: message, home: tree.homes[message] }, field)
+}
+
+pub fn Catalog.type_in(self, tree: Tree, scope: Scope, field: Field) -> FieldType {
   value = if field.is_group {
-    Value.group(@identity_of(qualified(message, field.type_name)))
+    Value.group(@identity_of(qualified(scope.name, field.type_name)))
   } else {
-    @value_of(tree, message, field.type_name)
+    @value_of(tree, scope, field.type_name)
   }
 
   match field.shape {
     :single => :single(value)
     :repeated => :repeated(value)
-    :map(key) => :map(@value_of(tree, message, key), value)
+    :map(key) => :map(@value_of(tree, scope, key), value)
   }
 }
 
-fn Catalog.value_of(self, tree: Tree, message: Str, written: Str) -> Value {
+fn Catalog.value_of(self, tree: Tree, scope: Scope, written: Str) -> Value {
   if Scalar.from_name(written) is some(scalar) { return :scalar(scalar) }
-  name = @resolve(tree, message, written)
+  name = @resolve(tree, scope, written)
   :named(@identity_of(name), tree.kinds.get(name))
 }
 
 // Takes the innermost type that's imported, as the Protocol Buffers compiler does. If there's none,
 // the import goes through a file that wasn't given.
-fn Catalog.resolve(self, tree: Tree, message: Str, written: Str) -> Text {
-  names = @meanings(tree, message, written)
-  names.first_where(name => tree.is_visible(name, message))
+pub fn Catalog.resolve(self, tree: Tree, scope: Scope, written: Str) -> Text {
+  names = @meanings(tree, scope, written)
+  names.first_where(name => tree.is_visible(name, scope))
     else names.first_where(name => tree.kinds.has(name))
     else names.first()
     else "{written}"
 }
 
 // Returns the full names that a type's name could stand for, from the innermost scope outward.
-fn Catalog.meanings(self, tree: Tree, message: Str, written: Str) -> List<Text> {
+fn Catalog.meanings(self, tree: Tree, scope: Scope, written: Str) -> List<Text> {
   if written.strip_prefix(".") is some(full_name) { return [full_name] }
   var names = List<Text>()
-  for scope in enclosing_scopes(message) {
-    name = qualified(scope, written)
+  for outer in enclosing_scopes(scope.name) {
+    name = qualified(outer, written)
 
     // A file that only another tree has can't declare anything inside one of this tree's messages.
-    if tree.kinds.has(name) or (not tree.kinds.has(scope) and @identities.has(name)) {
+    if tree.kinds.has(name) or (not tree.kinds.has(outer) and @identities.has(name)) {
       names.push(name)
     }
 
-    if tree.homes.get(name) == tree.homes[message] { break }
+    if tree.homes.get(name) == scope.home { break }
   }
 
   names
@@ -95,27 +99,45 @@ fn Catalog.check_certain(self, edited: Tree, left_out: Set<Text>) {
   for index, definition in edited.definitions {
     imported = edited.reaches[index].imports.keys()
     missing = imported.first_where(path => left_out.has(file_name(path))) else continue
-    for message in definition.file.messages {
-      for field in message.fields {
-        var names = @meanings(edited, message.name, field.type_name)
+    for mention in mentions_in(definition.file) {
+      scope = Scope { name: mention.scope, home: index }
+      var names = @meanings(edited, scope, mention.written)
 
-        // An import may only seem to lead to a file, if one of the same name was left out.
-        certain = names.find_where(
-          name => edited.is_visible(name, message.name)
-            and not left_out.has(file_name(edited.definitions[edited.homes[name]].path))
-        )
-        if certain is some(at) { names.truncate(at + 1) }
-        other =
-          names.first_where(name => @identity_of(name) != @identity_of(names[0])) else continue
-        fail refusal(
-          definition.path,
-          field.line,
-          "{field.type_name} could be .{names[0]} or .{other}. "
-            + "Write the one that you mean, or give the imported {file_name(missing)} too",
-        )
-      }
+      // An import may only seem to lead to a file, if one of the same name was left out.
+      certain = names.find_where(
+        name => edited.is_visible(name, scope)
+          and not left_out.has(file_name(edited.definitions[edited.homes[name]].path))
+      )
+      if certain is some(at) { names.truncate(at + 1) }
+      other = names.first_where(name => @identity_of(name) != @identity_of(names[0])) else continue
+      fail refusal(
+        definition.path,
+        mention.line,
+        "{mention.written} could be .{names[0]} or .{other}. "
+          + "Write the one that you mean, or give the imported {file_name(missing)} too",
+      )
     }
   }
+}
+
+// A type's name as it's written, and the message or package that it's written in.
+data Mention { scope: Str, written: Str, line: Int }
+
+fn mentions_in(file: File) -> List<Mention> {
+  var mentions = List<Mention>()
+  for message in file.messages {
+    for field in message.fields {
+      mentions.push(Mention { scope: message.name, written: field.type_name, line: field.line })
+    }
+  }
+
+  for each in file.extensions {
+    for written in [each.extended[..], each.field.type_name[..]] {
+      mentions.push(Mention { scope: each.scope, written, line: each.field.line })
+    }
+  }
+
+  mentions
 }
 
 // For a.B, these are a.B, a and the empty root.

@@ -22,9 +22,12 @@ pub data Tree {
   homes: Map<Text, Size> = Map(),
 }
 
-// Whether `name` is declared in the message's own file, or in one that it imports.
-pub fn Tree.is_visible(self, name: Str, message: Str) -> Bool {
-  @homes.get(name) is some(home) and @reaches[@homes[message]].files.has(home)
+// Where a type's name is written: in which message or package, and the position of its definition.
+pub data Scope { name: Str, home: Size }
+
+// Whether `name` is declared in the scope's own file, or in one that it imports.
+pub fn Tree.is_visible(self, name: Str, scope: Scope) -> Bool {
+  @homes.get(name) is some(home) and @reaches[scope.home].files.has(home)
 }
 
 // Why nothing can be written.

@@ -27,7 +27,7 @@ table Noise | words: Str {
   aggregate | `option ( a ) = { reserved : 1 b { c : 2 } } ;`
   float     | "option a = -1.5e-3 ;"
   enum      | `local enum E# { V = 0 ; reserved 1 ; }`
-  extension | `extend Other { bool e# = 100 ; }`
+  extension | `extend Other { bool e# = 100# ; }`
   name      | `reserved "a" , "b" ;`
   numbers   | "reserved 9000# to 9000# ;"
   range     | "extensions 8000# [ verification = UNVERIFIED ] ;"

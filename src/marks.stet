@@ -124,13 +124,13 @@ fn name_in(word: Str) -> Text {
 }
 
 // Returns the marks of the declaration that has the tokens from `start` up to `end`.
-pub fn Reader.marks_of(edit self, start: Size, end: Size, is_field: Bool) -> Marks {
+pub fn Reader.marks_of(edit self, start: Size, end: Size, can_be_frequent: Bool) -> Marks {
   var marks = Marks {}
   while @waiting.first() is some(first) and first.tokens_before <= end {
     placed = @waiting.pop_front() else panic("it has a first")
     match placed.mark {
       _ if placed.tokens_before <= start => @problems.push(misplaced(placed))
-      :frequent if not is_field => @problems.push(misplaced(placed))
+      :frequent if not can_be_frequent => @problems.push(misplaced(placed))
       :frequent => marks.is_frequent = true
       :renamed_from(name) => marks.former_names.push_unique(name)
     }

@@ -584,12 +584,12 @@ fn Matcher.judge(self, signature: Signature, renamed_from: [Text], number: Int) 
   if range_with(@reserved, number) is none { :kept(number) } else { :reserved(number) }
 }
 
-fn is_readable_by_all(signature: Signature, holders: [Signature]) -> Bool {
+pub fn is_readable_by_all(signature: Signature, holders: [Signature]) -> Bool {
   holders.all(holder => is_readable(signature.field_type, holder.field_type))
 }
 
 // Returns a field's names, back through the renames that shipped with one number.
-fn lineage(signature: Signature, renamed_from: [Text], holders: [Signature]) -> List<Text> {
+pub fn lineage(signature: Signature, renamed_from: [Text], holders: [Signature]) -> List<Text> {
   proved require every name in renamed_from { signature.former_names.has(name) }
   claim result.has(signature.name) and every name in renamed_from { result.has(name) }
   claim every name in result { was_named(signature, name, holders) }

@@ -13,6 +13,7 @@ pub data File {
   imports: List<Import> = [],
   messages: List<Message> = [],
   enums: List<Enum> = [],
+  extensions: List<Extension> = [],
   // These don't stop the file from being read, since a shipped one can't be mended.
   mark_problems: List<Problem> = [],
 }
@@ -48,10 +49,14 @@ pub data Field {
   number_end: Size,
 }
 
+// A field in an `extend` block. `scope` is the full name of the message or package that has the
+// block, and `extended` is the name after `extend`, as it's written.
+pub data Extension { scope: Text, extended: Text, field: Field }
+
 pub type Shape = single | repeated | map(key: Text)
 
 // A block that's open. `message` is the position of the message that it is or is in, if any.
-type Block { kind: BlockKind, message: Size?, line: Int }
+type Block { kind: BlockKind, name: Text, message: Size?, line: Int }
 type BlockKind = message | oneof | extend
 
 type Parser {
@@ -75,6 +80,14 @@ pub fn parse(source: [u8]) -> File {
   // The package may be declared below the messages.
   for edit message in file.messages { message.name = qualified(file.package, message.name) }
   for edit each in file.enums { each.name = qualified(file.package, each.name) }
+  for edit each in file.extensions {
+    each.scope = if each.scope.is_empty() {
+      file.package
+    } else {
+      qualified(file.package, each.scope)
+    }
+  }
+
   file
 }
 
@@ -144,7 +157,7 @@ fn Parser.top_statement(edit self) {
 }
 
 fn Parser.former_names(edit self, start: Size, end: Size) -> List<Text> {
-  @marks.marks_of(start, end, is_field: false).former_names
+  @marks.marks_of(start, end, can_be_frequent: false).former_names
 }
 
 // Returns the position of the message that a field here would belong to. An extension has none.
@@ -166,14 +179,19 @@ fn Parser.open_message(edit self, name: Token) {
     body_start: @peek().start,
   })
 
-  @open.push(Block { kind: :message, message: @file.messages.size - 1, line: name.line })
+  @open.push(Block {
+    kind: :message,
+    name: name.text,
+    message: @file.messages.size - 1,
+    line: name.line,
+  })
 }
 
 fn Parser.open_block(edit self, kind: BlockKind) {
   line = @next().line
-  _ = @dotted_name("a name")
+  name = @dotted_name("a name")
   @require_token("\{")
-  @open.push(Block { kind, message: @open.last()?.message, line })
+  @open.push(Block { kind, name, message: @open.last()?.message, line })
 }
 
 fn Parser.close_block(edit self) {
@@ -208,29 +226,42 @@ fn Parser.field(edit self) {
 
   // A group declares a message, and a field of that type with the same name in lower case.
   is_group = type_name == "group" and @peek().text == "\{"
-  owner = @member_of()
+  block = copy (@open.last() else panic("a field is only read inside a block"))
   if is_group { @open_message(name) } else { @require_token(";") }
-  if owner is some(index) {
-    var field_marks = @marks.marks_of(start, @at, is_field: true)
-    if is_group {
-      @file.messages[@file.messages.size - 1].former_names = field_marks.former_names
-      field_marks.former_names = field_marks.former_names.map(former => group_field_name(former))
-    }
-
-    @file.messages[index].fields.push(Field {
-      name: if is_group { group_field_name(name.text) } else { name.text },
-      type_name: if is_group { name.text } else { type_name },
-      line,
-      shape,
-      is_group,
-      marks: field_marks,
-      number,
-      number_start,
-      number_end,
-    })
-  } else if number is none {
-    fail Problem { line, message: "the extension {name.text} has to be numbered by hand" }
+  var field_marks = @marks.marks_of(start, @at, can_be_frequent: block.kind is not :extend)
+  if is_group {
+    @file.messages[@file.messages.size - 1].former_names = field_marks.former_names
+    field_marks.former_names = field_marks.former_names.map(former => group_field_name(former))
   }
+
+  @add_field(block, Field {
+    name: if is_group { group_field_name(name.text) } else { name.text },
+    type_name: if is_group { name.text } else { type_name },
+    line,
+    shape,
+    is_group,
+    marks: field_marks,
+    number,
+    number_start,
+    number_end,
+  })
+}
+
+fn Parser.add_field(edit self, block: Block, take field: Field) {
+  if block.kind is not :extend {
+    @file.messages[block.message else panic("a oneof is in a message")].fields.push(field)
+    return
+  }
+
+  if field.number is none {
+    fail Problem {
+      line: field.line,
+      message: "the extension {field.name} has to be numbered by hand",
+    }
+  }
+
+  scope: Text = if block.message is some(index) { @file.messages[index].name } else { "" }
+  @file.extensions.push(Extension { scope, extended: block.name, field })
 }
 
 fn group_field_name(group: Str) -> Text { last_part(group).lower_ascii() }

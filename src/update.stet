@@ -1,6 +1,7 @@
 // A whole run, apart from reading and writing files.
 import ./catalog { Catalog }
 import ./definitions { Refusal, Source, Tree }
+import ./extensions
 import ./history { Fact, History, has_shipped, is_signature_of }
 import ./lookalikes { Vanished }
 import ./plan
@@ -39,6 +40,7 @@ fn number_files(
   }
 
   histories = history.collect(catalog, releases)
+  extensions.check_numbers(catalog, edited, releases, histories)
   vanished = Vanished(catalog, edited, histories)
 
   var outcomes = List<Outcome>()

@@ -459,3 +459,17 @@ test "two extensions of a message can't have one number" {
   expect refusal_of([extending_a("bool a = 100;"), `extend A { bool b = 100; }`])
     == "1.proto:1: the extensions a and b of A both have 100"
 }
+
+test "an extension can be renamed, and its mark can go once it has shipped" {
+  renamed = extending_a("group B = 100 \{ /* @renamed-from Old */ bool x = 1; }")
+  shipped = extending_a("group Old = 100 \{ bool x = 1; }")
+  expect updated([renamed], [shipped]).0 == renamed
+  unmarked = extending_a("group B = 100 \{ bool x = 1; }")
+  expect updated([unmarked], [shipped, renamed]).0 == unmarked
+}
+
+test "an extension can't take a number that has shipped as an ordinary field" {
+  shipped: List<Str> = [`message A { bool a = 100; }`, `message A { extensions 100 to max; }`]
+  expect refusal_of([extending_a("bool b = 100;")], shipped)
+    .starts_with("0.proto:1: the extension b has 100, which has shipped as a.")
+}
