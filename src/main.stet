@@ -23,7 +23,9 @@ fn place_of(file: cli.File) -> Place { Place { name: file.text(), path: file.pat
 
 fn run(options: Options) {
   // A closed pipe ends the program, so nothing is printed until the last file is saved.
-  claim before files.EditedFile.save(_, _) { Console.print never called }
+  claim before files.EditedFile.save(_, _) {
+    Console.print never called and io.write_stdout never called
+  }
 
   named = options.release.map(place_of)
   archives = options.archive.map(place_of)
