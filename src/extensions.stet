@@ -79,7 +79,8 @@ fn check_heir(signature: Signature, number: Int, line: Int, holders: [Signature]
     fail Problem {
       line,
       message: "the extension {signature.name} has {number}, which has shipped as {other.name}. "
-        + "If they're one field, mark it @renamed-from {other.name}. If not, give it an unused number",
+        + "If they're one field, mark it @renamed-from {other.name}. "
+        + "If not, give it an unused number",
     }
   }
 
