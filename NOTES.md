@@ -4,6 +4,16 @@
 SPEC.md leaves these open. Each says what the program does for now.
 
 - **Which format?** Protocol Buffers `.proto` files, whose short numbers are 1 to 15.
+- **Do releases ever branch, as for a fix to an old one?** The program assumes not. Run on an old
+  release's files, it reserves the numbers of all the fields that came later. Once that ships
+  they're retired, and the next run on the main line renumbers those fields. No car misreads them,
+  but cars on the later releases stop getting them. The same happens to a field that shipped with a
+  number that an earlier release had reserved. The alternative is to refuse to renumber a field for
+  that reason, or to be told the order of the releases.
+- **Should every run be given all the files?** Only the changed ones are required. So if a message
+  is copied with a @renamed-from mark, and the original's file isn't given, the two ship with one
+  history. After that, a run with both is refused, and a run with one reserves the other's numbers,
+  until the mark is taken out of the archived release. The alternative is to require the whole tree.
 - **Which type changes are compatible?** Only those where an old car reads every value of the new
   type as it was sent. That's stricter than the Protocol Buffers guide: `int32` to `int64` gets a
   fresh number, since an old car would cut a large value short. `int64` to `int32` keeps its number,
@@ -22,8 +32,13 @@ SPEC.md leaves these open. Each says what the program does for now.
   The alternative is to refuse such edits, or to give fresh numbers where that helps.
 - **Should a message that seems renamed without a mark be refused?** It's taken as new, with at most
   a warning, so its new fields can get numbers that shipped under its old name.
-- **May a message be renamed to a deleted message's name?** It then has both histories, so its fields
-  lose any numbers that the other used. The alternative is to refuse that.
+- **May a message be renamed to a deleted message's name?** It then has both histories, so its
+  fields lose any numbers that the other used. The two count as one type, so a field of the deleted
+  type keeps its number, which for an enum means that old cars read the wrong values. The
+  alternative is to refuse that.
+- **Should a type that no file declares be refused?** It's taken for an imported one, and compared
+  by its spelling. So a typo such as `unit32` gives its field a fresh number and reserves the old
+  one. Once it's mended, each run points that out, until the reservation is removed or ships.
 
 ## Rules that must always hold
 Rules 2, 4 and 6 leave out extensions.
@@ -49,9 +64,9 @@ Rules 2, 4 and 6 leave out extensions.
 - A field that's deleted and added again with the same name and a compatible type is the same field,
   unless its number was reserved in between.
 - If a field could keep either of two shipped numbers, the one that's written decides. If neither is
-  written, that's refused. One that's reserved, or written on another field that has shipped with it,
-  doesn't count. If only a change of type makes a field fit a number that was renamed away from its
-  name, that's refused too.
+  written, that's refused. One that's reserved, or written on another field that has shipped with
+  it, doesn't count. If only a change of type makes a field fit a number that was renamed away from
+  its name, that's refused too.
 - A field never gets a new number from a range that a release set aside for extensions, and such a
   range can't grow over a number that has shipped or been reserved.
 - An extension is known by the message that it extends and its own name, wherever it's declared. It
@@ -107,3 +122,5 @@ Rules 2, 4 and 6 leave out extensions.
 - A release may hold exact copies of a file, but not two definitions of one name.
 - Each file is replaced in one step, unless it has changed since it was read. If a save fails, the
   exit code is 2, the files before it stay saved, and another run finishes the job.
+- If the report can't be printed, the files are saved all the same. The exit code is 141 for a
+  closed pipe, and otherwise 101.

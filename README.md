@@ -19,6 +19,7 @@ Give the edited files, or folders of them, and say where the releases are:
 
 **Give every release, whole.** A number is only safe if a release that you give used or reserved it.
 Give every file that has changed since the last release too, since a mark is only seen if its file is.
+It's safest to give them all. Don't run it on an old release's files, as NOTES.md explains.
 
 It prints a line for each change, and exits with 0. If it can't be sure what you mean, it says why,
 changes nothing and exits with 2.
