@@ -87,8 +87,10 @@ Rules 2, 4 and 6 leave out extensions.
 - A field that's renamed without a mark is a deleted field and a new one. To declare it afterward,
   add the mark and remove the reservation.
 - A new field may take a renamed field's old name, and gets a fresh number.
-- A mark of either kind is refused if it's misplaced, has capitals or a typo, or runs into other
-  text. So is a rename whose old name hasn't shipped.
+- A mark of any kind is refused if it's misplaced, has capitals or a typo, or runs into other text.
+  So is a rename whose old name hasn't shipped, and @not-renamed beside @renamed-from.
+- @not-renamed may go on a group, or after a message that's all on one line. It covers only its own
+  message, and takes away no history that the name or a package's mark gives it.
 - A comment on its own line may mention a mark in quotes, or in the middle of a sentence. The mark of
   a declaration that's commented out doesn't count.
 - A mark that has shipped can't declare a second rename between the same two names. A field that was

@@ -73,6 +73,8 @@ A mark goes in a comment at the end of the line that it's about.
   that it shipped with. For a type that moved, give its full name, as in `car.body.Door` or `.Door`.
   For a file that had no package, write `""`. The mark can go once it has shipped, unless it gave a
   field an earlier name back.
+- `@not-renamed` ends a message's first line, and says that it's another message than the shipped
+  one that it looks like. It may stay or go once it has shipped.
 
 A field in an `extend` block has to be numbered by hand. It's refused if its number is another
 extension's, or has shipped as another field or with an incompatible type.

@@ -2,14 +2,25 @@
 // A comment on the line above doesn't count: if its field were deleted, it would mark the next one.
 import ./tokens { Comment, Problem }
 
-pub data Marks { is_frequent: Bool = false, former_names: List<Text> = [] }
+pub data Marks {
+  is_frequent: Bool = false,
+  former_names: List<Text> = [],
+  is_not_renamed: Bool = false,
+}
 
-type Mark = frequent | renamed_from(Text)
+type Mark = frequent | renamed_from(Text) | not_renamed
 
 // The word that begins a mark.
-table Tag      | usage: Str                 | placement: Str {
+pub table Tag  | usage: Str                 | placement: Str {
   frequent     | "@frequent"                | "@frequent has to be at the end of a field's line"
   renamed_from | "@renamed-from and a name" | "@renamed-from has to be at the end of the line that has the new name"
+  not_renamed  | "@not-renamed"             | "@not-renamed has to be at the end of a message's first line"
+}
+
+table tag_of(mark: Mark) -> Tag {
+  :frequent        => :frequent
+  :renamed_from(_) => :renamed_from
+  :not_renamed     => :not_renamed
 }
 
 // `tokens_before` is how many tokens come before the mark's comment.
@@ -26,7 +37,10 @@ const tag_bytes = ascii_set_where(byte => byte.is_letter() or byte == '-')
 pub fn Reader.new(comments: [Comment]) -> Reader {
   var reader = Reader {}
   for comment in comments {
-    if comment.text.has('@') or comment.text.contains("renamed-from") { reader.read(comment) }
+    text = comment.text
+    if text.has('@') or text.contains("renamed-from") or text.contains("not-renamed") {
+      reader.read(comment)
+    }
   }
 
   reader
@@ -63,11 +77,13 @@ fn Reader.read_marks(edit self, text: Str, comment: Comment) {
     word = written.trim_chars(punctuation)
     mark = if word == "@frequent" {
       Mark.frequent
+    } else if word == "@not-renamed" {
+      Mark.not_renamed
     } else if word == "@renamed-from" and words.get(index + 1) is some(name) {
       Mark.renamed_from(name_in(name))
     } else {
       // To pass over a misspelled mark would cost the field its number.
-      if tag_like(word) is some(tag) {
+      if tag_like(word, words.get(index + 1)) is some(tag) {
         @problems.push(Problem { line: comment.line, message: "expected {tag.usage}" })
       }
 
@@ -82,10 +98,10 @@ fn Reader.read_marks(edit self, text: Str, comment: Comment) {
 fn Reader.refuse_strays(edit self, text: Str, line: Int) {
   words = words_in(text)
   for index, word in words {
-    tag = tag_like(word) else continue
+    tag = tag_like(word, words.get(index + 1)) else continue
     follows_word = index > 0 and words[index - 1] == words[index - 1].trim_chars(punctuation)
     ends_line = match tag {
-      :frequent => index + 1 == words.size and not word.ends_with(".")
+      :frequent | :not_renamed => index + 1 == words.size and not word.ends_with(".")
       :renamed_from => index + 2 == words.size
     }
 
@@ -96,15 +112,26 @@ fn Reader.refuse_strays(edit self, text: Str, line: Int) {
 }
 
 // Returns the tag that a word has, allowing for capitals, one typo and anything run into it.
-fn tag_like(word: Str) -> Tag? {
+fn tag_like(word: Str, next: Str?) -> Tag? {
   lower = word.lower_ascii()
   for rest in lower.split('@').list()[1..] {
     name = rest[..rest.skip(0, tag_bytes)]
     if name.starts_with("rename") or is_within_a_typo(name, "renamed-from") { return :renamed_from }
     if is_within_a_typo(name, "frequent") { return :frequent }
+    if name.starts_with("not-rename") or is_within_a_typo(name, "not-renamed") {
+      return :not_renamed
+    }
+
+    // A space or a sign such as _ may stand for the hyphen, but @not_null is no mark.
+    after = if rest == "not" { next else "" } else { rest[name.size..] }
+    if name == "not" and after.lower_ascii().contains("rename") { return :not_renamed }
   }
 
-  if lower.trim_chars(punctuation) == "renamed-from" { :renamed_from } else { none }
+  match lower.trim_chars(punctuation) {
+    "renamed-from" => :renamed_from
+    "not-renamed" => :not_renamed
+    else => none
+  }
 }
 
 // A typo adds, drops or changes a letter, or swaps two.
@@ -124,15 +151,16 @@ fn name_in(word: Str) -> Text {
 }
 
 // Returns the marks of the declaration that has the tokens from `start` up to `end`.
-pub fn Reader.marks_of(edit self, start: Size, end: Size, can_be_frequent: Bool) -> Marks {
+pub fn Reader.marks_of(edit self, start: Size, end: Size, allowed: [Tag]) -> Marks {
   var marks = Marks {}
   while @waiting.first() is some(first) and first.tokens_before <= end {
     placed = @waiting.pop_front() else panic("it has a first")
     match placed.mark {
       _ if placed.tokens_before <= start => @problems.push(misplaced(placed))
-      :frequent if not can_be_frequent => @problems.push(misplaced(placed))
+      _ if not allowed.has(tag_of(placed.mark)) => @problems.push(misplaced(placed))
       :frequent => marks.is_frequent = true
       :renamed_from(name) => marks.former_names.push_unique(name)
+      :not_renamed => marks.is_not_renamed = true
     }
   }
 
@@ -143,6 +171,5 @@ pub fn Reader.marks_of(edit self, start: Size, end: Size, can_be_frequent: Bool)
 pub fn Reader.finish(self) -> List<Problem> { @problems + @waiting.map(misplaced) }
 
 fn misplaced(placed: Placed) -> Problem {
-  tag = if placed.mark is :frequent { Tag.frequent } else { Tag.renamed_from }
-  Problem { line: placed.line, message: tag.placement }
+  Problem { line: placed.line, message: tag_of(placed.mark).placement }
 }

@@ -93,3 +93,77 @@ test "commenting a marked line out is the same as deleting it" {
   expect file.mark_problems == []
   expect file.messages[0].fields.map(field => field.marks) == [Marks {}]
 }
+
+test "@not-renamed belongs to the message whose first line it ends" {
+  body = each(
+    "message B \{ // @not-renamed\n}",
+    "message B // Its own (@not-renamed).\n\{}",
+    `message B { bool b; } // @not-renamed`,
+    "optional group B \{ // @frequent @not-renamed\n}",
+  )
+  file = in_message("{body}\nmessage C \{}")
+  expect file.mark_problems == []
+  expect file.messages.map(message => message.is_not_renamed) == [false, true, false]
+}
+
+test "@not-renamed is a problem anywhere else" {
+  text = each(
+    "\n// @not-renamed\nmessage A \{}",
+    "\npackage p; // @not-renamed",
+    "\nenum E \{ // @not-renamed\n}",
+    "message A \{\n} // @not-renamed",
+    "message A \{\n// @not-renamed\n}",
+    "message A \{\nbool a; // @not-renamed\n}",
+    "message A \{\noneof o \{ // @not-renamed\n} }",
+    "extend A \{\nbool a = 1; // @not-renamed\n}",
+  )
+  expect syntax.parse(text).mark_problems
+    == [Problem { line: 2, message: "@not-renamed has to be at the end of a message's first line" }]
+}
+
+test "@not-renamed is a problem beside @renamed-from" {
+  body = each(
+    "message B \{ // @not-renamed @renamed-from C\n}",
+    "group B \{ // @renamed-from C, @not-renamed\n}",
+    `message B { /* @renamed-from C */ } // @not-renamed`,
+  )
+  expect in_message(body).mark_problems
+    == [Problem { line: 2, message: "a message can't have both @not-renamed and @renamed-from" }]
+}
+
+fn expect_misspelled(mark: Str) {
+  expect in_message("message B \{ // {mark}\n}").mark_problems
+    == [Problem { line: 2, message: "expected @not-renamed" }]
+}
+
+test "a misspelled @not-renamed is a problem" {
+  expect_misspelled(
+    each(
+      "@not_renamed",
+      "@not renamed",
+      "@NotRenamed",
+      "not-renamed",
+      "@not-renamed-from C",
+      "[@not-renamed]",
+    )
+  )
+}
+
+test "so is @not-renamed with any one slip" {
+  mark = mistyped("@not-renamed", each(1..12), each(Slip.all))
+  if mark != "@not-renamed" { expect_misspelled(mark) }
+}
+
+test "other tags and prose aren't taken for @not-renamed" {
+  comment = each(
+    "// @note renamed soon",
+    "// @not_null, @not null",
+    "// It was not renamed.",
+    "\n// Mark it `@not-renamed`",
+    "\n// Mark a copy as @not-renamed.",
+    "\n// message C \{ // @not-renamed",
+  )
+  file = in_message("message B \{ {comment}\n}")
+  expect file.mark_problems == []
+  expect not file.messages.any(message => message.is_not_renamed)
+}

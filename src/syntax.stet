@@ -1,6 +1,6 @@
 // Reads the messages of a .proto file, whose fields may lack their numbers. What has no bearing on
 // field numbers, such as options and services, is passed over.
-import ./marks { Marks }
+import ./marks { Marks, Tag }
 import ./numbers { Range, max_number }
 import ./tokens { Problem, Token }
 
@@ -26,6 +26,7 @@ pub data Message {
   name: Text,
   line: Int,
   former_names: List<Text> = [],
+  is_not_renamed: Bool = false,
   // These include the fields of its oneofs.
   fields: List<Field> = [],
   reserved: List<Range> = [],
@@ -74,7 +75,7 @@ pub fn parse(source: [u8]) -> File {
   while parser.peek().kind is not :end { parser.statement() }
   if parser.open.last() is some(block) { fail unclosed(block.line) }
 
-  parser.file.mark_problems = parser.marks.finish()
+  parser.file.mark_problems = parser.marks.finish() + parser.file.messages.filter_map(contradiction)
   var file = take parser.file
 
   // The package may be declared below the messages.
@@ -89,6 +90,14 @@ pub fn parse(source: [u8]) -> File {
   }
 
   file
+}
+
+fn contradiction(message: Message) -> Problem? {
+  if not message.is_not_renamed or message.former_names.is_empty() { return none }
+  Problem {
+    line: message.line,
+    message: "a message can't have both @not-renamed and @renamed-from",
+  }
 }
 
 pub fn qualified(scope: Str, name: Str) -> Text {
@@ -111,8 +120,7 @@ fn Parser.statement(edit self) {
     "message" => {
       @at += 1
       @open_message(@word("a message's name"))
-      former_names = @former_names(start, @at)
-      @file.messages[@file.messages.size - 1].former_names = former_names
+      @mark_opened_message(@marks.marks_of(start, @at, [:renamed_from, :not_renamed]))
     }
     "enum" => {
       @at += 1
@@ -157,7 +165,13 @@ fn Parser.top_statement(edit self) {
 }
 
 fn Parser.former_names(edit self, start: Size, end: Size) -> List<Text> {
-  @marks.marks_of(start, end, can_be_frequent: false).former_names
+  @marks.marks_of(start, end, [:renamed_from]).former_names
+}
+
+fn Parser.mark_opened_message(edit self, found: Marks) {
+  edit message = @file.messages[@file.messages.size - 1]
+  message.former_names = found.former_names
+  message.is_not_renamed = found.is_not_renamed
 }
 
 // Returns the position of the message that a field here would belong to. An extension has none.
@@ -196,8 +210,12 @@ fn Parser.open_block(edit self, kind: BlockKind) {
 
 fn Parser.close_block(edit self) {
   brace = @next()
-  if @open.pop() is some(Block { kind: :message, message: some(index), .. }) {
-    @file.messages[index].closing_brace = brace.start
+  some(Block { kind: :message, message: some(index), line, .. }) = @open.pop() else return
+  @file.messages[index].closing_brace = brace.start
+
+  // A message may end on its first line.
+  if brace.line == line and @marks.marks_of(@at - 1, @at, [:not_renamed]).is_not_renamed {
+    @file.messages[index].is_not_renamed = true
   }
 }
 
@@ -228,9 +246,12 @@ fn Parser.field(edit self) {
   is_group = type_name == "group" and @peek().text == "\{"
   block = copy (@open.last() else panic("a field is only read inside a block"))
   if is_group { @open_message(name) } else { @require_token(";") }
-  var field_marks = @marks.marks_of(start, @at, can_be_frequent: block.kind is not :extend)
+  var allowed: List<Tag> = [:renamed_from]
+  if block.kind is not :extend { allowed.push(:frequent) }
+  if is_group { allowed.push(:not_renamed) }
+  var field_marks = @marks.marks_of(start, @at, allowed)
   if is_group {
-    @file.messages[@file.messages.size - 1].former_names = field_marks.former_names
+    @mark_opened_message(field_marks)
     field_marks.former_names = field_marks.former_names.map(former => group_field_name(former))
   }
 

@@ -51,7 +51,9 @@ fn number_files(
     var numberings = List<Numbering>(), lines = List<Text>()
     for message in definition.file.messages {
       identity = catalog.identity_of(message.name)
-      if not histories.has(identity) and vanished.lookalike_of(message) is some(other) {
+      if not histories.has(identity)
+          and not message.is_not_renamed
+          and vanished.lookalike_of(message) is some(other) {
         lines.push(report.lookalike(path, message, other))
       }
 

@@ -297,6 +297,14 @@ test "a new message that looks like a vanished one gets a warning" {
   expect updated([`message B { bool a = 1; }`, shipped[0]], shipped).1 == []
 }
 
+test "@not-renamed ends the warning, and may stay or go once it has shipped" {
+  old_one = `message A { message B { bool a = 1; } }`
+  marked = `message A { message C { /* @not-renamed */ bool a = 1; } }`
+  unmarked = marked.replace("/* @not-renamed */", "")
+  expect updated([marked], [old_one]).1 == []
+  expect updated([each(marked, unmarked[..])], [old_one, marked]).1 == []
+}
+
 const renamed_package: List<Text> = [
   `package p; message A { bool a = 1; } message Gone { bool gone = 16; }`,
   `package q; /* @renamed-from p */ message B { /* @renamed-from A */ bool a = 1; }`,
