@@ -167,3 +167,56 @@ test "an imported file isn't taken as given just because its copy is" with scena
     expect run_command("edited --release v1").stderr.contains("give the imported all.proto too")
   })
 }
+
+// Returns a file in which each | of `lines` is a line break.
+fn proto3(lines: Str) -> Text { "syntax = \"proto3\";|{lines}|".replace("|", "\n") }
+
+// Runs the command on one edited file, which has to become `after`. Each release is one file.
+fn expect_run(shipped: [Text], edited: Str, result: CommandResult, after: Str) {
+  with_files([("messages/status.proto", edited)], () => {
+    for index, text in shipped { write_file("shipped/{index}/status.proto", text) }
+    expect run_command("--archive shipped messages") == result
+    expect read_file("messages/status.proto") == after
+  })
+}
+
+fn expect_refused(shipped: [Text], edited: Str, line: Int, why: Str) {
+  expect_run(shipped, edited, refused("messages/status.proto:{line}: {why}"), edited)
+}
+
+const car_status =
+  proto3(`package car.body;|message Status {|  uint32 speed = 1;|  bool choke = 2;|}`)
+
+test "a message whose package is renamed without a mark is refused" with scenarios {
+  expect_refused(
+    [car_status],
+    proto3(
+      `package vehicle.body;|message Status {|  uint32 speed = 1;|  uint32 charge;  // @frequent|}`
+    ),
+    3,
+    "vehicle.body.Status is new, but looks like car.body.Status. "
+      + "If it was renamed, mark it @renamed-from .car.body.Status. If not, mark it @not-renamed",
+  )
+}
+
+test "a message that's renamed without a mark is refused" with scenarios {
+  expect_refused(
+    [car_status],
+    proto3(
+      `package car.body;|message State {|  uint32 speed = 1;|  bool choke = 2;|`
+        + `  uint32 charge;  // @frequent|}`
+    ),
+    3,
+    "car.body.State is new, but looks like car.body.Status. "
+      + "If it was renamed, mark it @renamed-from .car.body.Status. If not, mark it @not-renamed",
+  )
+}
+
+test "a message that's marked @not-renamed is numbered as new" with scenarios {
+  edited = proto3(
+    `package truck.body;|message Status {  // @not-renamed|  uint32 speed = 1;|  bool choke = 2;|`
+      + `  uint32 load;  // @frequent|}`
+  )
+  stdout = "messages/status.proto:6: truck.body.Status.load = 3: new field\n"
+  expect_run([car_status], edited, CommandResult { stdout }, edited.replace("load;", "load = 3;"))
+}
