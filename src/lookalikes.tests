@@ -1,19 +1,21 @@
-import ./definitions { Source }
+import ./definitions { Source, Tree }
 import ./update
 
 // Which of five fields a message has.
 type Fields = [Bool; 5]
 
+fn body_of(fields: Fields) -> Text {
+  var text = ""
+  for at, is_there in fields {
+    if is_there { text.add(" bool f{at} = {at + 1};") }
+  }
+
+  text
+}
+
 fn source_of(prefix: Str, messages: [Fields]) -> List<Source> {
   var text = ""
-  for index, fields in messages {
-    text.add("message {prefix}{index} \{")
-    for at, is_there in fields {
-      if is_there { text.add(" bool f{at} = {at + 1};") }
-    }
-
-    text.add(" }\n")
-  }
+  for index, fields in messages { text.add("message {prefix}{index} \{{body_of(fields)} }\n") }
 
   [Source { path: "a.proto", bytes: text.into_bytes() }]
 }
@@ -34,4 +36,67 @@ test "the warning names a closest vanished message, if one has most of the field
 
   named = lines[0].cut_text(".Old").1?.to_int() else panic("it ends with the message's name")
   expect shared(vanished[named], fields) == most
+}
+
+type Package = none_at_all | p | q
+type Name = door | seat
+
+// A nested one is in a message of its own, whose name no other has.
+data Drawn { package: Package, name: Name, is_nested: Bool, fields: Fields }
+
+// What the edited files have of a shipped message.
+type Fate = kept | renamed | lacking
+
+fn Drawn.full_name(self, outer: Str) -> Text {
+  package = if @package == :none_at_all { "" } else { "{@package.name}." }
+  if @is_nested { "{package}{outer}.{@name.name}" } else { "{package}{@name.name}" }
+}
+
+fn Drawn.source(self, outer: Str, name: Str, mark: Str = "") -> Source {
+  var text = "message {name} \{ /* {mark} */{body_of(@fields)} }"
+  if @is_nested { text = "message {outer} \{ {text} }" }
+  if @package != :none_at_all { text = "package {@package.name}; {text}" }
+  Source { path: "a.proto", bytes: text.into_bytes() }
+}
+
+test "a new top-level message is refused just when it seems renamed and doesn't say otherwise" (
+  past: List<(Drawn, Fate)>,
+  message: Drawn,
+  is_marked: Bool,
+) {
+  var releases = List<Tree>(), names = Set<Text>(), lacking = List<(Text, Drawn)>()
+  var edited: List<Source> = [
+    message.source("New", message.name.name, if is_marked { "@not-renamed" } else { "" }),
+  ]
+  for index, (each, fate) in past {
+    (outer, name) = ("Outer{index}", each.name.name)
+    full_name = each.full_name(outer)
+    if names.has(full_name) { continue }
+    names.add(full_name)
+    releases.push(definitions.parse_all([each.source(outer, name)]))
+    if full_name == message.full_name("New") { continue }
+    match fate {
+      :kept => edited.push(each.source(outer, name))
+      :renamed => edited.push(each.source(outer, "Renamed{index}", "@renamed-from {name}"))
+      :lacking => lacking.push((full_name, each))
+    }
+  }
+
+  namesakes = lacking.filter(((_, each)) => each.name == message.name and not each.is_nested)
+  most = lacking.map(((_, each)) => shared(each.fields, message.fields)).max() else 0
+  closest = lacking.filter(((_, each)) => shared(each.fields, message.fields) == most)
+  has_lookalike = most * 2 > shared(message.fields, message.fields)
+  is_in_doubt = not is_marked and not names.has(message.full_name("New"))
+  is_refused = is_in_doubt and not message.is_nested and (has_lookalike or namesakes.size > 0)
+
+  outcomes = update.run(edited, releases) catch e {
+    why = "{e}"
+    expect is_refused and why.starts_with("a.proto:1: {message.full_name("New")} is new")
+    expect namesakes.all(((name, _)) => why.contains("@renamed-from .{name}"))
+    expect not has_lookalike or closest.any(((name, _)) => why.contains("@renamed-from .{name}"))
+    return
+  }
+
+  expect not is_refused
+  expect outcomes[0].report.any(line => line.contains("warning")) == (is_in_doubt and has_lookalike)
 }
