@@ -30,8 +30,6 @@ SPEC.md leaves these open. Each says what the program does for now.
   message whose `required` field was deleted or renumbered, assumes its own `default`, keeps only one
   of the fields that have left a `oneof`, and skips a field whose `features.message_encoding` changed.
   The alternative is to refuse such edits, or to give fresh numbers where that helps.
-- **Should a message that seems renamed without a mark be refused?** It's taken as new, with at most
-  a warning, so its new fields can get numbers that shipped under its old name.
 - **May a message be renamed to a deleted message's name?** It then has both histories, so its
   fields lose any numbers that the other used. The two count as one type, so a field of the deleted
   type keeps its number, which for an enum means that old cars read the wrong values. The
@@ -51,6 +49,7 @@ Rules 2, 4 and 6 leave out extensions.
 5. No two fields of a message have the same number.
 6. A new frequent field gets a short number whenever one is free.
 7. Nothing in my files changes but numbers and reservations, and a second run changes nothing.
+8. A top-level message that seems renamed is never numbered as new unless I say so.
 
 ## Other rules
 **Numbers**
@@ -111,8 +110,10 @@ Rules 2, 4 and 6 leave out extensions.
   declared side by side stay apart when their packages merge.
 - A type's former name without a dot is looked for in its present scope. So when a type moves,
   replace an older mark of that kind.
-- A message that's renamed without a mark is a new message. It gets a warning if most of its fields
-  match those of a shipped message that the edited files lack.
+- A new message seems renamed if more than half of its fields are written with the names and numbers
+  of a shipped message that the edited files lack. A top-level one also does if such a message was
+  ever top-level with its name. The refusal names each of those namesakes, and the closest lookalike.
+- A file that's left out of a run counts as lacking, so its messages can cause that refusal.
 
 **Files**
 - The order of the releases doesn't matter, and nor does which file a message is in.

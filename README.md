@@ -76,10 +76,25 @@ A mark goes in a comment at the end of the line that it's about.
 - `@not-renamed` ends a message's first line, and says that it's another message than the shipped
   one that it looks like. It may stay or go once it has shipped.
 
+A new top-level message is refused until it has one of the last two marks, if a shipped message that
+the edited files lack was top-level with the same name in another package or none, or had most of its
+fields, with the same names and numbers. A new nested message with such fields only gets a warning.
+
 A field in an `extend` block has to be numbered by hand. It's refused if its number is another
 extension's, or has shipped as another field or with an incompatible type.
 
 NOTES.md has the finer rules, such as which changes of type are compatible.
+
+## What's yours to check
+**Some renames without a mark go unnoticed.** The message is numbered as new, so it can reuse the
+numbers that it shipped with. There's no refusal or warning if:
+
+- No more than half of its fields are written with the names and numbers that they shipped with, and
+  its own name changed, or it is or was nested.
+- Its old name is still declared in the edited files, as after a copy.
+- Its new name has shipped too. It then gets that name's history, and not its own.
+
+An enum that's renamed without a mark is just another type, so its fields get fresh numbers.
 
 ## What's proved
 The proofs start from the parsed files, and end at the numbers and reservations that are chosen. They

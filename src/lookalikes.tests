@@ -13,11 +13,12 @@ fn body_of(fields: Fields) -> Text {
   text
 }
 
+// The messages are nested, so that a lookalike only gets a warning.
 fn source_of(prefix: Str, messages: [Fields]) -> List<Source> {
   var text = ""
   for index, fields in messages { text.add("message {prefix}{index} \{{body_of(fields)} }\n") }
 
-  [Source { path: "a.proto", bytes: text.into_bytes() }]
+  [Source { path: "a.proto", bytes: "message Outer \{ {text} }".into_bytes() }]
 }
 
 fn shared(a: Fields, b: Fields) -> Int { [0, 1, 2, 3, 4].count(at => a[at] and b[at]) }
@@ -34,7 +35,7 @@ test "the warning names a closest vanished message, if one has most of the field
     return
   }
 
-  named = lines[0].cut_text(".Old").1?.to_int() else panic("it ends with the message's name")
+  named = lines[0].cut_text(".Outer.Old").1?.to_int() else panic("it ends with the message's name")
   expect shared(vanished[named], fields) == most
 }
 

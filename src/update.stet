@@ -41,7 +41,7 @@ fn number_files(
 
   histories = history.collect(catalog, releases)
   extensions.check_numbers(catalog, edited, releases, histories)
-  vanished = Vanished(catalog, edited, histories)
+  vanished = Vanished(catalog, edited, releases, histories)
 
   var outcomes = List<Outcome>()
   for index, definition in edited.definitions {
@@ -51,10 +51,12 @@ fn number_files(
     var numberings = List<Numbering>(), lines = List<Text>()
     for message in definition.file.messages {
       identity = catalog.identity_of(message.name)
-      if not histories.has(identity)
-          and not message.is_not_renamed
-          and vanished.lookalike_of(message) is some(other) {
-        lines.push(report.lookalike(path, message, other))
+      if not histories.has(identity) {
+        lookalike = vanished.check_new(definition.file, message) catch problem {
+          fail Refusal { path, problem }
+        }
+
+        if lookalike is some(other) { lines.push(report.lookalike(path, message, other)) }
       }
 
       past = histories.get(identity) else never_shipped

@@ -44,6 +44,13 @@ write_package() {
 }
 write_package p > old.proto
 write_package q > moved.proto
+code=0
+timeout 20 "$PROGRAM" --release old.proto moved.proto 2> errors || code=$?
+test "$code" = 2
+grep -q 'q.M0 is new, but looks like p.M0\.' errors
+
+# Nested in a new message, each of them gets a warning.
+write_package q | sed '1s/$/ message Outer {/; $s/$/ }/' > moved.proto
 timeout 20 "$PROGRAM" --release old.proto moved.proto > report
 test "$(grep -c warning report)" = 30000
-grep -q 'q.M29999 is new, but looks like p.M29999\.' report
+grep -q 'q.Outer.M29999 is new, but looks like p.M29999\.' report
