@@ -220,3 +220,21 @@ test "a message that's marked @not-renamed is numbered as new" with scenarios {
   stdout = "messages/status.proto:6: truck.body.Status.load = 3: new field\n"
   expect_run([car_status], edited, CommandResult { stdout }, edited.replace("load;", "load = 3;"))
 }
+
+test "a rename to a deleted type's name is refused" with scenarios {
+  expect_refused(
+    [
+      proto3(
+        `enum Gear {|  PARK = 0;|  REVERSE = 1;|}|enum Mode {|  ECO = 0;|  SPORT = 1;|}|`
+          + `message Status {|  Gear gear = 1;|  Mode mode = 2;|}`
+      ),
+    ],
+    proto3(
+      `enum Gear {  // @renamed-from Mode|  ECO = 0;|  SPORT = 1;|}|`
+        + `message Status {|  Gear gear = 1;|  Gear mode = 2;|}`
+    ),
+    2,
+    "Gear can't be renamed from Mode, since that would make one type of Gear and Mode, "
+      + "which have shipped side by side",
+  )
+}
