@@ -30,10 +30,6 @@ SPEC.md leaves these open. Each says what the program does for now.
   message whose `required` field was deleted or renumbered, assumes its own `default`, keeps only one
   of the fields that have left a `oneof`, and skips a field whose `features.message_encoding` changed.
   The alternative is to refuse such edits, or to give fresh numbers where that helps.
-- **May a message be renamed to a deleted message's name?** It then has both histories, so its
-  fields lose any numbers that the other used. The two count as one type, so a field of the deleted
-  type keeps its number, which for an enum means that old cars read the wrong values. The
-  alternative is to refuse that.
 - **Should a type that no file declares be refused?** It's taken for an imported one, and compared
   by its spelling. So a typo such as `unit32` gives its field a fresh number and reserves the old
   one. Once it's mended, each run points that out, until the reservation is removed or ships.
@@ -50,6 +46,7 @@ Rules 2, 4 and 6 leave out extensions.
 6. A new frequent field gets a short number whenever one is free.
 7. Nothing in my files changes but numbers and reservations, and a second run changes nothing.
 8. A top-level message that seems renamed is never numbered as new unless I say so.
+9. No new mark makes one type of two messages or enums that one release declares side by side.
 
 ## Other rules
 **Numbers**
@@ -107,7 +104,10 @@ Rules 2, 4 and 6 leave out extensions.
 - The old name of a message or an enum can't be used again while the renamed one exists.
 - A package's mark covers all its files, and its deleted messages, even once the mark has gone. But
   if the old package is still there, the mark moves only its own file. Two types that have been
-  declared side by side stay apart when their packages merge.
+  declared side by side stay apart when their packages merge, but if the marked file itself declares
+  one of them, that's refused.
+- A mark counts as shipped only for the types that it joined in a release. So a type that moves into
+  a file whose package's mark has shipped can still be refused, until that mark is removed.
 - A type's former name without a dot is looked for in its present scope. So when a type moves,
   replace an older mark of that kind.
 - A new message seems renamed if more than half of its fields are written with the names and numbers

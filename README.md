@@ -80,6 +80,9 @@ A new top-level message is refused until it has one of the last two marks, if a 
 the edited files lack was top-level with the same name in another package or none, or had most of its
 fields, with the same names and numbers. A new nested message with such fields only gets a warning.
 
+A mark, even a package's, is refused if it would make one type of two messages or enums that one
+release declares side by side, unless it has already shipped.
+
 A field in an `extend` block has to be numbered by hand. It's refused if its number is another
 extension's, or has shipped as another field or with an incompatible type.
 
@@ -95,6 +98,11 @@ numbers that it shipped with. There's no refusal or warning if:
 - Its new name has shipped too. It then gets that name's history, and not its own.
 
 An enum that's renamed without a mark is just another type, so its fields get fresh numbers.
+
+**Types that never shipped together can be joined by a mark,** since that reads just like a rename
+that's declared late. If `Gear` was deleted before `Mode` first shipped, and you rename `Mode` to
+`Gear`, they're one type. A message then has both histories, and a field of the old `Gear` can keep
+its number, though old cars would misread it.
 
 ## What's proved
 The proofs start from the parsed files, and end at the numbers and reservations that are chosen. They

@@ -9,10 +9,11 @@ import ./syntax { File, last_part, parent_of, qualified }
 data Declared { name: Text, line: Int, former_names: List<Text> }
 
 // `ids` gives each name's position in `names`, which is its number in `classes`. `trees` has
-// the positions of the trees that declare each.
+// the positions of the trees that declare each. The first `shipped_count` names have shipped.
 type Names {
   packages: FormerPackages,
   names: List<Text> = [],
+  shipped_count: Size = 0,
   trees: List<Set<Int>> = [],
   ids: Map<Text, Size> = Map(),
   classes: UnionFind = UnionFind(),
@@ -24,20 +25,24 @@ data Links { marked: Set<(Text, Text)> = Set(), implied: Set<(Text, Text)> = Set
 
 // Maps each full name that's declared anywhere to one that it shares with its other names.
 pub fn identities(edited: Tree, releases: [Tree]) -> Map<Text, Text> {
-  var names = Names { packages: FormerPackages(edited, releases) }, links = Links {}
-  for index, release in releases { names.add(release, index, edit links) }
-  shipped_count = names.names.size
-  names.add(edited, releases.size, edit links)
-  while names.join(links.marked) or names.join_unless_side_by_side(links.implied) {}
-
-  var shipped = Set<Text>()
-  for id in 0..shipped_count { shipped.add(names.place_of(names.names[id])) }
+  var names = Names(edited, releases), shipped = Set<Text>()
+  for id in 0..names.shipped_count { shipped.add(names.place_of(names.names[id])) }
   check_marks(edited, releases, edit names, shipped)
 
   var found = Map<Text, Text>()
   for name in copy names.names { found[name] = names.identity_of(name) }
   check_distinct(edited, found)
+  check_not_merged(edited, releases, found)
   found
+}
+
+fn Names.new(edited: Tree, releases: [Tree]) -> Names {
+  var names = Names { packages: FormerPackages(edited, releases) }, links = Links {}
+  for index, release in releases { names.add(release, index, edit links) }
+  names.shipped_count = names.names.size
+  names.add(edited, releases.size, edit links)
+  while names.join(links.marked) or names.join_unless_side_by_side(links.implied) {}
+  names
 }
 
 fn declared_in(file: File) -> List<Declared> {
@@ -96,6 +101,8 @@ fn Names.identity_of(edit self, name: Str) -> Text {
   id = @ids.get(name) else return name
   @names[@classes.find(id)]
 }
+
+fn Names.are_one(edit self, a: Str, b: Str) -> Bool { @identity_of(a) == @identity_of(b) }
 
 // Two names have one place if they end alike, and their parents are the same message or package.
 fn Names.place_of(edit self, name: Str) -> Text {
@@ -184,4 +191,81 @@ fn check_distinct(edited: Tree, found: Map<Text, Text>) {
       seen[found[declared.name]] = declared.name
     }
   }
+}
+
+// Two types that one release declares are different, and as one they'd take each other's fields.
+// It's too late to refuse if the releases' own marks have joined them.
+fn check_not_merged(edited: Tree, releases: [Tree], found: Map<Text, Text>) {
+  merged = releases.flat_map(release => merged_in(release, found))
+  if merged.is_empty() { return }
+  var unmarked = Names(with_first_marks(edited, 0), releases)
+  (a, b) = merged.sorted().first_where(((a, b)) => not unmarked.are_one(a, b)) else return
+
+  // A mark can join types that it doesn't name, such as nested ones, so it's found by bisection.
+  marks = marks_in(edited)
+  var apart = 0, joined = marks.size
+  while joined - apart > 1 {
+    count = (apart + joined) / 2
+    var names = Names(with_first_marks(edited, count), releases)
+    if names.are_one(a, b) { joined = count } else { apart = count }
+  }
+
+  mark = marks[apart]
+  fail refusal(
+    mark.path,
+    mark.line,
+    "{mark.name} can't be renamed from {mark.former}, since that would make one type of {a} and "
+      + "{b}, which have shipped side by side",
+  )
+}
+
+// Pairs each of the release's names with its first name for the same type, if that's another.
+fn merged_in(release: Tree, found: Map<Text, Text>) -> List<(Text, Text)> {
+  var first_names = Map<Text, Text>(), pairs = List<(Text, Text)>()
+  for name, _ in release.kinds {
+    first = first_names.get_or_insert(found[name], name)
+    if first != name { pairs.push((first, name)) }
+  }
+
+  pairs
+}
+
+// A @renamed-from mark on a package, a message or an enum.
+data Mark { path: Text, line: Int, name: Text, former: Text }
+
+fn marks_in(tree: Tree) -> List<Mark> {
+  var marks = List<Mark>()
+  for definition in tree.definitions {
+    file = definition.file
+    package = Declared {
+      name: file.package,
+      line: file.package_line,
+      former_names: file.former_packages,
+    }
+
+    for each in [package] + declared_in(file) {
+      for former in each.former_names {
+        marks.push(Mark { path: definition.path, line: each.line, name: each.name, former })
+      }
+    }
+  }
+
+  marks
+}
+
+// Counts the marks in the order of `marks_in`.
+fn with_first_marks(edited: Tree, count: Int) -> Tree {
+  var tree = copy edited, left = count
+  for edit definition in tree.definitions {
+    keep_first(edit definition.file.former_packages, edit left)
+    for edit each in definition.file.messages { keep_first(edit each.former_names, edit left) }
+    for edit each in definition.file.enums { keep_first(edit each.former_names, edit left) }
+  }
+
+  tree
+}
+
+fn keep_first(edit former_names: List<Text>, edit left: Int) {
+  former_names.truncate(left)
+  left -= former_names.size
 }
