@@ -238,3 +238,34 @@ test "a rename to a deleted type's name is refused" with scenarios {
       + "which have shipped side by side",
   )
 }
+
+// A fix to the first release shipped after the second, with the second's new number reserved.
+const branched: List<Text> = [
+  proto3(`message Status {|  uint32 speed = 1;|}`),
+  proto3(`message Status {|  uint32 speed = 1;|  reserved 2;|}`),
+  proto3(`message Status {|  uint32 speed = 1;|  uint32 range = 2;|}`),
+]
+
+test "a field isn't renumbered just because a release has reserved its number" with scenarios {
+  expect_refused(
+    branched,
+    branched[2],
+    4,
+    "range has shipped as 2, but a release has reserved 2. To give it a fresh number, remove its "
+      + "number. If the reservation is a mistake, take it out of that release",
+  )
+}
+
+test "such a field gets a fresh number once its own is removed" with scenarios {
+  stdout = "messages/status.proto:4: Status.range = 16: a release has reserved 2\n"
+    + "messages/status.proto:2: Status reserves 2: reserved in a release\n"
+  expect_run(
+    branched,
+    proto3(`message Status {|  uint32 speed = 1;|  uint32 range;|}`),
+    CommandResult { stdout },
+    proto3(
+      `message Status {|  uint32 speed = 1;|  uint32 range = 16;|`
+        + `  reserved 2;  // reserved in a release|}`
+    ),
+  )
+}
