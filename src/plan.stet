@@ -6,7 +6,7 @@ import ./numbers { Range, is_covered, is_valid }
 import ./reservations { is_lost_to_extensions, is_reserved_by }
 import ./rewrite { Numbering }
 import ./syntax { Message }
-import ./terms { is_clear_edit, is_due, is_heir, is_in_a_rename, is_owed }
+import ./terms { is_barred_by_release, is_clear_edit, is_due, is_heir, is_in_a_rename, is_owed }
 import ./tokens { Problem }
 
 // `matches` gives the reason for each number.
@@ -83,6 +83,17 @@ pub fn decide(message: Message, signatures: [Signature], history: History) -> Pl
         if is_owed(message, signatures, history, signatures[i], number) {
           result.numbering.numbers[i] == number
         }
+      }
+    }
+  }
+
+  // A field that's written with its shipped number never gets a fresh one just because a release
+  // has reserved it.
+  claim if succeeds {
+    every i in 0..message.fields.size {
+      if message.fields[i].number is some(written)
+          and is_barred_by_release(message, history, signatures[i], written) {
+        history.holders.has(result.numbering.numbers[i])
       }
     }
   }

@@ -164,6 +164,19 @@ pub spec fn is_owed(
       or every holder in history.holders[number] { not is_in_a_rename(fields, holder.name) })
 }
 
+// Whether a number has shipped as this field alone, and only a release's reservation is in its way.
+pub spec fn is_barred_by_release(
+  message: Message,
+  history: History,
+  field: Signature,
+  number: Int,
+) -> Bool {
+  history.holders.has(number)
+    and is_heir(field, history.holders[number])
+    and is_covered(history.reserved.keys(), number)
+    and not is_covered(message.reserved + message.extensions, number)
+}
+
 // In a clear edit, two fields lead to one number only if just one of them has a mark.
 pub proof fn rivals_differ_in_marks(
   message: Message,
