@@ -4,12 +4,6 @@
 SPEC.md leaves these open. Each says what the program does for now.
 
 - **Which format?** Protocol Buffers `.proto` files, whose short numbers are 1 to 15.
-- **Do releases ever branch, as for a fix to an old one?** The program assumes not. Run on an old
-  release's files, it reserves the numbers of all the fields that came later. Once that ships
-  they're retired, and the next run on the main line renumbers those fields. No car misreads them,
-  but cars on the later releases stop getting them. The same happens to a field that shipped with a
-  number that an earlier release had reserved. The alternative is to refuse to renumber a field for
-  that reason, or to be told the order of the releases.
 - **Should every run be given all the files?** Only the changed ones are required. So if a message
   is copied with a @renamed-from mark, and the original's file isn't given, the two ship with one
   history. After that, a run with both is refused, and a run with one reserves the other's numbers,
@@ -47,6 +41,8 @@ Rules 2, 4 and 6 leave out extensions.
 7. Nothing in my files changes but numbers and reservations, and a second run changes nothing.
 8. A top-level message that seems renamed is never numbered as new unless I say so.
 9. No new mark makes one type of two messages or enums that one release declares side by side.
+10. A field written with its shipped number never gets a fresh one just because a release reserved
+    it.
 
 ## Other rules
 **Numbers**
@@ -57,6 +53,9 @@ Rules 2, 4 and 6 leave out extensions.
 - Reservations are never removed. To give a field a fresh number, reserve its present one.
 - A number that any release reserved is retired for good, and its reservation is put back if it's
   lost.
+- A field that's written with such a number isn't refused for it if it couldn't have kept it anyway,
+  since its type has changed or the number has shipped as another field too. An extension range in my
+  file counts as reserving the number.
 - A field that's deleted and added again with the same name and a compatible type is the same field,
   unless its number was reserved in between.
 - If a field could keep either of two shipped numbers, the one that's written decides. If neither is

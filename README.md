@@ -19,7 +19,12 @@ Give the edited files, or folders of them, and say where the releases are:
 
 **Give every release, whole.** A number is only safe if a release that you give used or reserved it.
 Give every file that has changed since the last release too, since a mark is only seen if its file is.
-It's safest to give them all. Don't run it on an old release's files, as NOTES.md explains.
+It's safest to give them all.
+
+**Don't run it on an old release's files,** as for a fix. It would reserve the numbers of all the
+fields that came later. If such a reservation ships, a field that's still written with that number is
+refused, unless your file reserves it too or the field has another shipped number to return to. Take
+the mistaken reservation out of that release, or remove the field's number to get a fresh one.
 
 It prints a line for each change, and exits with 0. If it can't be sure what you mean, it says why,
 changes nothing and exits with 2.
@@ -120,6 +125,8 @@ in which such a field has a missing or invalid number is refused.
 - A shipped field that's *clear* (see below) gets its number back, whatever is written on it, if its
   type is compatible and the number isn't reserved or in an extension range. For a field without a
   mark, that's proved only if no marked field has or had a name that the number has shipped with.
+- A field that's written with a number that has shipped only as that field, with a compatible type,
+  never gets a fresh one if a release reserves that number and your file doesn't.
 - No two fields of a message have the same number, and none has a reserved one.
 - Every number that has shipped, or that a release reserved, is in use, reserved or in an extension
   range that a release had there too. One that a release reserved is never in use.
@@ -132,8 +139,9 @@ in which such a field has a missing or invalid number is refused.
 
 **A valid edit of a message is accepted** (src/plan.stet), if all its fields are clear, no two have
 the same name or mark, none of its marks has shipped before, there are as many free numbers as
-fields, and no extension range has grown over a shipped or reserved number. A field is *clear* if
-both of these hold:
+fields, and no extension range has grown over a shipped or reserved number. Nor may a field be
+written with a number that only a release's reservation keeps from it, unless it's proved above to
+get another back. A field is *clear* if both of these hold:
 
 - It has no @renamed-from mark. Or it has one mark and a name that has never shipped, and its old
   name has shipped with a number that isn't reserved or in an extension range.

@@ -36,6 +36,17 @@ spec fn has_room(message: Message, history: History) -> Bool {
   }
 }
 
+// Whether a field is written with a number that a release bars it from, and is owed no other.
+spec fn strands_a_field(message: Message, signatures: [Signature], history: History) -> Bool {
+  any i in 0..message.fields.size {
+    message.fields[i].number is some(written)
+      and is_barred_by_release(message, history, signatures[i], written)
+      and every number: Int {
+        not is_owed(message, signatures, history, signatures[i], number)
+      }
+  }
+}
+
 // `signatures` are those of the message's fields.
 pub fn decide(message: Message, signatures: [Signature], history: History) -> Plan {
   require signatures.size == message.fields.size
@@ -44,6 +55,7 @@ pub fn decide(message: Message, signatures: [Signature], history: History) -> Pl
   // An edit that leaves no doubt is accepted.
   claim if is_clear_edit(message, signatures, history)
       and has_room(message, history)
+      and not strands_a_field(message, signatures, history)
       and (every number: Int { not is_lost_to_extensions(message, history, number) }) {
     succeeds
   }
@@ -165,6 +177,11 @@ pub fn decide(message: Message, signatures: [Signature], history: History) -> Pl
 
   reservations.check_extensions(message, history)
   matches = matching.find(message, signatures, history)
+  for index, found in matches {
+    if found is :kept(_) { continue }
+    reservations.check_not_barred(message, history, message.fields[index], signatures[index])
+  }
+
   requests = List.filled_by(matches.size, index => Request {
     kept: if matches[index] is :kept(number) { number } else { none },
     written: message.fields[index].number,

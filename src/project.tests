@@ -1,6 +1,6 @@
 // A model of a project whose messages, enums and package are renamed, moved, deleted and brought
 // back over several releases. It knows each type by an id, and shares no code with the program.
-// Every edit here is valid, so none may be refused.
+// No edit may be refused, unless it writes a field's retired number on it again.
 import ./definitions { Source, Tree }
 import ./update
 
@@ -231,6 +231,7 @@ fn Project.run(edit self) {
     declared.fields.retain(each => not (each.field.value is :named(id) and not present[id]))
   }
 
+  @unnumber_stranded_fields()
   before = copy @types
   outcomes = update.run(@sources(), @releases)
   expect outcomes[2].bytes == bystander.bytes
@@ -244,6 +245,34 @@ fn Project.run(edit self) {
   for outcome in outcomes[..2] { @read_back(outcome.bytes.utf8_lossy()) }
   for id in 0..4 {
     if present[id] { @check(id, before[id].reserved) }
+  }
+}
+
+// Whether only a release's reservation keeps a field from the shipped number that's written on it,
+// and it has no other to return to.
+fn Project.is_stranded(self, id: Id, now: Numbered) -> Bool {
+  written = now.number else return false
+  versions = @shipped.filter(each => each.id == id).map(each => each.declared)
+  known = versions.flat_map(version => version.fields)
+  usable = known
+    .filter(each => each.field.name == now.field.name)
+    .filter_map(each => each.number)
+    .filter(number => not @types[id].reserved.has(number))
+    .filter(
+      number => known.all(other => other.number != number or can_read(other.field, now.field))
+    )
+  usable.has(written)
+    and usable.all(number => versions.any(version => version.reserved.has(number)))
+}
+
+// Each such field is refused, until its number is removed.
+fn Project.unnumber_stranded_fields(edit self) {
+  for id in 0..4 {
+    for at in 0..@types[id].fields.size {
+      if not @has(id) or not @is_stranded(id, @types[id].fields[at]) { continue }
+      expect update.run(@sources(), @releases) fails definitions.Refusal { .. }
+      @types[id].fields[at].number = none
+    }
   }
 }
 
@@ -320,4 +349,11 @@ test "every message keeps its history through renames and moves" (
   rounds: Rounds,
 ) {
   play(package, rounds)
+}
+
+test "a retired number stays retired through a rename of its message" {
+  play(:p, [
+    [:delete_field(0, :a)],
+    [:rename(0, :y), :put_field(0, Field { name: :a }), :lose_numbers, :mistype(0, 16)],
+  ])
 }

@@ -1,8 +1,10 @@
-// Works out which reservations an edited message lacks.
-import ./history { History }
+// Works out which reservations an edited message lacks, and refuses those that would do harm.
+import ./history { History, Signature }
+import ./matching { is_readable_by_all, lineage }
 import ./numbers { Range, gaps, is_covered, range_with }
 import ./rewrite { Reservation }
-import ./syntax { Message }
+import ./syntax { Field, Message }
+import ./terms { is_barred_by_release }
 import ./tokens { Problem }
 
 pub spec fn is_reserved_by(reservations: [Reservation], number: Int) -> Bool {
@@ -91,4 +93,27 @@ fn is_taken(history: History, range: Range) -> Bool {
 
   history.holders.any((number, _) => range.has(number))
     or history.reserved.any(other => range.has(other.first) or other.has(range.first))
+}
+
+// Takes a field that's about to get a fresh number. A fix to an old release reserves the numbers of
+// the fields that came later, so a release's reservation doesn't show that a field was given up.
+pub fn check_not_barred(message: Message, history: History, field: Field, signature: Signature) {
+  claim fails
+    == (field.number is some(written)
+      and is_barred_by_release(message, history, signature, written))
+
+  number = field.number else return
+  holders = history.holders.get(number) else return
+  names = lineage(signature, signature.former_names, holders)
+  if holders.all(holder => names.has(holder.name))
+      and is_readable_by_all(signature, holders)
+      and range_with(history.reserved.keys(), number) is not none
+      and range_with(message.reserved + message.extensions, number) is none {
+    fail Problem {
+      line: field.line,
+      message: "{field.name} has shipped as {number}, but a release has reserved {number}. "
+        + "To give it a fresh number, remove its number. "
+        + "If the reservation is a mistake, take it out of that release",
+    }
+  }
 }

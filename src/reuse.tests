@@ -103,10 +103,16 @@ test "a marked line that's renamed, copied or brought back takes no other field'
 
 test "going back to any release's file is refused, or moves only the numbers that were retired" (
   steps: Steps,
+  removes_retired_numbers: Bool,
 ) {
   past = Past(steps)
   for version in past.versions {
-    numbers = past.numbers_for(version) else {
+    var edited = copy version
+    for edit field in edited.fields {
+      if removes_retired_numbers and past.latest().reserved.has(field.number) { field.number = 0 }
+    }
+
+    numbers = past.numbers_for(edited) else {
       expect version != past.latest()
       continue
     }

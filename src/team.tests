@@ -28,6 +28,8 @@ type Team {
   latest: List<Field> = [],
   // The fields of every release, which is what the cars on the road know.
   shipped: List<Field> = [],
+  // The numbers that any release has reserved.
+  retired: List<Int> = [],
 }
 
 fn Team.text(self) -> Text {
@@ -92,6 +94,7 @@ fn Team.apply(edit self, step: Step) {
       @fields = @fields.map(field => Field { ..field, id: @last_shipped(field)?.id else field.id })
       @latest = @fields
       @shipped.extend(@fields)
+      @retired.extend(@reserved)
     }
   }
 }
@@ -176,13 +179,29 @@ fn Team.fits_another(self, field: Field, last: Field) -> Bool {
     )
 }
 
+// Whether only a release's reservation keeps a field from the shipped number that's written on it,
+// and it has no other to return to.
+fn Team.is_stranded(self, field: Field) -> Bool {
+  number = field.number else return false
+  holder = @shipped.last_where(known => known.number == number) else return false
+  can_return = @last_shipped(field) is some(last)
+    and @is_readable_as(field, last.number)
+    and not @reserved.any(each => each == last.number)
+  (holder.name == field.name or holder.name == field.mark)
+    and @is_readable_as(field, number)
+    and @retired.has(number)
+    and not @reserved.has(number)
+    and not can_return
+}
+
 // Runs the command, checks the rules in NOTES.md, and says whether it went through.
 fn Team.run(edit self) -> Bool {
   outcomes = update.run(@source(), @releases) catch _ {
-    expect @fields.any(field => @is_contradictory(field))
+    expect @fields.any(field => @is_contradictory(field) or @is_stranded(field))
     return false
   }
 
+  expect not @fields.any(field => @is_stranded(field))
   expect update.run([Source { path: "a.proto", bytes: outcomes[0].bytes }], @releases)[0].bytes
     == outcomes[0].bytes
   reserved_before = copy @reserved
@@ -215,7 +234,13 @@ fn Team.run(edit self) -> Bool {
   true
 }
 
-test "the rules hold through any edits and releases" (rounds: List<List<Step>>) {
+test "the rules hold through any edits and releases" (rounds: List<List<Step>>) { play(rounds) }
+
+test "they hold when a deleted line comes back without its reservation" {
+  play([[:delete(:a)], [:lose_reservations, :add(:a, each(Type.all), false, 1)]])
+}
+
+fn play(rounds: [List<Step>]) {
   var team = Team {}
   for name in [Name.a, Name.b, Name.c] { team.apply(:add(name, :int64, name == :a, none)) }
   for steps in rounds {

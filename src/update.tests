@@ -101,10 +101,32 @@ test "a type may be spelled another way, but may not be another type" {
 }
 
 test "a reserved number isn't brought back" {
-  expect changes("bool a = 1;", ["bool a = 1;", "reserved 1;"])[0]
+  expect changes(each("bool a;", "bool a = 1; reserved 1;"), ["bool a = 1;", "reserved 1;"])[0]
     == "A.a = 16: a release has reserved 1"
   expect changes(each("bool a = 1; reserved 1;", "bool a = 16; reserved 1;"), ["bool a = 1;"])
     == ["A.a = 16: its shipped number 1 is reserved here"]
+}
+
+test "a field that only a release's reservation keeps from its written number is refused" {
+  (edited, other) = each(
+    ("int32 a = 1;", "int64 a = 1;"),
+    ("int64 a = 1;", "string a = 2;"),
+    ("int64 a = 1; reserved 2;", "int64 a = 2;"),
+    ("int64 b = 1;", "int64 b = 1; /* @renamed-from a */"),
+    ("int64 b = 1; /* @renamed-from a */", "string b = 2; /* @renamed-from a */"),
+  )
+  expect refusal_in_a(edited, ["int64 a = 1;", "reserved 1 to 1;", other])
+    .contains(" has shipped as 1, but a release has reserved 1.")
+}
+
+test "a field isn't refused if it has another number, or couldn't have kept that one anyway" {
+  shipped: List<Str> = ["bool a = 1;", "reserved 1;"]
+  expect changes("bool a = 1;", shipped + ["bool a = 2;"])[0]
+    == "A.a = 2: restored its shipped number"
+  expect changes("string a = 1;", shipped)[0] == "A.a = 16: a release has reserved 1"
+  expect changes("bool a = 1;", shipped + ["bool b = 1;"])[0]
+    == "A.a = 16: a release has reserved 1"
+  expect changes("bool b = 1;", shipped)[0] == "A.b = 16: new field, and 1 has shipped as a"
 }
 
 test "a field that has shipped with two numbers keeps the one that's written" {
