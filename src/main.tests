@@ -269,3 +269,29 @@ test "such a field gets a fresh number once its own is removed" with scenarios {
     ),
   )
 }
+
+fn odometer(rest: Str) -> Text {
+  "syntax = \"proto2\";\nmessage Status \{\n  required {rest}\n}\n"
+}
+
+test "a required field doesn't lose its number" with scenarios {
+  expect_refused(
+    [odometer("int32 odometer = 1;")],
+    odometer("int64 odometer = 1;"),
+    3,
+    "Status would retire 1 (odometer), which has shipped as required, so old cars would reject "
+      + "every such message. Keep the field and its type, and mark any rename. "
+      + "To override this, reserve 1 by hand",
+  )
+}
+
+test "a required field's number can be reserved by hand" with scenarios {
+  stdout = "messages/status.proto:3: Status.odometer = 16: "
+    + "a car that knows it as 1 would misread its new type\n"
+  expect_run(
+    [odometer("int32 odometer = 1;")],
+    odometer("int64 odometer = 1;\n  reserved 1;"),
+    CommandResult { stdout },
+    odometer("int64 odometer = 16;\n  reserved 1;"),
+  )
+}
