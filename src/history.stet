@@ -12,6 +12,8 @@ pub data Signature { name: Text, former_names: List<Text>, field_type: FieldType
 pub data History {
   // Each number that has shipped, and every field that it has shipped as.
   holders: Map<Int, List<Signature>> = Map(),
+  // The numbers that any release has as required.
+  required: Set<Int> = Set(),
   reserved: Set<Range> = Set(),
   extensions: Set<Range> = Set(),
 }
@@ -25,11 +27,12 @@ pub fn signature_of(catalog: Catalog, tree: Tree, message: Message, field: Field
 }
 
 // One thing that a release can say about a message.
-pub type Fact = held(Int, Signature) | reserved(Range) | extensions(Range)
+pub type Fact = held(Int, Signature) | required(Int) | reserved(Range) | extensions(Range)
 
 pub spec fn History.records(self, fact: Fact) -> Bool {
   match fact {
     :held(number, signature) => @holders.has(number) and @holders[number].has(signature)
+    :required(number) => @required.has(number)
     :reserved(range) => @reserved.has(range)
     :extensions(range) => @extensions.has(range)
   }
@@ -46,9 +49,12 @@ spec fn field_states(
   field: Field,
   fact: Fact,
 ) -> Bool {
-  fact is :held(number, signature)
-    and field.number == number
-    and is_signature_of(catalog, tree, message, field, signature)
+  match fact {
+    :held(number, signature) =>
+      field.number == number and is_signature_of(catalog, tree, message, field, signature)
+    :required(number) => field.number == number and field.is_required
+    else => false
+  }
 }
 
 pub spec fn is_signature_of(
@@ -66,7 +72,9 @@ pub spec fn is_signature_of(
 
 spec fn message_states(catalog: Catalog, tree: Tree, message: Message, fact: Fact) -> Bool {
   match fact {
-    :held(_, _) => any field in message.fields { field_states(catalog, tree, message, field, fact) }
+    :held(_, _) | :required(_) => any field in message.fields {
+      field_states(catalog, tree, message, field, fact)
+    }
     :reserved(range) => message.reserved.has(range)
     :extensions(range) => message.extensions.has(range)
   }
@@ -190,6 +198,7 @@ fn History.add(edit self, catalog: Catalog, tree: Tree, path: Str, message: Mess
 
     number = shipped_number(path, field)
     @holders.get_or_insert(number, []).push_unique(signature_of(catalog, tree, message, field))
+    if field.is_required { @required.add(number) }
   }
 
   @reserved.extend(message.reserved)

@@ -132,6 +132,14 @@ pub fn decide(message: Message, signatures: [Signature], history: History) -> Pl
     every number in result.numbering.numbers { not is_covered(history.reserved.keys(), number) }
   }
 
+  // The command is never the first to retire a number that has shipped as required.
+  claim if succeeds {
+    every number in history.required {
+      result.numbering.numbers.has(number)
+        or is_covered(message.reserved + message.extensions + history.reserved.keys(), number)
+    }
+  }
+
   // A frequent field gets a new long number only if every short one is taken.
   claim if succeeds {
     every i in 0..message.fields.size {

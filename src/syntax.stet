@@ -43,6 +43,7 @@ pub data Field {
   // The type of each value, as it's written.
   type_name: Text,
   is_group: Bool,
+  is_required: Bool,
   marks: Marks,
   number: Int?,
   // Where the number is written. If there's none, both are the end of the name.
@@ -223,7 +224,7 @@ fn Parser.field(edit self) {
   start = @at
   line = @peek().line
   var shape = if @eat("repeated") { Shape.repeated } else { Shape.single }
-  if shape is :single { _ = @eat("optional") or @eat("required") }
+  has_required_label = shape is :single and not @eat("optional") and @eat("required")
   var type_name = @dotted_name("a field")
   if type_name == "map" and @eat("<") {
     shape = :map(@word("a key's type").text)
@@ -240,7 +241,9 @@ fn Parser.field(edit self) {
     number = @integer()
   }
 
+  options_start = @at
   if @peek().text == "[" { @skip_brackets("[", "]") }
+  is_required = has_required_label or says_required(@tokens[options_start..@at])
 
   // A group declares a message, and a field of that type with the same name in lower case.
   is_group = type_name == "group" and @peek().text == "\{"
@@ -261,11 +264,18 @@ fn Parser.field(edit self) {
     line,
     shape,
     is_group,
+    is_required,
     marks: field_marks,
     number,
     number_start,
     number_end,
   })
+}
+
+// A file with an edition says it by an option, in place of the label.
+fn says_required(options: [Token]) -> Bool {
+  at = options.find_where(token => token.text == "field_presence") else return false
+  options.get(at + 2)?.text == "LEGACY_REQUIRED"
 }
 
 fn Parser.add_field(edit self, block: Block, take field: Field) {

@@ -45,6 +45,17 @@ test "every kind of statement is read" {
   expect status.extensions == [Range { first: 100, last: max_number }]
 }
 
+test "a field is required by its label, or by an edition's option" {
+  file = parse(
+    `message A { required bool a; optional bool b; bool required; repeated bool c; `
+      + `required group D {} bool e [packed = false, features.field_presence = LEGACY_REQUIRED]; `
+      + `bool f [features = { field_presence: LEGACY_REQUIRED }]; `
+      + `bool g [features.field_presence = EXPLICIT]; E h [default = LEGACY_REQUIRED]; }`
+  )
+  expect file.messages[0].fields.filter(field => field.is_required).map(field => field.name)
+    == ["a", "d", "e", "f"]
+}
+
 test "mistakes are reported with their lines" {
   expect problem_in("message A \{\n int32 a\n int32 b; }") == "3: expected `;`, but found `int32`"
   expect problem_in(`message A { option a = b int32 c = 1; }`)
