@@ -20,10 +20,6 @@ SPEC.md leaves these open. Each says what the program does for now.
 - **Should the command number extensions?** It only refuses one that breaks rule 1, 3 or 5. It
   doesn't choose, restore or reserve their numbers, so an extension can move to an unused number in
   silence.
-- **Should labels, options and oneofs count as part of a type?** They don't. Yet an old car rejects a
-  message whose `required` field was deleted or renumbered, assumes its own `default`, keeps only one
-  of the fields that have left a `oneof`, and skips a field whose `features.message_encoding` changed.
-  The alternative is to refuse such edits, or to give fresh numbers where that helps.
 - **Should a type that no file declares be refused?** It's taken for an imported one, and compared
   by its spelling. So a typo such as `unit32` gives its field a fresh number and reserves the old
   one. Once it's mended, each run points that out, until the reservation is removed or ships.
@@ -43,6 +39,7 @@ Rules 2, 4 and 6 leave out extensions.
 9. No new mark makes one type of two messages or enums that one release declares side by side.
 10. A field written with its shipped number never gets a fresh one just because a release reserved
     it.
+11. The command is never the first to retire a required field's number.
 
 ## Other rules
 **Numbers**
@@ -75,8 +72,8 @@ Rules 2, 4 and 6 leave out extensions.
 - A type's name means the innermost type that its file declares or imports. An import means the file
   whose path, or else whose package and name, ends most like it, and of several the one nearest the
   top. A name that could be two types is refused if its file imports a shipped file that's left out.
-- `optional`, `required`, options such as defaults, and moves in or out of a `oneof` aren't
-  compared.
+- A field counts as required if it has that label, or `features.field_presence = LEGACY_REQUIRED`.
+  Its number needs no reservation by hand if it's in an extension range that has shipped.
 
 **Renames**
 - A field that's renamed without a mark is a deleted field and a new one. To declare it afterward,

@@ -91,9 +91,18 @@ release declares side by side, unless it has already shipped.
 A field in an `extend` block has to be numbered by hand. It's refused if its number is another
 extension's, or has shipped as another field or with an incompatible type.
 
+An edit is refused if it would retire a number that any release has as `required`, by a deletion, a
+change of type or a rename without a mark, since old cars would reject every such message. To
+override that, reserve the number by hand. Deleting a whole message is allowed.
+
 NOTES.md has the finer rules, such as which changes of type are compatible.
 
 ## What's yours to check
+**Defaults, oneofs, encodings and other changes of label aren't compared.** An old car assumes its own
+`default`, keeps only one of the fields that have left a `oneof`, skips a field whose
+`features.message_encoding` changed, and rejects a message without a field that used to be `required`
+and is now `optional`.
+
 **Some renames without a mark go unnoticed.** The message is numbered as new, so it can reuse the
 numbers that it shipped with. There's no refusal or warning if:
 
@@ -115,8 +124,8 @@ take as given which names stand for the same message or enum, and what type each
 know a field only by its names and marks, so they can't tell apart two fields that have had one name.
 
 **The history** (src/history.stet, src/update.stet). Each message is decided against every field,
-reservation and extension range that any given release declares in it, and nothing else. A release
-in which such a field has a missing or invalid number is refused.
+required number, reservation and extension range that any given release declares in it, and nothing
+else. A release in which such a field has a missing or invalid number is refused.
 
 **The numbers** of each edited message, whenever the command doesn't refuse (src/plan.stet):
 
@@ -130,6 +139,8 @@ in which such a field has a missing or invalid number is refused.
 - No two fields of a message have the same number, and none has a reserved one.
 - Every number that has shipped, or that a release reserved, is in use, reserved or in an extension
   range that a release had there too. One that a release reserved is never in use.
+- A number that any release has as required is in use, unless your file or a release had already
+  reserved it, or your file has it in an extension range that a release had there too.
 - A new number is from 1 to 536,870,911, isn't from 19,000 to 19,999, and is outside every extension
   range, in the file or a release.
 - A new frequent field gets a long number only if no short one is left. A new ordinary field gets a
@@ -141,7 +152,8 @@ in which such a field has a missing or invalid number is refused.
 the same name or mark, none of its marks has shipped before, there are as many free numbers as
 fields, and no extension range has grown over a shipped or reserved number. Nor may a field be
 written with a number that only a release's reservation keeps from it, unless it's proved above to
-get another back. A field is *clear* if both of these hold:
+get another back. And each required number that isn't reserved has to be one that a field is proved
+to get back. A field is *clear* if both of these hold:
 
 - It has no @renamed-from mark. Or it has one mark and a name that has never shipped, and its old
   name has shipped with a number that isn't reserved or in an extension range.

@@ -115,7 +115,7 @@ spec fn is_all_numbered(tree: Tree) -> Bool {
 
 // Returns the history of each message that has shipped, by its identity in the catalog.
 pub fn collect(catalog: Catalog, releases: [Tree]) -> Map<Text, History> {
-  // A history has every field, reservation and extension range of every release, and no others.
+  // A history has every fact of every release, and no others.
   claim if succeeds {
     every identity: Text, fact: Fact {
       is_recorded(result, identity, fact) == has_shipped(catalog, releases, identity, fact)

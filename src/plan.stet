@@ -3,7 +3,7 @@ import ./allocation { Request }
 import ./history { History, Signature }
 import ./matching { Match }
 import ./numbers { Range, is_covered, is_valid }
-import ./reservations { is_lost_to_extensions, is_reserved_by }
+import ./reservations { is_lost_to_extensions, is_reserved_by, is_still_required }
 import ./rewrite { Numbering }
 import ./syntax { Message }
 import ./terms { is_barred_by_release, is_clear_edit, is_due, is_heir, is_in_a_rename, is_owed }
@@ -47,6 +47,15 @@ spec fn strands_a_field(message: Message, signatures: [Signature], history: Hist
   }
 }
 
+// Whether each number that old cars still require is owed to a field.
+spec fn keeps_required_fields(message: Message, signatures: [Signature], history: History) -> Bool {
+  every number: Int {
+    if is_still_required(message, history, number) {
+      any field in signatures { is_owed(message, signatures, history, field, number) }
+    }
+  }
+}
+
 // `signatures` are those of the message's fields.
 pub fn decide(message: Message, signatures: [Signature], history: History) -> Plan {
   require signatures.size == message.fields.size
@@ -56,6 +65,7 @@ pub fn decide(message: Message, signatures: [Signature], history: History) -> Pl
   claim if is_clear_edit(message, signatures, history)
       and has_room(message, history)
       and not strands_a_field(message, signatures, history)
+      and keeps_required_fields(message, signatures, history)
       and (every number: Int { not is_lost_to_extensions(message, history, number) }) {
     succeeds
   }
@@ -204,6 +214,8 @@ pub fn decide(message: Message, signatures: [Signature], history: History) -> Pl
     fail Problem { line: field.line, message: "there's no number left for {field.name}" }
   }
 
-  missing = reservations.missing(message, history, Set.of(numbers))
+  in_use = Set.of(numbers)
+  reservations.check_required(message, history, matches, in_use)
+  missing = reservations.missing(message, history, in_use)
   Plan { numbering: Numbering { numbers, reservations: missing }, matches }
 }

@@ -1,6 +1,6 @@
 // Works out which reservations an edited message lacks, and refuses those that would do harm.
 import ./history { History, Signature }
-import ./matching { is_readable_by_all, lineage }
+import ./matching { Match, is_readable_by_all, lineage }
 import ./numbers { Range, gaps, is_covered, range_with }
 import ./rewrite { Reservation }
 import ./syntax { Field, Message }
@@ -115,5 +115,38 @@ pub fn check_not_barred(message: Message, history: History, field: Field, signat
         + "To give it a fresh number, remove its number. "
         + "If the reservation is a mistake, take it out of that release",
     }
+  }
+}
+
+// Whether a number has shipped as required, and neither the message nor a release sets it aside.
+pub spec fn is_still_required(message: Message, history: History, number: Int) -> Bool {
+  history.required.has(number)
+    and not is_covered(message.reserved + message.extensions + history.reserved.keys(), number)
+}
+
+// An old car rejects a whole message that lacks a required field. There's a match for each field.
+pub fn check_required(message: Message, history: History, matches: [Match], in_use: Set<Int>) {
+  claim fails == any number: Int {
+    is_still_required(message, history, number) and not in_use.has(number)
+  }
+
+  set_aside = message.reserved + message.extensions + history.reserved.keys()
+  number = history.required.keys()
+      .filter(each => not in_use.has(each) and range_with(set_aside, each) is none)
+      .min()
+    else return
+
+  var names = history.holders[number].map(holder => holder.name), line = message.line
+  if matches.find(:retyped(number)) is some(index) {
+    names.push(message.fields[index].name)
+    line = message.fields[index].line
+  }
+
+  fail Problem {
+    line,
+    message: "{message.name} would retire {number} ({Set.of(names).keys().join(", ")}), which has "
+      + "shipped as required, so old cars would reject every such message. "
+      + "Keep the field and its type, and mark any rename. "
+      + "To override this, reserve {number} by hand",
   }
 }

@@ -158,6 +158,43 @@ test "a field whose type changed has its old number reserved" {
     == ["A.a = 2: a car that knows it as 1 would misread its new type", "A reserves 1: was a"]
 }
 
+test "a number that any release has as required is only retired by hand" {
+  (edited, names) = each(
+    ("", "a"),
+    ("optional int64 a = 1;", "a"),
+    ("required int32 b = 1;", "a"),
+    ("required int64 b = 1; /* @renamed-from a */", "a, b"),
+  )
+  shipped: List<Str> = ["optional int32 a = 1;", "required int32 a = 1;", "optional int32 a = 1;"]
+  expect refusal_in_a(edited, shipped)
+    .starts_with("A would retire 1 ({names}), which has shipped as required")
+  expect changes("{edited} reserved 1 to 3;", shipped).all(line => line.contains(" = 16: "))
+}
+
+test "a required number that a release has reserved is reserved again" {
+  expect changes("", ["required bool a = 1;", "reserved 1;"])
+    == ["A reserves 1: reserved in a release"]
+}
+
+test "a required field may be renamed, narrowed, relabeled or restored" {
+  edited = each(
+    "required int64 b = 1; /* @renamed-from a */",
+    "required int32 a = 1;",
+    "optional int64 a = 1;",
+  )
+  shipped: List<Str> = ["required int64 a = 1;"]
+  expect changes(edited, shipped) == []
+  expect changes(edited.replace("1;", "7;"), shipped)[0]
+    .ends_with("= 1: restored its shipped number")
+}
+
+test "a message with required fields may be deleted, but they follow it through a rename" {
+  shipped: List<Str> = [`message A { message B { required bool b = 1; } }`]
+  expect updated([each("", `message A {}`)], shipped).1 == []
+  expect refusal_of([`message C { /* @renamed-from A */ message B {} }`], shipped)
+    .starts_with("0.proto:1: C.B would retire 1 (b),")
+}
+
 test "a release's reservations are put back, without overlapping" {
   expect changes("reserved 5 to 6;", ["bool a = 4;", "reserved 3 to 9;", "reserved 8 to max;"]) == [
     "A reserves 3 to 4: reserved in a release",
