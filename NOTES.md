@@ -1,28 +1,12 @@
 # Notes
 
 ## Open questions
-SPEC.md leaves these open. Each says what the program does for now.
+Each says what the program does for now.
 
-- **Which format?** Protocol Buffers `.proto` files, whose short numbers are 1 to 15.
-- **Should every run be given all the files?** Only the changed ones are required. So if a message
-  is copied with a @renamed-from mark, and the original's file isn't given, the two ship with one
-  history. After that, a run with both is refused, and a run with one reserves the other's numbers,
-  until the mark is taken out of the archived release. The alternative is to require the whole tree.
-- **Which type changes are compatible?** Only those where an old car reads every value of the new
-  type as it was sent. That's stricter than the Protocol Buffers guide: `int32` to `int64` gets a
-  fresh number, since an old car would cut a large value short. `int64` to `int32` keeps its number,
-  which trusts the team that the values old cars *send* fit the narrower type.
-- **"Unique within each message, including nested ones"** is read as: a nested message is numbered
-  too, and has numbers of its own, so it may use one that its parent uses.
-- **Are enum values fields?** No. They're left as they're written, and aren't compared with the
-  releases, though an old car could misread a reused number there too. Swapping two enum values
-  passes in silence. The alternative is to refuse that.
-- **Should the command number extensions?** It only refuses one that breaks rule 1, 3 or 5. It
-  doesn't choose, restore or reserve their numbers, so an extension can move to an unused number in
-  silence.
-- **Should a type that no file declares be refused?** It's taken for an imported one, and compared
-  by its spelling. So a typo such as `unit32` gives its field a fresh number and reserves the old
-  one. Once it's mended, each run points that out, until the reservation is removed or ships.
+- **Is a package's mark that has shipped accepted for a type that's new to its file?** Not if it
+  would join that type to one that it shipped beside, since a field could then change type and keep
+  its number, against rule 3. It's refused, and removing the mark keeps the two apart. The
+  alternative is to accept it, as any other mark that has shipped is.
 
 ## Rules that must always hold
 Rules 2, 4 and 6 leave out extensions.
@@ -43,6 +27,7 @@ Rules 2, 4 and 6 leave out extensions.
 
 ## Other rules
 **Numbers**
+- A nested message has numbers of its own, so it may use one that its parent uses.
 - A number on a field that hasn't shipped stays if it's free, even a short one on an ordinary field.
   A frequent field with a long one moves to a short one, until it ships.
 - An ordinary field gets a short number only if no long one is left. 19,000 to 19,999 are never
@@ -51,8 +36,8 @@ Rules 2, 4 and 6 leave out extensions.
 - A number that any release reserved is retired for good, and its reservation is put back if it's
   lost.
 - A field that's written with such a number isn't refused for it if it couldn't have kept it anyway,
-  since its type has changed or the number has shipped as another field too. An extension range in my
-  file counts as reserving the number.
+  since its type has changed or the number has shipped as another field too. An extension range in
+  my file counts as reserving the number. A mark that leads only to that number is refused first.
 - A field that's deleted and added again with the same name and a compatible type is the same field,
   unless its number was reserved in between.
 - If a field could keep either of two shipped numbers, the one that's written decides. If neither is
@@ -62,16 +47,23 @@ Rules 2, 4 and 6 leave out extensions.
 - A field never gets a new number from a range that a release set aside for extensions, and such a
   range can't grow over a number that has shipped or been reserved.
 - An extension is known by the message that it extends and its own name, wherever it's declared. It
-  can be marked @renamed-from. A custom option is an extension too.
+  can be marked @renamed-from. A custom option is an extension too. Its number isn't chosen,
+  restored or reserved, so it can move to an unused one in silence.
 - A deleted message needs no reservation. If its name comes back, so does its history.
 
 **Types**
+- A change is compatible only if an old car reads every value of the new type as it was sent. That's
+  stricter than the Protocol Buffers guide, but trusts that what old cars *send* fits a narrower
+  type.
 - The compatible changes are `int64` to `int32` or `uint32`, `uint64` to `uint32`, `sint64` to
   `sint32` and `bytes` to `string`. A change to or from `repeated` or `map` isn't one, and nor is a
   change to another message or enum, however alike.
 - A type's name means the innermost type that its file declares or imports. An import means the file
   whose path, or else whose package and name, ends most like it, and of several the one nearest the
   top. A name that could be two types is refused if its file imports a shipped file that's left out.
+- A type that no file declares is taken for an imported one, and compared by its spelling. So a typo
+  such as `unit32` gives its field a fresh number and reserves the old one. Once it's mended, each
+  run points that out, until the reservation is removed or ships.
 - A field counts as required if it has that label, or `features.field_presence = LEGACY_REQUIRED`.
   Its number needs no reservation by hand if it's in an extension range that has shipped.
 
@@ -83,13 +75,13 @@ Rules 2, 4 and 6 leave out extensions.
   So is a rename whose old name hasn't shipped, and @not-renamed beside @renamed-from.
 - @not-renamed may go on a group, or after a message that's all on one line. It covers only its own
   message, and takes away no history that the name or a package's mark gives it.
-- A comment on its own line may mention a mark in quotes, or in the middle of a sentence. The mark of
-  a declaration that's commented out doesn't count.
+- A comment on its own line may mention a mark in quotes, or in the middle of a sentence. The mark
+  of a declaration that's commented out doesn't count.
 - A mark that has shipped can't declare a second rename between the same two names. A field that was
   renamed back to an earlier name has to keep its mark.
-- A field's earlier marks may stay beside its new one. If a mark's name has stood for several fields,
-  even deleted ones that shipped with that mark, and is still in use or another one's number is
-  written, the field has to have its own number written. Then a field whose type changes may have
+- A field's earlier marks may stay beside its new one. If a mark's name has stood for several
+  fields, even deleted ones that shipped with that mark, and is still in use or another one's number
+  is written, the field has to have its own number written. Then a field whose type changes may have
   just that one mark.
 - A line that has the name, type and number that a field had before it was renamed, as after a
   revert, is refused until it's marked or its number is removed, unless another field has that
@@ -102,22 +94,26 @@ Rules 2, 4 and 6 leave out extensions.
   if the old package is still there, the mark moves only its own file. Two types that have been
   declared side by side stay apart when their packages merge, but if the marked file itself declares
   one of them, that's refused.
-- A mark counts as shipped only for the types that it joined in a release. So a type that moves into
-  a file whose package's mark has shipped can still be refused, until that mark is removed.
 - A type's former name without a dot is looked for in its present scope. So when a type moves,
   replace an older mark of that kind.
 - A new message seems renamed if more than half of its fields are written with the names and numbers
   of a shipped message that the edited files lack. A top-level one also does if such a message was
-  ever top-level with its name. The refusal names each of those namesakes, and the closest lookalike.
-- A file that's left out of a run counts as lacking, so its messages can cause that refusal.
+  ever top-level with its name. The refusal names each of those namesakes, and the closest
+  lookalike.
+- A file that's left out of a run counts as lacking, so its messages can cause that refusal. So can
+  the numbers that a first run gave, if they make a message a lookalike.
 
 **Files**
+- Only the changed files are required. So if a message is copied with a @renamed-from mark, and the
+  original's file isn't given, the two ship with one history. After that, a run with both is
+  refused, and a run with one reserves the other's numbers, until the mark is taken out of the
+  archived release.
 - The order of the releases doesn't matter, and nor does which file a message is in.
 - In an archive, hidden entries and those named README* are passed over. Anything else that isn't a
   release is refused, as is a broken link or a link to a folder inside a release. A release's files
   can't be edited.
-- A link to a folder inside an edited folder isn't followed, and gets a warning. A linked .proto file
-  that leads out of the given folder is refused. The ending .proto may have capitals.
+- A link to a folder inside an edited folder isn't followed, and gets a warning. A linked .proto
+  file that leads out of the given folder is refused. The ending .proto may have capitals.
 - A release may hold exact copies of a file, but not two definitions of one name.
 - Each file is replaced in one step, unless it has changed since it was read. If a save fails, the
   exit code is 2, the files before it stay saved, and another run finishes the job.

@@ -18,13 +18,13 @@ Give the edited files, or folders of them, and say where the releases are:
 | `--first-release` | Nothing has shipped yet. |
 
 **Give every release, whole.** A number is only safe if a release that you give used or reserved it.
-Give every file that has changed since the last release too, since a mark is only seen if its file is.
-It's safest to give them all.
+Give every file that has changed since the last release too, since a mark is only seen if its file
+is. It's safest to give them all.
 
 **Don't run it on an old release's files,** as for a fix. It would reserve the numbers of all the
-fields that came later. If such a reservation ships, a field that's still written with that number is
-refused, unless your file reserves it too or the field has another shipped number to return to. Take
-the mistaken reservation out of that release, or remove the field's number to get a fresh one.
+fields that came later. If such a reservation ships, a field that's still written with that number
+is refused, unless your file reserves it too or the field has another shipped number to return to.
+Take the mistaken reservation out of that release, or remove the field's number to get a fresh one.
 
 It prints a line for each change, and exits with 0. If it can't be sure what you mean, it says why,
 changes nothing and exits with 2.
@@ -82,8 +82,9 @@ A mark goes in a comment at the end of the line that it's about.
   one that it looks like. It may stay or go once it has shipped.
 
 A new top-level message is refused until it has one of the last two marks, if a shipped message that
-the edited files lack was top-level with the same name in another package or none, or had most of its
-fields, with the same names and numbers. A new nested message with such fields only gets a warning.
+the edited files lack was top-level with the same name in another package or none, or had most of
+its fields, with the same names and numbers. A new nested message with such fields only gets a
+warning.
 
 A mark, even a package's, is refused if it would make one type of two messages or enums that one
 release declares side by side, unless it has already shipped.
@@ -98,18 +99,21 @@ override that, reserve the number by hand. Deleting a whole message is allowed.
 NOTES.md has the finer rules, such as which changes of type are compatible.
 
 ## What's yours to check
-**Defaults, oneofs, encodings and other changes of label aren't compared.** An old car assumes its own
-`default`, keeps only one of the fields that have left a `oneof`, skips a field whose
-`features.message_encoding` changed, and rejects a message without a field that used to be `required`
-and is now `optional`.
+**Defaults, oneofs, encodings and other changes of label aren't compared.** An old car assumes its
+own `default`, keeps only one of the fields that have left a `oneof`, skips a field whose
+`features.message_encoding` changed, and rejects a message without a field that used to be
+`required` and is now `optional`.
 
-**Some renames without a mark go unnoticed.** The message is numbered as new, so it can reuse the
+**Enum values stay as they're written,** and aren't compared with the releases. Swapping two, or
+reusing a number, passes in silence, though old cars would misread them.
+
+**Some renames without a mark go unnoticed.** The message loses its history, so it can reuse the
 numbers that it shipped with. There's no refusal or warning if:
 
 - No more than half of its fields are written with the names and numbers that they shipped with, and
   its own name changed, or it is or was nested.
 - Its old name is still declared in the edited files, as after a copy.
-- Its new name has shipped too. It then gets that name's history, and not its own.
+- Its new name has shipped too. It then gets that name's history.
 
 An enum that's renamed without a mark is just another type, so its fields get fresh numbers.
 
@@ -119,9 +123,10 @@ that's declared late. If `Gear` was deleted before `Mode` first shipped, and you
 its number, though old cars would misread it.
 
 ## What's proved
-The proofs start from the parsed files, and end at the numbers and reservations that are chosen. They
-take as given which names stand for the same message or enum, and what type each field has. They
-know a field only by its names and marks, so they can't tell apart two fields that have had one name.
+The proofs start from the parsed files, and end at the numbers and reservations that are chosen.
+They take as given which names stand for the same message or enum, and what type each field has.
+They know a field only by its names and marks, so they can't tell apart two fields that have had one
+name.
 
 **The history** (src/history.stet, src/update.stet). Each message is decided against every field,
 required number, reservation and extension range that any given release declares in it, and nothing
@@ -135,7 +140,8 @@ else. A release in which such a field has a missing or invalid number is refused
   type is compatible and the number isn't reserved or in an extension range. For a field without a
   mark, that's proved only if no marked field has or had a name that the number has shipped with.
 - A field that's written with a number that has shipped only as that field, with a compatible type,
-  never gets a fresh one if a release reserves that number and your file doesn't.
+  never gets a fresh one if a release reserves that number, unless your file reserves it too or has
+  it in an extension range.
 - No two fields of a message have the same number, and none has a reserved one.
 - Every number that has shipped, or that a release reserved, is in use, reserved or in an extension
   range that a release had there too. One that a release reserved is never in use.
@@ -177,11 +183,13 @@ order. The spaces between them aren't compared.
 - Renames and moves of messages, enums and packages, resolving type names, and the compatibility of
   types that aren't plain integers. src/project.tests tries them against a model, over several
   releases, and src/imports.tests does so for imports.
+- Refusing a message that seems renamed (src/lookalikes.tests), and a mark that would join two types
+  that shipped side by side (src/merges.tests). Both are tried against models.
 - Which number a field that isn't clear keeps, and whether it's refused, as after a chain of renames
   or with a mark that has already shipped. src/team.tests, src/leftovers.tests and src/reuse.tests
   try that against models.
 - That each message's numbers are written to that message, that every other byte of a changed file
   stays as it was, and that a second run changes nothing. src/layout.tests generates files of many
   layouts for that.
-- Finding and parsing files and marks, the other refusals, the report, and that a crash never leaves
-  a file half written.
+- Finding and parsing files, marks and labels, the other refusals, the report, and that a crash
+  never leaves a file half written.
