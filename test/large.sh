@@ -54,3 +54,19 @@ write_package q | sed '1s/$/ message Outer {/; $s/$/ }/' > moved.proto
 timeout 20 "$PROGRAM" --release old.proto moved.proto > report
 test "$(grep -c warning report)" = 30000
 grep -q 'q.Outer.M29999 is new, but looks like p.M29999\.' report
+
+# One mark of 10,000 joins two enums that shipped together.
+awk 'BEGIN { for (e = 0; e <= 10000; e++) print "enum E" e " {}" }' > old.proto
+awk 'BEGIN { for (e = 0; e < 10000; e++) print "enum " (e == 7777 ? "E10000" : "F" e) " { /* @renamed-from E" e " */ }" }' > joined.proto
+code=0
+timeout 20 "$PROGRAM" --release old.proto joined.proto 2> errors || code=$?
+test "$code" = 2
+grep -q 'joined.proto:7778: .* one type of E7777 and E10000,' errors
+
+# Of 18,000 required fields, every other one is deleted, and all but the last are reserved by hand.
+awk 'BEGIN { print "message A {"; for (f = 1; f <= 18000; f++) print "required bool f" f " = " f ";"; print "}" }' > old.proto
+awk 'BEGIN { print "message A {"; for (f = 1; f < 18000; f++) print (f % 2 ? "required bool f" f : "reserved " f) ";"; print "}" }' > huge.proto
+code=0
+timeout 20 "$PROGRAM" --release old.proto huge.proto 2> errors || code=$?
+test "$code" = 2
+grep -q 'A would retire 18000 (f18000)' errors
