@@ -3,10 +3,11 @@
 ## Open questions
 Each says what the program does for now.
 
-- **Is a package's mark that has shipped accepted for a type that's new to its file?** Not if it
-  would join that type to one that it shipped beside, since a field could then change type and keep
-  its number, against rule 3. It's refused, and removing the mark keeps the two apart. The
-  alternative is to accept it, as any other mark that has shipped is.
+- **Does an alias that was renamed keep its number under its old name too?** Only if a release
+  declares the old name beside the new one, or a later one. Otherwise the old name is a new value,
+  as for a field, since giving it the number could break rule 12. It still shares the number if it's
+  written as an alias. The catch is an old name that came back as an alias after the renamed value
+  was deleted: the releases read the same either way, so its number isn't restored if it's changed.
 
 ## Rules that must always hold
 Rules 2, 4 and 6 leave out extensions.
@@ -24,6 +25,12 @@ Rules 2, 4 and 6 leave out extensions.
 10. A field written with its shipped number never gets a fresh one just because a release reserved
     it.
 11. The command is never the first to retire a required field's number.
+12. A number that has ever shipped in an enum is never given to a different value, unless I wrote it
+    as an alias.
+13. A shipped value keeps its number, and a shipped number that no value has is reserved.
+14. The command is never the first to retire an enum's 0.
+15. No two values of an enum have the same number without `option allow_alias = true`, and none has
+    a reserved number.
 
 ## Other rules
 **Numbers**
@@ -50,6 +57,19 @@ Rules 2, 4 and 6 leave out extensions.
   can be marked @renamed-from. A custom option is an extension too. Its number isn't chosen,
   restored or reserved, so it can move to an unused one in silence.
 - A deleted message needs no reservation. If its name comes back, so does its history.
+
+**Enums**
+- What these notes say of a field's names, marks and reservations holds for a value too, and rule 10
+  with it. A deleted enum needs no reservation. If its name comes back, so does its history.
+- A message and an enum have separate histories, even if one has taken the other's name.
+- In an enum's `reserved` statement, `max` is 2147483647.
+- A value that can't keep its shipped number is numbered as a new one, so it may be written as an
+  alias. A shipped value that's written as an alias of another is restored.
+- A release's names are aliases even if it lacks `allow_alias`. They're aliases only for the number
+  that they shared, and an alias's new name is one too.
+- An alias can be renamed by itself, but two values can't both be renamed from it. To give one alias
+  a number of its own, rename it without a mark.
+- `allow_alias` is never added or removed, even if no aliases are left.
 
 **Types**
 - A change is compatible only if an old car reads every value of the new type as it was sent. That's
@@ -93,7 +113,8 @@ Rules 2, 4 and 6 leave out extensions.
 - A package's mark covers all its files, and its deleted messages, even once the mark has gone. But
   if the old package is still there, the mark moves only its own file. Two types that have been
   declared side by side stay apart when their packages merge, but if the marked file itself declares
-  one of them, that's refused.
+  one of them, that's refused. It's refused even if the package's mark has shipped, for a type
+  that's new to that file. Removing the mark keeps the two apart.
 - A type's former name without a dot is looked for in its present scope. So when a type moves,
   replace an older mark of that kind.
 - A new message seems renamed if more than half of its fields are written with the names and numbers
