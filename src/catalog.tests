@@ -1,4 +1,5 @@
 import ./definitions { Source }
+import ./tokens
 
 fn tree_of(texts: [Str]) -> Tree {
   definitions.parse_all(texts.map(text => Source { path: "a.proto", bytes: copy text.bytes }))
@@ -31,4 +32,11 @@ test "a type from a file that wasn't given is looked for in the releases" {
 
 test "a name can't be declared twice" {
   expect tree_of([`message A {}`, `enum A {}`]) fails definitions.Refusal { .. }
+}
+
+test "two values of an enum can't have one name" {
+  expect tree_of([`enum E { A = 0; A = 1; }`]) fails definitions.Refusal {
+    problem: tokens.Problem { message: "E has two values named A", .. },
+    ..,
+  }
 }

@@ -1,6 +1,6 @@
 // A set of definition files that belong together.
 import ./imports { Reach }
-import ./syntax { File }
+import ./syntax { File, Message }
 import ./tokens { Problem }
 import ./types { Kind }
 
@@ -46,7 +46,8 @@ pub fn parse_all(sources: [Source]) -> Tree {
   for source in sources {
     path = source.path
     file = syntax.parse(source.bytes) catch problem { fail Refusal { path, problem } }
-    check_field_names(path, file)
+    check_field_names(path, file.messages)
+    check_field_names(path, file.enums)
     for message in file.messages { tree.declare(message.name, :message, path, message.line) }
     for each in file.enums { tree.declare(each.name, :enum, path, each.line) }
     tree.definitions.push(Definition { path, copies: source.copies, file })
@@ -63,13 +64,17 @@ fn Tree.declare(edit self, name: Str, kind: Kind, path: Str, line: Int) {
   @homes[name] = @definitions.size
 }
 
-// A field is known by its name, so two with one name couldn't be told apart.
-fn check_field_names(path: Str, file: File) {
-  for message in file.messages {
+// A field or a value is known by its name, so two with one name couldn't be told apart.
+fn check_field_names(path: Str, messages: [Message]) {
+  for message in messages {
     var seen = Set<Text>()
     for field in message.fields {
       if seen.has(field.name) {
-        fail refusal(path, field.line, "{message.name} has two fields named {field.name}")
+        fail refusal(
+          path,
+          field.line,
+          "{message.name} has two {message.kind.member}s named {field.name}",
+        )
       }
 
       seen.add(field.name)

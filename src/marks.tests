@@ -26,6 +26,7 @@ test "a mark anywhere else is a problem" {
     "reserved 1; // @frequent\nbool a;",
     `oneof o {} // @frequent`,
     "message B \{ // @frequent\n}",
+    "enum E \{ V; // @frequent\n}",
   )
   expect in_message(body).mark_problems
     == [Problem { line: 2, message: "@frequent has to be at the end of a field's line" }]
@@ -111,6 +112,7 @@ test "@not-renamed is a problem anywhere else" {
     "\n// @not-renamed\nmessage A \{}",
     "\npackage p; // @not-renamed",
     "\nenum E \{ // @not-renamed\n}",
+    "enum E \{\nV; // @not-renamed\n}",
     "message A \{\n} // @not-renamed",
     "message A \{\n// @not-renamed\n}",
     "message A \{\nbool a; // @not-renamed\n}",

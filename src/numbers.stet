@@ -1,12 +1,17 @@
-// Field numbers, and ranges of them. The limits come from the Protocol Buffers wire format.
+// The numbers of fields and enum values, and ranges of them. The limits come from the Protocol
+// Buffers wire format.
 
 pub const max_number = 536_870_911
 
 // A field up to this number takes one byte to identify, and a later one takes two or more.
 pub const max_short_number = 15
 
+// An enum's value is sent as an int32.
+pub const min_value = -2_147_483_648
+pub const max_value = 2_147_483_647
+
 // Both ends are included.
-pub data Range { first: Int, last: Int } where 1 <= first <= last <= max_number
+pub data Range { first: Int, last: Int } where min_value <= first <= last <= max_value
 
 pub fn Range.has(self, number: Int) -> Bool { @first <= number <= @last }
 

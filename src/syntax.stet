@@ -1,8 +1,9 @@
-// Reads the messages of a .proto file, whose fields may lack their numbers. What has no bearing on
-// field numbers, such as options and services, is passed over.
+// Reads the messages and enums of a .proto file, whose fields and values may lack their numbers.
+// What has no bearing on numbers, such as services and most options, is passed over.
 import ./marks { Marks, Tag }
-import ./numbers { Range, max_number }
+import ./numbers { Range, max_value, min_value }
 import ./tokens { Problem, Token }
+import ./types { Kind }
 
 // Messages and enums have their full names, as in vehicle.Status.Wheel, and nested ones are listed
 // after their parents.
@@ -20,13 +21,16 @@ pub data File {
 
 pub data Import { path: Text, is_public: Bool }
 
-pub data Enum { name: Text, line: Int, former_names: List<Text> = [] }
+// An enum is held as a message whose fields are its values. They all have the type int32.
+pub type Enum = Message
 
 pub data Message {
+  kind: Kind,
   name: Text,
   line: Int,
   former_names: List<Text> = [],
   is_not_renamed: Bool = false,
+  allows_aliases: Bool = false,
   // These include the fields of its oneofs.
   fields: List<Field> = [],
   reserved: List<Range> = [],
@@ -46,9 +50,11 @@ pub data Field {
   is_required: Bool,
   marks: Marks,
   number: Int?,
-  // Where the number is written. If there's none, both are the end of the name.
+  // Where the number's digits are written. If there are none, both are the end of the name.
   number_start: Size,
   number_end: Size,
+  // Where a negative value's sign is. A comment may stand between that and the digits.
+  minus_sign: Size? = none,
 }
 
 // A field in an `extend` block. `scope` is the full name of the message or package that has the
@@ -123,18 +129,12 @@ fn Parser.statement(edit self) {
       @open_message(@word("a message's name"))
       @mark_opened_message(@marks.marks_of(start, @at, [:renamed_from, :not_renamed]))
     }
-    "enum" => {
-      @at += 1
-      name = @word("an enum's name")
-      former_names = @former_names(start, @at + 1)
-      @file.enums.push(Enum { name: @nested(name.text), line: name.line, former_names })
-      @skip_brackets("\{", "}")
-    }
+    "enum" => @enum(start)
     "extend" => @open_block(:extend)
     _ if is_top => @top_statement()
     "}" => @close_block()
     "oneof" if @member_of() is not none => @open_block(:oneof)
-    "reserved" | "extensions" => @ranges()
+    "reserved" | "extensions" => @message_ranges()
     else => @field()
   }
 }
@@ -189,6 +189,7 @@ fn Parser.nested(self, name: Str) -> Text {
 fn Parser.open_message(edit self, name: Token) {
   @require_token("\{")
   @file.messages.push(Message {
+    kind: :message,
     name: @nested(name.text),
     line: name.line,
     body_start: @peek().start,
@@ -238,7 +239,7 @@ fn Parser.field(edit self) {
   if @eat("=") {
     number_start = @peek().start
     number_end = @peek().end
-    number = @integer()
+    number = @integer(:message)
   }
 
   options_start = @at
@@ -297,17 +298,88 @@ fn Parser.add_field(edit self, block: Block, take field: Field) {
 
 fn group_field_name(group: Str) -> Text { last_part(group).lower_ascii() }
 
-// Reads a `reserved` or an `extensions` statement.
-fn Parser.ranges(edit self) {
+// `start` is the position of the declaration's first token.
+fn Parser.enum(edit self, start: Size) {
+  @at += 1
+  name = @word("an enum's name")
+  @require_token("\{")
+  var declared = Enum {
+    kind: :enum,
+    name: @nested(name.text),
+    line: name.line,
+    former_names: @former_names(start, @at),
+    body_start: @peek().start,
+  }
+
+  while @peek().text != "}" {
+    match @peek().text {
+      _ if @peek().kind is :end => fail unclosed(name.line)
+      ";" => @at += 1
+      "option" => {
+        if @peek(1).text == "allow_alias" { declared.allows_aliases = @peek(3).text == "true" }
+        @skip_option()
+      }
+      "reserved" => declared.reserved.append(@ranges(:enum))
+      else => declared.fields.push(@value())
+    }
+  }
+
+  declared.closing_brace = @next().start
+  @file.enums.push(declared)
+}
+
+fn Parser.value(edit self) -> Field {
+  start = @at
+  name = @word("a value's name")
+  var number: Int? = none, number_start = name.end, number_end = name.end, minus_sign: Size? = none
+  if @eat("=") {
+    if @peek().text == "-" { minus_sign = @peek().start }
+    digits = @peek(if minus_sign is none { 0 } else { 1 })
+    number_start = digits.start
+    number_end = digits.end
+    number = @integer(:enum) catch _ { none }
+    if not (number is some(written) and min_value <= written <= max_value) {
+      fail Problem {
+        line: name.line,
+        message: "{name.text}'s number has to be from {min_value} to {max_value}",
+      }
+    }
+  }
+
+  if @peek().text == "[" { @skip_brackets("[", "]") }
+  @require_token(";")
+  Field {
+    name: name.text,
+    line: name.line,
+    shape: :single,
+    type_name: "int32",
+    is_group: false,
+    is_required: false,
+    marks: @marks.marks_of(start, @at, [:renamed_from]),
+    number,
+    number_start,
+    number_end,
+    minus_sign,
+  }
+}
+
+fn Parser.message_ranges(edit self) {
   index = @member_of() else fail @expected("a field")
+  is_reserved = @peek().text == "reserved"
+  ranges = @ranges(:message)
+  edit message = @file.messages[index]
+  if is_reserved { message.reserved.append(ranges) } else { message.extensions.append(ranges) }
+}
+
+// Reads a `reserved` or an `extensions` statement.
+fn Parser.ranges(edit self, kind: Kind) -> List<Range> {
   is_reserved = @next().text == "reserved"
+  var ranges = List<Range>()
   loop {
     if is_reserved and @peek().kind is :string | :word {
       @at += 1  // A reserved name.
     } else {
-      range = @range()
-      edit message = @file.messages[index]
-      if is_reserved { message.reserved.push(range) } else { message.extensions.push(range) }
+      ranges.push(@range(kind))
     }
 
     if not @eat(",") { break }
@@ -315,14 +387,15 @@ fn Parser.ranges(edit self) {
 
   if @peek().text == "[" { @skip_brackets("[", "]") }
   @require_token(";")
+  ranges
 }
 
-fn Parser.range(edit self) -> Range {
+fn Parser.range(edit self, kind: Kind) -> Range {
   line = @peek().line
-  first = @integer()
-  last = if not @eat("to") { first } else if @eat("max") { max_number } else { @integer() }
-  if not (1 <= first <= last <= max_number) {
-    fail Problem { line, message: "a range has to run upward, within 1 to {max_number}" }
+  first = @integer(kind)
+  last = if not @eat("to") { first } else if @eat("max") { kind.max } else { @integer(kind) }
+  if not (kind.min <= first <= last <= kind.max) {
+    fail Problem { line, message: "a range has to run upward, within {kind.min} to {kind.max}" }
   }
 
   Range { first, last }
@@ -386,10 +459,11 @@ fn Parser.word(edit self, what: Str) -> Token {
   @next()
 }
 
-fn Parser.integer(edit self) -> Int {
-  number = @peek().integer() else fail @expected("a field number")
+fn Parser.integer(edit self, kind: Kind) -> Int {
+  is_negative = kind is :enum and @eat("-")
+  number = @peek().integer() else fail @expected("a {kind.member} number")
   @at += 1
-  number
+  if is_negative { -number } else { number }
 }
 
 // Past the last token, there's always the `:end` again.

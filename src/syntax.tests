@@ -8,7 +8,7 @@ const sample = """
     repeated .other.Fault faults;
     map<string, Wheel> wheels = 3;
     oneof power \{ float fuel = 4; float charge; }
-    message Wheel \{ enum Side \{ LEFT = 0; } optional Side message = 1; }
+    message Wheel \{ enum Side \{ LEFT = 0; BOTH = -1; RIGHT; reserved 2; } optional Side message = 1; }
     optional group Trip = 6 \{ optional int32 km; }
     reserved 2, 9 to 11;
     reserved "old";
@@ -42,7 +42,42 @@ test "every kind of statement is read" {
   status = file.messages[0]
   expect status.fields[..3].map(field => field.shape) == [:single, :repeated, :map("string")]
   expect status.reserved == [Range { first: 2, last: 2 }, Range { first: 9, last: 11 }]
-  expect status.extensions == [Range { first: 100, last: max_number }]
+  expect status.extensions == [Range { first: 100, last: numbers.max_number }]
+}
+
+test "an enum's values, reservations and marks are read" {
+  file = parse(
+    `enum E { /* @renamed-from D */ option (allow_alias) = true; A = 0;; B [(x) = { y: [1] }]; `
+      + `message = -0x80000000; /* @renamed-from M */ enum = 2147483647; F = - 010 [a = -1]; `
+      + `reserved -5 to -3, 0, 19000 to max; reserved "OLD"; }`
+  )
+  expect file.mark_problems == []
+  declared = file.enums[0]
+  expect declared.former_names == ["D"] and not declared.allows_aliases
+  expect declared.fields.map(value => value.name) == ["A", "B", "message", "enum", "F"]
+  expect declared.fields.map(value => value.number) == [0, none, -2_147_483_648, 2_147_483_647, -8]
+  expect declared.fields.flat_map(value => value.marks.former_names) == ["M"]
+  expect declared.reserved.map(range => (range.first, range.last))
+    == [(-5, -3), (0, 0), (19_000, 2_147_483_647)]
+}
+
+test "an enum allows aliases only if its option is true" {
+  setting = each("true", "false")
+  expect parse("enum E \{ A; option allow_alias = {setting}; }").enums[0].allows_aliases
+    == (setting == "true")
+}
+
+test "a value's number has to fit in an int32" {
+  number = each("2147483648", "-2147483649", "0xffffffff", "99999999999999999999", "B", "-")
+  expect problem_in("enum E \{\n A = {number}; }")
+    == "2: A's number has to be from -2147483648 to 2147483647"
+}
+
+test "other mistakes in an enum are reported too" {
+  expect problem_in("enum E \{\n A\n B; }") == "3: expected `;`, but found `B`"
+  expect problem_in("enum E \{\n A;") == "1: this bracket is never closed"
+  expect problem_in(`enum E { reserved 1 to 2147483648; }`)
+    == "1: a range has to run upward, within -2147483648 to 2147483647"
 }
 
 test "a field is required by its label, or by an edition's option" {

@@ -1,4 +1,5 @@
 // Says which changes to a field's type an old car can live with.
+import ./numbers { max_number, max_value, min_value }
 
 pub type Scalar =
   | int32
@@ -17,7 +18,11 @@ pub type Scalar =
   | string
   | bytes
 
-pub type Kind = message | enum
+// What has numbers in each kind of type, and the least and greatest of those numbers.
+pub table Kind | member: Str | min: Int  | max: Int {
+  message      | "field"     | 1         | max_number
+  enum         | "value"     | min_value | max_value
+}
 
 // A `kind` is none if the type is declared in a file that wasn't given with the field's.
 pub type Value = scalar(Scalar) | named(identity: Text, kind: Kind?) | group(identity: Text)
