@@ -1,5 +1,8 @@
-// Chooses the numbers of one message's fields.
-import ./numbers { Range, is_covered, is_valid, max_number, max_short_number, range_with }
+// Chooses the numbers of one message's fields, or of one enum's values.
+import ./numbers {
+  Range, is_covered, is_valid, max_number, max_short_number, max_value, range_with,
+}
+import ./types { Kind }
 
 pub data Request {
   // The shipped number that the field keeps, or none if it needs one that has never shipped.
@@ -13,20 +16,18 @@ pub data Request {
 pub data OutOfNumbers { index: Size }
 
 // The numbers that can still be handed out: all the valid ones but these.
-type Pool { taken: Set<Int>, blocked: [Range] }
+type Pool { kind: Kind, taken: Set<Int>, blocked: [Range] }
 
 fn Pool.is_free(self, number: Int) -> Bool {
-  is_valid(number) and not @taken.has(number) and range_with(@blocked, number) is none
+  @kind.allows(number) and not @taken.has(number) and range_with(@blocked, number) is none
 }
 
 spec fn Pool.is_full(self, first: Int, last: Int) -> Bool {
-  every number: Int {
-    not (first <= number <= last and is_unused(number, @taken, @blocked))
-  }
+  every number: Int { not (first <= number <= last and @is_free(number)) }
 }
 
 fn Pool.lowest_free(self, first: Int, last: Int) -> Int? {
-  require last <= max_number
+  require last <= max_value
   claim if result is some(found) { first <= found <= last and @is_free(found) }
   claim @is_full(first, if result is some(found) { found - 1 } else { last })
 
@@ -42,6 +43,7 @@ fn Pool.lowest_free(self, first: Int, last: Int) -> Int? {
 // What holds while the numbers are being chosen.
 spec fn is_sound(requests: [Request], shipped: Set<Int>, pool: Pool, chosen: [Int?]) -> Bool {
   chosen.size == requests.size
+    and pool.kind is :message
     and (every number in shipped { pool.taken.has(number) })
     and (every number in pool.taken {
       shipped.has(number) or any choice in chosen { choice == number }
@@ -120,7 +122,7 @@ pub fn allocate(requests: [Request], shipped: Set<Int>, blocked: [Range]) -> Lis
     }
   }
 
-  var pool = Pool { taken: copy shipped, blocked }
+  var pool = Pool { kind: :message, taken: copy shipped, blocked }
   var chosen = requests.map(request => request.kept)
 
   for index, request in requests {
@@ -168,6 +170,31 @@ pub fn allocate(requests: [Request], shipped: Set<Int>, blocked: [Range]) -> Lis
   }
 
   chosen.map(number => number else panic("the last loop numbers every field"))
+}
+
+// Returns a number for each of an enum's values. The first gets 0 if it can, since cars take a
+// missing value for 0.
+pub fn allocate_values(requests: [Request], shipped: Set<Int>, blocked: [Range]) -> List<Int> {
+  var pool = Pool { kind: :enum, taken: copy shipped, blocked }
+  var chosen = requests.map(request => request.kept)
+  for index, request in requests {
+    if request.kept is none and request.written is some(number) and pool.is_free(number) {
+      pool.taken.add(number)
+      chosen[index] = number
+    }
+  }
+
+  var next = 1
+  for index in 0..requests.size {
+    if chosen[index] is not none { continue }
+    first = if index == 0 { 0 } else { next }
+    number = pool.lowest_free(first, max_value) else fail OutOfNumbers { index }
+    next = number + 1
+    pool.taken.add(number)
+    chosen[index] = number
+  }
+
+  chosen.map(number => number else panic("the last loop numbers every value"))
 }
 
 fn wants_short(request: Request, chosen: Int?) -> Bool {

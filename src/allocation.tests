@@ -43,3 +43,27 @@ test "the long number that a frequent field leaves is free for an ordinary one" 
   blocked = blocking(each(2, 3), 15) + blocking(17, max_number)
   expect allocate(requests, Set(), blocked) == [1, 16]
 }
+
+test "values get the lowest free numbers from 1, once the written ones are settled" {
+  requests = [Request { kept: 2 }, ordinary, Request { written: 1 }, Request { written: 1 }]
+  expect allocate_values(requests, Set.of([2, 3]), blocking(5, 18_999)) == [2, 4, 1, 19_000]
+}
+
+test "only the first value is given 0, and only if that's free" {
+  expect allocate_values([each(ordinary, Request { written: 7 }), ordinary], Set.of([7]), [])
+    == [0, 1]
+  expect allocate_values([ordinary, Request { written: 0 }], Set(), []) == [1, 0]
+  expect allocate_values([ordinary, ordinary], Set.of([0]), []) == [1, 2]
+  expect allocate_values([ordinary, ordinary], Set(), blocking(-1, 1)) == [2, 3]
+}
+
+test "a value may be written with any int32, but is never given a negative one" {
+  written = each(-2_147_483_648, -1, 19_500, 2_147_483_647)
+  expect allocate_values([Request { written }], Set(), []) == [written]
+  expect allocate_values([ordinary], Set(), blocking(0, 2_147_483_646)) == [2_147_483_647]
+  expect allocate_values(
+    [ordinary, ordinary],
+    Set(),
+    blocking(0, 2_147_483_646),
+  ) fails OutOfNumbers { index: 1 }
+}

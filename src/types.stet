@@ -1,5 +1,5 @@
 // Says which changes to a field's type an old car can live with.
-import ./numbers { max_number, max_value, min_value }
+import ./numbers { is_valid, max_number, max_value, min_value }
 
 pub type Scalar =
   | int32
@@ -22,6 +22,14 @@ pub type Scalar =
 pub table Kind | member: Str | min: Int  | max: Int {
   message      | "field"     | 1         | max_number
   enum         | "value"     | min_value | max_value
+}
+
+// Whether a field, or an enum's value, can have the number.
+pub fn Kind.allows(self, number: Int) -> Bool {
+  match self {
+    :message => is_valid(number)
+    :enum => min_value <= number <= max_value
+  }
 }
 
 // A `kind` is none if the type is declared in a file that wasn't given with the field's.
