@@ -1,10 +1,10 @@
-// What every release says about each message's numbers. The order of the releases doesn't matter:
-// any of them may still be on the road.
+// What every release says about the numbers of each message and enum. The order of the releases
+// doesn't matter: any of them may still be on the road.
 import ./catalog { Catalog }
 import ./definitions { Tree, refusal }
-import ./numbers { Range, is_valid }
+import ./numbers { Range }
 import ./syntax { Field, Message }
-import ./types { FieldType }
+import ./types { FieldType, Kind }
 
 // What tells one field from another.
 pub data Signature { name: Text, former_names: List<Text>, field_type: FieldType }
@@ -92,51 +92,64 @@ spec fn messages_state(
   }
 }
 
-spec fn release_states(catalog: Catalog, tree: Tree, identity: Text, fact: Fact) -> Bool {
+spec fn release_states(
+  catalog: Catalog,
+  tree: Tree,
+  kind: Kind,
+  identity: Text,
+  fact: Fact,
+) -> Bool {
   any each in tree.definitions {
-    messages_state(catalog, tree, each.file.messages, identity, fact)
+    messages_state(catalog, tree, each.file.declared(kind), identity, fact)
   }
 }
 
-// Whether any release says this of a message with this identity.
-pub spec fn has_shipped(catalog: Catalog, releases: [Tree], identity: Text, fact: Fact) -> Bool {
-  any release in releases { release_states(catalog, release, identity, fact) }
+// Whether any release says this of a message, or an enum, with this identity.
+pub spec fn has_shipped(
+  catalog: Catalog,
+  releases: [Tree],
+  kind: Kind,
+  identity: Text,
+  fact: Fact,
+) -> Bool {
+  any release in releases { release_states(catalog, release, kind, identity, fact) }
 }
 
 spec fn is_numbered(message: Message) -> Bool {
-  every field in message.fields { field.number is some(number) and is_valid(number) }
+  every field in message.fields { field.number is some(number) and message.kind.allows(number) }
 }
 
-spec fn is_all_numbered(tree: Tree) -> Bool {
+spec fn is_all_numbered(tree: Tree, kind: Kind) -> Bool {
   every each in tree.definitions {
-    every message in each.file.messages { is_numbered(message) }
+    every message in each.file.declared(kind) { is_numbered(message) }
   }
 }
 
-// Returns the history of each message that has shipped, by its identity in the catalog.
-pub fn collect(catalog: Catalog, releases: [Tree]) -> Map<Text, History> {
+// Returns the history of each message, or each enum, that has shipped, by its identity in the
+// catalog.
+pub fn collect(catalog: Catalog, releases: [Tree], kind: Kind) -> Map<Text, History> {
   // A history has every fact of every release, and no others.
   claim if succeeds {
     every identity: Text, fact: Fact {
-      is_recorded(result, identity, fact) == has_shipped(catalog, releases, identity, fact)
+      is_recorded(result, identity, fact) == has_shipped(catalog, releases, kind, identity, fact)
     }
   }
 
-  claim succeeds == every release in releases { is_all_numbered(release) }
+  claim succeeds == every release in releases { is_all_numbered(release, kind) }
 
   var histories = Map<Text, History>()
-  for release in releases { add_release(edit histories, catalog, release) }
+  for release in releases { add_release(edit histories, catalog, release, kind) }
 
   histories
 }
 
-fn add_release(edit histories: Map<Text, History>, catalog: Catalog, tree: Tree) {
-  claim succeeds == is_all_numbered(tree)
+fn add_release(edit histories: Map<Text, History>, catalog: Catalog, tree: Tree, kind: Kind) {
+  claim succeeds == is_all_numbered(tree, kind)
   claim if succeeds {
     every identity: Text, fact: Fact {
       is_recorded(histories, identity, fact)
         == (is_recorded(old histories, identity, fact)
-          or release_states(catalog, tree, identity, fact))
+          or release_states(catalog, tree, kind, identity, fact))
     }
   }
 
@@ -144,11 +157,11 @@ fn add_release(edit histories: Map<Text, History>, catalog: Catalog, tree: Tree)
     invariant every identity: Text, fact: Fact {
       is_recorded(histories, identity, fact)
         == (is_recorded(old histories, identity, fact) or any done in tree.definitions[..index] {
-          messages_state(catalog, tree, done.file.messages, identity, fact)
+          messages_state(catalog, tree, done.file.declared(kind), identity, fact)
         })
     }
 
-    add_messages(edit histories, catalog, tree, definition.path, definition.file.messages)
+    add_messages(edit histories, catalog, tree, definition.path, definition.file.declared(kind))
   }
 }
 
@@ -196,7 +209,7 @@ fn History.add(edit self, catalog: Catalog, tree: Tree, path: Str, message: Mess
         })
     }
 
-    number = shipped_number(path, field)
+    number = shipped_number(path, message.kind, field)
     @holders.get_or_insert(number, []).push_unique(signature_of(catalog, tree, message, field))
     if field.is_required { @required.add(number) }
   }
@@ -205,8 +218,8 @@ fn History.add(edit self, catalog: Catalog, tree: Tree, path: Str, message: Mess
   @extensions.extend(message.extensions)
 }
 
-fn shipped_number(path: Str, field: Field) -> Int {
-  if field.number is some(number) and is_valid(number) { return number }
+fn shipped_number(path: Str, kind: Kind, field: Field) -> Int {
+  if field.number is some(number) and kind.allows(number) { return number }
   fail refusal(
     path,
     field.line,

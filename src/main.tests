@@ -295,3 +295,95 @@ test "a required field's number can be reserved by hand" with scenarios {
     odometer("int64 odometer = 16;\n  reserved 1;"),
   )
 }
+
+// Takes the lines of a report, each from its line number on.
+fn reported(lines: [Str]) -> CommandResult {
+  CommandResult { stdout: lines.map(line => "messages/status.proto:{line}\n").join("") }
+}
+
+test "values that were swapped are restored" with scenarios {
+  expect_run(
+    [proto3(`package car;|enum Gear {|  PARK = 0;|  REVERSE = 1;|  DRIVE = 2;|}`)],
+    proto3(`package car;|enum Gear {|  PARK = 0;|  DRIVE = 1;|  NEUTRAL = 2;|  REVERSE = 3;|}`),
+    reported([
+      "5: car.Gear.DRIVE = 2: restored its shipped number",
+      "6: car.Gear.NEUTRAL = 3: new value, and 2 has shipped as DRIVE",
+      "7: car.Gear.REVERSE = 1: restored its shipped number",
+    ]),
+    proto3(`package car;|enum Gear {|  PARK = 0;|  DRIVE = 2;|  NEUTRAL = 3;|  REVERSE = 1;|}`),
+  )
+}
+
+test "a nested enum is looked after in a renamed message" with scenarios {
+  start = `message Status {|  enum Gear {|    PARK = 0;|    REVERSE = 1;|    LOW = 2;|`
+  renamed = `message State {  // @renamed-from Status|  enum Gear {|    PARK = 0;|`
+  expect_run(
+    [
+      proto3(start + `    TOW = 3;|  }|  Gear gear = 1;|}`),
+      proto3(start + `    reserved 3;|  }|  Gear gear = 1;|}`),
+    ],
+    proto3(
+      renamed
+        + `    BACK;  // @renamed-from REVERSE|    SPORT;|  }|`
+        + `  Gear gear = 1;|  uint32 charge;|}`
+    ),
+    reported([
+      "9: State.charge = 16: new field",
+      "5: State.Gear.BACK = 1: restored its shipped number",
+      "6: State.Gear.SPORT = 4: new value",
+      "3: State.Gear reserves 2: was LOW",
+      "3: State.Gear reserves 3: reserved in a release",
+    ]),
+    proto3(
+      renamed
+        + `    BACK = 1;  // @renamed-from REVERSE|    SPORT = 4;|`
+        + `    reserved 2;  // was LOW|    reserved 3;  // reserved in a release|  }|`
+        + `  Gear gear = 1;|  uint32 charge = 16;|}`
+    ),
+  )
+}
+
+test "a first release's values are numbered, once" with scenarios {
+  edited = proto3(
+    `enum Door {|  UNKNOWN;|  OPEN;|  SHUT = 1;|  FAULT = -1;|  AJAR = 1;|`
+      + `  LOCKED [deprecated = true];|  STUCK = 19000;|  reserved 3 to 4;|}`
+  )
+  with_files([("messages/status.proto", edited)], () => {
+    expect run_command("--first-release messages") == reported([
+      "3: Door.UNKNOWN = 0: new value",
+      "4: Door.OPEN = 2: new value",
+      "7: Door.AJAR = 5: new value",
+      "8: Door.LOCKED = 6: new value",
+    ])
+    expect read_file("messages/status.proto") == proto3(
+      `enum Door {|  UNKNOWN = 0;|  OPEN = 2;|  SHUT = 1;|  FAULT = -1;|  AJAR = 5;|`
+        + `  LOCKED = 6 [deprecated = true];|  STUCK = 19000;|  reserved 3 to 4;|}`
+    )
+    expect run_command("--first-release messages") == CommandResult {}
+  })
+}
+
+test "0 and negative numbers are real ones" with scenarios {
+  expect_run(
+    [proto3(`enum Door {|  UNKNOWN = 0;|  FAULT = -1;|  OPEN = 1;|}`)],
+    proto3(`enum Door {|  UNKNOWN = 0;|  OPEN = 0;|  JAMMED = -1;|}`),
+    reported([
+      "4: Door.OPEN = 1: restored its shipped number",
+      "5: Door.JAMMED = 2: new value, and -1 has shipped as FAULT",
+      "2: Door reserves -1: was FAULT",
+    ]),
+    proto3(`enum Door {|  UNKNOWN = 0;|  OPEN = 1;|  JAMMED = 2;|  reserved -1;  // was FAULT|}`),
+  )
+}
+
+test "a value isn't renumbered just because a release has reserved its number" with scenarios {
+  shipped =
+    ["", `  reserved 1;|`, `  SPORT = 1;|`].map(rest => proto3("enum Gear \{|  PARK = 0;|{rest}}"))
+  expect_refused(
+    shipped,
+    shipped[2],
+    4,
+    "SPORT has shipped as 1, but a release has reserved 1. To give it a fresh number, remove its "
+      + "number. If the reservation is a mistake, take it out of that release",
+  )
+}

@@ -15,12 +15,10 @@ pub data Range { first: Int, last: Int } where min_value <= first <= last <= max
 
 pub fn Range.has(self, number: Int) -> Bool { @first <= number <= @last }
 
-// Shows it as a `reserved` statement has it.
-pub Range is Shown {
-  fn text(self) -> Text {
-    if @first == @last { return "{@first}" }
-    if @last == max_number { "{@first} to max" } else { "{@first} to {@last}" }
-  }
+// Shows it as a `reserved` statement has it, in which `max` stands for `greatest`.
+pub fn Range.text(self, greatest: Int) -> Text {
+  if @first == @last { return "{@first}" }
+  if @last == greatest { "{@first} to max" } else { "{@first} to {@last}" }
 }
 
 // Protocol Buffers keeps 19,000 to 19,999 for itself.

@@ -1,9 +1,10 @@
-// Tells the user what changed in a message, and why.
+// Tells the user what changed in a message or an enum, and why.
 import ./history { History }
 import ./matching { Match }
 import ./numbers { max_short_number }
 import ./plan { Plan }
 import ./syntax { Field, Message }
+import ./types { Kind }
 
 pub fn describe(path: Str, message: Message, history: History, plan: Plan) -> List<Text> {
   var lines = List<Text>()
@@ -15,13 +16,14 @@ pub fn describe(path: Str, message: Message, history: History, plan: Plan) -> Li
     if field.number == number and found is not :reserved(_) { continue }
     is_crowded_out = field.marks.is_frequent and number > max_short_number and found is not :kept(_)
     suffix = if is_crowded_out { " (no short number is left)" } else { "" }
-    why = reason(field, found, history)
+    why = reason(field, message.kind, found, history)
     lines.push("{path}:{field.line}: {message.name}.{field.name} = {number}: {why}{suffix}")
   }
 
   for reservation in plan.numbering.reservations {
     place = "{path}:{message.line}"
-    lines.push("{place}: {message.name} reserves {reservation.range}: {reservation.note}")
+    range = reservation.range.text(message.kind.max)
+    lines.push("{place}: {message.name} reserves {range}: {reservation.note}")
   }
 
   lines
@@ -32,7 +34,7 @@ pub fn lookalike(path: Str, message: Message, other: Str) -> Text {
     + "If it was renamed, mark it @renamed-from .{other}"
 }
 
-fn reason(field: Field, found: Match, history: History) -> Text {
+fn reason(field: Field, kind: Kind, found: Match, history: History) -> Text {
   match found {
     :kept(_) => "restored its shipped number"
     :reserved(number) => "its shipped number {number} is reserved here"
@@ -40,9 +42,9 @@ fn reason(field: Field, found: Match, history: History) -> Text {
     :shared(number, other) => "{number} has shipped as {other}"
     :retired(number) => "a release has reserved {number}"
     :new => {
-      written = field.number else return "new field"
-      holder = history.holders.get(written)?.last() else return "new field"
-      "new field, and {written} has shipped as {holder.name}"
+      written = field.number else return "new {kind.member}"
+      holder = history.holders.get(written)?.last() else return "new {kind.member}"
+      "new {kind.member}, and {written} has shipped as {holder.name}"
     }
   }
 }

@@ -1,7 +1,8 @@
-// Works out which reservations an edited message lacks, and refuses those that would do harm.
+// Works out which reservations an edited message or enum lacks, and refuses those that would do
+// harm.
 import ./history { History, Signature }
 import ./matching { Match, is_readable_by_all, lineage }
-import ./numbers { Range, gaps, is_covered, range_with }
+import ./numbers { Range, gaps, is_covered, max_number, range_with }
 import ./rewrite { Reservation }
 import ./syntax { Field, Message }
 import ./terms { is_barred_by_release }
@@ -73,7 +74,7 @@ pub fn check_extensions(message: Message, history: History) {
     if gaps(declared, shipped_ranges).first_where(gap => is_taken(history, gap)) is some(range) {
       fail Problem {
         line: message.line,
-        message: "{message.name} gives {range} to extensions, but a release has used or reserved "
+        message: "{message.name} gives {range.text(max_number)} to extensions, but a release has used or reserved "
           + "a number there",
       }
     }

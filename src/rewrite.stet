@@ -3,7 +3,7 @@ import ./numbers { Range }
 import ./syntax { File, Message }
 import ./tokens
 
-// What one message should have: a number for each of its fields, and some more reservations.
+// What one message or enum should have: a number for each field or value, and more reservations.
 pub data Numbering { numbers: List<Int>, reservations: List<Reservation> = [] }
 
 // `note` goes in a comment, to say what the numbers were for.
@@ -17,23 +17,29 @@ spec fn is_written(message: Message, numbering: Numbering) -> Bool {
     and every i in 0..message.fields.size { message.fields[i].number == numbering.numbers.get(i) }
 }
 
-// `file` is what was parsed from `source`, and there's a numbering for each of its messages.
+// Returns the file's messages and then its enums, which is the order of their numberings.
+fn numbered_in(file: File) -> List<Message> { file.messages + file.enums }
+
+// `file` is what was parsed from `source`, and there's a numbering for each message and enum.
 pub fn apply(source: [u8], file: File, numberings: [Numbering]) -> List<u8> {
-  require numberings.size == file.messages.size
+  require numberings.size == file.messages.size + file.enums.size
 
   // A file that already has its numbers and reservations stays exactly as it is.
-  claim if (every i in 0..numberings.size { is_written(file.messages[i], numberings[i]) }) {
+  claim if (every i in 0..numberings.size { is_written(numbered_in(file)[i], numberings[i]) }) {
     result == source
   }
 
   var splices = List<Splice>()
-  for index, message in file.messages {
+  for index, message in numbered_in(file) {
     numbering = numberings[index]
     for at, field in message.fields {
       number = numbering.numbers[at]
       if field.number == number { continue }
       text = if field.number is none { " = {number}" } else { "{number}" }
       splices.push(Splice { start: field.number_start, end: field.number_end, text })
+      if field.minus_sign is some(sign) {
+        splices.push(Splice { start: sign, end: sign + 1, text: "" })
+      }
     }
 
     if not numbering.reservations.is_empty() {
@@ -61,9 +67,11 @@ pub fn apply(source: [u8], file: File, numberings: [Numbering]) -> List<u8> {
 // Reservations go at the end of the message: on lines of their own if its closing brace has one.
 fn reserving(source: [u8], message: Message, reservations: [Reservation]) -> Splice {
   brace = message.closing_brace
+  greatest = message.kind.max
   brace_indent = indent_before(source, brace) else {
     space = if source[brace - 1] == ' ' { "" } else { " " }
-    text = reservations.map(each => "reserved {each.range}; /* {each.note} */ ").join("")
+    text =
+      reservations.map(each => "reserved {each.range.text(greatest)}; /* {each.note} */ ").join("")
     return Splice { start: brace, end: brace, text: "{space}{text}" }
   }
 
@@ -76,7 +84,9 @@ fn reserving(source: [u8], message: Message, reservations: [Reservation]) -> Spl
   }
 
   indent = body_indent else "{brace_indent}  "
-  lines = reservations.map(each => "{indent}reserved {each.range};  // {each.note}{newline}")
+  lines = reservations.map(
+    each => "{indent}reserved {each.range.text(greatest)};  // {each.note}{newline}"
+  )
   Splice { start, end: start, text: lines.join("") }
 }
 
@@ -90,9 +100,10 @@ fn indent_before(source: [u8], at: Size) -> Text? {
 // and says nothing else that's new.
 fn reads_back(output: [u8], source: [u8], before: File, numberings: [Numbering]) -> Bool {
   after = syntax.parse(output) catch _ { return false }
-  if after.messages.size != before.messages.size { return false }
-  for index, message in after.messages {
-    original = before.messages[index]
+  (messages, originals) = (numbered_in(after), numbered_in(before))
+  if messages.size != originals.size { return false }
+  for index, message in messages {
+    original = originals[index]
     numbering = numberings[index]
     is_right = message.fields.map(field => field.marks) == original.fields.map(field => field.marks)
       and message.fields.filter_map(field => field.number) == numbering.numbers
@@ -103,14 +114,15 @@ fn reads_back(output: [u8], source: [u8], before: File, numberings: [Numbering])
   wording(output, after, numberings) == wording(source, before, [])
 }
 
-// Returns a file's tokens and comments in order, but for the fields' numbers and the reservations
-// that were `added` to each message.
+// Returns a file's tokens and comments in order, but for the numbers of its fields and values, and
+// the reservations that were `added` to each message and enum.
 fn wording(source: [u8], file: File, added: [Numbering]) -> List<[u8]> {
-  var number_starts = Set<Int>(), added_before = Map<Int, Size>()
-  for index, message in file.messages {
+  var number_starts = Set<Int>(), signs = Set<Int>(), added_before = Map<Int, Size>()
+  for index, message in numbered_in(file) {
     added_before[message.closing_brace] = added.get(index)?.reservations.size else 0
     for field in message.fields {
       if field.number is not none { number_starts.add(field.number_start) }
+      if field.minus_sign is some(sign) { signs.add(sign) }
     }
   }
 
@@ -130,7 +142,7 @@ fn wording(source: [u8], file: File, added: [Numbering]) -> List<[u8]> {
 
     if token.kind is :number and number_starts.has(token.start) {
       _ = pieces.remove(last_position(pieces, "="))
-    } else {
+    } else if not signs.has(token.start) {
       pieces.push(source[token.start..token.end])
     }
   }

@@ -28,10 +28,17 @@ test "a message on one line stays on one line" {
     == `message A { bool a = 1; reserved 3; /* was b */ }`
 }
 
+test "a value's sign goes with its number, and a comment between them stays" {
+  source = `enum E { A = -1; B=-/* b */2; C = 3; D [x = -1]; F = -0x5; }`
+  expect rewritten(source, [Numbering { ..retire_3, numbers: [1, -7, -8, 0, -5] }])
+    == `enum E { A = 1; B=/* b */-7; C = -8; D = 0 [x = -1]; F = -0x5; reserved 3; /* was b */ }`
+}
+
 test "the read-back notices any other change" {
   source = `enum E { V = 1; } message A { int32 a [d = "x"]; /* km/h */ reserved "r"; }`
-  right = rewritten(source, [retire_3])
-  expect reads_back(right, source, syntax.parse(source), [retire_3])
+  numberings = [retire_3, Numbering { numbers: [1] }]
+  right = rewritten(source, numberings)
+  expect reads_back(right, source, syntax.parse(source), numberings)
   (from, to) = each(
     ("int32", "int64"),
     ("int32", "repeated int32"),
@@ -40,6 +47,9 @@ test "the read-back notices any other change" {
     ("km/h", "mph"),
     ("/* km/h */", ""),
     ("V = 1", "V = 2"),
+    ("V = 1", "V = -1"),
+    ("V = 1", "W = 1"),
+    ("V = 1;", "V = 1; reserved 2;"),
     ("message A", "message B"),
     (`reserved "r";`, ""),
     ("a = 1", "a = 2"),
@@ -49,5 +59,5 @@ test "the read-back notices any other change" {
     ("reserved 3;", "reserved 3"),
     ("reserved 3;", "reserved 3; message C \{}"),
   )
-  expect not reads_back(right.replace(from, to), source, syntax.parse(source), [retire_3])
+  expect not reads_back(right.replace(from, to), source, syntax.parse(source), numberings)
 }

@@ -19,6 +19,10 @@ pub data File {
   mark_problems: List<Problem> = [],
 }
 
+pub fn File.declared(self, kind: Kind) -> [Message] {
+  if kind is :message { @messages } else { @enums }
+}
+
 pub data Import { path: Text, is_public: Bool }
 
 // An enum is held as a message whose fields are its values. They all have the type int32.

@@ -7,6 +7,7 @@ import ./lookalikes { Vanished }
 import ./plan
 import ./report
 import ./rewrite { Numbering }
+import ./values
 
 // What an edited file should hold, and the lines that tell the user about it.
 pub data Outcome { bytes: List<u8>, report: List<Text> }
@@ -28,7 +29,8 @@ fn number_files(
   // Each message is decided against all that the releases say of it, and nothing else.
   claim before plan.decide(message, _, past) {
     every fact: Fact {
-      past.records(fact) == has_shipped(catalog, releases, catalog.identity_of(message.name), fact)
+      past.records(fact)
+        == has_shipped(catalog, releases, :message, catalog.identity_of(message.name), fact)
     }
   }
 
@@ -39,7 +41,8 @@ fn number_files(
     }
   }
 
-  histories = history.collect(catalog, releases)
+  histories = history.collect(catalog, releases, :message)
+  enum_histories = history.collect(catalog, releases, :enum)
   extensions.check_numbers(catalog, edited, releases, histories)
   vanished = Vanished(catalog, edited, releases, histories)
 
@@ -67,6 +70,18 @@ fn number_files(
       }
 
       lines.append(report.describe(path, message, past, decided))
+      numberings.push(decided.numbering)
+    }
+
+    for declared in definition.file.enums {
+      past = enum_histories.get(catalog.identity_of(declared.name)) else never_shipped
+      signatures =
+        declared.fields.map(value => history.signature_of(catalog, edited, declared, value))
+      decided = values.decide(declared, signatures, past) catch problem {
+        fail Refusal { path, problem }
+      }
+
+      lines.append(report.describe(path, declared, past, decided))
       numberings.push(decided.numbering)
     }
 

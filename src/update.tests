@@ -611,3 +611,26 @@ test "an extension can't take a number that has shipped as an ordinary field" {
   expect refusal_of([extending_a("bool b = 100;")], shipped)
     .starts_with("0.proto:1: the extension b has 100, which has shipped as a.")
 }
+
+test "an enum keeps its history through its own, its message's and its package's renames" {
+  (shipped, edited) = each(
+    (`enum E { A = 7; }`, `enum F { /* @renamed-from E */ A; }`),
+    (`enum E { A = 7; }`, `message M { enum E { /* @renamed-from .E */ A; } }`),
+    (`message M { enum E { A = 7; } }`, `message N { /* @renamed-from M */ enum E { A; } }`),
+    (`package p; enum E { A = 7; }`, `package q; /* @renamed-from p */ enum E { A; }`),
+  )
+  expect updated([edited], [shipped]).0 == edited.replace("A;", "A = 7;")
+}
+
+test "an enum has no history from a message, or from an enum that it was renamed from unmarked" {
+  shipped = each(`message E { int32 A = 1; reserved 2; }`, `enum D { A = 1; reserved 2; }`)
+  expect updated([`enum E { A; }`], [shipped]).0 == `enum E { A = 0; }`
+  expect updated([`message E { int32 A; }`], [`enum E { A = 1; reserved 16; }`]).0
+    == `message E { int32 A = 16; }`
+}
+
+test "a file's enums are reported after its messages, in the order written" {
+  expect updated([`enum E { A; } message M { enum F { B; } bool c; } enum G { D; }`]).1
+      .map(line => line.split(' ').list()[1])
+    == ["M.c", "E.A", "M.F.B", "G.D"]
+}

@@ -1,0 +1,71 @@
+// Whole runs on one enum, E. A ~ in its body stands for `@renamed-from`, as in `B; ~A`.
+import ./definitions { Source }
+import ./update
+
+fn source_of(body: Str) -> Source {
+  words = body.words().map(word => {
+    if word.strip_prefix("~") is some(name) { "/* @renamed-from {name} */" } else { "{word}" }
+  })
+
+  Source { path: "a.proto", bytes: "enum E \{ {words.join(" ")} }".into_bytes() }
+}
+
+// Returns the report or the refusal, without the places. It also checks that nothing would change
+// in a second run, either now or once the new text has shipped too.
+fn changes(edited: Str, shipped: [Str] = []) -> List<Text> {
+  releases = shipped.map(body => definitions.parse_all([source_of(body)]))
+  outcomes = update.run([source_of(edited)], releases) catch e {
+    return ["refused: {e.problem.message}"]
+  }
+
+  saved = Source { path: "a.proto", bytes: outcomes[0].bytes }
+  for past in [releases, releases + [definitions.parse_all([saved])]] {
+    expect update.run([saved], past)[0].bytes == saved.bytes
+  }
+
+  outcomes[0].report.map(line => "{line.trim_prefix("a.proto:1: ")}")
+}
+
+test "a shipped value gets its number back, whatever is written on it" {
+  number = each("0", "-2147483648", "19000", "2147483647")
+  expect changes("A{each("", " = 5", " = -5")};", ["A = {number};"])
+    == ["E.A = {number}: restored its shipped number"]
+}
+
+test "a new value can't have a number from any release" {
+  expect changes("Z = 0; C = 1; D = 2; F = 5;", ["Z = 0; A = 1;", "Z = 0; reserved 2 to 3;"]) == [
+    "E.C = 4: new value, and 1 has shipped as A",
+    "E.D = 6: new value",
+    "E reserves 1: was A",
+    "E reserves 2 to 3: reserved in a release",
+  ]
+}
+
+test "a value doesn't get a number back that's reserved" {
+  expect changes("Z = 0; A = 1; reserved 1;", ["Z = 0; A = 1;"])
+    == ["E.A = 2: its shipped number 1 is reserved here"]
+  expect changes("Z = 0; A;", ["Z = 0; A = 1;", "reserved 1;"])
+    == ["E.A = 2: a release has reserved 1", "E reserves 1: reserved in a release"]
+}
+
+test "in an enum, max is the greatest int32" {
+  expect changes("", ["reserved -9 to -1, 5 to 536870911, 600000000 to max;"]) == [
+    "E reserves -9 to -1: reserved in a release",
+    "E reserves 5 to 536870911: reserved in a release",
+    "E reserves 600000000 to max: reserved in a release",
+  ]
+  expect changes("A; reserved 0 to max;") == ["refused: there's no number left for A"]
+}
+
+test "a declared rename keeps a value's number, and leaves its old name to a new value" {
+  expect changes("B; ~A A = 1;", ["A = 1;"])
+    == ["E.B = 1: restored its shipped number", "E.A = 2: new value, and 1 has shipped as A"]
+  expect changes("B = 1;", ["A = 1;", "B = 1; ~A"]) == []
+  expect changes("Z = 0; B = 1;", ["A = 1;"])
+    == ["E.B = 2: new value, and 1 has shipped as A", "E reserves 1: was A"]
+}
+
+test "a release's values have to be numbered" {
+  expect changes("A = 0;", ["A = 0; B;"])
+    == ["refused: B has no valid number, so this file can't have shipped"]
+}
