@@ -387,3 +387,13 @@ test "a value isn't renumbered just because a release has reserved its number" w
       + "number. If the reservation is a mistake, take it out of that release",
   )
 }
+
+test "a shipped 0 isn't retired" with scenarios {
+  expect_refused(
+    [proto3(`enum Door {|  UNKNOWN = 0;|  OPEN = 1;|}`)],
+    proto3(`enum Door {|  UNSPECIFIED = 0;|  OPEN = 1;|}`),
+    2,
+    "Door would retire 0 (UNKNOWN), which cars take a missing value for. "
+      + "Keep the value, and mark any rename. To override this, reserve 0 by hand",
+  )
+}

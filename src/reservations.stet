@@ -4,7 +4,7 @@ import ./history { History, Signature }
 import ./matching { Match, is_readable_by_all, lineage }
 import ./numbers { Range, gaps, is_covered, max_number, range_with }
 import ./rewrite { Reservation }
-import ./syntax { Field, Message }
+import ./syntax { Enum, Field, Message }
 import ./terms { is_barred_by_release }
 import ./tokens { Problem }
 
@@ -149,5 +149,17 @@ pub fn check_required(message: Message, history: History, matches: [Match], in_u
       + "shipped as required, so old cars would reject every such message. "
       + "Keep the field and its type, and mark any rename. "
       + "To override this, reserve {number} by hand",
+  }
+}
+
+// Cars take a missing value for 0, so an enum can't do without the value that shipped with it.
+pub fn check_zero(enum: Enum, history: History, in_use: Set<Int>) {
+  holders = history.holders.get(0) else return
+  if in_use.has(0) or range_with(enum.reserved + history.reserved.keys(), 0) is not none { return }
+  names = Set.of(holders.map(holder => holder.name)).keys()
+  fail Problem {
+    line: enum.line,
+    message: "{enum.name} would retire 0 ({names.join(", ")}), which cars take a missing value "
+      + "for. Keep the value, and mark any rename. To override this, reserve 0 by hand",
   }
 }

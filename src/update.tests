@@ -634,3 +634,10 @@ test "a file's enums are reported after its messages, in the order written" {
       .map(line => line.split(' ').list()[1])
     == ["M.c", "E.A", "M.F.B", "G.D"]
 }
+
+test "a whole enum may be deleted, and has its history if it comes back" {
+  shipped: List<Str> = [`message M { enum E { Z = 0; A = 1; } }`, `message M {}`]
+  expect updated([each("", `message M {}`)], shipped).1 == []
+  expect updated([`message M { enum E { Z; B; } }`], shipped).0
+    == `message M { enum E { Z = 0; B = 2; reserved 1; /* was A */ } }`
+}

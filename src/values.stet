@@ -29,6 +29,8 @@ pub fn decide(enum: Enum, signatures: [Signature], history: History) -> Plan {
     fail Problem { line: value.line, message: "there's no number left for {value.name}" }
   }
 
-  missing = reservations.missing(enum, history, Set.of(numbers))
+  in_use = Set.of(numbers)
+  reservations.check_zero(enum, history, in_use)
+  missing = reservations.missing(enum, history, in_use)
   Plan { numbering: Numbering { numbers, reservations: missing }, matches }
 }

@@ -65,6 +65,14 @@ test "a declared rename keeps a value's number, and leaves its old name to a new
     == ["E.B = 2: new value, and 1 has shipped as A", "E reserves 1: was A"]
 }
 
+test "a shipped 0 is only retired by hand" {
+  edited = each("", "A = 1;", "Y = 0; A = 1;")
+  expect changes(edited, ["Z = 0; A = 1;"])[0].starts_with("refused: E would retire 0 (Z),")
+  expect changes("Y; ~Z", ["Z = 0;"]) == ["E.Y = 0: restored its shipped number"]
+  expect changes("Y = 0; reserved 0;", ["Z = 0;"]) == ["E.Y = 1: new value, and 0 has shipped as Z"]
+  expect changes("", ["Z = 0;", "reserved 0;"]) == ["E reserves 0: reserved in a release"]
+}
+
 test "a release's values have to be numbered" {
   expect changes("A = 0;", ["A = 0; B;"])
     == ["refused: B has no valid number, so this file can't have shipped"]
