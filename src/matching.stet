@@ -7,7 +7,7 @@ import ./terms {
   is_in_a_rename, is_latest, is_live, is_owed, shipped_name, was_named,
 }
 import ./tokens { Problem }
-import ./types { is_readable }
+import ./types { Kind, is_readable }
 
 // Every case but `kept` says why the field needs a number that has never shipped.
 pub type Match =
@@ -29,6 +29,7 @@ table rank(found: Match) -> Int {
 }
 
 type Matcher {
+  kind: Kind,
   holders: read Map<Int, List<Signature>>,
   numbers_by_name: Map<Text, List<Int>>,
   numbers_by_mark: Map<Text, List<Int>>,
@@ -133,6 +134,7 @@ pub fn find(message: Message, signatures: [Signature], history: History) -> List
   }
 
   matcher = Matcher {
+    kind: message.kind,
     holders: history.holders,
     numbers_by_name: numbers_by_name(history),
     numbers_by_mark: numbers_by_mark(history),
@@ -186,7 +188,7 @@ pub fn find(message: Message, signatures: [Signature], history: History) -> List
       if owners.get(number) is some(rival) {
         fail problem(
           field,
-          "and {rival} can't both be the field that shipped as {number}. "
+          "and {rival} can't both be the {message.kind.member} that shipped as {number}. "
             + "Mark just one of them with @renamed-from",
         )
       }
@@ -648,7 +650,7 @@ fn Matcher.check_intent(self, field: Field, signature: Signature, pending: [Text
     fail problem(
       field,
       "and {other} have each been renamed as {number}. "
-        + "If this is that field, mark it @renamed-from {other}. If not, reserve {number}",
+        + "If this is that {@kind.member}, mark it @renamed-from {other}. If not, reserve {number}",
     )
   }
 
@@ -673,7 +675,7 @@ fn Matcher.check_intent(self, field: Field, signature: Signature, pending: [Text
     fail problem(
       field,
       "and {other} have both shipped as {number}. "
-        + "If they're one field, mark it @renamed-from {other}. If not, remove its number",
+        + "If they're one {@kind.member}, mark it @renamed-from {other}. If not, remove its number",
     )
   }
 }
@@ -697,7 +699,8 @@ fn Matcher.check_not_undone(self, field: Field, signature: Signature, found: Mat
     fail problem(
       field,
       "had {written} until it was renamed to {successor}. "
-        + "If this is that field, mark it @renamed-from {successor}. If not, remove its number",
+        + "If this is that {@kind.member}, mark it @renamed-from {successor}. "
+        + "If not, remove its number",
     )
   }
 }
@@ -737,7 +740,7 @@ fn Matcher.check_rename(self, field: Field, signature: Signature, pending: [Text
     fail problem(
       field,
       "is renamed, but {number} has also shipped as {other}. "
-        + "If they're one field, mark it @renamed-from {other}. If not, remove the mark",
+        + "If they're one {@kind.member}, mark it @renamed-from {other}. If not, remove the mark",
     )
   }
 
@@ -759,9 +762,9 @@ fn Matcher.check_rename(self, field: Field, signature: Signature, pending: [Text
   if is_contested and not is_confirmed and rivals.any(number => number != rivals[0]) {
     fail problem(
       field,
-      "could be the field that shipped as any of {Set.of(rivals).keys().sorted()}. "
+      "could be the {@kind.member} that shipped as any of {Set.of(rivals).keys().sorted()}. "
         + "Write its number, and mark it with just the last name that it shipped with. "
-        + "If it's a new field, remove its mark",
+        + "If it's a new {@kind.member}, remove its mark",
     )
   }
 }

@@ -77,3 +77,15 @@ test "a release's values have to be numbered" {
   expect changes("A = 0;", ["A = 0; B;"])
     == ["refused: B has no valid number, so this file can't have shipped"]
 }
+
+test "what's refused for a field is refused for a value" {
+  expect changes("B; ~X", ["A = 1;"])
+    == ["refused: B can't be renamed from X, which hasn't shipped or has been retired"]
+  expect changes("B; ~A C; ~A", ["A = 1;"])[0]
+    .starts_with("refused: C and B can't both be the value that shipped as 1.")
+  expect changes("B = 0;", ["A = 0;", "B = 0;"]) == [
+    "refused: B and A have both shipped as 0. "
+      + "If they're one value, mark it @renamed-from A. If not, remove its number",
+  ]
+  expect changes("B = 0; ~A", ["A = 0;", "B = 0;"]) == []
+}
