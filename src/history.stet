@@ -16,6 +16,8 @@ pub data History {
   required: Set<Int> = Set(),
   reserved: Set<Range> = Set(),
   extensions: Set<Range> = Set(),
+  // For a number that a release gives to several values of an enum, their names in each release.
+  aliases: Map<Int, List<List<Text>>> = Map(),
 }
 
 pub fn signature_of(catalog: Catalog, tree: Tree, message: Message, field: Field) -> Signature {
@@ -216,6 +218,18 @@ fn History.add(edit self, catalog: Catalog, tree: Tree, path: Str, message: Mess
 
   @reserved.extend(message.reserved)
   @extensions.extend(message.extensions)
+  if message.kind is :enum { add_aliases(edit @aliases, message.fields) }
+}
+
+fn add_aliases(edit aliases: Map<Int, List<List<Text>>>, values: [Field]) {
+  var names = Map<Int, List<Text>>()
+  for value in values {
+    if value.number is some(number) { names.get_or_insert(number, []).push(value.name) }
+  }
+
+  for number, group in names {
+    if group.size > 1 { aliases.get_or_insert(number, []).push_unique(group) }
+  }
 }
 
 fn shipped_number(path: Str, kind: Kind, field: Field) -> Int {

@@ -1,7 +1,10 @@
 // Decides which shipped number, if any, each field of an edited message keeps.
+part value_matching
+
+import ./aliases { Aliases }
 import ./history { History, Signature }
 import ./numbers { Range, is_covered, range_with }
-import ./syntax { Field, Message }
+import ./syntax { Enum, Field, Message }
 import ./terms {
   can_keep, has_shipped_as, has_shipped_mark, is_clear, is_clear_edit, is_due, is_heir,
   is_in_a_rename, is_latest, is_live, is_owed, shipped_name, was_named,
@@ -28,22 +31,37 @@ table rank(found: Match) -> Int {
   :new          => 5
 }
 
+// Each value of an enum gets a matcher with holders of its own, and shares the rest.
 type Matcher {
   kind: Kind,
   holders: read Map<Int, List<Signature>>,
   numbers_by_name: Map<Text, List<Int>>,
-  numbers_by_mark: Map<Text, List<Int>>,
+  numbers_by_mark: Frozen<Map<Text, List<Int>>>,
   retired: List<Range>,
   reserved: List<Range>,
   // How many fields each number is written on.
-  written: Map<Int, Int>,
+  written: Frozen<Map<Int, Int>>,
   // The numbers that are written on a field with a name or a mark that they've shipped with.
-  held: Set<Int>,
-  names: Set<Text>,
+  held: Frozen<Set<Int>>,
+  names: Frozen<Set<Text>>,
+}
+
+fn Matcher.new(message: Message, history: History) -> Matcher {
+  Matcher {
+    kind: message.kind,
+    holders: history.holders,
+    numbers_by_name: numbers_by_name(history.holders),
+    numbers_by_mark: Frozen.of(numbers_by_mark(history)),
+    retired: history.reserved.keys(),
+    reserved: message.reserved + message.extensions,
+    written: Frozen.of(count_written(message.fields)),
+    held: Frozen.of(held_numbers(message.fields, history)),
+    names: Frozen.of(Set.of(message.fields.map(field => field.name))),
+  }
 }
 
 // `owned` are the numbers that have shipped as this field, even if it can't keep them.
-data Choice { found: Match, owned: List<Int> }
+pub data Choice { found: Match, owned: List<Int> }
 
 spec fn Matcher.is_indexed(self) -> Bool {
   every name: Text, number: Int {
@@ -133,18 +151,7 @@ pub fn find(message: Message, signatures: [Signature], history: History) -> List
     }
   }
 
-  matcher = Matcher {
-    kind: message.kind,
-    holders: history.holders,
-    numbers_by_name: numbers_by_name(history),
-    numbers_by_mark: numbers_by_mark(history),
-    retired: history.reserved.keys(),
-    reserved: message.reserved + message.extensions,
-    written: count_written(message.fields),
-    held: held_numbers(message.fields, history),
-    names: Set.of(message.fields.map(field => field.name)),
-  }
-
+  matcher = Matcher(message, history)
   renamed = matcher.renamed_numbers(message.fields, signatures)
   var matches = List<Match>(), owners = Map<Int, Text>()
   for index, signature in signatures {
@@ -185,13 +192,7 @@ pub fn find(message: Message, signatures: [Signature], history: History) -> List
     }
 
     for number in choice.owned {
-      if owners.get(number) is some(rival) {
-        fail problem(
-          field,
-          "and {rival} can't both be the {message.kind.member} that shipped as {number}. "
-            + "Mark just one of them with @renamed-from",
-        )
-      }
+      if owners.get(number) is some(rival) { fail rivalry(message.kind, field, rival, number) }
     }
 
     prove if choice.found is :kept(number) { not owners.has(number) }
@@ -274,16 +275,24 @@ fn problem(field: Field, rest: Str) -> Problem {
   Problem { line: field.line, message: "{field.name} {rest}" }
 }
 
-fn numbers_by_name(history: History) -> Map<Text, List<Int>> {
+fn rivalry(kind: Kind, field: Field, rival: Str, number: Int) -> Problem {
+  problem(
+    field,
+    "and {rival} can't both be the {kind.member} that shipped as {number}. "
+      + "Mark just one of them with @renamed-from",
+  )
+}
+
+fn numbers_by_name(shipped: Map<Int, List<Signature>>) -> Map<Text, List<Int>> {
   claim every name: Text, number: Int {
-    (result.has(name) and result[name].has(number)) == has_shipped_as(history.holders, name, number)
+    (result.has(name) and result[name].has(number)) == has_shipped_as(shipped, name, number)
   }
 
   var numbers = Map<Text, List<Int>>()
-  for number, holders in history.holders {
+  for number, holders in shipped {
     invariant every name: Text, other: Int {
       (numbers.has(name) and numbers[name].has(other))
-        == (not _rest.has(other) and has_shipped_as(history.holders, name, other))
+        == (not _rest.has(other) and has_shipped_as(shipped, name, other))
     }
 
     spec earlier = numbers

@@ -641,3 +641,8 @@ test "a whole enum may be deleted, and has its history if it comes back" {
   expect updated([`message M { enum E { Z; B; } }`], shipped).0
     == `message M { enum E { Z = 0; B = 2; reserved 1; /* was A */ } }`
 }
+
+test "fields that shipped with one number aren't aliases" {
+  expect refusal_in_a("bool a = 1;", ["bool a = 1; bool b = 1;"])
+    .starts_with("a and b have both shipped as 1.")
+}

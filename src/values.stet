@@ -1,7 +1,7 @@
 // Decides what one enum's numbers should be.
 import ./allocation { Request }
 import ./history { History, Signature }
-import ./matching
+import ./matching { Match }
 import ./plan { Plan }
 import ./reservations
 import ./rewrite { Numbering }
@@ -12,12 +12,16 @@ import ./tokens { Problem }
 pub fn decide(enum: Enum, signatures: [Signature], history: History) -> Plan {
   require signatures.size == enum.fields.size
 
-  matches = matching.find(enum, signatures, history)
+  judged = matching.find_values(enum, signatures, history)
+  matches = judged.map(each => each.choice.found)
+  var seen = History { reserved: history.reserved }
   for index, found in matches {
     if found is :kept(_) { continue }
-    reservations.check_not_barred(enum, history, enum.fields[index], signatures[index])
+    seen.holders = judged[index].seen
+    reservations.check_not_barred(enum, seen, enum.fields[index], signatures[index])
   }
 
+  if not enum.allows_aliases { check_no_aliases(enum, matches) }
   requests = List.filled_by(matches.size, index => Request {
     kept: if matches[index] is :kept(number) { number } else { none },
     written: enum.fields[index].number,
@@ -33,4 +37,22 @@ pub fn decide(enum: Enum, signatures: [Signature], history: History) -> Plan {
   reservations.check_zero(enum, history, in_use)
   missing = reservations.missing(enum, history, in_use)
   Plan { numbering: Numbering { numbers, reservations: missing }, matches }
+}
+
+// There's a match for each value.
+fn check_no_aliases(enum: Enum, matches: [Match]) {
+  var keepers = Map<Int, Size>()
+  for index, found in matches {
+    :kept(number) = found else continue
+    if keepers.get(number) is some(earlier) {
+      value = enum.fields[index]
+      fail Problem {
+        line: value.line,
+        message: "{value.name} and {enum.fields[earlier].name} are aliases, so both would keep "
+          + "{number}. Add `option allow_alias = true;` to {enum.name}, or delete one of them",
+      }
+    }
+
+    keepers[number] = index
+  }
 }

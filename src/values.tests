@@ -89,3 +89,64 @@ test "what's refused for a field is refused for a value" {
   ]
   expect changes("B = 0; ~A", ["A = 0;", "B = 0;"]) == []
 }
+
+const alias = "option allow_alias = true;"
+
+test "each alias keeps the number, which is reserved once they've all gone" {
+  shipped: List<Str> = ["A = 1; B = 1;", "B = 1; C = 1;", "C = 1; D = 1;"]
+  name = each("A", "B", "C", "D")
+  expect changes("{name} = 2;", shipped) == ["E.{name} = 1: restored its shipped number"]
+  expect changes("{alias} A = 1; D;", shipped) == ["E.D = 1: restored its shipped number"]
+  expect changes("", shipped) == ["E reserves 1: was A, B, C, D"]
+}
+
+test "two aliases can't keep one number without the option" {
+  edited = each("A = 1; B = 1;", "A = 1; B = 2;", "option allow_alias = false; A; B;")
+  expect changes(edited, ["A = 1; B = 1;"]) == [
+    "refused: B and A are aliases, so both would keep 1. "
+      + "Add `option allow_alias = true;` to E, or delete one of them",
+  ]
+}
+
+test "names that only shipped apart aren't aliases, until a mark connects them" {
+  shipped: List<Str> = ["A = 1; B = 1;", "C = 1; D = 1;"]
+  expect changes("{alias} A = 1; C = 1;", shipped)[0]
+    .starts_with("refused: A and C have both shipped as 1.")
+  expect changes("{alias} B = 1; C = 1; ~A D = 1;", shipped) == []
+}
+
+test "an alias is renamed by itself" {
+  shipped: List<Str> = ["A = 1; B = 1;"]
+  expect changes("{alias} C; ~A B = 1;", shipped) == ["E.C = 1: restored its shipped number"]
+  expect changes("{alias} C = 1; ~A D = 1; ~B", shipped) == []
+  expect changes("{alias} B = 1; ~A A = 1; ~B", shipped) == []
+  expect changes("{alias} C = 1; ~A D = 1; ~A", shipped)[0]
+    .starts_with("refused: D and C can't both be the value that shipped as 1.")
+  expect changes("{alias} C = 1; B;", shipped + ["C = 1; ~A"])
+    == ["E.B = 1: restored its shipped number"]
+}
+
+test "a new value with a renamed alias's old name doesn't get its number" {
+  shipped: List<Str> = ["Z = 0; A = 1; B = 1;"]
+  expect changes("{alias} Z = 0; A; B = 1; C = 1; ~A", shipped) == ["E.A = 2: new value"]
+  expect changes("{alias} Z = 0; A; B = 1; C = 1;", shipped + ["B = 1; C = 1; ~A"])
+    == ["E.A = 2: 1 has shipped as C"]
+}
+
+test "an old name that has shipped beside a later one is its alias" {
+  beside = each("B = 1; ~A A = 1;", "C = 1; ~B A = 1;")
+  shipped: List<Str> = ["A = 1;", "B = 1; ~A", beside]
+  expect changes("A;", shipped) == ["E.A = 1: restored its shipped number"]
+  expect changes("{alias} {beside.replace(" = 1", "")}", shipped).map(line => line.cut(' ').1)
+    == ["= 1: restored its shipped number", "= 1: restored its shipped number"]
+}
+
+test "an alias isn't renumbered just because a release has reserved its number" {
+  expect changes("A = 1;", ["A = 1; B = 1;", "reserved 1;"])[0]
+    .starts_with("refused: A has shipped as 1, but a release has reserved 1.")
+}
+
+test "one alias is enough to keep 0" {
+  expect changes("B = 0;", ["A = 0; B = 0;"]) == []
+  expect changes("", ["A = 0; B = 0;"])[0].starts_with("refused: E would retire 0 (A, B),")
+}
