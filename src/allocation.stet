@@ -174,12 +174,27 @@ pub fn allocate(requests: [Request], shipped: Set<Int>, blocked: [Range]) -> Lis
 
 // Returns a number for each of an enum's values. The first gets 0 if it can, since cars take a
 // missing value for 0.
-pub fn allocate_values(requests: [Request], shipped: Set<Int>, blocked: [Range]) -> List<Int> {
+pub fn allocate_values(
+  requests: [Request],
+  shipped: Set<Int>,
+  blocked: [Range],
+  allows_aliases: Bool = false,
+) -> List<Int> {
   var pool = Pool { kind: :enum, taken: copy shipped, blocked }
   var chosen = requests.map(request => request.kept)
+
+  // The numbers that stay on a value that they're written on. Only those can get a new alias.
+  var staying = Set<Int>()
+  for request in requests {
+    if request.kept is some(number) and request.written == number { staying.add(number) }
+  }
+
   for index, request in requests {
-    if request.kept is none and request.written is some(number) and pool.is_free(number) {
+    if request.kept is none
+        and request.written is some(number)
+        and (pool.is_free(number) or (allows_aliases and staying.has(number))) {
       pool.taken.add(number)
+      staying.add(number)
       chosen[index] = number
     }
   }

@@ -397,3 +397,21 @@ test "a shipped 0 isn't retired" with scenarios {
       + "Keep the value, and mark any rename. To override this, reserve 0 by hand",
   )
 }
+
+test "aliases are kept, added and retired" with scenarios {
+  start = `enum Gear {|  option allow_alias = true;|  PARK = 0;|`
+  expect_run(
+    [proto3(start + `  REVERSE = 1;|  DRIVE = 2;|  FORWARD = 2;|  CRAWL = 3;|  LOW = 3;|}`)],
+    proto3(start + `  STOP = 0;|  NEUTRAL = 1;|  REVERSE = 5;|  FORWARD = 2;|}`),
+    reported([
+      "6: Gear.NEUTRAL = 4: new value, and 1 has shipped as REVERSE",
+      "7: Gear.REVERSE = 1: restored its shipped number",
+      "2: Gear reserves 3: was CRAWL, LOW",
+    ]),
+    proto3(
+      start
+        + `  STOP = 0;|  NEUTRAL = 4;|  REVERSE = 1;|  FORWARD = 2;|`
+        + `  reserved 3;  // was CRAWL, LOW|}`
+    ),
+  )
+}

@@ -28,7 +28,8 @@ pub fn decide(enum: Enum, signatures: [Signature], history: History) -> Plan {
   })
 
   blocked = enum.reserved + history.reserved.keys()
-  numbers = allocation.allocate_values(requests, Set.of(history.holders.keys()), blocked) catch e {
+  shipped = Set.of(history.holders.keys())
+  numbers = allocation.allocate_values(requests, shipped, blocked, enum.allows_aliases) catch e {
     value = enum.fields[e.index]
     fail Problem { line: value.line, message: "there's no number left for {value.name}" }
   }

@@ -150,3 +150,26 @@ test "one alias is enough to keep 0" {
   expect changes("B = 0;", ["A = 0; B = 0;"]) == []
   expect changes("", ["A = 0; B = 0;"])[0].starts_with("refused: E would retire 0 (A, B),")
 }
+
+test "a new value shares a number that another is written with and keeps" {
+  edited = each("A = 1; B = 1;", "B = 1; A = 1;", "A = 1; B = 7; C = 7;", "B = 1; ~A A = 1;")
+  expect changes("{alias} {edited}", ["A = 1;"]) == []
+  expect changes(edited, ["A = 1;"])[0].contains(": new value")
+}
+
+test "a new value doesn't share a number that's only restored, or that nobody keeps" {
+  expect changes("{alias} A{each("", " = 2")}; B = 1;", ["A = 1;"])
+    == ["E.A = 1: restored its shipped number", "E.B = 2: new value, and 1 has shipped as A"]
+  expect changes("{alias} B = 1; C = 1;", ["A = 1;"]) == [
+    "E.B = 0: new value, and 1 has shipped as A",
+    "E.C = 2: new value, and 1 has shipped as A",
+    "E reserves 1: was A",
+  ]
+  expect changes("{alias} B = 1; C = 1; reserved 1;")
+    == ["E.B = 0: new value", "E.C = 2: new value"]
+}
+
+test "a shipped value doesn't become another's alias" {
+  expect changes("{alias} A = 1; B = 1;", ["A = 1; B = 2;"])
+    == ["E.B = 2: restored its shipped number"]
+}
