@@ -3,11 +3,12 @@
 ## Open questions
 Each says what the program does for now.
 
-- **Does an alias that was renamed keep its number under its old name too?** Only if a release
-  declares the old name beside the new one, or a later one. Otherwise the old name is a new value,
-  as for a field, since giving it the number could break rule 12. It still shares the number if it's
-  written as an alias. The catch is an old name that came back as an alias after the renamed value
-  was deleted: the releases read the same either way, so its number isn't restored if it's changed.
+- **Is a renamed alias's old name still an alias?** It is if a release declares it beside the new
+  name, or a later one. Otherwise it's a new value, as for a field, while the renamed value is in my
+  file or once the old name has shipped with another number. That leaves an old name that comes back
+  after the renamed value was deleted. It gets the number back, as any deleted alias does. The
+  alternative is a fresh number, but the releases don't show whether it has already come back and
+  shipped, so that could break rule 13.
 
 ## Rules that must always hold
 Rules 2, 4 and 6 leave out extensions.

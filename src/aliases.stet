@@ -7,7 +7,11 @@ pub type Aliases { by_number: Map<Int, Relations> }
 
 // A family has the names that aliases and renames connect. The links are the renames that left
 // their old names behind, so they lead along one value's names and never to an alias.
-type Relations { families: List<Set<Text>>, to_former: Links, to_later: Links }
+type Relations {
+  families: List<Set<Text>>,
+  to_former: Links = Links {},
+  to_later: Links = Links {},
+}
 
 type Links { targets: Map<Text, List<Text>> = Map() }
 
@@ -18,14 +22,45 @@ fn Links.reached_from(self, names: [Text]) -> Set<Text> {
   graph.reachable(names, name => @targets.get(name) else [])
 }
 
+// What shows that a renamed value's old name now stands for another value.
+type Evidence {
+  // The names of the edited values, and those in their marks.
+  present: Set<Text>,
+  // How many numbers each name has shipped with.
+  number_counts: Map<Text, Int>,
+}
+
+fn Evidence.new(history: History, edited: [Signature]) -> Evidence {
+  var number_counts = Map<Text, Int>()
+  for _, holders in history.holders {
+    for name in names_of(holders) { number_counts.increment(name) }
+  }
+
+  present = Set.of(edited.flat_map(value => [value.name] + value.former_names))
+  Evidence { present, number_counts }
+}
+
+fn names_of(values: [Signature]) -> Set<Text> { Set.of(values.map(value => value.name)) }
+
 // `edited` are the enum's present values, whose marks may connect names that have shipped.
 pub fn Aliases.new(history: History, edited: [Signature]) -> Aliases {
   marked = edited.filter(value => not value.former_names.is_empty())
+  evidence = Evidence(history, edited)
   var by_number = Map<Int, Relations>()
   for number, groups in history.aliases {
     holders = history.holders[number]
-    names = Set.of(holders.map(holder => holder.name))
-    by_number[number] = Relations(groups, renames_from(names, holders), renames_from(names, marked))
+    names = names_of(holders)
+    shipped = renames_from(names, holders)
+    var relations = Relations {
+      families: families_of(groups, shipped + renames_from(names, marked)),
+    }
+
+    for rename in final_renames(groups, shipped, evidence) {
+      relations.to_former.add(rename.later, rename.former)
+      relations.to_later.add(rename.former, rename.later)
+    }
+
+    by_number[number] = relations
   }
 
   Aliases { by_number }
@@ -44,29 +79,21 @@ fn renames_from(names: Set<Text>, values: [Signature]) -> List<Rename> {
   renames
 }
 
-// Each group has the names that one release declares with the number.
-fn Relations.new(groups: [List<Text>], shipped: [Rename], edited: [Rename]) -> Relations {
-  var relations = Relations {
-    families: families_of(groups, shipped + edited),
-    to_former: Links {},
-    to_later: Links {},
-  }
+// Returns the renames that left their old names behind. Each group has the names that one release
+// declares with the number.
+fn final_renames(groups: [List<Text>], renames: [Rename], evidence: Evidence) -> List<Rename> {
+  var links = Links {}
+  for rename in renames { links.add(rename.former, rename.later) }
+  renames.filter(rename => {
+    beside = groups.filter(group => group.has(rename.former))
+    later_names = links.reached_from([rename.later]).keys().filter(name => name != rename.former)
+    if beside.is_empty() { return true }
+    if beside.any(group => later_names.any(name => group.has(name))) { return false }
 
-  var all_renames = Links {}
-  for rename in shipped { all_renames.add(rename.former, rename.later) }
-  for rename in shipped {
-    // An old name that has shipped beside a later one went on as its alias.
-    later_names = all_renames.reached_from([rename.later])
-    is_alias = groups.any(
-      group => group.has(rename.former)
-        and group.any(name => name != rename.former and later_names.has(name))
-    )
-    if is_alias { continue }
-    relations.to_former.add(rename.later, rename.former)
-    relations.to_later.add(rename.former, rename.later)
-  }
-
-  relations
+    // The releases don't show whether the old name was an alias before the rename, or came back as
+    // one afterward.
+    later_names.any(name => evidence.present.has(name)) or evidence.number_counts[rename.former] > 1
+  })
 }
 
 fn families_of(groups: [List<Text>], renames: [Rename]) -> List<Set<Text>> {

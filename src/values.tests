@@ -141,6 +141,16 @@ test "an old name that has shipped beside a later one is its alias" {
     == ["= 1: restored its shipped number", "= 1: restored its shipped number"]
 }
 
+test "so is one that came back as an alias once the renamed value had gone" {
+  shipped: List<Str> = ["A = 1;", "B = 1; ~A D = 1;", "A = 1; D = 1;"]
+  expect changes("{alias} A = 7; D = 1;", shipped) == ["E.A = 1: restored its shipped number"]
+}
+
+test "an old name that has a number of its own doesn't return to its aliases" {
+  expect changes("{alias} A = 1; D = 1;", ["A = 1; D = 1;", "B = 1; ~A D = 1; A = 2;"])
+    == ["E.A = 2: restored its shipped number"]
+}
+
 test "an alias isn't renumbered just because a release has reserved its number" {
   expect changes("A = 1;", ["A = 1; B = 1;", "reserved 1;"])[0]
     .starts_with("refused: A has shipped as 1, but a release has reserved 1.")
