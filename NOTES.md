@@ -8,7 +8,8 @@ Each says what the program does for now.
   file or once the old name has shipped with another number. That leaves an old name that comes back
   after the renamed value was deleted. It gets the number back, as any deleted alias does. The
   alternative is a fresh number, but the releases don't show whether it has already come back and
-  shipped, so that could break rule 13.
+  shipped, so that could break rule 13. If the renamed value then comes back too, it takes the
+  number, and the old name keeps it only if both are written with it, as aliases.
 
 ## Rules that must always hold
 Rules 2, 4 and 6 leave out extensions.

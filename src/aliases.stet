@@ -122,12 +122,11 @@ pub fn Aliases.leave_out(
 ) -> List<Signature> {
   relations = @by_number.get(number) else return holders
   own = relations.to_former.reached_from(names).union(relations.to_later.reached_from(names))
-  var left = copy holders
-  for family in relations.families {
-    if names.any(name => family.has(name)) {
-      left.retain(holder => own.has(holder.name) or not family.has(holder.name))
-    }
-  }
+  families = relations.families.filter_map(family => if names.any(name => family.has(name)) {
+    family.difference(own)
+  } else {
+    none
+  })
 
-  left
+  holders.filter(holder => not families.any(aliases => aliases.has(holder.name)))
 }
