@@ -36,10 +36,13 @@ table Noise | words: Str {
 type Written = right | hexadecimal | missing | zero | wrong
 type Ending = same_line | lf | crlf
 
+type Value = value(Written, is_negative: Bool, has_options: Bool) | deleted_value
+
 type Item =
   | field(Declaration, Written, has_options: Bool)
   | oneof(Written)
   | deleted_field
+  | enum(List<Value>, opening: Ending, closing: Ending)
   | noise(Noise)
   | open_message(Ending)
   | open_group(Written, Ending)
@@ -106,6 +109,12 @@ fn Writer.add_item(edit self, item: Item) {
       @shipped.add(" bool f{number} = {number};")
       @open[@open.size - 1].deleted.push(number)
     }
+    :enum(values, opening, closing) => {
+      @add_words("enum E{number}")
+      @open_body(opening)
+      for value in values { @add_value(value) }
+      @close_body(closing)
+    }
     :noise(noise) => @add_words(noise.words.replace("#", "{number}"))
     :open_message(ending) => {
       @add_words("message M{number}")
@@ -117,6 +126,32 @@ fn Writer.add_item(edit self, item: Item) {
       @open_body(ending)
     }
     :close(ending) => if @open.size > 1 { @close_body(ending) }
+  }
+}
+
+fn Writer.add_value(edit self, value: Value) {
+  @last_number += 1
+  :value(written, is_negative, has_options) = value else {
+    @shipped.add(" f{@last_number} = {@last_number};")
+    @open[@open.size - 1].deleted.push(@last_number)
+    return
+  }
+
+  @add_words("f{@last_number}")
+  if is_negative { @add_negative_number(written) } else { @add_number(written) }
+  @add_words(if has_options { `[ ( a ) = -7 , ( b ) = "];" ] ;` } else { ";" })
+}
+
+fn Writer.add_negative_number(edit self, written: Written) {
+  number = @last_number
+  right = " = -{number}"
+  (before, after) = (@gap(), @gap())
+  match written {
+    :right => @add("=-{number}")
+    :hexadecimal => @add("={before}-{after}0x{number.hex(4)}")
+    :missing => @add_each(right, "", right)
+    :zero => @add_each(right, "={before}0", "={before}-{number}")
+    :wrong => @add_each(right, "={before}-{after}{number + 9}", "={before}{after}-{number}")
   }
 }
 

@@ -70,6 +70,14 @@ fn Project.new(package: Package?) -> Project {
     ]
   }
 
+  // An enum's values are held as fields, and are written without their types.
+  for id in 4..6 {
+    types[id].fields = [
+      Numbered { field: Field { name: :a }, number: id },
+      Numbered { field: Field { name: :b }, number: -id },
+    ]
+  }
+
   Project { types, package: name, shipped_package: name }
 }
 
@@ -133,7 +141,8 @@ fn Project.declaration(self, id: Id) -> Text {
   var text = "{if id < 4 { "message" } else { "enum" }} {@name(id)} \{ {comment(@marks(id))}\n"
   for each in declared.fields {
     number = if each.number is some(written) { " = {written}" } else { "" }
-    text.add("{@type_text(id, each.field)} {each.field.name.name}{number};\n")
+    type_text = if id < 4 { @type_text(id, each.field) } else { "" }
+    text.add("{type_text} {each.field.name.name}{number};\n")
   }
 
   for inner in 0..6 {
@@ -243,7 +252,7 @@ fn Project.run(edit self) {
     == saved.map(each => each.bytes)
 
   for outcome in outcomes[..2] { @read_back(outcome.bytes.utf8_lossy()) }
-  for id in 0..4 {
+  for id in 0..6 {
     if present[id] { @check(id, before[id].reserved) }
   }
 }
@@ -281,7 +290,7 @@ fn can_read(known: Field, sent: Field) -> Bool {
     and (known.value == sent.value or (known.value == :int64 and sent.value == :int32))
 }
 
-// Checks rules 1 to 5 of NOTES.md for one message.
+// Checks rules 1 to 5 of NOTES.md for one message, or 12 and 13 for one enum.
 fn Project.check(self, id: Id, reserved_before: [Int]) {
   now = @types[id]
   versions = @shipped.filter(each => each.id == id).map(each => each.declared)
@@ -344,7 +353,7 @@ fn play(package: Package?, rounds: [List<Step>]) {
 
 type Rounds = List<List<Step>> where it.size <= 6
 
-test "every message keeps its history through renames and moves" (
+test "every message and enum keeps its history through renames and moves" (
   package: Package?,
   rounds: Rounds,
 ) {
