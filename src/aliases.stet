@@ -13,6 +13,8 @@ type Relations {
   to_later: Links = Links {},
 }
 
+pub spec fn Aliases.has(self, number: Int) -> Bool { @by_number.has(number) }
+
 type Links { targets: Map<Text, List<Text>> = Map() }
 
 fn Links.add(edit self, from: Str, to: Str) { @targets.get_or_insert(from, []).push(to) }
@@ -44,6 +46,10 @@ fn names_of(values: [Signature]) -> Set<Text> { Set.of(values.map(value => value
 
 // `edited` are the enum's present values, whose marks may connect names that have shipped.
 pub fn Aliases.new(history: History, edited: [Signature]) -> Aliases {
+  claim every number: Int {
+    if result.has(number) { history.aliases.has(number) }
+  }
+
   marked = edited.filter(value => not value.former_names.is_empty())
   evidence = Evidence(history, edited)
   var by_number = Map<Int, Relations>()
@@ -120,6 +126,9 @@ pub fn Aliases.leave_out(
   number: Int,
   holders: [Signature],
 ) -> List<Signature> {
+  claim every holder in result { holders.has(holder) }
+  claim @has(number) or result == holders
+
   relations = @by_number.get(number) else return holders
   own = relations.to_former.reached_from(names).union(relations.to_later.reached_from(names))
   families = relations.families.filter_map(family => if names.any(name => family.has(name)) {

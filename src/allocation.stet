@@ -1,6 +1,6 @@
 // Chooses the numbers of one message's fields, or of one enum's values.
 import ./numbers {
-  Range, is_covered, is_valid, max_number, max_short_number, max_value, range_with,
+  Range, is_covered, is_int32, is_valid, max_number, max_short_number, max_value, range_with,
 }
 import ./types { Kind }
 
@@ -172,6 +172,42 @@ pub fn allocate(requests: [Request], shipped: Set<Int>, blocked: [Range]) -> Lis
   chosen.map(number => number else panic("the last loop numbers every field"))
 }
 
+pub spec fn is_unused_value(number: Int, shipped: Set<Int>, blocked: [Range]) -> Bool {
+  is_int32(number) and not shipped.has(number) and not is_covered(blocked, number)
+}
+
+// Whether a shipped value is written with the number that it keeps.
+pub spec fn stays_on_one(requests: [Request], number: Int) -> Bool {
+  any request in requests { request.kept == number and request.written == number }
+}
+
+// What holds while an enum's numbers are being chosen.
+spec fn are_values_sound(
+  requests: [Request],
+  shipped: Set<Int>,
+  pool: Pool,
+  chosen: [Int?],
+  allows_aliases: Bool,
+) -> Bool {
+  chosen.size == requests.size
+    and (every number in shipped { pool.taken.has(number) })
+    and every i in 0..chosen.size {
+      if requests[i].kept is some(kept) {
+        chosen[i] == kept
+      } else if chosen[i] is some(number) {
+        pool.taken.has(number)
+          and if allows_aliases and requests[i].written == number {
+            is_unused_value(number, shipped, pool.blocked) or stays_on_one(requests, number)
+          } else {
+            is_unused_value(number, shipped, pool.blocked)
+              and every j in 0..chosen.size { i == j or chosen[j] != number }
+          }
+      } else {
+        true
+      }
+    }
+}
+
 // Returns a number for each of an enum's values. The first gets 0 if it can, since cars take a
 // missing value for 0.
 pub fn allocate_values(
@@ -180,6 +216,26 @@ pub fn allocate_values(
   blocked: [Range],
   allows_aliases: Bool = false,
 ) -> List<Int> {
+  proved require every request in requests {
+    if request.kept is some(kept) { shipped.has(kept) }
+  }
+
+  claim if succeeds { result.size == requests.size }
+
+  // A value gets the number that it keeps, or an unused one of its own, or is written as an alias.
+  claim if succeeds {
+    every i in 0..requests.size {
+      if requests[i].kept is some(kept) {
+        result[i] == kept
+      } else if allows_aliases and requests[i].written == result[i] {
+        is_unused_value(result[i], shipped, blocked) or stays_on_one(requests, result[i])
+      } else {
+        is_unused_value(result[i], shipped, blocked)
+          and every j in 0..requests.size { i == j or result[j] != result[i] }
+      }
+    }
+  }
+
   var pool = Pool { kind: :enum, taken: copy shipped, blocked }
   var chosen = requests.map(request => request.kept)
 
@@ -190,6 +246,15 @@ pub fn allocate_values(
   }
 
   for index, request in requests {
+    invariant are_values_sound(requests, shipped, pool, chosen, allows_aliases)
+    invariant every i in 0..requests.size {
+      chosen[i] == requests[i].kept or (i < index and chosen[i] == requests[i].written)
+    }
+
+    invariant every number in staying {
+      is_unused_value(number, shipped, blocked) or stays_on_one(requests, number)
+    }
+
     if request.kept is none
         and request.written is some(number)
         and (pool.is_free(number) or (allows_aliases and staying.has(number))) {
@@ -201,6 +266,9 @@ pub fn allocate_values(
 
   var next = 1
   for index in 0..requests.size {
+    invariant are_values_sound(requests, shipped, pool, chosen, allows_aliases)
+    invariant every i in 0..index { chosen[i] is not none }
+
     if chosen[index] is not none { continue }
     first = if index == 0 { 0 } else { next }
     number = pool.lowest_free(first, max_value) else fail OutOfNumbers { index }

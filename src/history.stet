@@ -29,7 +29,12 @@ pub fn signature_of(catalog: Catalog, tree: Tree, message: Message, field: Field
 }
 
 // One thing that a release can say about a message.
-pub type Fact = held(Int, Signature) | required(Int) | reserved(Range) | extensions(Range)
+pub type Fact =
+  | held(Int, Signature)
+  | required(Int)
+  | reserved(Range)
+  | extensions(Range)
+  | aliased(Int)
 
 pub spec fn History.records(self, fact: Fact) -> Bool {
   match fact {
@@ -37,6 +42,7 @@ pub spec fn History.records(self, fact: Fact) -> Bool {
     :required(number) => @required.has(number)
     :reserved(range) => @reserved.has(range)
     :extensions(range) => @extensions.has(range)
+    :aliased(number) => @aliases.has(number)
   }
 }
 
@@ -79,7 +85,12 @@ spec fn message_states(catalog: Catalog, tree: Tree, message: Message, fact: Fac
     }
     :reserved(range) => message.reserved.has(range)
     :extensions(range) => message.extensions.has(range)
+    :aliased(number) => message.kind is :enum and is_repeated(message.fields, number)
   }
+}
+
+spec fn is_repeated(values: [Field], number: Int) -> Bool {
+  values.count(value => value.number == number) > 1
 }
 
 spec fn messages_state(
@@ -222,12 +233,26 @@ fn History.add(edit self, catalog: Catalog, tree: Tree, path: Str, message: Mess
 }
 
 fn add_aliases(edit aliases: Map<Int, List<List<Text>>>, values: [Field]) {
+  claim every number: Int {
+    aliases.has(number) == ((old aliases).has(number) or is_repeated(values, number))
+  }
+
   var names = Map<Int, List<Text>>()
-  for value in values {
+  for at, value in values {
+    invariant every number: Int {
+      values[..at].count(done => done.number == number)
+        == if names.has(number) { names[number].size } else { 0 }
+    }
+
     if value.number is some(number) { names.get_or_insert(number, []).push(value.name) }
   }
 
   for number, group in names {
+    invariant every other: Int {
+      aliases.has(other)
+        == ((old aliases).has(other) or (not _rest.has(other) and is_repeated(values, other)))
+    }
+
     if group.size > 1 { aliases.get_or_insert(number, []).push_unique(group) }
   }
 }

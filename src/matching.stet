@@ -6,7 +6,7 @@ import ./history { History, Signature }
 import ./numbers { Range, is_covered, range_with }
 import ./syntax { Enum, Field, Message }
 import ./terms {
-  can_keep, has_shipped_as, has_shipped_mark, is_clear, is_clear_edit, is_due, is_heir,
+  can_keep, has_had, has_shipped_as, has_shipped_mark, is_clear, is_clear_edit, is_due, is_heir,
   is_in_a_rename, is_latest, is_live, is_owed, shipped_name, was_named,
 }
 import ./tokens { Problem }

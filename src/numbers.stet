@@ -26,6 +26,8 @@ pub fn is_valid(number: Int) -> Bool {
   1 <= number <= max_number and not (19_000 <= number <= 19_999)
 }
 
+pub spec fn is_int32(number: Int) -> Bool { -(1 << 31) <= number < 1 << 31 }
+
 pub spec fn is_covered(ranges: [Range], number: Int) -> Bool {
   any range in ranges { range.first <= number <= range.last }
 }

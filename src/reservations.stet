@@ -154,6 +154,11 @@ pub fn check_required(message: Message, history: History, matches: [Match], in_u
 
 // Cars take a missing value for 0, so an enum can't do without the value that shipped with it.
 pub fn check_zero(enum: Enum, history: History, in_use: Set<Int>) {
+  claim fails
+    == (history.holders.has(0)
+      and not in_use.has(0)
+      and not is_covered(enum.reserved + history.reserved.keys(), 0))
+
   holders = history.holders.get(0) else return
   if in_use.has(0) or range_with(enum.reserved + history.reserved.keys(), 0) is not none { return }
   names = Set.of(holders.map(holder => holder.name)).keys()

@@ -34,6 +34,12 @@ pub spec fn has_shipped_as(holders: Map<Int, List<Signature>>, name: Text, numbe
   holders.has(number) and any holder in holders[number] { holder.name == name }
 }
 
+// Whether a number has shipped with the field's name, or with one in its marks.
+pub spec fn has_had(holders: Map<Int, List<Signature>>, field: Signature, number: Int) -> Bool {
+  has_shipped_as(holders, field.name, number)
+    or any former in field.former_names { has_shipped_as(holders, former, number) }
+}
+
 // Whether any field has shipped with a mark that gives this name.
 pub spec fn has_shipped_mark(holders: Map<Int, List<Signature>>, name: Text) -> Bool {
   any number: Int {

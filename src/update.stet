@@ -41,6 +41,18 @@ fn number_files(
     }
   }
 
+  // The same goes for each enum and its values.
+  claim before values.decide(enum, signatures, past) {
+    (every fact: Fact {
+      past.records(fact)
+        == has_shipped(catalog, releases, :enum, catalog.identity_of(enum.name), fact)
+    })
+      and signatures.size == enum.fields.size
+      and every i in 0..signatures.size {
+        is_signature_of(catalog, edited, enum, enum.fields[i], signatures[i])
+      }
+  }
+
   histories = history.collect(catalog, releases, :message)
   enum_histories = history.collect(catalog, releases, :enum)
   extensions.check_numbers(catalog, edited, releases, histories)

@@ -5,10 +5,50 @@ part of matching
 // the value may have, or is written with, but for its aliases.
 pub data Judged { choice: Choice, names: List<Text>, seen: Map<Int, List<Signature>> }
 
+// What's proved of the value at position `i`.
+pub spec fn is_right(
+  enum: Enum,
+  signatures: [Signature],
+  history: History,
+  i: Int,
+  judged: Judged,
+) -> Bool {
+  0 <= i < signatures.size
+    and i < enum.fields.size
+    and (if judged.choice.found is :kept(number) {
+      has_had(history.holders, signatures[i], number)
+        and (history.aliases.has(number) or is_heir(signatures[i], history.holders[number]))
+        and not is_covered(history.reserved.keys(), number)
+        and not is_covered(enum.reserved + enum.extensions, number)
+    } else {
+      true
+    })
+    and (every number: Int {
+      if is_due(history.holders, signatures[i], number)
+          and not history.aliases.has(number)
+          and (signatures[i].former_names.size > 0
+            or not is_in_a_rename(signatures, signatures[i].name))
+          and not is_covered(history.reserved.keys() + enum.reserved + enum.extensions, number) {
+        judged.choice.found == :kept(number)
+      }
+    })
+    and (if enum.fields[i].number is some(written)
+        and history.holders.has(written)
+        and not history.aliases.has(written) {
+          judged.seen.has(written) and judged.seen[written] == history.holders[written]
+        } else {
+          true
+        })
+}
+
 // Returns a match for each of the enum's values, whose signatures are given. Aliases may keep one
 // number.
 pub fn find_values(enum: Enum, signatures: [Signature], history: History) -> List<Judged> {
   require signatures.size == enum.fields.size
+  claim if succeeds { result.size == signatures.size }
+  claim if succeeds {
+    every i in 0..result.size { is_right(enum, signatures, history, i, result[i]) }
+  }
 
   matcher = Matcher(enum, history)
   aliases = Aliases(history, signatures)
@@ -16,12 +56,21 @@ pub fn find_values(enum: Enum, signatures: [Signature], history: History) -> Lis
   // A renamed value takes its numbers from its old names, but not from its aliases.
   var renamed = Set<(Int, Text)>()
   for index, signature in signatures {
+    invariant every key in renamed {
+      any name: Text {
+        is_in_a_rename(signatures, name) and has_shipped_as(history.holders, name, key.0)
+      }
+    }
+
     if signature.former_names.is_empty() { continue }
     renamed.extend(matcher.judge_value(aliases, enum.fields[index], signature, Set()).owned_names())
   }
 
   var all_judged = List<Judged>(), owners = Map<(Int, Text), Text>()
   for index, signature in signatures {
+    invariant all_judged.size == index
+    invariant every i in 0..index { is_right(enum, signatures, history, i, all_judged[i]) }
+
     value = enum.fields[index]
     judged = matcher.judge_value(aliases, value, signature, renamed)
     for number in judged.choice.owned {
@@ -39,6 +88,8 @@ pub fn find_values(enum: Enum, signatures: [Signature], history: History) -> Lis
 
 // Pairs each number that has shipped as the value with the names that it had there.
 fn Judged.owned_names(self) -> List<(Int, Text)> {
+  claim every key in result { @choice.owned.has(key.0) }
+
   @choice.owned.flat_map(number => @seen[number].map(holder => (number, holder.name)))
 }
 
@@ -50,6 +101,33 @@ fn Matcher.judge_value(
   renamed: Set<(Int, Text)>,
 ) -> Judged {
   proved require @is_indexed()
+  claim if succeeds {
+    every number in result.choice.owned { has_had(@holders, signature, number) }
+  }
+
+  claim if succeeds and result.choice.found is :kept(number) {
+    has_had(@holders, signature, number)
+      and (aliases.has(number) or is_heir(signature, @holders[number]))
+      and not is_covered(@retired, number)
+      and not is_covered(@reserved, number)
+  }
+
+  claim if succeeds {
+    every number: Int {
+      if @owes(signature, Set(), number)
+          and not aliases.has(number)
+          and (signature.former_names.size > 0 or not renamed.has((number, signature.name))) {
+        result.choice.found == :kept(number)
+      }
+    }
+  }
+
+  claim if succeeds
+      and value.number is some(written)
+      and @holders.has(written)
+      and not aliases.has(written) {
+    result.seen.has(written) and result.seen[written] == @holders[written]
+  }
 
   pending = @pending_renames(value, signature)
   names: List<Text> = if pending.is_empty() { [signature.name] } else { pending }
@@ -57,7 +135,16 @@ fn Matcher.judge_value(
   if value.number is some(written) and @holders.has(written) { numbers.push(written) }
 
   var seen = Map<Int, List<Signature>>()
-  for number in numbers {
+  for at, number in numbers {
+    invariant every done in numbers[..at] { seen.has(done) }
+    invariant every other: Int {
+      if seen.has(other) {
+        @holders.has(other)
+          and (aliases.has(other) or seen[other] == @holders[other])
+          and every holder in seen[other] { @holders[other].has(holder) }
+      }
+    }
+
     seen[number] = aliases.leave_out(names, number, @holders[number])
   }
 

@@ -2,20 +2,125 @@
 import ./allocation { Request }
 import ./history { History, Signature }
 import ./matching { Match }
+import ./numbers { is_covered, is_int32 }
 import ./plan { Plan }
-import ./reservations
+import ./reservations { is_reserved_by }
 import ./rewrite { Numbering }
 import ./syntax { Enum }
+import ./terms { has_had, is_barred_by_release, is_due, is_heir, is_in_a_rename }
 import ./tokens { Problem }
+
+// Whether the enum keeps its values off a number, once it has its new reservations.
+spec fn is_reserved(enum: Enum, plan: Plan, number: Int) -> Bool {
+  is_covered(enum.reserved, number) or is_reserved_by(plan.numbering.reservations, number)
+}
+
+// Whether the value has shipped with the number. Unless a release has aliases there, it's also the
+// same value as all that have.
+spec fn is_holder(history: History, value: Signature, number: Int) -> Bool {
+  has_had(history.holders, value, number)
+    and (history.aliases.has(number) or is_heir(value, history.holders[number]))
+}
 
 // `signatures` are those of the enum's values.
 pub fn decide(enum: Enum, signatures: [Signature], history: History) -> Plan {
-  require signatures.size == enum.fields.size
+  require signatures.size == enum.fields.size, enum.extensions.is_empty()
+  claim if succeeds { result.numbering.numbers.size == enum.fields.size }
+
+  // A number that has shipped goes only to a value that had it, or to one that's written as an
+  // alias of such a value.
+  claim if succeeds {
+    every i in 0..enum.fields.size {
+      number = result.numbering.numbers[i]
+      not history.holders.has(number)
+        or is_holder(history, signatures[i], number)
+        or (enum.allows_aliases
+          and enum.fields[i].number == number
+          and any j in 0..enum.fields.size {
+            enum.fields[j].number == number
+              and result.numbering.numbers[j] == number
+              and is_holder(history, signatures[j], number)
+          })
+    }
+  }
+
+  // A shipped value without aliases gets its number, whatever is written on it, unless that number
+  // is reserved or another value has been renamed from its name.
+  claim if succeeds {
+    every i in 0..enum.fields.size {
+      every number: Int {
+        if is_due(history.holders, signatures[i], number)
+            and not history.aliases.has(number)
+            and (signatures[i].former_names.size > 0
+              or not is_in_a_rename(signatures, signatures[i].name))
+            and not is_covered(history.reserved.keys() + enum.reserved, number) {
+          result.numbering.numbers[i] == number
+        }
+      }
+    }
+  }
+
+  // Nor does it get a fresh one just because a release has reserved the one that's written.
+  claim if succeeds {
+    every i in 0..enum.fields.size {
+      if enum.fields[i].number is some(written)
+          and not history.aliases.has(written)
+          and is_barred_by_release(enum, history, signatures[i], written) {
+        history.holders.has(result.numbering.numbers[i])
+      }
+    }
+  }
+
+  // Two values have one number only if the enum allows aliases, and each has either shipped with
+  // that number or is written with it.
+  claim if succeeds {
+    every i in 0..enum.fields.size {
+      every j in 0..enum.fields.size {
+        number = result.numbering.numbers[i]
+        if i != j and result.numbering.numbers[j] == number {
+          enum.allows_aliases
+            and (enum.fields[i].number == number or has_had(history.holders, signatures[i], number))
+        }
+      }
+    }
+  }
+
+  // A new number fits in an int32, and no value has one that the enum or a release reserves.
+  claim if succeeds {
+    every number in result.numbering.numbers {
+      (history.holders.has(number) or is_int32(number))
+        and not is_reserved(enum, result, number)
+        and not is_covered(history.reserved.keys(), number)
+    }
+  }
+
+  // Nobody who reads only the new file can take a shipped or once reserved number for a free one.
+  claim if succeeds {
+    every number: Int {
+      if history.holders.has(number) or is_covered(history.reserved.keys(), number) {
+        result.numbering.numbers.has(number) or is_reserved(enum, result, number)
+      }
+    }
+  }
+
+  // The command is never the first to retire a shipped 0.
+  claim if succeeds and history.holders.has(0) {
+    result.numbering.numbers.has(0) or is_covered(enum.reserved + history.reserved.keys(), 0)
+  }
 
   judged = matching.find_values(enum, signatures, history)
   matches = judged.map(each => each.choice.found)
   var seen = History { reserved: history.reserved }
   for index, found in matches {
+    invariant seen.reserved.keys() == history.reserved.keys()
+    invariant every i in 0..index {
+      if enum.fields[i].number is some(written)
+          and not history.aliases.has(written)
+          and is_barred_by_release(enum, history, signatures[i], written) {
+        matches[i] is :kept(_)
+      }
+    }
+
     if found is :kept(_) { continue }
     seen.holders = judged[index].seen
     reservations.check_not_barred(enum, seen, enum.fields[index], signatures[index])
@@ -42,8 +147,22 @@ pub fn decide(enum: Enum, signatures: [Signature], history: History) -> Plan {
 
 // There's a match for each value.
 fn check_no_aliases(enum: Enum, matches: [Match]) {
+  claim if succeeds {
+    every i in 0..matches.size {
+      if matches[i] is :kept(_) {
+        every j in 0..i { matches[j] != matches[i] }
+      }
+    }
+  }
+
   var keepers = Map<Int, Size>()
   for index, found in matches {
+    invariant every i in 0..index {
+      if matches[i] is :kept(number) {
+        keepers.has(number) and every j in 0..i { matches[j] != matches[i] }
+      }
+    }
+
     :kept(number) = found else continue
     if keepers.get(number) is some(earlier) {
       value = enum.fields[index]
