@@ -423,6 +423,9 @@ fn Matcher.without_others(self, verdicts: [Match], field: Field) -> List<Match> 
     or any a: Int, b: Int { a != b and is_owned(verdicts, a) and is_owned(verdicts, b) }
 
   numbers = verdicts.filter_map(owned_number)
+
+  // Any two of these that differ are the numbers that the second claim asks for.
+  prove every number in numbers { is_owned(verdicts, number) }
   if numbers.all(number => number == numbers[0]) { return verdicts }
   verdicts.filter(verdict => {
     number = owned_number(verdict) else return true
