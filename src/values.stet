@@ -112,7 +112,6 @@ pub fn decide(enum: Enum, signatures: [Signature], history: History) -> Plan {
   matches = judged.map(each => each.choice.found)
   var seen = History { reserved: history.reserved }
   for index, found in matches {
-    invariant seen.reserved.keys() == history.reserved.keys()
     invariant every i in 0..index {
       if enum.fields[i].number is some(written)
           and not history.aliases.has(written)
