@@ -5,7 +5,8 @@ import ./definitions
 import ./files { Place }
 import ./update
 
-// Numbers the fields of .proto files, in place. Each PATH is a file or a folder of them.
+// Numbers the fields and enum values of .proto files, in place. Each PATH is a file or a folder of
+// them.
 data Options {
   edited: Edited,
   release: List<cli.File>,  // a shipped release: a folder of .proto files, or one file

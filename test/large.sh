@@ -1,5 +1,5 @@
 #!/bin/sh
-# Runs the built program on a long history, a huge message and deep nesting.
+# Runs the built program on a long history, a huge message, huge enums and deep nesting.
 set -e
 
 # Release r has fields r to r + 19 of each message, and has reserved those before.
@@ -70,3 +70,27 @@ code=0
 timeout 20 "$PROGRAM" --release old.proto huge.proto 2> errors || code=$?
 test "$code" = 2
 grep -q 'A would retire 18000 (f18000)' errors
+
+# Of 18,000 values, every other one is replaced, and the new ones don't step over 19,000.
+awk 'BEGIN { print "enum E {"; for (v = 0; v < 18000; v++) print "V" v " = " v ";"; print "}" }' > old.proto
+awk 'BEGIN { print "enum E {"; for (v = 0; v < 18000; v++) print (v % 2 ? "W" : "V") v ";"; print "}" }' > huge.proto
+timeout 20 "$PROGRAM" --release old.proto huge.proto > report
+test "$(grep -c '^reserved' huge.proto)" = 9000
+grep -q '^V17998 = 17998;' huge.proto
+grep -q '^W17999 = 26999;' huge.proto
+
+# 9,000 pairs of aliases, and 500 aliases of 0, are all renamed and lose their numbers.
+write_aliases() {
+  awk -v name="$1" -v has_numbers="$2" 'BEGIN {
+    print "enum E { option allow_alias = true;"
+    for (v = 0; v < 18500; v++) {
+      number = has_numbers ? " = " (v < 500 ? 0 : int(v / 2)) : ""
+      print name v number ";" (name == "V" ? "" : " // @renamed-from V" v)
+    }
+    print "}"
+  }'
+}
+write_aliases V 1 > old.proto
+write_aliases W 0 > huge.proto
+timeout 60 "$PROGRAM" --release old.proto huge.proto > report
+write_aliases W 1 | cmp - huge.proto

@@ -1,5 +1,5 @@
 #!/bin/sh
-# Runs the built program on real files: README.md's example, a linked file with CR LF, and a linked
+# Runs the built program on real files: README.md's examples, a linked file with CR LF, and a linked
 # folder.
 set -e
 
@@ -43,6 +43,35 @@ message Status {
   string vin = 18;
   reserved 16;  // was odometer
   reserved 17;  // was choke
+}
+END
+"$PROGRAM" --archive shipped messages > report
+test ! -s report
+
+cat > shipped/2025.1/gear.proto <<'END'
+enum Gear {
+  PARK = 0;
+  REVERSE = 1;
+  DRIVE = 2;
+  LOW = 3;
+}
+END
+cat > messages/gear.proto <<'END'
+enum Gear {
+  PARK = 0;
+  DRIVE = 1;
+  BACK;  // @renamed-from REVERSE
+  SPORT;
+}
+END
+"$PROGRAM" --archive shipped messages > report
+diff messages/gear.proto - <<'END'
+enum Gear {
+  PARK = 0;
+  DRIVE = 2;
+  BACK = 1;  // @renamed-from REVERSE
+  SPORT = 4;
+  reserved 3;  // was LOW
 }
 END
 "$PROGRAM" --archive shipped messages > report
