@@ -1,8 +1,9 @@
 # field-numbers
 
-Numbers the fields of hand-written Protocol Buffers (`.proto`) files, so that cars on old software
-never misread a newer message. It compares your edited files with every shipped release, and edits
-them in place: it numbers new fields, restores changed numbers and reserves retired ones.
+Numbers the fields and enum values of hand-written Protocol Buffers (`.proto`) files, so that cars
+on old software never misread a newer message. It compares your edited files with every shipped
+release, and edits them in place: it numbers new fields and values, restores changed numbers and
+reserves retired ones.
 
 ## Running it
 `stet build` writes the program to `tmp/main`. Copy it to your PATH as `field-numbers`.
@@ -70,14 +71,51 @@ message Status {
 }
 ```
 
+## Enums
+An enum's values are looked after as fields are, and refused for the same reasons. Say that `Gear`
+shipped with `PARK = 0`, `REVERSE = 1`, `DRIVE = 2` and `LOW = 3`, and you edit it to:
+
+```proto
+enum Gear {
+  PARK = 0;
+  DRIVE = 1;
+  BACK;  // @renamed-from REVERSE
+  SPORT;
+}
+```
+
+The command turns that into:
+
+```proto
+enum Gear {
+  PARK = 0;
+  DRIVE = 2;
+  BACK = 1;  // @renamed-from REVERSE
+  SPORT = 4;
+  reserved 3;  // was LOW
+}
+```
+
+- Write a new value without a number, since `= 0` is a real one. So is anything from -2147483648 to
+  2147483647. A number that you write stays if it has never shipped, isn't reserved and isn't on an
+  earlier new value.
+- The other new values get the lowest free numbers from 1 up, in the order written. An enum's first
+  value gets 0 if that's free. A value can't be marked `@frequent`.
+- Cars take a missing value for 0, so an edit that would retire a shipped 0 is refused. To override
+  that, reserve 0 by hand. Deleting a whole enum is allowed.
+- To add an alias, set `option allow_alias = true` and write the same number on both values. If the
+  other one is only being restored to that number, the new one gets a fresh number.
+- Names that have shipped as aliases each keep the number, which is reserved once they've all gone.
+  An enum that has two of them without that option is refused.
+
 ## Marks
 A mark goes in a comment at the end of the line that it's about.
 
 - `@frequent` gives a new field a short number, from 1 to 15. Other fields start at 16.
-- `@renamed-from OLD` keeps the numbers of a field, a message, an enum or a package. OLD is the name
-  that it shipped with. For a type that moved, give its full name, as in `car.body.Door` or `.Door`.
-  For a file that had no package, write `""`. The mark can go once it has shipped, unless it gave a
-  field an earlier name back.
+- `@renamed-from OLD` keeps the numbers of a field, a value, a message, an enum or a package. OLD is
+  the name that it shipped with. For a type that moved, give its full name, as in `car.body.Door` or
+  `.Door`. For a file that had no package, write `""`. The mark can go once it has shipped, unless
+  it gave a field or a value an earlier name back.
 - `@not-renamed` ends a message's first line, and says that it's another message than the shipped
   one that it looks like. It may stay or go once it has shipped.
 
@@ -104,8 +142,14 @@ own `default`, keeps only one of the fields that have left a `oneof`, skips a fi
 `features.message_encoding` changed, and rejects a message without a field that used to be
 `required` and is now `optional`.
 
-**Enum values stay as they're written,** and aren't compared with the releases. Swapping two, or
-reusing a number, passes in silence, though old cars would misread them.
+**Which value comes first in an enum.** Values are never reordered, and their order isn't compared.
+In proto2 the first is the default, so a new first value changes what a missing field means. In
+proto3 the first has to be 0, and the compiler rejects the file if it isn't.
+
+**What an old car does with a value that it doesn't know.** A new value never reads as an old one,
+unless you wrote it as an alias. But with a closed enum, as in proto2, an old car sees the field as
+missing, so it takes the default, or rejects the message if the field is required. With an open one,
+as in proto3, its code gets a number that it has no name for.
 
 **Some renames without a mark go unnoticed.** The message loses its history, so it can reuse the
 numbers that it shipped with. There's no refusal or warning if:
@@ -115,7 +159,8 @@ numbers that it shipped with. There's no refusal or warning if:
 - Its old name is still declared in the edited files, as after a copy.
 - Its new name has shipped too. It then gets that name's history.
 
-An enum that's renamed without a mark is just another type, so its fields get fresh numbers.
+An enum that's renamed without a mark is just another type, so the fields of that type get fresh
+numbers, and its values have no history.
 
 **Types that never shipped together can be joined by a mark,** since that reads just like a rename
 that's declared late. If `Gear` was deleted before `Mode` first shipped, and you rename `Mode` to
@@ -125,12 +170,13 @@ its number, though old cars would misread it.
 ## What's proved
 The proofs start from the parsed files, and end at the numbers and reservations that are chosen.
 They take as given which names stand for the same message or enum, and what type each field has.
-They know a field only by its names and marks, so they can't tell apart two fields that have had one
-name.
+They know a field or a value only by its names and marks, so they can't tell apart two that have had
+one name.
 
 **The history** (src/history.stet, src/update.stet). Each message is decided against every field,
 required number, reservation and extension range that any given release declares in it, and nothing
-else. A release in which such a field has a missing or invalid number is refused.
+else. So is each enum, with its values, its reservations and which numbers have aliases. A release
+in which such a field or value has a missing or invalid number is refused.
 
 **The numbers** of each edited message, whenever the command doesn't refuse (src/plan.stet):
 
@@ -166,6 +212,24 @@ to get back. A field is *clear* if both of these hold:
 - Its name, or the old one if it has a mark, has shipped with at most one number that no release
   has reserved. Any other name of that number was renamed straight to this one, and never back.
 
+**The numbers of each edited enum,** whenever the command doesn't refuse (src/values.stet). A number
+*has aliases* if one release gives it to several of the enum's values.
+
+- A shipped number goes only to a value that has shipped with it, under its name or one in its
+  marks. Unless the number has aliases, that value has the same name as all that have had it, or
+  declared renames lead to it. The one exception needs `allow_alias`: a value that's written with
+  the number, when such a value is written with it too and keeps it.
+- A shipped value gets its number back, whatever is written on it, if the name and the number have
+  only ever shipped with each other, and neither your file nor a release reserves the number. It may
+  have a new name and one mark. Without a mark, no marked value may have or have had its name.
+- A value that's written with a number that has shipped only as that value, without aliases, never
+  gets a fresh one if a release reserves that number, unless your file reserves it too.
+- Two values have the same number only with `allow_alias`, and only if each has shipped with that
+  number or is written with it. None has a number that your file or a release reserves, and a new
+  number fits in an int32.
+- Every number that has shipped, or that a release reserved, is in use or reserved.
+- A shipped 0 is in use, unless your file or a release had already reserved it.
+
 **An extension** passes its check against the fields that have shipped with its number just when it
 has their name, or declared renames lead to it, and its type is compatible (src/extensions.stet).
 Finding those fields, and extensions with the same number, is only tested.
@@ -188,7 +252,11 @@ order. The spaces between them aren't compared.
 - Which number a field that isn't clear keeps, and whether it's refused, as after a chain of renames
   or with a mark that has already shipped. src/team.tests, src/leftovers.tests and src/reuse.tests
   try that against models.
-- That each message's numbers are written to that message, that every other byte of a changed file
+- That a valid edit of an enum is accepted, which free number a new value gets, which names are
+  aliases, and that an alias or a value whose rename has shipped keeps its number.
+  src/enum_team.tests tries those against a model, and src/parity.tests checks that values without
+  aliases get the same reports and refusals as fields.
+- That each message's or enum's numbers are written to it, that every other byte of a changed file
   stays as it was, and that a second run changes nothing. src/layout.tests generates files of many
   layouts for that.
 - Finding and parsing files, marks and labels, the other refusals, the report, and that a crash
