@@ -3,16 +3,15 @@
 ## Open questions
 Each says what the program does for now.
 
-- **Is a renamed alias's old name still an alias?** It is if a release declares it beside the new
-  name, or a later one. Otherwise it's a new value, as for a field, while the renamed value is in my
-  file or once the old name has shipped with another number. That leaves an old name that comes back
-  after the renamed value was deleted. It gets the number back, as any deleted alias does. The
-  alternative is a fresh number, but the releases don't show whether it has already come back and
-  shipped, so that could break rule 13. If the renamed value then comes back too, it takes the
-  number, and the old name keeps it only if both are written with it, as aliases.
+- **Should a release's own files pass as a fix even if they'd be refused on the main line?** Rule 16
+  gives way in two cases. One is a release that breaks rule 4, 5 or 15 by itself, as with aliases
+  without `allow_alias`. The other is two of its types that a shipped mark has joined, since with
+  one history they'd take each other's numbers. Take that mark out of the archived release.
 
 ## Rules that must always hold
-Rules 2, 4 and 6 leave out extensions.
+Rules 2, 4, 6 and 19 leave out extensions. A *fix* is a run with `--fix-of`, and its *base* is the
+release that it names. In a fix, rules 4 and 13 reserve only the base's numbers, and rule 3 compares
+a field of the base with its type there.
 
 1. A number that has ever shipped is never given to a different field.
 2. A shipped field keeps its number, even if it was renamed by declaration or the number was changed
@@ -33,6 +32,12 @@ Rules 2, 4 and 6 leave out extensions.
 14. The command is never the first to retire an enum's 0.
 15. No two values of an enum have the same number without `option allow_alias = true`, and none has
     a reserved number.
+16. As a fix, a release's own files pass unchanged, whatever other releases did with its fields and
+    values.
+17. A fix never gets a reservation for a number that only other releases have used or reserved.
+18. A fix retires no number that its base uses, unless I reserve it by hand.
+19. In a fix, a field or a value of the base keeps the number that it has there, even if another
+    release renamed it, changed its type, deleted it or reserved that number.
 
 ## Other rules
 **Numbers**
@@ -43,7 +48,7 @@ Rules 2, 4 and 6 leave out extensions.
   used.
 - Reservations are never removed. To give a field a fresh number, reserve its present one.
 - A number that any release reserved is retired for good, and its reservation is put back if it's
-  lost.
+  lost. A fix differs, by rules 17 and 19.
 - A field that's written with such a number isn't refused for it if it couldn't have kept it anyway,
   since its type has changed or the number has shipped as another field too. An extension range in
   my file counts as reserving the number. A mark that leads only to that number is refused first.
@@ -71,6 +76,11 @@ Rules 2, 4 and 6 leave out extensions.
   that they shared, and an alias's new name is one too.
 - An alias can be renamed by itself, but two values can't both be renamed from it. To give one alias
   a number of its own, rename it without a mark.
+- A renamed alias's old name is still an alias if a release declares it beside the new name, or a
+  later one. Otherwise it's a new value, as for a field, while the renamed value is in my file or
+  once the old name has shipped with another number. If it comes back after the renamed value was
+  deleted, it gets the number back, as any deleted alias does. If the renamed value then comes back
+  too, that takes the number, and the old name keeps it only if both are written with it.
 - `allow_alias` is never added or removed, even if no aliases are left.
 
 **Types**
@@ -125,6 +135,22 @@ Rules 2, 4 and 6 leave out extensions.
   lookalike.
 - A file that's left out of a run counts as lacking, so its messages can cause that refusal. So can
   the numbers that a first run gave, if they make a message a lookalike.
+
+**Fixes**
+- What these lines say of a field holds for a value too.
+- A field that the base lacks is judged against every release, as on the main line. So one that's
+  taken from a later release gets the number that it has there, unless a release has reserved it.
+- A name that a later release gave to a field of the base is a new field while that field is in the
+  fix. Otherwise it's that field, even without a mark.
+- A fix may rename a field with a mark. The field has to have its number written if that mark has
+  shipped on another number and the old name is still in the file.
+- If a field of the base has to leave its number, it takes the one that it has in another release,
+  as after the same change of type. That number has to be written if there are several, or if the
+  field's name is in a mark that has shipped. Otherwise it gets a fresh one.
+- An extension with a number that the base gives to one is compared with the base alone.
+- A fix lacks only the messages and files that its base has, so only those can make a new message
+  seem renamed, or a type's name unclear. A fix may delete a whole message or enum.
+- A file that's just as it is in the base may have exact copies, and isn't refused for its marks.
 
 **Files**
 - Only the changed files are required. So if a message is copied with a @renamed-from mark, and the
