@@ -74,6 +74,12 @@ pub fn releases_in(archive: Place) -> List<Place> {
   releases
 }
 
+// Returns which of the releases a path leads to, however it's spelled.
+pub fn position_of(given: Place, releases: [Place]) -> Size {
+  releases.find_where(release => io.is_same_file(given.path, release.path))
+    else fail error.other("{given.name} isn't one of the releases given by --release or --archive")
+}
+
 // A release may hold exact copies of a file, such as a shared one in each component's folder.
 pub fn read_release(release: Place) -> List<Source> {
   var sources = List<Source>(), positions = Map<List<u8>, Size>()

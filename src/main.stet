@@ -12,6 +12,7 @@ data Options {
   release: List<cli.File>,  // a shipped release: a folder of .proto files, or one file
   archive: List<cli.File>,  // a folder in which each entry is a shipped release
   first_release: Bool,      // nothing has shipped yet
+  fix_of: cli.File?,        // the release that the edited files are a fix to
 }
   where first_release == (release.is_empty() and archive.is_empty()),
     "give every shipped release with --release or --archive, or else say --first-release"
@@ -30,14 +31,14 @@ fn run(options: Options) {
 
   named = options.release.map(place_of)
   archives = options.archive.map(place_of)
-  releases = (named + archives.flat_map(files.releases_in)).map(
-    release => definitions.parse_all(files.read_release(release))
-  )
+  places = named + archives.flat_map(files.releases_in)
+  fix_of = options.fix_of.map(given => files.position_of(place_of(given), places))
+  releases = places.map(release => definitions.parse_all(files.read_release(release)))
   edited = files.read_edited(options.edited.map(place_of), shipped: named + archives)
   sources = edited.map(file => file.source())
 
   // Everything is decided before anything is saved, so a refusal leaves every file as it was.
-  outcomes = update.run(sources, releases)
+  outcomes = update.run(sources, releases, fix_of)
   var report = List<Text>()
   for index, outcome in outcomes {
     if outcome.bytes != sources[index].bytes {

@@ -415,3 +415,76 @@ test "aliases are kept, added and retired" with scenarios {
     ),
   )
 }
+
+fn status(lines: Str) -> Text { proto3("|message Status \{|  uint32 speed = 1;|{lines}}") }
+
+const old_status = status(`  int32 odometer = 16;|  bool choke = 17;|  string vin = 18;|`)
+const later_status = old_status.replace("}", "  uint32 charge = 2;  // @frequent\n}")
+const with_recall = old_status.replace("}", "  bool recall;\n}")
+
+fn with_fix(base: Str, later: Str, edited: Str, scene: fn()) {
+  with_files(
+    [
+      ("shipped/2024.1/status.proto", base),
+      ("shipped/2025.1/status.proto", later),
+      ("fix/status.proto", edited),
+    ],
+    scene,
+  )
+}
+
+const fix_command = "--archive shipped --fix-of shipped/2024.1 fix"
+
+test "a fix's new field is numbered, and a later one isn't reserved" with scenarios {
+  spelling = each("./shipped/2024.1/", "fix/../shipped//2024.1/.")
+  with_fix(old_status, later_status, with_recall, () => {
+    expect run_command(fix_command)
+      == CommandResult { stdout: "fix/status.proto:8: Status.recall = 19: new field\n" }
+    expect run_command("--archive shipped --fix-of {spelling} fix") == CommandResult {}
+    expect read_file("fix/status.proto") == with_recall.replace("recall", "recall = 19")
+  })
+}
+
+test "a fix gets back only the reservations of its own release" with scenarios {
+  with_files(
+    [
+      ("old.proto", status(`  reserved 5;|`)),
+      ("new.proto", status(`  reserved 5;|  reserved 40 to 49;|`)),
+      ("status.proto", status("")),
+    ],
+    () => {
+      expect run_command("--release new.proto --release old.proto --fix-of old.proto status.proto")
+        == CommandResult { stdout: "status.proto:3: Status reserves 5: reserved in a release\n" }
+      expect read_file("status.proto") == status(`  reserved 5;  // reserved in a release|`)
+    },
+  )
+}
+
+test "a fix retires a number only if it's reserved by hand" with scenarios {
+  edited = status(`  int32 odometer = 16;|  string vin = 18;|`)
+  with_fix(old_status, later_status, edited, () => {
+    expect run_command(fix_command) == refused(
+      "fix/status.proto:3: Status would retire 17 (choke), which a fix can't do, as the main line "
+        + "may still use it. Keep the field and its type, and mark any rename. "
+        + "To override this, reserve 17 by hand"
+    )
+    expect read_file("fix/status.proto") == edited
+
+    by_hand = edited.replace("}", "  reserved 17;\n}")
+    write_file("fix/status.proto", by_hand)
+    expect run_command(fix_command) == CommandResult {}
+    expect read_file("fix/status.proto") == by_hand
+  })
+}
+
+test "a fix has to be of one of the given releases" with scenarios {
+  path =
+    each("drafts/2024.2", "shipped/2023.1", "shipped/2024.1/status.proto", "./shipped", "./fix")
+  releases = each("--archive shipped", "--first-release")
+  with_fix(old_status, later_status, with_recall, () => {
+    write_file("drafts/2024.2/status.proto", old_status)
+    expect run_command("{releases} --fix-of {path} fix")
+      == refused("\"{path}\" isn't one of the releases given by --release or --archive")
+    expect read_file("fix/status.proto") == with_recall
+  })
+}

@@ -56,8 +56,9 @@ spec fn keeps_required_fields(message: Message, signatures: [Signature], history
   }
 }
 
-// `signatures` are those of the message's fields.
-pub fn decide(message: Message, signatures: [Signature], history: History) -> Plan {
+// `signatures` are those of the message's fields. In a fix, `base` is the part of the history that
+// comes from the release that's being fixed.
+pub fn decide(message: Message, signatures: [Signature], history: History, base: History?) -> Plan {
   require signatures.size == message.fields.size
   claim if succeeds { result.numbering.numbers.size == message.fields.size }
 
@@ -215,7 +216,12 @@ pub fn decide(message: Message, signatures: [Signature], history: History) -> Pl
   }
 
   in_use = Set.of(numbers)
-  reservations.check_required(message, history, matches, in_use)
-  missing = reservations.missing(message, history, in_use)
+  if base is some(release) {
+    reservations.check_none_retired(message, release, matches, in_use)
+  } else {
+    reservations.check_required(message, history, matches, in_use)
+  }
+
+  missing = reservations.missing(message, base else history, in_use)
   Plan { numbering: Numbering { numbers, reservations: missing }, matches }
 }

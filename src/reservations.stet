@@ -96,8 +96,8 @@ fn is_taken(history: History, range: Range) -> Bool {
     or history.reserved.any(other => range.has(other.first) or other.has(range.first))
 }
 
-// Takes a field that's about to get a fresh number. A fix to an old release reserves the numbers of
-// the fields that came later, so a release's reservation doesn't show that a field was given up.
+// Takes a field that's about to get a fresh number. A fix that was run without --fix-of reserves
+// the numbers of later fields, so a release's reservation doesn't show that a field was given up.
 pub fn check_not_barred(message: Message, history: History, field: Field, signature: Signature) {
   claim fails
     == (field.number is some(written)
@@ -137,18 +137,45 @@ pub fn check_required(message: Message, history: History, matches: [Match], in_u
       .min()
     else return
 
+  why = "has shipped as required, so old cars would reject every such message"
+  fail retirement(message, history, matches, number, why)
+}
+
+// Takes a fix, and what its base says of it. There's a match for each field or value.
+pub fn check_none_retired(message: Message, base: History, matches: [Match], in_use: Set<Int>) {
+  set_aside = message.reserved + message.extensions
+  number = base.holders.keys()
+      .filter(each => not in_use.has(each) and range_with(set_aside, each) is none)
+      .min()
+    else return
+
+  fail retirement(
+    message,
+    base,
+    matches,
+    number,
+    "a fix can't do, as the main line may still use it",
+  )
+}
+
+fn retirement(
+  message: Message,
+  history: History,
+  matches: [Match],
+  number: Int,
+  why: Str,
+) -> Problem {
   var names = history.holders[number].map(holder => holder.name), line = message.line
   if matches.find(:retyped(number)) is some(index) {
     names.push(message.fields[index].name)
     line = message.fields[index].line
   }
 
-  fail Problem {
+  kept = if message.kind is :message { "the field and its type" } else { "the value" }
+  Problem {
     line,
-    message: "{message.name} would retire {number} ({Set.of(names).keys().join(", ")}), which has "
-      + "shipped as required, so old cars would reject every such message. "
-      + "Keep the field and its type, and mark any rename. "
-      + "To override this, reserve {number} by hand",
+    message: "{message.name} would retire {number} ({Set.of(names).keys().join(", ")}), which "
+      + "{why}. Keep {kept}, and mark any rename. To override this, reserve {number} by hand",
   }
 }
 

@@ -14,10 +14,16 @@ pub data Outcome { bytes: List<u8>, report: List<Text> }
 
 const never_shipped = History {}
 
-// Returns an outcome for each edited file.
-pub fn run(sources: [Source], releases: [Tree]) -> List<Outcome> {
+// Returns an outcome for each edited file. For a fix, `fix_of` is the position of its *base*: the
+// release that the files are an edit of.
+pub fn run(sources: [Source], releases: [Tree], fix_of: Size? = none) -> List<Outcome> {
   edited = definitions.parse_all(sources)
-  number_files(sources, edited, Catalog(edited, releases), releases)
+  number_files(sources, edited, Catalog(edited, releases), releases, fix_of)
+}
+
+// Returns what a fix's base says of a message or an enum, which may be nothing.
+fn base_of(bases: Map<Text, History>?, identity: Str) -> History? {
+  (try bases).get(identity) else never_shipped
 }
 
 fn number_files(
@@ -25,9 +31,10 @@ fn number_files(
   edited: Tree,
   catalog: Catalog,
   releases: [Tree],
+  fix_of: Size?,
 ) -> List<Outcome> {
   // Each message is decided against all that the releases say of it, and nothing else.
-  claim before plan.decide(message, _, past) {
+  claim before plan.decide(message, _, past, _) {
     every fact: Fact {
       past.records(fact)
         == has_shipped(catalog, releases, :message, catalog.identity_of(message.name), fact)
@@ -35,14 +42,14 @@ fn number_files(
   }
 
   // Each field is judged by its own name, marks and type.
-  claim before plan.decide(message, signatures, _) {
+  claim before plan.decide(message, signatures, _, _) {
     signatures.size == message.fields.size and every i in 0..signatures.size {
       is_signature_of(catalog, edited, message, message.fields[i], signatures[i])
     }
   }
 
   // The same goes for each enum and its values.
-  claim before values.decide(enum, signatures, past) {
+  claim before values.decide(enum, signatures, past, _) {
     (every fact: Fact {
       past.records(fact)
         == has_shipped(catalog, releases, :enum, catalog.identity_of(enum.name), fact)
@@ -55,6 +62,8 @@ fn number_files(
 
   histories = history.collect(catalog, releases, :message)
   enum_histories = history.collect(catalog, releases, :enum)
+  bases = fix_of.map(at => history.collect(catalog, releases[at..at + 1], :message))
+  enum_bases = fix_of.map(at => history.collect(catalog, releases[at..at + 1], :enum))
   extensions.check_numbers(catalog, edited, releases, histories)
   vanished = Vanished(catalog, edited, releases, histories)
 
@@ -77,7 +86,7 @@ fn number_files(
       past = histories.get(identity) else never_shipped
       signatures =
         message.fields.map(field => history.signature_of(catalog, edited, message, field))
-      decided = plan.decide(message, signatures, past) catch problem {
+      decided = plan.decide(message, signatures, past, base_of(bases, identity)) catch problem {
         fail Refusal { path, problem }
       }
 
@@ -86,10 +95,16 @@ fn number_files(
     }
 
     for declared in definition.file.enums {
-      past = enum_histories.get(catalog.identity_of(declared.name)) else never_shipped
+      identity = catalog.identity_of(declared.name)
+      past = enum_histories.get(identity) else never_shipped
       signatures =
         declared.fields.map(value => history.signature_of(catalog, edited, declared, value))
-      decided = values.decide(declared, signatures, past) catch problem {
+      decided = values.decide(
+        declared,
+        signatures,
+        past,
+        base_of(enum_bases, identity),
+      ) catch problem {
         fail Refusal { path, problem }
       }
 

@@ -22,8 +22,9 @@ spec fn is_holder(history: History, value: Signature, number: Int) -> Bool {
     and (history.aliases.has(number) or is_heir(value, history.holders[number]))
 }
 
-// `signatures` are those of the enum's values.
-pub fn decide(enum: Enum, signatures: [Signature], history: History) -> Plan {
+// `signatures` are those of the enum's values. In a fix, `base` is the part of the history that
+// comes from the release that's being fixed.
+pub fn decide(enum: Enum, signatures: [Signature], history: History, base: History?) -> Plan {
   require signatures.size == enum.fields.size, enum.extensions.is_empty()
   claim if succeeds { result.numbering.numbers.size == enum.fields.size }
 
@@ -139,8 +140,13 @@ pub fn decide(enum: Enum, signatures: [Signature], history: History) -> Plan {
   }
 
   in_use = Set.of(numbers)
-  reservations.check_zero(enum, history, in_use)
-  missing = reservations.missing(enum, history, in_use)
+  if base is some(release) {
+    reservations.check_none_retired(enum, release, matches, in_use)
+  } else {
+    reservations.check_zero(enum, history, in_use)
+  }
+
+  missing = reservations.missing(enum, base else history, in_use)
   Plan { numbering: Numbering { numbers, reservations: missing }, matches }
 }
 
