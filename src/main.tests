@@ -488,3 +488,33 @@ test "a fix has to be of one of the given releases" with scenarios {
     expect read_file("fix/status.proto") == with_recall
   })
 }
+
+test "a fix's fields keep their numbers, whatever a later release did with them" with scenarios {
+  later = proto3(
+    `|message Status {|  uint32 speed_kmh = 1;  // @renamed-from speed|  int64 odometer = 19;|`
+      + `  string vin = 18;|  reserved 16;  // was odometer|  reserved 17;  // was choke|}`
+  )
+  edited = old_status.replace("}", "  uint32 heat;  // @frequent\n}")
+  with_fix(old_status, later, edited.replace("17", "30"), () => {
+    stdout = "fix/status.proto:6: Status.choke = 17: restored its shipped number\n"
+      + "fix/status.proto:8: Status.heat = 2: new field\n"
+    expect run_command(fix_command) == CommandResult { stdout }
+    expect read_file("fix/status.proto") == edited.replace("heat", "heat = 2")
+  })
+}
+
+test "so do its values, and it doesn't need a later required field" with scenarios {
+  start = `syntax = "proto2";||message Status {|  required uint32 speed = 1;|`
+  gear = `}||enum Gear {|  PARK = 0;|`
+  base = (start + gear + `  REVERSE = 1;|  DRIVE = 2;|}|`).replace("|", "\n")
+  later = start
+    + `  required string vin = 16;|`
+    + gear
+    + `  BACK = 1;  // @renamed-from REVERSE|  SPORT = 10;|  reserved 2;  // was DRIVE|}|`
+  edited = base.replace("DRIVE = 2;", "DRIVE = 2;\n  LIMP;")
+  with_fix(base, later.replace("|", "\n"), edited, () => {
+    expect run_command(fix_command)
+      == CommandResult { stdout: "fix/status.proto:11: Gear.LIMP = 3: new value\n" }
+    expect read_file("fix/status.proto") == edited.replace("LIMP", "LIMP = 3")
+  })
+}

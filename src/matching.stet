@@ -1,5 +1,5 @@
 // Decides which shipped number, if any, each field of an edited message keeps.
-part value_matching
+part fix_matching, value_matching
 
 import ./aliases { Aliases }
 import ./history { History, Signature }
@@ -109,7 +109,12 @@ spec fn Matcher.is_clear_verdict(self, field: Signature, found: Match) -> Bool {
 }
 
 // Returns a match for each of the message's fields, whose signatures are given.
-pub fn find(message: Message, signatures: [Signature], history: History) -> List<Match> {
+pub fn find(
+  message: Message,
+  signatures: [Signature],
+  history: History,
+  base: History?,
+) -> List<Match> {
   require signatures.size == message.fields.size
   claim if is_clear_edit(message, signatures, history) { succeeds }
   claim if succeeds { result.size == signatures.size }
@@ -152,7 +157,8 @@ pub fn find(message: Message, signatures: [Signature], history: History) -> List
   }
 
   matcher = Matcher(message, history)
-  renamed = matcher.renamed_numbers(message.fields, signatures)
+  settled = matcher.settle(signatures, base)
+  renamed = matcher.renamed_numbers(message.fields, signatures, settled)
   var matches = List<Match>(), owners = Map<Int, Text>()
   for index, signature in signatures {
     invariant matches.size == index
@@ -184,7 +190,7 @@ pub fn find(message: Message, signatures: [Signature], history: History) -> List
     }
 
     field = message.fields[index]
-    choice = matcher.choose(field, signature, renamed)
+    choice = settled[index]?.choice() else matcher.choose(field, signature, renamed)
     prove if is_clear_edit(message, signatures, history) {
       every number in choice.owned { not owners.has(number) }
     } by {
@@ -212,7 +218,12 @@ pub fn find(message: Message, signatures: [Signature], history: History) -> List
 }
 
 // A renamed field takes its numbers with it, so a field that now has its old name is a new one.
-fn Matcher.renamed_numbers(self, fields: [Field], signatures: [Signature]) -> Set<Int> {
+fn Matcher.renamed_numbers(
+  self,
+  fields: [Field],
+  signatures: [Signature],
+  settled: [Settled?],
+) -> Set<Int> {
   proved require @is_indexed()
   claim if (every signature in signatures { @is_clear(signature) and @has_new_marks(signature) }) {
     succeeds
@@ -234,8 +245,11 @@ fn Matcher.renamed_numbers(self, fields: [Field], signatures: [Signature]) -> Se
   for index, signature in signatures {
     invariant every done in signatures[..index] { @has_renamed(renamed, done) }
 
-    if signature.former_names.is_empty() { continue }
-    renamed.extend(@choose(fields[index], signature, Set()).owned)
+    if settled[index] is some(each) {
+      renamed.extend(each.taken)
+    } else if not signature.former_names.is_empty() {
+      renamed.extend(@choose(fields[index], signature, Set()).owned)
+    }
   }
 
   renamed

@@ -195,7 +195,7 @@ pub fn decide(message: Message, signatures: [Signature], history: History, base:
   }
 
   reservations.check_extensions(message, history)
-  matches = matching.find(message, signatures, history)
+  matches = matching.find(message, signatures, history, base)
   for index, found in matches {
     if found is :kept(_) { continue }
     reservations.check_not_barred(message, history, message.fields[index], signatures[index])

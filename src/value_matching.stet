@@ -43,7 +43,12 @@ pub spec fn is_right(
 
 // Returns a match for each of the enum's values, whose signatures are given. Aliases may keep one
 // number.
-pub fn find_values(enum: Enum, signatures: [Signature], history: History) -> List<Judged> {
+pub fn find_values(
+  enum: Enum,
+  signatures: [Signature],
+  history: History,
+  base: History?,
+) -> List<Judged> {
   require signatures.size == enum.fields.size
   claim if succeeds { result.size == signatures.size }
   claim if succeeds {
@@ -52,9 +57,10 @@ pub fn find_values(enum: Enum, signatures: [Signature], history: History) -> Lis
 
   matcher = Matcher(enum, history)
   aliases = Aliases(history, signatures)
+  settled = matcher.settle(signatures, base)
 
   // A renamed value takes its numbers from its old names, but not from its aliases.
-  var renamed = Set<(Int, Text)>()
+  var renamed = Set<(Int, Text)>(), owners = Map<(Int, Text), Text>()
   for index, signature in signatures {
     invariant every key in renamed {
       any name: Text {
@@ -62,14 +68,27 @@ pub fn find_values(enum: Enum, signatures: [Signature], history: History) -> Lis
       }
     }
 
-    if signature.former_names.is_empty() { continue }
-    renamed.extend(matcher.judge_value(aliases, enum.fields[index], signature, Set()).owned_names())
+    if settled[index] is some(each) {
+      renamed.extend(matcher.names_at(aliases, each.name, each.taken))
+      for key in matcher.names_at(aliases, each.name, each.choice().owned) {
+        owners[key] = signature.name
+      }
+    } else if not signature.former_names.is_empty() {
+      renamed.extend(
+        matcher.judge_value(aliases, enum.fields[index], signature, Set()).owned_names()
+      )
+    }
   }
 
-  var all_judged = List<Judged>(), owners = Map<(Int, Text), Text>()
+  var all_judged = List<Judged>()
   for index, signature in signatures {
     invariant all_judged.size == index
     invariant every i in 0..index { is_right(enum, signatures, history, i, all_judged[i]) }
+
+    if settled[index] is some(each) {
+      all_judged.push(Judged { choice: each.choice(), names: [each.name], seen: Map() })
+      continue
+    }
 
     value = enum.fields[index]
     judged = matcher.judge_value(aliases, value, signature, renamed)
@@ -91,6 +110,14 @@ fn Judged.owned_names(self) -> List<(Int, Text)> {
   claim every key in result { @choice.owned.has(key.0) }
 
   @choice.owned.flat_map(number => @seen[number].map(holder => (number, holder.name)))
+}
+
+// Pairs each of the numbers with the names that it has shipped with, but for the aliases of `name`.
+fn Matcher.names_at(self, aliases: Aliases, name: Text, numbers: [Int]) -> List<(Int, Text)> {
+  numbers.flat_map(
+    number => aliases.leave_out([name], number, @holders[number])
+      .map(holder => (number, holder.name))
+  )
 }
 
 fn Matcher.judge_value(

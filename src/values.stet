@@ -109,7 +109,7 @@ pub fn decide(enum: Enum, signatures: [Signature], history: History, base: Histo
     result.numbering.numbers.has(0) or is_covered(enum.reserved + history.reserved.keys(), 0)
   }
 
-  judged = matching.find_values(enum, signatures, history)
+  judged = matching.find_values(enum, signatures, history, base)
   matches = judged.map(each => each.choice.found)
   var seen = History { reserved: history.reserved }
   for index, found in matches {

@@ -1,0 +1,97 @@
+// Whole runs of a fix, on text. Each release is one file, and the first is the fix's base.
+import ./definitions { Source }
+import ./update
+
+fn source_of(text: Str) -> Source { Source { path: "a.proto", bytes: copy text.bytes } }
+
+// Returns the lines of the report or the refusal, without their places. It also checks that nothing
+// would change in a second run, with the releases in another order, or in a fix of this fix.
+fn answer(edited: Str, shipped: [Text]) -> List<Text> {
+  releases = shipped.map(text => definitions.parse_all([source_of(text)]))
+  outcomes = update.run([source_of(edited)], releases, 0) catch e { return [e.problem.message] }
+  saved = Source { path: "a.proto", bytes: outcomes[0].bytes }
+  expect update.run([saved], releases.reversed(), releases.size - 1)[0].bytes == saved.bytes
+  with_fix = releases + [definitions.parse_all([saved])]
+  expect update.run([saved], with_fix, releases.size)[0]
+    == update.Outcome { bytes: saved.bytes, report: [] }
+  outcomes[0].report.map(line => "{line.trim_prefix("a.proto:1: ")}")
+}
+
+// These take the bodies of a message A, or of an enum E.
+fn fields(edited: Str, shipped: [Str]) -> List<Text> {
+  answer("message A \{ {edited} }", shipped.map(body => "message A \{ {body} }"))
+}
+
+fn values(edited: Str, shipped: [Str]) -> List<Text> {
+  start = "enum E \{ option allow_alias = true; Z = 0;"
+  answer("{start} {edited} }", shipped.map(body => "{start} {body} }"))
+}
+
+fn is_refused(lines: [Text], start: Str) -> Bool { lines is [line] and line.starts_with(start) }
+
+test "a field of the base gets its number back, whatever else that number has been" {
+  later = each(
+    "int32 a = 1;",
+    "string a = 2; reserved 1;",
+    "int64 b = 1; /* @renamed-from a */ int64 a = 2;",
+    "bool b = 1; int64 a = 2;",
+    "extensions 1 to 9;",
+  )
+  expect fields("int64 a = 1;", ["int64 a = 1;", later]) == []
+  expect fields("int64 a{each("", " = 2")};", ["int64 a = 1;", later])
+    == ["A.a = 1: restored its shipped number"]
+}
+
+test "a fix can't delete a field or widen its type, even if a later release did" {
+  shipped = ["int32 a = 1;", "int64 a = 2; reserved 1;"]
+  expect is_refused(fields(each("", "int64 a;", "int32 b = 1;"), shipped), "A would retire 1 (a),")
+  expect is_refused(values("", ["V = 1;", "reserved 1;"]), "E would retire 1 (V),")
+}
+
+test "a fix may narrow a type that a later release narrowed in another way" {
+  expect fields("int32 a = 1;", ["int64 a = 1;", "uint32 a = 1;"]) == []
+}
+
+test "a new field avoids what any release has used, reserved or given to extensions" {
+  expect fields("bool n = 16;", ["", "bool a = 16; reserved 17; extensions 18 to 20;"])
+    == ["A.n = 21: new field, and 16 has shipped as a"]
+}
+
+test "a field that's taken from a later release has its number, if it can" {
+  expect fields("bool a;", ["", "bool a = 5;"]) == ["A.a = 5: restored its shipped number"]
+  expect fields("string a;", ["", "required bool a = 5;"])
+    == ["A.a = 16: a car that knows it as 5 would misread its new type"]
+  expect fields("bool a;", ["", "bool a = 5;", "reserved 5;"])
+    == ["A.a = 16: a release has reserved 5"]
+}
+
+test "a later name of a field is a new field while that one is in the fix" {
+  shipped = ["bool a = 1;", "bool b = 1; /* @renamed-from a */"]
+  expect fields("bool b;", shipped) == ["A.b = 1: restored its shipped number"]
+  expect fields(each("bool b; bool a = 1;", "bool a = 1; bool b;"), shipped)
+    == ["A.b = 16: new field"]
+}
+
+test "the same goes for a value, though a later alias is still one" {
+  shipped = ["V = 1;", "W = 1; /* @renamed-from V */ X = 1;", "V = 2; Y = 2;"]
+  expect values(each("W; V = 1;", "V = 1; W;"), shipped[..2]) == ["E.W = 2: new value"]
+  expect values("V = 1; W = 1;", shipped) == []
+  expect values("V = 1; X;", shipped) == ["E.X = 1: restored its shipped number"]
+  expect is_refused(
+    values("N; /* @renamed-from W */ V = 1;", shipped[..2]),
+    "N and V can't both be",
+  )
+}
+
+test "aliases of the base keep their number, and one of them may go" {
+  shipped = ["V = 1; W = 1;", "V = 2; reserved 1;"]
+  expect values("V; W = 1;", shipped) == ["E.V = 1: restored its shipped number"]
+  expect values("W = 1;", shipped) == []
+}
+
+test "a type that the base lacks needs neither its required fields nor its 0" {
+  expect answer("message A \{} enum E \{ V; }", [
+    "",
+    "message A \{ required bool a = 1; } enum E \{ Z = 0; }",
+  ]) == ["E.V = 1: new value"]
+}
