@@ -24,30 +24,83 @@ fn origins_in(base: History) -> Map<Text, Origin> {
 }
 
 // Returns an entry for each field. They're all none unless this is a fix.
-fn Matcher.settle(self, signatures: [Signature], base: History?) -> List<Settled?> {
-  release = base else return signatures.map(_ => none)
+fn Matcher.settle(
+  self,
+  fields: [Field],
+  signatures: [Signature],
+  base: History?,
+) -> List<Settled?> {
+  release = base else return fields.map(_ => none)
   origins = origins_in(release)
-  renamed = Set.of(signatures.flat_map(signature => new_marks(signature, origins)))
-  blocked = @reserved + release.reserved.keys()
-  signatures.map(signature => {
-    origin = try origins.get(signature.name)
-    if renamed.has(signature.name)
-        or not new_marks(signature, origins).is_empty()
-        or not is_readable(signature.field_type, origin.signature.field_type)
-        or range_with(blocked, origin.number) is not none {
-      return none
+  renames = fields.map(field => @renamed_origin(field, origins))
+  var new_names = Map<Text, Text>()
+  for index, field in fields {
+    origin = renames[index] else continue
+    if new_names.get(origin.signature.name) is some(rival) {
+      fail rivalry(@kind, field, rival, origin.number)
     }
 
-    name = origin.signature.name
-    has_other_name = not signature.former_names.is_empty()
-      or successor_of(name, @holders[origin.number]) is not none
-    taken: List<Int> = if has_other_name { [origin.number] } else { [] }
-    Settled { found: :kept(origin.number), name, taken }
+    new_names[origin.signature.name] = field.name
+  }
+
+  blocked = @reserved + release.reserved.keys()
+  List.filled_by(fields.size, index => {
+    field = fields[index]
+    if renames[index] is none and new_names.has(field.name) { return none }
+    origin = try origins.get(renames[index]?.signature.name else field.name)
+    if not @fits_marks(field, origin, origins) { return none }
+    @settle_as(signatures[index], origin, blocked)
   })
 }
 
-// Returns the names in a field's marks, but for those that it already had in the base.
-fn new_marks(signature: Signature, origins: Map<Text, Origin>) -> List<Text> {
-  own = origins.get(signature.name) else return signature.former_names
-  signature.former_names.filter(former => not own.signature.former_names.has(former))
+// Returns the base's field that a new mark on this one names. The mark may have come with its line
+// from another release, so if the file points to that, the written number has to confirm it.
+fn Matcher.renamed_origin(self, field: Field, origins: Map<Text, Origin>) -> Origin? {
+  own = origins.get(field.name)
+  named = field.marks.former_names.filter_map(former => {
+    origin = try origins.get(former)
+    if own is some(shipped) and shipped.signature.former_names.has(former) { return none }
+    others = (@numbers_by_mark.get(former) else []).filter(number => number != origin.number)
+    is_doubtful = others.any(number => number == field.number or @names.has(former))
+    if is_doubtful and field.number != origin.number { return none }
+    if @fits_marks(field, origin, origins) { origin } else { none }
+  })
+
+  if named.size == 1 { return named[0] }
+  named.first_where(origin => origin.number == field.number)
+}
+
+// Whether each of a field's marks gives a name that the origin's number has had, and none points to
+// another field of the base whose number is written.
+fn Matcher.fits_marks(self, field: Field, origin: Origin, origins: Map<Text, Origin>) -> Bool {
+  field.marks.former_names.all(former => {
+    points_elsewhere = origins.get(former) is some(other)
+      and other.number == field.number
+      and other.number != origin.number
+    not points_elsewhere
+      and @holders[origin.number].any(
+        holder => holder.name == former or holder.former_names.has(former)
+      )
+  })
+}
+
+fn Matcher.settle_as(self, signature: Signature, origin: Origin, blocked: [Range]) -> Settled? {
+  if not is_readable(signature.field_type, origin.signature.field_type)
+      or range_with(blocked, origin.number) is not none {
+    return none
+  }
+
+  name = origin.signature.name
+  Settled { found: :kept(origin.number), name, taken: @taken_by(signature, origin) }
+}
+
+fn Matcher.taken_by(self, signature: Signature, origin: Origin) -> List<Int> {
+  name = origin.signature.name
+  if signature.former_names.is_empty() and successor_of(name, @holders[origin.number]) is none {
+    return []
+  }
+
+  // A name that no release has renamed has stood for one field, which takes all its numbers along.
+  others = if @numbers_by_mark.has(name) { [] } else { @numbers_of(name) }
+  [origin.number] + others.filter(number => not @written.has(number))
 }

@@ -95,3 +95,58 @@ test "a type that the base lacks needs neither its required fields nor its 0" {
     "message A \{ required bool a = 1; } enum E \{ Z = 0; }",
   ]) == ["E.V = 1: new value"]
 }
+
+test "a fix may rename a field or a value, whatever a later release did with it" {
+  later =
+    each("reserved 1;", "bool z = 1; /* @renamed-from a */", "bool b = 1; /* @renamed-from a */")
+  expect fields("bool a; bool b; /* @renamed-from a */", ["bool a = 1;", later])
+    == ["A.a = 16: new field", "A.b = 1: restored its shipped number"]
+  expect values("V; W; /* @renamed-from V */", [
+    "V = 1;",
+    later.replace("bool ", "").replace("from a", "from V"),
+  ]) == ["E.V = 2: new value", "E.W = 1: restored its shipped number"]
+}
+
+test "a field's earlier mark may stay beside its new one" {
+  shipped = ["bool b = 1; /* @renamed-from a */ bool a = 2;", "bool a = 1;", "reserved 1, 2;"]
+  expect fields(
+    "bool c; /* @renamed-from a @renamed-from b */{each(" bool a = 2;", " reserved 2;")}",
+    shipped,
+  ) == ["A.c = 1: restored its shipped number"]
+}
+
+test "a marked line from another release doesn't take the number of the base's field" {
+  line = "bool b = 5; /* @renamed-from a */"
+  shipped = ["bool a = 1;", "bool z = 1; /* @renamed-from a */ bool a = 5;", line]
+  expect fields("bool a = 1; {line}", shipped) == []
+  expect fields("bool a = 1; {line.replace(" = 5", "")}", shipped)
+    == ["A.b = 5: restored its shipped number"]
+}
+
+test "a new field with a renamed one's name has a later number of that name only if it's written" {
+  shipped = ["int32 a = 1;", "int64 a = 2; reserved 1;"]
+  expect fields("int32 b = 1; /* @renamed-from a */ int32 a;", shipped) == ["A.a = 16: new field"]
+  expect fields("int32 b = 1; /* @renamed-from a */ int64 a = 2;", shipped) == []
+}
+
+test "a fix's marks are refused as the main line's are" {
+  shipped = ["bool a = 1;"]
+  expect is_refused(
+    fields("bool a = 1; /* @renamed-from x */", shipped),
+    "a can't be renamed from x,",
+  )
+  expect is_refused(
+    fields("bool b; /* @renamed-from a */ reserved 1;", shipped),
+    "b is renamed, but",
+  )
+  expect is_refused(
+    values("X; /* @renamed-from V */ Y; /* @renamed-from V */", ["V = 1;"]),
+    "Y and X can't both be",
+  )
+  expect is_refused(
+    fields("bool b = 2; /* @renamed-from a */ reserved 1;", [
+      "bool b = 1; /* @renamed-from a */ bool a = 2;",
+    ]),
+    "b has a mark that has already shipped",
+  )
+}

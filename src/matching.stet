@@ -157,7 +157,7 @@ pub fn find(
   }
 
   matcher = Matcher(message, history)
-  settled = matcher.settle(signatures, base)
+  settled = matcher.settle(message.fields, signatures, base)
   renamed = matcher.renamed_numbers(message.fields, signatures, settled)
   var matches = List<Match>(), owners = Map<Int, Text>()
   for index, signature in signatures {

@@ -57,7 +57,7 @@ pub fn find_values(
 
   matcher = Matcher(enum, history)
   aliases = Aliases(history, signatures)
-  settled = matcher.settle(signatures, base)
+  settled = matcher.settle(enum.fields, signatures, base)
 
   // A renamed value takes its numbers from its old names, but not from its aliases.
   var renamed = Set<(Int, Text)>(), owners = Map<(Int, Text), Text>()
