@@ -43,13 +43,17 @@ fn Matcher.settle(
     new_names[origin.signature.name] = field.name
   }
 
-  blocked = @reserved + release.reserved.keys()
+  retired = release.reserved.keys()
   List.filled_by(fields.size, index => {
     field = fields[index]
     if renames[index] is none and new_names.has(field.name) { return none }
     origin = try origins.get(renames[index]?.signature.name else field.name)
-    if not @fits_marks(field, origin, origins) { return none }
-    @settle_as(signatures[index], origin, blocked)
+    if not @fits_marks(field, origin, origins) or range_with(retired, origin.number) is not none {
+      return none
+    }
+
+    found = try @verdict_on(field, signatures[index], origin, release)
+    Settled { found, name: origin.signature.name, taken: @taken_by(signatures[index], origin) }
   })
 }
 
@@ -84,14 +88,45 @@ fn Matcher.fits_marks(self, field: Field, origin: Origin, origins: Map<Text, Ori
   })
 }
 
-fn Matcher.settle_as(self, signature: Signature, origin: Origin, blocked: [Range]) -> Settled? {
-  if not is_readable(signature.field_type, origin.signature.field_type)
-      or range_with(blocked, origin.number) is not none {
-    return none
+// A type is compared only with the origin's, since a compatible one sends no value that's new.
+fn Matcher.verdict_on(
+  self,
+  field: Field,
+  signature: Signature,
+  origin: Origin,
+  base: History,
+) -> Match? {
+  number = origin.number
+  if not is_readable(signature.field_type, origin.signature.field_type) {
+    return @other_number(field, signature, origin, base) else :retyped(number)
   }
 
-  name = origin.signature.name
-  Settled { found: :kept(origin.number), name, taken: @taken_by(signature, origin) }
+  if range_with(@reserved, number) is none { return :kept(number) }
+
+  // The usual rules refuse a rename to a reserved number.
+  if field.name != origin.signature.name { return none }
+  @other_number(field, signature, origin, base) else :reserved(number)
+}
+
+// A field that has to leave its number may have another in a later release. But once its name has
+// been renamed away, a number with that name may be another field's, and has to be written.
+fn Matcher.other_number(
+  self,
+  field: Field,
+  signature: Signature,
+  origin: Origin,
+  base: History,
+) -> Match? {
+  verdicts = [field.name, origin.signature.name]
+    .flat_map(
+      name => @numbers_of(name)
+        .filter(number => number == field.number or not @numbers_by_mark.has(name))
+    )
+    .filter(number => not base.holders.has(number))
+    .map(number => @judge(signature, signature.former_names, number))
+    .filter(verdict => verdict is :kept(_))
+  if field.number is some(written) and verdicts.has(:kept(written)) { return :kept(written) }
+  if verdicts.all(verdict => verdict == verdicts[0]) { verdicts.first() } else { none }
 }
 
 fn Matcher.taken_by(self, signature: Signature, origin: Origin) -> List<Int> {

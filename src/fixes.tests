@@ -150,3 +150,28 @@ test "a fix's marks are refused as the main line's are" {
     "b has a mark that has already shipped",
   )
 }
+
+test "a field whose number is reserved by hand gets a fresh one, whatever a later release did" {
+  shipped = ["int32 a = 1;", each("reserved 1;", "int32 z = 1; /* @renamed-from a */ int32 a = 2;")]
+  expect fields("int32 a = 1; reserved 1;", shipped)
+    == ["A.a = 16: its shipped number 1 is reserved here"]
+  expect fields("int64 b = 1; /* @renamed-from a */ reserved 1;", shipped)
+    == ["A.b = 16: a car that knows it as 1 would misread its new type"]
+  expect values("V; reserved 1;", ["V = 1;", "W = 1; /* @renamed-from V */ V = 2;"])
+    == ["E.V = 3: its shipped number 1 is reserved here"]
+}
+
+test "a change of type that a later release made too leads to that release's number" {
+  retyped = ["int32 a = 1;", "int64 a = 2; reserved 1;"]
+  expect fields("int64 a = 1; reserved 1;", retyped) == ["A.a = 2: restored its shipped number"]
+  renamed = ["int32 a = 1;", "int64 b = 2; /* @renamed-from a */ reserved 1;"]
+  expect fields("int64 b; /* @renamed-from a */ reserved 1;", each(retyped, renamed))
+    == ["A.b = 2: restored its shipped number"]
+}
+
+test "of several such numbers, only a written one is taken" {
+  shipped = ["int32 a = 1;", "int64 a = 2; reserved 1;", "int64 a = 3; reserved 1;"]
+  expect fields("int64 a = 3; reserved 1;", shipped) == []
+  expect fields("int64 a; reserved 1;", shipped)
+    == ["A.a = 16: a car that knows it as 1 would misread its new type"]
+}
