@@ -11,14 +11,17 @@ import ./tokens { Problem }
 // `extended` is the message's identity in the catalog.
 data Numbered { extended: Text, number: Int, signature: Signature }
 
-// Refuses an extension whose number is another's, in the edited files or in any release.
+// Refuses an extension whose number is another's, in the edited files or in any release. In a fix,
+// the base alone decides about the numbers that it gives to extensions.
 pub fn check_numbers(
   catalog: Catalog,
   edited: Tree,
   releases: [Tree],
   histories: Map<Text, History>,
+  fix_of: Size?,
 ) {
   shipped = shipped_extensions(catalog, releases)
+  in_base = fix_of.map(at => shipped_extensions(catalog, releases[at..at + 1]))
   var owners = Map<(Text, Int), Text>()
   for home, definition in edited.definitions {
     for extension in definition.file.extensions {
@@ -35,7 +38,12 @@ pub fn check_numbers(
       owners[(extended, number)] = signature.name
       holders = (shipped.get((extended, number)) else [])
         + (histories.get(extended)?.holders.get(number) else [])
-      check_heir(signature, number, line, holders) catch problem {
+      check_heir(
+        signature,
+        number,
+        line,
+        in_base?.get((extended, number)) else holders,
+      ) catch problem {
         fail Refusal { path: definition.path, problem }
       }
     }

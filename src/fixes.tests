@@ -175,3 +175,18 @@ test "of several such numbers, only a written one is taken" {
   expect fields("int64 a; reserved 1;", shipped)
     == ["A.a = 16: a car that knows it as 1 would misread its new type"]
 }
+
+fn extended(extensions: Str) -> Text {
+  "message A \{ extensions 100 to 199; } extend A \{ {extensions} }"
+}
+
+test "an extension of the base is compared with the base alone" {
+  later = each("int64 y = 100; /* @renamed-from x */", "int32 x = 100;")
+  shipped = [extended("int64 x = 100;"), extended("{later} bool z = 101;")]
+  expect answer(shipped[0], shipped) == []
+  expect is_refused(
+    answer(extended("string x = 100;"), shipped),
+    "a car that knows the extension x",
+  )
+  expect is_refused(answer(extended("bool n = 101;"), shipped), "the extension n has 101,")
+}

@@ -64,7 +64,7 @@ fn number_files(
   enum_histories = history.collect(catalog, releases, :enum)
   bases = fix_of.map(at => history.collect(catalog, releases[at..at + 1], :message))
   enum_bases = fix_of.map(at => history.collect(catalog, releases[at..at + 1], :enum))
-  extensions.check_numbers(catalog, edited, releases, histories)
+  extensions.check_numbers(catalog, edited, releases, histories, fix_of)
   vanished = Vanished(catalog, edited, releases, histories)
 
   var outcomes = List<Outcome>()
