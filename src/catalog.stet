@@ -6,12 +6,18 @@ import ./renames
 import ./syntax { Field, File, parent_of, qualified }
 import ./types { FieldType, Scalar, Value }
 
-// Has the full name of each message and enum in the edited files or a release.
-pub type Catalog { identities: Map<Text, Text> }
+// Has the full name of each message and enum in the edited files or a release. For a fix, it also
+// has those in its base.
+pub type Catalog { identities: Map<Text, Text>, base_names: Set<Text>? }
 
-pub fn Catalog.new(edited: Tree, releases: [Tree]) -> Catalog {
-  catalog = Catalog { identities: renames.identities(edited, releases) }
-  catalog.check_certain(edited, left_out_files(catalog, edited, releases))
+pub fn Catalog.new(edited: Tree, releases: [Tree], fix_of: Size? = none) -> Catalog {
+  catalog = Catalog {
+    identities: renames.identities(edited, releases),
+    base_names: fix_of.map(at => Set.of(releases[at].kinds.keys())),
+  }
+
+  predecessors = if fix_of is some(at) { releases[at..at + 1] } else { releases }
+  catalog.check_certain(edited, left_out_files(catalog, edited, predecessors))
   catalog
 }
 
@@ -68,7 +74,10 @@ fn Catalog.meanings(self, tree: Tree, scope: Scope, written: Str) -> List<Text> 
     if tree.homes.get(name) == scope.home { break }
   }
 
-  names
+  // A file that's left out of a fix is as the base has it, without what other releases added.
+  base_names = @base_names else return names
+  known = names.filter(name => tree.kinds.has(name) or base_names.has(name))
+  if known.is_empty() { names } else { known }
 }
 
 // Returns the names of the shipped files of which the edited ones have no version.

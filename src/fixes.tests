@@ -190,3 +190,20 @@ test "an extension of the base is compared with the base alone" {
   )
   expect is_refused(answer(extended("bool n = 101;"), shipped), "the extension n has 101,")
 }
+
+test "a new message seems renamed only from one of the base" {
+  shipped: List<Text> = ["message A \{ bool a = 1; }", "message B \{ bool b = 1; }"]
+  expect is_refused(answer("message N \{ bool a = 1; }", shipped), "N is new, but looks like A.")
+  expect is_refused(answer("package p; message A \{}", shipped), "p.A is new, but looks like A.")
+  expect answer("message N \{ bool b = 1; message M \{ bool b = 1; } }", shipped) == []
+  expect answer("package p; message B \{}", shipped) == []
+}
+
+test "a message is still the base's after a later release renamed or moved it" {
+  shipped: List<Text> = [
+    `package p; message A { E e = 1; enum E { Z = 0; } }`,
+    `package q; /* @renamed-from p */ message B { /* @renamed-from A */ bool n = 16; reserved 1; }`,
+  ]
+  expect answer(shipped[0].replace("E e = 1;", "E e; bool x;"), shipped)
+    == ["p.A.e = 1: restored its shipped number", "p.A.x = 17: new field"]
+}

@@ -9,16 +9,18 @@ import ./tokens { Problem }
 // top-level ones are also kept by each name that they've had, without its package.
 pub type Vanished { by_field: Map<(Text, Int), Set<Text>> = Map(), by_name: Map<Text, Set<Text>> }
 
+// In a fix, only the messages in `bases` can have vanished.
 pub fn Vanished.new(
   catalog: Catalog,
   edited: Tree,
   releases: [Tree],
   histories: Map<Text, History>,
+  bases: Map<Text, History>?,
 ) -> Vanished {
   present = Set.of(edited.kinds.keys().map(name => catalog.identity_of(name)))
-  var vanished = Vanished { by_name: top_level_names(catalog, edited, releases) }
+  var vanished = Vanished { by_name: top_level_names(catalog, edited, releases, bases) }
   for name, past in histories {
-    if present.has(name) { continue }
+    if not is_missing(name, present, bases) { continue }
     for number, holders in past.holders {
       for holder in holders {
         vanished.by_field.get_or_insert((holder.name, number), Set()).add(name)
@@ -29,7 +31,16 @@ pub fn Vanished.new(
   vanished
 }
 
-fn top_level_names(catalog: Catalog, edited: Tree, releases: [Tree]) -> Map<Text, Set<Text>> {
+fn is_missing(identity: Str, present: Set<Text>, bases: Map<Text, History>?) -> Bool {
+  not present.has(identity) and (bases?.has(identity) else true)
+}
+
+fn top_level_names(
+  catalog: Catalog,
+  edited: Tree,
+  releases: [Tree],
+  bases: Map<Text, History>?,
+) -> Map<Text, Set<Text>> {
   present = Set.of(edited.kinds.filter_map((name, kind) => if kind == :message {
     catalog.identity_of(name)
   } else {
@@ -41,7 +52,7 @@ fn top_level_names(catalog: Catalog, edited: Tree, releases: [Tree]) -> Map<Text
     for definition in release.definitions {
       for message in definition.file.messages {
         if is_top_level(definition.file, message)
-            and not present.has(catalog.identity_of(message.name)) {
+            and is_missing(catalog.identity_of(message.name), present, bases) {
           names.get_or_insert(last_part(message.name), Set()).add(message.name)
         }
       }

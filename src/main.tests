@@ -518,3 +518,14 @@ test "so do its values, and it doesn't need a later required field" with scenari
     expect read_file("fix/status.proto") == edited.replace("LIMP", "LIMP = 3")
   })
 }
+
+test "a file or a type that only a later release has doesn't make a fix unclear" with scenarios {
+  door = `package car.body; import "types.proto"; message Door { T t = 1; }`
+  gives_types = each(false, true)
+  with_fix(door, door, door, () => {
+    write_file("shipped/2024.1/types.proto", `package car; message T {}`)
+    write_file("shipped/2025.1/types.proto", `package car.body; message T {}`)
+    if gives_types { write_file("fix/types.proto", `package car; message T {}`) }
+    expect run_command(fix_command) == CommandResult {}
+  })
+}

@@ -18,7 +18,7 @@ const never_shipped = History {}
 // release that the files are an edit of.
 pub fn run(sources: [Source], releases: [Tree], fix_of: Size? = none) -> List<Outcome> {
   edited = definitions.parse_all(sources)
-  number_files(sources, edited, Catalog(edited, releases), releases, fix_of)
+  number_files(sources, edited, Catalog(edited, releases, fix_of), releases, fix_of)
 }
 
 // Returns what a fix's base says of a message or an enum, which may be nothing.
@@ -65,7 +65,7 @@ fn number_files(
   bases = fix_of.map(at => history.collect(catalog, releases[at..at + 1], :message))
   enum_bases = fix_of.map(at => history.collect(catalog, releases[at..at + 1], :enum))
   extensions.check_numbers(catalog, edited, releases, histories, fix_of)
-  vanished = Vanished(catalog, edited, releases, histories)
+  vanished = Vanished(catalog, edited, releases, histories, bases)
 
   var outcomes = List<Outcome>()
   for index, definition in edited.definitions {
