@@ -5,10 +5,11 @@ import ./tokens { Problem }
 import ./types { Kind }
 
 // `path` is for messages, and for telling which file an import means. `copies` are the paths of
-// files with the same bytes, which an import may name in its place.
-pub data Source { path: Text, bytes: List<u8>, copies: List<Text> = [] }
+// files with the same bytes, which an import may name in its place. `is_in_base` says that a fix's
+// file is just as it shipped, so its marks are no longer checked.
+pub data Source { path: Text, bytes: List<u8>, copies: List<Text> = [], is_in_base: Bool = false }
 
-pub data Definition { path: Text, copies: List<Text>, file: File }
+pub data Definition { path: Text, copies: List<Text>, is_in_base: Bool, file: File }
 
 pub fn Definition.paths(self) -> List<Text> { [@path] + @copies }
 
@@ -50,7 +51,12 @@ pub fn parse_all(sources: [Source]) -> Tree {
     check_field_names(path, file.enums)
     for message in file.messages { tree.declare(message.name, :message, path, message.line) }
     for each in file.enums { tree.declare(each.name, :enum, path, each.line) }
-    tree.definitions.push(Definition { path, copies: source.copies, file })
+    tree.definitions.push(Definition {
+      path,
+      copies: source.copies,
+      is_in_base: source.is_in_base,
+      file,
+    })
   }
 
   tree.reaches = imports.reaches(tree.definitions)

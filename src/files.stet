@@ -7,7 +7,12 @@ import ./definitions { Source }
 // A file or folder, and how to name it in a message.
 pub data Place { name: Text, path: Path }
 
-pub type EditedFile { place: Place, snapshot: Snapshot }
+pub type EditedFile {
+  place: Place,
+  snapshot: Snapshot,
+  copies: List<Text> = [],
+  is_in_base: Bool = false,
+}
 
 fn Place.name_of(self, below: Str) -> Text { "{@name.trim_suffix("/")}/{below}" }
 
@@ -109,8 +114,28 @@ pub fn read_edited(places: [Place], shipped: [Place]) -> List<EditedFile> {
   })
 }
 
+// Notes which of a fix's files are as they are in its base. Those may have copies, as they do
+// there.
+pub fn compare_with_base(take edited: List<EditedFile>, base: [Source]) -> List<EditedFile> {
+  shipped = Set.of(base.map(source => source.bytes))
+  var kept = List<EditedFile>(), positions = Map<List<u8>, Size>()
+  for file in take edited {
+    bytes = file.source().bytes
+    if positions.get(bytes) is some(original) {
+      kept[original].copies.push(file.place.name)
+    } else {
+      is_in_base = shipped.has(bytes)
+      if is_in_base { positions[bytes] = kept.size }
+      kept.push(EditedFile { ..file, is_in_base })
+    }
+  }
+
+  kept
+}
+
 pub fn EditedFile.source(self) -> Source {
-  Source { path: @place.name, bytes: @snapshot.bytes else panic("it was there when it was read") }
+  bytes = @snapshot.bytes else panic("it was there when it was read")
+  Source { path: @place.name, bytes, copies: @copies, is_in_base: @is_in_base }
 }
 
 // Replaces the file in one step, unless someone has changed it since it was read.

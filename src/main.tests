@@ -529,3 +529,26 @@ test "a file or a type that only a later release has doesn't make a fix unclear"
     expect run_command(fix_command) == CommandResult {}
   })
 }
+
+test "a release's own files pass as a fix even if they have copies" with scenarios {
+  copied = door_files[each(0..4)].1
+  with_files([], () => {
+    for side in ["v1", "edited"] {
+      for (path, text) in door_files { write_file("{side}/{path}", text) }
+      write_file("{side}/api.proto", copied)
+    }
+
+    expect run_command("edited --release v1 --fix-of v1") == CommandResult {}
+  })
+}
+
+test "a mistaken mark in a release is refused only once a fix edits its file" with scenarios {
+  base =
+    old_status.replace("Status \{", "Status \{  // {each("@frequent", "@renamed-from Nothing")}")
+  with_fix(base, later_status, base, () => {
+    expect run_command(fix_command) == CommandResult {}
+    write_file("fix/status.proto", base.replace("}", "bool recall; }"))
+    result = run_command(fix_command)
+    expect result.exit_code == 2 and result.stderr.contains("fix/status.proto:3:")
+  })
+}

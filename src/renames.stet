@@ -153,6 +153,7 @@ fn check_marks(edited: Tree, releases: [Tree], edit names: Names, shipped: Set<T
   packages =
     Set.of(releases.flat_map(release => release.definitions.map(each => each.file.package)))
   for definition in edited.definitions {
+    if definition.is_in_base { continue }
     file = definition.file
     if file.former_packages.first_where(former => not packages.has(former)) is some(former) {
       fail never_shipped(definition.path, file.package_line, file.package, former)

@@ -70,7 +70,9 @@ fn number_files(
   var outcomes = List<Outcome>()
   for index, definition in edited.definitions {
     path = definition.path
-    if definition.file.mark_problems.first() is some(problem) { fail Refusal { path, problem } }
+    if not definition.is_in_base and definition.file.mark_problems.first() is some(problem) {
+      fail Refusal { path, problem }
+    }
 
     var numberings = List<Numbering>(), lines = List<Text>()
     for message in definition.file.messages {
