@@ -28,6 +28,7 @@ type Team {
   allows_aliases: Bool = true,
   count: Int = 0,
   releases: List<Tree> = [],
+  shipped_files: List<Source> = [],
   // The values of every release, oldest first, and the numbers that any has reserved.
   shipped: List<Value> = [],
   retired: List<Int> = [],
@@ -208,6 +209,7 @@ fn Team.run(edit self) -> Bool {
   expect not @is_refused()
   saved = Source { path: "a.proto", bytes: outcomes[0].bytes }
   expect update.run([saved], @releases.reversed())[0].bytes == saved.bytes
+  @check_as_fix(outcomes[0])
 
   @values = @expected_values()
   unused = @shipped
@@ -218,6 +220,14 @@ fn Team.run(edit self) -> Bool {
   true
 }
 
+// A fix of the latest release has the main line's outcome, unless that retires a number.
+fn Team.check_as_fix(self, outcome: update.Outcome) {
+  if @releases.is_empty() { return }
+  as_fix = update.run(@source(), @releases, @releases.size - 1)[0].bytes catch _ { List<u8>() }
+  retires = outcome.report.any(line => line.contains(": was "))
+  expect if retires { as_fix.is_empty() } else { as_fix == outcome.bytes }
+}
+
 fn without_notes(bytes: [u8]) -> List<Text> {
   bytes.utf8_lossy().lines().map(line => "{line.cut_text(";  //").0.trim_suffix(";")}")
 }
@@ -225,6 +235,7 @@ fn without_notes(bytes: [u8]) -> List<Text> {
 fn Team.ship(edit self) {
   if not @run() { return }
   @releases.push(definitions.parse_all(@source()))
+  @shipped_files.extend(@source())
   @shipped.extend(@values)
   @retired.extend(@reserved)
   expect update.run(@source(), @releases)[0].bytes == @source()[0].bytes
@@ -242,5 +253,11 @@ test "values get the model's numbers through any edits and releases" (rounds: Ro
   for steps in rounds {
     for step in steps { team.apply(step) }
     team.ship()
+  }
+
+  // Each release's own file passes as a fix of it.
+  for at, source in team.shipped_files {
+    expect update.run([source], team.releases, at)
+      == [update.Outcome { bytes: source.bytes, report: [] }]
   }
 }

@@ -79,7 +79,7 @@ test "the same goes for a value, though a later alias is still one" {
   expect values("V = 1; X;", shipped) == ["E.X = 1: restored its shipped number"]
   expect is_refused(
     values("N; /* @renamed-from W */ V = 1;", shipped[..2]),
-    "N and V can't both be",
+    "V and N can't both be",
   )
 }
 
@@ -206,4 +206,37 @@ test "a message is still the base's after a later release renamed or moved it" {
   ]
   expect answer(shipped[0].replace("E e = 1;", "E e; bool x;"), shipped)
     == ["p.A.e = 1: restored its shipped number", "p.A.x = 17: new field"]
+}
+
+test "a field and a value are refused alike for a number that the base gives to another" {
+  line = "d = 1; /* @renamed-from a */"
+  expect is_refused(values("{line} c; /* @renamed-from d */", [line]), "c and d can't both be")
+  expect is_refused(
+    fields("bool {line} bool c; /* @renamed-from d */", ["bool {line}"]),
+    "c and d can't both be",
+  )
+}
+
+// A value's name, its number and the name in its mark.
+type Small = Int where 0 <= it <= 3
+data Line { name: Small, number: Small, mark: Small? }
+type Releases = List<List<Line>> where 1 <= it.size <= 4
+
+fn Line.text(self) -> Text {
+  mark = if @mark is some(former) { " /* @renamed-from V{former} */" } else { "" }
+  "V{@name} = {@number};{mark}"
+}
+
+test "a release's aliases pass as a fix, however other releases have tangled them" (
+  releases: Releases,
+) {
+  bodies = releases.map(lines => Map.of(lines, line => (line.name, line.text())).values().join(" "))
+  expect values(bodies[0], bodies.map(body => body[..])) == []
+}
+
+test "a value that leaves its number isn't renumbered just because a release reserved the written one" {
+  expect is_refused(
+    values("V = 2; reserved 1;", ["V = 1;", "V = 2; reserved 1;", "reserved 1, 2;"]),
+    "V has shipped as 2, but a release has reserved 2.",
+  )
 }

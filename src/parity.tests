@@ -33,9 +33,9 @@ fn Version.source(self, is_enum: Bool, is_release: Bool) -> Source {
 }
 
 // Returns the report or the refusal.
-fn answer(edited: Version, shipped: [Version], is_enum: Bool) -> Text {
+fn answer(edited: Version, shipped: [Version], is_enum: Bool, fix_of: Size? = none) -> Text {
   releases = shipped.map(each => definitions.parse_all([each.source(is_enum, is_release: true)]))
-  outcomes = update.run([edited.source(is_enum, is_release: false)], releases) catch e {
+  outcomes = update.run([edited.source(is_enum, is_release: false)], releases, fix_of) catch e {
     return "{e}"
   }
 
@@ -49,5 +49,40 @@ test "values get the reports and refusals that fields do" (
   for edited in shipped + edits {
     expect answer(edited, shipped, is_enum: true)
       == answer(edited, shipped, is_enum: false).replace("field", "value")
+  }
+}
+
+test "so they do in a fix, which gets only reservations that its base has" (
+  shipped: Versions,
+  edits: List<Version>,
+) {
+  for at, base in shipped {
+    for edited in shipped + edits {
+      as_fields = answer(edited, shipped, is_enum: false, fix_of: at)
+      expect answer(edited, shipped, is_enum: true, fix_of: at)
+        == as_fields.replace("the field and its type", "the value").replace("field", "value")
+      for line in as_fields.lines() {
+        if line.cut_text("T reserves ").1 is some(rest) {
+          expect base.reserved is some(number) and rest == "{number}: reserved in a release"
+        }
+      }
+    }
+  }
+}
+
+test "a release's own file passes as a fix, however tangled the others are" (
+  shipped: Versions,
+  is_enum: Bool,
+) {
+  sources = shipped.map(each => each.source(is_enum, is_release: true))
+  releases = sources.map(source => definitions.parse_all([source]))
+  for at, base in shipped {
+    // A release that reserves a number that it uses isn't valid by itself.
+    if base.reserved is not none and base.lines.any(line => line.number == base.reserved) {
+      continue
+    }
+
+    expect update.run([sources[at]], releases, at)
+      == [update.Outcome { bytes: sources[at].bytes, report: [] }]
   }
 }

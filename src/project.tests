@@ -334,9 +334,17 @@ fn Project.ship(edit self) {
 fn play(package: Package?, rounds: [List<Step>]) {
   var project = Project(package)
   project.ship()
+  var shipped_files: List<List<Source>> = [project.sources()]
   for steps in rounds {
     for step in steps { project.apply(step) }
     project.ship()
+    shipped_files.push(project.sources())
+  }
+
+  // Each release's own files pass as a fix of it.
+  for at, sources in shipped_files {
+    expect update.run(sources, project.releases, at)
+      == sources.map(source => update.Outcome { bytes: source.bytes, report: [] })
   }
 
   for step in [

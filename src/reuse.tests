@@ -69,10 +69,10 @@ fn Past.latest(self) -> Version { @versions[@versions.size - 1] }
 
 // Returns the number that each field gets, or none if the edit is refused. It also checks that a
 // second run changes nothing.
-fn Past.numbers_for(self, edited: Version) -> List<Int>? {
-  outcomes = update.run(edited.source(), @releases) catch _ { return none }
+fn Past.numbers_for(self, edited: Version, fix_of: Size? = none) -> List<Int>? {
+  outcomes = update.run(edited.source(), @releases, fix_of) catch _ { return none }
   saved = Source { path: "a.proto", bytes: outcomes[0].bytes }
-  expect update.run([saved], @releases)[0].bytes == saved.bytes
+  expect update.run([saved], @releases, fix_of)[0].bytes == saved.bytes
   text = saved.bytes.utf8_lossy()
   text.lines().filter_map(line => (try line.cut(';').0.cut_text(" = ").1).to_int())
 }
@@ -165,5 +165,43 @@ fn check_changes_of_type(past: Past) {
     }
 
     expect numbers == expected
+  }
+}
+
+type FixChange = nothing | unnumbered | mistyped | renamed | retyped | deleted
+
+test "a fix of any release keeps that release's numbers, or is refused if it would retire one" (
+  steps: Steps,
+  changes: [FixChange; 3],
+  reserves_by_hand: Bool,
+) {
+  past = Past(steps)
+  for at, base in past.versions {
+    var edited = Version { ..base, fields: [Field { name: "added", number: 1 }] }
+    var expected: List<Int?> = [max(16, past.latest().next_number())]
+    for index, field in base.fields {
+      var line = copy field
+      match changes[index] {
+        :nothing | :deleted => {}
+        :unnumbered => line.number = 0
+        :mistyped => line.number = 99
+        :renamed => line = Field { ..field, name: "new_{field.name}", mark: field.name }
+        :retyped => line.kind = "float"
+      }
+
+      is_retired = changes[index] is :retyped | :deleted
+      if is_retired and reserves_by_hand { edited.reserved.push(field.number) }
+      if changes[index] is :deleted { continue }
+      edited.fields.push(line)
+      expected.push(if is_retired { none } else { field.number })
+    }
+
+    retires = changes[..base.fields.size].any(change => change is :retyped | :deleted)
+    numbers = past.numbers_for(edited, fix_of: at)
+    expect (numbers is none) == (retires and not reserves_by_hand)
+    for index, number in numbers else [] {
+      expect number == expected[index]
+        or (expected[index] is none and number >= past.latest().next_number())
+    }
   }
 }

@@ -204,6 +204,7 @@ fn Team.run(edit self) -> Bool {
   expect not @fields.any(field => @is_stranded(field))
   expect update.run([Source { path: "a.proto", bytes: outcomes[0].bytes }], @releases)[0].bytes
     == outcomes[0].bytes
+  @check_as_fix(outcomes[0])
   reserved_before = copy @reserved
   lasts = @fields.map(field => @last_shipped(field))
   @read_back(outcomes[0].bytes.utf8_lossy())
@@ -232,6 +233,14 @@ fn Team.run(edit self) -> Bool {
   }
 
   true
+}
+
+// A fix of the latest release has the main line's outcome, unless that retires a number.
+fn Team.check_as_fix(self, outcome: update.Outcome) {
+  if @releases.is_empty() { return }
+  as_fix = update.run(@source(), @releases, @releases.size - 1)[0].bytes catch _ { List<u8>() }
+  retires = outcome.report.any(line => line.contains(": was "))
+  expect if retires { as_fix.is_empty() } else { as_fix == outcome.bytes }
 }
 
 test "the rules hold through any edits and releases" (rounds: List<List<Step>>) { play(rounds) }

@@ -60,7 +60,7 @@ pub fn find_values(
   settled = matcher.settle(enum.fields, signatures, base)
 
   // A renamed value takes its numbers from its old names, but not from its aliases.
-  var renamed = Set<(Int, Text)>(), owners = Map<(Int, Text), Text>()
+  var renamed = Set<(Int, Text)>()
   for index, signature in signatures {
     invariant every key in renamed {
       any name: Text {
@@ -69,10 +69,7 @@ pub fn find_values(
     }
 
     if settled[index] is some(each) {
-      renamed.extend(matcher.names_at(aliases, each.name, each.taken))
-      for key in matcher.names_at(aliases, each.name, each.choice().owned) {
-        owners[key] = signature.name
-      }
+      renamed.extend(matcher.as_judged(aliases, enum.fields[index], each, each.taken).owned_names())
     } else if not signature.former_names.is_empty() {
       renamed.extend(
         matcher.judge_value(aliases, enum.fields[index], signature, Set()).owned_names()
@@ -80,18 +77,18 @@ pub fn find_values(
     }
   }
 
-  var all_judged = List<Judged>()
+  var all_judged = List<Judged>(), owners = Map<(Int, Text), Text>()
   for index, signature in signatures {
     invariant all_judged.size == index
     invariant every i in 0..index { is_right(enum, signatures, history, i, all_judged[i]) }
 
-    if settled[index] is some(each) {
-      all_judged.push(Judged { choice: each.choice(), names: [each.name], seen: Map() })
-      continue
+    value = enum.fields[index]
+    judged = if settled[index] is some(each) {
+      matcher.as_judged(aliases, value, each, each.choice().owned)
+    } else {
+      matcher.judge_value(aliases, value, signature, renamed)
     }
 
-    value = enum.fields[index]
-    judged = matcher.judge_value(aliases, value, signature, renamed)
     for number in judged.choice.owned {
       if judged.names.filter_map(name => owners.get((number, name))).first() is some(rival) {
         fail rivalry(:enum, value, rival, number)
@@ -112,12 +109,19 @@ fn Judged.owned_names(self) -> List<(Int, Text)> {
   @choice.owned.flat_map(number => @seen[number].map(holder => (number, holder.name)))
 }
 
-// Pairs each of the numbers with the names that it has shipped with, but for the aliases of `name`.
-fn Matcher.names_at(self, aliases: Aliases, name: Text, numbers: [Int]) -> List<(Int, Text)> {
-  numbers.flat_map(
-    number => aliases.leave_out([name], number, @holders[number])
-      .map(holder => (number, holder.name))
-  )
+// Takes a value that a fix's base has settled, and the numbers that it should count as owning.
+fn Matcher.as_judged(
+  self,
+  aliases: Aliases,
+  value: Field,
+  settled: Settled,
+  owned: [Int],
+) -> Judged {
+  names: List<Text> = [settled.name]
+  var numbers = copy owned
+  if value.number is some(written) and @holders.has(written) { numbers.push(written) }
+  seen = Map.of(numbers, number => (number, aliases.leave_out(names, number, @holders[number])))
+  Judged { choice: Choice { found: settled.found, owned }, names, seen }
 }
 
 fn Matcher.judge_value(
