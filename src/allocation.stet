@@ -113,6 +113,8 @@ pub fn allocate(requests: [Request], shipped: Set<Int>, blocked: [Range]) -> Lis
     }
   }
 
+  claim if (every request in requests { request.kept is not none }) { succeeds }
+
   // It fails only if there are fewer unused numbers than requests.
   claim if fails {
     any unused: List<Int> {

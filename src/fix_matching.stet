@@ -13,8 +13,19 @@ fn Settled.choice(self) -> Choice {
   Choice { found: @found, owned: if @found is :kept(number) { [number] } else { [] } }
 }
 
+spec fn are_origins(origins: Map<Text, Origin>, base: History) -> Bool {
+  (every name, origin in origins {
+    origin.signature.name == name and base.records(:held(origin.number, origin.signature))
+  })
+    and every number: Int, holder: Signature {
+      if base.records(:held(number, holder)) { origins.has(holder.name) }
+    }
+}
+
 // One release has each name only once.
 fn origins_in(base: History) -> Map<Text, Origin> {
+  claim are_origins(result, base)
+
   var origins = Map<Text, Origin>()
   for number, holders in base.holders {
     for signature in holders { origins[signature.name] = Origin { signature, number } }
@@ -23,69 +34,180 @@ fn origins_in(base: History) -> Map<Text, Origin> {
   origins
 }
 
-// Returns an entry for each field. They're all none unless this is a fix.
+// Returns an entry for each of the message's fields, whose signatures are given. They're all none
+// unless this is a fix.
 fn Matcher.settle(
   self,
-  fields: [Field],
+  message: Message,
   signatures: [Signature],
   base: History?,
 ) -> List<Settled?> {
-  release = base else return fields.map(_ => none)
-  origins = origins_in(release)
-  renames = fields.map(field => @renamed_origin(field, origins))
-  var new_names = Map<Text, Text>()
-  for index, field in fields {
-    origin = renames[index] else continue
-    if new_names.get(origin.signature.name) is some(rival) {
-      fail rivalry(@kind, field, rival, origin.number)
-    }
-
-    new_names[origin.signature.name] = field.name
+  require signatures.size == message.fields.size
+  proved require @is_indexed(), @reserved == message.reserved + message.extensions
+  proved require if base is some(release) { @includes(release) }
+  claim if succeeds { result.size == signatures.size }
+  claim if base is none {
+    succeeds and every each in result { each is none }
   }
 
-  retired = release.reserved.keys()
-  List.filled_by(fields.size, index => {
-    field = fields[index]
-    if renames[index] is none and new_names.has(field.name) { return none }
-    origin = try origins.get(renames[index]?.signature.name else field.name)
-    if not @fits_marks(field, origin, origins) or range_with(retired, origin.number) is not none {
-      return none
+  claim if base is some(release) and has_base_fields(message, signatures, release) {
+    succeeds and every i in 0..result.size {
+      result[i] is some(each) and each.found is :kept(number) and message.fields[i].number == number
+    }
+  }
+
+  claim if succeeds {
+    every i in 0..result.size {
+      if result[i] is some(each) and each.found is :kept(number) {
+        @allows_in_fix(base, signatures[i], number)
+      }
+    }
+  }
+
+  claim if succeeds and base is some(release) {
+    every i in 0..result.size {
+      every number: Int {
+        if is_due_in_base(message, signatures, release, i, number) {
+          result[i] is some(each) and each.found == :kept(number)
+        }
+      }
+    }
+  }
+
+  release = base else return signatures.map(_ => none)
+  origins = origins_in(release)
+
+  // Each field's name in the base, if it has been renamed since, and the other way around.
+  var old_names = List<Text?>(), new_names = Map<Text, Text>()
+  for index, signature in signatures {
+    invariant old_names.size == index
+    invariant every i in 0..index {
+      if old_names[i] is some(name) { is_new_mark(origins, signatures[i], name) }
     }
 
-    found = try @verdict_on(field, signatures[index], origin, release)
-    Settled { found, name: origin.signature.name, taken: @taken_by(signatures[index], origin) }
+    invariant every name: Text {
+      if new_names.has(name) {
+        any done in signatures[..index] { is_new_mark(origins, done, name) }
+      }
+    }
+
+    field = message.fields[index]
+    old_name = @renamed_from(field, signature, origins)
+    if old_name is some(name) {
+      if new_names.get(name) is some(rival) {
+        fail rivalry(@kind, field, rival, origins[name].number)
+      }
+
+      new_names[name] = field.name
+    }
+
+    old_names.push(old_name)
+  }
+
+  List.filled_by(signatures.size, index => {
+    signature = signatures[index]
+    if old_names[index] is none and new_names.has(signature.name) { return none }
+    name = old_names[index] else signature.name
+    @settle_as(message.fields[index], signature, name, origins, release)
   })
 }
 
-// Returns the base's field that a new mark on this one names. The mark may have come with its line
-// from another release, so if the file points to that, the written number has to confirm it.
-fn Matcher.renamed_origin(self, field: Field, origins: Map<Text, Origin>) -> Origin? {
-  own = origins.get(field.name)
-  named = field.marks.former_names.filter_map(former => {
-    origin = try origins.get(former)
-    if own is some(shipped) and shipped.signature.former_names.has(former) { return none }
+spec fn Matcher.includes(self, base: History) -> Bool {
+  every number: Int, holder: Signature {
+    if base.records(:held(number, holder)) { @holders.has(number) and @holders[number].has(holder) }
+  }
+}
+
+spec fn Matcher.allows_in_fix(self, base: History?, field: Signature, number: Int) -> Bool {
+  @holders.has(number)
+    and not is_covered(@reserved, number)
+    and has_had(@holders, field, number)
+    and (is_heir_in_base(base, field, number) or @allows(field, number))
+}
+
+spec fn is_new_mark(origins: Map<Text, Origin>, field: Signature, name: Text) -> Bool {
+  field.former_names.has(name)
+    and not (origins.has(field.name) and origins[field.name].signature.former_names.has(name))
+}
+
+// Returns the name of the base's field that a new mark on this one gives. The mark may have come
+// with its line from another release, so if the file points to that, the written number has to
+// confirm it.
+fn Matcher.renamed_from(
+  self,
+  field: Field,
+  signature: Signature,
+  origins: Map<Text, Origin>,
+) -> Text? {
+  claim if result is some(name) { is_new_mark(origins, signature, name) }
+
+  names = signature.former_names.filter(former => {
+    origin = origins.get(former) else return false
+    if origins.get(signature.name) is some(own) and own.signature.former_names.has(former) {
+      return false
+    }
+
     others = (@numbers_by_mark.get(former) else []).filter(number => number != origin.number)
     is_doubtful = others.any(number => number == field.number or @names.has(former))
-    if is_doubtful and field.number != origin.number { return none }
-    if @fits_marks(field, origin, origins) { origin } else { none }
+    (field.number == origin.number or not is_doubtful)
+      and @fits_marks(field, signature, origin.number, origins)
   })
 
-  if named.size == 1 { return named[0] }
-  named.first_where(origin => origin.number == field.number)
+  if names.size == 1 { return names[0] }
+  names.first_where(name => origins[name].number == field.number)
 }
 
-// Whether each of a field's marks gives a name that the origin's number has had, and none points to
-// another field of the base whose number is written.
-fn Matcher.fits_marks(self, field: Field, origin: Origin, origins: Map<Text, Origin>) -> Bool {
-  field.marks.former_names.all(former => {
-    points_elsewhere = origins.get(former) is some(other)
-      and other.number == field.number
-      and other.number != origin.number
+// Whether each of a field's marks gives a name that the number has had, and none points to another
+// field of the base whose number is written.
+fn Matcher.fits_marks(
+  self,
+  field: Field,
+  signature: Signature,
+  number: Int,
+  origins: Map<Text, Origin>,
+) -> Bool {
+  signature.former_names.all(former => {
+    points_elsewhere =
+      field.number != number and origins.get(former) is some(other) and other.number == field.number
     not points_elsewhere
-      and @holders[origin.number].any(
-        holder => holder.name == former or holder.former_names.has(former)
-      )
+      and @holders[number].any(holder => holder.name == former or holder.former_names.has(former))
   })
+}
+
+// Settles a field as the one that has this name in the base, if there's one that it can be.
+fn Matcher.settle_as(
+  self,
+  field: Field,
+  signature: Signature,
+  name: Text,
+  origins: Map<Text, Origin>,
+  base: History,
+) -> Settled? {
+  proved require @is_indexed(), @includes(base), are_origins(origins, base)
+  proved require name == signature.name or signature.former_names.has(name)
+  claim if result is some(each) and each.found is :kept(number) {
+    @allows_in_fix(base, signature, number)
+  }
+
+  claim if name == signature.name
+      and origins.get(name) is some(origin)
+      and is_readable(signature.field_type, origin.signature.field_type)
+      and not is_covered(@reserved, origin.number)
+      and not is_covered(base.reserved.keys(), origin.number)
+      and (signature.former_names.size == 0
+        or (signature.former_names == origin.signature.former_names
+          and field.number == origin.number)) {
+    result is some(each) and each.found == :kept(origin.number)
+  }
+
+  origin = try origins.get(name)
+  if not @fits_marks(field, signature, origin.number, origins)
+      or base.reserved.any(range => range.has(origin.number)) {
+    return none
+  }
+
+  found = try @verdict_on(field, signature, origin, base)
+  Settled { found, name, taken: @taken_by(signature, origin) }
 }
 
 // A type is compared only with the origin's, since a compatible one sends no value that's new.
@@ -96,6 +218,8 @@ fn Matcher.verdict_on(
   origin: Origin,
   base: History,
 ) -> Match? {
+  proved require @is_indexed()
+
   number = origin.number
   if not is_readable(signature.field_type, origin.signature.field_type) {
     return @other_number(field, signature, origin, base) else :retyped(number)
@@ -104,7 +228,7 @@ fn Matcher.verdict_on(
   if range_with(@reserved, number) is none { return :kept(number) }
 
   // The usual rules refuse a rename to a reserved number.
-  if field.name != origin.signature.name { return none }
+  if signature.name != origin.signature.name { return none }
   @other_number(field, signature, origin, base) else :reserved(number)
 }
 
@@ -117,7 +241,15 @@ fn Matcher.other_number(
   origin: Origin,
   base: History,
 ) -> Match? {
-  verdicts = [field.name, origin.signature.name]
+  proved require @is_indexed()
+  claim if result is some(found) {
+    found is :kept(number)
+      and @allows(signature, number)
+      and (has_shipped_as(@holders, signature.name, number)
+        or has_shipped_as(@holders, origin.signature.name, number))
+  }
+
+  verdicts = [signature.name, origin.signature.name]
     .flat_map(
       name => @numbers_of(name)
         .filter(number => number == field.number or not @numbers_by_mark.has(name))

@@ -46,6 +46,12 @@ pub spec fn History.records(self, fact: Fact) -> Bool {
   }
 }
 
+pub spec fn History.includes(self, part: History) -> Bool {
+  every fact: Fact {
+    if part.records(fact) { @records(fact) }
+  }
+}
+
 spec fn is_recorded(histories: Map<Text, History>, identity: Text, fact: Fact) -> Bool {
   histories.has(identity) and histories[identity].records(fact)
 }

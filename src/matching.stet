@@ -6,8 +6,9 @@ import ./history { History, Signature }
 import ./numbers { Range, is_covered, range_with }
 import ./syntax { Enum, Field, Message }
 import ./terms {
-  can_keep, has_had, has_shipped_as, has_shipped_mark, is_clear, is_clear_edit, is_due, is_heir,
-  is_in_a_rename, is_latest, is_live, is_owed, shipped_name, was_named,
+  can_keep, has_base_fields, is_due_in_base, is_heir_in_base, has_had, has_shipped_as,
+  has_shipped_mark, is_clear, is_clear_edit, is_due, is_heir, is_in_a_rename, is_latest, is_live,
+  is_owed, shipped_name, was_named,
 }
 import ./tokens { Problem }
 import ./types { Kind, is_readable }
@@ -116,21 +117,37 @@ pub fn find(
   base: History?,
 ) -> List<Match> {
   require signatures.size == message.fields.size
-  claim if is_clear_edit(message, signatures, history) { succeeds }
+  proved require if base is some(release) { history.includes(release) }
+  claim if base is none and is_clear_edit(message, signatures, history) { succeeds }
+  claim if base is some(release) and has_base_fields(message, signatures, release) {
+    succeeds and every i in 0..result.size {
+      result[i] is :kept(number) and message.fields[i].number == number
+    }
+  }
+
   claim if succeeds { result.size == signatures.size }
   claim if succeeds {
     every i in 0..result.size {
       if result[i] is :kept(number) {
         history.holders.has(number)
-          and is_heir(signatures[i], history.holders[number])
-          and not is_covered(history.reserved.keys(), number)
+          and (is_heir_in_base(base, signatures[i], number)
+            or (is_heir(signatures[i], history.holders[number])
+              and not is_covered(history.reserved.keys(), number)))
           and not is_covered(message.reserved + message.extensions, number)
           and every j in 0..i { result[j] != result[i] }
       }
     }
   }
 
-  claim if succeeds {
+  claim if succeeds and base is some(release) {
+    every i in 0..result.size {
+      every number: Int {
+        if is_due_in_base(message, signatures, release, i, number) { result[i] == :kept(number) }
+      }
+    }
+  }
+
+  claim if succeeds and base is none {
     every i in 0..result.size {
       every number: Int {
         if is_due(history.holders, signatures[i], number)
@@ -146,7 +163,7 @@ pub fn find(
     }
   }
 
-  claim if succeeds {
+  claim if succeeds and base is none {
     every i in 0..result.size {
       every number: Int {
         if is_owed(message, signatures, history, signatures[i], number) {
@@ -157,20 +174,33 @@ pub fn find(
   }
 
   matcher = Matcher(message, history)
-  settled = matcher.settle(message.fields, signatures, base)
+  settled = matcher.settle(message, signatures, base)
   renamed = matcher.renamed_numbers(message.fields, signatures, settled)
   var matches = List<Match>(), owners = Map<Int, Text>()
   for index, signature in signatures {
     invariant matches.size == index
     invariant every i in 0..index {
       if matches[i] is :kept(number) {
-        matcher.allows(signatures[i], number)
+        (matcher.allows(signatures[i], number)
+            or matcher.allows_in_fix(base, signatures[i], number))
           and owners.has(number)
           and every j in 0..i { matches[j] != matches[i] }
       }
     }
 
-    invariant if is_clear_edit(message, signatures, history) {
+    invariant every i in 0..index {
+      if settled[i] is some(each) { matches[i] == each.found }
+    }
+
+    invariant if base is some(release) and has_base_fields(message, signatures, release) {
+      every number: Int {
+        if owners.has(number) {
+          any i in 0..index { message.fields[i].number == number }
+        }
+      }
+    }
+
+    invariant if base is none and is_clear_edit(message, signatures, history) {
       every number: Int {
         if owners.has(number) {
           any i in 0..index {
@@ -183,7 +213,7 @@ pub fn find(
 
     invariant every i in 0..index {
       every number: Int {
-        if is_owed(message, signatures, history, signatures[i], number) {
+        if base is none and is_owed(message, signatures, history, signatures[i], number) {
           matches[i] == :kept(number)
         }
       }
@@ -191,7 +221,7 @@ pub fn find(
 
     field = message.fields[index]
     choice = settled[index]?.choice() else matcher.choose(field, signature, renamed)
-    prove if is_clear_edit(message, signatures, history) {
+    prove if base is none and is_clear_edit(message, signatures, history) {
       every number in choice.owned { not owners.has(number) }
     } by {
       terms.rivals_differ_in_marks(message, signatures, history, index)
@@ -225,11 +255,13 @@ fn Matcher.renamed_numbers(
   settled: [Settled?],
 ) -> Set<Int> {
   proved require @is_indexed()
-  claim if (every signature in signatures { @is_clear(signature) and @has_new_marks(signature) }) {
+  proved require settled.size == signatures.size
+  claim if (every signature in signatures { @is_clear(signature) and @has_new_marks(signature) })
+      or (every each in settled { each is not none }) {
     succeeds
   }
 
-  claim if succeeds {
+  claim if succeeds and (every each in settled { each is none }) {
     every number in result {
       any name: Text {
         is_in_a_rename(signatures, name) and has_shipped_as(@holders, name, number)
@@ -237,13 +269,20 @@ fn Matcher.renamed_numbers(
     }
   }
 
-  claim if succeeds {
+  claim if succeeds and (every each in settled { each is none }) {
     every signature in signatures { @has_renamed(result, signature) }
   }
 
   var renamed = Set<Int>()
   for index, signature in signatures {
-    invariant every done in signatures[..index] { @has_renamed(renamed, done) }
+    invariant if (every each in settled { each is none }) {
+      (every done in signatures[..index] { @has_renamed(renamed, done) })
+        and every number in renamed {
+          any name: Text {
+            is_in_a_rename(signatures, name) and has_shipped_as(@holders, name, number)
+          }
+        }
+    }
 
     if settled[index] is some(each) {
       renamed.extend(each.taken)

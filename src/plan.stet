@@ -6,7 +6,10 @@ import ./numbers { Range, is_covered, is_valid }
 import ./reservations { is_lost_to_extensions, is_reserved_by, is_still_required }
 import ./rewrite { Numbering }
 import ./syntax { Message }
-import ./terms { is_barred_by_release, is_clear_edit, is_due, is_heir, is_in_a_rename, is_owed }
+import ./terms {
+  has_base_fields, is_due_in_base, is_heir_in_base, is_barred_by_release, is_clear_edit, is_due,
+  is_heir, is_in_a_rename, is_owed,
+}
 import ./tokens { Problem }
 
 // `matches` gives the reason for each number.
@@ -56,14 +59,28 @@ spec fn keeps_required_fields(message: Message, signatures: [Signature], history
   }
 }
 
+// Whether the message is just as a fix's base has it.
+spec fn is_as_shipped(message: Message, signatures: [Signature], base: History) -> Bool {
+  has_base_fields(message, signatures, base)
+    and (every number: Int {
+      if base.holders.has(number) {
+        any field in message.fields { field.number == number }
+      }
+    })
+    and (every range in base.reserved { message.reserved.has(range) })
+    and every range in message.extensions { base.extensions.has(range) }
+}
+
 // `signatures` are those of the message's fields. In a fix, `base` is the part of the history that
 // comes from the release that's being fixed.
 pub fn decide(message: Message, signatures: [Signature], history: History, base: History?) -> Plan {
   require signatures.size == message.fields.size
+  proved require if base is some(release) { history.includes(release) }
   claim if succeeds { result.numbering.numbers.size == message.fields.size }
 
   // An edit that leaves no doubt is accepted.
-  claim if is_clear_edit(message, signatures, history)
+  claim if base is none
+      and is_clear_edit(message, signatures, history)
       and has_room(message, history)
       and not strands_a_field(message, signatures, history)
       and keeps_required_fields(message, signatures, history)
@@ -71,19 +88,47 @@ pub fn decide(message: Message, signatures: [Signature], history: History, base:
     succeeds
   }
 
+  // A release's own message passes unchanged as a fix, whatever the other releases have.
+  claim if base is some(release) and is_as_shipped(message, signatures, release) {
+    succeeds and result.numbering.reservations.size == 0 and every i in 0..message.fields.size {
+      message.fields[i].number == result.numbering.numbers[i]
+    }
+  }
+
+  // A field of a fix's base gets the number that it has there, whatever the other releases have.
+  claim if succeeds and base is some(release) {
+    every i in 0..message.fields.size {
+      every number: Int {
+        if is_due_in_base(message, signatures, release, i, number) {
+          result.numbering.numbers[i] == number
+        }
+      }
+    }
+  }
+
+  // A fix gets no reservation that its base lacks, so it retires nothing.
+  claim if succeeds and base is some(release) {
+    every number: Int {
+      if is_reserved_by(result.numbering.reservations, number) {
+        is_covered(release.reserved.keys(), number)
+      }
+    }
+  }
+
   // A number that has shipped goes only to that same field, with a type that every old car can
-  // read.
+  // read. In a fix, it's enough that this holds of the base.
   claim if succeeds {
     every i in 0..message.fields.size {
       if history.holders.get(result.numbering.numbers[i]) is some(holders) {
         is_heir(signatures[i], holders)
+          or is_heir_in_base(base, signatures[i], result.numbering.numbers[i])
       }
     }
   }
 
   // A shipped field gets its number, whatever is written on it, unless that number is reserved or
   // another field has been renamed from its name.
-  claim if succeeds {
+  claim if succeeds and base is none {
     every i in 0..message.fields.size {
       every number: Int {
         if is_due(history.holders, signatures[i], number)
@@ -100,7 +145,7 @@ pub fn decide(message: Message, signatures: [Signature], history: History, base:
   }
 
   // So does one whose earlier numbers have been retired, or whose rename has shipped.
-  claim if succeeds {
+  claim if succeeds and base is none {
     every i in 0..message.fields.size {
       every number: Int {
         if is_owed(message, signatures, history, signatures[i], number) {
@@ -130,21 +175,28 @@ pub fn decide(message: Message, signatures: [Signature], history: History, base:
   }
 
   // Nobody who reads only the new file can take a shipped or once reserved number for a free one.
+  // A fix answers only for those of its base.
   claim if succeeds {
     every number: Int {
-      if history.holders.has(number) or is_covered(history.reserved.keys(), number) {
+      past = base else history
+      if past.holders.has(number) or is_covered(past.reserved.keys(), number) {
         result.numbering.numbers.has(number) or is_set_aside(message, result, number)
       }
     }
   }
 
-  // A number that a release has reserved is never used again.
+  // A number that a release has reserved is never used again, but by the field that has it in a
+  // fix's base.
   claim if succeeds {
-    every number in result.numbering.numbers { not is_covered(history.reserved.keys(), number) }
+    every i in 0..message.fields.size {
+      number = result.numbering.numbers[i]
+      not is_covered(history.reserved.keys(), number)
+        or is_heir_in_base(base, signatures[i], number)
+    }
   }
 
   // The command is never the first to retire a number that has shipped as required.
-  claim if succeeds {
+  claim if succeeds and base is none {
     every number in history.required {
       result.numbering.numbers.has(number)
         or is_covered(message.reserved + message.extensions + history.reserved.keys(), number)
@@ -158,9 +210,7 @@ pub fn decide(message: Message, signatures: [Signature], history: History, base:
           and result.numbering.numbers[i] > 15
           and not history.holders.has(result.numbering.numbers[i]) {
         every short in 1..=15 {
-          result.numbering.numbers.has(short)
-            or is_set_aside(message, result, short)
-            or is_covered(history.extensions.keys(), short)
+          result.numbering.numbers.has(short) or not is_available(message, history, short)
         }
       }
     }
@@ -194,6 +244,10 @@ pub fn decide(message: Message, signatures: [Signature], history: History, base:
     every number: Int { not is_lost_to_extensions(message, history, number) }
   }
 
+  prove if base is some(release) and is_as_shipped(message, signatures, release) {
+    every range in message.extensions { history.records(:extensions(range)) }
+  }
+
   reservations.check_extensions(message, history)
   matches = matching.find(message, signatures, history, base)
   for index, found in matches {
@@ -215,6 +269,16 @@ pub fn decide(message: Message, signatures: [Signature], history: History, base:
     fail Problem { line: field.line, message: "there's no number left for {field.name}" }
   }
 
+  prove if base is some(release) {
+    every number: Int {
+      if is_covered(release.reserved.keys(), number) { is_covered(history.reserved.keys(), number) }
+    }
+  } by {
+    prove if base is some(release) {
+      every range in release.reserved { history.records(:reserved(range)) }
+    }
+  }
+
   in_use = Set.of(numbers)
   if base is some(release) {
     reservations.check_none_retired(message, release, matches, in_use)
@@ -223,5 +287,7 @@ pub fn decide(message: Message, signatures: [Signature], history: History, base:
   }
 
   missing = reservations.missing(message, base else history, in_use)
+  prove missing.size == 0 or is_reserved_by(missing, missing[0].range.first)
+  prove every number in numbers { not is_reserved_by(missing, number) }
   Plan { numbering: Numbering { numbers, reservations: missing }, matches }
 }

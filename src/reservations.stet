@@ -143,6 +143,12 @@ pub fn check_required(message: Message, history: History, matches: [Match], in_u
 
 // Takes a fix, and what its base says of it. There's a match for each field or value.
 pub fn check_none_retired(message: Message, base: History, matches: [Match], in_use: Set<Int>) {
+  claim fails == any number: Int {
+    base.holders.has(number)
+      and not in_use.has(number)
+      and not is_covered(message.reserved + message.extensions, number)
+  }
+
   set_aside = message.reserved + message.extensions
   number = base.holders.keys()
       .filter(each => not in_use.has(each) and range_with(set_aside, each) is none)

@@ -183,6 +183,76 @@ pub spec fn is_barred_by_release(
     and not is_covered(message.reserved + message.extensions, number)
 }
 
+// Whether a fix's base gives the number to a field with this one's name, or one in its marks, that
+// can read its present type.
+pub spec fn is_heir_in_base(base: History?, field: Signature, number: Int) -> Bool {
+  base is some(release)
+    and release.holders.has(number)
+    and not is_covered(release.reserved.keys(), number)
+    and any holder in release.holders[number] {
+      (holder.name == field.name or field.former_names.has(holder.name))
+        and is_readable(field.field_type, holder.field_type)
+    }
+}
+
+// Whether the base has `holder` with the number, and nothing else of its name.
+pub spec fn is_only_holder(base: History, holder: Signature, number: Int) -> Bool {
+  base.records(:held(number, holder)) and every other: Int, namesake: Signature {
+    if base.records(:held(other, namesake)) and namesake.name == holder.name {
+      other == number and namesake == holder
+    }
+  }
+}
+
+// Whether each field with this name in a mark already had that mark in the base.
+pub spec fn is_not_renamed_since(base: History, fields: [Signature], name: Text) -> Bool {
+  every field in fields {
+    if field.former_names.has(name) {
+      any holder: Signature, number: Int {
+        is_only_holder(base, holder, number)
+          and holder.name == field.name
+          and holder.former_names.has(name)
+      }
+    }
+  }
+}
+
+// Whether the field at position `i` has its name in the base, with this number and a type that can
+// read its own, and neither the base nor the file reserves the number. Any marks have to be those
+// in the base, and then the number has to be written.
+pub spec fn is_due_in_base(
+  message: Message,
+  fields: [Signature],
+  base: History,
+  i: Int,
+  number: Int,
+) -> Bool {
+  0 <= i < fields.size
+    and i < message.fields.size
+    and is_not_renamed_since(base, fields, fields[i].name)
+    and not is_covered(message.reserved + message.extensions, number)
+    and not is_covered(base.reserved.keys(), number)
+    and any holder: Signature {
+      is_only_holder(base, holder, number)
+        and holder.name == fields[i].name
+        and is_readable(fields[i].field_type, holder.field_type)
+        and (fields[i].former_names.size == 0
+          or (fields[i].former_names == holder.former_names and message.fields[i].number == number))
+    }
+}
+
+// Whether each field is written just as the base has it, with a number of its own that's not
+// reserved.
+pub spec fn has_base_fields(message: Message, fields: [Signature], base: History) -> Bool {
+  fields.size == message.fields.size and every i in 0..fields.size {
+    message.fields[i].number is some(number)
+      and is_only_holder(base, fields[i], number)
+      and not is_covered(message.reserved + message.extensions, number)
+      and not is_covered(base.reserved.keys(), number)
+      and every j in 0..i { message.fields[j].number != number }
+  }
+}
+
 // In a clear edit, two fields lead to one number only if just one of them has a mark.
 pub proof fn rivals_differ_in_marks(
   message: Message,

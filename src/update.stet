@@ -7,6 +7,7 @@ import ./lookalikes { Vanished }
 import ./plan
 import ./report
 import ./rewrite { Numbering }
+import ./types { Kind }
 import ./values
 
 // What an edited file should hold, and the lines that tell the user about it.
@@ -26,6 +27,21 @@ fn base_of(bases: Map<Text, History>?, identity: Str) -> History? {
   (try bases).get(identity) else never_shipped
 }
 
+spec fn is_base_of(
+  catalog: Catalog,
+  releases: [Tree],
+  fix_of: Size?,
+  kind: Kind,
+  name: Text,
+  base: History?,
+) -> Bool {
+  at = fix_of else return base is none
+  at < releases.size and base is some(release) and every fact: Fact {
+    release.records(fact)
+      == has_shipped(catalog, releases[at..at + 1], kind, catalog.identity_of(name), fact)
+  }
+}
+
 fn number_files(
   sources: [Source],
   edited: Tree,
@@ -39,6 +55,15 @@ fn number_files(
       past.records(fact)
         == has_shipped(catalog, releases, :message, catalog.identity_of(message.name), fact)
     }
+  }
+
+  // In a fix, it's also decided against all that the base says of it.
+  claim before plan.decide(message, _, _, base) {
+    is_base_of(catalog, releases, fix_of, :message, message.name, base)
+  }
+
+  claim before values.decide(enum, _, _, base) {
+    is_base_of(catalog, releases, fix_of, :enum, enum.name, base)
   }
 
   // Each field is judged by its own name, marks and type.

@@ -10,6 +10,7 @@ pub spec fn is_right(
   enum: Enum,
   signatures: [Signature],
   history: History,
+  base: History?,
   i: Int,
   judged: Judged,
 ) -> Bool {
@@ -17,14 +18,21 @@ pub spec fn is_right(
     and i < enum.fields.size
     and (if judged.choice.found is :kept(number) {
       has_had(history.holders, signatures[i], number)
-        and (history.aliases.has(number) or is_heir(signatures[i], history.holders[number]))
-        and not is_covered(history.reserved.keys(), number)
+        and (is_heir_in_base(base, signatures[i], number)
+          or ((history.aliases.has(number) or is_heir(signatures[i], history.holders[number]))
+            and not is_covered(history.reserved.keys(), number)))
         and not is_covered(enum.reserved + enum.extensions, number)
     } else {
       true
     })
     and (every number: Int {
-      if is_due(history.holders, signatures[i], number)
+      if base is some(release) and is_due_in_base(enum, signatures, release, i, number) {
+        judged.choice.found == :kept(number)
+      }
+    })
+    and (every number: Int {
+      if base is none
+          and is_due(history.holders, signatures[i], number)
           and not history.aliases.has(number)
           and (signatures[i].former_names.size > 0
             or not is_in_a_rename(signatures, signatures[i].name))
@@ -50,21 +58,24 @@ pub fn find_values(
   base: History?,
 ) -> List<Judged> {
   require signatures.size == enum.fields.size
+  proved require if base is some(release) { history.includes(release) }
   claim if succeeds { result.size == signatures.size }
   claim if succeeds {
-    every i in 0..result.size { is_right(enum, signatures, history, i, result[i]) }
+    every i in 0..result.size { is_right(enum, signatures, history, base, i, result[i]) }
   }
 
   matcher = Matcher(enum, history)
   aliases = Aliases(history, signatures)
-  settled = matcher.settle(enum.fields, signatures, base)
+  settled = matcher.settle(enum, signatures, base)
 
   // A renamed value takes its numbers from its old names, but not from its aliases.
   var renamed = Set<(Int, Text)>()
   for index, signature in signatures {
-    invariant every key in renamed {
-      any name: Text {
-        is_in_a_rename(signatures, name) and has_shipped_as(history.holders, name, key.0)
+    invariant if base is none {
+      every key in renamed {
+        any name: Text {
+          is_in_a_rename(signatures, name) and has_shipped_as(history.holders, name, key.0)
+        }
       }
     }
 
@@ -80,7 +91,7 @@ pub fn find_values(
   var all_judged = List<Judged>(), owners = Map<(Int, Text), Text>()
   for index, signature in signatures {
     invariant all_judged.size == index
-    invariant every i in 0..index { is_right(enum, signatures, history, i, all_judged[i]) }
+    invariant every i in 0..index { is_right(enum, signatures, history, base, i, all_judged[i]) }
 
     value = enum.fields[index]
     judged = if settled[index] is some(each) {
@@ -117,6 +128,11 @@ fn Matcher.as_judged(
   settled: Settled,
   owned: [Int],
 ) -> Judged {
+  claim result.choice.found == settled.found
+  claim if value.number is some(written) and @holders.has(written) and not aliases.has(written) {
+    result.seen.has(written) and result.seen[written] == @holders[written]
+  }
+
   names: List<Text> = [settled.name]
   var numbers = copy owned
   if value.number is some(written) and @holders.has(written) { numbers.push(written) }

@@ -7,7 +7,9 @@ import ./plan { Plan }
 import ./reservations { is_reserved_by }
 import ./rewrite { Numbering }
 import ./syntax { Enum }
-import ./terms { has_had, is_barred_by_release, is_due, is_heir, is_in_a_rename }
+import ./terms {
+  has_had, is_due_in_base, is_heir_in_base, is_barred_by_release, is_due, is_heir, is_in_a_rename,
+}
 import ./tokens { Problem }
 
 // Whether the enum keeps its values off a number, once it has its new reservations.
@@ -15,18 +17,41 @@ spec fn is_reserved(enum: Enum, plan: Plan, number: Int) -> Bool {
   is_covered(enum.reserved, number) or is_reserved_by(plan.numbering.reservations, number)
 }
 
-// Whether the value has shipped with the number. Unless a release has aliases there, it's also the
-// same value as all that have.
-spec fn is_holder(history: History, value: Signature, number: Int) -> Bool {
+// Whether the value has shipped with the number. Unless a release has aliases there, or a fix's
+// base gives it the number, it's also the same value as all that have.
+spec fn is_holder(history: History, base: History?, value: Signature, number: Int) -> Bool {
   has_had(history.holders, value, number)
-    and (history.aliases.has(number) or is_heir(value, history.holders[number]))
+    and (history.aliases.has(number)
+      or is_heir(value, history.holders[number])
+      or is_heir_in_base(base, value, number))
 }
 
 // `signatures` are those of the enum's values. In a fix, `base` is the part of the history that
 // comes from the release that's being fixed.
 pub fn decide(enum: Enum, signatures: [Signature], history: History, base: History?) -> Plan {
   require signatures.size == enum.fields.size, enum.extensions.is_empty()
+  proved require if base is some(release) { history.includes(release) }
   claim if succeeds { result.numbering.numbers.size == enum.fields.size }
+
+  // A value of a fix's base gets the number that it has there, whatever the other releases have.
+  claim if succeeds and base is some(release) {
+    every i in 0..enum.fields.size {
+      every number: Int {
+        if is_due_in_base(enum, signatures, release, i, number) {
+          result.numbering.numbers[i] == number
+        }
+      }
+    }
+  }
+
+  // A fix gets no reservation that its base lacks, so it retires nothing.
+  claim if succeeds and base is some(release) {
+    every number: Int {
+      if is_reserved_by(result.numbering.reservations, number) {
+        is_covered(release.reserved.keys(), number)
+      }
+    }
+  }
 
   // A number that has shipped goes only to a value that had it, or to one that's written as an
   // alias of such a value.
@@ -34,20 +59,20 @@ pub fn decide(enum: Enum, signatures: [Signature], history: History, base: Histo
     every i in 0..enum.fields.size {
       number = result.numbering.numbers[i]
       not history.holders.has(number)
-        or is_holder(history, signatures[i], number)
+        or is_holder(history, base, signatures[i], number)
         or (enum.allows_aliases
           and enum.fields[i].number == number
           and any j in 0..enum.fields.size {
             enum.fields[j].number == number
               and result.numbering.numbers[j] == number
-              and is_holder(history, signatures[j], number)
+              and is_holder(history, base, signatures[j], number)
           })
     }
   }
 
   // A shipped value without aliases gets its number, whatever is written on it, unless that number
   // is reserved or another value has been renamed from its name.
-  claim if succeeds {
+  claim if succeeds and base is none {
     every i in 0..enum.fields.size {
       every number: Int {
         if is_due(history.holders, signatures[i], number)
@@ -86,26 +111,30 @@ pub fn decide(enum: Enum, signatures: [Signature], history: History, base: Histo
     }
   }
 
-  // A new number fits in an int32, and no value has one that the enum or a release reserves.
+  // A new number fits in an int32, and no value has one that the enum or a release reserves. In a
+  // fix, only the base's reservations count against a number that the base gives to one of them.
   claim if succeeds {
     every number in result.numbering.numbers {
       (history.holders.has(number) or is_int32(number))
         and not is_reserved(enum, result, number)
-        and not is_covered(history.reserved.keys(), number)
+        and (not is_covered(history.reserved.keys(), number)
+          or any value in signatures { is_heir_in_base(base, value, number) })
     }
   }
 
   // Nobody who reads only the new file can take a shipped or once reserved number for a free one.
+  // A fix answers only for those of its base.
   claim if succeeds {
     every number: Int {
-      if history.holders.has(number) or is_covered(history.reserved.keys(), number) {
+      past = base else history
+      if past.holders.has(number) or is_covered(past.reserved.keys(), number) {
         result.numbering.numbers.has(number) or is_reserved(enum, result, number)
       }
     }
   }
 
   // The command is never the first to retire a shipped 0.
-  claim if succeeds and history.holders.has(0) {
+  claim if succeeds and base is none and history.holders.has(0) {
     result.numbering.numbers.has(0) or is_covered(enum.reserved + history.reserved.keys(), 0)
   }
 
@@ -139,6 +168,16 @@ pub fn decide(enum: Enum, signatures: [Signature], history: History, base: Histo
     fail Problem { line: value.line, message: "there's no number left for {value.name}" }
   }
 
+  prove if base is some(release) {
+    every number: Int {
+      if is_covered(release.reserved.keys(), number) { is_covered(history.reserved.keys(), number) }
+    }
+  } by {
+    prove if base is some(release) {
+      every range in release.reserved { history.records(:reserved(range)) }
+    }
+  }
+
   in_use = Set.of(numbers)
   if base is some(release) {
     reservations.check_none_retired(enum, release, matches, in_use)
@@ -147,6 +186,7 @@ pub fn decide(enum: Enum, signatures: [Signature], history: History, base: Histo
   }
 
   missing = reservations.missing(enum, base else history, in_use)
+  prove every number in numbers { not is_reserved_by(missing, number) }
   Plan { numbering: Numbering { numbers, reservations: missing }, matches }
 }
 
