@@ -20,6 +20,11 @@ write_release 51 1 > edited.proto
 write_release 51 0 > expected
 sed 's|  //.*||' edited.proto | cmp - expected
 
+# A fix of a release in the middle gets its numbers back, though all of them were reserved later.
+write_release 25 1 > edited.proto
+timeout 60 "$PROGRAM" --archive shipped --fix-of shipped/25.proto edited.proto > report
+sed 's|  //.*||' edited.proto | cmp - shipped/25.proto
+
 # Every other field is replaced, and the new ones have to step over 19,000 to 19,999.
 awk 'BEGIN { print "message A {"; for (f = 1; f <= 18000; f++) print "bool f" f " = " f ";"; print "}" }' > old.proto
 awk 'BEGIN { print "message A {"; for (f = 1; f <= 18000; f++) print "bool " (f % 2 ? "f" : "g") f ";"; print "}" }' > huge.proto
@@ -30,6 +35,9 @@ grep -q '^bool g18000 = 28000;' huge.proto
 cp huge.proto new.proto
 "$PROGRAM" --release old.proto --release new.proto huge.proto > report
 test ! -s report
+cp old.proto fix.proto
+timeout 20 "$PROGRAM" --release old.proto --release new.proto --fix-of old.proto fix.proto > report
+cmp old.proto fix.proto
 
 awk 'BEGIN { for (d = 0; d < 1000; d++) print "message M { M m;"; for (d = 0; d < 1000; d++) print "}" }' > deep.proto
 "$PROGRAM" --first-release deep.proto > report
@@ -93,4 +101,9 @@ write_aliases() {
 write_aliases V 1 > old.proto
 write_aliases W 0 > huge.proto
 timeout 60 "$PROGRAM" --release old.proto huge.proto > report
+write_aliases W 1 | cmp - huge.proto
+
+# The same goes for a fix.
+write_aliases W 0 > huge.proto
+timeout 60 "$PROGRAM" --release old.proto --fix-of old.proto huge.proto > report
 write_aliases W 1 | cmp - huge.proto

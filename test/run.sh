@@ -115,3 +115,28 @@ for m in 1 2 3; do
 done
 "$PROGRAM" --first-release many | head -n 1 > report
 test -z "$(grep -L = many/*)"
+
+# README.md's fix, whose release is named through a link and by its full path.
+rm -r shipped
+mkdir -p fix shipped/2025.1 shipped/2026.1
+cat > shipped/2025.1/status.proto <<'END'
+syntax = "proto3";
+
+message Status {
+  uint32 speed = 1;
+  int32 odometer = 16;
+  bool choke = 17;
+  string vin = 18;
+}
+END
+cp messages/status.proto shipped/2026.1
+sed 's/choke = 17/choke = 30/; s/^}/  bool recall;\n}/' shipped/2025.1/status.proto > fix/status.proto
+ln -s shipped/2025.1 old
+"$PROGRAM" --archive shipped --fix-of old fix > report
+diff report - <<'END'
+fix/status.proto:6: Status.choke = 17: restored its shipped number
+fix/status.proto:8: Status.recall = 20: new field
+END
+sed 's/^}/  bool recall = 20;\n}/' shipped/2025.1/status.proto | diff - fix/status.proto
+"$PROGRAM" --archive shipped --fix-of "$PWD/shipped/2025.1" fix > report
+test ! -s report
