@@ -144,12 +144,15 @@ a field of the base with its type there.
   fix. Otherwise it's that field, even without a mark.
 - A fix may rename a field with a mark. The field has to have its number written if that mark has
   shipped on another number and the old name is still in the file.
+- A field of the base is judged as on the main line if one of its marks gives a name that its number
+  has never had, or another field of the base whose number is written on it.
 - If a field of the base has to leave its number, it takes the one that it has in another release,
   as after the same change of type. That number has to be written if there are several, or if the
   field's name is in a mark that has shipped. Otherwise it gets a fresh one.
 - An extension with a number that the base gives to one is compared with the base alone.
 - A fix lacks only the messages and files that its base has, so only those can make a new message
   seem renamed, or a type's name unclear. A fix may delete a whole message or enum.
+- If `--fix-of` is given twice, the last one counts.
 - A file that's just as it is in the base may have exact copies, and isn't refused for its marks.
 
 **Files**

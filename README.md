@@ -17,15 +17,11 @@ Give the edited files, or folders of them, and say where the releases are:
 | `--release PATH` | A shipped release: a folder of `.proto` files, or one file. Repeat it. |
 | `--archive FOLDER` | A folder in which each entry is a release. |
 | `--first-release` | Nothing has shipped yet. |
+| `--fix-of PATH` | The edited files are a [fix](#a-fix-to-an-old-release) to this one of the releases. |
 
 **Give every release, whole.** A number is only safe if a release that you give used or reserved it.
 Give every file that has changed since the last release too, since a mark is only seen if its file
 is. It's safest to give them all.
-
-**Don't run it on an old release's files,** as for a fix. It would reserve the numbers of all the
-fields that came later. If such a reservation ships, a field that's still written with that number
-is refused, unless your file reserves it too or the field has another shipped number to return to.
-Take the mistaken reservation out of that release, or remove the field's number to get a fresh one.
 
 It prints a line for each change, and exits with 0. If it can't be sure what you mean, it says why,
 changes nothing and exits with 2.
@@ -70,6 +66,44 @@ message Status {
   reserved 17;  // was choke
 }
 ```
+
+## A fix to an old release
+Say that the file above has shipped as 2026.1, and the cars that stay on 2025.1 need another field.
+Copy that release's files to `fix`, and edit them:
+
+```proto
+message Status {
+  uint32 speed = 1;
+  int32 odometer = 16;
+  bool choke = 30;
+  string vin = 18;
+  bool recall;
+}
+```
+
+Give every release as usual, and say which one is the fix's *base*:
+
+    field-numbers --archive shipped --fix-of shipped/2025.1 fix
+
+That gives `choke` its 17 back, and `recall` gets 20, as 2026.1 has used 19. Nothing else changes.
+
+- A field or a value of the base keeps the number that it has there, even if a later release renamed
+  it, changed its type, deleted it or reserved its number.
+- What only other releases have isn't missing, even if it's required, and their reservations aren't
+  copied in. One that the base has is put back if it's lost.
+- New fields and values are numbered in the usual way, against every release. One that you take from
+  a later release gets the number that it has there.
+- A fix retires nothing, since the main line may still use it. An edit that would retire a number of
+  the base is refused. To override that, reserve the number by hand.
+
+Once the fix has shipped, add it to the releases. Copy its new fields to the main line, or the next
+run there reserves their numbers. If it renamed a field, the main line's is refused until it has the
+new name, or a mark with it.
+
+If a fix has shipped with a reservation for a number that the main line still uses, the field that's
+written with it there is refused, unless your file reserves it too or the field has another shipped
+number to return to. Take a mistaken reservation out of that release, or remove the field's number
+to get a fresh one.
 
 ## Enums
 An enum's values are looked after as fields are, and refused for the same reasons. Say that `Gear`
@@ -176,9 +210,11 @@ one name.
 **The history** (src/history.stet, src/update.stet). Each message is decided against every field,
 required number, reservation and extension range that any given release declares in it, and nothing
 else. So is each enum, with its values, its reservations and which numbers have aliases. A release
-in which such a field or value has a missing or invalid number is refused.
+in which such a field or value has a missing or invalid number is refused. A fix is also decided
+against just what its base declares.
 
-**The numbers** of each edited message, whenever the command doesn't refuse (src/plan.stet):
+**The numbers** of each edited message, whenever the command doesn't refuse (src/plan.stet). A fix
+differs as it says below.
 
 - A shipped number goes only to a field with the same name as all that have had it, or one that
   declared renames lead to, and only if its type is compatible with all of theirs.
@@ -200,12 +236,12 @@ in which such a field or value has a missing or invalid number is refused.
 - One integer type is compatible with another just when it's encoded the same way and all its values
   fit (src/types.stet).
 
-**A valid edit of a message is accepted** (src/plan.stet), if all its fields are clear, no two have
-the same name or mark, none of its marks has shipped before, there are as many free numbers as
-fields, and no extension range has grown over a shipped or reserved number. Nor may a field be
-written with a number that only a release's reservation keeps from it, unless it's proved above to
-get another back. And each required number that isn't reserved has to be one that a field is proved
-to get back. A field is *clear* if both of these hold:
+**A valid edit of a message is accepted** (src/plan.stet), outside a fix, if all its fields are
+clear, no two have the same name or mark, none of its marks has shipped before, there are as many
+free numbers as fields, and no extension range has grown over a shipped or reserved number. Nor may
+a field be written with a number that only a release's reservation keeps from it, unless it's proved
+above to get another back. And each required number that isn't reserved has to be one that a field
+is proved to get back. A field is *clear* if both of these hold:
 
 - It has no @renamed-from mark. Or it has one mark and a name that has never shipped, and its old
   name has shipped with a number that isn't reserved or in an extension range.
@@ -229,6 +265,24 @@ to get back. A field is *clear* if both of these hold:
   number fits in an int32.
 - Every number that has shipped, or that a release reserved, is in use or reserved.
 - A shipped 0 is in use, unless your file or a release had already reserved it.
+
+**A fix** (src/plan.stet, src/values.stet). The rules above on getting a number back, on required
+fields and on 0 are proved only outside a fix. These take their place. All but the first are about
+a run that isn't refused.
+
+- A message that's just as the base has it is accepted and left unchanged, whatever the other
+  releases have. That takes a base in which no two of its fields share a number, and none has one
+  that's reserved or in an extension range.
+- A field or a value gets the number that its name has in the base, if its type is compatible with
+  the one there, neither your file nor the base sets the number aside, and no new mark gives its
+  name. It may have no marks, or else the base's marks and number.
+- A fix gets no reservation that its base lacks. Every number that the base uses is in use, unless
+  you set it aside by hand, and every one that the base reserves is still set aside.
+
+The other rules hold in a fix too, with three exceptions. Only the base's numbers have to be in use
+or reserved. A number of the base may go to a field or a value that has it there, under its name or
+one in its marks and with a compatible type, whatever other releases have used or reserved it for.
+And a value may be written as an alias of such a one.
 
 **An extension** passes its check against the fields that have shipped with its number just when it
 has their name, or declared renames lead to it, and its type is compatible (src/extensions.stet).
@@ -256,6 +310,11 @@ order. The spaces between them aren't compared.
   aliases, and that an alias or a value whose rename has shipped keeps its number.
   src/enum_team.tests tries those against a model, and src/parity.tests checks that values without
   aliases get the same reports and refusals as fields.
+- In a fix: that an enum just as the base has it is accepted, that a whole release's files pass, that
+  a valid edit is accepted, and which number a field or a value gets if it's renamed, has to leave
+  its number, comes from another release, or has a shipped mark and has lost its number.
+  src/fixes.tests has the cases. The models above also fix their old releases, and check that a fix
+  of the latest one gets the main line's numbers.
 - That each message's or enum's numbers are written to it, that every other byte of a changed file
   stays as it was, and that a second run changes nothing. src/layout.tests generates files of many
   layouts for that.

@@ -234,7 +234,7 @@ test "a release's aliases pass as a fix, however other releases have tangled the
   expect values(bodies[0], bodies.map(body => body[..])) == []
 }
 
-test "a value that leaves its number isn't renumbered just because a release reserved the written one" {
+test "a value that leaves its number is refused if a release reserved the written one" {
   expect is_refused(
     values("V = 2; reserved 1;", ["V = 1;", "V = 2; reserved 1;", "reserved 1, 2;"]),
     "V has shipped as 2, but a release has reserved 2.",
