@@ -17,7 +17,7 @@ Give the edited files, or folders of them, and say where the releases are:
 | `--release PATH` | A shipped release: a folder of `.proto` files, or one file. Repeat it. |
 | `--archive FOLDER` | A folder in which each entry is a release. |
 | `--first-release` | Nothing has shipped yet. |
-| `--fix-of PATH` | The edited files are a [fix](#a-fix-to-an-old-release) to this one of the releases. |
+| `--fix-of PATH` | The edited files are a fix to this release, which is one of those given. |
 
 **Give every release, whole.** A number is only safe if a release that you give used or reserved it.
 Give every file that has changed since the last release too, since a mark is only seen if its file
@@ -310,11 +310,11 @@ order. The spaces between them aren't compared.
   aliases, and that an alias or a value whose rename has shipped keeps its number.
   src/enum_team.tests tries those against a model, and src/parity.tests checks that values without
   aliases get the same reports and refusals as fields.
-- In a fix: that an enum just as the base has it is accepted, that a whole release's files pass, that
-  a valid edit is accepted, and which number a field or a value gets if it's renamed, has to leave
-  its number, comes from another release, or has a shipped mark and has lost its number.
-  src/fixes.tests has the cases. The models above also fix their old releases, and check that a fix
-  of the latest one gets the main line's numbers.
+- In a fix: that a whole release's files pass, with their enums, that a valid edit is accepted, and
+  which number a field or a value gets if it's renamed, has to leave its number, comes from another
+  release, or has a shipped mark and has lost its number. src/fixes.tests has the cases. The models
+  above also fix their old releases, and check that a fix of the latest one gets the main line's
+  numbers.
 - That each message's or enum's numbers are written to it, that every other byte of a changed file
   stays as it was, and that a second run changes nothing. src/layout.tests generates files of many
   layouts for that.
