@@ -203,27 +203,38 @@ its number, though old cars would misread it.
 
 ## What's proved
 The proofs start from the parsed files, and end at the numbers and reservations that are chosen.
-They take as given which names stand for the same message or enum, and what type each field has.
-They know a field or a value only by its names and marks, so they can't tell apart two that have had
-one name.
+These limits apply to every rule below:
 
-**The history** (src/history.stet, src/update.stet). Each message is decided against every field,
-required number, reservation and extension range that any given release declares in it, and nothing
-else. So is each enum, with its values, its reservations and which numbers have aliases. A release
-in which such a field or value has a missing or invalid number is refused. A fix is also decided
-against just what its base declares.
+- The proofs take as given each field's type and marks, which names stand for the same message or
+  enum, and which release is a fix's base. They know a field or a value only by its names and marks,
+  so they can't tell apart two that have had one name.
+- A rule covers only the messages and enums that are in the edited files. It leaves out the fields
+  in `extend` blocks, whose one rule is under "An extension".
+- A type is *compatible* with a shipped one if that release can read all that the edited field can
+  send. The other direction isn't compared, so a car with a fix may misread a later release that has
+  the field with a wider type.
+- *Accepted* means that a message's own numbers cause no refusal. The run can still be refused for
+  something else, such as a misplaced mark, an unclear type name or a message that seems renamed.
+
+In these rules, a *mark* is a @renamed-from mark.
+
+**The history** (src/history.stet, src/update.stet). A message's numbers are chosen against every
+field, required number, reservation and extension range that any given release declares in it, and
+nothing else. The same goes for an enum's values, reservations and aliased numbers. A fix is also
+compared with its base alone. A release in which a field or a value has a missing or invalid number
+is refused.
 
 **The numbers** of each edited message, whenever the command doesn't refuse (src/plan.stet). A fix
 differs as it says below.
 
-- A shipped number goes only to a field with the same name as all that have had it, or one that
-  declared renames lead to, and only if its type is compatible with all of theirs.
+- A shipped number goes only to the same field: each name that the number has shipped with is the
+  field's own, or leads to it by declared renames. Its type has to be compatible with each one that
+  the number has shipped with.
 - A shipped field that's *clear* (see below) gets its number back, whatever is written on it, if its
   type is compatible and the number isn't reserved or in an extension range. For a field without a
   mark, that's proved only if no marked field has or had a name that the number has shipped with.
-- A field that's written with a number that has shipped only as that field, with a compatible type,
-  never gets a fresh one if a release reserves that number, unless your file reserves it too or has
-  it in an extension range.
+- A release's reservation alone never gives a field a fresh number. That's proved if the field is
+  written with a number that has shipped only as that field, with a compatible type.
 - No two fields of a message have the same number, and none has a reserved one.
 - Every number that has shipped, or that a release reserved, is in use, reserved or in an extension
   range that a release had there too. One that a release reserved is never in use.
@@ -236,12 +247,17 @@ differs as it says below.
 - One integer type is compatible with another just when it's encoded the same way and all its values
   fit (src/types.stet).
 
-**A valid edit of a message is accepted** (src/plan.stet), outside a fix, if all its fields are
-clear, no two have the same name or mark, none of its marks has shipped before, there are as many
-free numbers as fields, and no extension range has grown over a shipped or reserved number. Nor may
-a field be written with a number that only a release's reservation keeps from it, unless it's proved
-above to get another back. And each required number that isn't reserved has to be one that a field
-is proved to get back. A field is *clear* if both of these hold:
+**A valid edit of a message is accepted** (src/plan.stet). That's proved outside a fix, if all of
+these hold:
+
+- Every field is clear, no two have the same name or mark, and none of the marks has shipped before.
+- There are at least as many free numbers as fields.
+- No extension range has grown over a shipped or reserved number.
+- No field is written with a number that only a release's reservation keeps from it, unless the
+  rules above give it another one back.
+- Each required number is reserved, or goes back to its field by the rules above.
+
+A field is *clear* if both of these hold:
 
 - It has no @renamed-from mark. Or it has one mark and a name that has never shipped, and its old
   name has shipped with a number that isn't reserved or in an extension range.
@@ -252,14 +268,14 @@ is proved to get back. A field is *clear* if both of these hold:
 *has aliases* if one release gives it to several of the enum's values.
 
 - A shipped number goes only to a value that has shipped with it, under its name or one in its
-  marks. Unless the number has aliases, that value has the same name as all that have had it, or
-  declared renames lead to it. The one exception needs `allow_alias`: a value that's written with
-  the number, when such a value is written with it too and keeps it.
+  marks. If the number has no aliases, each name that it has shipped with is that value's own, or
+  leads to it by declared renames. With `allow_alias`, another value may share the number, if you
+  write it on both.
 - A shipped value gets its number back, whatever is written on it, if the name and the number have
   only ever shipped with each other, and neither your file nor a release reserves the number. It may
   have a new name and one mark. Without a mark, no marked value may have or have had its name.
-- A value that's written with a number that has shipped only as that value, without aliases, never
-  gets a fresh one if a release reserves that number, unless your file reserves it too.
+- A release's reservation alone never gives a value a fresh number. That's proved if the value is
+  written with a number that has shipped only as that value, without aliases.
 - Two values have the same number only with `allow_alias`, and only if each has shipped with that
   number or is written with it. None has a number that your file or a release reserves, and a new
   number fits in an int32.
@@ -271,18 +287,22 @@ fields and on 0 are proved only outside a fix. These take their place. All but t
 a run that isn't refused.
 
 - A message that's just as the base has it is accepted and left unchanged, whatever the other
-  releases have. That takes a base in which no two of its fields share a number, and none has one
-  that's reserved or in an extension range.
-- A field or a value gets the number that its name has in the base, if its type is compatible with
-  the one there, neither your file nor the base sets the number aside, and no new mark gives its
-  name. It may have no marks, or else the base's marks and number.
+  releases have. It has to be valid by itself: no two of its fields share a number, and none has one
+  that's *set aside*, which means reserved or in an extension range.
+- A field or a value without a mark gets the number that its name has in the base, whatever is
+  written on it. That's proved if its type is compatible with the one there, neither your file nor
+  the base sets the number aside, and no new mark renames another from it. For one with marks,
+  both they and its number also have to be written just as in the base.
 - A fix gets no reservation that its base lacks. Every number that the base uses is in use, unless
   you set it aside by hand, and every one that the base reserves is still set aside.
 
-The other rules hold in a fix too, with three exceptions. Only the base's numbers have to be in use
-or reserved. A number of the base may go to a field or a value that has it there, under its name or
-one in its marks and with a compatible type, whatever other releases have used or reserved it for.
-And a value may be written as an alias of such a one.
+The other rules on numbers hold in a fix too, with three exceptions:
+
+- Only the numbers that the base uses or reserves have to be in use or set aside.
+- A field or a value may keep its number in the base, whatever other releases have used or reserved
+  it for. It has to have that number there under its name or one in its marks, with a compatible
+  type.
+- An alias of such a value may share its number.
 
 **An extension** passes its check against the fields that have shipped with its number just when it
 has their name, or declared renames lead to it, and its type is compatible (src/extensions.stet).
