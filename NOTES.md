@@ -1,13 +1,5 @@
 # Notes
 
-## Open questions
-Each says what the program does for now.
-
-- **Should a release's own files pass as a fix even if they'd be refused on the main line?** Rule 16
-  gives way in two cases. One is a release that breaks rule 4, 5 or 15 by itself, as with aliases
-  without `allow_alias`. The other is two of its types that a shipped mark has joined, since with
-  one history they'd take each other's numbers. Take that mark out of the archived release.
-
 ## Rules that must always hold
 Rules 2, 4, 6 and 19 leave out extensions. A *fix* is a run with `--fix-of`, and its *base* is the
 release that it names. In a fix, rules 4 and 13 reserve only the base's numbers, and rule 3 compares
@@ -33,7 +25,8 @@ a field of the base with its type there.
 15. No two values of an enum have the same number without `option allow_alias = true`, and none has
     a reserved number.
 16. As a fix, a release's own files pass unchanged, whatever other releases did with its fields and
-    values.
+    values. That gives way if the release breaks rule 4, 5 or 15 by itself, or if a shipped mark has
+    joined two of its types. Take such a mark out of the archived release.
 17. A fix never gets a reservation for a number that only other releases have used or reserved.
 18. A fix retires no number that its base uses, unless I reserve it by hand.
 19. In a fix, a field or a value of the base keeps the number that it has there, even if another
