@@ -31,6 +31,7 @@ a field of the base with its type there.
 18. A fix retires no number that its base uses, unless I reserve it by hand.
 19. In a fix, a field or a value of the base keeps the number that it has there, even if another
     release renamed it, changed its type, deleted it or reserved that number.
+20. A commented-out declaration's mark never decides a field's number.
 
 ## Other rules
 **Numbers**
@@ -101,7 +102,12 @@ a field of the base with its type there.
 - @not-renamed may go on a group, or after a message that's all on one line. It covers only its own
   message, and takes away no history that the name or a package's mark gives it.
 - A comment on its own line may mention a mark in quotes, or in the middle of a sentence. The mark
-  of a declaration that's commented out doesn't count.
+  of a declaration that's commented out there doesn't count.
+- After live code on its line, a mark is refused if a commented-out declaration comes between them,
+  even in an earlier comment. In a release it doesn't count, and isn't refused.
+- Words before a `;`, a `{` or a `[` are taken for a declaration if they have two of these signs:
+  they stand alone, they have a number, a comment follows them, or they have a keyword or a type
+  that the file names. So `in percent; @frequent` counts, and `in percent; // @frequent` is refused.
 - A mark that has shipped can't declare a second rename between the same two names. A field that was
   renamed back to an earlier name has to keep its mark.
 - A field's earlier marks may stay beside its new one. If a mark's name has stood for several

@@ -1,6 +1,7 @@
 // Marks are what an author tells this program, in a comment at the end of a declaration's line.
 // A comment on the line above doesn't count: if its field were deleted, it would mark the next one.
-import ./tokens { Comment, Problem }
+import ./commented_out
+import ./tokens { Comment, Problem, Token }
 
 pub data Marks {
   is_frequent: Bool = false,
@@ -23,43 +24,56 @@ table tag_of(mark: Mark) -> Tag {
   :not_renamed     => :not_renamed
 }
 
-// `tokens_before` is how many tokens come before the mark's comment.
-type Placed { mark: Mark, line: Int, tokens_before: Size }
+// `line` is where the mark's comment begins, and `tokens_before` is how many tokens come before it.
+// `lead` has the comments from the last of those up to the mark.
+type Placed { mark: Mark, line: Int, tokens_before: Size, lead: Text }
 
 // Hands out a file's marks to its declarations, which have to ask in order.
-pub type Reader { waiting: Deque<Placed> = Deque(), problems: List<Problem> = [] }
+pub type Reader {
+  waiting: Deque<Placed> = Deque(),
+  problems: List<Problem> = [],
+  type_names: Set<Text> = Set(),
+}
 
 const punctuation = ascii_set("/*!<(),.;:")
 const quotes = ascii_set("\"'`")
 const declaration_ends = ascii_set(";\{")
 const tag_bytes = ascii_set_where(byte => byte.is_letter() or byte == '-')
 
-pub fn Reader.new(comments: [Comment]) -> Reader {
-  var reader = Reader {}
-  for comment in comments {
+pub fn Reader.new(comments: [Comment], code: [Token]) -> Reader {
+  var reader = Reader {}, first: Size = 0
+  for index, comment in comments {
+    if comment.tokens_before != comments[first].tokens_before { first = index }
     text = comment.text
     if text.has('@') or text.contains("renamed-from") or text.contains("not-renamed") {
-      reader.read(comment)
+      reader.read(comment, earlier: comments[first..index])
     }
+  }
+
+  if reader.waiting.is_empty() { return reader }
+  for token in code {
+    if token.text.get(0) is some('A'..='Z') { reader.type_names.add(token.text) }
   }
 
   reader
 }
 
-fn Reader.read(edit self, comment: Comment) {
+// `earlier` are the comments between the last token and this one.
+fn Reader.read(edit self, comment: Comment, earlier: [Comment]) {
   text = comment.text.utf8_lossy()
   var attached = ""
-  for offset, line in text.lines() {
+  for offset, line in text.split('\n').list() {
     is_beside_code = comment.follows_token and offset == 0
-    if not is_beside_code and is_commented_out(line) { continue }
-    if comment.follows_token {
+    if not is_beside_code and is_commented_out(line) {
+      attached.add("{" ".repeat(line.size)}\n")
+    } else if comment.follows_token {
       attached.add("{line}\n")
     } else {
       @refuse_strays(line, comment.line + offset)
     }
   }
 
-  @read_marks(attached, comment)
+  if comment.follows_token { @read_marks(attached, comment, earlier) }
 }
 
 // Whether a line of a comment is a declaration that has a comment of its own.
@@ -71,9 +85,12 @@ fn words_in(text: Str) -> List<Str> {
   text.words().filter(word => not word.trim_chars(punctuation).is_empty())
 }
 
-fn Reader.read_marks(edit self, text: Str, comment: Comment) {
+// `text` is the comment's, with blanks in place of the lines that don't count.
+fn Reader.read_marks(edit self, text: Str, comment: Comment, earlier: [Comment]) {
   words = words_in(text)
+  var end: Size = 0
   for index, written in words {
+    end += (text[end..].find_bytes(written) else panic("it's the next word")) + written.size
     word = written.trim_chars(punctuation)
     mark = if word == "@frequent" {
       Mark.frequent
@@ -90,7 +107,13 @@ fn Reader.read_marks(edit self, text: Str, comment: Comment) {
       continue
     }
 
-    @waiting.push_back(Placed { mark, line: comment.line, tokens_before: comment.tokens_before })
+    lead = earlier.map(each => each.text.utf8_lossy()).join("") + comment.text.utf8_lossy()[..end]
+    @waiting.push_back(Placed {
+      mark,
+      line: comment.line,
+      tokens_before: comment.tokens_before,
+      lead,
+    })
   }
 }
 
@@ -151,12 +174,20 @@ fn name_in(word: Str) -> Text {
 }
 
 // Returns the marks of the declaration that has the tokens from `start` up to `end`.
-pub fn Reader.marks_of(edit self, start: Size, end: Size, allowed: [Tag]) -> Marks {
+pub fn Reader.marks_of(
+  edit self,
+  start: Size,
+  end: Size,
+  allowed: [Tag],
+  is_value: Bool = false,
+) -> Marks {
   var marks = Marks {}
   while @waiting.first() is some(first) and first.tokens_before <= end {
     placed = @waiting.pop_front() else panic("it has a first")
     match placed.mark {
       _ if placed.tokens_before <= start => @problems.push(misplaced(placed))
+      _ if commented_out.has_declaration(placed.lead, @type_names, is_in_enum: is_value) =>
+        @problems.push(after_declaration(placed))
       _ if not allowed.has(tag_of(placed.mark)) => @problems.push(misplaced(placed))
       :frequent => marks.is_frequent = true
       :renamed_from(name) => marks.former_names.push_unique(name)
@@ -172,4 +203,12 @@ pub fn Reader.finish(self) -> List<Problem> { @problems + @waiting.map(misplaced
 
 fn misplaced(placed: Placed) -> Problem {
   Problem { line: placed.line, message: tag_of(placed.mark).placement }
+}
+
+fn after_declaration(placed: Placed) -> Problem {
+  Problem {
+    line: placed.line + placed.lead.count("\n"),
+    message: "this mark follows a commented-out declaration. If it's meant for the live one, put "
+      + "it first. If not, remove it, or give the comment a line of its own",
+  }
 }

@@ -180,6 +180,7 @@ test "a mark after ordinary words counts, as does one before a commented-out dec
     "in percent // #",
     "in percent; #",
     "Wheel speed; #",
+    "message counter; #",
     "deprecated; #",
     "0 = off; 1 = on; #",
     "in km/h, max = 250; #",

@@ -82,7 +82,8 @@ type Parser {
 
 pub fn parse(source: [u8]) -> File {
   (all_tokens, comments) = tokens.split(source)
-  var parser = Parser { source, tokens: all_tokens, marks: marks.Reader(comments) }
+  reader = marks.Reader(comments, all_tokens)
+  var parser = Parser { source, tokens: all_tokens, marks: reader }
   while parser.peek().kind is not :end { parser.statement() }
   if parser.open.last() is some(block) { fail unclosed(block.line) }
 
@@ -359,7 +360,7 @@ fn Parser.value(edit self) -> Field {
     type_name: "int32",
     is_group: false,
     is_required: false,
-    marks: @marks.marks_of(start, @at, [:renamed_from]),
+    marks: @marks.marks_of(start, @at, [:renamed_from], is_value: true),
     number,
     number_start,
     number_end,
