@@ -596,3 +596,42 @@ test "in a release, such a mark doesn't make one field of two" with scenarios {
       + "If not, remove its number",
   )
 }
+
+// Takes the text of each release, and fixes the first. The lines of the report follow the path.
+fn expect_fix(shipped: [Text], edited: Str, lines: [Str], after: Str) {
+  with_files([("fix/status.proto", edited)], () => {
+    for index, text in shipped { write_file("shipped/{2024 + index}.1/status.proto", text) }
+    stdout = lines.map(line => "fix/status.proto:{line}\n").join("")
+    expect run_command(fix_command) == CommandResult { stdout }
+    expect read_file("fix/status.proto") == after
+  })
+}
+
+test "a fix's field doesn't get a number that has only shipped with a wider type" with scenarios {
+  expect_fix(
+    [
+      status(""),
+      status(`  int64 odo = 16;|  uint64 trip = 2;|`),
+      status(`  int64 odo = 16;|  uint32 trip = 2;|`),
+    ],
+    status(`  int32 odo;|  uint32 trip;|`),
+    [
+      "5: Status.odo = 17: a car that knows it as 16 would misread its new type",
+      "6: Status.trip = 2: restored its shipped number",
+    ],
+    status(`  int32 odo = 17;|  uint32 trip = 2;|`),
+  )
+}
+
+test "a fix can't narrow a field of its base" with scenarios {
+  base = proto3(`|message Status {|  int64 odo = 16;|}`)
+  edited = base.replace("int64", "int32")
+  with_fix(base, base.replace("}", "  bool choke = 17;\n}"), edited, () => {
+    expect run_command(fix_command) == refused(
+      "fix/status.proto:4: Status would retire 16 (odo), which a fix can't do, as the main line "
+        + "may still use it. Keep the field and its type, and mark any rename. "
+        + "To override this, reserve 16 by hand"
+    )
+    expect read_file("fix/status.proto") == edited
+  })
+}
