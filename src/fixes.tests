@@ -191,6 +191,24 @@ test "an extension of the base is compared with the base alone" {
   expect is_refused(answer(extended("bool n = 101;"), shipped), "the extension n has 101,")
 }
 
+// The claims leave out extensions.
+test "a fix's extension passes only with a type that has shipped on its number" {
+  types = ["int64", "int32", "uint32", "bytes", "string"]
+  (first, later, edited) = (each(types), each(types), each(types))
+  is_in_base = each(false, true)
+  shipped = [
+    extended(if is_in_base { "{first} x = 100;" } else { "" }),
+    extended("{first} x = 100;"),
+    extended("{later} x = 100;"),
+  ]
+  lines = answer(extended("{edited} x = 100;"), shipped)
+  if edited != first and edited != later {
+    expect is_refused(lines, "a car that knows the extension x")
+  } else if edited == later and (edited == first or (first, later) == ("int64", "int32")) {
+    expect lines == []
+  }
+}
+
 test "a new message seems renamed only from one of the base" {
   shipped: List<Text> = ["message A \{ bool a = 1; }", "message B \{ bool b = 1; }"]
   expect is_refused(answer("message N \{ bool a = 1; }", shipped), "N is new, but looks like A.")

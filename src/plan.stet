@@ -7,7 +7,7 @@ import ./reservations { is_lost_to_extensions, is_reserved_by, is_still_required
 import ./rewrite { Numbering }
 import ./syntax { Message }
 import ./terms {
-  has_base_fields, is_due_in_base, is_heir_in_base, is_barred_by_release, is_clear_edit, is_due,
+  has_base_fields, has_type_of, is_due_in_base, is_heir_in_base, is_barred_by_release, is_clear_edit, is_due,
   is_heir, is_in_a_rename, is_owed,
 }
 import ./tokens { Problem }
@@ -122,6 +122,15 @@ pub fn decide(message: Message, signatures: [Signature], history: History, base:
       if history.holders.get(result.numbering.numbers[i]) is some(holders) {
         is_heir(signatures[i], holders)
           or is_heir_in_base(base, signatures[i], result.numbering.numbers[i])
+      }
+    }
+  }
+
+  // Cars with a fix also read newer releases, so it brings no new type to a shipped number.
+  claim if succeeds and base is not none {
+    every i in 0..message.fields.size {
+      if history.holders.get(result.numbering.numbers[i]) is some(holders) {
+        has_type_of(signatures[i], holders)
       }
     }
   }

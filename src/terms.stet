@@ -30,6 +30,13 @@ pub spec fn is_heir(field: Signature, holders: [Signature]) -> Bool {
   }
 }
 
+// Whether one of a number's holders has the field's very type, so that each reads the other.
+pub spec fn has_type_of(field: Signature, holders: [Signature]) -> Bool {
+  any holder in holders {
+    is_readable(field.field_type, holder.field_type) and is_readable(holder.field_type, field.field_type)
+  }
+}
+
 pub spec fn has_shipped_as(holders: Map<Int, List<Signature>>, name: Text, number: Int) -> Bool {
   holders.has(number) and any holder in holders[number] { holder.name == name }
 }
