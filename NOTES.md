@@ -3,7 +3,7 @@
 ## Rules that must always hold
 Rules 2, 4, 6 and 19 leave out extensions. A *fix* is a run with `--fix-of`, and its *base* is the
 release that it names. In a fix, rules 4 and 13 reserve only the base's numbers, and rule 3 compares
-a field of the base with its type there.
+a field of the base with its type there. Rule 21 comes before rules 2, 10 and 19.
 
 1. A number that has ever shipped is never given to a different field.
 2. A shipped field keeps its number, even if it was renamed by declaration or the number was changed
@@ -32,6 +32,7 @@ a field of the base with its type there.
 19. In a fix, a field or a value of the base keeps the number that it has there, even if another
     release renamed it, changed its type, deleted it or reserved that number.
 20. A commented-out declaration's mark never decides a field's number.
+21. A fix never has a field on a shipped number with a type that hasn't shipped on it.
 
 ## Other rules
 **Numbers**
@@ -137,6 +138,9 @@ a field of the base with its type there.
 
 **Fixes**
 - What these lines say of a field holds for a value too.
+- A change to a narrower type is incompatible, unless a release has shipped that type on that
+  number. So narrowing a field of the base is refused as retiring its number, a field from a later
+  release gets a fresh one, and an extension is refused.
 - A field that the base lacks is judged against every release, as on the main line. So one that's
   taken from a later release gets the number that it has there, unless a release has reserved it.
 - A name that a later release gave to a field of the base is a new field while that field is in the
@@ -148,7 +152,8 @@ a field of the base with its type there.
 - If a field of the base has to leave its number, it takes the one that it has in another release,
   as after the same change of type. That number has to be written if there are several, or if the
   field's name is in a mark that has shipped. Otherwise it gets a fresh one.
-- An extension with a number that the base gives to one is compared with the base alone.
+- An extension with a number that the base gives to one is compared with the base alone, apart from
+  rule 21.
 - A fix lacks only the messages and files that its base has, so only those can make a new message
   seem renamed, or a type's name unclear. A fix may delete a whole message or enum.
 - If `--fix-of` is given twice, the last one counts.

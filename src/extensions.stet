@@ -3,7 +3,7 @@
 import ./catalog { Catalog }
 import ./definitions { Refusal, Tree, refusal }
 import ./history { History, Signature }
-import ./matching { is_readable_by_all, lineage }
+import ./matching { has_shipped_type, is_readable_by_all, lineage }
 import ./syntax { Extension }
 import ./terms { is_heir }
 import ./tokens { Problem }
@@ -12,7 +12,8 @@ import ./tokens { Problem }
 data Numbered { extended: Text, number: Int, signature: Signature }
 
 // Refuses an extension whose number is another's, in the edited files or in any release. In a fix,
-// the base alone decides about the numbers that it gives to extensions.
+// the base alone decides whose a number is if it gives it to an extension, and a shipped number
+// can't get a new type.
 pub fn check_numbers(
   catalog: Catalog,
   edited: Tree,
@@ -45,6 +46,12 @@ pub fn check_numbers(
         in_base?.get((extended, number)) else holders,
       ) catch problem {
         fail Refusal { path: definition.path, problem }
+      }
+
+      if fix_of is not none
+          and not holders.is_empty()
+          and not has_shipped_type(signature, holders) {
+        fail Refusal { path: definition.path, problem: misread(signature, number, line) }
       }
     }
   }
@@ -92,11 +99,13 @@ fn check_heir(signature: Signature, number: Int, line: Int, holders: [Signature]
     }
   }
 
-  if not is_readable_by_all(signature, holders) {
-    fail Problem {
-      line,
-      message: "a car that knows the extension {signature.name} as {number} would misread its new "
-        + "type. Give it an unused number",
-    }
+  if not is_readable_by_all(signature, holders) { fail misread(signature, number, line) }
+}
+
+fn misread(signature: Signature, number: Int, line: Int) -> Problem {
+  Problem {
+    line,
+    message: "a car that knows the extension {signature.name} as {number} would misread its new "
+      + "type. Give it an unused number",
   }
 }

@@ -67,7 +67,7 @@ fn Matcher.settle(
   claim if succeeds and base is some(release) {
     every i in 0..result.size {
       every number: Int {
-        if is_due_in_base(message, signatures, release, i, number) {
+        if is_due_in_base(message, signatures, @holders, release, i, number) {
           result[i] is some(each) and each.found == :kept(number)
         }
       }
@@ -122,6 +122,7 @@ spec fn Matcher.allows_in_fix(self, base: History?, field: Signature, number: In
   @holders.has(number)
     and not is_covered(@reserved, number)
     and has_had(@holders, field, number)
+    and (@may_narrow or has_type_of(field, @holders[number]))
     and (is_heir_in_base(base, field, number) or @allows(field, number))
 }
 
@@ -192,6 +193,7 @@ fn Matcher.settle_as(
   claim if name == signature.name
       and origins.get(name) is some(origin)
       and is_readable(signature.field_type, origin.signature.field_type)
+      and has_type_of(signature, @holders[origin.number])
       and not is_covered(@reserved, origin.number)
       and not is_covered(base.reserved.keys(), origin.number)
       and (signature.former_names.size == 0
@@ -210,7 +212,6 @@ fn Matcher.settle_as(
   Settled { found, name, taken: @taken_by(signature, origin) }
 }
 
-// A type is compared only with the origin's, since a compatible one sends no value that's new.
 fn Matcher.verdict_on(
   self,
   field: Field,
@@ -221,7 +222,7 @@ fn Matcher.verdict_on(
   proved require @is_indexed()
 
   number = origin.number
-  if not is_readable(signature.field_type, origin.signature.field_type) {
+  if not @has_type_for(signature, origin) {
     return @other_number(field, signature, origin, base) else :retyped(number)
   }
 
@@ -230,6 +231,13 @@ fn Matcher.verdict_on(
   // The usual rules refuse a rename to a reserved number.
   if signature.name != origin.signature.name { return none }
   @other_number(field, signature, origin, base) else :reserved(number)
+}
+
+// Only the origin has to be able to read the type, since one that has shipped on the number sends
+// no value that's new.
+fn Matcher.has_type_for(self, signature: Signature, origin: Origin) -> Bool {
+  is_readable(signature.field_type, origin.signature.field_type)
+    and (@may_narrow or has_shipped_type(signature, @holders[origin.number]))
 }
 
 // A field that has to leave its number may have another in a later release. But once its name has

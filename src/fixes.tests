@@ -48,8 +48,26 @@ test "a fix can't delete a field or widen its type, even if a later release did"
   expect is_refused(values("", ["V = 1;", "reserved 1;"]), "E would retire 1 (V),")
 }
 
-test "a fix may narrow a type that a later release narrowed in another way" {
-  expect fields("int32 a = 1;", ["int64 a = 1;", "uint32 a = 1;"]) == []
+test "a fix may narrow a type only as a release has, even if another did it in another way" {
+  expect fields("int32 a = 1;", ["int64 a = 1;", "uint32 a = 1;", "int32 a = 1;"]) == []
+  expect is_refused(fields("int32 a = 1;", ["int64 a = 1;", "uint32 a = 1;"]), "A would retire 1")
+  expect is_refused(fields("string b; /* @renamed-from a */", ["bytes a = 1;"]), "A would retire 1")
+  expect is_refused(
+    fields("map<int32, bool> a = 1;", ["map<int64, bool> a = 1;"]),
+    "A would retire 1",
+  )
+}
+
+test "a field that leaves its number doesn't take a later one with a wider type" {
+  expect fields("int32 a; reserved 1;", ["int32 a = 1;", "int64 a = 2; reserved 1;"])
+    == ["A.a = 16: its shipped number 1 is reserved here"]
+}
+
+test "a narrowed field isn't refused for a number that it couldn't have kept anyway" {
+  expect fields("int32 a = 5;", ["", "int64 a = 5;", "reserved 5;"])
+    == ["A.a = 16: a release has reserved 5"]
+  expect fields("int32 a = 5;", ["", "int64 a = 5;", "int64 b = 5;"])
+    == ["A.a = 16: 5 has shipped as b"]
 }
 
 test "a new field avoids what any release has used, reserved or given to extensions" {

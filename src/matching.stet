@@ -7,11 +7,11 @@ import ./numbers { Range, is_covered, range_with }
 import ./syntax { Enum, Field, Message }
 import ./terms {
   can_keep, has_base_fields, is_due_in_base, is_heir_in_base, has_had, has_shipped_as,
-  has_shipped_mark, is_clear, is_clear_edit, is_due, is_heir, is_in_a_rename, is_latest, is_live,
-  is_owed, shipped_name, was_named,
+  has_shipped_mark, has_type_of, is_clear, is_clear_edit, is_due, is_heir, is_in_a_rename,
+  is_latest, is_live, is_owed, shipped_name, was_named,
 }
 import ./tokens { Problem }
-import ./types { Kind, is_readable }
+import ./types { Kind, is_readable, is_same }
 
 // Every case but `kept` says why the field needs a number that has never shipped.
 pub type Match =
@@ -35,6 +35,8 @@ table rank(found: Match) -> Int {
 // Each value of an enum gets a matcher with holders of its own, and shares the rest.
 type Matcher {
   kind: Kind,
+  // Whether a field may bring a narrower type to its number. In a fix it can't.
+  may_narrow: Bool,
   holders: read Map<Int, List<Signature>>,
   numbers_by_name: Map<Text, List<Int>>,
   numbers_by_mark: Frozen<Map<Text, List<Int>>>,
@@ -47,9 +49,10 @@ type Matcher {
   names: Frozen<Set<Text>>,
 }
 
-fn Matcher.new(message: Message, history: History) -> Matcher {
+fn Matcher.new(message: Message, history: History, may_narrow: Bool) -> Matcher {
   Matcher {
     kind: message.kind,
+    may_narrow,
     holders: history.holders,
     numbers_by_name: numbers_by_name(history.holders),
     numbers_by_mark: Frozen.of(numbers_by_mark(history)),
@@ -74,19 +77,21 @@ spec fn Matcher.is_indexed(self) -> Bool {
 spec fn Matcher.allows(self, field: Signature, number: Int) -> Bool {
   @holders.has(number)
     and is_heir(field, @holders[number])
+    and (@may_narrow or has_type_of(field, @holders[number]))
     and not is_covered(@retired, number)
     and not is_covered(@reserved, number)
 }
 
 spec fn Matcher.owes(self, field: Signature, renamed: Set<Int>, number: Int) -> Bool {
-  is_due(@holders, field, number)
+  @may_narrow
+    and is_due(@holders, field, number)
     and (field.former_names.size > 0 or not renamed.has(number))
     and not is_covered(@retired, number)
     and not is_covered(@reserved, number)
 }
 
 spec fn Matcher.is_clear(self, field: Signature) -> Bool {
-  is_clear(@holders, @retired, @reserved, field)
+  @may_narrow and is_clear(@holders, @retired, @reserved, field)
 }
 
 spec fn Matcher.has_new_marks(self, field: Signature) -> Bool {
@@ -133,6 +138,7 @@ pub fn find(
           and (is_heir_in_base(base, signatures[i], number)
             or (is_heir(signatures[i], history.holders[number])
               and not is_covered(history.reserved.keys(), number)))
+          and (base is none or has_type_of(signatures[i], history.holders[number]))
           and not is_covered(message.reserved + message.extensions, number)
           and every j in 0..i { result[j] != result[i] }
       }
@@ -142,7 +148,9 @@ pub fn find(
   claim if succeeds and base is some(release) {
     every i in 0..result.size {
       every number: Int {
-        if is_due_in_base(message, signatures, release, i, number) { result[i] == :kept(number) }
+        if is_due_in_base(message, signatures, history.holders, release, i, number) {
+          result[i] == :kept(number)
+        }
       }
     }
   }
@@ -173,7 +181,7 @@ pub fn find(
     }
   }
 
-  matcher = Matcher(message, history)
+  matcher = Matcher(message, history, may_narrow: base is none)
   settled = matcher.settle(message, signatures, base)
   renamed = matcher.renamed_numbers(message.fields, signatures, settled)
   var matches = List<Match>(), owners = Map<Int, Text>()
@@ -647,8 +655,17 @@ fn Matcher.judge(self, signature: Signature, renamed_from: [Text], number: Int) 
     return :shared(number, other.name)
   }
 
-  if not is_readable_by_all(signature, holders) { return :retyped(number) }
+  if not is_compatible(signature, holders, @may_narrow) { return :retyped(number) }
   if range_with(@reserved, number) is none { :kept(number) } else { :reserved(number) }
+}
+
+// Whether a field's type lets it have the number that `holders` have shipped with.
+pub fn is_compatible(signature: Signature, holders: [Signature], may_narrow: Bool) -> Bool {
+  is_readable_by_all(signature, holders) and (may_narrow or has_shipped_type(signature, holders))
+}
+
+pub fn has_shipped_type(signature: Signature, holders: [Signature]) -> Bool {
+  holders.any(holder => is_same(signature.field_type, holder.field_type))
 }
 
 pub fn is_readable_by_all(signature: Signature, holders: [Signature]) -> Bool {
@@ -734,7 +751,7 @@ fn Matcher.check_intent(self, field: Field, signature: Signature, pending: [Text
   // These releases may be from before there were marks.
   if found is :shared(number, other)
       and number == written
-      and is_readable_by_all(signature, holders)
+      and is_compatible(signature, holders, @may_narrow)
       and range_with(@reserved, number) is none
       and successor_of(signature.name, holders) is none {
     fail problem(

@@ -7,8 +7,8 @@ import ./reservations { is_lost_to_extensions, is_reserved_by, is_still_required
 import ./rewrite { Numbering }
 import ./syntax { Message }
 import ./terms {
-  has_base_fields, has_type_of, is_due_in_base, is_heir_in_base, is_barred_by_release, is_clear_edit, is_due,
-  is_heir, is_in_a_rename, is_owed,
+  has_base_fields, has_type_of, is_due_in_base, is_heir_in_base, is_barred_by_release,
+  is_clear_edit, is_due, is_heir, is_in_a_rename, is_owed,
 }
 import ./tokens { Problem }
 
@@ -99,7 +99,7 @@ pub fn decide(message: Message, signatures: [Signature], history: History, base:
   claim if succeeds and base is some(release) {
     every i in 0..message.fields.size {
       every number: Int {
-        if is_due_in_base(message, signatures, release, i, number) {
+        if is_due_in_base(message, signatures, history.holders, release, i, number) {
           result.numbering.numbers[i] == number
         }
       }
@@ -169,7 +169,8 @@ pub fn decide(message: Message, signatures: [Signature], history: History, base:
   claim if succeeds {
     every i in 0..message.fields.size {
       if message.fields[i].number is some(written)
-          and is_barred_by_release(message, history, signatures[i], written) {
+          and is_barred_by_release(message, history, signatures[i], written)
+          and (base is none or has_type_of(signatures[i], history.holders[written])) {
         history.holders.has(result.numbering.numbers[i])
       }
     }
@@ -261,7 +262,13 @@ pub fn decide(message: Message, signatures: [Signature], history: History, base:
   matches = matching.find(message, signatures, history, base)
   for index, found in matches {
     if found is :kept(_) { continue }
-    reservations.check_not_barred(message, history, message.fields[index], signatures[index])
+    reservations.check_not_barred(
+      message,
+      history,
+      message.fields[index],
+      signatures[index],
+      may_narrow: base is none,
+    )
   }
 
   requests = List.filled_by(matches.size, index => Request {

@@ -1,11 +1,11 @@
 // Works out which reservations an edited message or enum lacks, and refuses those that would do
 // harm.
 import ./history { History, Signature }
-import ./matching { Match, is_readable_by_all, lineage }
+import ./matching { Match, is_compatible, lineage }
 import ./numbers { Range, gaps, is_covered, max_number, range_with }
 import ./rewrite { Reservation }
 import ./syntax { Enum, Field, Message }
-import ./terms { is_barred_by_release }
+import ./terms { has_type_of, is_barred_by_release }
 import ./tokens { Problem }
 
 pub spec fn is_reserved_by(reservations: [Reservation], number: Int) -> Bool {
@@ -98,16 +98,23 @@ fn is_taken(history: History, range: Range) -> Bool {
 
 // Takes a field that's about to get a fresh number. A fix that was run without --fix-of reserves
 // the numbers of later fields, so a release's reservation doesn't show that a field was given up.
-pub fn check_not_barred(message: Message, history: History, field: Field, signature: Signature) {
+pub fn check_not_barred(
+  message: Message,
+  history: History,
+  field: Field,
+  signature: Signature,
+  may_narrow: Bool,
+) {
   claim fails
     == (field.number is some(written)
-      and is_barred_by_release(message, history, signature, written))
+      and is_barred_by_release(message, history, signature, written)
+      and (may_narrow or has_type_of(signature, history.holders[written])))
 
   number = field.number else return
   holders = history.holders.get(number) else return
   names = lineage(signature, signature.former_names, holders)
   if holders.all(holder => names.has(holder.name))
-      and is_readable_by_all(signature, holders)
+      and is_compatible(signature, holders, may_narrow)
       and range_with(history.reserved.keys(), number) is not none
       and range_with(message.reserved + message.extensions, number) is none {
     fail Problem {

@@ -235,12 +235,20 @@ fn Team.run(edit self) -> Bool {
   true
 }
 
-// A fix of the latest release has the main line's outcome, unless that retires a number.
+// A fix of the latest release has the main line's outcome, unless that retires a number, or
+// narrows a field to a type that its number hasn't shipped with.
 fn Team.check_as_fix(self, outcome: update.Outcome) {
   if @releases.is_empty() { return }
   as_fix = update.run(@source(), @releases, @releases.size - 1)[0].bytes catch _ { List<u8>() }
   retires = outcome.report.any(line => line.contains(": was "))
-  expect if retires { as_fix.is_empty() } else { as_fix == outcome.bytes }
+  var numbered = Team { fields: @fields }
+  numbered.read_back(outcome.bytes.utf8_lossy())
+  narrows = numbered.fields.any(field => {
+    kinds = @shipped.filter(known => known.number == field.number).map(known => known.kind)
+    not kinds.is_empty() and not kinds.has(field.kind)
+  })
+
+  expect if retires or narrows { as_fix.is_empty() } else { as_fix == outcome.bytes }
 }
 
 test "the rules hold through any edits and releases" (rounds: List<List<Step>>) { play(rounds) }

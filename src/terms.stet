@@ -33,7 +33,8 @@ pub spec fn is_heir(field: Signature, holders: [Signature]) -> Bool {
 // Whether one of a number's holders has the field's very type, so that each reads the other.
 pub spec fn has_type_of(field: Signature, holders: [Signature]) -> Bool {
   any holder in holders {
-    is_readable(field.field_type, holder.field_type) and is_readable(holder.field_type, field.field_type)
+    is_readable(field.field_type, holder.field_type)
+      and is_readable(holder.field_type, field.field_type)
   }
 }
 
@@ -225,11 +226,13 @@ pub spec fn is_not_renamed_since(base: History, fields: [Signature], name: Text)
 }
 
 // Whether the field at position `i` has its name in the base, with this number and a type that can
-// read its own, and neither the base nor the file reserves the number. Any marks have to be those
-// in the base, and then the number has to be written.
+// read its own, and neither the base nor the file reserves the number. Its own type has to have
+// shipped on the number. Any marks have to be those in the base, and then the number has to be
+// written.
 pub spec fn is_due_in_base(
   message: Message,
   fields: [Signature],
+  shipped: Map<Int, List<Signature>>,
   base: History,
   i: Int,
   number: Int,
@@ -237,6 +240,8 @@ pub spec fn is_due_in_base(
   0 <= i < fields.size
     and i < message.fields.size
     and is_not_renamed_since(base, fields, fields[i].name)
+    and shipped.has(number)
+    and has_type_of(fields[i], shipped[number])
     and not is_covered(message.reserved + message.extensions, number)
     and not is_covered(base.reserved.keys(), number)
     and any holder: Signature {

@@ -48,6 +48,9 @@ pub fn is_readable(sent: FieldType, known: FieldType) -> Bool {
   }
 }
 
+// Unlike ==, this allows for a type whose kind is known on only one side.
+pub fn is_same(a: FieldType, b: FieldType) -> Bool { is_readable(a, b) and is_readable(b, a) }
+
 fn is_value_readable(sent: Value, known: Value) -> Bool {
   match (sent, known) {
     (:scalar(a), :scalar(b)) => a == b or is_narrower(a, b)

@@ -26,7 +26,8 @@ pub spec fn is_right(
       true
     })
     and (every number: Int {
-      if base is some(release) and is_due_in_base(enum, signatures, release, i, number) {
+      if base is some(release)
+          and is_due_in_base(enum, signatures, history.holders, release, i, number) {
         judged.choice.found == :kept(number)
       }
     })
@@ -64,7 +65,8 @@ pub fn find_values(
     every i in 0..result.size { is_right(enum, signatures, history, base, i, result[i]) }
   }
 
-  matcher = Matcher(enum, history)
+  // Values all have one type, so even a fix narrows none.
+  matcher = Matcher(enum, history, may_narrow: true)
   aliases = Aliases(history, signatures)
   settled = matcher.settle(enum, signatures, base)
 

@@ -37,7 +37,7 @@ pub fn decide(enum: Enum, signatures: [Signature], history: History, base: Histo
   claim if succeeds and base is some(release) {
     every i in 0..enum.fields.size {
       every number: Int {
-        if is_due_in_base(enum, signatures, release, i, number) {
+        if is_due_in_base(enum, signatures, history.holders, release, i, number) {
           result.numbering.numbers[i] == number
         }
       }
@@ -152,7 +152,13 @@ pub fn decide(enum: Enum, signatures: [Signature], history: History, base: Histo
 
     if found is :kept(_) { continue }
     seen.holders = judged[index].seen
-    reservations.check_not_barred(enum, seen, enum.fields[index], signatures[index])
+    reservations.check_not_barred(
+      enum,
+      seen,
+      enum.fields[index],
+      signatures[index],
+      may_narrow: true,
+    )
   }
 
   if not enum.allows_aliases { check_no_aliases(enum, matches) }
