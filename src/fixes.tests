@@ -101,6 +101,78 @@ test "the same goes for a value, though a later alias is still one" {
   )
 }
 
+const renamed_later: [Str; 3] = ["", "bool a = 5;", "bool b = 5; /* @renamed-from a */"]
+
+test "a field from a later release has its number though a still later one renamed it" {
+  expect fields("bool a;", renamed_later) == ["A.a = 5: restored its shipped number"]
+  expect fields("bool a = 5;", renamed_later) == []
+}
+
+test "but not if the fix or its base has that field under another name" {
+  expect fields(each("bool a; bool b = 5;", "bool b = 5; bool a;"), renamed_later)
+    == ["A.a = 16: 5 has shipped as b"]
+  expect fields("bool a; bool c = 5; /* @renamed-from b */", renamed_later)
+    == ["A.a = 16: new field"]
+  expect fields("bool a; reserved 5;", renamed_later.reversed()) == ["A.a = 16: 5 has shipped as b"]
+  expect fields("bool a; {each("string z = 1;", "reserved 1;")}", [
+    "string z = 1;",
+    "bool a = 5; /* @renamed-from z */ reserved 1;",
+    renamed_later[2],
+  ]) == ["A.a = 16: 5 has shipped as b"]
+}
+
+test "nor if its name has had another number, or its number is reserved or was another field's" {
+  for (last, why) in [
+    ("bool b = 5; string a = 6;", "a car that knows it as 6 would misread its new type"),
+    ("reserved 5;", "a release has reserved 5"),
+    ("bool c = 5;", "5 has shipped as b"),
+  ] {
+    var shipped = copy renamed_later[..]
+    shipped.push(last)
+    expect fields("bool a;", shipped) == ["A.a = 16: {why}"]
+  }
+
+  expect fields(each("bool a; reserved 5;", "string a;"), renamed_later)
+    == ["A.a = 16: 5 has shipped as b"]
+}
+
+test "a field of the base may have the name that another field was later renamed to" {
+  expect fields("bool b = 1; bool a;", [
+    "bool b = 1;",
+    "bool z = 1; /* @renamed-from b */ bool a = 5;",
+    "bool z = 1; bool b = 5; /* @renamed-from a */",
+  ]) == ["A.a = 5: restored its shipped number"]
+}
+
+test "a later value has its number too, beside its aliases" {
+  shipped = ["", "V = 5;", "W = 5; /* @renamed-from V */ X = 5;"]
+  expect values("V;{each("", " X = 5;")}", shipped) == ["E.V = 5: restored its shipped number"]
+  expect values("V; W = 5;", shipped) == ["E.V = 1: 5 has shipped as W"]
+}
+
+test "a field of the base keeps its number under a later name, though that number was reserved" {
+  last = each("reserved 1;", "int64 b = 2; reserved 1;")
+  shipped = ["int32 a = 1;", "int32 b = 1; /* @renamed-from a */", last]
+  expect fields("int32 b = 1;", shipped) == []
+  expect fields("int32 b{each("", " = 2")};", shipped) == ["A.b = 1: restored its shipped number"]
+  expect fields("int32 a = 1; int32 b;", shipped) is [line] and line.starts_with("A.b = 16:")
+  expect is_refused(fields("string b;", shipped), "A would retire 1 (a),")
+}
+
+test "of two later names for it, the last one has the number" {
+  expect fields(each("bool b; bool c = 1;", "bool c = 1; bool b;"), [
+    "bool a = 1;",
+    "bool b = 1; /* @renamed-from a */",
+    "bool c = 1; /* @renamed-from b */",
+    "reserved 1;",
+  ]) == ["A.b = 16: a release has reserved 1"]
+}
+
+test "a later name that's written as another field isn't taken for the base's" {
+  shipped = ["bool a = 1;", "bool b = 1; /* @renamed-from a */", "reserved 1;", "bool b = 2;"]
+  expect is_refused(fields("bool b = 2;", shipped), "A would retire 1 (a),")
+}
+
 test "aliases of the base keep their number, and one of them may go" {
   shipped = ["V = 1; W = 1;", "V = 2; reserved 1;"]
   expect values("V; W = 1;", shipped) == ["E.V = 1: restored its shipped number"]

@@ -635,3 +635,26 @@ test "a fix can't narrow a field of its base" with scenarios {
     expect read_file("fix/status.proto") == edited
   })
 }
+
+test "a fix follows the renames of later releases" with scenarios {
+  start = `|message Status {|  bool open = 1;|`
+  gear = `}||enum Gear {|  PARK = 0;|`
+  expect_fix(
+    [
+      proto3(start + gear + `  REVERSE = 1;|}`),
+      proto3(start + `  int32 speed = 16;|` + gear + `  BACK = 1;  // @renamed-from REVERSE|}`),
+      proto3(
+        start
+          + `  int32 speed_kmh = 16;  // @renamed-from speed|`
+          + gear
+          + `  reserved 1;  // was BACK|}`
+      ),
+    ],
+    proto3(start + `  int32 speed;|` + gear + `  BACK;|}`),
+    [
+      "5: Status.speed = 16: restored its shipped number",
+      "10: Gear.BACK = 1: restored its shipped number",
+    ],
+    proto3(start + `  int32 speed = 16;|` + gear + `  BACK = 1;|}`),
+  )
+}
