@@ -1,5 +1,12 @@
 # Notes
 
+## Open questions
+Each says what the program does for now.
+
+- **May a fix write a field of its base under a name that it only had in between?** Say that the base
+  has `a`, which was renamed to `b` and then to `c`. Without a mark, `b` is refused, since the base
+  has that field under another name. But it keeps the number once a release has reserved that.
+
 ## Rules that must always hold
 Rules 2, 4, 6 and 19 leave out extensions. A *fix* is a run with `--fix-of`, and its *base* is the
 release that it names. In a fix, rules 4 and 13 reserve only the base's numbers, and rule 3 compares
@@ -143,8 +150,13 @@ a field of the base with its type there. Rule 21 comes before rules 2, 10 and 19
   release gets a fresh one, and an extension is refused.
 - A field that the base lacks is judged against every release, as on the main line. So one that's
   taken from a later release gets the number that it has there, unless a release has reserved it.
+- It also gets that number if a still later release renamed it, with no mark or the ones that it
+  shipped with. It doesn't if the fix or its base has that field under another name, or if its name
+  has also shipped with another number. An extension doesn't follow such a rename.
 - A name that a later release gave to a field of the base is a new field while that field is in the
-  fix. Otherwise it's that field, even without a mark.
+  fix. Otherwise it's that field, even without a mark, and even if a release has reserved its number.
+  Of two such names, the later one is that field. One that's written with another number that it
+  could keep is taken for the field that has that number.
 - A fix may rename a field with a mark. The field has to have its number written if that mark has
   shipped on another number and the old name is still in the file.
 - A field of the base is judged as on the main line if one of its marks gives a name that its number

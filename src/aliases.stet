@@ -15,6 +15,8 @@ type Relations {
 
 pub spec fn Aliases.has(self, number: Int) -> Bool { @by_number.has(number) }
 
+pub const no_aliases = Aliases { by_number: Map() }
+
 type Links { targets: Map<Text, List<Text>> = Map() }
 
 fn Links.add(edit self, from: Str, to: Str) { @targets.get_or_insert(from, []).push(to) }

@@ -5,8 +5,8 @@ part of matching
 // A field or a value as the base has it.
 data Origin { signature: Signature, number: Int }
 
-// What the base decides of an edited field. `name` is the one that it has there, and `taken` are
-// the numbers that a new field can't have by one of their other names.
+// What's decided of a fix's field. `name` is the one that it's known by in the base, or else in the
+// releases, and `taken` are the numbers that a new field can't have by one of their other names.
 data Settled { found: Match, name: Text, taken: List<Int> }
 
 fn Settled.choice(self) -> Choice {
@@ -41,6 +41,7 @@ fn Matcher.settle(
   message: Message,
   signatures: [Signature],
   base: History?,
+  aliases: Aliases,
 ) -> List<Settled?> {
   require signatures.size == message.fields.size
   proved require @is_indexed(), @reserved == message.reserved + message.extensions
@@ -59,7 +60,7 @@ fn Matcher.settle(
   claim if succeeds {
     every i in 0..result.size {
       if result[i] is some(each) and each.found is :kept(number) {
-        @allows_in_fix(base, signatures[i], number)
+        @allows_in_fix(base, aliases, signatures[i], number)
       }
     }
   }
@@ -104,12 +105,21 @@ fn Matcher.settle(
     old_names.push(old_name)
   }
 
-  List.filled_by(signatures.size, index => {
+  by_name = List.filled_by(signatures.size, index => {
     signature = signatures[index]
     if old_names[index] is none and new_names.has(signature.name) { return none }
     name = old_names[index] else signature.name
     @settle_as(message.fields[index], signature, name, origins, release)
   })
+
+  if by_name.all(each => each is not none) { return by_name }
+  rest = Rest(signatures, by_name, release)
+  List.filled_by(
+    signatures.size,
+    index => by_name[index]
+      else @settle_by_later_name(message.fields[index], signatures[index], release, aliases, rest)
+      else @settle_by_earlier_name(signatures[index], origins, release, aliases, rest),
+  )
 }
 
 spec fn Matcher.includes(self, base: History) -> Bool {
@@ -118,12 +128,22 @@ spec fn Matcher.includes(self, base: History) -> Bool {
   }
 }
 
-spec fn Matcher.allows_in_fix(self, base: History?, field: Signature, number: Int) -> Bool {
+spec fn Matcher.allows_in_fix(
+  self,
+  base: History?,
+  aliases: Aliases,
+  field: Signature,
+  number: Int,
+) -> Bool {
   @holders.has(number)
     and not is_covered(@reserved, number)
     and has_had(@holders, field, number)
     and (@may_narrow or has_type_of(field, @holders[number]))
-    and (is_heir_in_base(base, field, number) or @allows(field, number))
+    and (is_heir_in_base(base, @holders, field, number)
+      or @allows(field, number)
+      or (base is not none
+        and not is_covered(@retired, number)
+        and (aliases.has(number) or is_forerunner(field, @holders[number]))))
 }
 
 spec fn is_new_mark(origins: Map<Text, Origin>, field: Signature, name: Text) -> Bool {
@@ -187,7 +207,7 @@ fn Matcher.settle_as(
   proved require @is_indexed(), @includes(base), are_origins(origins, base)
   proved require name == signature.name or signature.former_names.has(name)
   claim if result is some(each) and each.found is :kept(number) {
-    @allows_in_fix(base, signature, number)
+    @allows_in_fix(base, no_aliases, signature, number)
   }
 
   claim if name == signature.name

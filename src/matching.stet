@@ -1,14 +1,15 @@
 // Decides which shipped number, if any, each field of an edited message keeps.
-part fix_matching, value_matching
+part fix_matching, other_names, value_matching
 
-import ./aliases { Aliases }
+import graph
+import ./aliases { Aliases, no_aliases }
 import ./history { History, Signature }
 import ./numbers { Range, is_covered, range_with }
 import ./syntax { Enum, Field, Message }
 import ./terms {
   can_keep, has_base_fields, is_due_in_base, is_heir_in_base, has_had, has_shipped_as,
   has_shipped_mark, has_type_of, is_clear, is_clear_edit, is_due, is_heir, is_in_a_rename,
-  is_latest, is_live, is_owed, shipped_name, was_named,
+  is_forerunner, is_latest, is_linked, is_live, is_owed, shipped_name, was_named,
 }
 import ./tokens { Problem }
 import ./types { Kind, is_readable, is_same }
@@ -135,8 +136,9 @@ pub fn find(
     every i in 0..result.size {
       if result[i] is :kept(number) {
         history.holders.has(number)
-          and (is_heir_in_base(base, signatures[i], number)
-            or (is_heir(signatures[i], history.holders[number])
+          and (is_heir_in_base(base, history.holders, signatures[i], number)
+            or ((is_heir(signatures[i], history.holders[number])
+                or (base is not none and is_forerunner(signatures[i], history.holders[number])))
               and not is_covered(history.reserved.keys(), number)))
           and (base is none or has_type_of(signatures[i], history.holders[number]))
           and not is_covered(message.reserved + message.extensions, number)
@@ -182,7 +184,7 @@ pub fn find(
   }
 
   matcher = Matcher(message, history, may_narrow: base is none)
-  settled = matcher.settle(message, signatures, base)
+  settled = matcher.settle(message, signatures, base, no_aliases)
   renamed = matcher.renamed_numbers(message.fields, signatures, settled)
   var matches = List<Match>(), owners = Map<Int, Text>()
   for index, signature in signatures {
@@ -190,7 +192,7 @@ pub fn find(
     invariant every i in 0..index {
       if matches[i] is :kept(number) {
         (matcher.allows(signatures[i], number)
-            or matcher.allows_in_fix(base, signatures[i], number))
+            or matcher.allows_in_fix(base, no_aliases, signatures[i], number))
           and owners.has(number)
           and every j in 0..i { matches[j] != matches[i] }
       }

@@ -8,7 +8,7 @@ import ./rewrite { Numbering }
 import ./syntax { Message }
 import ./terms {
   has_base_fields, has_type_of, is_due_in_base, is_heir_in_base, is_barred_by_release,
-  is_clear_edit, is_due, is_heir, is_in_a_rename, is_owed,
+  is_clear_edit, is_due, is_forerunner, is_heir, is_in_a_rename, is_owed,
 }
 import ./tokens { Problem }
 
@@ -116,12 +116,14 @@ pub fn decide(message: Message, signatures: [Signature], history: History, base:
   }
 
   // A number that has shipped goes only to that same field, with a type that every old car can
-  // read. In a fix, it's enough that this holds of the base.
+  // read. In a fix, it's enough that this holds of the base, and the field may have been renamed
+  // since.
   claim if succeeds {
     every i in 0..message.fields.size {
       if history.holders.get(result.numbering.numbers[i]) is some(holders) {
         is_heir(signatures[i], holders)
-          or is_heir_in_base(base, signatures[i], result.numbering.numbers[i])
+          or (base is not none and is_forerunner(signatures[i], holders))
+          or is_heir_in_base(base, history.holders, signatures[i], result.numbering.numbers[i])
       }
     }
   }
@@ -201,7 +203,7 @@ pub fn decide(message: Message, signatures: [Signature], history: History, base:
     every i in 0..message.fields.size {
       number = result.numbering.numbers[i]
       not is_covered(history.reserved.keys(), number)
-        or is_heir_in_base(base, signatures[i], number)
+        or is_heir_in_base(base, history.holders, signatures[i], number)
     }
   }
 

@@ -30,6 +30,23 @@ pub spec fn is_heir(field: Signature, holders: [Signature]) -> Bool {
   }
 }
 
+// Whether declared renames connect `name` with the field: one of the holders has had both that name
+// and one of the field's.
+pub spec fn is_linked(field: Signature, name: Text, holders: [Signature]) -> Bool {
+  any link in holders {
+    was_named(link, name, holders) and any common: Text {
+      was_named(link, common, holders) and was_named(field, common, holders)
+    }
+  }
+}
+
+// Like `is_heir`, for a field that has shipped with the number and may have been renamed since.
+pub spec fn is_forerunner(field: Signature, holders: [Signature]) -> Bool {
+  (any holder in holders { holder.name == field.name }) and every holder in holders {
+    is_linked(field, holder.name, holders) and is_readable(field.field_type, holder.field_type)
+  }
+}
+
 // Whether one of a number's holders has the field's very type, so that each reads the other.
 pub spec fn has_type_of(field: Signature, holders: [Signature]) -> Bool {
   any holder in holders {
@@ -191,14 +208,22 @@ pub spec fn is_barred_by_release(
     and not is_covered(message.reserved + message.extensions, number)
 }
 
-// Whether a fix's base gives the number to a field with this one's name, or one in its marks, that
-// can read its present type.
-pub spec fn is_heir_in_base(base: History?, field: Signature, number: Int) -> Bool {
+// Whether a fix's base gives the number to a field that can read this one's present type, and
+// has its name, one in its marks, or one that releases have renamed to its name on that number.
+pub spec fn is_heir_in_base(
+  base: History?,
+  shipped: Map<Int, List<Signature>>,
+  field: Signature,
+  number: Int,
+) -> Bool {
   base is some(release)
     and release.holders.has(number)
     and not is_covered(release.reserved.keys(), number)
     and any holder in release.holders[number] {
-      (holder.name == field.name or field.former_names.has(holder.name))
+      (holder.name == field.name
+          or field.former_names.has(holder.name)
+          or (has_shipped_as(shipped, field.name, number)
+            and was_named(field, holder.name, shipped[number])))
         and is_readable(field.field_type, holder.field_type)
     }
 }

@@ -18,8 +18,10 @@ pub spec fn is_right(
     and i < enum.fields.size
     and (if judged.choice.found is :kept(number) {
       has_had(history.holders, signatures[i], number)
-        and (is_heir_in_base(base, signatures[i], number)
-          or ((history.aliases.has(number) or is_heir(signatures[i], history.holders[number]))
+        and (is_heir_in_base(base, history.holders, signatures[i], number)
+          or ((history.aliases.has(number)
+              or is_heir(signatures[i], history.holders[number])
+              or (base is not none and is_forerunner(signatures[i], history.holders[number])))
             and not is_covered(history.reserved.keys(), number)))
         and not is_covered(enum.reserved + enum.extensions, number)
     } else {
@@ -68,7 +70,7 @@ pub fn find_values(
   // Values all have one type, so even a fix narrows none.
   matcher = Matcher(enum, history, may_narrow: true)
   aliases = Aliases(history, signatures)
-  settled = matcher.settle(enum, signatures, base)
+  settled = matcher.settle(enum, signatures, base, aliases)
 
   // A renamed value takes its numbers from its old names, but not from its aliases.
   var renamed = Set<(Int, Text)>()

@@ -8,7 +8,8 @@ import ./reservations { is_reserved_by }
 import ./rewrite { Numbering }
 import ./syntax { Enum }
 import ./terms {
-  has_had, is_due_in_base, is_heir_in_base, is_barred_by_release, is_due, is_heir, is_in_a_rename,
+  has_had, is_due_in_base, is_heir_in_base, is_barred_by_release, is_due, is_forerunner, is_heir,
+  is_in_a_rename,
 }
 import ./tokens { Problem }
 
@@ -23,7 +24,8 @@ spec fn is_holder(history: History, base: History?, value: Signature, number: In
   has_had(history.holders, value, number)
     and (history.aliases.has(number)
       or is_heir(value, history.holders[number])
-      or is_heir_in_base(base, value, number))
+      or (base is not none and is_forerunner(value, history.holders[number]))
+      or is_heir_in_base(base, history.holders, value, number))
 }
 
 // `signatures` are those of the enum's values. In a fix, `base` is the part of the history that
@@ -118,7 +120,7 @@ pub fn decide(enum: Enum, signatures: [Signature], history: History, base: Histo
       (history.holders.has(number) or is_int32(number))
         and not is_reserved(enum, result, number)
         and (not is_covered(history.reserved.keys(), number)
-          or any value in signatures { is_heir_in_base(base, value, number) })
+          or any value in signatures { is_heir_in_base(base, history.holders, value, number) })
     }
   }
 
