@@ -658,3 +658,21 @@ test "a fix follows the renames of later releases" with scenarios {
     proto3(start + `  int32 speed = 16;|` + gear + `  BACK = 1;|}`),
   )
 }
+
+test "a ./ before one path doesn't change a number" with scenarios {
+  with_files([], () => {
+    for side in ["shipped/2025.1", "messages"] {
+      write_file("{side}/types.proto", proto3(`package car;||message Pos {|  int32 x = 1;|}`))
+      write_file(
+        "{side}/body/types.proto",
+        proto3(`package car.body;||message Pos {|  int32 tilt = 1;|}`),
+      )
+      write_file(
+        "{side}/body/status.proto",
+        proto3(`package car.body;|import "types.proto";||message Status {|  Pos pos = 1;|}`),
+      )
+    }
+
+    expect run_command("--archive shipped ./messages/types.proto messages/body") == CommandResult {}
+  })
+}
