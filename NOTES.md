@@ -40,6 +40,7 @@ a field of the base with its type there. Rule 21 comes before rules 2, 10 and 19
     release renamed it, changed its type, deleted it or reserved that number.
 20. A commented-out declaration's mark never decides a field's number.
 21. A fix never has a field on a shipped number with a type that hasn't shipped on it.
+22. The same files get the same numbers, however their paths are spelled.
 
 ## Other rules
 **Numbers**
@@ -95,6 +96,9 @@ a field of the base with its type there. Rule 21 comes before rules 2, 10 and 19
 - A type's name means the innermost type that its file declares or imports. An import means the file
   whose path, or else whose package and name, ends most like it, and of several the one nearest the
   top. A name that could be two types is refused if its file imports a shipped file that's left out.
+- For that, a path begins at the top of its release. The edited files' top is the deepest folder that
+  has them all, or a higher one if the releases have them in such a subfolder. A link that's given
+  as a PATH counts as the place that it leads to, unless a given folder has it as a subfolder.
 - A type that no file declares is taken for an imported one, and compared by its spelling. So a typo
   such as `unit32` gives its field a fresh number and reserves the old one. Once it's mended, each
   run points that out, until the reservation is removed or ships.

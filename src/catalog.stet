@@ -83,7 +83,9 @@ fn Catalog.meanings(self, tree: Tree, scope: Scope, written: Str) -> List<Text> 
 // Returns the names of the shipped files of which the edited ones have no version.
 fn left_out_files(catalog: Catalog, edited: Tree, releases: [Tree]) -> Set<Text> {
   types = Set.of(edited.kinds.keys().map(name => catalog.identity_of(name)))
-  given = Set.of(edited.definitions.map(each => (each.file.package, "{file_name(each.path)}")))
+  given = Set.of(
+    edited.definitions.flat_map(each => each.file_names().map(name => (each.file.package, name)))
+  )
   given_names = Set.of(given.map(((_, name)) => name))
   var left_out = Set<Text>()
   for release in releases {
@@ -94,7 +96,7 @@ fn left_out_files(catalog: Catalog, edited: Tree, releases: [Tree]) -> Set<Text>
       if has_given_type { continue }
 
       // Even if the file is given, an import of a copy with another name may lead nowhere.
-      names = each.paths().map(path => "{file_name(path)}")
+      names = each.file_names()
       is_given = names.any(name => given.has((each.file.package, name)))
       left_out.extend(names.filter(name => not (is_given and given_names.has(name))))
     }
@@ -115,7 +117,7 @@ fn Catalog.check_certain(self, edited: Tree, left_out: Set<Text>) {
       // An import may only seem to lead to a file, if one of the same name was left out.
       certain = names.find_where(
         name => edited.is_visible(name, scope)
-          and not left_out.has(file_name(edited.definitions[edited.homes[name]].path))
+          and not left_out.has_any(Set.of(edited.definitions[edited.homes[name]].file_names()))
       )
       if certain is some(at) { names.truncate(at + 1) }
       other = names.first_where(name => @identity_of(name) != @identity_of(names[0])) else continue

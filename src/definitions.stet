@@ -1,17 +1,22 @@
 // A set of definition files that belong together.
-import ./imports { Reach }
+import ./imports { Reach, file_name }
 import ./syntax { File, Message }
 import ./tokens { Problem }
 import ./types { Kind }
 
-// `path` is for messages, and for telling which file an import means. `copies` are the paths of
-// files with the same bytes, which an import may name in its place. `is_in_base` says that a fix's
-// file is just as it shipped, so its marks are no longer checked.
-pub data Source { path: Text, bytes: List<u8>, copies: List<Text> = [], is_in_base: Bool = false }
+// `path` is for messages. `locations` tell which file an import means: the file's own, and those of
+// its exact copies. If there are none, `path` is its location. `is_in_base` says that a fix's file
+// is just as it shipped, so its marks are no longer checked.
+pub data Source {
+  path: Text,
+  bytes: List<u8>,
+  locations: List<Text> = [],
+  is_in_base: Bool = false,
+}
 
-pub data Definition { path: Text, copies: List<Text>, is_in_base: Bool, file: File }
+pub data Definition { path: Text, locations: List<Text>, is_in_base: Bool, file: File }
 
-pub fn Definition.paths(self) -> List<Text> { [@path] + @copies }
+pub fn Definition.file_names(self) -> List<Text> { @locations.map(each => "{file_name(each)}") }
 
 // The edited files, or those of one release.
 pub data Tree {
@@ -53,7 +58,7 @@ pub fn parse_all(sources: [Source]) -> Tree {
     for each in file.enums { tree.declare(each.name, :enum, path, each.line) }
     tree.definitions.push(Definition {
       path,
-      copies: source.copies,
+      locations: if source.locations.is_empty() { [path] } else { source.locations },
       is_in_base: source.is_in_base,
       file,
     })

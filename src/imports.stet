@@ -1,11 +1,12 @@
 // Works out which files each file imports. The compiler's include path isn't known, so an import
-// leads to the file whose path ends most like it, and of several such, to those nearest the top.
+// leads to the file whose location ends most like it, and of several such, to those nearest the
+// top.
 import ./definitions { Definition }
 
 // The positions of a file and those whose types it can use, and the imports that lead to them.
 pub data Reach { files: Set<Int> = Set(), imports: Set<Text> = Set() }
 
-// The files whose paths have one ending, and how many folders come before it.
+// The files whose locations have one ending, and how many folders come before it.
 data Nearest { files: List<Int>, depth: Int }
 
 pub fn file_name(path: Str) -> Str { path.cut_last('/').1 else path }
@@ -35,28 +36,35 @@ pub fn reaches(definitions: [Definition]) -> List<Reach> {
 fn index_endings(definitions: [Definition]) -> Map<Text, Nearest> {
   var by_ending = Map<Text, Nearest>()
   for index, definition in definitions {
-    for path in definition.paths() {
-      for depth, ending in endings(path) {
-        edit nearest = by_ending.get_or_insert(ending, Nearest { files: [], depth })
-        if depth < nearest.depth { nearest = Nearest { files: [], depth } }
-        if depth == nearest.depth { nearest.files.push(index) }
-      }
+    for location in definition.locations {
+      for depth, ending in endings(location) { add_nearest(edit by_ending, ending, index, depth) }
     }
   }
 
-  // A path may begin below the folders that an import names, which by custom spell the package.
+  // A location may begin below the folders that an import names, which by custom spell the package.
+  var by_package = Map<Text, Nearest>()
   for index, definition in definitions {
-    for path in definition.paths() {
-      ending = "{definition.file.package.replace(".", "/")}/{file_name(path)}"
-      if not by_ending.has(ending) { by_ending[ending] = Nearest { files: [index], depth: 0 } }
+    for location in definition.locations {
+      ending = "{definition.file.package.replace(".", "/")}/{file_name(location)}"
+      add_nearest(edit by_package, ending, index, location.count("/"))
     }
+  }
+
+  for ending, nearest in by_package {
+    if not by_ending.has(ending) { by_ending[ending] = nearest }
   }
 
   by_ending
 }
 
+fn add_nearest(edit by_ending: Map<Text, Nearest>, ending: Str, index: Int, depth: Int) {
+  edit nearest = by_ending.get_or_insert(ending, Nearest { files: [], depth })
+  if depth < nearest.depth { nearest = Nearest { files: [], depth } }
+  if depth == nearest.depth { nearest.files.push(index) }
+}
+
 // For a/b/c, these are a/b/c, b/c and c.
-fn endings(path: Str) -> List<Text> {
+pub fn endings(path: Str) -> List<Text> {
   parts = path.split('/').list()
   List.filled_by(parts.size, depth => parts[depth..].join("/"))
 }

@@ -34,7 +34,8 @@ fn run(options: Options) {
   places = named + archives.flat_map(files.releases_in)
   fix_of = options.fix_of.map(given => files.position_of(place_of(given), places))
   releases = places.map(release => definitions.parse_all(files.read_release(release)))
-  var edited = files.read_edited(options.edited.map(place_of), shipped: named + archives)
+  var edited =
+    files.read_edited(options.edited.map(place_of), shipped: named + archives, releases: releases)
   if fix_of is some(at) {
     edited = files.compare_with_base(edited, files.read_release(places[at]))
   }

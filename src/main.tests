@@ -542,6 +542,19 @@ test "a release's own files pass as a fix even if they have copies" with scenari
   })
 }
 
+test "they pass whichever of two forwarding files that are alike is given first" with scenarios {
+  order = each("edited/api.proto edited/body", "edited/body edited/api.proto")
+  with_files([], () => {
+    for side in ["v1", "edited"] {
+      for (path, text) in door_files { write_file("{side}/{path}", text) }
+      write_file("{side}/api.proto", door_files[0].1)
+    }
+
+    expect run_command("{order} edited/door.proto edited/types.proto --release v1 --fix-of v1")
+      == CommandResult {}
+  })
+}
+
 test "a mistaken mark in a release is refused only once a fix edits its file" with scenarios {
   base =
     old_status.replace("Status \{", "Status \{  // {each("@frequent", "@renamed-from Nothing")}")

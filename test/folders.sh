@@ -43,3 +43,9 @@ for shipped in types.proto body/types.proto; do
     done
   done
 done
+
+# A file may come through a pipe, which has no path of its own.
+echo 'message A { bool on; }' > a.proto
+echo 'message A { bool on = 3; }' | "$PROGRAM" --release /dev/stdin a.proto > report
+grep -q 'on = 3;' a.proto
+cat a.proto | "$PROGRAM" --first-release /dev/stdin
