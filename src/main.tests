@@ -689,3 +689,46 @@ test "a ./ before one path doesn't change a number" with scenarios {
     expect run_command("--archive shipped ./messages/types.proto messages/body") == CommandResult {}
   })
 }
+
+const enum_gear = proto3(`|enum Gear {|  PARK = 0;|}`)
+const message_gear = proto3(`|message Gear {|  int32 ratio = 1;|}`)
+const gear_status = proto3(`import "gear.proto";||message Status {|  Gear gear = 1;|}`)
+const moved_gear_status = gear_status.replace("= 1;", "= 16;\n  reserved 1;  // was gear")
+
+fn write_gear(folder: Str, gear: Str, status: Str) {
+  write_file("{folder}/gear.proto", gear)
+  write_file("{folder}/status.proto", status)
+}
+
+test "a field in a file that's left out doesn't change type unnoticed" with scenarios {
+  with_files([], () => {
+    write_gear("shipped/2025.1", enum_gear, gear_status)
+    write_gear("messages", message_gear, gear_status)
+    expect run_command("--archive shipped messages/gear.proto") == refused(
+      "shipped/2025.1/status.proto:5: the given files would change the type of Status.gear to the "
+        + "message Gear, but this file is left out. Give the whole folder"
+    )
+    expect read_file("messages/gear.proto") == message_gear
+    expect read_file("messages/status.proto") == gear_status
+  })
+}
+
+test "that file may be left out once the field has shipped with its new type" with scenarios {
+  edited = message_gear.replace("}", "  bool locked;\n}")
+  with_files([], () => {
+    write_gear("shipped/2025.1", enum_gear, gear_status)
+    write_gear("shipped/2026.1", message_gear, moved_gear_status)
+    write_gear("messages", edited, moved_gear_status)
+    expect run_command("--archive shipped messages/gear.proto")
+      == CommandResult { stdout: "messages/gear.proto:5: Gear.locked = 16: new field\n" }
+    expect read_file("messages/gear.proto") == edited.replace("locked", "locked = 16")
+  })
+}
+
+test "a run on folders alone takes a missing file as deleted" with scenarios {
+  with_files([("messages/gear.proto", message_gear), ("b.proto", `message B {}`)], () => {
+    write_gear("shipped/2025.1", enum_gear, gear_status)
+    expect run_command("--archive shipped messages") == CommandResult {}
+    expect run_command("--archive shipped messages b.proto").exit_code == 2
+  })
+}
