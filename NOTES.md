@@ -6,6 +6,9 @@ Each says what the program does for now.
 - **May a fix write a field of its base under a name that it only had in between?** Say that the base
   has `a`, which was renamed to `b` and then to `c`. Without a mark, `b` is refused, since the base
   has that field under another name. But it keeps the number once a release has reserved that.
+- **Should an old release's field still stop a run once it has been deleted?** If `Gear` became a
+  message in the release that deleted `Gear gear`, no release has that field with the new type. So
+  a run on gear.proto alone is always refused, and the whole folder has to be given.
 
 ## Rules that must always hold
 Rules 2, 4, 6 and 19 leave out extensions. A *fix* is a run with `--fix-of`, and its *base* is the
@@ -180,6 +183,14 @@ a field of the base with its type there. Rule 21 comes before rules 2, 10 and 19
   original's file isn't given, the two ship with one history. After that, a run with both is
   refused, and a run with one reserves the other's numbers, until the mark is taken out of the
   archived release.
+- If any PATH is a file, the run is refused if it would change the type of a field or an extension
+  in a shipped file that's left out, unless a release already has that field with the new type. That
+  covers a new public import, and a deleted type that hid another. A fix looks only at its base.
+- Rules 3 and 21 come before that exception. It doesn't hold if the new type's number has been
+  reserved and the old one's hasn't, as when a type changes back. In a fix, the new type has to have
+  shipped on the field's own number.
+- For that refusal, a shipped file counts as given if a given one has its name and one of its types,
+  or its path and package, or matches no other and has one of its types unchanged in kind.
 - The order of the releases doesn't matter, and nor does which file a message is in.
 - In an archive, hidden entries and those named README* are passed over. Anything else that isn't a
   release is refused, as is a broken link or a link to a folder inside a release. A release's files

@@ -57,7 +57,8 @@ pub fn check_numbers(
   }
 }
 
-fn shipped_extensions(catalog: Catalog, releases: [Tree]) -> Map<(Text, Int), List<Signature>> {
+// Returns the extensions of each message's identity and number.
+pub fn shipped_extensions(catalog: Catalog, releases: [Tree]) -> Map<(Text, Int), List<Signature>> {
   var holders = Map<(Text, Int), List<Signature>>()
   for release in releases {
     for home, definition in release.definitions {

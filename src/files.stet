@@ -72,7 +72,7 @@ fn warn_of_edited_link(link: Place) {
 
 fn is_definition(name: Str) -> Bool { name.lower_ascii().ends_with(".proto") }
 
-fn is_folder(path: Path) -> Bool { io.stat(path)?.kind == :folder }
+pub fn is_folder(path: Path) -> Bool { io.stat(path)?.kind == :folder }
 
 // Anything else in an archive is refused, since it may be a release in a form that can't be read.
 pub fn releases_in(archive: Place) -> List<Place> {

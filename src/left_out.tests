@@ -1,7 +1,9 @@
 // Runs the real main on the files that have changed. The status's file hasn't, so it's left out,
 // but the others decide what its field's type is.
 import server/scenarios { CommandResult, run_command, write_file }
+import ./definitions { Source }
 import ./main
+import ./update
 
 table Kind | declaration: Str {
   message  | "message T \{} // @not-renamed"
@@ -15,15 +17,15 @@ type Relay = nothing | private_import | public_import
 data Version { outer: Kind, inner: Kind?, relay: Relay }
 
 // The # is the type's name.
-table Use  | text: Str {
-  single   | "message Status \{ # t = 1; }"
-  repeated | "message Status \{ repeated # t = 1; }"
-  map      | "message Status \{ map<bool, #> t = 1; }"
-  nested   | "message Status \{ message Inner \{ oneof o \{ # t = 1; } } }"
-  extended | "message Status \{ extensions 1; } extend Status \{ optional # t = 1; }"
+table Place | text: Str {
+  single    | "message Status \{ # t = 1; }"
+  repeated  | "message Status \{ repeated # t = 1; }"
+  map       | "message Status \{ map<bool, #> t = 1; }"
+  nested    | "message Status \{ message Inner \{ oneof o \{ # t = 1; } } }"
+  extended  | "message Status \{ extensions 1; } extend Status \{ optional # t = 1; }"
 }
 
-data Status { use: Use, is_qualified: Bool, imports_inner: Bool }
+data Status { place: Place, is_qualified: Bool, imports_inner: Bool }
 
 fn Version.files(self, status: Status) -> List<(Text, Text)> {
   relayed = match @relay {
@@ -34,7 +36,7 @@ fn Version.files(self, status: Status) -> List<(Text, Text)> {
 
   inner = if @inner is some(kind) { kind.declaration } else { "" }
   direct = if status.imports_inner { "import 'body/types.proto';" } else { "" }
-  field = status.use.text.replace("#", if status.is_qualified { ".car.T" } else { "T" })
+  field = status.place.text.replace("#", if status.is_qualified { ".car.T" } else { "T" })
   [
     ("types.proto", "package car; {@outer.declaration}"),
     ("body/types.proto", "package car.body; {inner}"),
@@ -73,4 +75,79 @@ test "a run on some of the files is refused just when a field that's left out wo
       expect result.exit_code == 2 and result.stderr.contains("v1/status.proto:1:")
     }
   })
+}
+
+// Takes files that are each a name, a colon and a text.
+fn sources(files: [Text]) -> List<Source> {
+  files.map(file => {
+    (name, text) = file.cut(':')
+    Source { path: "{name}.proto", bytes: copy (text else panic("it has a colon")).bytes }
+  })
+}
+
+fn is_refused(given: [Text], shipped: [List<Text>], fix_of: Size? = none) -> Bool {
+  releases = shipped.map(files => definitions.parse_all(sources(files)))
+  _ = update.run(sources(given), releases, fix_of, is_complete: false) catch e {
+    expect e.path == "status.proto" and e.problem.message.ends_with("Give the whole folder")
+    return true
+  }
+
+  false
+}
+
+const as_enum = `gear: enum Gear {}`
+const as_message = `gear: message Gear {}`
+
+fn status(body: Str) -> Text { "status: import 'gear.proto'; message Status \{ {body} }" }
+
+const first: List<Text> = [as_enum, status("Gear gear = 1;")]
+const second: List<Text> = [as_message, status("Gear gear = 16; reserved 1;")]
+
+test "a field that has shipped with its new type may have been renamed too" {
+  renamed: List<Text> = [as_enum, status("Gear mode = 1; /* @renamed-from gear */")]
+  retyped: List<Text> = [as_message, status("Gear box = 16; /* @renamed-from mode */ reserved 1;")]
+  expect not is_refused([as_message], [first, renamed, retyped])
+  expect not is_refused([as_message], [first, second, [as_message, status("reserved 1, 16;")]])
+}
+
+test "another field with that type isn't enough" {
+  expect is_refused([as_message], [first, [as_message, status("Gear box = 16; reserved 1;")]])
+}
+
+test "nor is a number that the field has left, or one that a fix doesn't have" {
+  expect is_refused([as_enum], [first, second])
+  expect is_refused([as_message], [first, second], fix_of: 0)
+  expect not is_refused([as_enum], [first, second], fix_of: 0)
+}
+
+test "a renamed type is the same type, unless it changes kind" {
+  expect not is_refused([`gear: enum Mode { /* @renamed-from Gear */ }`], [first])
+  expect is_refused([`gear: message Mode { /* @renamed-from Gear */ }`], [first])
+}
+
+test "a file that has changed is given under any name, but not by one type that has left it" {
+  together: List<Text> = [`status: enum Gear {} enum Mode {} message Status { Gear gear = 1; }`]
+  expect not is_refused([`status: message Gear {}`], [together])
+  expect not is_refused([`all: message Gear {} enum Mode {}`], [together])
+  expect not is_refused([as_message, `status: message Other {}`], [first])
+  expect is_refused([as_message], [together])
+  expect is_refused([as_message, `body/status: package body;`], [first])
+}
+
+test "a message that has moved to a given file is numbered there" {
+  expect not is_refused([`gear: message Gear {} message Status { Gear gear = 1; }`], [first])
+}
+
+test "an old release doesn't stop a run once a type that hid another has been renamed or deleted" {
+  (outer, start) = (
+    `outer: package p; enum T {}`,
+    `status: package p.q; import "outer.proto"; import "inner.proto";`,
+  )
+  before: List<Text> = [outer, `inner: package p.q; enum T {}`, start + `message S { T t = 1; }`]
+  (inner, body) = each(
+    (`inner: package p.q; enum U { /* @renamed-from T */ }`, "U t = 1;"),
+    (`inner: package p.q;`, "reserved 1;"),
+  )
+  expect is_refused([inner], [before])
+  expect not is_refused([inner], [before, [outer, inner, "{start} message S \{ {body} }"]])
 }

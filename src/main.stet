@@ -41,9 +41,10 @@ fn run(options: Options) {
   }
 
   sources = edited.map(file => file.source())
+  is_complete = options.edited.all(given => files.is_folder(given.path()))
 
   // Everything is decided before anything is saved, so a refusal leaves every file as it was.
-  outcomes = update.run(sources, releases, fix_of)
+  outcomes = update.run(sources, releases, fix_of, is_complete)
   var report = List<Text>()
   for index, outcome in outcomes {
     if outcome.bytes != sources[index].bytes {

@@ -3,6 +3,7 @@ import ./catalog { Catalog }
 import ./definitions { Refusal, Source, Tree }
 import ./extensions
 import ./history { Fact, History, has_shipped, is_signature_of }
+import ./left_out
 import ./lookalikes { Vanished }
 import ./plan
 import ./report
@@ -16,10 +17,16 @@ pub data Outcome { bytes: List<u8>, report: List<Text> }
 const never_shipped = History {}
 
 // Returns an outcome for each edited file. For a fix, `fix_of` is the position of its *base*: the
-// release that the files are an edit of.
-pub fn run(sources: [Source], releases: [Tree], fix_of: Size? = none) -> List<Outcome> {
+// release that the files are an edit of. Unless the run `is_complete`, a shipped file that isn't
+// among the sources may still be there.
+pub fn run(
+  sources: [Source],
+  releases: [Tree],
+  fix_of: Size? = none,
+  is_complete: Bool = true,
+) -> List<Outcome> {
   edited = definitions.parse_all(sources)
-  number_files(sources, edited, Catalog(edited, releases, fix_of), releases, fix_of)
+  number_files(sources, edited, Catalog(edited, releases, fix_of), releases, fix_of, is_complete)
 }
 
 // Returns what a fix's base says of a message or an enum, which may be nothing.
@@ -48,6 +55,7 @@ fn number_files(
   catalog: Catalog,
   releases: [Tree],
   fix_of: Size?,
+  is_complete: Bool,
 ) -> List<Outcome> {
   // Each message is decided against all that the releases say of it, and nothing else.
   claim before plan.decide(message, _, past, _) {
@@ -89,6 +97,7 @@ fn number_files(
   enum_histories = history.collect(catalog, releases, :enum)
   bases = fix_of.map(at => history.collect(catalog, releases[at..at + 1], :message))
   enum_bases = fix_of.map(at => history.collect(catalog, releases[at..at + 1], :enum))
+  if not is_complete { left_out.check(catalog, edited, releases, histories, fix_of) }
   extensions.check_numbers(catalog, edited, releases, histories, fix_of)
   vanished = Vanished(catalog, edited, releases, histories, bases)
 
