@@ -46,6 +46,7 @@ fn Matcher.settle_by_later_name(
 
   origins = @numbers_of(signature.name)
     .filter_map(number => @origin_at(number, signature, base, aliases, rest))
+  prove every each in origins { @allows_in_fix(base, aliases, signature, each.number) }
   origin = try if origins.size == 1 {
     origins.first()
   } else {
