@@ -107,3 +107,33 @@ write_aliases W 1 | cmp - huge.proto
 write_aliases W 0 > huge.proto
 timeout 60 "$PROGRAM" --release old.proto --fix-of old.proto huge.proto > report
 write_aliases W 1 | cmp - huge.proto
+
+# A fix takes all those values from later releases: under names that were renamed away, and under
+# names whose numbers were reserved.
+mv huge.proto renamed.proto
+echo 'enum E {}' > empty.proto
+write_aliases V 0 > huge.proto
+timeout 60 "$PROGRAM" --release empty.proto --release old.proto --release renamed.proto --fix-of empty.proto huge.proto > report
+cmp old.proto huge.proto
+echo 'enum E { reserved 0 to max; }' > retired.proto
+write_aliases W 0 | sed 's| //.*||' > huge.proto
+timeout 60 "$PROGRAM" --release old.proto --release renamed.proto --release retired.proto --fix-of old.proto huge.proto > report
+sed 's| //.*||' renamed.proto | cmp - huge.proto
+
+# 18,000 fields in a file that's left out have shipped with their new type, all but the last.
+write_gears() {
+  mkdir "$1"
+  echo "$2 Gear {}" > "$1/gear.proto"
+  awk -v first="$3" -v count="$4" 'BEGIN {
+    print "import \"gear.proto\"; message A {"
+    for (f = 1; f <= count; f++) print "Gear f" f " = " (first + f) ";"
+    print "}"
+  }' > "$1/a.proto"
+}
+write_gears v1 enum 0 18000
+write_gears v2 message 20000 17999
+cp v2/gear.proto gear.proto
+code=0
+timeout 20 "$PROGRAM" --release v1 --release v2 gear.proto 2> errors || code=$?
+test "$code" = 2
+grep -q 'v1/a.proto:18001: .* A.f18000 .* Give the whole folder' errors
