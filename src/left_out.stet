@@ -6,7 +6,7 @@ import ./extensions
 import ./history { History, Signature }
 import ./imports
 import ./syntax { Field, File, qualified }
-import ./types { Scalar, Value, is_same }
+import ./types { Kind, Scalar, Value, is_same }
 
 // `given_names` has the name of each type in the given files, by its identity.
 type Run {
@@ -45,7 +45,7 @@ pub fn check(
 fn Run.check_release(self, release: Tree, shipped: Shipped, is_fix: Bool) {
   versions = @versions_in(release)
   replaced = Set.of(versions.flat_map(positions => positions))
-  if replaced.size == release.definitions.size { return }
+  if replaced.size == release.definitions.size or @has_same_types(release, versions) { return }
 
   whole = with_given_files(release, @edited, versions, replaced)
   for home, definition in release.definitions {
@@ -93,6 +93,23 @@ fn Run.versions_in(self, release: Tree) -> List<List<Int>> {
     in_place = given.locations.filter_map(each => positions.get((each, given.file.package)))
     if in_place.is_empty() { others.keys() } else { in_place }
   })
+}
+
+// Whether each given file declares and imports just what its version does, as after most edits.
+fn Run.has_same_types(self, release: Tree, versions: [List<Int>]) -> Bool {
+  for index, given in @edited.definitions {
+    [at] = versions[index] else return false
+    shipped = release.definitions[at].file
+    if given.file.imports != shipped.imports or types_in(given.file) != types_in(shipped) {
+      return false
+    }
+  }
+
+  true
+}
+
+fn types_in(file: File) -> List<(Text, Kind)> {
+  (file.messages + file.enums).map(each => (each.name, each.kind))
 }
 
 // Returns the release with the given files in place of their versions. It has only what it takes to

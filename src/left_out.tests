@@ -5,16 +5,16 @@ import ./definitions { Source }
 import ./main
 import ./update
 
-table Kind | declaration: Str {
-  message  | "message T \{} // @not-renamed"
-  enum     | "enum T \{}"
+table Declared | declaration: Str {
+  message      | "message T \{} // @not-renamed"
+  enum         | "enum T \{}"
 }
 
 // How the status's file leads to the inner T, if it doesn't import that file itself.
 type Relay = nothing | private_import | public_import
 
 // What the other files say. T is declared in car, and may be in car.body too.
-data Version { outer: Kind, inner: Kind?, relay: Relay }
+data Version { outer: Declared, inner: Declared?, relay: Relay }
 
 // The # is the type's name.
 table Place | text: Str {
@@ -49,7 +49,7 @@ fn Version.files(self, status: Status) -> List<(Text, Text)> {
 }
 
 // Returns whether the field has the inner T, and what kind of type it has.
-fn Version.field_type(self, status: Status) -> (Bool, Kind) {
+fn Version.field_type(self, status: Status) -> (Bool, Declared) {
   sees_inner = not status.is_qualified and (status.imports_inner or @relay == :public_import)
   if sees_inner and @inner is some(kind) { (true, kind) } else { (false, @outer) }
 }
