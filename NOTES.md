@@ -3,9 +3,9 @@
 ## Open questions
 Each says what the program does for now.
 
-- **May a fix write a field of its base under a name that it only had in between?** Say that the base
-  has `a`, which was renamed to `b` and then to `c`. Without a mark, `b` is refused, since the base
-  has that field under another name. But it keeps the number once a release has reserved that.
+- **May a fix write a field of its base under a name that it only had in between?** Say that the
+  base has `a`, which was renamed to `b` and then to `c`. Without a mark, `b` is refused, since the
+  base has that field under another name. But it keeps the number once a release has reserved that.
 - **Should an old release's field still stop a run once it has been deleted?** If `Gear` became a
   message in the release that deleted `Gear gear`, no release has that field with the new type. So
   a run on gear.proto alone is always refused, and the whole folder has to be given.
@@ -99,9 +99,9 @@ a field of the base with its type there. Rule 21 comes before rules 2, 10 and 19
 - A type's name means the innermost type that its file declares or imports. An import means the file
   whose path, or else whose package and name, ends most like it, and of several the one nearest the
   top. A name that could be two types is refused if its file imports a shipped file that's left out.
-- For that, a path begins at the top of its release. The edited files' top is the deepest folder that
-  has them all, or a higher one if the releases have them in such a subfolder. A link that's given
-  as a PATH counts as the place that it leads to, unless a given folder has it as a subfolder.
+- For that, a path begins at the top of its release. The edited files' top is the deepest folder
+  that has them all, or a higher one if the releases have them in such a subfolder. A link that's
+  given as a PATH counts as the place that it leads to, unless a given folder has it as a subfolder.
 - A type that no file declares is taken for an imported one, and compared by its spelling. So a typo
   such as `unit32` gives its field a fresh number and reserves the old one. Once it's mended, each
   run points that out, until the reservation is removed or ships.
@@ -161,9 +161,9 @@ a field of the base with its type there. Rule 21 comes before rules 2, 10 and 19
   shipped with. It doesn't if the fix or its base has that field under another name, or if its name
   has also shipped with another number. An extension doesn't follow such a rename.
 - A name that a later release gave to a field of the base is a new field while that field is in the
-  fix. Otherwise it's that field, even without a mark, and even if a release has reserved its number.
-  Of two such names, the later one is that field. One that's written with another number that it
-  could keep is taken for the field that has that number.
+  fix. Otherwise it's that field, even without a mark, and even if a release has reserved its
+  number. Of two such names, the later one is that field. One that's written with another number
+  that it could keep is taken for the field that has that number.
 - A fix may rename a field with a mark. The field has to have its number written if that mark has
   shipped on another number and the old name is still in the file.
 - A field of the base is judged as on the main line if one of its marks gives a name that its number
@@ -179,8 +179,8 @@ a field of the base with its type there. Rule 21 comes before rules 2, 10 and 19
 - A file that's just as it is in the base may have exact copies, and isn't refused for its marks.
 
 **Files**
-- Only the changed files are required. So if a message is copied with a @renamed-from mark, and the
-  original's file isn't given, the two ship with one history. After that, a run with both is
+- A run may be given only the changed files. So if a message is copied with a @renamed-from mark,
+  and the original's file isn't given, the two ship with one history. After that, a run with both is
   refused, and a run with one reserves the other's numbers, until the mark is taken out of the
   archived release.
 - If any PATH is a file, the run is refused if it would change the type of a field or an extension

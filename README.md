@@ -23,6 +23,14 @@ Give the edited files, or folders of them, and say where the releases are:
 Give every file that has changed since the last release too, since a mark is only seen if its file
 is. It's safest to give them all.
 
+**Give every file whenever a message, an enum or a package is added, renamed or moved.** That can
+change the type of a field in a file that you didn't edit. If the given files would do that to a
+shipped file that's left out, the run is refused, and asks for the whole folder. But a deleted file
+looks the same as one that's left out, so a run on folders alone counts as complete. It isn't
+refused for this, even if you gave only a subfolder.
+
+It doesn't matter how the paths are spelled, or which folder you run it in.
+
 It prints a line for each change, and exits with 0. If it can't be sure what you mean, it says why,
 changes nothing and exits with 2.
 
@@ -92,7 +100,11 @@ That gives `choke` its 17 back, and `recall` gets 20, as 2026.1 has used 19. Not
 - What only other releases have isn't missing, even if it's required, and their reservations aren't
   copied in. One that the base has is put back if it's lost.
 - New fields and values are numbered in the usual way, against every release. One that you take from
-  a later release gets the number that it has there.
+  a later release gets the number that it has there, even if a still later one renamed it. NOTES.md
+  has the exceptions, such as a number that has been reserved.
+- Cars with the fix also read newer releases, so a narrower type is incompatible, unless a release
+  has shipped that type on that number. A field from a later release then gets a fresh number, and
+  narrowing a field of the base is refused.
 - A fix retires nothing, since the main line may still use it. An edit that would retire a number of
   the base is refused. To override that, reserve the number by hand.
 
@@ -143,7 +155,8 @@ enum Gear {
   An enum that has two of them without that option is refused.
 
 ## Marks
-A mark goes in a comment at the end of the line that it's about.
+A mark goes in a comment at the end of the line that it's about. It's refused if it follows a
+commented-out declaration there, since it may be that one's.
 
 - `@frequent` gives a new field a short number, from 1 to 15. Other fields start at 16.
 - `@renamed-from OLD` keeps the numbers of a field, a value, a message, an enum or a package. OLD is
@@ -211,8 +224,8 @@ These limits apply to every rule below:
 - A rule covers only the messages and enums that are in the edited files. It leaves out the fields
   in `extend` blocks, whose one rule is under "An extension".
 - A type is *compatible* with a shipped one if that release can read all that the edited field can
-  send. The other direction isn't compared, so a car with a fix may misread a later release that has
-  the field with a wider type.
+  send. In a fix, a field's type also has to have shipped on its number. The other direction isn't
+  compared otherwise, so a car may misread a release that had the field with a wider type.
 - *Accepted* means that a message's own numbers cause no refusal. The run can still be refused for
   something else, such as a misplaced mark, an unclear type name or a message that seems renamed.
 
@@ -293,20 +306,24 @@ a run that isn't refused.
   written on it. That's proved if its type is compatible with the one there, neither your file nor
   the base sets the number aside, and no new mark renames another from it. For one with marks,
   both they and its number also have to be written just as in the base.
+- A field has a shipped number only with a type that has shipped on that number.
 - A fix gets no reservation that its base lacks. Every number that the base uses is in use, unless
   you set it aside by hand, and every one that the base reserves is still set aside.
 
-The other rules on numbers hold in a fix too, with three exceptions:
+The other rules on numbers hold in a fix too, with four exceptions:
 
 - Only the numbers that the base uses or reserves have to be in use or set aside.
 - A field or a value may keep its number in the base, whatever other releases have used or reserved
-  it for. It has to have that number there under its name or one in its marks, with a compatible
-  type.
+  it for. It has to have that number there, with a compatible type, under its name, one in its marks
+  or one that releases have renamed to its name on that number.
 - An alias of such a value may share its number.
+- A field or a value may have a number that it has shipped with and has since been renamed on.
+  Declared renames have to connect it with each name that the number has shipped with.
 
 **An extension** passes its check against the fields that have shipped with its number just when it
 has their name, or declared renames lead to it, and its type is compatible (src/extensions.stet).
-Finding those fields, and extensions with the same number, is only tested.
+Finding those fields and extensions with the same number is only tested, as is refusing a narrower
+type in a fix.
 
 **A file that needs no new number or reservation** stays exactly as it is (src/rewrite.stet).
 
@@ -321,6 +338,8 @@ order. The spaces between them aren't compared.
 - Renames and moves of messages, enums and packages, resolving type names, and the compatibility of
   types that aren't plain integers. src/project.tests tries them against a model, over several
   releases, and src/imports.tests does so for imports.
+- That the spelling and order of the paths change no number (src/spellings.tests, test/folders.sh),
+  and refusing a change of type in a file that's left out (src/left_out.tests).
 - Refusing a message that seems renamed (src/lookalikes.tests), and a mark that would join two types
   that shipped side by side (src/merges.tests). Both are tried against models.
 - Which number a field that isn't clear keeps, and whether it's refused, as after a chain of renames
@@ -334,9 +353,9 @@ order. The spaces between them aren't compared.
   which number a field or a value gets if it's renamed, has to leave its number, comes from another
   release, or has a shipped mark and has lost its number. src/fixes.tests has the cases. The models
   above also fix their old releases, and check that a fix of the latest one gets the main line's
-  numbers.
+  numbers. src/backports.tests tries fields and values under their names from other releases.
 - That each message's or enum's numbers are written to it, that every other byte of a changed file
   stays as it was, and that a second run changes nothing. src/layout.tests generates files of many
   layouts for that.
-- Finding and parsing files, marks and labels, the other refusals, the report, and that a crash
-  never leaves a file half written.
+- Finding and parsing files, marks and labels, telling a commented-out declaration from ordinary
+  words, the other refusals, the report, and that a crash never leaves a file half written.
