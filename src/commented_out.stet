@@ -3,6 +3,7 @@
 import ./types { Scalar }
 
 const symbols: [Str; 11] = ["//", "/*", "*/", ";", ":", "=", "[", "\{", "}", "<", ">"]
+const name_ends = ascii_set(";\{[")
 const name_bytes = ascii_set_where(byte => byte.is_letter() or byte.is_digit() or byte is '_' | '.')
 
 // What comes after a declaration's name.
@@ -13,6 +14,7 @@ data Head { stands_alone: Bool, looks_like_code: Bool }
 
 // `type_names` are the words in the file's live code that begin with a capital.
 pub fn has_declaration(comment: Str, type_names: Set<Text>, is_in_enum: Bool) -> Bool {
+  if comment.find_in(name_ends) is none { return false }
   var spaced = comment.replace("\n", " * ")
   for symbol in symbols { spaced = spaced.replace(symbol, " {symbol} ") }
   words = spaced.words().list()
