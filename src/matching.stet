@@ -198,6 +198,7 @@ pub fn find(
       }
     }
 
+    // What's claimed of a fix comes from `settle`, whose answers are left as they are.
     invariant every i in 0..index {
       if settled[i] is some(each) { matches[i] == each.found }
     }
