@@ -155,8 +155,9 @@ enum Gear {
   An enum that has two of them without that option is refused.
 
 ## Marks
-A mark goes in a comment at the end of the line that it's about. It's refused if it follows a
-commented-out declaration there, since it may be that one's.
+A mark goes in a comment at the end of the line that it's about. It's refused if it seems to
+follow a commented-out declaration there, since it may be that one's. "Known limits" has the
+exceptions.
 
 - `@frequent` gives a new field a short number, from 1 to 15. Other fields start at 16.
 - `@renamed-from OLD` keeps the numbers of a field, a value, a message, an enum or a package. OLD is
@@ -213,6 +214,32 @@ numbers, and its values have no history.
 that's declared late. If `Gear` was deleted before `Mode` first shipped, and you rename `Mode` to
 `Gear`, they're one type. A message then has both histories, and a field of the old `Gear` can keep
 its number, though old cars would misread it.
+
+## Known limits
+**Numbers**
+- Two fixes, or a fix and the main line, can get the same number for different fields if neither has
+  shipped. Once one of them has, add it to the releases and run the command on the other again.
+- A compressed or emptied file in a release hides its numbers, and so does a release with a name
+  such as README-2, which an archive passes over. Those numbers can then be given out again.
+- A new `required` field passes, though whatever reads the new definition will reject every message
+  from an old car.
+- An alias that's renamed to an earlier name of its number can lose the number once that ships.
+
+**Marks**
+- On a type that's all on one line, `@renamed-from` has to follow the opening brace, as in
+  `message Hatch { /* @renamed-from Door */ bool open = 1; }`.
+- Not every slip in a mark is noticed. `@frequently` and `@frequent-ish` are passed over, so the
+  field gets a long number.
+- Telling a commented-out declaration from words is a guess. `// Pos x; @renamed-from speed` counts
+  if the file doesn't name `Pos`, and `// e.g. highway; @frequent` is refused. It's safest to put
+  the mark first in its comment.
+
+**Files**
+- A linked `.proto` file inside an edited folder can't be saved, and another run doesn't help. The
+  link works if you give it as a PATH in place of its folder.
+- A run on only some of the files can mistake whose history a type has. If one file is marked as
+  moved to another package, and no file of the old package is given, the whole package counts as
+  renamed. And a renamed message's old name isn't refused if that message's file is left out.
 
 ## What's proved
 The proofs start from the parsed files, and end at the numbers and reservations that are chosen.
