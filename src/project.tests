@@ -290,7 +290,7 @@ fn can_read(known: Field, sent: Field) -> Bool {
     and (known.value == sent.value or (known.value == :int64 and sent.value == :int32))
 }
 
-// Checks rules 1 to 5 of NOTES.md for one message, or 12 and 13 for one enum.
+// Checks rules 1 to 5 of NOTES.md for one message or enum.
 fn Project.check(self, id: Id, reserved_before: [Int]) {
   now = @types[id]
   versions = @shipped.filter(each => each.id == id).map(each => each.declared)
