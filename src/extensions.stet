@@ -2,8 +2,8 @@
 // extensions may be spread over files that weren't given, but a car reads them like any others.
 import ./catalog { Catalog }
 import ./definitions { Refusal, Tree, refusal }
+import ./heirs { has_shipped_type, is_readable_by_all, lineage }
 import ./history { History, Signature }
-import ./matching { has_shipped_type, is_readable_by_all, lineage }
 import ./syntax { Extension }
 import ./terms { is_heir }
 import ./tokens { Problem }

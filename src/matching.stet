@@ -3,16 +3,19 @@ part fix_matching, other_names, value_matching
 
 import graph
 import ./aliases { Aliases, no_aliases }
+import ./heirs {
+  has_shipped_marks, has_shipped_type, is_compatible, is_one_field, lineage, successor_of,
+}
 import ./history { History, Signature }
 import ./numbers { Range, is_covered, range_with }
 import ./syntax { Enum, Field, Message }
 import ./terms {
-  can_keep, has_base_fields, is_due_in_base, is_heir_in_base, has_had, has_shipped_as,
-  has_shipped_mark, has_type_of, is_clear, is_clear_edit, is_due, is_heir, is_in_a_rename,
-  is_forerunner, is_latest, is_linked, is_live, is_owed, shipped_name, was_named,
+  can_keep, has_base_fields, has_had, has_shipped_as, has_shipped_mark, has_type_of, is_clear,
+  is_clear_edit, is_due, is_due_in_base, is_forerunner, is_heir, is_heir_in_base, is_in_a_rename,
+  is_live, is_owed, shipped_name,
 }
 import ./tokens { Problem }
-import ./types { Kind, is_readable, is_same }
+import ./types { Kind, is_readable }
 
 // Every case but `kept` says why the field needs a number that has never shipped.
 pub type Match =
@@ -662,57 +665,6 @@ fn Matcher.judge(self, signature: Signature, renamed_from: [Text], number: Int) 
   if range_with(@reserved, number) is none { :kept(number) } else { :reserved(number) }
 }
 
-// Whether a field's type lets it have the number that `holders` have shipped with.
-pub fn is_compatible(signature: Signature, holders: [Signature], may_narrow: Bool) -> Bool {
-  is_readable_by_all(signature, holders) and (may_narrow or has_shipped_type(signature, holders))
-}
-
-pub fn has_shipped_type(signature: Signature, holders: [Signature]) -> Bool {
-  holders.any(holder => is_same(signature.field_type, holder.field_type))
-}
-
-pub fn is_readable_by_all(signature: Signature, holders: [Signature]) -> Bool {
-  holders.all(holder => is_readable(signature.field_type, holder.field_type))
-}
-
-// Returns a field's names, back through the renames that shipped with one number.
-pub fn lineage(signature: Signature, renamed_from: [Text], holders: [Signature]) -> List<Text> {
-  proved require every name in renamed_from { signature.former_names.has(name) }
-  claim result.has(signature.name) and every name in renamed_from { result.has(name) }
-  claim every name in result { was_named(signature, name, holders) }
-  claim every holder in holders {
-    if result.has(holder.name) {
-      every former in holder.former_names { result.has(former) }
-    }
-  }
-
-  var names = copy renamed_from, at: Size = 0
-  names.push_unique(signature.name)
-  while at < names.size {
-    invariant every holder in holders {
-      if names[..at].has(holder.name) {
-        every former in holder.former_names { names.has(former) }
-      }
-    }
-
-    spec earlier = names
-    for index, holder in holders {
-      invariant every done in holders[..index] {
-        if done.name == earlier[at] {
-          every former in done.former_names { names.has(former) }
-        }
-      }
-
-      if holder.name != names[at] { continue }
-      for former in holder.former_names { names.push_unique(former) }
-    }
-
-    at += 1
-  }
-
-  names
-}
-
 // Refuses where the file could mean two things, and the wrong guess would cost a field its number.
 fn Matcher.check_intent(self, field: Field, signature: Signature, pending: [Text], found: Match) {
   claim if @is_clear(signature)
@@ -852,9 +804,4 @@ fn Matcher.check_rename(self, field: Field, signature: Signature, pending: [Text
         + "If it's a new {@kind.member}, remove its mark",
     )
   }
-}
-
-// Returns the name that a release renamed this one to.
-fn successor_of(name: Str, holders: [Signature]) -> Text? {
-  holders.first_where(holder => holder.name != name and holder.former_names.has(name))?.name
 }

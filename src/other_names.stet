@@ -138,29 +138,6 @@ fn Matcher.settle_by_earlier_name(
   Settled { found: :kept(number), name: signature.name, taken: [] }
 }
 
-// Whether each of a field's marks has shipped beside its name, as on a line that's copied.
-fn has_shipped_marks(signature: Signature, holders: [Signature]) -> Bool {
-  signature.former_names.all(
-    former => holders.any(
-      holder => holder.name == signature.name and holder.former_names.has(former)
-    )
-  )
-}
-
-// Whether declared renames connect each of the holders with the field.
-fn is_one_field(signature: Signature, holders: [Signature]) -> Bool {
-  claim if result {
-    every holder in holders { is_linked(signature, holder.name, holders) }
-  }
-
-  own = lineage(signature, signature.former_names, holders)
-  links =
-    holders.filter(link => lineage(link, link.former_names, holders).any(name => own.has(name)))
-  holders.all(
-    holder => links.any(link => lineage(link, link.former_names, holders).has(holder.name))
-  )
-}
-
 // Returns the names that a field had before it came to the number that `holders` have.
 fn Matcher.names_on_older_numbers(self, holders: [Signature]) -> List<Text> {
   marks = holders

@@ -1,7 +1,8 @@
 // Works out which reservations an edited message or enum lacks, and refuses those that would do
 // harm.
+import ./heirs { is_compatible, lineage }
 import ./history { History, Signature }
-import ./matching { Match, is_compatible, lineage }
+import ./matching { Match }
 import ./numbers { Range, gaps, is_covered, max_number, range_with }
 import ./rewrite { Reservation }
 import ./syntax { Enum, Field, Message }
