@@ -44,7 +44,7 @@ fn Matcher.settle(
   aliases: Aliases,
 ) -> List<Settled?> {
   require signatures.size == message.fields.size
-  proved require @is_indexed(), @reserved == message.reserved + message.extensions
+  proved require @reserved == message.reserved + message.extensions
   proved require if base is some(release) { @includes(release) }
   claim if succeeds { result.size == signatures.size }
   claim if base is none {
@@ -168,7 +168,7 @@ fn Matcher.renamed_from(
       return false
     }
 
-    others = (@numbers_by_mark.get(former) else []).filter(number => number != origin.number)
+    others = @numbers_marked(former).filter(number => number != origin.number)
     is_doubtful = others.any(number => number == field.number or @names.has(former))
     (field.number == origin.number or not is_doubtful)
       and @fits_marks(field, signature, origin.number, origins)
@@ -204,7 +204,7 @@ fn Matcher.settle_as(
   origins: Map<Text, Origin>,
   base: History,
 ) -> Settled? {
-  proved require @is_indexed(), @includes(base), are_origins(origins, base)
+  proved require @includes(base), are_origins(origins, base)
   proved require name == signature.name or signature.former_names.has(name)
   claim if result is some(each) and each.found is :kept(number) {
     @allows_in_fix(base, no_aliases, signature, number)
@@ -239,8 +239,6 @@ fn Matcher.verdict_on(
   origin: Origin,
   base: History,
 ) -> Match? {
-  proved require @is_indexed()
-
   number = origin.number
   if not @has_type_for(signature, origin) {
     return @other_number(field, signature, origin, base) else :retyped(number)
@@ -269,7 +267,6 @@ fn Matcher.other_number(
   origin: Origin,
   base: History,
 ) -> Match? {
-  proved require @is_indexed()
   claim if result is some(found) {
     found is :kept(number)
       and @allows(signature, number)

@@ -7,12 +7,13 @@ import ./heirs {
   has_shipped_marks, has_shipped_type, is_compatible, is_one_field, lineage, successor_of,
 }
 import ./history { History, Signature }
+import ./history_index { indexes_names, numbers_by_mark, numbers_by_name }
 import ./numbers { Range, is_covered, range_with }
 import ./syntax { Enum, Field, Message }
 import ./terms {
-  can_keep, has_base_fields, has_had, has_shipped_as, has_shipped_mark, has_type_of, is_clear,
-  is_clear_edit, is_due, is_due_in_base, is_forerunner, is_heir, is_heir_in_base, is_in_a_rename,
-  is_live, is_owed, shipped_name,
+  can_keep, has_base_fields, has_had, has_shipped_as, has_type_of, is_clear, is_clear_edit, is_due,
+  is_due_in_base, is_forerunner, is_heir, is_heir_in_base, is_in_a_rename, is_live, is_owed,
+  shipped_name,
 }
 import ./tokens { Problem }
 import ./types { Kind, is_readable }
@@ -52,6 +53,7 @@ type Matcher {
   held: Frozen<Set<Int>>,
   names: Frozen<Set<Text>>,
 }
+  claim indexes_names(@numbers_by_name, @holders)
 
 fn Matcher.new(message: Message, history: History, may_narrow: Bool) -> Matcher {
   Matcher {
@@ -70,13 +72,6 @@ fn Matcher.new(message: Message, history: History, may_narrow: Bool) -> Matcher 
 
 // `owned` are the numbers that have shipped as this field, even if it can't keep them.
 pub data Choice { found: Match, owned: List<Int> }
-
-spec fn Matcher.is_indexed(self) -> Bool {
-  every name: Text, number: Int {
-    (@numbers_by_name.has(name) and @numbers_by_name[name].has(number))
-      == has_shipped_as(@holders, name, number)
-  }
-}
 
 spec fn Matcher.allows(self, field: Signature, number: Int) -> Bool {
   @holders.has(number)
@@ -268,7 +263,6 @@ fn Matcher.renamed_numbers(
   signatures: [Signature],
   settled: [Settled?],
 ) -> Set<Int> {
-  proved require @is_indexed()
   proved require settled.size == signatures.size
   claim if (every signature in signatures { @is_clear(signature) and @has_new_marks(signature) })
       or (every each in settled { each is not none }) {
@@ -350,52 +344,8 @@ fn rivalry(kind: Kind, field: Field, rival: Str, number: Int) -> Problem {
   )
 }
 
-fn numbers_by_name(shipped: Map<Int, List<Signature>>) -> Map<Text, List<Int>> {
-  claim every name: Text, number: Int {
-    (result.has(name) and result[name].has(number)) == has_shipped_as(shipped, name, number)
-  }
-
-  var numbers = Map<Text, List<Int>>()
-  for number, holders in shipped {
-    invariant every name: Text, other: Int {
-      (numbers.has(name) and numbers[name].has(other))
-        == (not _rest.has(other) and has_shipped_as(shipped, name, other))
-    }
-
-    spec earlier = numbers
-    for at, holder in holders {
-      invariant every name: Text, other: Int {
-        (numbers.has(name) and numbers[name].has(other))
-          == ((earlier.has(name) and earlier[name].has(other))
-            or (other == number and any done in holders[..at] { done.name == name }))
-      }
-
-      numbers.get_or_insert(holder.name, []).push_unique(number)
-    }
-  }
-
-  numbers
-}
-
-// Returns the numbers that have shipped with a mark, by the name in that mark.
-fn numbers_by_mark(history: History) -> Map<Text, List<Int>> {
-  claim every name: Text {
-    if result.has(name) { has_shipped_mark(history.holders, name) }
-  }
-
-  var numbers = Map<Text, List<Int>>()
-  for number, holders in history.holders {
-    for holder in holders {
-      for former in holder.former_names { numbers.get_or_insert(former, []).push_unique(number) }
-    }
-  }
-
-  numbers
-}
-
 // `renamed` are the numbers that a field without a mark can't have.
 fn Matcher.choose(self, field: Field, signature: Signature, renamed: Set<Int>) -> Choice {
-  proved require @is_indexed()
   claim if succeeds {
     every number: Int {
       if @owes(signature, renamed, number) { result.found == :kept(number) }
@@ -446,7 +396,6 @@ fn Matcher.choose(self, field: Field, signature: Signature, renamed: Set<Int>) -
 
 // Judges each number that may be the field's.
 fn Matcher.verdicts(self, signature: Signature, pending: [Text], renamed: Set<Int>) -> List<Match> {
-  proved require @is_indexed()
   proved require every name in pending { signature.former_names.has(name) }
   claim every verdict in result {
     if verdict is :kept(number) { @allows(signature, number) }
@@ -506,7 +455,6 @@ fn owned_number(verdict: Match) -> Int? {
 
 // Returns the numbers that have shipped under the name that the field is looked for by.
 fn Matcher.candidates(self, signature: Signature, pending: [Text], renamed: Set<Int>) -> List<Int> {
-  proved require @is_indexed()
   claim every number: Int {
     result.has(number)
       == ((signature.former_names.size > 0 or not renamed.has(number))
@@ -582,9 +530,11 @@ fn Matcher.owned_among(
 
 fn Matcher.numbers_of(self, name: Str) -> List<Int> { @numbers_by_name.get(name) else [] }
 
+// Returns the numbers that have shipped with a mark that gives this name.
+fn Matcher.numbers_marked(self, name: Str) -> List<Int> { @numbers_by_mark.get(name) else [] }
+
 // Returns the shipped fields of this name whose numbers no release has reserved.
 fn Matcher.live_holders(self, name: Str) -> List<Signature> {
-  proved require @is_indexed()
   claim result.is_empty() == every number: Int { not is_live(@holders, @retired, name, number) }
 
   @numbers_of(name)
@@ -595,7 +545,6 @@ fn Matcher.live_holders(self, name: Str) -> List<Signature> {
 // Returns the former names whose marks haven't shipped. One that has shipped says no more than its
 // release does, and by now the former name may belong to another field.
 fn Matcher.pending_renames(self, field: Field, signature: Signature) -> List<Text> {
-  proved require @is_indexed()
   claim if @is_clear(signature) { succeeds }
   claim if succeeds and @is_clear(signature) { result == signature.former_names }
   claim if succeeds and (any number: Int { is_due(@holders, signature, number) }) {
@@ -621,7 +570,6 @@ fn Matcher.pending_renames(self, field: Field, signature: Signature) -> List<Tex
 
 // Leaves out the marks that were already there when another of the names shipped.
 fn Matcher.latest_of(self, names: [Text]) -> List<Text> {
-  proved require @is_indexed()
   claim if names.size <= 1 { result == names }
   claim every name in result { names.has(name) }
 
@@ -632,8 +580,6 @@ fn Matcher.latest_of(self, names: [Text]) -> List<Text> {
 }
 
 fn Matcher.always_had_mark(self, name: Str, former: Str) -> Bool {
-  proved require @is_indexed()
-
   holders = @live_holders(name)
   not holders.is_empty() and holders.all(holder => holder.former_names.has(former))
 }
@@ -764,7 +710,6 @@ fn Matcher.check_not_retyped(self, field: Field, verdicts: [Match], found: Match
 // A mark may be left over from an earlier rename, or copied with its line. So if its name has stood
 // for several fields, and the file points to another one, the written number has to confirm it.
 fn Matcher.check_rename(self, field: Field, signature: Signature, pending: [Text], found: Match) {
-  proved require @is_indexed()
   claim if @is_clear(signature)
       and @has_new_marks(signature)
       and pending == signature.former_names
@@ -793,7 +738,7 @@ fn Matcher.check_rename(self, field: Field, signature: Signature, pending: [Text
     @candidates(signature, pending, Set()).filter(number => range_with(@retired, number) is none)
 
   // The field that a mark was first written for may have another number by now, or none.
-  rivals = live + pending.flat_map(name => @numbers_by_mark.get(name) else [])
+  rivals = live + pending.flat_map(name => @numbers_marked(name))
   is_contested =
     rivals.any(number => number == field.number) or pending.any(name => @names.has(name))
   if is_contested and not is_confirmed and rivals.any(number => number != rivals[0]) {

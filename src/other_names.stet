@@ -39,7 +39,7 @@ fn Matcher.settle_by_later_name(
   aliases: Aliases,
   rest: Rest,
 ) -> Settled? {
-  proved require @is_indexed(), @includes(base)
+  proved require @includes(base)
   claim if result is some(each) {
     each.found is :kept(number) and @allows_in_fix(base, aliases, signature, number)
   }
@@ -108,7 +108,6 @@ fn Matcher.settle_by_earlier_name(
   aliases: Aliases,
   rest: Rest,
 ) -> Settled? {
-  proved require @is_indexed()
   claim if result is some(each) {
     each.found is :kept(number) and @allows_in_fix(base, aliases, signature, number)
   }

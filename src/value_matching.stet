@@ -151,7 +151,6 @@ fn Matcher.judge_value(
   signature: Signature,
   renamed: Set<(Int, Text)>,
 ) -> Judged {
-  proved require @is_indexed()
   claim if succeeds {
     every number in result.choice.owned { has_had(@holders, signature, number) }
   }
