@@ -138,7 +138,7 @@ spec fn Matcher.allows_in_fix(
   @holders.has(number)
     and not is_covered(@reserved, number)
     and has_had(@holders, field, number)
-    and (@may_narrow or has_type_of(field, @holders[number]))
+    and (@type_rule is :any_readable or has_type_of(field, @holders[number]))
     and (is_heir_in_base(base, @holders, field, number)
       or @allows(field, number)
       or (base is not none
@@ -255,7 +255,7 @@ fn Matcher.verdict_on(
 // no value that's new.
 fn Matcher.has_type_for(self, signature: Signature, origin: Origin) -> Bool {
   is_readable(signature.field_type, origin.signature.field_type)
-    and (@may_narrow or has_shipped_type(signature, @holders[origin.number]))
+    and (@type_rule is :any_readable or has_shipped_type(signature, @holders[origin.number]))
 }
 
 // A field that has to leave its number may have another in a later release. But once its name has

@@ -1,8 +1,8 @@
 // Compares a field with a number's *holders*, which are the fields that have shipped with it. The
 // field is their heir if declared renames lead from their names to its own, and its type fits.
-import ./history { Signature }
+import ./history { History, Signature }
 import ./terms { is_linked, was_named }
-import ./types { is_readable, is_same }
+import ./types { Kind, is_readable, is_same }
 
 // Returns a field's names, back through the renames that shipped with one number.
 pub fn lineage(signature: Signature, renamed_from: [Text], holders: [Signature]) -> List<Text> {
@@ -70,9 +70,20 @@ pub fn is_one_field(signature: Signature, holders: [Signature]) -> Bool {
   )
 }
 
+// Which types a field may have on a shipped number: any that all its holders can read, or only such
+// a type that one of them has had.
+pub type TypeRule = any_readable | only_shipped
+
+// Cars with a fix also read newer releases, so a fix can't narrow a field's type. An enum's values
+// have no types to compare, so their rule is the same in a fix.
+pub fn type_rule_for(kind: Kind, base: History?) -> TypeRule {
+  if kind is :message and base is not none { :only_shipped } else { :any_readable }
+}
+
 // Whether a field's type lets it have the number that `holders` have shipped with.
-pub fn is_compatible(signature: Signature, holders: [Signature], may_narrow: Bool) -> Bool {
-  is_readable_by_all(signature, holders) and (may_narrow or has_shipped_type(signature, holders))
+pub fn is_compatible(signature: Signature, holders: [Signature], rule: TypeRule) -> Bool {
+  is_readable_by_all(signature, holders)
+    and (rule is :any_readable or has_shipped_type(signature, holders))
 }
 
 pub fn has_shipped_type(signature: Signature, holders: [Signature]) -> Bool {

@@ -4,7 +4,8 @@ part fix_matching, other_names, value_matching
 import graph
 import ./aliases { Aliases, no_aliases }
 import ./heirs {
-  has_shipped_marks, has_shipped_type, is_compatible, is_one_field, lineage, successor_of,
+  TypeRule, has_shipped_marks, has_shipped_type, is_compatible, is_one_field, lineage, successor_of,
+  type_rule_for,
 }
 import ./history { History, Signature }
 import ./history_index { indexes_names, numbers_by_mark, numbers_by_name }
@@ -40,8 +41,7 @@ table rank(found: Match) -> Int {
 // Each value of an enum gets a matcher with holders of its own, and shares the rest.
 type Matcher {
   kind: Kind,
-  // Whether a field may bring a narrower type to its number. In a fix it can't.
-  may_narrow: Bool,
+  type_rule: TypeRule,
   holders: read Map<Int, List<Signature>>,
   numbers_by_name: Map<Text, List<Int>>,
   numbers_by_mark: Frozen<Map<Text, List<Int>>>,
@@ -55,10 +55,10 @@ type Matcher {
 }
   claim indexes_names(@numbers_by_name, @holders)
 
-fn Matcher.new(message: Message, history: History, may_narrow: Bool) -> Matcher {
+fn Matcher.new(message: Message, history: History, base: History?) -> Matcher {
   Matcher {
     kind: message.kind,
-    may_narrow,
+    type_rule: type_rule_for(message.kind, base),
     holders: history.holders,
     numbers_by_name: numbers_by_name(history.holders),
     numbers_by_mark: Frozen.of(numbers_by_mark(history)),
@@ -76,13 +76,15 @@ pub data Choice { found: Match, owned: List<Int> }
 spec fn Matcher.allows(self, field: Signature, number: Int) -> Bool {
   @holders.has(number)
     and is_heir(field, @holders[number])
-    and (@may_narrow or has_type_of(field, @holders[number]))
+    and (@type_rule is :any_readable or has_type_of(field, @holders[number]))
     and not is_covered(@retired, number)
     and not is_covered(@reserved, number)
 }
 
+// `is_due` and `is_clear` take any readable type as good enough to keep a number. So these two hold
+// only under that rule, and what a fix's field is owed is claimed by `is_due_in_base`.
 spec fn Matcher.owes(self, field: Signature, renamed: Set<Int>, number: Int) -> Bool {
-  @may_narrow
+  @type_rule is :any_readable
     and is_due(@holders, field, number)
     and (field.former_names.size > 0 or not renamed.has(number))
     and not is_covered(@retired, number)
@@ -90,7 +92,7 @@ spec fn Matcher.owes(self, field: Signature, renamed: Set<Int>, number: Int) -> 
 }
 
 spec fn Matcher.is_clear(self, field: Signature) -> Bool {
-  @may_narrow and is_clear(@holders, @retired, @reserved, field)
+  @type_rule is :any_readable and is_clear(@holders, @retired, @reserved, field)
 }
 
 spec fn Matcher.has_new_marks(self, field: Signature) -> Bool {
@@ -120,7 +122,7 @@ pub fn find(
   history: History,
   base: History?,
 ) -> List<Match> {
-  require signatures.size == message.fields.size
+  require signatures.size == message.fields.size, message.kind is :message
   proved require if base is some(release) { history.includes(release) }
   claim if base is none and is_clear_edit(message, signatures, history) { succeeds }
   claim if base is some(release) and has_base_fields(message, signatures, release) {
@@ -181,7 +183,7 @@ pub fn find(
     }
   }
 
-  matcher = Matcher(message, history, may_narrow: base is none)
+  matcher = Matcher(message, history, base)
   settled = matcher.settle(message, signatures, base, no_aliases)
   renamed = matcher.renamed_numbers(message.fields, signatures, settled)
   var matches = List<Match>(), owners = Map<Int, Text>()
@@ -607,7 +609,7 @@ fn Matcher.judge(self, signature: Signature, renamed_from: [Text], number: Int) 
     return :shared(number, other.name)
   }
 
-  if not is_compatible(signature, holders, @may_narrow) { return :retyped(number) }
+  if not is_compatible(signature, holders, @type_rule) { return :retyped(number) }
   if range_with(@reserved, number) is none { :kept(number) } else { :reserved(number) }
 }
 
@@ -652,7 +654,7 @@ fn Matcher.check_intent(self, field: Field, signature: Signature, pending: [Text
   // These releases may be from before there were marks.
   if found is :shared(number, other)
       and number == written
-      and is_compatible(signature, holders, @may_narrow)
+      and is_compatible(signature, holders, @type_rule)
       and range_with(@reserved, number) is none
       and successor_of(signature.name, holders) is none {
     fail problem(

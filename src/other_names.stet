@@ -120,7 +120,7 @@ fn Matcher.settle_by_earlier_name(
       or range_with(@retired, number) is not none
       or range_with(@reserved, number) is not none
       or not has_shipped_marks(signature, holders)
-      or not is_compatible(signature, holders, @may_narrow)
+      or not is_compatible(signature, holders, @type_rule)
       or not is_one_field(signature, holders) {
     return none
   }

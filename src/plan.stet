@@ -74,7 +74,7 @@ spec fn is_as_shipped(message: Message, signatures: [Signature], base: History) 
 // `signatures` are those of the message's fields. In a fix, `base` is the part of the history that
 // comes from the release that's being fixed.
 pub fn decide(message: Message, signatures: [Signature], history: History, base: History?) -> Plan {
-  require signatures.size == message.fields.size
+  require signatures.size == message.fields.size, message.kind is :message
   proved require if base is some(release) { history.includes(release) }
   claim if succeeds { result.numbering.numbers.size == message.fields.size }
 
@@ -264,13 +264,7 @@ pub fn decide(message: Message, signatures: [Signature], history: History, base:
   matches = matching.find(message, signatures, history, base)
   for index, found in matches {
     if found is :kept(_) { continue }
-    reservations.check_not_barred(
-      message,
-      history,
-      message.fields[index],
-      signatures[index],
-      may_narrow: base is none,
-    )
+    reservations.check_not_barred(message, history, message.fields[index], signatures[index], base)
   }
 
   requests = List.filled_by(matches.size, index => Request {

@@ -1,6 +1,6 @@
 // Works out which reservations an edited message or enum lacks, and refuses those that would do
 // harm.
-import ./heirs { is_compatible, lineage }
+import ./heirs { is_compatible, lineage, type_rule_for }
 import ./history { History, Signature }
 import ./matching { Match }
 import ./numbers { Range, gaps, is_covered, max_number, range_with }
@@ -104,18 +104,20 @@ pub fn check_not_barred(
   history: History,
   field: Field,
   signature: Signature,
-  may_narrow: Bool,
+  base: History?,
 ) {
   claim fails
     == (field.number is some(written)
       and is_barred_by_release(message, history, signature, written)
-      and (may_narrow or has_type_of(signature, history.holders[written])))
+      and (base is none
+        or message.kind is :enum
+        or has_type_of(signature, history.holders[written])))
 
   number = field.number else return
   holders = history.holders.get(number) else return
   names = lineage(signature, signature.former_names, holders)
   if holders.all(holder => names.has(holder.name))
-      and is_compatible(signature, holders, may_narrow)
+      and is_compatible(signature, holders, type_rule_for(message.kind, base))
       and range_with(history.reserved.keys(), number) is not none
       and range_with(message.reserved + message.extensions, number) is none {
     fail Problem {

@@ -60,15 +60,14 @@ pub fn find_values(
   history: History,
   base: History?,
 ) -> List<Judged> {
-  require signatures.size == enum.fields.size
+  require signatures.size == enum.fields.size, enum.kind is :enum
   proved require if base is some(release) { history.includes(release) }
   claim if succeeds { result.size == signatures.size }
   claim if succeeds {
     every i in 0..result.size { is_right(enum, signatures, history, base, i, result[i]) }
   }
 
-  // Values all have one type, so even a fix narrows none.
-  matcher = Matcher(enum, history, may_narrow: true)
+  matcher = Matcher(enum, history, base)
   aliases = Aliases(history, signatures)
   settled = matcher.settle(enum, signatures, base, aliases)
 

@@ -31,7 +31,7 @@ spec fn is_holder(history: History, base: History?, value: Signature, number: In
 // `signatures` are those of the enum's values. In a fix, `base` is the part of the history that
 // comes from the release that's being fixed.
 pub fn decide(enum: Enum, signatures: [Signature], history: History, base: History?) -> Plan {
-  require signatures.size == enum.fields.size, enum.extensions.is_empty()
+  require signatures.size == enum.fields.size, enum.kind is :enum, enum.extensions.is_empty()
   proved require if base is some(release) { history.includes(release) }
   claim if succeeds { result.numbering.numbers.size == enum.fields.size }
 
@@ -154,13 +154,7 @@ pub fn decide(enum: Enum, signatures: [Signature], history: History, base: Histo
 
     if found is :kept(_) { continue }
     seen.holders = judged[index].seen
-    reservations.check_not_barred(
-      enum,
-      seen,
-      enum.fields[index],
-      signatures[index],
-      may_narrow: true,
-    )
+    reservations.check_not_barred(enum, seen, enum.fields[index], signatures[index], base)
   }
 
   if not enum.allows_aliases { check_no_aliases(enum, matches) }
