@@ -386,7 +386,10 @@ fn Matcher.choose(self, field: Field, signature: Signature, renamed: Set<Int>) -
   judged = @verdicts(signature, pending, renamed)
   verdicts = if pending.is_empty() { @without_others(judged, field) } else { judged }
   found = best_of(verdicts, field)
-  @check_intent(field, signature, pending, found)
+  check_rename_not_reserved(field, pending, found)
+  @check_not_renamed_back(field, signature, found)
+  @check_mark_not_spent(field, signature, pending, found)
+  @check_no_unmarked_rename(field, signature, found)
   if pending.is_empty() {
     @check_not_undone(field, signature, found)
     @check_not_retyped(field, verdicts, found)
@@ -613,13 +616,9 @@ fn Matcher.judge(self, signature: Signature, renamed_from: [Text], number: Int) 
   if range_with(@reserved, number) is none { :kept(number) } else { :reserved(number) }
 }
 
-// Refuses where the file could mean two things, and the wrong guess would cost a field its number.
-fn Matcher.check_intent(self, field: Field, signature: Signature, pending: [Text], found: Match) {
-  claim if @is_clear(signature)
-      and pending == signature.former_names
-      and @is_clear_verdict(signature, found) {
-    succeeds
-  }
+// A new mark asks for a number that the file also reserves.
+fn check_rename_not_reserved(field: Field, pending: [Text], found: Match) {
+  claim if found is not :reserved(_) or pending.is_empty() { succeeds }
 
   if found is :reserved(number) and not pending.is_empty() {
     fail problem(
@@ -627,8 +626,12 @@ fn Matcher.check_intent(self, field: Field, signature: Signature, pending: [Text
       "is renamed, but its number {number} is reserved. Remove the reservation or the mark",
     )
   }
+}
 
-  // After renames there and back, the releases don't show which name came last.
+// After renames there and back, the releases don't show which name came last.
+fn Matcher.check_not_renamed_back(self, field: Field, signature: Signature, found: Match) {
+  claim if @is_clear(signature) and @is_clear_verdict(signature, found) { succeeds }
+
   if found is :kept(number)
       and signature.former_names.is_empty()
       and successor_of(signature.name, @holders[number]) is some(other) {
@@ -638,25 +641,39 @@ fn Matcher.check_intent(self, field: Field, signature: Signature, pending: [Text
         + "If this is that {@kind.member}, mark it @renamed-from {other}. If not, reserve {number}",
     )
   }
+}
+
+// A mark that has shipped can't declare a second rename, though the written number asks for one.
+fn Matcher.check_mark_not_spent(
+  self,
+  field: Field,
+  signature: Signature,
+  pending: [Text],
+  found: Match,
+) {
+  claim if pending == signature.former_names { succeeds }
 
   written = field.number else return
-  holders = @holders.get(written) else return
-  if found == :kept(written) { return }
-  if @judge(signature, signature.former_names, written) is :kept(_)
-      and pending.size < signature.former_names.size {
+  if found != :kept(written)
+      and pending.size < signature.former_names.size
+      and @judge(signature, signature.former_names, written) is :kept(_) {
     fail problem(
       field,
       "has a mark that has already shipped, which can't give it {written}. "
         + "Put its number back, or rename it to a name that hasn't been used",
     )
   }
+}
 
-  // These releases may be from before there were marks.
+// Two names on the written number may be a rename from before there were marks.
+fn Matcher.check_no_unmarked_rename(self, field: Field, signature: Signature, found: Match) {
+  claim if found is not :shared(_, _) { succeeds }
+
   if found is :shared(number, other)
-      and number == written
-      and is_compatible(signature, holders, @type_rule)
+      and field.number == number
+      and is_compatible(signature, @holders[number], @type_rule)
       and range_with(@reserved, number) is none
-      and successor_of(signature.name, holders) is none {
+      and successor_of(signature.name, @holders[number]) is none {
     fail problem(
       field,
       "and {other} have both shipped as {number}. "
