@@ -1,12 +1,9 @@
 // Decides which shipped number, if any, each field of an edited message keeps.
-part fix_matching, other_names, value_matching
+part value_matching
 
-import graph
 import ./aliases { Aliases, no_aliases }
-import ./heirs {
-  TypeRule, has_shipped_marks, has_shipped_type, is_compatible, is_one_field, lineage, successor_of,
-  type_rule_for,
-}
+import ./fix_matching { Settled, allows_in_fix }
+import ./heirs { TypeRule, is_compatible, lineage, successor_of, type_rule_for }
 import ./history { History, Signature }
 import ./history_index { indexes_names, numbers_by_mark, numbers_by_name }
 import ./numbers { Range, is_covered, range_with }
@@ -17,7 +14,7 @@ import ./terms {
   shipped_name,
 }
 import ./tokens { Problem }
-import ./types { Kind, is_readable }
+import ./types { Kind }
 
 // Every case but `kept` says why the field needs a number that has never shipped.
 pub type Match =
@@ -39,19 +36,19 @@ table rank(found: Match) -> Int {
 }
 
 // Each value of an enum gets a matcher with holders of its own, and shares the rest.
-type Matcher {
-  kind: Kind,
-  type_rule: TypeRule,
-  holders: read Map<Int, List<Signature>>,
+pub type Matcher {
+  pub readonly kind: Kind,
+  pub readonly type_rule: TypeRule,
+  pub readonly holders: read Map<Int, List<Signature>>,
   numbers_by_name: Map<Text, List<Int>>,
-  numbers_by_mark: Frozen<Map<Text, List<Int>>>,
-  retired: List<Range>,
-  reserved: List<Range>,
+  pub readonly numbers_by_mark: Frozen<Map<Text, List<Int>>>,
+  pub readonly retired: List<Range>,
+  pub readonly reserved: List<Range>,
   // How many fields each number is written on.
-  written: Frozen<Map<Int, Int>>,
+  pub readonly written: Frozen<Map<Int, Int>>,
   // The numbers that are written on a field with a name or a mark that they've shipped with.
-  held: Frozen<Set<Int>>,
-  names: Frozen<Set<Text>>,
+  pub readonly held: Frozen<Set<Int>>,
+  pub readonly names: Frozen<Set<Text>>,
 }
   claim indexes_names(@numbers_by_name, @holders)
 
@@ -73,7 +70,7 @@ fn Matcher.new(message: Message, history: History, base: History?) -> Matcher {
 // `owned` are the numbers that have shipped as this field, even if it can't keep them.
 pub data Choice { found: Match, owned: List<Int> }
 
-spec fn Matcher.allows(self, field: Signature, number: Int) -> Bool {
+pub spec fn Matcher.allows(self, field: Signature, number: Int) -> Bool {
   @holders.has(number)
     and is_heir(field, @holders[number])
     and (@type_rule is :any_readable or has_type_of(field, @holders[number]))
@@ -184,7 +181,7 @@ pub fn find(
   }
 
   matcher = Matcher(message, history, base)
-  settled = matcher.settle(message, signatures, base, no_aliases)
+  settled = fix_matching.settle(matcher, message, signatures, base, no_aliases)
   renamed = matcher.renamed_numbers(message.fields, signatures, settled)
   var matches = List<Match>(), owners = Map<Int, Text>()
   for index, signature in signatures {
@@ -192,7 +189,7 @@ pub fn find(
     invariant every i in 0..index {
       if matches[i] is :kept(number) {
         (matcher.allows(signatures[i], number)
-            or matcher.allows_in_fix(base, no_aliases, signatures[i], number))
+            or allows_in_fix(matcher, base, no_aliases, signatures[i], number))
           and owners.has(number)
           and every j in 0..i { matches[j] != matches[i] }
       }
@@ -295,7 +292,7 @@ fn Matcher.renamed_numbers(
     }
 
     if settled[index] is some(each) {
-      renamed.extend(each.taken)
+      renamed.extend(each.renamed_numbers)
     } else if not signature.former_names.is_empty() {
       renamed.extend(@choose(fields[index], signature, Set()).owned)
     }
@@ -338,7 +335,7 @@ fn problem(field: Field, rest: Str) -> Problem {
   Problem { line: field.line, message: "{field.name} {rest}" }
 }
 
-fn rivalry(kind: Kind, field: Field, rival: Str, number: Int) -> Problem {
+pub fn rivalry(kind: Kind, field: Field, rival: Str, number: Int) -> Problem {
   problem(
     field,
     "and {rival} can't both be the {kind.member} that shipped as {number}. "
@@ -533,10 +530,10 @@ fn Matcher.owned_among(
   })
 }
 
-fn Matcher.numbers_of(self, name: Str) -> List<Int> { @numbers_by_name.get(name) else [] }
+pub fn Matcher.numbers_of(self, name: Str) -> List<Int> { @numbers_by_name.get(name) else [] }
 
 // Returns the numbers that have shipped with a mark that gives this name.
-fn Matcher.numbers_marked(self, name: Str) -> List<Int> { @numbers_by_mark.get(name) else [] }
+pub fn Matcher.numbers_marked(self, name: Str) -> List<Int> { @numbers_by_mark.get(name) else [] }
 
 // Returns the shipped fields of this name whose numbers no release has reserved.
 fn Matcher.live_holders(self, name: Str) -> List<Signature> {
@@ -590,7 +587,7 @@ fn Matcher.always_had_mark(self, name: Str, former: Str) -> Bool {
 }
 
 // A field may keep a number only if it's the same field as all that have ever had it.
-fn Matcher.judge(self, signature: Signature, renamed_from: [Text], number: Int) -> Match {
+pub fn Matcher.judge(self, signature: Signature, renamed_from: [Text], number: Int) -> Match {
   proved require every name in renamed_from { signature.former_names.has(name) }
   claim if result is :kept(found) | :reserved(found) | :retyped(found) { found == number }
   claim if result is :kept(_) { @allows(signature, number) }

@@ -69,7 +69,7 @@ pub fn find_values(
 
   matcher = Matcher(enum, history, base)
   aliases = Aliases(history, signatures)
-  settled = matcher.settle(enum, signatures, base, aliases)
+  settled = fix_matching.settle(matcher, enum, signatures, base, aliases)
 
   // A renamed value takes its numbers from its old names, but not from its aliases.
   var renamed = Set<(Int, Text)>()
@@ -83,7 +83,9 @@ pub fn find_values(
     }
 
     if settled[index] is some(each) {
-      renamed.extend(matcher.as_judged(aliases, enum.fields[index], each, each.taken).owned_names())
+      renamed.extend(
+        matcher.as_judged(aliases, enum.fields[index], each, each.renamed_numbers).owned_names()
+      )
     } else if not signature.former_names.is_empty() {
       renamed.extend(
         matcher.judge_value(aliases, enum.fields[index], signature, Set()).owned_names()
@@ -198,7 +200,7 @@ fn Matcher.judge_value(
   }
 
   matcher = Matcher { ..self, holders: seen, numbers_by_name: numbers_by_name(seen) }
-  taken = Set.of(numbers.filter(number => renamed.has((number, signature.name))))
-  choice = matcher.choose(value, signature, taken)
+  renamed_away = Set.of(numbers.filter(number => renamed.has((number, signature.name))))
+  choice = matcher.choose(value, signature, renamed_away)
   Judged { choice, names, seen }
 }
