@@ -1,17 +1,11 @@
-// Decides which shipped number, if any, each field of an edited message keeps.
-part value_matching
-
-import ./aliases { Aliases, no_aliases }
-import ./fix_matching { Settled, allows_in_fix }
+// Decides which shipped number, if any, one field or value keeps.
 import ./heirs { TypeRule, is_compatible, lineage, successor_of, type_rule_for }
 import ./history { History, Signature }
 import ./history_index { indexes_names, numbers_by_mark, numbers_by_name }
 import ./numbers { Range, is_covered, range_with }
-import ./syntax { Enum, Field, Message }
+import ./syntax { Field, Message }
 import ./terms {
-  can_keep, has_base_fields, has_had, has_shipped_as, has_type_of, is_clear, is_clear_edit, is_due,
-  is_due_in_base, is_forerunner, is_heir, is_heir_in_base, is_in_a_rename, is_live, is_owed,
-  shipped_name,
+  can_keep, has_shipped_as, has_type_of, is_clear, is_due, is_heir, is_live, shipped_name,
 }
 import ./tokens { Problem }
 import ./types { Kind }
@@ -52,7 +46,7 @@ pub type Matcher {
 }
   claim indexes_names(@numbers_by_name, @holders)
 
-fn Matcher.new(message: Message, history: History, base: History?) -> Matcher {
+pub fn Matcher.new(message: Message, history: History, base: History?) -> Matcher {
   Matcher {
     kind: message.kind,
     type_rule: type_rule_for(message.kind, base),
@@ -65,6 +59,11 @@ fn Matcher.new(message: Message, history: History, base: History?) -> Matcher {
     held: Frozen.of(held_numbers(message.fields, history)),
     names: Frozen.of(Set.of(message.fields.map(field => field.name))),
   }
+}
+
+// Returns a matcher that knows only these of the holders.
+pub fn Matcher.with_holders(self, holders: Map<Int, List<Signature>>) -> Matcher {
+  Matcher { ..self, holders, numbers_by_name: numbers_by_name(holders) }
 }
 
 // `owned` are the numbers that have shipped as this field, even if it can't keep them.
@@ -80,7 +79,7 @@ pub spec fn Matcher.allows(self, field: Signature, number: Int) -> Bool {
 
 // `is_due` and `is_clear` take any readable type as good enough to keep a number. So these two hold
 // only under that rule, and what a fix's field is owed is claimed by `is_due_in_base`.
-spec fn Matcher.owes(self, field: Signature, renamed: Set<Int>, number: Int) -> Bool {
+pub spec fn Matcher.owes(self, field: Signature, renamed: Set<Int>, number: Int) -> Bool {
   @type_rule is :any_readable
     and is_due(@holders, field, number)
     and (field.former_names.size > 0 or not renamed.has(number))
@@ -88,15 +87,15 @@ spec fn Matcher.owes(self, field: Signature, renamed: Set<Int>, number: Int) -> 
     and not is_covered(@reserved, number)
 }
 
-spec fn Matcher.is_clear(self, field: Signature) -> Bool {
+pub spec fn Matcher.is_clear(self, field: Signature) -> Bool {
   @type_rule is :any_readable and is_clear(@holders, @retired, @reserved, field)
 }
 
-spec fn Matcher.has_new_marks(self, field: Signature) -> Bool {
+pub spec fn Matcher.has_new_marks(self, field: Signature) -> Bool {
   every former in field.former_names { not @numbers_by_mark.has(former) }
 }
 
-spec fn Matcher.is_live(self, field: Signature, number: Int) -> Bool {
+pub spec fn Matcher.is_live(self, field: Signature, number: Int) -> Bool {
   is_live(@holders, @retired, shipped_name(field), number)
 }
 
@@ -109,204 +108,6 @@ spec fn Matcher.is_clear_verdict(self, field: Signature, found: Match) -> Bool {
       and (found is :retyped(_) or field.former_names.size == 0)
     :shared(_, _) => false
     :retired(_) | :new => true
-  }
-}
-
-// Returns a match for each of the message's fields, whose signatures are given.
-pub fn find(
-  message: Message,
-  signatures: [Signature],
-  history: History,
-  base: History?,
-) -> List<Match> {
-  require signatures.size == message.fields.size, message.kind is :message
-  proved require if base is some(release) { history.includes(release) }
-  claim if base is none and is_clear_edit(message, signatures, history) { succeeds }
-  claim if base is some(release) and has_base_fields(message, signatures, release) {
-    succeeds and every i in 0..result.size {
-      result[i] is :kept(number) and message.fields[i].number == number
-    }
-  }
-
-  claim if succeeds { result.size == signatures.size }
-  claim if succeeds {
-    every i in 0..result.size {
-      if result[i] is :kept(number) {
-        history.holders.has(number)
-          and (is_heir_in_base(base, history.holders, signatures[i], number)
-            or ((is_heir(signatures[i], history.holders[number])
-                or (base is not none and is_forerunner(signatures[i], history.holders[number])))
-              and not is_covered(history.reserved.keys(), number)))
-          and (base is none or has_type_of(signatures[i], history.holders[number]))
-          and not is_covered(message.reserved + message.extensions, number)
-          and every j in 0..i { result[j] != result[i] }
-      }
-    }
-  }
-
-  claim if succeeds and base is some(release) {
-    every i in 0..result.size {
-      every number: Int {
-        if is_due_in_base(message, signatures, history.holders, release, i, number) {
-          result[i] == :kept(number)
-        }
-      }
-    }
-  }
-
-  claim if succeeds and base is none {
-    every i in 0..result.size {
-      every number: Int {
-        if is_due(history.holders, signatures[i], number)
-            and (signatures[i].former_names.size > 0
-              or not is_in_a_rename(signatures, signatures[i].name))
-            and not is_covered(
-              history.reserved.keys() + message.reserved + message.extensions,
-              number,
-            ) {
-          result[i] == :kept(number)
-        }
-      }
-    }
-  }
-
-  claim if succeeds and base is none {
-    every i in 0..result.size {
-      every number: Int {
-        if is_owed(message, signatures, history, signatures[i], number) {
-          result[i] == :kept(number)
-        }
-      }
-    }
-  }
-
-  matcher = Matcher(message, history, base)
-  settled = fix_matching.settle(matcher, message, signatures, base, no_aliases)
-  renamed = matcher.renamed_numbers(message.fields, signatures, settled)
-  var matches = List<Match>(), owners = Map<Int, Text>()
-  for index, signature in signatures {
-    invariant matches.size == index
-    invariant every i in 0..index {
-      if matches[i] is :kept(number) {
-        (matcher.allows(signatures[i], number)
-            or allows_in_fix(matcher, base, no_aliases, signatures[i], number))
-          and owners.has(number)
-          and every j in 0..i { matches[j] != matches[i] }
-      }
-    }
-
-    // What's claimed of a fix comes from `settle`, whose answers are left as they are.
-    invariant every i in 0..index {
-      if settled[i] is some(each) { matches[i] == each.found }
-    }
-
-    invariant if base is some(release) and has_base_fields(message, signatures, release) {
-      every number: Int {
-        if owners.has(number) {
-          any i in 0..index { message.fields[i].number == number }
-        }
-      }
-    }
-
-    invariant if base is none and is_clear_edit(message, signatures, history) {
-      every number: Int {
-        if owners.has(number) {
-          any i in 0..index {
-            matcher.is_live(signatures[i], number)
-              and renamed.has(number) == (signatures[i].former_names.size > 0)
-          }
-        }
-      }
-    }
-
-    invariant every i in 0..index {
-      every number: Int {
-        if base is none and is_owed(message, signatures, history, signatures[i], number) {
-          matches[i] == :kept(number)
-        }
-      }
-    }
-
-    field = message.fields[index]
-    choice = settled[index]?.choice() else matcher.choose(field, signature, renamed)
-    prove if base is none and is_clear_edit(message, signatures, history) {
-      every number in choice.owned { not owners.has(number) }
-    } by {
-      terms.rivals_differ_in_marks(message, signatures, history, index)
-    }
-
-    for number in choice.owned {
-      if owners.get(number) is some(rival) { fail rivalry(message.kind, field, rival, number) }
-    }
-
-    prove if choice.found is :kept(number) { not owners.has(number) }
-    spec earlier = owners
-    for at, number in choice.owned {
-      invariant every other: Int {
-        owners.has(other) == (earlier.has(other) or choice.owned[..at].has(other))
-      }
-
-      owners[number] = field.name
-    }
-
-    matches.push(choice.found)
-  }
-
-  matches
-}
-
-// A renamed field takes its numbers with it, so a field that now has its old name is a new one.
-fn Matcher.renamed_numbers(
-  self,
-  fields: [Field],
-  signatures: [Signature],
-  settled: [Settled?],
-) -> Set<Int> {
-  proved require settled.size == signatures.size
-  claim if (every signature in signatures { @is_clear(signature) and @has_new_marks(signature) })
-      or (every each in settled { each is not none }) {
-    succeeds
-  }
-
-  claim if succeeds and (every each in settled { each is none }) {
-    every number in result {
-      any name: Text {
-        is_in_a_rename(signatures, name) and has_shipped_as(@holders, name, number)
-      }
-    }
-  }
-
-  claim if succeeds and (every each in settled { each is none }) {
-    every signature in signatures { @has_renamed(result, signature) }
-  }
-
-  var renamed = Set<Int>()
-  for index, signature in signatures {
-    invariant if (every each in settled { each is none }) {
-      (every done in signatures[..index] { @has_renamed(renamed, done) })
-        and every number in renamed {
-          any name: Text {
-            is_in_a_rename(signatures, name) and has_shipped_as(@holders, name, number)
-          }
-        }
-    }
-
-    if settled[index] is some(each) {
-      renamed.extend(each.renamed_numbers)
-    } else if not signature.former_names.is_empty() {
-      renamed.extend(@choose(fields[index], signature, Set()).owned)
-    }
-  }
-
-  renamed
-}
-
-// Whether `renamed` has the field's number, if the field is clear and has a mark.
-spec fn Matcher.has_renamed(self, renamed: Set<Int>, field: Signature) -> Bool {
-  every number: Int {
-    if @is_clear(field) and field.former_names.size > 0 and @is_live(field, number) {
-      renamed.has(number)
-    }
   }
 }
 
@@ -344,7 +145,7 @@ pub fn rivalry(kind: Kind, field: Field, rival: Str, number: Int) -> Problem {
 }
 
 // `renamed` are the numbers that a field without a mark can't have.
-fn Matcher.choose(self, field: Field, signature: Signature, renamed: Set<Int>) -> Choice {
+pub fn Matcher.choose(self, field: Field, signature: Signature, renamed: Set<Int>) -> Choice {
   claim if succeeds {
     every number: Int {
       if @owes(signature, renamed, number) { result.found == :kept(number) }
@@ -546,7 +347,7 @@ fn Matcher.live_holders(self, name: Str) -> List<Signature> {
 
 // Returns the former names whose marks haven't shipped. One that has shipped says no more than its
 // release does, and by now the former name may belong to another field.
-fn Matcher.pending_renames(self, field: Field, signature: Signature) -> List<Text> {
+pub fn Matcher.pending_renames(self, field: Field, signature: Signature) -> List<Text> {
   claim if @is_clear(signature) { succeeds }
   claim if succeeds and @is_clear(signature) { result == signature.former_names }
   claim if succeeds and (any number: Int { is_due(@holders, signature, number) }) {

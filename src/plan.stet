@@ -1,14 +1,15 @@
 // Decides what one message's numbers should be.
 import ./allocation { Request }
+import ./field_matching
 import ./history { History, Signature }
 import ./matching { Match }
-import ./numbers { Range, is_covered, is_valid }
+import ./numbers { is_covered }
 import ./reservations { is_lost_to_extensions, is_reserved_by, is_still_required }
 import ./rewrite { Numbering }
 import ./syntax { Message }
 import ./terms {
-  has_base_fields, has_type_of, is_due_in_base, is_heir_in_base, is_barred_by_release,
-  is_clear_edit, is_due, is_forerunner, is_heir, is_in_a_rename, is_owed,
+  has_base_fields, has_type_of, is_barred_by_release, is_clear_edit, is_due, is_due_in_base,
+  is_forerunner, is_heir, is_heir_in_base, is_in_a_rename, is_owed,
 }
 import ./tokens { Problem }
 
@@ -261,7 +262,7 @@ pub fn decide(message: Message, signatures: [Signature], history: History, base:
   }
 
   reservations.check_extensions(message, history)
-  matches = matching.find(message, signatures, history, base)
+  matches = field_matching.find_fields(message, signatures, history, base)
   for index, found in matches {
     if found is :kept(_) { continue }
     reservations.check_not_barred(message, history, message.fields[index], signatures[index], base)

@@ -1,5 +1,14 @@
 // Matches an enum's values. Each is judged as a field is, against a history without its aliases.
-part of matching
+import ./aliases { Aliases }
+import ./fix_matching { Settled }
+import ./history { History, Signature }
+import ./matching { Choice, Matcher, rivalry }
+import ./numbers { is_covered }
+import ./syntax { Enum, Field }
+import ./terms {
+  has_had, has_shipped_as, is_due, is_due_in_base, is_forerunner, is_heir, is_heir_in_base,
+  is_in_a_rename,
+}
 
 // `names` are those that the releases know the value by. `seen` has the holders of the numbers that
 // the value may have, or is written with, but for its aliases.
@@ -84,11 +93,11 @@ pub fn find_values(
 
     if settled[index] is some(each) {
       renamed.extend(
-        matcher.as_judged(aliases, enum.fields[index], each, each.renamed_numbers).owned_names()
+        as_judged(matcher, aliases, enum.fields[index], each, each.renamed_numbers).owned_names()
       )
     } else if not signature.former_names.is_empty() {
       renamed.extend(
-        matcher.judge_value(aliases, enum.fields[index], signature, Set()).owned_names()
+        judge_value(matcher, aliases, enum.fields[index], signature, Set()).owned_names()
       )
     }
   }
@@ -100,9 +109,9 @@ pub fn find_values(
 
     value = enum.fields[index]
     judged = if settled[index] is some(each) {
-      matcher.as_judged(aliases, value, each, each.choice().owned)
+      as_judged(matcher, aliases, value, each, each.choice().owned)
     } else {
-      matcher.judge_value(aliases, value, signature, renamed)
+      judge_value(matcher, aliases, value, signature, renamed)
     }
 
     for number in judged.choice.owned {
@@ -126,46 +135,49 @@ fn Judged.owned_names(self) -> List<(Int, Text)> {
 }
 
 // Takes a value that a fix's base has settled, and the numbers that it should count as owning.
-fn Matcher.as_judged(
-  self,
+fn as_judged(
+  matcher: Matcher,
   aliases: Aliases,
   value: Field,
   settled: Settled,
   owned: [Int],
 ) -> Judged {
   claim result.choice.found == settled.found
-  claim if value.number is some(written) and @holders.has(written) and not aliases.has(written) {
-    result.seen.has(written) and result.seen[written] == @holders[written]
+  claim if value.number is some(written)
+      and matcher.holders.has(written)
+      and not aliases.has(written) {
+    result.seen.has(written) and result.seen[written] == matcher.holders[written]
   }
 
   names: List<Text> = [settled.name]
   var numbers = copy owned
-  if value.number is some(written) and @holders.has(written) { numbers.push(written) }
-  seen = Map.of(numbers, number => (number, aliases.leave_out(names, number, @holders[number])))
+  if value.number is some(written) and matcher.holders.has(written) { numbers.push(written) }
+  seen =
+    Map.of(numbers, number => (number, aliases.leave_out(names, number, matcher.holders[number])))
   Judged { choice: Choice { found: settled.found, owned }, names, seen }
 }
 
-fn Matcher.judge_value(
-  self,
+fn judge_value(
+  matcher: Matcher,
   aliases: Aliases,
   value: Field,
   signature: Signature,
   renamed: Set<(Int, Text)>,
 ) -> Judged {
   claim if succeeds {
-    every number in result.choice.owned { has_had(@holders, signature, number) }
+    every number in result.choice.owned { has_had(matcher.holders, signature, number) }
   }
 
   claim if succeeds and result.choice.found is :kept(number) {
-    has_had(@holders, signature, number)
-      and (aliases.has(number) or is_heir(signature, @holders[number]))
-      and not is_covered(@retired, number)
-      and not is_covered(@reserved, number)
+    has_had(matcher.holders, signature, number)
+      and (aliases.has(number) or is_heir(signature, matcher.holders[number]))
+      and not is_covered(matcher.retired, number)
+      and not is_covered(matcher.reserved, number)
   }
 
   claim if succeeds {
     every number: Int {
-      if @owes(signature, Set(), number)
+      if matcher.owes(signature, Set(), number)
           and not aliases.has(number)
           and (signature.former_names.size > 0 or not renamed.has((number, signature.name))) {
         result.choice.found == :kept(number)
@@ -175,32 +187,32 @@ fn Matcher.judge_value(
 
   claim if succeeds
       and value.number is some(written)
-      and @holders.has(written)
+      and matcher.holders.has(written)
       and not aliases.has(written) {
-    result.seen.has(written) and result.seen[written] == @holders[written]
+    result.seen.has(written) and result.seen[written] == matcher.holders[written]
   }
 
-  pending = @pending_renames(value, signature)
+  pending = matcher.pending_renames(value, signature)
   names: List<Text> = if pending.is_empty() { [signature.name] } else { pending }
-  var numbers = ([signature.name] + signature.former_names).flat_map(name => @numbers_of(name))
-  if value.number is some(written) and @holders.has(written) { numbers.push(written) }
+  var numbers =
+    ([signature.name] + signature.former_names).flat_map(name => matcher.numbers_of(name))
+  if value.number is some(written) and matcher.holders.has(written) { numbers.push(written) }
 
   var seen = Map<Int, List<Signature>>()
   for at, number in numbers {
     invariant every done in numbers[..at] { seen.has(done) }
     invariant every other: Int {
       if seen.has(other) {
-        @holders.has(other)
-          and (aliases.has(other) or seen[other] == @holders[other])
-          and every holder in seen[other] { @holders[other].has(holder) }
+        matcher.holders.has(other)
+          and (aliases.has(other) or seen[other] == matcher.holders[other])
+          and every holder in seen[other] { matcher.holders[other].has(holder) }
       }
     }
 
-    seen[number] = aliases.leave_out(names, number, @holders[number])
+    seen[number] = aliases.leave_out(names, number, matcher.holders[number])
   }
 
-  matcher = Matcher { ..self, holders: seen, numbers_by_name: numbers_by_name(seen) }
   renamed_away = Set.of(numbers.filter(number => renamed.has((number, signature.name))))
-  choice = matcher.choose(value, signature, renamed_away)
+  choice = matcher.with_holders(seen).choose(value, signature, renamed_away)
   Judged { choice, names, seen }
 }

@@ -8,10 +8,11 @@ import ./reservations { is_reserved_by }
 import ./rewrite { Numbering }
 import ./syntax { Enum }
 import ./terms {
-  has_had, is_due_in_base, is_heir_in_base, is_barred_by_release, is_due, is_forerunner, is_heir,
+  has_had, is_barred_by_release, is_due, is_due_in_base, is_forerunner, is_heir, is_heir_in_base,
   is_in_a_rename,
 }
 import ./tokens { Problem }
+import ./value_matching
 
 // Whether the enum keeps its values off a number, once it has its new reservations.
 spec fn is_reserved(enum: Enum, plan: Plan, number: Int) -> Bool {
@@ -140,7 +141,7 @@ pub fn decide(enum: Enum, signatures: [Signature], history: History, base: Histo
     result.numbering.numbers.has(0) or is_covered(enum.reserved + history.reserved.keys(), 0)
   }
 
-  judged = matching.find_values(enum, signatures, history, base)
+  judged = value_matching.find_values(enum, signatures, history, base)
   matches = judged.map(each => each.choice.found)
   var seen = History { reserved: history.reserved }
   for index, found in matches {
