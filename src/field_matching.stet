@@ -1,8 +1,10 @@
 // Decides which shipped number, if any, each field of an edited message keeps.
 import ./aliases { no_aliases }
+import ./choices { choose }
+import ./doubts { rivalry }
 import ./fix_matching { Settled, allows_in_fix }
 import ./history { History, Signature }
-import ./matching { Match, Matcher, rivalry }
+import ./matching { Match, Matcher }
 import ./numbers { is_covered }
 import ./syntax { Field, Message }
 import ./terms {
@@ -126,7 +128,7 @@ pub fn find_fields(
     }
 
     field = message.fields[index]
-    choice = settled[index]?.choice() else matcher.choose(field, signature, renamed)
+    choice = settled[index]?.choice() else choose(matcher, field, signature, renamed)
     prove if base is none and is_clear_edit(message, signatures, history) {
       every number in choice.owned { not owners.has(number) }
     } by {
@@ -193,7 +195,7 @@ fn renamed_numbers(
     if settled[index] is some(each) {
       renamed.extend(each.renamed_numbers)
     } else if not signature.former_names.is_empty() {
-      renamed.extend(matcher.choose(fields[index], signature, Set()).owned)
+      renamed.extend(choose(matcher, fields[index], signature, Set()).owned)
     }
   }
 

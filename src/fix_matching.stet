@@ -11,11 +11,13 @@
 // Any that's left is judged against every release, as on the main line.
 import graph
 import ./aliases { Aliases, no_aliases }
+import ./choices { Choice }
+import ./doubts { rivalry }
 import ./heirs {
   has_shipped_marks, has_shipped_type, is_compatible, is_one_field, lineage, successor_of,
 }
 import ./history { History, Signature }
-import ./matching { Choice, Match, Matcher, rivalry }
+import ./matching { Match, Matcher }
 import ./numbers { is_covered, range_with }
 import ./syntax { Field, Message }
 import ./terms {

@@ -1,8 +1,10 @@
 // Matches an enum's values. Each is judged as a field is, against a history without its aliases.
 import ./aliases { Aliases }
+import ./choices { Choice, choose }
+import ./doubts { pending_renames, rivalry }
 import ./fix_matching { Settled }
 import ./history { History, Signature }
-import ./matching { Choice, Matcher, rivalry }
+import ./matching { Matcher }
 import ./numbers { is_covered }
 import ./syntax { Enum, Field }
 import ./terms {
@@ -192,7 +194,7 @@ fn judge_value(
     result.seen.has(written) and result.seen[written] == matcher.holders[written]
   }
 
-  pending = matcher.pending_renames(value, signature)
+  pending = pending_renames(matcher, value, signature)
   names: List<Text> = if pending.is_empty() { [signature.name] } else { pending }
   var numbers =
     ([signature.name] + signature.former_names).flat_map(name => matcher.numbers_of(name))
@@ -213,6 +215,6 @@ fn judge_value(
   }
 
   renamed_away = Set.of(numbers.filter(number => renamed.has((number, signature.name))))
-  choice = matcher.with_holders(seen).choose(value, signature, renamed_away)
+  choice = choose(matcher.with_holders(seen), value, signature, renamed_away)
   Judged { choice, names, seen }
 }
