@@ -1,23 +1,17 @@
 // Works out which message or enum a name stands for, so that types can be compared across releases
 // however they're spelled.
-import ./definitions { Scope, Tree, refusal }
+import ./definitions { Releases, Scope, Tree, refusal }
 import ./imports { file_name }
 import ./renames
 import ./syntax { Field, File, parent_of, qualified }
 import ./types { FieldType, Scalar, Value }
 
-// Has the full name of each message and enum in the edited files or a release. For a fix, it also
-// has those in its base.
-pub type Catalog { identities: Map<Text, Text>, base_names: Set<Text>? }
+// Has the full name of each message and enum in the edited files or a release.
+pub type Catalog { identities: Map<Text, Text>, releases: Releases }
 
-pub fn Catalog.new(edited: Tree, releases: [Tree], fix_of: Size? = none) -> Catalog {
-  catalog = Catalog {
-    identities: renames.identities(edited, releases),
-    base_names: fix_of.map(at => Set.of(releases[at].kinds.keys())),
-  }
-
-  predecessors = if fix_of is some(at) { releases[at..at + 1] } else { releases }
-  catalog.check_certain(edited, left_out_files(catalog, edited, predecessors))
+pub fn Catalog.new(edited: Tree, releases: Releases) -> Catalog {
+  catalog = Catalog { identities: renames.identities(edited, releases.all), releases }
+  catalog.check_certain(edited, left_out_files(catalog, edited, releases.predecessors()))
   catalog
 }
 
@@ -75,8 +69,8 @@ fn Catalog.meanings(self, tree: Tree, scope: Scope, written: Str) -> List<Text> 
   }
 
   // A file that's left out of a fix is as the base has it, without what other releases added.
-  base_names = @base_names else return names
-  known = names.filter(name => tree.kinds.has(name) or base_names.has(name))
+  some([base]) = @releases.base() else return names
+  known = names.filter(name => tree.kinds.has(name) or base.kinds.has(name))
   if known.is_empty() { names } else { known }
 }
 

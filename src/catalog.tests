@@ -8,7 +8,7 @@ fn tree_of(texts: [Str]) -> Tree {
 // Returns the types of the first message's fields.
 fn types_in(edited: Tree, releases: [Tree]) -> List<FieldType> {
   message = edited.definitions[0].file.messages[0]
-  catalog = Catalog(edited, releases)
+  catalog = Catalog(edited, Releases { all: releases })
   message.fields.map(field => catalog.type_of(edited, message.name, field))
 }
 

@@ -46,7 +46,7 @@ pub fn choose(matcher: Matcher, field: Field, signature: Signature, renamed: Set
   }
 
   pending = doubts.pending_renames(matcher, field, signature)
-  judged = verdicts(matcher, signature, pending, renamed)
+  judged = judge_candidates(matcher, signature, pending, renamed)
   verdicts = if pending.is_empty() { without_others(matcher, judged, field) } else { judged }
   found = best_of(verdicts, field)
   doubts.check_rename_not_reserved(field, pending, found)
@@ -66,7 +66,7 @@ pub fn choose(matcher: Matcher, field: Field, signature: Signature, renamed: Set
 }
 
 // Judges each number that may be the field's.
-fn verdicts(
+fn judge_candidates(
   matcher: Matcher,
   signature: Signature,
   pending: [Text],

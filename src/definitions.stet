@@ -28,6 +28,19 @@ pub data Tree {
   homes: Map<Text, Size> = Map(),
 }
 
+// Every shipped release. For a fix, `fix_of` is the position of its *base*: the release that the
+// edited files are an edit of. Wherever the program has a base, the run is a fix.
+pub data Releases { all: [Tree], fix_of: Size? = none }
+
+// The base comes as a list of one, so that it can be read just as all the releases are.
+pub fn Releases.base(self) -> [Tree]? {
+  at = try @fix_of
+  @all[at..at + 1]
+}
+
+// Returns the releases that the edited files may be an edit of.
+pub fn Releases.predecessors(self) -> [Tree] { @base() else @all }
+
 // Where a type's name is written: in which message or package, and the position of its definition.
 pub data Scope { name: Str, home: Size }
 

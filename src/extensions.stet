@@ -1,9 +1,9 @@
 // Checks the numbers of the fields in `extend` blocks. Their authors choose them, since a message's
 // extensions may be spread over files that weren't given, but a car reads them like any others.
 import ./catalog { Catalog }
-import ./definitions { Refusal, Tree, refusal }
+import ./definitions { Refusal, Releases, Tree, refusal }
 import ./heirs { has_shipped_type, is_readable_by_all, lineage }
-import ./history { History, Signature }
+import ./history { Histories, Signature }
 import ./syntax { Extension }
 import ./terms { is_heir }
 import ./tokens { Problem }
@@ -14,15 +14,9 @@ data Numbered { extended: Text, number: Int, signature: Signature }
 // Refuses an extension whose number is another's, in the edited files or in any release. In a fix,
 // the base alone decides whose a number is if it gives it to an extension, and a shipped number
 // can't get a new type.
-pub fn check_numbers(
-  catalog: Catalog,
-  edited: Tree,
-  releases: [Tree],
-  histories: Map<Text, History>,
-  fix_of: Size?,
-) {
-  shipped = shipped_extensions(catalog, releases)
-  in_base = fix_of.map(at => shipped_extensions(catalog, releases[at..at + 1]))
+pub fn check_numbers(catalog: Catalog, edited: Tree, releases: Releases, histories: Histories) {
+  shipped = shipped_extensions(catalog, releases.all)
+  base = releases.base().map(trees => shipped_extensions(catalog, trees))
   var owners = Map<(Text, Int), Text>()
   for home, definition in edited.definitions {
     for extension in definition.file.extensions {
@@ -38,19 +32,17 @@ pub fn check_numbers(
 
       owners[(extended, number)] = signature.name
       holders = (shipped.get((extended, number)) else [])
-        + (histories.get(extended)?.holders.get(number) else [])
+        + (histories.of(extended).holders.get(number) else [])
       check_heir(
         signature,
         number,
         line,
-        in_base?.get((extended, number)) else holders,
+        base?.get((extended, number)) else holders,
       ) catch problem {
         fail Refusal { path: definition.path, problem }
       }
 
-      if fix_of is not none
-          and not holders.is_empty()
-          and not has_shipped_type(signature, holders) {
+      if base is not none and not holders.is_empty() and not has_shipped_type(signature, holders) {
         fail Refusal { path: definition.path, problem: misread(signature, number, line) }
       }
     }

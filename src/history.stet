@@ -1,7 +1,7 @@
 // What every release says about the numbers of each message and enum. The order of the releases
 // doesn't matter: any of them may still be on the road.
 import ./catalog { Catalog }
-import ./definitions { Tree, refusal }
+import ./definitions { Releases, Tree, refusal }
 import ./numbers { Range }
 import ./syntax { Field, Message }
 import ./types { FieldType, Kind }
@@ -144,9 +144,29 @@ spec fn is_all_numbered(tree: Tree, kind: Kind) -> Bool {
   }
 }
 
+// The history of each message, or each enum, by its identity in the catalog: in all the releases,
+// and in a fix's base alone.
+pub data Histories { all: Map<Text, History>, base: Map<Text, History>? }
+
+const never_shipped = History {}
+
+pub fn Histories.new(catalog: Catalog, releases: Releases, kind: Kind) -> Histories {
+  Histories {
+    all: collect(catalog, releases.all, kind),
+    base: releases.base().map(base => collect(catalog, base, kind)),
+  }
+}
+
+pub fn Histories.of(self, identity: Str) -> read History { @all.get(identity) else never_shipped }
+
+// Returns what a fix's base says of a message or an enum, which may be nothing.
+pub fn Histories.base_of(self, identity: Str) -> History? {
+  (try @base).get(identity) else never_shipped
+}
+
 // Returns the history of each message, or each enum, that has shipped, by its identity in the
 // catalog.
-pub fn collect(catalog: Catalog, releases: [Tree], kind: Kind) -> Map<Text, History> {
+fn collect(catalog: Catalog, releases: [Tree], kind: Kind) -> Map<Text, History> {
   // A history has every fact of every release, and no others.
   claim if succeeds {
     every identity: Text, fact: Fact {

@@ -1,9 +1,9 @@
 // Refuses a run whose files would change the type of a field in a shipped file that's left out.
 // That field would need a fresh number, and the run can't give it one.
 import ./catalog { Catalog }
-import ./definitions { Definition, Scope, Tree, refusal }
+import ./definitions { Definition, Releases, Scope, Tree, refusal }
 import ./extensions
-import ./history { History, Signature }
+import ./history { Histories, Signature }
 import ./imports
 import ./syntax { Field, File, qualified }
 import ./types { Kind, Scalar, Value, is_same }
@@ -24,25 +24,16 @@ fn Use.number(self) -> Int {
 }
 
 // `histories` are those of the messages.
-pub fn check(
-  catalog: Catalog,
-  edited: Tree,
-  releases: [Tree],
-  histories: Map<Text, History>,
-  fix_of: Size?,
-) {
+pub fn check(catalog: Catalog, edited: Tree, releases: Releases, histories: Histories) {
   given_names = Map.of(edited.kinds.keys(), name => (catalog.identity_of(name), name))
-  run = Run { catalog, edited, releases, given_names }
-  shipped = Shipped(histories, extensions.shipped_extensions(catalog, releases))
+  run = Run { catalog, edited, releases: releases.all, given_names }
+  shipped = Shipped(histories, extensions.shipped_extensions(catalog, releases.all))
 
   // A file that's left out may be as any release has it, but a fix's is as its base has it.
-  predecessors = if fix_of is some(at) { releases[at..at + 1] } else { releases }
-  for release in predecessors {
-    run.check_release(release, shipped, is_fix: fix_of is not none)
-  }
+  for release in releases.predecessors() { run.check_release(release, shipped) }
 }
 
-fn Run.check_release(self, release: Tree, shipped: Shipped, is_fix: Bool) {
+fn Run.check_release(self, release: Tree, shipped: Shipped) {
   versions = @versions_in(release)
   replaced = Set.of(versions.flat_map(positions => positions))
   if replaced.size == release.definitions.size or @has_same_types(release, versions) { return }
@@ -53,7 +44,7 @@ fn Run.check_release(self, release: Tree, shipped: Shipped, is_fix: Bool) {
     for use in @uses_in(release, home) {
       name = @new_type_of(use, release, whole) else continue
       kind = whole.kinds[name]
-      if shipped.has_with_type(use, :named(@catalog.identity_of(name), kind), is_fix) { continue }
+      if shipped.has_with_type(use, :named(@catalog.identity_of(name), kind)) { continue }
 
       // The given files only lead to a type that's left out too, and a release has dealt with that.
       if not @edited.kinds.has(name) and shipped.is_retired(use.owner, use.number()) { continue }
@@ -207,17 +198,14 @@ fn Run.new_type_of(self, use: Use, release: Tree, whole: Tree) -> Text? {
 // The fields and extensions of every release, by their messages' identities. `types` has the number
 // and the type of each, by its name and by those in its marks.
 type Shipped {
-  histories: read Map<Text, History>,
+  histories: read Histories,
   names: Map<(Text, Int), List<Text>> = Map(),
   types: Map<(Text, Text), List<(Int, Value)>> = Map(),
 }
 
-fn Shipped.new(
-  histories: Map<Text, History>,
-  extended: Map<(Text, Int), List<Signature>>,
-) -> Shipped {
+fn Shipped.new(histories: Histories, extended: Map<(Text, Int), List<Signature>>) -> Shipped {
   var shipped = Shipped { histories }
-  for owner, history in histories {
+  for owner, history in histories.all {
     for number, holders in history.holders { shipped.add(owner, number, holders) }
   }
 
@@ -240,17 +228,17 @@ fn Shipped.add(edit self, owner: Text, number: Int, holders: [Signature]) {
 }
 
 fn Shipped.is_retired(self, owner: Str, number: Int) -> Bool {
-  @histories.get(owner) is some(history) and history.reserved.any(range => range.has(number))
+  @histories.of(owner).reserved.any(range => range.has(number))
 }
 
 // Whether a release already has the field with this type. It doesn't count on another number if
 // this one is the field's still, as in a fix, or if that one has been retired and this one hasn't.
-fn Shipped.has_with_type(self, use: Use, value: Value, is_fix: Bool) -> Bool {
+fn Shipped.has_with_type(self, use: Use, value: Value) -> Bool {
   @names[(use.owner, use.number())]
     .flat_map(name => @types[(use.owner, name)])
     .any(
       ((number, other)) => other == value
-        and if is_fix {
+        and if @histories.base is not none {
           number == use.number()
         } else {
           @is_retired(use.owner, use.number()) or not @is_retired(use.owner, number)

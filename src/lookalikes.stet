@@ -1,7 +1,7 @@
 // Spots a message that may have been renamed without a mark, and so has lost its history.
 import ./catalog { Catalog }
 import ./definitions { Tree }
-import ./history { History }
+import ./history { Histories }
 import ./syntax { File, Message, last_part, parent_of }
 import ./tokens { Problem }
 
@@ -9,18 +9,17 @@ import ./tokens { Problem }
 // top-level ones are also kept by each name that they've had, without its package.
 pub type Vanished { by_field: Map<(Text, Int), Set<Text>> = Map(), by_name: Map<Text, Set<Text>> }
 
-// In a fix, only the messages in `bases` can have vanished.
+// `histories` are those of the messages.
 pub fn Vanished.new(
   catalog: Catalog,
   edited: Tree,
   releases: [Tree],
-  histories: Map<Text, History>,
-  bases: Map<Text, History>?,
+  histories: Histories,
 ) -> Vanished {
   present = Set.of(edited.kinds.keys().map(name => catalog.identity_of(name)))
-  var vanished = Vanished { by_name: top_level_names(catalog, edited, releases, bases) }
-  for name, past in histories {
-    if not is_missing(name, present, bases) { continue }
+  var vanished = Vanished { by_name: top_level_names(catalog, edited, releases, histories) }
+  for name, past in histories.all {
+    if not is_missing(name, present, histories) { continue }
     for number, holders in past.holders {
       for holder in holders {
         vanished.by_field.get_or_insert((holder.name, number), Set()).add(name)
@@ -31,15 +30,16 @@ pub fn Vanished.new(
   vanished
 }
 
-fn is_missing(identity: Str, present: Set<Text>, bases: Map<Text, History>?) -> Bool {
-  not present.has(identity) and (bases?.has(identity) else true)
+// In a fix, only the messages of its base can be missing.
+fn is_missing(identity: Str, present: Set<Text>, histories: Histories) -> Bool {
+  not present.has(identity) and (histories.base?.has(identity) else true)
 }
 
 fn top_level_names(
   catalog: Catalog,
   edited: Tree,
   releases: [Tree],
-  bases: Map<Text, History>?,
+  histories: Histories,
 ) -> Map<Text, Set<Text>> {
   present = Set.of(edited.kinds.filter_map((name, kind) => if kind == :message {
     catalog.identity_of(name)
@@ -52,7 +52,7 @@ fn top_level_names(
     for definition in release.definitions {
       for message in definition.file.messages {
         if is_top_level(definition.file, message)
-            and is_missing(catalog.identity_of(message.name), present, bases) {
+            and is_missing(catalog.identity_of(message.name), present, histories) {
           names.get_or_insert(last_part(message.name), Set()).add(message.name)
         }
       }

@@ -1,8 +1,8 @@
 // A whole run, apart from reading and writing files.
 import ./catalog { Catalog }
-import ./definitions { Refusal, Source, Tree }
+import ./definitions { Refusal, Releases, Source, Tree }
 import ./extensions
-import ./history { Fact, History, has_shipped, is_signature_of }
+import ./history { Fact, Histories, History, has_shipped, is_signature_of }
 import ./left_out
 import ./lookalikes { Vanished }
 import ./plan
@@ -14,38 +14,31 @@ import ./values
 // What an edited file should hold, and the lines that tell the user about it.
 pub data Outcome { bytes: List<u8>, report: List<Text> }
 
-const never_shipped = History {}
-
-// Returns an outcome for each edited file. For a fix, `fix_of` is the position of its *base*: the
-// release that the files are an edit of. Unless the run `is_complete`, a shipped file that isn't
-// among the sources may still be there.
+// Returns an outcome for each edited file. For a fix, `fix_of` is the position of its base among
+// the shipped releases. Unless the run `is_complete`, a shipped file that isn't among the sources
+// may still be there.
 pub fn run(
   sources: [Source],
-  releases: [Tree],
+  shipped: [Tree],
   fix_of: Size? = none,
   is_complete: Bool = true,
 ) -> List<Outcome> {
   edited = definitions.parse_all(sources)
-  number_files(sources, edited, Catalog(edited, releases, fix_of), releases, fix_of, is_complete)
-}
-
-// Returns what a fix's base says of a message or an enum, which may be nothing.
-fn base_of(bases: Map<Text, History>?, identity: Str) -> History? {
-  (try bases).get(identity) else never_shipped
+  releases = Releases { all: shipped, fix_of }
+  number_files(sources, edited, Catalog(edited, releases), releases, is_complete)
 }
 
 spec fn is_base_of(
   catalog: Catalog,
-  releases: [Tree],
-  fix_of: Size?,
+  releases: Releases,
   kind: Kind,
   name: Text,
   base: History?,
 ) -> Bool {
-  at = fix_of else return base is none
-  at < releases.size and base is some(release) and every fact: Fact {
+  at = releases.fix_of else return base is none
+  at < releases.all.size and base is some(release) and every fact: Fact {
     release.records(fact)
-      == has_shipped(catalog, releases[at..at + 1], kind, catalog.identity_of(name), fact)
+      == has_shipped(catalog, releases.all[at..at + 1], kind, catalog.identity_of(name), fact)
   }
 }
 
@@ -53,25 +46,24 @@ fn number_files(
   sources: [Source],
   edited: Tree,
   catalog: Catalog,
-  releases: [Tree],
-  fix_of: Size?,
+  releases: Releases,
   is_complete: Bool,
 ) -> List<Outcome> {
   // Each message is decided against all that the releases say of it, and nothing else.
   claim before plan.decide(message, _, past, _) {
     every fact: Fact {
       past.records(fact)
-        == has_shipped(catalog, releases, :message, catalog.identity_of(message.name), fact)
+        == has_shipped(catalog, releases.all, :message, catalog.identity_of(message.name), fact)
     }
   }
 
   // In a fix, it's also decided against all that the base says of it.
   claim before plan.decide(message, _, _, base) {
-    is_base_of(catalog, releases, fix_of, :message, message.name, base)
+    is_base_of(catalog, releases, :message, message.name, base)
   }
 
   claim before values.decide(enum, _, _, base) {
-    is_base_of(catalog, releases, fix_of, :enum, enum.name, base)
+    is_base_of(catalog, releases, :enum, enum.name, base)
   }
 
   // Each field is judged by its own name, marks and type.
@@ -85,7 +77,7 @@ fn number_files(
   claim before values.decide(enum, signatures, past, _) {
     (every fact: Fact {
       past.records(fact)
-        == has_shipped(catalog, releases, :enum, catalog.identity_of(enum.name), fact)
+        == has_shipped(catalog, releases.all, :enum, catalog.identity_of(enum.name), fact)
     })
       and signatures.size == enum.fields.size
       and every i in 0..signatures.size {
@@ -93,13 +85,11 @@ fn number_files(
       }
   }
 
-  histories = history.collect(catalog, releases, :message)
-  enum_histories = history.collect(catalog, releases, :enum)
-  bases = fix_of.map(at => history.collect(catalog, releases[at..at + 1], :message))
-  enum_bases = fix_of.map(at => history.collect(catalog, releases[at..at + 1], :enum))
-  if not is_complete { left_out.check(catalog, edited, releases, histories, fix_of) }
-  extensions.check_numbers(catalog, edited, releases, histories, fix_of)
-  vanished = Vanished(catalog, edited, releases, histories, bases)
+  histories = Histories(catalog, releases, :message)
+  enum_histories = Histories(catalog, releases, :enum)
+  if not is_complete { left_out.check(catalog, edited, releases, histories) }
+  extensions.check_numbers(catalog, edited, releases, histories)
+  vanished = Vanished(catalog, edited, releases.all, histories)
 
   var outcomes = List<Outcome>()
   for index, definition in edited.definitions {
@@ -111,7 +101,7 @@ fn number_files(
     var numberings = List<Numbering>(), lines = List<Text>()
     for message in definition.file.messages {
       identity = catalog.identity_of(message.name)
-      if not histories.has(identity) {
+      if not histories.all.has(identity) {
         lookalike = vanished.check_new(definition.file, message) catch problem {
           fail Refusal { path, problem }
         }
@@ -119,10 +109,10 @@ fn number_files(
         if lookalike is some(other) { lines.push(report.lookalike(path, message, other)) }
       }
 
-      past = histories.get(identity) else never_shipped
+      past = histories.of(identity)
       signatures =
         message.fields.map(field => history.signature_of(catalog, edited, message, field))
-      decided = plan.decide(message, signatures, past, base_of(bases, identity)) catch problem {
+      decided = plan.decide(message, signatures, past, histories.base_of(identity)) catch problem {
         fail Refusal { path, problem }
       }
 
@@ -132,14 +122,14 @@ fn number_files(
 
     for declared in definition.file.enums {
       identity = catalog.identity_of(declared.name)
-      past = enum_histories.get(identity) else never_shipped
+      past = enum_histories.of(identity)
       signatures =
         declared.fields.map(value => history.signature_of(catalog, edited, declared, value))
       decided = values.decide(
         declared,
         signatures,
         past,
-        base_of(enum_bases, identity),
+        enum_histories.base_of(identity),
       ) catch problem {
         fail Refusal { path, problem }
       }
