@@ -4,6 +4,7 @@ import graph { UnionFind }
 import ./definitions { Tree, refusal }
 import ./packages { FormerPackages }
 import ./syntax { File, last_part, parent_of, qualified }
+import ./types { Kind }
 
 // A message or an enum, with its former names as they're written in its marks.
 data Declared { name: Text, line: Int, former_names: List<Text> }
@@ -46,16 +47,8 @@ fn Names.new(edited: Tree, releases: [Tree]) -> Names {
 }
 
 fn declared_in(file: File) -> List<Declared> {
-  file.messages.map(each => Declared {
-    name: each.name,
-    line: each.line,
-    former_names: each.former_names,
-  })
-    + file.enums.map(each => Declared {
-      name: each.name,
-      line: each.line,
-      former_names: each.former_names,
-    })
+  Kind.all.flat_map(kind => file.declared(kind)
+    .map(each => Declared { name: each.name, line: each.line, former_names: each.former_names }))
 }
 
 // Adds a tree's names, and links each to the full names that it may have had.

@@ -85,11 +85,11 @@ fn number_files(
       }
   }
 
-  histories = Histories(catalog, releases, :message)
+  message_histories = Histories(catalog, releases, :message)
   enum_histories = Histories(catalog, releases, :enum)
-  if not is_complete { left_out.check(catalog, edited, releases, histories) }
-  extensions.check_numbers(catalog, edited, releases, histories)
-  vanished = Vanished(catalog, edited, releases.all, histories)
+  if not is_complete { left_out.check(catalog, edited, releases, message_histories) }
+  extensions.check_numbers(catalog, edited, releases, message_histories)
+  vanished = Vanished(catalog, edited, releases.all, message_histories)
 
   var outcomes = List<Outcome>()
   for index, definition in edited.definitions {
@@ -99,43 +99,32 @@ fn number_files(
     }
 
     var numberings = List<Numbering>(), lines = List<Text>()
-    for message in definition.file.messages {
-      identity = catalog.identity_of(message.name)
-      if not histories.all.has(identity) {
-        lookalike = vanished.check_new(definition.file, message) catch problem {
+    for kind in Kind.all {
+      histories = if kind is :message { message_histories } else { enum_histories }
+      for declared in definition.file.declared(kind) {
+        identity = catalog.identity_of(declared.name)
+        past = histories.of(identity)
+        base = histories.base_of(identity)
+        signatures =
+          declared.fields.map(field => history.signature_of(catalog, edited, declared, field))
+        decided = {
+          if kind is :message
+              and not histories.all.has(identity)
+              and vanished.check_new(definition.file, declared) is some(other) {
+            lines.push(report.lookalike(path, declared, other))
+          }
+
+          match kind {
+            :message => plan.decide(declared, signatures, past, base)
+            :enum => values.decide(declared, signatures, past, base)
+          }
+        } catch problem {
           fail Refusal { path, problem }
         }
 
-        if lookalike is some(other) { lines.push(report.lookalike(path, message, other)) }
+        lines.append(report.describe(path, declared, past, decided))
+        numberings.push(decided.numbering)
       }
-
-      past = histories.of(identity)
-      signatures =
-        message.fields.map(field => history.signature_of(catalog, edited, message, field))
-      decided = plan.decide(message, signatures, past, histories.base_of(identity)) catch problem {
-        fail Refusal { path, problem }
-      }
-
-      lines.append(report.describe(path, message, past, decided))
-      numberings.push(decided.numbering)
-    }
-
-    for declared in definition.file.enums {
-      identity = catalog.identity_of(declared.name)
-      past = enum_histories.of(identity)
-      signatures =
-        declared.fields.map(value => history.signature_of(catalog, edited, declared, value))
-      decided = values.decide(
-        declared,
-        signatures,
-        past,
-        enum_histories.base_of(identity),
-      ) catch problem {
-        fail Refusal { path, problem }
-      }
-
-      lines.append(report.describe(path, declared, past, decided))
-      numberings.push(decided.numbering)
     }
 
     bytes = rewrite.apply(sources[index].bytes, definition.file, numberings)
