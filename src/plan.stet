@@ -293,12 +293,7 @@ pub fn decide(message: Message, signatures: [Signature], history: History, base:
   }
 
   in_use = Set.of(numbers)
-  if base is some(release) {
-    reservations.check_none_retired(message, release, matches, in_use)
-  } else {
-    reservations.check_required(message, history, matches, in_use)
-  }
-
+  reservations.check_not_retired(message, history, base, matches, in_use)
   missing = reservations.missing(message, base else history, in_use)
   prove missing.size == 0 or is_reserved_by(missing, missing[0].range.first)
   prove every number in numbers { not is_reserved_by(missing, number) }

@@ -5,9 +5,10 @@ import ./history { History, Signature }
 import ./matching { Match }
 import ./numbers { Range, gaps, is_covered, max_number, range_with }
 import ./rewrite { Reservation }
-import ./syntax { Enum, Field, Message }
+import ./syntax { Field, Message }
 import ./terms { has_type_of, is_barred_by_release }
 import ./tokens { Problem }
+import ./types { Kind }
 
 pub spec fn is_reserved_by(reservations: [Reservation], number: Int) -> Bool {
   any each in reservations { each.range.first <= number <= each.range.last }
@@ -135,43 +136,70 @@ pub spec fn is_still_required(message: Message, history: History, number: Int) -
     and not is_covered(message.reserved + message.extensions + history.reserved.keys(), number)
 }
 
-// An old car rejects a whole message that lacks a required field. There's a match for each field.
-pub fn check_required(message: Message, history: History, matches: [Match], in_use: Set<Int>) {
-  claim fails == any number: Int {
-    is_still_required(message, history, number) and not in_use.has(number)
+// Refuses to retire a number that has to stay in use, unless it has been set aside by hand. There's
+// a match for each field or value.
+pub fn check_not_retired(
+  message: Message,
+  history: History,
+  base: History?,
+  matches: [Match],
+  in_use: Set<Int>,
+) {
+  claim if base is some(release) {
+    fails == any number: Int {
+      release.holders.has(number)
+        and not in_use.has(number)
+        and not is_covered(message.reserved + message.extensions, number)
+    }
   }
 
-  set_aside = message.reserved + message.extensions + history.reserved.keys()
-  number = history.required.keys()
+  claim if base is none and message.kind is :message {
+    fails == any number: Int {
+      is_still_required(message, history, number) and not in_use.has(number)
+    }
+  }
+
+  claim if base is none and message.kind is :enum {
+    fails
+      == (history.holders.has(0)
+        and not in_use.has(0)
+        and not is_covered(message.reserved + message.extensions + history.reserved.keys(), 0))
+  }
+
+  needed = needed_numbers(message.kind, history, base)
+  set_aside = message.reserved + message.extensions + needed.retired
+  number = needed.numbers
       .filter(each => not in_use.has(each) and range_with(set_aside, each) is none)
       .min()
     else return
 
-  why = "has shipped as required, so old cars would reject every such message"
-  fail retirement(message, history, matches, number, why)
+  fail retirement(message, base else history, matches, number, needed.why)
 }
 
-// Takes a fix, and what its base says of it. There's a match for each field or value.
-pub fn check_none_retired(message: Message, base: History, matches: [Match], in_use: Set<Int>) {
-  claim fails == any number: Int {
-    base.holders.has(number)
-      and not in_use.has(number)
-      and not is_covered(message.reserved + message.extensions, number)
+// The numbers that have to stay in use, but for those that a release has already `retired`.
+data Needed { numbers: List<Int>, retired: List<Range> = [], why: Text }
+
+fn needed_numbers(kind: Kind, history: History, base: History?) -> Needed {
+  if base is some(release) {
+    return Needed {
+      numbers: release.holders.keys(),
+      why: "a fix can't do, as the main line may still use it",
+    }
   }
 
-  set_aside = message.reserved + message.extensions
-  number = base.holders.keys()
-      .filter(each => not in_use.has(each) and range_with(set_aside, each) is none)
-      .min()
-    else return
-
-  fail retirement(
-    message,
-    base,
-    matches,
-    number,
-    "a fix can't do, as the main line may still use it",
-  )
+  retired = history.reserved.keys()
+  match kind {
+    :message => Needed {
+      numbers: history.required.keys(),
+      retired,
+      why: "has shipped as required, so old cars would reject every such message",
+    }
+    :enum => Needed {
+      numbers: if history.holders.has(0) { [0] } else { [] },
+      retired,
+      why: "cars take a missing value for",
+    }
+  }
 }
 
 fn retirement(
@@ -192,22 +220,5 @@ fn retirement(
     line,
     message: "{message.name} would retire {number} ({Set.of(names).keys().join(", ")}), which "
       + "{why}. Keep {kept}, and mark any rename. To override this, reserve {number} by hand",
-  }
-}
-
-// Cars take a missing value for 0, so an enum can't do without the value that shipped with it.
-pub fn check_zero(enum: Enum, history: History, in_use: Set<Int>) {
-  claim fails
-    == (history.holders.has(0)
-      and not in_use.has(0)
-      and not is_covered(enum.reserved + history.reserved.keys(), 0))
-
-  holders = history.holders.get(0) else return
-  if in_use.has(0) or range_with(enum.reserved + history.reserved.keys(), 0) is not none { return }
-  names = Set.of(holders.map(holder => holder.name)).keys()
-  fail Problem {
-    line: enum.line,
-    message: "{enum.name} would retire 0 ({names.join(", ")}), which cars take a missing value "
-      + "for. Keep the value, and mark any rename. To override this, reserve 0 by hand",
   }
 }

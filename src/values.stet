@@ -182,12 +182,7 @@ pub fn decide(enum: Enum, signatures: [Signature], history: History, base: Histo
   }
 
   in_use = Set.of(numbers)
-  if base is some(release) {
-    reservations.check_none_retired(enum, release, matches, in_use)
-  } else {
-    reservations.check_zero(enum, history, in_use)
-  }
-
+  reservations.check_not_retired(enum, history, base, matches, in_use)
   missing = reservations.missing(enum, base else history, in_use)
   prove every number in numbers { not is_reserved_by(missing, number) }
   Plan { numbering: Numbering { numbers, reservations: missing }, matches }
