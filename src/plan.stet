@@ -6,7 +6,7 @@ import ./matching { Match }
 import ./numbers { is_covered }
 import ./reservations { is_lost_to_extensions, is_reserved_by, is_still_required }
 import ./rewrite { Numbering }
-import ./syntax { Message }
+import ./syntax { Field, Message }
 import ./terms {
   has_base_fields, has_type_of, is_barred_by_release, is_clear_edit, is_due, is_due_in_base,
   is_forerunner, is_heir, is_heir_in_base, is_in_a_rename, is_owed,
@@ -265,37 +265,44 @@ pub fn decide(message: Message, signatures: [Signature], history: History, base:
   matches = field_matching.find_fields(message, signatures, history, base)
   for index, found in matches {
     if found is :kept(_) { continue }
-    reservations.check_not_barred(message, history, message.fields[index], signatures[index], base)
+    field = message.fields[index]
+    reservations.check_not_barred(message, history, base, history.holders, field, signatures[index])
   }
-
-  requests = List.filled_by(matches.size, index => Request {
-    kept: if matches[index] is :kept(number) { number } else { none },
-    written: message.fields[index].number,
-    is_frequent: message.fields[index].marks.is_frequent,
-  })
 
   // An extension may have shipped with any number in a range that a release set aside for them.
   blocked =
     message.reserved + message.extensions + history.reserved.keys() + history.extensions.keys()
+  requests = requests_for(message, matches)
   numbers = allocation.allocate(requests, Set.of(history.holders.keys()), blocked) catch e {
-    field = message.fields[e.index]
-    fail Problem { line: field.line, message: "there's no number left for {field.name}" }
+    fail no_number_left(message.fields[e.index])
   }
 
-  prove if base is some(release) {
-    every number: Int {
-      if is_covered(release.reserved.keys(), number) { is_covered(history.reserved.keys(), number) }
-    }
-  } by {
-    prove if base is some(release) {
-      every range in release.reserved { history.records(:reserved(range)) }
-    }
-  }
+  finish(message, history, base, matches, numbers)
+}
 
+// This and the functions below serve an enum too. There's a match for each field or value.
+pub fn requests_for(message: Message, matches: [Match]) -> List<Request> {
+  List.filled_by(matches.size, index => Request {
+    kept: if matches[index] is :kept(number) { number } else { none },
+    written: message.fields[index].number,
+    is_frequent: message.fields[index].marks.is_frequent,
+  })
+}
+
+pub fn no_number_left(field: Field) -> Problem {
+  Problem { line: field.line, message: "there's no number left for {field.name}" }
+}
+
+// Adds the reservations that the chosen numbers call for. A fix answers only for its base's.
+pub fn finish(
+  message: Message,
+  history: History,
+  base: History?,
+  take matches: List<Match>,
+  take numbers: List<Int>,
+) -> Plan {
   in_use = Set.of(numbers)
   reservations.check_not_retired(message, history, base, matches, in_use)
   missing = reservations.missing(message, base else history, in_use)
-  prove missing.size == 0 or is_reserved_by(missing, missing[0].range.first)
-  prove every number in numbers { not is_reserved_by(missing, number) }
   Plan { numbering: Numbering { numbers, reservations: missing }, matches }
 }

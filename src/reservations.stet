@@ -6,7 +6,7 @@ import ./matching { Match }
 import ./numbers { Range, gaps, is_covered, max_number, range_with }
 import ./rewrite { Reservation }
 import ./syntax { Field, Message }
-import ./terms { has_type_of, is_barred_by_release }
+import ./terms { has_type_of, is_heir }
 import ./tokens { Problem }
 import ./types { Kind }
 
@@ -100,22 +100,25 @@ fn is_taken(history: History, range: Range) -> Bool {
 
 // Takes a field that's about to get a fresh number. A fix that was run without --fix-of reserves
 // the numbers of later fields, so a release's reservation doesn't show that a field was given up.
+// `seen` has the history's holders, though a value is judged without its aliases.
 pub fn check_not_barred(
   message: Message,
   history: History,
+  base: History?,
+  seen: Map<Int, List<Signature>>,
   field: Field,
   signature: Signature,
-  base: History?,
 ) {
   claim fails
     == (field.number is some(written)
-      and is_barred_by_release(message, history, signature, written)
-      and (base is none
-        or message.kind is :enum
-        or has_type_of(signature, history.holders[written])))
+      and seen.has(written)
+      and is_heir(signature, seen[written])
+      and is_covered(history.reserved.keys(), written)
+      and not is_covered(message.reserved + message.extensions, written)
+      and (base is none or message.kind is :enum or has_type_of(signature, seen[written])))
 
   number = field.number else return
-  holders = history.holders.get(number) else return
+  holders = seen.get(number) else return
   names = lineage(signature, signature.former_names, holders)
   if holders.all(holder => names.has(holder.name))
       and is_compatible(signature, holders, type_rule_for(message.kind, base))

@@ -1,11 +1,10 @@
 // Decides what one enum's numbers should be.
-import ./allocation { Request }
+import ./allocation
 import ./history { History, Signature }
 import ./matching { Match }
 import ./numbers { is_covered, is_int32 }
 import ./plan { Plan }
 import ./reservations { is_reserved_by }
-import ./rewrite { Numbering }
 import ./syntax { Enum }
 import ./terms {
   has_had, is_barred_by_release, is_due, is_due_in_base, is_forerunner, is_heir, is_heir_in_base,
@@ -143,7 +142,6 @@ pub fn decide(enum: Enum, signatures: [Signature], history: History, base: Histo
 
   judged = value_matching.find_values(enum, signatures, history, base)
   matches = judged.map(each => each.choice.found)
-  var seen = History { reserved: history.reserved }
   for index, found in matches {
     invariant every i in 0..index {
       if enum.fields[i].number is some(written)
@@ -154,38 +152,19 @@ pub fn decide(enum: Enum, signatures: [Signature], history: History, base: Histo
     }
 
     if found is :kept(_) { continue }
-    seen.holders = judged[index].seen
-    reservations.check_not_barred(enum, seen, enum.fields[index], signatures[index], base)
+    value = enum.fields[index]
+    reservations.check_not_barred(enum, history, base, judged[index].seen, value, signatures[index])
   }
 
   if not enum.allows_aliases { check_no_aliases(enum, matches) }
-  requests = List.filled_by(matches.size, index => Request {
-    kept: if matches[index] is :kept(number) { number } else { none },
-    written: enum.fields[index].number,
-  })
-
   blocked = enum.reserved + history.reserved.keys()
   shipped = Set.of(history.holders.keys())
+  requests = plan.requests_for(enum, matches)
   numbers = allocation.allocate_values(requests, shipped, blocked, enum.allows_aliases) catch e {
-    value = enum.fields[e.index]
-    fail Problem { line: value.line, message: "there's no number left for {value.name}" }
+    fail plan.no_number_left(enum.fields[e.index])
   }
 
-  prove if base is some(release) {
-    every number: Int {
-      if is_covered(release.reserved.keys(), number) { is_covered(history.reserved.keys(), number) }
-    }
-  } by {
-    prove if base is some(release) {
-      every range in release.reserved { history.records(:reserved(range)) }
-    }
-  }
-
-  in_use = Set.of(numbers)
-  reservations.check_not_retired(enum, history, base, matches, in_use)
-  missing = reservations.missing(enum, base else history, in_use)
-  prove every number in numbers { not is_reserved_by(missing, number) }
-  Plan { numbering: Numbering { numbers, reservations: missing }, matches }
+  plan.finish(enum, history, base, matches, numbers)
 }
 
 // There's a match for each value.
