@@ -8,8 +8,8 @@ import ./matching { Match, Matcher }
 import ./numbers { is_covered }
 import ./syntax { Field, Message }
 import ./terms {
-  has_base_fields, has_shipped_as, has_type_of, is_clear_edit, is_due, is_due_in_base,
-  is_forerunner, is_heir, is_heir_in_base, is_in_a_rename, is_owed,
+  has_base_fields, has_shipped_as, has_type_of, is_clear_edit, is_due_in_base, is_forerunner,
+  is_heir, is_heir_in_base, is_in_a_rename, is_owed,
 }
 
 // Returns a match for each of the message's fields, whose signatures are given.
@@ -48,22 +48,6 @@ pub fn find_fields(
     every i in 0..result.size {
       every number: Int {
         if is_due_in_base(message, signatures, history.holders, release, i, number) {
-          result[i] == :kept(number)
-        }
-      }
-    }
-  }
-
-  claim if succeeds and base is none {
-    every i in 0..result.size {
-      every number: Int {
-        if is_due(history.holders, signatures[i], number)
-            and (signatures[i].former_names.size > 0
-              or not is_in_a_rename(signatures, signatures[i].name))
-            and not is_covered(
-              history.reserved.keys() + message.reserved + message.extensions,
-              number,
-            ) {
           result[i] == :kept(number)
         }
       }

@@ -8,8 +8,8 @@ import ./reservations { is_lost_to_extensions, is_reserved_by, is_still_required
 import ./rewrite { Numbering }
 import ./syntax { Field, Message }
 import ./terms {
-  has_base_fields, has_type_of, is_barred_by_release, is_clear_edit, is_due, is_due_in_base,
-  is_forerunner, is_heir, is_heir_in_base, is_in_a_rename, is_owed,
+  has_base_fields, has_type_of, is_barred_by_release, is_clear_edit, is_due_in_base, is_forerunner,
+  is_heir, is_heir_in_base, is_owed,
 }
 import ./tokens { Problem }
 
@@ -139,24 +139,8 @@ pub fn decide(message: Message, signatures: [Signature], history: History, base:
   }
 
   // A shipped field gets its number, whatever is written on it, unless that number is reserved or
-  // another field has been renamed from its name.
-  claim if succeeds and base is none {
-    every i in 0..message.fields.size {
-      every number: Int {
-        if is_due(history.holders, signatures[i], number)
-            and (signatures[i].former_names.size > 0
-              or not is_in_a_rename(signatures, signatures[i].name))
-            and not is_covered(
-              history.reserved.keys() + message.reserved + message.extensions,
-              number,
-            ) {
-          result.numbering.numbers[i] == number
-        }
-      }
-    }
-  }
-
-  // So does one whose earlier numbers have been retired, or whose rename has shipped.
+  // another field's mark involves it. Its earlier numbers may have been retired, and its rename may
+  // have shipped.
   claim if succeeds and base is none {
     every i in 0..message.fields.size {
       every number: Int {
