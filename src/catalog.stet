@@ -1,18 +1,15 @@
 // Works out which message or enum a name stands for, so that types can be compared across releases
 // however they're spelled.
-import ./definitions { Releases, Scope, Tree, refusal }
-import ./imports { file_name }
+import ./definitions { Releases, Scope, Tree }
 import ./renames
-import ./syntax { Field, File, parent_of, qualified }
+import ./syntax { Field, parent_of, qualified }
 import ./types { FieldType, Scalar, Value }
 
 // Has the full name of each message and enum in the edited files or a release.
 pub type Catalog { identities: Map<Text, Text>, releases: Releases }
 
 pub fn Catalog.new(edited: Tree, releases: Releases) -> Catalog {
-  catalog = Catalog { identities: renames.identities(edited, releases.all), releases }
-  catalog.check_certain(edited, left_out_files(catalog, edited, releases.predecessors()))
-  catalog
+  Catalog { identities: renames.identities(edited, releases.all), releases }
 }
 
 // Returns the same name for all the names that a message or an enum has had.
@@ -54,7 +51,7 @@ pub fn Catalog.resolve(self, tree: Tree, scope: Scope, written: Str) -> Text {
 }
 
 // Returns the full names that a type's name could stand for, from the innermost scope outward.
-fn Catalog.meanings(self, tree: Tree, scope: Scope, written: Str) -> List<Text> {
+pub fn Catalog.meanings(self, tree: Tree, scope: Scope, written: Str) -> List<Text> {
   if written.strip_prefix(".") is some(full_name) { return [full_name] }
   var names = List<Text>()
   for outer in enclosing_scopes(scope.name) {
@@ -72,77 +69,6 @@ fn Catalog.meanings(self, tree: Tree, scope: Scope, written: Str) -> List<Text> 
   some([base]) = @releases.base() else return names
   known = names.filter(name => tree.kinds.has(name) or base.kinds.has(name))
   if known.is_empty() { names } else { known }
-}
-
-// Returns the names of the shipped files of which the edited ones have no version.
-fn left_out_files(catalog: Catalog, edited: Tree, releases: [Tree]) -> Set<Text> {
-  types = Set.of(edited.kinds.keys().map(name => catalog.identity_of(name)))
-  given = Set.of(
-    edited.definitions.flat_map(each => each.file_names().map(name => (each.file.package, name)))
-  )
-  given_names = Set.of(given.map(((_, name)) => name))
-  var left_out = Set<Text>()
-  for release in releases {
-    for each in release.definitions {
-      has_given_type = each.file.messages.any(
-        message => types.has(catalog.identity_of(message.name))
-      ) or each.file.enums.any(declared => types.has(catalog.identity_of(declared.name)))
-      if has_given_type { continue }
-
-      // Even if the file is given, an import of a copy with another name may lead nowhere.
-      names = each.file_names()
-      is_given = names.any(name => given.has((each.file.package, name)))
-      left_out.extend(names.filter(name => not (is_given and given_names.has(name))))
-    }
-  }
-
-  left_out
-}
-
-// Refuses a type's name whose meaning depends on an imported file that was left out.
-fn Catalog.check_certain(self, edited: Tree, left_out: Set<Text>) {
-  for index, definition in edited.definitions {
-    imported = edited.reaches[index].imports.keys()
-    missing = imported.first_where(path => left_out.has(file_name(path))) else continue
-    for mention in mentions_in(definition.file) {
-      scope = Scope { name: mention.scope, home: index }
-      var names = @meanings(edited, scope, mention.written)
-
-      // An import may only seem to lead to a file, if one of the same name was left out.
-      certain = names.find_where(
-        name => edited.is_visible(name, scope)
-          and not left_out.has_any(Set.of(edited.definitions[edited.homes[name]].file_names()))
-      )
-      if certain is some(at) { names.truncate(at + 1) }
-      other = names.first_where(name => @identity_of(name) != @identity_of(names[0])) else continue
-      fail refusal(
-        definition.path,
-        mention.line,
-        "{mention.written} could be .{names[0]} or .{other}. "
-          + "Write the one that you mean, or give the imported {file_name(missing)} too",
-      )
-    }
-  }
-}
-
-// A type's name as it's written, and the message or package that it's written in.
-data Mention { scope: Str, written: Str, line: Int }
-
-fn mentions_in(file: File) -> List<Mention> {
-  var mentions = List<Mention>()
-  for message in file.messages {
-    for field in message.fields {
-      mentions.push(Mention { scope: message.name, written: field.type_name, line: field.line })
-    }
-  }
-
-  for each in file.extensions {
-    for written in [each.extended[..], each.field.type_name[..]] {
-      mentions.push(Mention { scope: each.scope, written, line: each.field.line })
-    }
-  }
-
-  mentions
 }
 
 // For a.B, these are a.B, a and the empty root.

@@ -1,14 +1,15 @@
 // A whole run, apart from reading and writing files.
 import ./catalog { Catalog }
+import ./changed_types
 import ./definitions { Refusal, Releases, Source, Tree }
 import ./extensions
 import ./history { Fact, Histories, History, has_shipped, is_signature_of }
-import ./left_out
 import ./lookalikes { Vanished }
 import ./plan
 import ./report
 import ./rewrite { Numbering }
 import ./types { Kind }
+import ./unclear_types
 import ./values
 
 // What an edited file should hold, and the lines that tell the user about it.
@@ -25,7 +26,9 @@ pub fn run(
 ) -> List<Outcome> {
   edited = definitions.parse_all(sources)
   releases = Releases { all: shipped, fix_of }
-  number_files(sources, edited, Catalog(edited, releases), releases, is_complete)
+  catalog = Catalog(edited, releases)
+  unclear_types.check(catalog, edited, releases)
+  number_files(sources, edited, catalog, releases, is_complete)
 }
 
 spec fn is_base_of(
@@ -87,7 +90,10 @@ fn number_files(
 
   message_histories = Histories(catalog, releases, :message)
   enum_histories = Histories(catalog, releases, :enum)
-  if not is_complete { left_out.check(catalog, edited, releases, message_histories) }
+  if not is_complete {
+    changed_types.check(catalog, edited, releases, message_histories)
+  }
+
   extensions.check_numbers(catalog, edited, releases, message_histories)
   vanished = Vanished(catalog, edited, releases.all, message_histories)
 
