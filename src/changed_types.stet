@@ -7,7 +7,7 @@ import ./history { Histories, Signature }
 import ./imports
 import ./left_out
 import ./syntax { Field, File, qualified }
-import ./types { Kind, Scalar, Value, is_same }
+import ./types { FieldType, Kind, Scalar, Value, is_same }
 
 // `given_names` has the name of each type in the given files, by its identity.
 type Run {
@@ -151,21 +151,36 @@ fn has_named_type(field: Field) -> Bool {
 // Returns the full name of the type that a field would have in `whole`, if that's another type.
 fn Run.new_type_of(self, use: Use, release: Tree, whole: Tree) -> Text? {
   before = @catalog.resolve(release, use.scope, use.field.type_name)
-  resolved = @catalog.resolve(whole, use.scope, use.field.type_name)
-  is_found = whole.is_visible(resolved, use.scope)
-    or (whole.kinds.has(resolved) and not release.is_visible(before, use.scope))
 
-  // If its type has been renamed, the file can only follow. Once that has shipped, it already has.
-  successor = @given_names.get(@catalog.identity_of(before))
-  has_followed =
-    successor is some(name) and name != before and @releases.any(each => each.kinds.has(name))
-  after: Text = if is_found and not has_followed { resolved } else { try successor }
-  is_kept = is_same(
-    :single(:named(@catalog.identity_of(after), whole.kinds[after])),
-    :single(:named(@catalog.identity_of(before), release.kinds.get(before))),
-  )
+  // If the field's spelling leads nowhere now, its file can only follow its type to a new name.
+  after = try (@shipped_rename_of(before)
+    else @meaning_in(whole, use, was_imported: release.is_visible(before, use.scope))
+    else @given_name_of(before))
 
-  if is_kept { none } else { after }
+  if is_same(@type_named(before, release), @type_named(after, whole)) { none } else { after }
+}
+
+// Returns what the given files call a shipped type, if they have it.
+fn Run.given_name_of(self, name: Str) -> Text? { @given_names.get(@catalog.identity_of(name)) }
+
+// Returns a type's new name, once that has shipped. The file that's left out has then followed the
+// rename already, so the old spelling no longer says what its field's type is.
+fn Run.shipped_rename_of(self, name: Str) -> Text? {
+  given = try @given_name_of(name)
+  if given != name and @releases.any(each => each.kinds.has(given)) { given } else { none }
+}
+
+// Returns the type that the field's spelling stands for in `whole`. One that its file doesn't
+// import counts only if the shipped one wasn't imported either, as when an import can't be
+// followed.
+fn Run.meaning_in(self, whole: Tree, use: Use, was_imported: Bool) -> Text? {
+  name = @catalog.resolve(whole, use.scope, use.field.type_name)
+  is_found = whole.is_visible(name, use.scope) or (whole.kinds.has(name) and not was_imported)
+  if is_found { name } else { none }
+}
+
+fn Run.type_named(self, name: Str, tree: Tree) -> FieldType {
+  :single(:named(@catalog.identity_of(name), tree.kinds.get(name)))
 }
 
 // The fields and extensions of every release, by their messages' identities. `types` has the number
