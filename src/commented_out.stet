@@ -1,8 +1,15 @@
 // Tells a declaration that's commented out from ordinary words. The grammar alone can't, since
-// `in percent;` is a valid field, so it takes two signs of code.
+// `in percent;` is a valid field. There are two guesses, because a mistake costs more in one place.
+//
+// - `is_code_line` is for a line with no live code on it, where a mark isn't expected. One sign of
+//   code is enough to have its marks passed over in silence, as if the line had been deleted.
+// - `has_declaration` is for what comes before the mark of a live declaration, where ordinary words
+//   are common, as in `0 when parked; // @frequent`. A wrong guess there refuses a good mark or
+//   gives a field another's number, so it looks closer, and takes two signs of code.
 import ./types { Scalar }
 
 const symbols: [Str; 11] = ["//", "/*", "*/", ";", ":", "=", "[", "\{", "}", "<", ">"]
+const declaration_ends = ascii_set(";\{")
 const name_ends = ascii_set(";\{[")
 const name_bytes = ascii_set_where(byte => byte.is_letter() or byte.is_digit() or byte is '_' | '.')
 
@@ -11,6 +18,11 @@ data Tail { is_numbered: Bool, has_comment: Bool, opens_block: Bool }
 
 // What a declaration's name and the words before it show.
 data Head { stands_alone: Bool, looks_like_code: Bool }
+
+// Whether a line of a comment is a declaration that has a comment of its own.
+pub fn is_code_line(line: Str) -> Bool {
+  line.split_in(declaration_ends)[1..].any(rest => rest.trim_start().starts_with("/"))
+}
 
 // `type_names` are the words in the file's live code that begin with a capital.
 pub fn has_declaration(comment: Str, type_names: Set<Text>, is_in_enum: Bool) -> Bool {

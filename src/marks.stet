@@ -37,7 +37,6 @@ pub type Reader {
 
 const punctuation = ascii_set("/*!<(),.;:")
 const quotes = ascii_set("\"'`")
-const declaration_ends = ascii_set(";\{")
 const tag_bytes = ascii_set_where(byte => byte.is_letter() or byte == '-')
 
 pub fn Reader.new(comments: [Comment], code: [Token]) -> Reader {
@@ -58,13 +57,16 @@ pub fn Reader.new(comments: [Comment], code: [Token]) -> Reader {
   reader
 }
 
-// `earlier` are the comments between the last token and this one.
+// Reads the marks of a comment that follows code, and refuses those of any other. `earlier` are the
+// comments between the last token and this one.
 fn Reader.read(edit self, comment: Comment, earlier: [Comment]) {
   text = comment.text.utf8_lossy()
   var attached = ""
   for offset, line in text.split('\n').list() {
     is_beside_code = comment.follows_token and offset == 0
-    if not is_beside_code and is_commented_out(line) {
+    if not is_beside_code and commented_out.is_code_line(line) {
+      // Blanks hide the line's marks but keep its size, since `read_marks` finds each mark's `lead`
+      // by its offset in the comment itself.
       attached.add("{" ".repeat(line.size)}\n")
     } else if comment.follows_token {
       attached.add("{line}\n")
@@ -74,11 +76,6 @@ fn Reader.read(edit self, comment: Comment, earlier: [Comment]) {
   }
 
   if comment.follows_token { @read_marks(attached, comment, earlier) }
-}
-
-// Whether a line of a comment is a declaration that has a comment of its own.
-fn is_commented_out(line: Str) -> Bool {
-  line.split_in(declaration_ends)[1..].any(rest => rest.trim_start().starts_with("/"))
 }
 
 fn words_in(text: Str) -> List<Str> {
