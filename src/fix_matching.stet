@@ -1,12 +1,10 @@
 // Matches the fields or values of a fix, where the main line's rules would lose their numbers.
 // Those rules only follow renames back from the latest name, and never to a reserved number. A
-// field is
-// *settled* by the first of these that fits it:
+// field is *settled* by the first of these that fits it:
 //
 // 1. `settle_as`: it's the base's field that has its name, or the name in its new mark.
 // 2. `settle_by_later_name`: it's a field of the base, under a name that a later release gave it.
-// 3. `settle_by_earlier_name`: it's taken from another release, under a name that it has since
-//    lost.
+// 3. `settle_by_earlier_name`: it's taken from another release, under a name that it later lost.
 //
 // Any that's left is judged against every release, as on the main line.
 import graph
@@ -101,8 +99,30 @@ pub fn settle(
 
   release = base else return signatures.map(_ => none)
   origins = origins_in(release)
-
   (old_names, new_names) = renames_since(matcher, message, signatures, origins)
+  prove if has_base_fields(message, signatures, release) {
+    every i in 0..signatures.size {
+      origins.has(signatures[i].name)
+        and origins[signatures[i].name].signature == signatures[i]
+        and origins[signatures[i].name].number == message.fields[i].number
+    }
+  }
+
+  prove if has_base_fields(message, signatures, release) {
+    every i in 0..signatures.size {
+      old_names[i] is none and not new_names.has(signatures[i].name)
+    }
+  }
+
+  prove if has_base_fields(message, signatures, release) {
+    every i in 0..signatures.size {
+      message.fields[i].number is some(number)
+        and matcher.holders.has(number)
+        and matcher.holders[number].has(signatures[i])
+        and has_type_of(signatures[i], matcher.holders[number])
+    }
+  }
+
   by_name = List.filled_by(signatures.size, index => {
     signature = signatures[index]
     if old_names[index] is none and new_names.has(signature.name) { return none }

@@ -285,8 +285,37 @@ pub fn finish(
   take matches: List<Match>,
   take numbers: List<Int>,
 ) -> Plan {
+  proved require if base is some(release) { history.includes(release) }
+  proved require every number in numbers {
+    not is_covered(history.reserved.keys(), number)
+      or (base is some(release) and not is_covered(release.reserved.keys(), number))
+  }
+
+  // A fix that has all its base's reservations gets no more.
+  claim if succeeds
+      and base is some(release)
+      and (every range in release.reserved { message.reserved.has(range) }) {
+    result.numbering.reservations.size == 0
+  }
+
+  // No new reservation covers a number that's in use.
+  claim if succeeds {
+    every number in numbers { not is_reserved_by(result.numbering.reservations, number) }
+  }
+
+  prove if base is some(release) {
+    every number: Int {
+      if is_covered(release.reserved.keys(), number) { is_covered(history.reserved.keys(), number) }
+    }
+  } by {
+    prove if base is some(release) {
+      every range in release.reserved { history.records(:reserved(range)) }
+    }
+  }
+
   in_use = Set.of(numbers)
   reservations.check_not_retired(message, history, base, matches, in_use)
   missing = reservations.missing(message, base else history, in_use)
+  prove missing.size == 0 or is_reserved_by(missing, missing[0].range.first)
   Plan { numbering: Numbering { numbers, reservations: missing }, matches }
 }

@@ -215,6 +215,23 @@ fn judge_value(
   }
 
   renamed_away = Set.of(numbers.filter(number => renamed.has((number, signature.name))))
-  choice = choose(matcher.with_holders(seen), value, signature, renamed_away)
+  own_matcher = matcher.with_holders(seen)
+  prove every number: Int {
+    if is_due(matcher.holders, signature, number) and not aliases.has(number) {
+      numbers.has(number) and seen.has(number) and seen[number] == matcher.holders[number]
+    }
+  }
+
+  prove every name: Text, number: Int {
+    if has_shipped_as(seen, name, number) { has_shipped_as(matcher.holders, name, number) }
+  }
+
+  prove every number: Int {
+    if is_due(matcher.holders, signature, number) and not aliases.has(number) {
+      is_due(seen, signature, number)
+    }
+  }
+
+  choice = choose(own_matcher, value, signature, renamed_away)
   Judged { choice, names, seen }
 }
