@@ -161,7 +161,7 @@ fn Run.new_type_of(self, use: Use, release: Tree, whole: Tree) -> Text? {
 }
 
 // Returns what the given files call a shipped type, if they have it.
-fn Run.given_name_of(self, name: Str) -> Text? { @given_names.get(@catalog.identity_of(name)) }
+fn Run.given_name_of(self, name: Str) -> read Text? { @given_names.get(@catalog.identity_of(name)) }
 
 // Returns a type's new name, once that has shipped. The file that's left out has then followed the
 // rename already, so the old spelling no longer says what its field's type is.
