@@ -1,6 +1,7 @@
 // A fix writes each field or value under a name from any release. Its number is its position plus
 // one in every release, so the test knows whose it is.
 import ./definitions { Source }
+import ./runs { source_file }
 import ./update
 
 type Release = Int where 0 <= it <= 4
@@ -28,7 +29,7 @@ fn Life.name(self, number: Int, release: Int) -> Text {
 fn source_of(lines: [Text], is_enum: Bool) -> List<Source> {
   start = if is_enum { "enum T \{ zero = 0;" } else { "message T \{" }
   body = lines.map(line => if is_enum or line.starts_with("res") { line } else { "bool {line}" })
-  [Source { path: "a.proto", bytes: "{start}\n{body.join("\n")}\n}".into_bytes() }]
+  [source_file("{start}\n{body.join("\n")}\n}")]
 }
 
 fn Life.line(self, number: Int, release: Int) -> Text? {

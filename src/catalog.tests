@@ -1,9 +1,7 @@
-import ./definitions { Source }
+import ./runs { source_file }
 import ./tokens
 
-fn tree_of(texts: [Str]) -> Tree {
-  definitions.parse_all(texts.map(text => Source { path: "a.proto", bytes: copy text.bytes }))
-}
+fn tree_of(texts: [Str]) -> Tree { definitions.parse_all(texts.map(text => source_file(text))) }
 
 // Returns the types of the first message's fields.
 fn types_in(edited: Tree, releases: [Tree]) -> List<FieldType> {

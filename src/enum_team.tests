@@ -1,6 +1,7 @@
 // A model of a team that edits one enum, runs the command and ships releases. It knows which value
 // is which by an id that the program never sees, and shares no code with it.
 import ./definitions { Source, Tree }
+import ./runs { source_file }
 import ./update
 
 type Pick = Int where 0 <= it <= 5
@@ -45,7 +46,7 @@ fn source_of(values: [Value], reserved: [Int], allows_aliases: Bool) -> List<Sou
   }
 
   for number in reserved { text.add("  reserved {number};\n") }
-  [Source { path: "a.proto", bytes: (text + "}\n").into_bytes() }]
+  [source_file(text + "}\n")]
 }
 
 fn Team.source(self) -> List<Source> { source_of(@values, @reserved, @allows_aliases) }
@@ -207,7 +208,7 @@ fn Team.run(edit self) -> Bool {
   }
 
   expect not @is_refused()
-  saved = Source { path: "a.proto", bytes: outcomes[0].bytes }
+  saved = source_file(outcomes[0].bytes)
   expect update.run([saved], @releases.reversed())[0].bytes == saved.bytes
   @check_as_fix(outcomes[0])
 

@@ -1,5 +1,6 @@
 // Whole runs on extensions that are declared in any scope, against a model of rules 1, 3 and 5.
 import ./definitions { Source }
+import ./runs { source_file }
 import ./update
 
 type Name = a | b
@@ -39,10 +40,7 @@ fn files(extensions: [Edited], package: Str, package_mark: Str = "") -> List<Sou
     }
   }
 
-  [
-    Source { path: "own.proto", bytes: own.into_bytes() },
-    Source { path: "other.proto", bytes: other.into_bytes() },
-  ]
+  [source_file(own, "own.proto"), source_file(other, "other.proto")]
 }
 
 fn Declared.has_number_of(self, other: Declared) -> Bool {

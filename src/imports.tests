@@ -1,14 +1,13 @@
 // Whole runs in which a field's type, T, is declared both in car and in car.body.
 import ./definitions { Source }
+import ./runs { source_file }
 import ./update
 
-fn file(path: Str, text: Str) -> Source { Source { path, bytes: copy text.bytes } }
-
-fn outer() -> Source { file("outer.proto", `package car; message T {}`) }
-fn inner() -> Source { file("inner.proto", `package car.body; message T {}`) }
+fn outer() -> Source { source_file(`package car; message T {}`, "outer.proto") }
+fn inner() -> Source { source_file(`package car.body; message T {}`, "inner.proto") }
 
 fn door(statements: Str, type_name: Str = "T") -> Source {
-  file("door.proto", "package car.body; {statements} message Door \{ {type_name} t = 1; }")
+  source_file("package car.body; {statements} message Door \{ {type_name} t = 1; }", "door.proto")
 }
 
 const imports_outer = `import "outer.proto";`
@@ -63,7 +62,7 @@ fn Version.files(self) -> List<Source> {
     door(statements, if @is_qualified { ".car.T" } else { "T" }),
     Source { ..outer(), path: @layout.outer_path },
     Source { ..inner(), path: @layout.inner_path },
-    file("relay.proto", relayed),
+    source_file(relayed, "relay.proto"),
   ]
 }
 

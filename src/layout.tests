@@ -1,6 +1,7 @@
 // Tries rule 7 on files of any layout. It writes a shipped file, an edited one and the exact bytes
 // that the edited one should become, all at once, and without the program's parser.
 import ./definitions { Source }
+import ./runs { source_file }
 import ./update
 
 // What can stand between two tokens.
@@ -188,7 +189,7 @@ fn file_with(text: Str) -> Source {
   var bytes: List<u8> = [0xef, 0xbb, 0xbf]
   bytes.extend("{text} // 20 ")
   bytes.push(0xb0)
-  Source { path: "a.proto", bytes }
+  source_file(bytes)
 }
 
 test "only numbers and reservations change, in any layout" (

@@ -3,6 +3,7 @@
 import server/scenarios { CommandResult, run_command, write_file }
 import ./definitions { Source }
 import ./main
+import ./runs { source_file }
 import ./update
 
 table Declared | declaration: Str {
@@ -81,7 +82,7 @@ test "a run on some of the files is refused just when a field that's left out wo
 fn sources(files: [Text]) -> List<Source> {
   files.map(file => {
     (name, text) = file.cut(':')
-    Source { path: "{name}.proto", bytes: copy (text else panic("it has a colon")).bytes }
+    source_file(text else panic("it has a colon"), "{name}.proto")
   })
 }
 

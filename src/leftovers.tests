@@ -2,6 +2,7 @@
 // around. A field's number is its position plus one in every release, so the test knows whose it
 // is.
 import ./definitions { Source, Tree }
+import ./runs { source_file }
 import ./update
 
 type Position = Int where 0 <= it <= 2
@@ -21,7 +22,7 @@ fn source_of(fields: [Field]) -> List<Source> {
     "{field.kind} {field.name} = {field.number}; //{marks}\n"
   })
 
-  [Source { path: "a.proto", bytes: "message A \{\n{lines.join("")}}".into_bytes() }]
+  [source_file("message A \{\n{lines.join("")}}")]
 }
 
 fn Field.rename(edit self, name: Str, marking: Marking) {
@@ -85,5 +86,5 @@ test "whatever marks are left on a renamed field, every number stays with its ow
 
   saved = outcomes[0].bytes
   expect saved.utf8_lossy().lines()[..4] == source_of(expected)[0].bytes.utf8_lossy().lines()[..4]
-  expect update.run([Source { path: "a.proto", bytes: saved }], past.releases)[0].bytes == saved
+  expect update.run([source_file(saved)], past.releases)[0].bytes == saved
 }

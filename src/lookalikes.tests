@@ -1,4 +1,5 @@
-import ./definitions { Source, Tree }
+import ./definitions { Source }
+import ./runs { source_file }
 import ./update
 
 // Which of five fields a message has.
@@ -18,7 +19,7 @@ fn source_of(prefix: Str, messages: [Fields]) -> List<Source> {
   var text = ""
   for index, fields in messages { text.add("message {prefix}{index} \{{body_of(fields)} }\n") }
 
-  [Source { path: "a.proto", bytes: "message Outer \{ {text} }".into_bytes() }]
+  [source_file("message Outer \{ {text} }")]
 }
 
 fn shared(a: Fields, b: Fields) -> Int { [0, 1, 2, 3, 4].count(at => a[at] and b[at]) }
@@ -57,7 +58,7 @@ fn Drawn.source(self, outer: Str, name: Str, mark: Str = "") -> Source {
   var text = "message {name} \{ /* {mark} */{body_of(@fields)} }"
   if @is_nested { text = "message {outer} \{ {text} }" }
   if @package != :none_at_all { text = "package {@package.name}; {text}" }
-  Source { path: "a.proto", bytes: text.into_bytes() }
+  source_file(text)
 }
 
 test "a new top-level message is refused just when it seems renamed and doesn't say otherwise" (

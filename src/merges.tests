@@ -1,6 +1,7 @@
 // Tries marks between types that have or haven't shipped together. The model knows which names are
 // one type by giving them one label, and shares no code with the program.
-import ./definitions { Source, Tree }
+import ./definitions { Source }
+import ./runs { source_file }
 import ./update
 
 type Package = p | q
@@ -23,8 +24,6 @@ fn Declared.former(self) -> FullName? {
   }
 }
 
-fn source_of(text: Str) -> Source { Source { path: "a.proto", bytes: copy text.bytes } }
-
 // Both packages are always there, so a package's mark moves only its own file.
 fn sources_of(version: [Declared], keyword: Str) -> List<Source> {
   version.map(each => {
@@ -37,11 +36,11 @@ fn sources_of(version: [Declared], keyword: Str) -> List<Source> {
       }
     }
 
-    source_of(
+    source_file(
       "package {each.full.package.name}; // {on_package}\n"
         + "{keyword} {each.full.name.name} \{ // {on_type}\n}"
     )
-  }) + [source_of("package p;"), source_of("package q;")]
+  }) + [source_file("package p;"), source_file("package q;")]
 }
 
 // Leaves out a second declaration of a name, and a mark whose old name isn't in `earlier`.
@@ -118,8 +117,8 @@ test "when packages merge, no field keeps its number with an enum that shipped b
   }
 
   user = "message User \{{fields} }"
-  release = definitions.parse_all([p, q, user.replace("#", "p")].map(text => source_of(text)))
-  edited = [user.replace("#", "q"), marked, other].map(text => source_of(text))
+  release = definitions.parse_all([p, q, user.replace("#", "p")].map(text => source_file(text)))
+  edited = [user.replace("#", "q"), marked, other].map(text => source_file(text))
   is_refused = enums.any(((is_in_both, place)) => is_in_both and place == :marked_file)
   outcomes = update.run(edited, [release]) catch _ {
     expect is_refused

@@ -1,6 +1,7 @@
 // Without aliases, a value is treated just as a frequent field of one type is, however tangled its
 // history. This writes the same lines as an enum and as a message, and compares the two runs.
 import ./definitions { Source }
+import ./runs { source_file }
 import ./update
 
 type Name = a | b | c | d
@@ -29,7 +30,7 @@ fn Version.source(self, is_enum: Bool, is_release: Bool) -> Source {
   }
 
   if @reserved is some(number) { text.add("reserved {number};\n") }
-  Source { path: "a.proto", bytes: (text + "}").into_bytes() }
+  source_file(text + "}")
 }
 
 // Returns the report or the refusal.

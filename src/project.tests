@@ -2,6 +2,7 @@
 // back over several releases. It knows each type by an id, and shares no code with the program.
 // No edit may be refused, unless it writes a field's retired number on it again.
 import ./definitions { Source, Tree }
+import ./runs { source_file }
 import ./update
 
 // The first four are messages, and the rest are enums.
@@ -167,9 +168,9 @@ fn Project.file(self, is_first: Bool) -> Text {
 
 fn Project.sources(self) -> List<Source> {
   [
-    Source { path: "first.proto", bytes: @file(true).into_bytes() },
-    Source { path: "second.proto", bytes: @file(false).into_bytes() },
-    Source { path: "other.proto", bytes: copy bystander.bytes },
+    source_file(@file(true), "first.proto"),
+    source_file(@file(false), "second.proto"),
+    source_file(bystander, "other.proto"),
   ]
 }
 
@@ -247,7 +248,7 @@ fn Project.run(edit self) {
   expect outcomes.all(outcome => outcome.report.all(line => not line.contains("warning")))
 
   // A second run changes nothing, in whichever order it's given the releases.
-  saved = outcomes.map(outcome => Source { path: "saved.proto", bytes: outcome.bytes })
+  saved = outcomes.map(outcome => source_file(outcome.bytes, "saved.proto"))
   expect update.run(saved, @releases.reversed()).map(each => each.bytes)
     == saved.map(each => each.bytes)
 

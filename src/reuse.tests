@@ -1,6 +1,7 @@
 // Tries lines from earlier releases, in a message whose few names are used again and again. The
 // past is written without the program, and a field is known by its number.
 import ./definitions { Source, Tree }
+import ./runs { source_file }
 import ./update
 
 type Name = a | b | c
@@ -20,7 +21,7 @@ fn Version.source(self) -> List<Source> {
     "{field.kind} {field.name} = {field.number};{mark}\n"
   }) + @reserved.map(number => "reserved {number};\n")
 
-  [Source { path: "a.proto", bytes: "message A \{\n{lines.join("")}}".into_bytes() }]
+  [source_file("message A \{\n{lines.join("")}}")]
 }
 
 fn Version.position_of(self, name: Str) -> Size? { @fields.find_where(field => field.name == name) }
@@ -71,7 +72,7 @@ fn Past.latest(self) -> Version { @versions[@versions.size - 1] }
 // second run changes nothing.
 fn Past.numbers_for(self, edited: Version, fix_of: Size? = none) -> List<Int>? {
   outcomes = update.run(edited.source(), @releases, fix_of) catch _ { return none }
-  saved = Source { path: "a.proto", bytes: outcomes[0].bytes }
+  saved = source_file(outcomes[0].bytes)
   expect update.run([saved], @releases, fix_of)[0].bytes == saved.bytes
   text = saved.bytes.utf8_lossy()
   text.lines().filter_map(line => (try line.cut(';').0.cut_text(" = ").1).to_int())

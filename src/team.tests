@@ -1,6 +1,7 @@
 // A model of a team that edits one nested message, runs the command and ships releases. It knows
 // which field is which by an id that the program never sees, and shares no code with it.
 import ./definitions { Source, Tree }
+import ./runs { source_file }
 import ./update
 
 type Name = a | b | c | d
@@ -45,7 +46,7 @@ fn Team.text(self) -> Text {
   text + "  }\n}\n"
 }
 
-fn Team.source(self) -> List<Source> { [Source { path: "a.proto", bytes: @text().into_bytes() }] }
+fn Team.source(self) -> List<Source> { [source_file(@text())] }
 
 fn Team.read_back(edit self, text: Str) {
   @reserved.clear()
@@ -202,8 +203,7 @@ fn Team.run(edit self) -> Bool {
   }
 
   expect not @fields.any(field => @is_stranded(field))
-  expect update.run([Source { path: "a.proto", bytes: outcomes[0].bytes }], @releases)[0].bytes
-    == outcomes[0].bytes
+  expect update.run([source_file(outcomes[0].bytes)], @releases)[0].bytes == outcomes[0].bytes
   @check_as_fix(outcomes[0])
   reserved_before = copy @reserved
   lasts = @fields.map(field => @last_shipped(field))

@@ -1,49 +1,5 @@
 // Whole runs, on text. A test's files are named by their positions, as in 0.proto.
-
-fn sources(texts: [Str]) -> List<Source> {
-  List.filled_by(texts.size, index => Source {
-    path: "{index}.proto",
-    bytes: copy texts[index].bytes,
-  })
-}
-
-// Each release is one file.
-fn releases_of(texts: [Str]) -> List<Tree> {
-  texts.map(text => definitions.parse_all(sources([text])))
-}
-
-// Returns the first file's new text and its report. It also checks that nothing would change in a
-// second run, either now or once the new text has shipped too.
-fn updated(edited: [Str], shipped: [Str] = []) -> (Text, List<Text>) {
-  releases = releases_of(shipped)
-  outcomes = run(sources(edited), releases)
-  texts = outcomes.map(outcome => outcome.bytes.utf8_lossy())
-  saved = sources(texts.map(text => text[..]))
-  for past in [releases, releases + [definitions.parse_all(saved)]] {
-    expect run(saved, past).map(outcome => outcome.bytes.utf8_lossy()) == texts
-  }
-
-  (texts[0], outcomes[0].report)
-}
-
-fn refusal_of(edited: [Str], shipped: [Str] = []) -> Text {
-  _ = run(sources(edited), releases_of(shipped)) catch e { return "{e}" }
-  "not refused"
-}
-
-// Takes the bodies of a message A, and returns its report without the places.
-fn changes(edited: Str, shipped: [Str]) -> List<Text> {
-  releases = shipped.map(in_a)
-  (_, lines) = updated([in_a(edited)], releases.map(text => text[..]))
-  lines.map(line => "{line.trim_prefix("0.proto:1: ")}")
-}
-
-fn refusal_in_a(edited: Str, shipped: [Str]) -> Text {
-  releases = shipped.map(in_a)
-  refusal_of([in_a(edited)], releases.map(text => text[..])).trim_prefix("0.proto:1: ")
-}
-
-fn in_a(body: Str) -> Text { "message A \{ {body} }" }
+import ./runs { field_changes, refusal_in_a, refusal_of, source_files, updated }
 
 test "each message has numbers of its own, which its oneofs share" {
   expect updated([
@@ -68,19 +24,20 @@ test "a misplaced mark and a full message are refused" {
 }
 
 test "numbers that were swapped or dropped are restored" {
-  expect changes("bool a = 2; bool b = 1; bool c;", ["bool a = 1; bool b = 2; bool c = 3;"]) == [
-    "A.a = 1: restored its shipped number",
-    "A.b = 2: restored its shipped number",
-    "A.c = 3: restored its shipped number",
-  ]
+  expect field_changes("bool a = 2; bool b = 1; bool c;", ["bool a = 1; bool b = 2; bool c = 3;"])
+    == [
+      "A.a = 1: restored its shipped number",
+      "A.b = 2: restored its shipped number",
+      "A.c = 3: restored its shipped number",
+    ]
 }
 
 test "a shipped field stays where it is when it becomes frequent" {
-  expect changes("bool a = 40; /* @frequent */", ["bool a = 40;"]) == []
+  expect field_changes("bool a = 40; /* @frequent */", ["bool a = 40;"]) == []
 }
 
 test "a new field can't have a number from any release" {
-  expect changes("bool d = 16; reserved 16;", [
+  expect field_changes("bool d = 16; reserved 16;", [
     "bool a = 16;",
     "reserved 17; extensions 18 to 20;",
     "bool c = 21;",
@@ -88,8 +45,8 @@ test "a new field can't have a number from any release" {
 }
 
 test "a type is compared with every release" {
-  expect changes("int32 a = 1;", ["int64 a = 1;"]) == []
-  expect changes("int64 a = 1;", ["int64 a = 1;", "int32 a = 1;", "int64 a = 1;"])[0]
+  expect field_changes("int32 a = 1;", ["int64 a = 1;"]) == []
+  expect field_changes("int64 a = 1;", ["int64 a = 1;", "int32 a = 1;", "int64 a = 1;"])[0]
     == "A.a = 16: a car that knows it as 1 would misread its new type"
 }
 
@@ -101,9 +58,10 @@ test "a type may be spelled another way, but may not be another type" {
 }
 
 test "a reserved number isn't brought back" {
-  expect changes(each("bool a;", "bool a = 1; reserved 1;"), ["bool a = 1;", "reserved 1;"])[0]
-    == "A.a = 16: a release has reserved 1"
-  expect changes(each("bool a = 1; reserved 1;", "bool a = 16; reserved 1;"), ["bool a = 1;"])
+  expect field_changes(each("bool a;", "bool a = 1; reserved 1;"), [
+    "bool a = 1;", "reserved 1;",
+  ])[0] == "A.a = 16: a release has reserved 1"
+  expect field_changes(each("bool a = 1; reserved 1;", "bool a = 16; reserved 1;"), ["bool a = 1;"])
     == ["A.a = 16: its shipped number 1 is reserved here"]
 }
 
@@ -121,23 +79,24 @@ test "a field that only a release's reservation keeps from its written number is
 
 test "a field isn't refused if it has another number, or couldn't have kept that one anyway" {
   shipped: List<Str> = ["bool a = 1;", "reserved 1;"]
-  expect changes("bool a = 1;", shipped + ["bool a = 2;"])[0]
+  expect field_changes("bool a = 1;", shipped + ["bool a = 2;"])[0]
     == "A.a = 2: restored its shipped number"
-  expect changes("string a = 1;", shipped)[0] == "A.a = 16: a release has reserved 1"
-  expect changes("bool a = 1;", shipped + ["bool b = 1;"])[0]
+  expect field_changes("string a = 1;", shipped)[0] == "A.a = 16: a release has reserved 1"
+  expect field_changes("bool a = 1;", shipped + ["bool b = 1;"])[0]
     == "A.a = 16: a release has reserved 1"
-  expect changes("bool b = 1;", shipped)[0] == "A.b = 16: new field, and 1 has shipped as a"
+  expect field_changes("bool b = 1;", shipped)[0] == "A.b = 16: new field, and 1 has shipped as a"
 }
 
 test "a field that has shipped with two numbers keeps the one that's written" {
   shipped: List<Str> = ["bool a = 1;", "bool a = 5;"]
-  expect changes("bool a = 5; reserved 1;", shipped) == []
+  expect field_changes("bool a = 5; reserved 1;", shipped) == []
   expect refusal_in_a("bool a;", shipped)
     == "a has shipped as each of [1, 5]. Write the number that it should keep"
 }
 
 test "a number that has shipped as two fields goes to neither" {
-  expect changes("bool b;", ["bool a = 1;", "bool b = 1;"])[0] == "A.b = 16: 1 has shipped as a"
+  expect field_changes("bool b;", ["bool a = 1;", "bool b = 1;"])[0]
+    == "A.b = 16: 1 has shipped as a"
 }
 
 test "a release has to be numbered" {
@@ -154,7 +113,7 @@ test "a deleted field's number is reserved, in a nested message too" {
 }
 
 test "a field whose type changed has its old number reserved" {
-  expect changes("repeated bool a = 1; /* @frequent */", ["bool a = 1;"])
+  expect field_changes("repeated bool a = 1; /* @frequent */", ["bool a = 1;"])
     == ["A.a = 2: a car that knows it as 1 would misread its new type", "A reserves 1: was a"]
 }
 
@@ -168,11 +127,11 @@ test "a number that any release has as required is only retired by hand" {
   shipped: List<Str> = ["optional int32 a = 1;", "required int32 a = 1;", "optional int32 a = 1;"]
   expect refusal_in_a(edited, shipped)
     .starts_with("A would retire 1 ({names}), which has shipped as required")
-  expect changes("{edited} reserved 1 to 3;", shipped).all(line => line.contains(" = 16: "))
+  expect field_changes("{edited} reserved 1 to 3;", shipped).all(line => line.contains(" = 16: "))
 }
 
 test "a required number that a release has reserved is reserved again" {
-  expect changes("", ["required bool a = 1;", "reserved 1;"])
+  expect field_changes("", ["required bool a = 1;", "reserved 1;"])
     == ["A reserves 1: reserved in a release"]
 }
 
@@ -183,8 +142,8 @@ test "a required field may be renamed, narrowed, relabeled or restored" {
     "optional int64 a = 1;",
   )
   shipped: List<Str> = ["required int64 a = 1;"]
-  expect changes(edited, shipped) == []
-  expect changes(edited.replace("1;", "7;"), shipped)[0]
+  expect field_changes(edited, shipped) == []
+  expect field_changes(edited.replace("1;", "7;"), shipped)[0]
     .ends_with("= 1: restored its shipped number")
 }
 
@@ -196,11 +155,14 @@ test "a message with required fields may be deleted, but they follow it through 
 }
 
 test "a release's reservations are put back, without overlapping" {
-  expect changes("reserved 5 to 6;", ["bool a = 4;", "reserved 3 to 9;", "reserved 8 to max;"]) == [
-    "A reserves 3 to 4: reserved in a release",
-    "A reserves 7 to 9: reserved in a release",
-    "A reserves 10 to max: reserved in a release",
-  ]
+  expect field_changes("reserved 5 to 6;", [
+    "bool a = 4;", "reserved 3 to 9;", "reserved 8 to max;",
+  ])
+    == [
+      "A reserves 3 to 4: reserved in a release",
+      "A reserves 7 to 9: reserved in a release",
+      "A reserves 10 to max: reserved in a release",
+    ]
 }
 
 test "an extension range can't grow over a shipped number" {
@@ -208,40 +170,40 @@ test "an extension range can't grow over a shipped number" {
     each("bool a = 9;", "reserved 1 to 5;"),
     "extensions 10 to 20;",
   ]) == "A gives 5 to 9 to extensions, but a release has used or reserved a number there"
-  expect changes("extensions 5 to 20;", ["bool a = 9;", "extensions 5 to 10;"]) == []
+  expect field_changes("extensions 5 to 20;", ["bool a = 9;", "extensions 5 to 10;"]) == []
 }
 
 test "a declared rename keeps its number, and an undeclared one doesn't" {
   shipped: List<Str> = ["bool a = 1;"]
-  expect changes("bool b = 1; /* @renamed-from a */", shipped) == []
-  expect changes("bool b; /* @renamed-from a */", shipped)
+  expect field_changes("bool b = 1; /* @renamed-from a */", shipped) == []
+  expect field_changes("bool b; /* @renamed-from a */", shipped)
     == ["A.b = 1: restored its shipped number"]
-  expect changes("bool b = 1;", shipped)
+  expect field_changes("bool b = 1;", shipped)
     == ["A.b = 16: new field, and 1 has shipped as a", "A reserves 1: was a"]
 }
 
 test "a mark can be removed once it has shipped" {
   shipped: List<Str> = ["bool a = 1;", "bool b = 1; /* @renamed-from a */"]
-  expect changes("bool b = 1;", shipped) == []
-  expect changes(
+  expect field_changes("bool b = 1;", shipped) == []
+  expect field_changes(
     each("bool c = 1; /* @renamed-from b */", "bool a = 1; /* @renamed-from b */"),
     shipped,
   ) == []
 }
 
 test "a new field with a renamed one's old name doesn't get its number" {
-  expect changes("bool a = 1; bool b; /* @renamed-from a */", ["bool a = 1;"])
+  expect field_changes("bool a = 1; bool b; /* @renamed-from a */", ["bool a = 1;"])
     == ["A.a = 16: new field, and 1 has shipped as a", "A.b = 1: restored its shipped number"]
   renamed: List<Str> = ["bool a = 1;", "bool b = 1; /* @renamed-from a */"]
-  expect changes(each("bool a;", "string a = 1;"), renamed)
+  expect field_changes(each("bool a;", "string a = 1;"), renamed)
     == ["A.a = 16: 1 has shipped as b", "A reserves 1: was a, b"]
-  expect changes("bool a = 1; bool b = 1;", renamed) == ["A.a = 16: 1 has shipped as b"]
-  expect changes("bool a; bool b = 5; /* @renamed-from a */", ["bool a = 1;", "bool a = 5;"])
+  expect field_changes("bool a = 1; bool b = 1;", renamed) == ["A.a = 16: 1 has shipped as b"]
+  expect field_changes("bool a; bool b = 5; /* @renamed-from a */", ["bool a = 1;", "bool a = 5;"])
     == ["A.a = 16: new field", "A reserves 1: was a"]
 }
 
 test "a rename doesn't excuse a change of type, or leave the number to the old name" {
-  expect changes("bool a; string b = 1; /* @renamed-from a */", ["bool a = 1;"]) == [
+  expect field_changes("bool a; string b = 1; /* @renamed-from a */", ["bool a = 1;"]) == [
     "A.a = 16: new field",
     "A.b = 17: a car that knows it as 1 would misread its new type",
     "A reserves 1: was a",
@@ -251,9 +213,9 @@ test "a rename doesn't excuse a change of type, or leave the number to the old n
 test "two fields can swap names, but the same marks can't swap them back" {
   swapped = "bool a = 2; /* @renamed-from b */ bool b = 1; /* @renamed-from a */"
   back = "bool a = 1; /* @renamed-from b */ bool b = 2; /* @renamed-from a */"
-  expect changes(back, ["bool a = 1; bool b = 2;"])
+  expect field_changes(back, ["bool a = 1; bool b = 2;"])
     == ["A.a = 2: restored its shipped number", "A.b = 1: restored its shipped number"]
-  expect changes("bool a = 2; bool b = 1;", ["bool a = 1; bool b = 2;", swapped]) == []
+  expect field_changes("bool a = 2; bool b = 1;", ["bool a = 1; bool b = 2;", swapped]) == []
   expect refusal_in_a(back, ["bool a = 1; bool b = 2;", swapped])
     .starts_with("a has a mark that has already shipped, which can't give it 1.")
 }
@@ -261,7 +223,7 @@ test "two fields can swap names, but the same marks can't swap them back" {
 test "a field that was renamed back has to keep its mark" {
   back = "bool a = 1; /* @renamed-from b */"
   shipped: List<Str> = ["bool a = 1;", "bool b = 1; /* @renamed-from a */", back]
-  expect changes("bool b; {back}", shipped) == ["A.b = 16: new field"]
+  expect field_changes("bool b; {back}", shipped) == ["A.b = 16: new field"]
   expect refusal_in_a("bool b;", shipped).starts_with("b and a have each been renamed as 1.")
 }
 
@@ -276,15 +238,15 @@ test "a field whose type changes doesn't go to another number that its name once
   edited = each("bool b = 2;", "bool b;") + " /* @renamed-from x */"
   expect refusal_in_a(edited, there_and_back)
     .starts_with("b could be the field that shipped as 1 or as 2.")
-  expect changes("{edited} reserved 1;", there_and_back)[0]
+  expect field_changes("{edited} reserved 1;", there_and_back)[0]
     == "A.b = 16: a car that knows it as 2 would misread its new type"
 }
 
 test "types can change after a field was renamed back and its other name was used again" {
   (a, b) = ("a = 1; /* @renamed-from b */", "b = 2; /* @renamed-from x */")
-  expect changes("bool {a} bool {b}", there_and_back)
+  expect field_changes("bool {a} bool {b}", there_and_back)
     == ["A.b = 16: a car that knows it as 2 would misread its new type", "A reserves 2: was x, b"]
-  expect changes("int32 {a} string {b}", there_and_back)
+  expect field_changes("int32 {a} string {b}", there_and_back)
     == ["A.a = 16: a car that knows it as 1 would misread its new type", "A reserves 1: was a, b"]
 }
 
@@ -292,7 +254,7 @@ test "a rename that shipped without a mark has to be declared" {
   shipped: List<Str> = ["bool a = 1;", "bool b = 1; bool a = 2;"]
   expect refusal_in_a("bool b = 1; bool a = 2;", shipped)
     .starts_with("b and a have both shipped as 1.")
-  expect changes("bool b = 1; /* @renamed-from a */ bool a = 2;", shipped) == []
+  expect field_changes("bool b = 1; /* @renamed-from a */ bool a = 2;", shipped) == []
 }
 
 test "a rename that can't be right is refused" {
@@ -419,13 +381,13 @@ test "a package's mark covers its other files, unless the old package is still t
 test "messages that shipped side by side stay apart when their packages merge" {
   stays = `package q; message A { bool b = 1; }`
   releases = [
-    definitions.parse_all(sources([`package p; message A { bool a = 1; }`])),
-    definitions.parse_all(sources([
+    definitions.parse_all(source_files([`package p; message A { bool a = 1; }`])),
+    definitions.parse_all(source_files([
       `package p; message B { /* @renamed-from A */ bool a = 1; }`,
       stays,
     ])),
   ]
-  edited = sources([`package q; /* @renamed-from p */ message B { bool a = 1; }`, stays])
+  edited = source_files([`package q; /* @renamed-from p */ message B { bool a = 1; }`, stays])
   expect run(edited, releases).all(outcome => outcome.report.is_empty())
 }
 
@@ -484,7 +446,7 @@ test "a rename with a typo is refused" {
 
 test "the mark of a field that's commented out doesn't pass to the field before it" {
   edited = "bool a = 1; /* Not yet:\nbool b = 2; // @renamed-from c\n*/"
-  expect changes(edited, ["bool a = 1; bool c = 2;"]) == ["A reserves 2: was c"]
+  expect field_changes(edited, ["bool a = 1; bool c = 2;"]) == ["A reserves 2: was c"]
 }
 
 // Field 1 was renamed from a to b, and field 2 took its old name.
@@ -492,9 +454,9 @@ const reused_name: [Str; 2] = ["bool a = 1;", "bool b = 1; /* @renamed-from a */
 
 test "a field that keeps its earlier mark doesn't take the number of its old name's new field" {
   marks = "/* @renamed-from a @renamed-from b */"
-  expect changes("string c = 1; {marks} string a = 2;", reused_name)
+  expect field_changes("string c = 1; {marks} string a = 2;", reused_name)
     == ["A.c = 16: a car that knows it as 1 would misread its new type", "A reserves 1: was a, b"]
-  expect changes("bool c; {marks} string a;", reused_name)
+  expect field_changes("bool c; {marks} string a;", reused_name)
     == ["A.c = 1: restored its shipped number", "A.a = 2: restored its shipped number"]
 }
 
@@ -538,11 +500,11 @@ test "a rename that's undone without a mark is refused" {
   expect refusal_in_a("bool a = 1;", ["bool a = 1;", "bool b = 1; /* @renamed-from a */ {reused}"])
     == "a had 1 until it was renamed to b. "
       + "If this is that field, mark it @renamed-from b. If not, remove its number"
-  expect changes("bool a = 1; /* @renamed-from b */", reused_name) == ["A reserves 2: was a"]
+  expect field_changes("bool a = 1; /* @renamed-from b */", reused_name) == ["A reserves 2: was a"]
 }
 
 test "the second field of a name can be renamed, even if it has lost its number" {
-  expect changes("bool b = 1; string c; /* @renamed-from a */", reused_name)
+  expect field_changes("bool b = 1; string c; /* @renamed-from a */", reused_name)
     == ["A.c = 2: restored its shipped number"]
 }
 
@@ -553,13 +515,13 @@ test "a renamed field has to have its number if another field has had both its n
     "bool d = 1; /* @renamed-from a */ bool c = 2; /* @renamed-from b */",
   ]
   rest = "/* @renamed-from d */ bool a = 2; /* @renamed-from c */"
-  expect changes("bool c = 1; {rest}", shipped) == []
+  expect field_changes("bool c = 1; {rest}", shipped) == []
   expect refusal_in_a("bool c; {rest}", shipped).starts_with("c has shipped as each of [1, 2].")
 }
 
 test "a renamed group keeps its number and its history" {
   edited = `group Journey = 1 { /* @renamed-from Trip */ string b; }`
-  expect changes(edited, [`group Trip = 1 { bool a = 16; }`])
+  expect field_changes(edited, [`group Trip = 1 { bool a = 16; }`])
     == ["A.Journey.b = 17: new field", "A.Journey reserves 16: was a"]
 }
 
