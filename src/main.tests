@@ -2,13 +2,9 @@
 import server/scenarios {
   CommandResult, check_all_or_nothing, check_concurrent, read_file, run_command, write_file,
 }
-
-fn with_files(contents: [(Str, [u8])], scene: fn()) {
-  scenarios.run(main, autostart: false, files: contents, scene)
-}
-
-fn refused(message: Str) -> CommandResult {
-  CommandResult { exit_code: 2, stderr: "field-numbers: {message}\n" }
+import ./commands {
+  as_fix, expect_refused, expect_run, proto3, refused, reported, status_with, with_files,
+  with_releases,
 }
 
 test "the files below a folder are numbered in place, once" with scenarios {
@@ -168,22 +164,6 @@ test "an imported file isn't taken as given just because its copy is" with scena
   })
 }
 
-// Returns a file in which each | of `lines` is a line break.
-fn proto3(lines: Str) -> Text { "syntax = \"proto3\";|{lines}|".replace("|", "\n") }
-
-// Runs the command on one edited file, which has to become `after`. Each release is one file.
-fn expect_run(shipped: [Text], edited: Str, result: CommandResult, after: Str) {
-  with_files([("messages/status.proto", edited)], () => {
-    for index, text in shipped { write_file("shipped/{index}/status.proto", text) }
-    expect run_command("--archive shipped messages") == result
-    expect read_file("messages/status.proto") == after
-  })
-}
-
-fn expect_refused(shipped: [Text], edited: Str, line: Int, why: Str) {
-  expect_run(shipped, edited, refused("messages/status.proto:{line}: {why}"), edited)
-}
-
 const car_status =
   proto3(`package car.body;|message Status {|  uint32 speed = 1;|  bool choke = 2;|}`)
 
@@ -294,11 +274,6 @@ test "a required field's number can be reserved by hand" with scenarios {
     CommandResult { stdout },
     odometer("int64 odometer = 16;\n  reserved 1;"),
   )
-}
-
-// Takes the lines of a report, each from its line number on.
-fn reported(lines: [Str]) -> CommandResult {
-  CommandResult { stdout: lines.map(line => "messages/status.proto:{line}\n").join("") }
 }
 
 test "values that were swapped are restored" with scenarios {
@@ -416,76 +391,66 @@ test "aliases are kept, added and retired" with scenarios {
   )
 }
 
-fn status(lines: Str) -> Text { proto3("|message Status \{|  uint32 speed = 1;|{lines}}") }
-
-const old_status = status(`  int32 odometer = 16;|  bool choke = 17;|  string vin = 18;|`)
+const old_status = status_with(`  int32 odometer = 16;|  bool choke = 17;|  string vin = 18;|`)
 const later_status = old_status.replace("}", "  uint32 charge = 2;  // @frequent\n}")
 const with_recall = old_status.replace("}", "  bool recall;\n}")
 
-fn with_fix(base: Str, later: Str, edited: Str, scene: fn()) {
-  with_files(
-    [
-      ("shipped/2024.1/status.proto", base),
-      ("shipped/2025.1/status.proto", later),
-      ("fix/status.proto", edited),
-    ],
-    scene,
-  )
-}
-
-const fix_command = "--archive shipped --fix-of shipped/2024.1 fix"
-
 test "a fix's new field is numbered, and a later one isn't reserved" with scenarios {
-  spelling = each("./shipped/2024.1/", "fix/../shipped//2024.1/.")
-  with_fix(old_status, later_status, with_recall, () => {
-    expect run_command(fix_command)
-      == CommandResult { stdout: "fix/status.proto:8: Status.recall = 19: new field\n" }
-    expect run_command("--archive shipped --fix-of {spelling} fix") == CommandResult {}
-    expect read_file("fix/status.proto") == with_recall.replace("recall", "recall = 19")
+  spelling = each("./shipped/2024.1/", "messages/../shipped//2024.1/.")
+  with_releases([old_status, later_status], with_recall, () => {
+    expect run_command(as_fix)
+      == CommandResult { stdout: "messages/status.proto:8: Status.recall = 19: new field\n" }
+    expect run_command("--archive shipped --fix-of {spelling} messages") == CommandResult {}
+    expect read_file("messages/status.proto") == with_recall.replace("recall", "recall = 19")
   })
 }
 
 test "a fix gets back only the reservations of its own release" with scenarios {
   with_files(
     [
-      ("old.proto", status(`  reserved 5;|`)),
-      ("new.proto", status(`  reserved 5;|  reserved 40 to 49;|`)),
-      ("status.proto", status("")),
+      ("old.proto", status_with(`  reserved 5;|`)),
+      ("new.proto", status_with(`  reserved 5;|  reserved 40 to 49;|`)),
+      ("status.proto", status_with("")),
     ],
     () => {
       expect run_command("--release new.proto --release old.proto --fix-of old.proto status.proto")
         == CommandResult { stdout: "status.proto:3: Status reserves 5: reserved in a release\n" }
-      expect read_file("status.proto") == status(`  reserved 5;  // reserved in a release|`)
+      expect read_file("status.proto") == status_with(`  reserved 5;  // reserved in a release|`)
     },
   )
 }
 
 test "a fix retires a number only if it's reserved by hand" with scenarios {
-  edited = status(`  int32 odometer = 16;|  string vin = 18;|`)
-  with_fix(old_status, later_status, edited, () => {
-    expect run_command(fix_command) == refused(
-      "fix/status.proto:3: Status would retire 17 (choke), which a fix can't do, as the main line "
+  edited = status_with(`  int32 odometer = 16;|  string vin = 18;|`)
+  with_releases([old_status, later_status], edited, () => {
+    expect run_command(as_fix) == refused(
+      "messages/status.proto:3: Status would retire 17 (choke), which a fix can't do, as the main line "
         + "may still use it. Keep the field and its type, and mark any rename. "
         + "To override this, reserve 17 by hand"
     )
-    expect read_file("fix/status.proto") == edited
+    expect read_file("messages/status.proto") == edited
 
     by_hand = edited.replace("}", "  reserved 17;\n}")
-    write_file("fix/status.proto", by_hand)
-    expect run_command(fix_command) == CommandResult {}
-    expect read_file("fix/status.proto") == by_hand
+    write_file("messages/status.proto", by_hand)
+    expect run_command(as_fix) == CommandResult {}
+    expect read_file("messages/status.proto") == by_hand
   })
 }
 
 test "a fix has to be of one of the given releases" with scenarios {
-  path =
-    each("drafts/2024.2", "shipped/2023.1", "shipped/2024.1/status.proto", "./shipped", "./fix")
+  path = each(
+    "drafts/2024.2",
+    "shipped/2023.1",
+    "shipped/2024.1/status.proto",
+    "./shipped",
+    "./messages",
+  )
   releases = each("--archive shipped", "--first-release")
-  with_fix(old_status, later_status, with_recall, () => {
+  with_releases([old_status, later_status], with_recall, () => {
     write_file("drafts/2024.2/status.proto", old_status)
-    expect run_command("{releases} --fix-of {path} fix")
+    expect run_command("{releases} --fix-of {path} messages")
       == refused("\"{path}\" isn't one of the releases given by --release or --archive")
-    expect read_file("fix/status.proto") == with_recall
+    expect read_file("messages/status.proto") == with_recall
   })
 }
 
@@ -495,11 +460,11 @@ test "a fix's fields keep their numbers, whatever a later release did with them"
       + `  string vin = 18;|  reserved 16;  // was odometer|  reserved 17;  // was choke|}`
   )
   edited = old_status.replace("}", "  uint32 heat;  // @frequent\n}")
-  with_fix(old_status, later, edited.replace("17", "30"), () => {
-    stdout = "fix/status.proto:6: Status.choke = 17: restored its shipped number\n"
-      + "fix/status.proto:8: Status.heat = 2: new field\n"
-    expect run_command(fix_command) == CommandResult { stdout }
-    expect read_file("fix/status.proto") == edited.replace("heat", "heat = 2")
+  with_releases([old_status, later], edited.replace("17", "30"), () => {
+    stdout = "messages/status.proto:6: Status.choke = 17: restored its shipped number\n"
+      + "messages/status.proto:8: Status.heat = 2: new field\n"
+    expect run_command(as_fix) == CommandResult { stdout }
+    expect read_file("messages/status.proto") == edited.replace("heat", "heat = 2")
   })
 }
 
@@ -512,21 +477,24 @@ test "so do its values, and it doesn't need a later required field" with scenari
     + gear
     + `  BACK = 1;  // @renamed-from REVERSE|  SPORT = 10;|  reserved 2;  // was DRIVE|}|`
   edited = base.replace("DRIVE = 2;", "DRIVE = 2;\n  LIMP;")
-  with_fix(base, later.replace("|", "\n"), edited, () => {
-    expect run_command(fix_command)
-      == CommandResult { stdout: "fix/status.proto:11: Gear.LIMP = 3: new value\n" }
-    expect read_file("fix/status.proto") == edited.replace("LIMP", "LIMP = 3")
+  with_releases([base, later.replace("|", "\n")], edited, () => {
+    expect run_command(as_fix)
+      == CommandResult { stdout: "messages/status.proto:11: Gear.LIMP = 3: new value\n" }
+    expect read_file("messages/status.proto") == edited.replace("LIMP", "LIMP = 3")
   })
 }
 
 test "a file or a type that only a later release has doesn't make a fix unclear" with scenarios {
   door = `package car.body; import "types.proto"; message Door { T t = 1; }`
   gives_types = each(false, true)
-  with_fix(door, door, door, () => {
+  with_releases([door, door], door, () => {
     write_file("shipped/2024.1/types.proto", `package car; message T {}`)
     write_file("shipped/2025.1/types.proto", `package car.body; message T {}`)
-    if gives_types { write_file("fix/types.proto", `package car; message T {}`) }
-    expect run_command(fix_command) == CommandResult {}
+    if gives_types {
+      write_file("messages/types.proto", `package car; message T {}`)
+    }
+
+    expect run_command(as_fix) == CommandResult {}
   })
 }
 
@@ -558,17 +526,17 @@ test "they pass whichever of two forwarding files that are alike is given first"
 test "a mistaken mark in a release is refused only once a fix edits its file" with scenarios {
   base =
     old_status.replace("Status \{", "Status \{  // {each("@frequent", "@renamed-from Nothing")}")
-  with_fix(base, later_status, base, () => {
-    expect run_command(fix_command) == CommandResult {}
-    write_file("fix/status.proto", base.replace("}", "bool recall; }"))
-    result = run_command(fix_command)
-    expect result.exit_code == 2 and result.stderr.contains("fix/status.proto:3:")
+  with_releases([base, later_status], base, () => {
+    expect run_command(as_fix) == CommandResult {}
+    write_file("messages/status.proto", base.replace("}", "bool recall; }"))
+    result = run_command(as_fix)
+    expect result.exit_code == 2 and result.stderr.contains("messages/status.proto:3:")
   })
 }
 
 test "a commented-out field's mark doesn't go to its neighbor" with scenarios {
   expect_refused(
-    [status("")],
+    [status_with("")],
     proto3(`|message Status {|  uint32 heat; /* uint32 speed_kmh = 1; // @renamed-from speed */|}`),
     4,
     "this mark follows a commented-out declaration. If it's meant for the live one, put it first. "
@@ -583,7 +551,7 @@ test "a release may have such a mark, and one after ordinary words counts" with 
       + `  uint32 heat;  // uint32 warmth;|}`
   )
   expect_run(
-    [status(`  bool choke = 16;  // bool cold = 17;  // @frequent|`)],
+    [status_with(`  bool choke = 16;  // bool cold = 17;  // @frequent|`)],
     edited,
     reported([
       "4: Status.speed_kmh = 1: restored its shipped number",
@@ -600,9 +568,9 @@ test "a release may have such a mark, and one after ordinary words counts" with 
 }
 
 test "in a release, such a mark doesn't make one field of two" with scenarios {
-  heat = status("").replace("speed", "heat")
+  heat = status_with("").replace("speed", "heat")
   expect_refused(
-    [status(""), heat.replace("1;", "1;  // uint32 speed_kmh = 1;  // @renamed-from speed")],
+    [status_with(""), heat.replace("1;", "1;  // uint32 speed_kmh = 1;  // @renamed-from speed")],
     heat,
     4,
     "heat and speed have both shipped as 1. If they're one field, mark it @renamed-from speed. "
@@ -610,49 +578,39 @@ test "in a release, such a mark doesn't make one field of two" with scenarios {
   )
 }
 
-// Takes the text of each release, and fixes the first. The lines of the report follow the path.
-fn expect_fix(shipped: [Text], edited: Str, lines: [Str], after: Str) {
-  with_files([("fix/status.proto", edited)], () => {
-    for index, text in shipped { write_file("shipped/{2024 + index}.1/status.proto", text) }
-    stdout = lines.map(line => "fix/status.proto:{line}\n").join("")
-    expect run_command(fix_command) == CommandResult { stdout }
-    expect read_file("fix/status.proto") == after
-  })
-}
-
 test "a fix's field doesn't get a number that has only shipped with a wider type" with scenarios {
-  expect_fix(
+  expect_run(
     [
-      status(""),
-      status(`  int64 odo = 16;|  uint64 trip = 2;|`),
-      status(`  int64 odo = 16;|  uint32 trip = 2;|`),
+      status_with(""),
+      status_with(`  int64 odo = 16;|  uint64 trip = 2;|`),
+      status_with(`  int64 odo = 16;|  uint32 trip = 2;|`),
     ],
-    status(`  int32 odo;|  uint32 trip;|`),
-    [
+    status_with(`  int32 odo;|  uint32 trip;|`),
+    reported([
       "5: Status.odo = 17: a car that knows it as 16 would misread its new type",
       "6: Status.trip = 2: restored its shipped number",
-    ],
-    status(`  int32 odo = 17;|  uint32 trip = 2;|`),
+    ]),
+    status_with(`  int32 odo = 17;|  uint32 trip = 2;|`),
+    as_fix,
   )
 }
 
 test "a fix can't narrow a field of its base" with scenarios {
   base = proto3(`|message Status {|  int64 odo = 16;|}`)
-  edited = base.replace("int64", "int32")
-  with_fix(base, base.replace("}", "  bool choke = 17;\n}"), edited, () => {
-    expect run_command(fix_command) == refused(
-      "fix/status.proto:4: Status would retire 16 (odo), which a fix can't do, as the main line "
-        + "may still use it. Keep the field and its type, and mark any rename. "
-        + "To override this, reserve 16 by hand"
-    )
-    expect read_file("fix/status.proto") == edited
-  })
+  expect_refused(
+    [base, base.replace("}", "  bool choke = 17;\n}")],
+    base.replace("int64", "int32"),
+    4,
+    "Status would retire 16 (odo), which a fix can't do, as the main line may still use it. "
+      + "Keep the field and its type, and mark any rename. To override this, reserve 16 by hand",
+    as_fix,
+  )
 }
 
 test "a fix follows the renames of later releases" with scenarios {
   start = `|message Status {|  bool open = 1;|`
   gear = `}||enum Gear {|  PARK = 0;|`
-  expect_fix(
+  expect_run(
     [
       proto3(start + gear + `  REVERSE = 1;|}`),
       proto3(start + `  int32 speed = 16;|` + gear + `  BACK = 1;  // @renamed-from REVERSE|}`),
@@ -664,11 +622,12 @@ test "a fix follows the renames of later releases" with scenarios {
       ),
     ],
     proto3(start + `  int32 speed;|` + gear + `  BACK;|}`),
-    [
+    reported([
       "5: Status.speed = 16: restored its shipped number",
       "10: Gear.BACK = 1: restored its shipped number",
-    ],
+    ]),
     proto3(start + `  int32 speed = 16;|` + gear + `  BACK = 1;|}`),
+    as_fix,
   )
 }
 
