@@ -1,3 +1,5 @@
+import server/scenarios { CommandResult }
+import ./commands { expect_refused, expect_run, proto3 }
 import ./definitions { Source }
 import ./runs { source_file }
 import ./update
@@ -101,4 +103,41 @@ test "a new top-level message is refused just when it seems renamed and doesn't 
 
   expect not is_refused
   expect outcomes[0].report.any(line => line.contains("warning")) == (is_in_doubt and has_lookalike)
+}
+
+const car_status =
+  proto3(`package car.body;|message Status {|  uint32 speed = 1;|  bool choke = 2;|}`)
+
+test "a message whose package is renamed without a mark is refused" with scenarios {
+  expect_refused(
+    [car_status],
+    proto3(
+      `package vehicle.body;|message Status {|  uint32 speed = 1;|  uint32 charge;  // @frequent|}`
+    ),
+    3,
+    "vehicle.body.Status is new, but looks like car.body.Status. "
+      + "If it was renamed, mark it @renamed-from .car.body.Status. If not, mark it @not-renamed",
+  )
+}
+
+test "a message that's renamed without a mark is refused" with scenarios {
+  expect_refused(
+    [car_status],
+    proto3(
+      `package car.body;|message State {|  uint32 speed = 1;|  bool choke = 2;|`
+        + `  uint32 charge;  // @frequent|}`
+    ),
+    3,
+    "car.body.State is new, but looks like car.body.Status. "
+      + "If it was renamed, mark it @renamed-from .car.body.Status. If not, mark it @not-renamed",
+  )
+}
+
+test "a message that's marked @not-renamed is numbered as new" with scenarios {
+  edited = proto3(
+    `package truck.body;|message Status {  // @not-renamed|  uint32 speed = 1;|  bool choke = 2;|`
+      + `  uint32 load;  // @frequent|}`
+  )
+  stdout = "messages/status.proto:6: truck.body.Status.load = 3: new field\n"
+  expect_run([car_status], edited, CommandResult { stdout }, edited.replace("load;", "load = 3;"))
 }

@@ -1,5 +1,7 @@
 // Tries marks between types that have or haven't shipped together. The model knows which names are
 // one type by giving them one label, and shares no code with the program.
+import server/scenarios
+import ./commands { expect_refused, proto3 }
 import ./definitions { Source }
 import ./runs { source_file }
 import ./update
@@ -130,4 +132,22 @@ test "when packages merge, no field keeps its number with an enum that shipped b
   }
 
   expect not is_refused
+}
+
+test "a rename to a deleted type's name is refused" with scenarios {
+  expect_refused(
+    [
+      proto3(
+        `enum Gear {|  PARK = 0;|  REVERSE = 1;|}|enum Mode {|  ECO = 0;|  SPORT = 1;|}|`
+          + `message Status {|  Gear gear = 1;|  Mode mode = 2;|}`
+      ),
+    ],
+    proto3(
+      `enum Gear {  // @renamed-from Mode|  ECO = 0;|  SPORT = 1;|}|`
+        + `message Status {|  Gear gear = 1;|  Gear mode = 2;|}`
+    ),
+    2,
+    "Gear can't be renamed from Mode, since that would make one type of Gear and Mode, "
+      + "which have shipped side by side",
+  )
 }

@@ -1,5 +1,6 @@
 // Runs the real main on one set of files, whose paths are spelled, grouped and ordered in any way.
 import server/scenarios { CommandResult, read_file, run_command, write_file }
+import ./commands { proto3, with_files }
 import ./main
 
 // How a path to something in /here/car begins.
@@ -58,5 +59,23 @@ test "a field keeps its number just when its type is the same, however the paths
     expect result.exit_code == 0
     expect read_file("car/body/status.proto")?.contains("pos = 1;")
       == (edited.package == shipped.package)
+  })
+}
+
+test "a ./ before one path doesn't change a number" with scenarios {
+  with_files([], () => {
+    for side in ["shipped/2025.1", "messages"] {
+      write_file("{side}/types.proto", proto3(`package car;||message Pos {|  int32 x = 1;|}`))
+      write_file(
+        "{side}/body/types.proto",
+        proto3(`package car.body;||message Pos {|  int32 tilt = 1;|}`),
+      )
+      write_file(
+        "{side}/body/status.proto",
+        proto3(`package car.body;|import "types.proto";||message Status {|  Pos pos = 1;|}`),
+      )
+    }
+
+    expect run_command("--archive shipped ./messages/types.proto messages/body") == CommandResult {}
   })
 }

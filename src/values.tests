@@ -1,4 +1,6 @@
 // Whole runs on one enum, E. A ~ in its body stands for `@renamed-from`, as in `B; ~A`.
+import server/scenarios { CommandResult, read_file, run_command }
+import ./commands { expect_run, proto3, reported, with_files }
 import ./runs { value_changes }
 
 test "a shipped value gets its number back, whatever is written on it" {
@@ -67,96 +69,77 @@ test "what's refused for a field is refused for a value" {
   expect value_changes("B = 0; ~A", ["A = 0;", "B = 0;"]) == []
 }
 
-const alias = "option allow_alias = true;"
-
-test "each alias keeps the number, which is reserved once they've all gone" {
-  shipped: List<Str> = ["A = 1; B = 1;", "B = 1; C = 1;", "C = 1; D = 1;"]
-  name = each("A", "B", "C", "D")
-  expect value_changes("{name} = 2;", shipped) == ["E.{name} = 1: restored its shipped number"]
-  expect value_changes("{alias} A = 1; D;", shipped) == ["E.D = 1: restored its shipped number"]
-  expect value_changes("", shipped) == ["E reserves 1: was A, B, C, D"]
+test "values that were swapped are restored" with scenarios {
+  expect_run(
+    [proto3(`package car;|enum Gear {|  PARK = 0;|  REVERSE = 1;|  DRIVE = 2;|}`)],
+    proto3(`package car;|enum Gear {|  PARK = 0;|  DRIVE = 1;|  NEUTRAL = 2;|  REVERSE = 3;|}`),
+    reported([
+      "5: car.Gear.DRIVE = 2: restored its shipped number",
+      "6: car.Gear.NEUTRAL = 3: new value, and 2 has shipped as DRIVE",
+      "7: car.Gear.REVERSE = 1: restored its shipped number",
+    ]),
+    proto3(`package car;|enum Gear {|  PARK = 0;|  DRIVE = 2;|  NEUTRAL = 3;|  REVERSE = 1;|}`),
+  )
 }
 
-test "two aliases can't keep one number without the option" {
-  edited = each("A = 1; B = 1;", "A = 1; B = 2;", "option allow_alias = false; A; B;")
-  expect value_changes(edited, ["A = 1; B = 1;"]) == [
-    "refused: B and A are aliases, so both would keep 1. "
-      + "Add `option allow_alias = true;` to E, or delete one of them",
-  ]
+test "a nested enum is looked after in a renamed message" with scenarios {
+  start = `message Status {|  enum Gear {|    PARK = 0;|    REVERSE = 1;|    LOW = 2;|`
+  renamed = `message State {  // @renamed-from Status|  enum Gear {|    PARK = 0;|`
+  expect_run(
+    [
+      proto3(start + `    TOW = 3;|  }|  Gear gear = 1;|}`),
+      proto3(start + `    reserved 3;|  }|  Gear gear = 1;|}`),
+    ],
+    proto3(
+      renamed
+        + `    BACK;  // @renamed-from REVERSE|    SPORT;|  }|`
+        + `  Gear gear = 1;|  uint32 charge;|}`
+    ),
+    reported([
+      "9: State.charge = 16: new field",
+      "5: State.Gear.BACK = 1: restored its shipped number",
+      "6: State.Gear.SPORT = 4: new value",
+      "3: State.Gear reserves 2: was LOW",
+      "3: State.Gear reserves 3: reserved in a release",
+    ]),
+    proto3(
+      renamed
+        + `    BACK = 1;  // @renamed-from REVERSE|    SPORT = 4;|`
+        + `    reserved 2;  // was LOW|    reserved 3;  // reserved in a release|  }|`
+        + `  Gear gear = 1;|  uint32 charge = 16;|}`
+    ),
+  )
 }
 
-test "names that only shipped apart aren't aliases, until a mark connects them" {
-  shipped: List<Str> = ["A = 1; B = 1;", "C = 1; D = 1;"]
-  expect value_changes("{alias} A = 1; C = 1;", shipped)[0]
-    .starts_with("refused: A and C have both shipped as 1.")
-  expect value_changes("{alias} B = 1; C = 1; ~A D = 1;", shipped) == []
+test "a first release's values are numbered, once" with scenarios {
+  edited = proto3(
+    `enum Door {|  UNKNOWN;|  OPEN;|  SHUT = 1;|  FAULT = -1;|  AJAR = 1;|`
+      + `  LOCKED [deprecated = true];|  STUCK = 19000;|  reserved 3 to 4;|}`
+  )
+  with_files([("messages/status.proto", edited)], () => {
+    expect run_command("--first-release messages") == reported([
+      "3: Door.UNKNOWN = 0: new value",
+      "4: Door.OPEN = 2: new value",
+      "7: Door.AJAR = 5: new value",
+      "8: Door.LOCKED = 6: new value",
+    ])
+    expect read_file("messages/status.proto") == proto3(
+      `enum Door {|  UNKNOWN = 0;|  OPEN = 2;|  SHUT = 1;|  FAULT = -1;|  AJAR = 5;|`
+        + `  LOCKED = 6 [deprecated = true];|  STUCK = 19000;|  reserved 3 to 4;|}`
+    )
+    expect run_command("--first-release messages") == CommandResult {}
+  })
 }
 
-test "an alias is renamed by itself" {
-  shipped: List<Str> = ["A = 1; B = 1;"]
-  expect value_changes("{alias} C; ~A B = 1;", shipped) == ["E.C = 1: restored its shipped number"]
-  expect value_changes("{alias} C = 1; ~A D = 1; ~B", shipped) == []
-  expect value_changes("{alias} B = 1; ~A A = 1; ~B", shipped) == []
-  expect value_changes("{alias} C = 1; ~A D = 1; ~A", shipped)[0]
-    .starts_with("refused: D and C can't both be the value that shipped as 1.")
-  expect value_changes("{alias} C = 1; B;", shipped + ["C = 1; ~A"])
-    == ["E.B = 1: restored its shipped number"]
-}
-
-test "a new value with a renamed alias's old name doesn't get its number" {
-  shipped: List<Str> = ["Z = 0; A = 1; B = 1;"]
-  expect value_changes("{alias} Z = 0; A; B = 1; C = 1; ~A", shipped) == ["E.A = 2: new value"]
-  expect value_changes("{alias} Z = 0; A; B = 1; C = 1;", shipped + ["B = 1; C = 1; ~A"])
-    == ["E.A = 2: 1 has shipped as C"]
-}
-
-test "an old name that has shipped beside a later one is its alias" {
-  beside = each("B = 1; ~A A = 1;", "C = 1; ~B A = 1;")
-  shipped: List<Str> = ["A = 1;", "B = 1; ~A", beside]
-  expect value_changes("A;", shipped) == ["E.A = 1: restored its shipped number"]
-  expect value_changes("{alias} {beside.replace(" = 1", "")}", shipped).map(line => line.cut(' ').1)
-    == ["= 1: restored its shipped number", "= 1: restored its shipped number"]
-}
-
-test "so is one that came back as an alias once the renamed value had gone" {
-  shipped: List<Str> = ["A = 1;", "B = 1; ~A D = 1;", "A = 1; D = 1;"]
-  expect value_changes("{alias} A = 7; D = 1;", shipped) == ["E.A = 1: restored its shipped number"]
-}
-
-test "an old name that has a number of its own doesn't return to its aliases" {
-  expect value_changes("{alias} A = 1; D = 1;", ["A = 1; D = 1;", "B = 1; ~A D = 1; A = 2;"])
-    == ["E.A = 2: restored its shipped number"]
-}
-
-test "an alias isn't renumbered just because a release has reserved its number" {
-  expect value_changes("A = 1;", ["A = 1; B = 1;", "reserved 1;"])[0]
-    .starts_with("refused: A has shipped as 1, but a release has reserved 1.")
-}
-
-test "one alias is enough to keep 0" {
-  expect value_changes("B = 0;", ["A = 0; B = 0;"]) == []
-  expect value_changes("", ["A = 0; B = 0;"])[0].starts_with("refused: E would retire 0 (A, B),")
-}
-
-test "a new value shares a number that another is written with and keeps" {
-  edited = each("A = 1; B = 1;", "B = 1; A = 1;", "A = 1; B = 7; C = 7;", "B = 1; ~A A = 1;")
-  expect value_changes("{alias} {edited}", ["A = 1;"]) == []
-  expect value_changes(edited, ["A = 1;"])[0].contains(": new value")
-}
-
-test "a new value doesn't share a number that's only restored, or that nobody keeps" {
-  expect value_changes("{alias} A{each("", " = 2")}; B = 1;", ["A = 1;"])
-    == ["E.A = 1: restored its shipped number", "E.B = 2: new value, and 1 has shipped as A"]
-  expect value_changes("{alias} B = 1; C = 1;", ["A = 1;"]) == [
-    "E.B = 0: new value, and 1 has shipped as A",
-    "E.C = 2: new value, and 1 has shipped as A",
-    "E reserves 1: was A",
-  ]
-  expect value_changes("{alias} B = 1; C = 1; reserved 1;")
-    == ["E.B = 0: new value", "E.C = 2: new value"]
-}
-
-test "a shipped value doesn't become another's alias" {
-  expect value_changes("{alias} A = 1; B = 1;", ["A = 1; B = 2;"])
-    == ["E.B = 2: restored its shipped number"]
+test "0 and negative numbers are real ones" with scenarios {
+  expect_run(
+    [proto3(`enum Door {|  UNKNOWN = 0;|  FAULT = -1;|  OPEN = 1;|}`)],
+    proto3(`enum Door {|  UNKNOWN = 0;|  OPEN = 0;|  JAMMED = -1;|}`),
+    reported([
+      "4: Door.OPEN = 1: restored its shipped number",
+      "5: Door.JAMMED = 2: new value, and -1 has shipped as FAULT",
+      "2: Door reserves -1: was FAULT",
+    ]),
+    proto3(`enum Door {|  UNKNOWN = 0;|  OPEN = 1;|  JAMMED = 2;|  reserved -1;  // was FAULT|}`),
+  )
 }

@@ -1,6 +1,7 @@
 // Runs the real main on the files that have changed. The status's file hasn't, so it's left out,
 // but the others decide what its field's type is.
-import server/scenarios { CommandResult, run_command, write_file }
+import server/scenarios { CommandResult, read_file, run_command, write_file }
+import ./commands { proto3, refused, with_files }
 import ./definitions { Source }
 import ./main
 import ./runs { source_file }
@@ -151,4 +152,47 @@ test "an old release doesn't stop a run once a type that hid another has been re
   )
   expect is_refused([inner], [before])
   expect not is_refused([inner], [before, [outer, inner, "{start} message S \{ {body} }"]])
+}
+
+const enum_gear = proto3(`|enum Gear {|  PARK = 0;|}`)
+const message_gear = proto3(`|message Gear {|  int32 ratio = 1;|}`)
+const gear_status = proto3(`import "gear.proto";||message Status {|  Gear gear = 1;|}`)
+const moved_gear_status = gear_status.replace("= 1;", "= 16;\n  reserved 1;  // was gear")
+
+fn write_gear(folder: Str, gear: Str, status: Str) {
+  write_file("{folder}/gear.proto", gear)
+  write_file("{folder}/status.proto", status)
+}
+
+test "a field in a file that's left out doesn't change type unnoticed" with scenarios {
+  with_files([], () => {
+    write_gear("shipped/2025.1", enum_gear, gear_status)
+    write_gear("messages", message_gear, gear_status)
+    expect run_command("--archive shipped messages/gear.proto") == refused(
+      "shipped/2025.1/status.proto:5: the given files would change the type of Status.gear to the "
+        + "message Gear, but this file is left out. Give the whole folder"
+    )
+    expect read_file("messages/gear.proto") == message_gear
+    expect read_file("messages/status.proto") == gear_status
+  })
+}
+
+test "that file may be left out once the field has shipped with its new type" with scenarios {
+  edited = message_gear.replace("}", "  bool locked;\n}")
+  with_files([], () => {
+    write_gear("shipped/2025.1", enum_gear, gear_status)
+    write_gear("shipped/2026.1", message_gear, moved_gear_status)
+    write_gear("messages", edited, moved_gear_status)
+    expect run_command("--archive shipped messages/gear.proto")
+      == CommandResult { stdout: "messages/gear.proto:5: Gear.locked = 16: new field\n" }
+    expect read_file("messages/gear.proto") == edited.replace("locked", "locked = 16")
+  })
+}
+
+test "a run on folders alone takes a missing file as deleted" with scenarios {
+  with_files([("messages/gear.proto", message_gear), ("b.proto", `message B {}`)], () => {
+    write_gear("shipped/2025.1", enum_gear, gear_status)
+    expect run_command("--archive shipped messages") == CommandResult {}
+    expect run_command("--archive shipped messages b.proto").exit_code == 2
+  })
 }
