@@ -1,6 +1,7 @@
 // Marks that follow a commented-out declaration, or words that resemble one.
 import server/scenarios
 import ./commands { expect_refused, expect_run, proto3, reported, status_with }
+import ./runs { field_changes }
 
 test "a commented-out field's mark doesn't go to its neighbor" with scenarios {
   expect_refused(
@@ -44,4 +45,9 @@ test "in a release, such a mark doesn't make one field of two" with scenarios {
     "heat and speed have both shipped as 1. If they're one field, mark it @renamed-from speed. "
       + "If not, remove its number",
   )
+}
+
+test "the mark of a field that's commented out doesn't pass to the field before it" {
+  edited = "bool a = 1; /* Not yet:\nbool b = 2; // @renamed-from c\n*/"
+  expect field_changes(edited, ["bool a = 1; bool c = 2;"]) == ["A reserves 2: was c"]
 }

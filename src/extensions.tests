@@ -1,6 +1,6 @@
 // Whole runs on extensions that are declared in any scope, against a model of rules 1, 3 and 5.
 import ./definitions { Source }
-import ./runs { source_file }
+import ./runs { refusal_of, source_file, updated }
 import ./update
 
 type Name = a | b
@@ -80,4 +80,35 @@ test "an extension is refused just when a car could take it for another field" (
 
   expect not is_harmful
   expect outcomes.map(outcome => outcome.bytes) == sources.map(source => source.bytes)
+}
+
+fn extending_a(body: Str) -> Text { "message A \{ extensions 100 to max; } extend A \{ {body} }" }
+
+test "an extension can't take a number that has shipped as another field or type" {
+  shipped = extending_a("int32 speed = 100;")
+  expect refusal_of([extending_a("int32 brake = 100;")], [shipped])
+    == "0.proto:1: the extension brake has 100, which has shipped as speed. "
+      + "If they're one field, mark it @renamed-from speed. If not, give it an unused number"
+  expect refusal_of([extending_a("sint32 speed = 100;")], [shipped])
+    == "0.proto:1: a car that knows the extension speed as 100 would misread its new type. "
+      + "Give it an unused number"
+}
+
+test "two extensions of a message can't have one number" {
+  expect refusal_of([extending_a("bool a = 100;"), `extend A { bool b = 100; }`])
+    == "1.proto:1: the extensions a and b of A both have 100"
+}
+
+test "an extension can be renamed, and its mark can go once it has shipped" {
+  renamed = extending_a("group B = 100 \{ /* @renamed-from Old */ bool x = 1; }")
+  shipped = extending_a("group Old = 100 \{ bool x = 1; }")
+  expect updated([renamed], [shipped]).0 == renamed
+  unmarked = extending_a("group B = 100 \{ bool x = 1; }")
+  expect updated([unmarked], [shipped, renamed]).0 == unmarked
+}
+
+test "an extension can't take a number that has shipped as an ordinary field" {
+  shipped: List<Str> = [`message A { bool a = 100; }`, `message A { extensions 100 to max; }`]
+  expect refusal_of([extending_a("bool b = 100;")], shipped)
+    .starts_with("0.proto:1: the extension b has 100, which has shipped as a.")
 }

@@ -1,7 +1,7 @@
 import server/scenarios { CommandResult }
 import ./commands { expect_refused, expect_run, proto3 }
 import ./definitions { Source }
-import ./runs { source_file }
+import ./runs { refusal_of, source_file, updated }
 import ./update
 
 // Which of five fields a message has.
@@ -140,4 +140,47 @@ test "a message that's marked @not-renamed is numbered as new" with scenarios {
   )
   stdout = "messages/status.proto:6: truck.body.Status.load = 3: new field\n"
   expect_run([car_status], edited, CommandResult { stdout }, edited.replace("load;", "load = 3;"))
+}
+
+test "a new message that looks like a vanished one is refused, or gets a warning if it's nested" {
+  shipped: List<Str> = [`message A { bool a = 1; bool b = 2; }`]
+  alike = `message B { bool a = 1; bool b = 2; bool c = 3; }`
+  expect refusal_of([alike], shipped).starts_with("0.proto:1: B is new, but looks like A.")
+  expect updated(["message O \{ {alike} }"], shipped).1 == [
+    "0.proto:1: warning: O.B is new, but looks like A. If it was renamed, mark it @renamed-from .A",
+  ]
+  expect updated([`message B { bool a = 1; bool c = 2; }`], shipped).1 == []
+  expect updated([`message B { bool a = 1; }`, shipped[0]], shipped).1 == []
+}
+
+test "the refusal names each message that a new one may be, and either mark lifts it" {
+  shipped: List<Str> = [
+    `package q; message A {}`,
+    `message A {}`,
+    `package p; message B { bool b = 1; }`,
+  ]
+  edited = `package p; message A { /* # */ bool b = 1; }`
+  expect refusal_of([edited], shipped)
+    == "0.proto:1: p.A is new, but looks like A or q.A or p.B. If it was renamed, mark it "
+      + "@renamed-from .A or @renamed-from .q.A or @renamed-from .p.B. If not, mark it @not-renamed"
+  mark = each("@renamed-from .A", "@renamed-from .q.A", "@renamed-from .p.B", "@not-renamed")
+  expect updated([edited.replace("#", mark)], shipped).1 == []
+}
+
+test "a message is missed by any name that it has had, even if an enum has taken its place" {
+  shipped: List<Str> = [`package p; message A {}`, `package p; message B { /* @renamed-from A */ }`]
+  name = each("A", "B")
+  expect refusal_of(["package q; message {name} \{}", each("", `package p; enum B {}`)], shipped)
+    .starts_with("0.proto:1: q.{name} is new, but looks like p.{name}.")
+}
+
+test "@not-renamed ends the doubt, and may stay or go once it has shipped" {
+  old_one = `message A { message B { bool a = 1; } }`
+  marked = each(
+    `message A { message C { /* @not-renamed */ bool a = 1; } }`,
+    `package p; message A { /* @not-renamed */ bool a = 1; }`,
+  )
+  unmarked = marked.replace("/* @not-renamed */", "")
+  expect updated([marked], [old_one]).1 == []
+  expect updated([each(marked, unmarked[..])], [old_one, marked]).1 == []
 }

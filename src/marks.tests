@@ -1,3 +1,4 @@
+import ./runs { refusal_in_a, refusal_of }
 import ./syntax
 
 fn in_message(body: Str) -> syntax.File { syntax.parse("message A \{\n{body}\n}") }
@@ -272,4 +273,15 @@ test "other tags and prose aren't taken for @not-renamed" {
   file = in_message("message B \{ {comment}\n}")
   expect file.mark_problems == []
   expect not file.messages.any(message => message.is_not_renamed)
+}
+
+test "a rename in a block comment above its message is refused" {
+  edited = "/**\n * Doors.\n * @renamed-from A\n */\nmessage B \{ string z; bool a; }"
+  expect refusal_of([edited], [`message A { bool a = 16; }`])
+    == "0.proto:3: @renamed-from has to be at the end of the line that has the new name"
+}
+
+test "a rename with a typo is refused" {
+  expect refusal_in_a("bool b = 1; /* @renmaed-from a */", ["bool a = 1;"])
+    == "expected @renamed-from and a name"
 }

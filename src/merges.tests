@@ -3,8 +3,8 @@
 import server/scenarios
 import ./commands { expect_refused, proto3 }
 import ./definitions { Source }
-import ./runs { source_file }
-import ./update
+import ./runs { refusal_of, source_file, source_files, updated }
+import ./update { run }
 
 type Package = p | q
 type Name = a | b | c
@@ -150,4 +150,50 @@ test "a rename to a deleted type's name is refused" with scenarios {
     "Gear can't be renamed from Mode, since that would make one type of Gear and Mode, "
       + "which have shipped side by side",
   )
+}
+
+test "messages that shipped side by side stay apart when their packages merge" {
+  stays = `package q; message A { bool b = 1; }`
+  releases = [
+    definitions.parse_all(source_files([`package p; message A { bool a = 1; }`])),
+    definitions.parse_all(source_files([
+      `package p; message B { /* @renamed-from A */ bool a = 1; }`,
+      stays,
+    ])),
+  ]
+  edited = source_files([`package q; /* @renamed-from p */ message B { bool a = 1; }`, stays])
+  expect run(edited, releases).all(outcome => outcome.report.is_empty())
+}
+
+test "the refusal of a merge points to the mark that makes it" {
+  shipped: List<Str> = [`package p; message A {} enum B {} enum C {} enum D {} message E {}`]
+  lines = [
+    `package p; enum C2 { /* @renamed-from C */ }`,
+    `message E2 { /* @renamed-from E */ } enum D2 { /* @renamed-from D */ }`,
+    `message A2 { /* @renamed-from A @renamed-from B */ }`,
+  ]
+  expect refusal_of([lines.join("\n")], shipped)
+    == "0.proto:3: p.A2 can't be renamed from B, since that would make one type of p.A and p.B, "
+      + "which have shipped side by side"
+}
+
+test "a mark can't join two types by way of what's nested, even if the edited files lack them" {
+  shipped: List<Str> = [
+    `package p; message A { enum E {} }`,
+    `package q; message A { enum E {} }`,
+    `enum X { /* @renamed-from p.A.E */ } enum Y { /* @renamed-from q.A.E */ }`,
+  ]
+  expect refusal_of([`package q; message A {}`, `package q; /* @renamed-from p */`], shipped)
+    .starts_with("1.proto:1: q can't be renamed from p, since that would make one type of X and Y,")
+}
+
+test "a merge that has shipped is accepted, with its mark or without, and can be renamed" {
+  merged = `enum Gear { /* @renamed-from Mode */ } message A { Gear a = 1; }`
+  shipped: List<Str> = [`enum Gear {} enum Mode {} message A { Mode a = 1; }`, merged]
+  edited = each(
+    merged,
+    `enum Gear {} message A { Gear a = 1; }`,
+    `enum Mode { /* @renamed-from Gear */ } message A { Mode a = 1; }`,
+  )
+  expect updated([edited], shipped).1 == []
 }

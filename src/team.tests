@@ -100,7 +100,7 @@ fn Team.apply(edit self, step: Step) {
   }
 }
 
-// This team doesn't rename a field back, or ship one mark twice. update.tests has those cases.
+// This team doesn't rename a field back, or ship one mark twice. field_renames.tests does both.
 fn Team.rename(edit self, name: Name, to: Name) {
   index = @fields.find_where(field => field.name == name) else return
   id = @fields[index].id

@@ -1,7 +1,7 @@
-// Whole runs on one enum, E. A ~ in its body stands for `@renamed-from`, as in `B; ~A`.
+// Whole runs that number an enum's values. aliases.tests has those that share a number.
 import server/scenarios { CommandResult, read_file, run_command }
 import ./commands { expect_run, proto3, reported, with_files }
-import ./runs { value_changes }
+import ./runs { updated, value_changes }
 
 test "a shipped value gets its number back, whatever is written on it" {
   number = each("0", "-2147483648", "19000", "2147483647")
@@ -142,4 +142,11 @@ test "0 and negative numbers are real ones" with scenarios {
     ]),
     proto3(`enum Door {|  UNKNOWN = 0;|  OPEN = 1;|  JAMMED = 2;|  reserved -1;  // was FAULT|}`),
   )
+}
+
+test "a whole enum may be deleted, and has its history if it comes back" {
+  shipped: List<Str> = [`message M { enum E { Z = 0; A = 1; } }`, `message M {}`]
+  expect updated([each("", `message M {}`)], shipped).1 == []
+  expect updated([`message M { enum E { Z; B; } }`], shipped).0
+    == `message M { enum E { Z = 0; B = 2; reserved 1; /* was A */ } }`
 }
