@@ -1,7 +1,7 @@
 // A fix writes each field or value under a name from any release. Its number is its position plus
 // one in every release, so the test knows whose it is.
 import ./definitions { Source }
-import ./runs { source_file }
+import ./runs { fixed_fields, fixed_values, source_file }
 import ./update
 
 type Release = Int where 0 <= it <= 4
@@ -89,4 +89,63 @@ test "a fix's field has its number under any name that it has there or later" (
 
   expect not is_refused
   expect outcomes[0].bytes.utf8_lossy() == source_of(expected, is_enum)[0].bytes.utf8_lossy()
+}
+
+test "a field that's taken from a later release has its number, if it can" {
+  expect fixed_fields("bool a;", ["", "bool a = 5;"]) == ["A.a = 5: restored its shipped number"]
+  expect fixed_fields("string a;", ["", "required bool a = 5;"])
+    == ["A.a = 16: a car that knows it as 5 would misread its new type"]
+  expect fixed_fields("bool a;", ["", "bool a = 5;", "reserved 5;"])
+    == ["A.a = 16: a release has reserved 5"]
+}
+
+const renamed_later: [Str; 3] = ["", "bool a = 5;", "bool b = 5; /* @renamed-from a */"]
+
+test "a field from a later release has its number though a still later one renamed it" {
+  expect fixed_fields("bool a;", renamed_later) == ["A.a = 5: restored its shipped number"]
+  expect fixed_fields("bool a = 5;", renamed_later) == []
+}
+
+test "but not if the fix or its base has that field under another name" {
+  expect fixed_fields(each("bool a; bool b = 5;", "bool b = 5; bool a;"), renamed_later)
+    == ["A.a = 16: 5 has shipped as b"]
+  expect fixed_fields("bool a; bool c = 5; /* @renamed-from b */", renamed_later)
+    == ["A.a = 16: new field"]
+  expect fixed_fields("bool a; reserved 5;", renamed_later.reversed())
+    == ["A.a = 16: 5 has shipped as b"]
+  expect fixed_fields("bool a; {each("string z = 1;", "reserved 1;")}", [
+    "string z = 1;",
+    "bool a = 5; /* @renamed-from z */ reserved 1;",
+    renamed_later[2],
+  ]) == ["A.a = 16: 5 has shipped as b"]
+}
+
+test "nor if its name has had another number, or its number is reserved or was another field's" {
+  for (last, why) in [
+    ("bool b = 5; string a = 6;", "a car that knows it as 6 would misread its new type"),
+    ("reserved 5;", "a release has reserved 5"),
+    ("bool c = 5;", "5 has shipped as b"),
+  ] {
+    var shipped = copy renamed_later[..]
+    shipped.push(last)
+    expect fixed_fields("bool a;", shipped) == ["A.a = 16: {why}"]
+  }
+
+  expect fixed_fields(each("bool a; reserved 5;", "string a;"), renamed_later)
+    == ["A.a = 16: 5 has shipped as b"]
+}
+
+test "a field of the base may have the name that another field was later renamed to" {
+  expect fixed_fields("bool b = 1; bool a;", [
+    "bool b = 1;",
+    "bool z = 1; /* @renamed-from b */ bool a = 5;",
+    "bool z = 1; bool b = 5; /* @renamed-from a */",
+  ]) == ["A.a = 5: restored its shipped number"]
+}
+
+test "a later value has its number too, beside its aliases" {
+  shipped = ["", "V = 5;", "W = 5; /* @renamed-from V */ X = 5;"]
+  expect fixed_values("V;{each("", " X = 5;")}", shipped)
+    == ["E.V = 5: restored its shipped number"]
+  expect fixed_values("V; W = 5;", shipped) == ["E.V = 1: 5 has shipped as W"]
 }

@@ -1,6 +1,6 @@
 // Whole runs on extensions that are declared in any scope, against a model of rules 1, 3 and 5.
 import ./definitions { Source }
-import ./runs { refusal_of, source_file, updated }
+import ./runs { answer, is_refused, refusal_of, source_file, updated }
 import ./update
 
 type Name = a | b
@@ -111,4 +111,40 @@ test "an extension can't take a number that has shipped as an ordinary field" {
   shipped: List<Str> = [`message A { bool a = 100; }`, `message A { extensions 100 to max; }`]
   expect refusal_of([extending_a("bool b = 100;")], shipped)
     .starts_with("0.proto:1: the extension b has 100, which has shipped as a.")
+}
+
+fn extended(extensions: Str) -> Text {
+  "message A \{ extensions 100 to 199; } extend A \{ {extensions} }"
+}
+
+test "an extension of the base is compared with the base alone" {
+  later = each("int64 y = 100; /* @renamed-from x */", "int32 x = 100;")
+  shipped = [extended("int64 x = 100;"), extended("{later} bool z = 101;")]
+  expect answer(shipped[0], shipped, fix_of: 0) == []
+  expect is_refused(
+    answer(extended("string x = 100;"), shipped, fix_of: 0),
+    "a car that knows the extension x",
+  )
+  expect is_refused(
+    answer(extended("bool n = 101;"), shipped, fix_of: 0),
+    "the extension n has 101,",
+  )
+}
+
+// The claims leave out extensions.
+test "a fix's extension passes only with a type that has shipped on its number" {
+  types = ["int64", "int32", "uint32", "bytes", "string"]
+  (first, later, edited) = (each(types), each(types), each(types))
+  is_in_base = each(false, true)
+  shipped = [
+    extended(if is_in_base { "{first} x = 100;" } else { "" }),
+    extended("{first} x = 100;"),
+    extended("{later} x = 100;"),
+  ]
+  lines = answer(extended("{edited} x = 100;"), shipped, fix_of: 0)
+  if edited != first and edited != later {
+    expect is_refused(lines, "a car that knows the extension x")
+  } else if edited == later and (edited == first or (first, later) == ("int64", "int32")) {
+    expect lines == []
+  }
 }

@@ -1,7 +1,7 @@
 import server/scenarios { CommandResult }
 import ./commands { expect_refused, expect_run, proto3 }
 import ./definitions { Source }
-import ./runs { refusal_of, source_file, updated }
+import ./runs { answer, is_refused, refusal_of, source_file, updated }
 import ./update
 
 // Which of five fields a message has.
@@ -183,4 +183,18 @@ test "@not-renamed ends the doubt, and may stay or go once it has shipped" {
   unmarked = marked.replace("/* @not-renamed */", "")
   expect updated([marked], [old_one]).1 == []
   expect updated([each(marked, unmarked[..])], [old_one, marked]).1 == []
+}
+
+test "a new message seems renamed only from one of the base" {
+  shipped: List<Text> = ["message A \{ bool a = 1; }", "message B \{ bool b = 1; }"]
+  expect is_refused(
+    answer("message N \{ bool a = 1; }", shipped, fix_of: 0),
+    "N is new, but looks like A.",
+  )
+  expect is_refused(
+    answer("package p; message A \{}", shipped, fix_of: 0),
+    "p.A is new, but looks like A.",
+  )
+  expect answer("message N \{ bool b = 1; message M \{ bool b = 1; } }", shipped, fix_of: 0) == []
+  expect answer("package p; message B \{}", shipped, fix_of: 0) == []
 }
