@@ -54,7 +54,7 @@ test "an old name that has shipped beside a later one is its alias" {
     == ["= 1: restored its shipped number", "= 1: restored its shipped number"]
 }
 
-test "so is one that came back as an alias once the renamed value had gone" {
+test "an old name that came back as an alias once the renamed value had gone keeps the number" {
   shipped: List<Str> = ["A = 1;", "B = 1; ~A D = 1;", "A = 1; D = 1;"]
   expect value_changes("{alias} A = 7; D = 1;", shipped) == ["E.A = 1: restored its shipped number"]
 }

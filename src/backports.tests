@@ -1,5 +1,6 @@
-// A fix writes each field or value under a name from any release. Its number is its position plus
-// one in every release, so the test knows whose it is.
+// Whole runs of a fix with *backported* fields or values, which it takes from a later release. In
+// the model that comes first, each has its position plus one as its number in every release, so the
+// test knows whose it is.
 import ./definitions { Source }
 import ./runs { fixed_fields, fixed_values, source_file }
 import ./update
@@ -91,7 +92,7 @@ test "a fix's field has its number under any name that it has there or later" (
   expect outcomes[0].bytes.utf8_lossy() == source_of(expected, is_enum)[0].bytes.utf8_lossy()
 }
 
-test "a field that's taken from a later release has its number, if it can" {
+test "a fix's field that's taken from a later release has its number, if it can" {
   expect fixed_fields("bool a;", ["", "bool a = 5;"]) == ["A.a = 5: restored its shipped number"]
   expect fixed_fields("string a;", ["", "required bool a = 5;"])
     == ["A.a = 16: a car that knows it as 5 would misread its new type"]
@@ -106,7 +107,7 @@ test "a field from a later release has its number though a still later one renam
   expect fixed_fields("bool a = 5;", renamed_later) == []
 }
 
-test "but not if the fix or its base has that field under another name" {
+test "a backported field gets a fresh number if the fix or its base has it under another name" {
   expect fixed_fields(each("bool a; bool b = 5;", "bool b = 5; bool a;"), renamed_later)
     == ["A.a = 16: 5 has shipped as b"]
   expect fixed_fields("bool a; bool c = 5; /* @renamed-from b */", renamed_later)
@@ -120,7 +121,7 @@ test "but not if the fix or its base has that field under another name" {
   ]) == ["A.a = 16: 5 has shipped as b"]
 }
 
-test "nor if its name has had another number, or its number is reserved or was another field's" {
+test "a backported field that was renamed later gets a fresh number if its own is in any doubt" {
   for (last, why) in [
     ("bool b = 5; string a = 6;", "a car that knows it as 6 would misread its new type"),
     ("reserved 5;", "a release has reserved 5"),
@@ -143,7 +144,7 @@ test "a field of the base may have the name that another field was later renamed
   ]) == ["A.a = 5: restored its shipped number"]
 }
 
-test "a later value has its number too, beside its aliases" {
+test "a backported value has its number beside its aliases, though it was renamed later" {
   shipped = ["", "V = 5;", "W = 5; /* @renamed-from V */ X = 5;"]
   expect fixed_values("V;{each("", " X = 5;")}", shipped)
     == ["E.V = 5: restored its shipped number"]

@@ -1,5 +1,5 @@
-// Runs the real main on the files that have changed. The status's file hasn't, so it's left out,
-// but the others decide what its field's type is.
+// Runs on only the files that have changed. The status's file hasn't, so it's left out, but the
+// others decide what its field's type is.
 import server/scenarios { CommandResult, read_file, run_command, write_file }
 import ./commands { proto3, refused, with_files }
 import ./definitions { Source }
@@ -105,24 +105,24 @@ fn status(body: Str) -> Text { "status: import 'gear.proto'; message Status \{ {
 const first: List<Text> = [as_enum, status("Gear gear = 1;")]
 const second: List<Text> = [as_message, status("Gear gear = 16; reserved 1;")]
 
-test "a field that has shipped with its new type may have been renamed too" {
+test "a left-out field that has shipped with its new type may have been renamed too" {
   renamed: List<Text> = [as_enum, status("Gear mode = 1; /* @renamed-from gear */")]
   retyped: List<Text> = [as_message, status("Gear box = 16; /* @renamed-from mode */ reserved 1;")]
   expect not is_refused([as_message], [first, renamed, retyped])
   expect not is_refused([as_message], [first, second, [as_message, status("reserved 1, 16;")]])
 }
 
-test "another field with that type isn't enough" {
+test "a left-out field can't change type just because another field has shipped with that type" {
   expect is_refused([as_message], [first, [as_message, status("Gear box = 16; reserved 1;")]])
 }
 
-test "nor is a number that the field has left, or one that a fix doesn't have" {
+test "a left-out field's new type doesn't count on a number that it has left, or that a fix lacks" {
   expect is_refused([as_enum], [first, second])
   expect is_refused([as_message], [first, second], fix_of: 0)
   expect not is_refused([as_enum], [first, second], fix_of: 0)
 }
 
-test "a renamed type is the same type, unless it changes kind" {
+test "a left-out field's type may be renamed, unless it changes kind" {
   expect not is_refused([`gear: enum Mode { /* @renamed-from Gear */ }`], [first])
   expect is_refused([`gear: message Mode { /* @renamed-from Gear */ }`], [first])
 }
@@ -177,7 +177,7 @@ test "a field in a file that's left out doesn't change type unnoticed" with scen
   })
 }
 
-test "that file may be left out once the field has shipped with its new type" with scenarios {
+test "a file may be left out once its field has shipped with its new type" with scenarios {
   edited = message_gear.replace("}", "  bool locked;\n}")
   with_files([], () => {
     write_gear("shipped/2025.1", enum_gear, gear_status)

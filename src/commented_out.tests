@@ -15,7 +15,8 @@ test "a commented-out field's mark doesn't go to its neighbor" with scenarios {
   )
 }
 
-test "a release may have such a mark, and one after ordinary words counts" with scenarios {
+test "a release may have a commented-out field's mark, and one after ordinary words counts"
+    with scenarios {
   edited = proto3(
     `|message Status {|  uint32 speed_kmh;  // 0 when parked; @renamed-from speed|`
       + `  uint32 charge;  // in percent // @frequent|  // bool cold = 16;  // @renamed-from choke|`
@@ -38,7 +39,7 @@ test "a release may have such a mark, and one after ordinary words counts" with 
   )
 }
 
-test "in a release, such a mark doesn't make one field of two" with scenarios {
+test "in a release, a commented-out field's mark doesn't make one field of two" with scenarios {
   heat = status_with("").replace("speed", "heat")
   expect_refused(
     [status_with(""), heat.replace("1;", "1;  // uint32 speed_kmh = 1;  // @renamed-from speed")],
@@ -129,7 +130,7 @@ test "a mark after a commented-out declaration is refused, and marks nothing" (
   expect_refused_and_unused(live, comment, is_block)
 }
 
-test "that holds wherever the mark is after it" {
+test "a mark is refused however far it comes after a commented-out declaration" {
   between = each(" ", " */ /* ", "\n * ", " // In km/h.\n")
   comment = "{each(declarations)}{between}{each(every_mark)}"
   expect_refused_and_unused(each(Live.field, Live.value), comment, is_block: true)

@@ -56,7 +56,8 @@ test "a release's own files pass as a fix even if they have copies" with scenari
   })
 }
 
-test "they pass whichever of two forwarding files that are alike is given first" with scenarios {
+test "a release passes as a fix whichever of two identical forwarding files is given first"
+    with scenarios {
   order = each("edited/api.proto edited/body", "edited/body edited/api.proto")
   with_files([], () => {
     for side in ["v1", "edited"] {

@@ -1,4 +1,5 @@
-// Whole runs on extensions that are declared in any scope, against a model of rules 1, 3 and 5.
+// Whole runs on extensions. The first declares them in any scope, against a model of rules 1, 3
+// and 5 of NOTES.md.
 import ./definitions { Source }
 import ./runs { answer, is_refused, refusal_of, source_file, updated }
 import ./update
@@ -117,7 +118,7 @@ fn extended(extensions: Str) -> Text {
   "message A \{ extensions 100 to 199; } extend A \{ {extensions} }"
 }
 
-test "an extension of the base is compared with the base alone" {
+test "in a fix, an extension of the base is compared with the base alone" {
   later = each("int64 y = 100; /* @renamed-from x */", "int32 x = 100;")
   shipped = [extended("int64 x = 100;"), extended("{later} bool z = 101;")]
   expect answer(shipped[0], shipped, fix_of: 0) == []

@@ -82,7 +82,8 @@ test "a fix's fields keep their numbers, whatever a later release did with them"
   })
 }
 
-test "so do its values, and it doesn't need a later required field" with scenarios {
+test "a fix's values keep their numbers, and it doesn't need a later required field"
+    with scenarios {
   start = `syntax = "proto2";||message Status {|  required uint32 speed = 1;|`
   gear = `}||enum Gear {|  PARK = 0;|`
   base = (start + gear + `  REVERSE = 1;|  DRIVE = 2;|}|`).replace("|", "\n")

@@ -9,7 +9,7 @@ test "a later name of a field is a new field while that one is in the fix" {
     == ["A.b = 16: new field"]
 }
 
-test "the same goes for a value, though a later alias is still one" {
+test "a later name of a value is a new value while that one is in the fix, unless it's an alias" {
   shipped = ["V = 1;", "W = 1; /* @renamed-from V */ X = 1;", "V = 2; Y = 2;"]
   expect fixed_values(each("W; V = 1;", "V = 1; W;"), shipped[..2]) == ["E.W = 2: new value"]
   expect fixed_values("V = 1; W = 1;", shipped) == []
@@ -30,7 +30,7 @@ test "a field of the base keeps its number under a later name, though that numbe
   expect is_refused(fixed_fields("string b;", shipped), "A would retire 1 (a),")
 }
 
-test "of two later names for it, the last one has the number" {
+test "of two later names for a field of a fix's base, the last one has the number" {
   expect fixed_fields(each("bool b; bool c = 1;", "bool c = 1; bool b;"), [
     "bool a = 1;",
     "bool b = 1; /* @renamed-from a */",
@@ -55,7 +55,7 @@ test "a fix may rename a field or a value, whatever a later release did with it"
   ]) == ["E.V = 2: new value", "E.W = 1: restored its shipped number"]
 }
 
-test "a field's earlier mark may stay beside its new one" {
+test "in a fix, a field's earlier mark may stay beside its new one" {
   shipped = ["bool b = 1; /* @renamed-from a */ bool a = 2;", "bool a = 1;", "reserved 1, 2;"]
   expect fixed_fields(
     "bool c; /* @renamed-from a @renamed-from b */{each(" bool a = 2;", " reserved 2;")}",
@@ -71,7 +71,7 @@ test "a marked line from another release doesn't take the number of the base's f
     == ["A.b = 5: restored its shipped number"]
 }
 
-test "a new field with a renamed one's name has a later number of that name only if it's written" {
+test "a fix's new field with a renamed one's name gets that name's later number only if written" {
   shipped = ["int32 a = 1;", "int64 a = 2; reserved 1;"]
   expect fixed_fields("int32 b = 1; /* @renamed-from a */ int32 a;", shipped)
     == ["A.a = 16: new field"]

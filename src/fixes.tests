@@ -40,19 +40,19 @@ test "a fix may narrow a type only as a release has, even if another did it in a
   )
 }
 
-test "a field that leaves its number doesn't take a later one with a wider type" {
+test "a fix's field that leaves its number doesn't take a later one with a wider type" {
   expect fixed_fields("int32 a; reserved 1;", ["int32 a = 1;", "int64 a = 2; reserved 1;"])
     == ["A.a = 16: its shipped number 1 is reserved here"]
 }
 
-test "a narrowed field isn't refused for a number that it couldn't have kept anyway" {
+test "a fix's narrowed field isn't refused for a number that it couldn't have kept anyway" {
   expect fixed_fields("int32 a = 5;", ["", "int64 a = 5;", "reserved 5;"])
     == ["A.a = 16: a release has reserved 5"]
   expect fixed_fields("int32 a = 5;", ["", "int64 a = 5;", "int64 b = 5;"])
     == ["A.a = 16: 5 has shipped as b"]
 }
 
-test "a new field avoids what any release has used, reserved or given to extensions" {
+test "a fix's new field avoids what any release has used, reserved or given to extensions" {
   expect fixed_fields("bool n = 16;", ["", "bool a = 16; reserved 17; extensions 18 to 20;"])
     == ["A.n = 21: new field, and 16 has shipped as a"]
 }
@@ -71,7 +71,7 @@ test "a type that the base lacks needs neither its required fields nor its 0" {
   ) == ["E.V = 1: new value"]
 }
 
-test "a field whose number is reserved by hand gets a fresh one, whatever a later release did" {
+test "a fix's field whose number is reserved by hand gets a fresh one, whatever came later" {
   shipped = ["int32 a = 1;", each("reserved 1;", "int32 z = 1; /* @renamed-from a */ int32 a = 2;")]
   expect fixed_fields("int32 a = 1; reserved 1;", shipped)
     == ["A.a = 16: its shipped number 1 is reserved here"]
@@ -81,7 +81,7 @@ test "a field whose number is reserved by hand gets a fresh one, whatever a late
     == ["E.V = 3: its shipped number 1 is reserved here"]
 }
 
-test "a change of type that a later release made too leads to that release's number" {
+test "a fix's change of type that a later release made too leads to that release's number" {
   retyped = ["int32 a = 1;", "int64 a = 2; reserved 1;"]
   expect fixed_fields("int64 a = 1; reserved 1;", retyped)
     == ["A.a = 2: restored its shipped number"]
@@ -90,7 +90,7 @@ test "a change of type that a later release made too leads to that release's num
     == ["A.b = 2: restored its shipped number"]
 }
 
-test "of several such numbers, only a written one is taken" {
+test "if a fix's retyped field fits several later numbers, only a written one is taken" {
   shipped = ["int32 a = 1;", "int64 a = 2; reserved 1;", "int64 a = 3; reserved 1;"]
   expect fixed_fields("int64 a = 3; reserved 1;", shipped) == []
   expect fixed_fields("int64 a; reserved 1;", shipped)
@@ -114,7 +114,7 @@ test "a release's aliases pass as a fix, however other releases have tangled the
   expect fixed_values(bodies[0], bodies.map(body => body[..])) == []
 }
 
-test "a value that leaves its number is refused if a release reserved the written one" {
+test "a fix's value that leaves its number is refused if a release reserved the written one" {
   expect is_refused(
     fixed_values("V = 2; reserved 1;", ["V = 1;", "V = 2; reserved 1;", "reserved 1, 2;"]),
     "V has shipped as 2, but a release has reserved 2.",

@@ -1,3 +1,4 @@
+// Whole runs with a new message that may be a renamed one. The first two are against models.
 import server/scenarios { CommandResult }
 import ./commands { expect_refused, expect_run, proto3 }
 import ./definitions { Source }
@@ -26,7 +27,7 @@ fn source_of(prefix: Str, messages: [Fields]) -> List<Source> {
 
 fn shared(a: Fields, b: Fields) -> Int { [0, 1, 2, 3, 4].count(at => a[at] and b[at]) }
 
-test "the warning names a closest vanished message, if one has most of the fields" (
+test "a nested lookalike's warning names a closest vanished message, if one has most of the fields" (
   vanished: List<Fields>,
   fields: Fields,
 ) {
@@ -153,7 +154,7 @@ test "a new message that looks like a vanished one is refused, or gets a warning
   expect updated([`message B { bool a = 1; }`, shipped[0]], shipped).1 == []
 }
 
-test "the refusal names each message that a new one may be, and either mark lifts it" {
+test "a lookalike's refusal names each message that it may be, and either mark lifts it" {
   shipped: List<Str> = [
     `package q; message A {}`,
     `message A {}`,
@@ -185,7 +186,7 @@ test "@not-renamed ends the doubt, and may stay or go once it has shipped" {
   expect updated([each(marked, unmarked[..])], [old_one, marked]).1 == []
 }
 
-test "a new message seems renamed only from one of the base" {
+test "in a fix, a new message seems renamed only from one of the base" {
   shipped: List<Text> = ["message A \{ bool a = 1; }", "message B \{ bool b = 1; }"]
   expect is_refused(
     answer("message N \{ bool a = 1; }", shipped, fix_of: 0),

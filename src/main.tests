@@ -13,7 +13,7 @@ test "the files below a folder are numbered in place, once" with scenarios {
   })
 }
 
-test "a mistake in one file leaves them all as they were" with scenarios {
+test "a mistake in one file leaves all the files as they were" with scenarios {
   with_files(
     [("a.proto", `message A { bool on; }`), ("b.proto", `message B { bool x; bool x; }`)],
     () => {

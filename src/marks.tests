@@ -1,3 +1,4 @@
+// Which declaration a mark belongs to, and the refusal of one that's misplaced or misspelled.
 import ./runs { refusal_in_a, refusal_of }
 import ./syntax
 
@@ -21,7 +22,7 @@ test "prose and fields that are commented out mark nothing" {
   expect frequent_in("bool a;\n// bool b; // @frequent\nbool c;") == []
 }
 
-test "a mark anywhere else is a problem" {
+test "@frequent is a problem anywhere but at the end of a field's line" {
   body = each(
     "// @frequent\nbool a;",
     "reserved 1; // @frequent\nbool a;",
@@ -100,7 +101,7 @@ test "@not-renamed belongs to the message whose first line it ends" {
   expect file.messages.map(message => message.is_not_renamed) == [false, true, false]
 }
 
-test "@not-renamed is a problem anywhere else" {
+test "@not-renamed is a problem anywhere but at the end of a message's first line" {
   text = each(
     "\n// @not-renamed\nmessage A \{}",
     "\npackage p; // @not-renamed",
@@ -144,7 +145,7 @@ test "a misspelled @not-renamed is a problem" {
   )
 }
 
-test "so is @not-renamed with any one slip" {
+test "@not-renamed with any one slip is a problem" {
   mark = mistyped("@not-renamed", each(1..12), each(Slip.all))
   if mark != "@not-renamed" { expect_misspelled(mark) }
 }

@@ -53,7 +53,7 @@ test "values get the reports and refusals that fields do" (
   }
 }
 
-test "so they do in a fix, which gets only reservations that its base has" (
+test "a fix treats values as it does fields, and gets only reservations that its base has" (
   shipped: Versions,
   edits: List<Version>,
 ) {

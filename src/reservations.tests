@@ -20,7 +20,8 @@ test "a field isn't renumbered just because a release has reserved its number" w
   )
 }
 
-test "such a field gets a fresh number once its own is removed" with scenarios {
+test "a field whose number a release has reserved gets a fresh one once its own is removed"
+    with scenarios {
   stdout = "messages/status.proto:4: Status.range = 16: a release has reserved 2\n"
     + "messages/status.proto:2: Status reserves 2: reserved in a release\n"
   expect_run(
@@ -102,7 +103,7 @@ test "a field that only a release's reservation keeps from its written number is
     .contains(" has shipped as 1, but a release has reserved 1.")
 }
 
-test "a field isn't refused if it has another number, or couldn't have kept that one anyway" {
+test "a release's reservation refuses no field that has another number, or couldn't have kept it" {
   shipped: List<Str> = ["bool a = 1;", "reserved 1;"]
   expect field_changes("bool a = 1;", shipped + ["bool a = 2;"])[0]
     == "A.a = 2: restored its shipped number"

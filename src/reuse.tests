@@ -132,7 +132,7 @@ test "whatever names the fields have had, just those whose types change get fres
   check_changes_of_type(Past(steps))
 }
 
-test "the same holds if two fields have had one name with one mark" {
+test "just the retyped fields get fresh numbers if two have had one name with one mark" {
   check_changes_of_type(Past([
     :rename(:a, :b, true),
     :rename(:b, :c, false),

@@ -34,7 +34,7 @@ test "a value's sign goes with its number, and a comment between them stays" {
     == `enum E { A = 1; B=/* b */-7; C = -8; D = 0 [x = -1]; F = -0x5; reserved 3; /* was b */ }`
 }
 
-test "the read-back notices any other change" {
+test "the read-back notices any change but the chosen numbers and reservations" {
   source = `enum E { V = 1; } message A { int32 a [d = "x"]; /* km/h */ reserved "r"; }`
   numberings = [retire_3, Numbering { numbers: [1] }]
   right = rewritten(source, numberings)

@@ -73,7 +73,7 @@ test "a value's number has to fit in an int32" {
     == "2: A's number has to be from -2147483648 to 2147483647"
 }
 
-test "other mistakes in an enum are reported too" {
+test "a missing semicolon, an open brace and a bad range in an enum are reported" {
   expect problem_in("enum E \{\n A\n B; }") == "3: expected `;`, but found `B`"
   expect problem_in("enum E \{\n A;") == "1: this bracket is never closed"
   expect problem_in(`enum E { reserved 1 to 2147483648; }`)

@@ -251,9 +251,13 @@ fn Team.check_as_fix(self, outcome: update.Outcome) {
   expect if retires or narrows { as_fix.is_empty() } else { as_fix == outcome.bytes }
 }
 
-test "the rules hold through any edits and releases" (rounds: List<List<Step>>) { play(rounds) }
+test "a message's numbers follow the rules through any edits and releases" (
+  rounds: List<List<Step>>,
+) {
+  play(rounds)
+}
 
-test "they hold when a deleted line comes back without its reservation" {
+test "a message's numbers follow the rules when a deleted line comes back without its reservation" {
   play([[:delete(:a)], [:lose_reservations, :add(:a, each(Type.all), false, 1)]])
 }
 
