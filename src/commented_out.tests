@@ -166,3 +166,15 @@ test "a mark after ordinary words counts, as does one before a commented-out dec
 test "a commented-out declaration before a live one takes nothing from it" {
   expect frequent_in("bool a; /* bool b = 1; */ bool c; // @frequent") == ["c"]
 }
+
+test "a field that's commented out with its mark leaves the old number to be reserved"
+    with scenarios {
+  start = `|message Status {|  bool open = 1;`
+  commented = start + `  /* Not yet:|  bool cold = 2;  // @renamed-from choke|  */|`
+  expect_run(
+    [proto3(start + `|  bool choke = 2;|}`)],
+    proto3(commented + `}`),
+    reported(["3: Status reserves 2: was choke"]),
+    proto3(commented + `  reserved 2;  // was choke|}`),
+  )
+}

@@ -1,5 +1,7 @@
 // Whole runs on extensions. The first declares them in any scope, against a model of rules 1, 3
 // and 5 of NOTES.md.
+import server/scenarios
+import ./commands { expect_refused }
 import ./definitions { Source }
 import ./runs { answer, is_refused, refusal_of, source_file, updated }
 import ./update
@@ -148,4 +150,16 @@ test "a fix's extension passes only with a type that has shipped on its number" 
   } else if edited == later and (edited == first or (first, later) == ("int64", "int32")) {
     expect lines == []
   }
+}
+
+test "the command refuses an extension on another's shipped number" with scenarios {
+  shipped = `syntax = "proto2";||message Status {|  extensions 100 to 199;|}||`
+    + `extend Status {|  optional int32 speed = 100;|}|`
+  expect_refused(
+    [shipped.replace("|", "\n")],
+    shipped.replace("|", "\n").replace("speed", "brake"),
+    8,
+    "the extension brake has 100, which has shipped as speed. "
+      + "If they're one field, mark it @renamed-from speed. If not, give it an unused number",
+  )
 }

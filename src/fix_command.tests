@@ -176,3 +176,20 @@ test "a mistaken mark in a release is refused only once a fix edits its file" wi
     expect result.exit_code == 2 and result.stderr.contains("messages/status.proto:3:")
   })
 }
+
+test "a fix can't write a field of its base under a name that it only had in between"
+    with scenarios {
+  shipped = [
+    "speed = 1;",
+    "speed_kmh = 1;  // @renamed-from speed",
+    "ground_speed = 1;  // @renamed-from speed_kmh",
+  ].map(field => proto3("|message Status \{|  uint32 {field}|}"))
+  expect_refused(
+    shipped,
+    proto3(`|message Status {|  uint32 speed_kmh;|}`),
+    3,
+    "Status would retire 1 (speed), which a fix can't do, as the main line may still use it. "
+      + "Keep the field and its type, and mark any rename. To override this, reserve 1 by hand",
+    as_fix,
+  )
+}

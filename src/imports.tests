@@ -1,4 +1,6 @@
 // Whole runs in which a field's type, T, is declared both in car and in car.body.
+import server/scenarios { read_file, run_command, write_file }
+import ./commands { main_line, proto3, refused, with_releases }
 import ./definitions { Source }
 import ./runs { source_file }
 import ./update
@@ -82,4 +84,24 @@ test "a field keeps its number just when its type is the same, whichever files a
   }
 
   expect is_kept == (edited.means_inner() == shipped.means_inner())
+}
+
+test "an imported file that's missing makes a name unclear, even in a run on a folder"
+    with scenarios {
+  types = proto3(`package car;||message Pos {|  int32 x = 1;|}`)
+  status = proto3(
+    `package car.body;|import "types.proto";|import "seat.proto";||message Status {|  Pos pos = 1;|}`
+  )
+  with_releases([status], status, () => {
+    for folder in ["shipped/2024.1", "messages"] { write_file("{folder}/types.proto", types) }
+    write_file(
+      "shipped/2024.1/seat.proto",
+      proto3(`package car.body;||message Pos {|  int32 tilt = 1;|}`),
+    )
+    expect run_command(main_line) == refused(
+      "messages/status.proto:7: Pos could be .car.body.Pos or .car.Pos. "
+        + "Write the one that you mean, or give the imported seat.proto too"
+    )
+    expect read_file("messages/status.proto") == status
+  })
 }

@@ -1,6 +1,6 @@
 // Whole runs with a new message that may be a renamed one. The first two are against models.
 import server/scenarios { CommandResult }
-import ./commands { expect_refused, expect_run, proto3 }
+import ./commands { expect_refused, expect_run, proto3, reported }
 import ./definitions { Source }
 import ./runs { answer, is_refused, refusal_of, source_file, updated }
 import ./update
@@ -198,4 +198,20 @@ test "in a fix, a new message seems renamed only from one of the base" {
   )
   expect answer("message N \{ bool b = 1; message M \{ bool b = 1; } }", shipped, fix_of: 0) == []
   expect answer("package p; message B \{}", shipped, fix_of: 0) == []
+}
+
+test "a nested message that's renamed without a mark is numbered, with a warning" with scenarios {
+  shipped = proto3(
+    `|message Status {|  message Wheel {|    uint32 pressure = 1;|    uint32 heat = 2;|  }|}`
+  )
+  edited = shipped.replace("Wheel", "Tire").replace("= 2;", "= 2;\n    bool flat;")
+  expect_run(
+    [shipped],
+    edited,
+    reported([
+      "4: warning: Status.Tire is new, but looks like Status.Wheel. If it was renamed, mark it @renamed-from .Status.Wheel",
+      "7: Status.Tire.flat = 16: new field",
+    ]),
+    edited.replace("flat;", "flat = 16;"),
+  )
 }

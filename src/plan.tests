@@ -1,4 +1,6 @@
 // Whole runs that number a message's fields, when none of them is renamed.
+import server/scenarios
+import ./commands { expect_run, proto3, reported }
 import ./runs { field_changes, refusal_in_a, updated }
 
 test "each message has numbers of its own, which its oneofs share" {
@@ -65,4 +67,51 @@ test "a number that has shipped as two fields goes to neither" {
 test "fields that shipped with one number aren't aliases" {
   expect refusal_in_a("bool a = 1;", ["bool a = 1; bool b = 1;"])
     .starts_with("a and b have both shipped as 1.")
+}
+
+test "a oneof's field and a nested one are numbered when few numbers are left" with scenarios {
+  edited = proto3(
+    `|message Status {|  reserved 2 to 18998;|  uint32 speed;  // @frequent|`
+      + `  uint32 charge;  // @frequent|  oneof drive {|    bool parked = 0;|  }|`
+      + `  message Wheel {|    uint32 pressure;|  }|}`
+  )
+  expect_run(
+    [],
+    edited,
+    reported([
+      "5: Status.speed = 1: new field",
+      "6: Status.charge = 18999: new field (no short number is left)",
+      "8: Status.parked = 20000: new field",
+      "11: Status.Wheel.pressure = 16: new field",
+    ]),
+    edited
+      .replace("speed;", "speed = 1;")
+      .replace("charge;", "charge = 18999;")
+      .replace("= 0;", "= 20000;")
+      .replace("pressure;", "pressure = 16;"),
+    "--first-release messages",
+  )
+}
+
+test "a narrower type keeps its number, and a wider or a repeated one doesn't" with scenarios {
+  start = `|message Status {|  int32 odo = 1;|  string vin = 2;|`
+  expect_run(
+    [
+      proto3(
+        `|message Status {|  int64 odo = 1;|  bytes vin = 2;|  string key = 3;|  uint32 fault = 4;|}`
+      ),
+    ],
+    proto3(start + `  bytes key = 3;|  repeated uint32 fault = 4;  // @frequent|}`),
+    reported([
+      "6: Status.key = 16: a car that knows it as 3 would misread its new type",
+      "7: Status.fault = 5: a car that knows it as 4 would misread its new type",
+      "3: Status reserves 3: was key",
+      "3: Status reserves 4: was fault",
+    ]),
+    proto3(
+      start
+        + `  bytes key = 16;|  repeated uint32 fault = 5;  // @frequent|`
+        + `  reserved 3;  // was key|  reserved 4;  // was fault|}`
+    ),
+  )
 }

@@ -1,4 +1,6 @@
 // Whole runs in which messages, enums and packages are renamed or moved.
+import server/scenarios { CommandResult, read_file, run_command, write_file }
+import ./commands { main_line, proto3, with_releases }
 import ./runs { field_changes, refusal_of, updated }
 
 test "a renamed message keeps its history, as does what's nested in it or has its type" {
@@ -116,4 +118,23 @@ test "a package's mark covers its other files, unless the old package is still t
   another = `package q; message A { /* @not-renamed */ bool a; }`
   expect updated([another, marked, `package p;`], shipped).0.contains("a = 16;")
   expect updated([another, marked], shipped).0.contains("a = 1;")
+}
+
+test "a package's mark keeps the history of a message in another of its files" with scenarios {
+  door = proto3(`package car;||message Door {|  bool open = 1;|  bool ajar = 2;|}`)
+  status = proto3(`package car;|import "door.proto";||message Status {|  Door door = 1;|}`)
+  new_door = door.replace("car;", "vehicle;  // @renamed-from car").replace("ajar", "locked")
+  new_status = status.replace("car;", "vehicle;").replace("Door door = 1", ".vehicle.Door door = 5")
+  with_releases([status], new_status, () => {
+    write_file("shipped/2024.1/door.proto", door)
+    write_file("messages/door.proto", new_door)
+    stdout =
+      "messages/door.proto:6: vehicle.Door.locked = 16: new field, and 2 has shipped as ajar\n"
+        + "messages/door.proto:4: vehicle.Door reserves 2: was ajar\n"
+        + "messages/status.proto:6: vehicle.Status.door = 1: restored its shipped number\n"
+    expect run_command(main_line) == CommandResult { stdout }
+    expect read_file("messages/door.proto")
+      == new_door.replace("= 2;", "= 16;\n  reserved 2;  // was ajar")
+    expect read_file("messages/status.proto") == new_status.replace("= 5;", "= 1;")
+  })
 }
