@@ -86,7 +86,8 @@ pub fn check_not_renamed_back(matcher: Matcher, field: Field, signature: Signatu
     fail problem(
       field,
       "and {other} have each been renamed as {number}. "
-        + "If this is that {matcher.kind.member}, mark it @renamed-from {other}. If not, reserve {number}",
+        + "If this is that {matcher.kind.member}, mark it @renamed-from {other}. "
+        + "If not, reserve {number}",
     )
   }
 }
@@ -130,7 +131,8 @@ pub fn check_no_unmarked_rename(
     fail problem(
       field,
       "and {other} have both shipped as {number}. "
-        + "If they're one {matcher.kind.member}, mark it @renamed-from {other}. If not, remove its number",
+        + "If they're one {matcher.kind.member}, mark it @renamed-from {other}. "
+        + "If not, remove its number",
     )
   }
 }
@@ -200,7 +202,8 @@ pub fn check_rename_confirmed(
     fail problem(
       field,
       "is renamed, but {number} has also shipped as {other}. "
-        + "If they're one {matcher.kind.member}, mark it @renamed-from {other}. If not, remove the mark",
+        + "If they're one {matcher.kind.member}, mark it @renamed-from {other}. "
+        + "If not, remove the mark",
     )
   }
 

@@ -38,8 +38,8 @@ test "a fix retires a number only if it's reserved by hand" with scenarios {
   edited = status_with(`  int32 odometer = 16;|  string vin = 18;|`)
   with_releases([old_status, later_status], edited, () => {
     expect run_command(as_fix) == refused(
-      "messages/status.proto:3: Status would retire 17 (choke), which a fix can't do, as the main line "
-        + "may still use it. Keep the field and its type, and mark any rename. "
+      "messages/status.proto:3: Status would retire 17 (choke), which a fix can't do, as the "
+        + "main line may still use it. Keep the field and its type, and mark any rename. "
         + "To override this, reserve 17 by hand"
     )
     expect read_file("messages/status.proto") == edited

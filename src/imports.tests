@@ -1,4 +1,4 @@
-// Whole runs in which a field's type, T, is declared both in car and in car.body.
+// Whole runs in which a field's type is declared both in car and in car.body.
 import server/scenarios { read_file, run_command, write_file }
 import ./commands { main_line, proto3, refused, with_releases }
 import ./definitions { Source }
@@ -90,7 +90,8 @@ test "an imported file that's missing makes a name unclear, even in a run on a f
     with scenarios {
   types = proto3(`package car;||message Pos {|  int32 x = 1;|}`)
   status = proto3(
-    `package car.body;|import "types.proto";|import "seat.proto";||message Status {|  Pos pos = 1;|}`
+    `package car.body;|import "types.proto";|import "seat.proto";||`
+      + `message Status {|  Pos pos = 1;|}`
   )
   with_releases([status], status, () => {
     for folder in ["shipped/2024.1", "messages"] { write_file("{folder}/types.proto", types) }

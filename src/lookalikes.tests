@@ -27,7 +27,7 @@ fn source_of(prefix: Str, messages: [Fields]) -> List<Source> {
 
 fn shared(a: Fields, b: Fields) -> Int { [0, 1, 2, 3, 4].count(at => a[at] and b[at]) }
 
-test "a nested lookalike's warning names a closest vanished message, if one has most of the fields" (
+test "a lookalike's warning names a closest vanished message, if one has most of the fields" (
   vanished: List<Fields>,
   fields: Fields,
 ) {
@@ -209,7 +209,8 @@ test "a nested message that's renamed without a mark is numbered, with a warning
     [shipped],
     edited,
     reported([
-      "4: warning: Status.Tire is new, but looks like Status.Wheel. If it was renamed, mark it @renamed-from .Status.Wheel",
+      "4: warning: Status.Tire is new, but looks like Status.Wheel. "
+        + "If it was renamed, mark it @renamed-from .Status.Wheel",
       "7: Status.Tire.flat = 16: new field",
     ]),
     edited.replace("flat;", "flat = 16;"),

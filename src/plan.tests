@@ -98,7 +98,8 @@ test "a narrower type keeps its number, and a wider or a repeated one doesn't" w
   expect_run(
     [
       proto3(
-        `|message Status {|  int64 odo = 1;|  bytes vin = 2;|  string key = 3;|  uint32 fault = 4;|}`
+        `|message Status {|  int64 odo = 1;|  bytes vin = 2;|`
+          + `  string key = 3;|  uint32 fault = 4;|}`
       ),
     ],
     proto3(start + `  bytes key = 3;|  repeated uint32 fault = 4;  // @frequent|}`),
