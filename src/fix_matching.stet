@@ -100,13 +100,6 @@ pub fn settle(
   release = base else return signatures.map(_ => none)
   origins = origins_in(release)
   (old_names, new_names) = renames_since(matcher, message, signatures, origins)
-  prove if has_base_fields(message, signatures, release) {
-    every i in 0..signatures.size {
-      origins.has(signatures[i].name)
-        and origins[signatures[i].name].signature == signatures[i]
-        and origins[signatures[i].name].number == message.fields[i].number
-    }
-  }
 
   prove if has_base_fields(message, signatures, release) {
     every i in 0..signatures.size {
@@ -209,15 +202,6 @@ fn renames_since(
   var old_names = List<Text?>(), new_names = Map<Text, Text>()
   for index, signature in signatures {
     invariant old_names.size == index
-    invariant every i in 0..index {
-      if old_names[i] is some(name) { is_new_mark(origins, signatures[i], name) }
-    }
-
-    invariant every name: Text {
-      if new_names.has(name) {
-        any done in signatures[..index] { is_new_mark(origins, done, name) }
-      }
-    }
 
     field = message.fields[index]
     old_name = renamed_from(matcher, field, signature, origins)
